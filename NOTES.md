@@ -1,0 +1,43 @@
+# Notes
+
+## Open questions
+- **Where does an item go when an onward loan ends?** The brief doesn't say. Here it goes straight home to its owner, and never back up the chain, since each earlier borrower has finished with it.
+- **May an owner change their mind while an item is out?** Here they can give more time, or ask for it back early, which stops it being passed on. They can't shorten a loan or rewrite the conditions that a borrower agreed to.
+- **Who is in a class?** The brief names nobody in charge. Here any parent can start a class, and whoever has its code can join it.
+
+## Rules that always hold
+Lending
+- No onward loan ends later than the loan it came from, and no loan ends later than the owner's return date.
+- Nothing is passed on, or offered on, if its owner forbade that.
+- Every item has exactly one holder.
+- The holder changes only when the receiving parent confirms: the one it was promised to, or its owner.
+- Only the holder can offer an item or promise it, and only to a parent who asked for it.
+- Nobody can ask in someone else's name.
+- Only the owner sets an item's conditions. While it's out they stay as they were, except that the owner can give more time.
+- Nobody's loan is made shorter than they agreed to.
+- Nobody is ever dropped from an item's chain of hands.
+- An item never changes owner or class, and can't be removed while it's out.
+
+Who may see and do what
+- **A visitor** can only sign in or create an account.
+- **A parent with no class** can start one, or join one with its code. They see nothing of any class, and nor do the parents of another class.
+- **A parent in a class** sees its code, the others' names, and each item with its owner, its conditions and who has it now. They can lend their own things, and ask for what's on offer.
+- **A holder** sees where the item goes next, and who is asking for it. What an asker and the holder write to each other is for those two alone.
+- **A borrower** also sees the chain of hands since the item last left home, until it's home again.
+- **An owner** sees every chain that their item has ever been through.
+- **A class's organiser** is whoever has been in it longest. Only they can change its code or remove another parent.
+- **The site's staff and admins** look after accounts, and only they see email addresses. Their role shows them nothing of any class.
+
+## Other rules
+- A parent is in one class at a time.
+- A day is a day in the time zone where the class was started. An item is late from the day after its date.
+- A return date is today or later, and at most three years away.
+- An asker may choose an earlier date than the one on offer. That then limits every later loan in the chain.
+- An offer, a request or a promise lapses once its date has passed.
+- An item that's promised takes no new requests. Earlier ones wait in case the promise falls through, and are closed at the handover.
+- An owner can confirm that an item is home at any time, even if its holder forgot to say that they were bringing it.
+- More time goes to every loan in the current chain that would end sooner.
+- Nobody leaves a class, or is removed, while they hold someone's item or one of theirs is out. When they go, so do their items and requests.
+- Each parent keeps their latest 100 updates. Each is also emailed, unless they turn that off.
+- A holder is reminded three days before their date, and they and the owner are told the day after it.
+- A parent can have up to 50 items.
