@@ -1,9 +1,12 @@
 // What the server saves, and the rules that it follows. Rows are held in memory, and each change is
 // synced to a log on disk before the reply is sent.
 import server/members
+import server/private_rows { Private }
 import server/saved_state
 import server/store
 import ./class { Class, ClassIndexes }
+import ./item { Item }
+import ./item_rules
 import ./roles { Role }
 
 // A form shows the message that follows each `where`.
@@ -14,6 +17,9 @@ pub type State {
   // By user id. Show these to others, and not email addresses.
   pub names: store.Table<Text, UserName> = store.Table(),
   pub classes: store.Table<Text, Class, store.InMemory, ClassIndexes> = store.Table(),
+
+  // By class id and item id. Each row is private to its class.
+  pub items: store.Table<(Text, Text), Private<Item>> = store.Table(),
 }
 
 pub State is store.Tables
@@ -40,7 +46,7 @@ pub State is saved_state.Stored {
   // nothing is saved. To add a rule, copy one of these, and test it in state.tests.
   fn rules(before: State, after: State, edit tx: saved_state.Tx) {
     // A new table won't compile until it's listed here. Give it a rule, or write `name: _`.
-    State { names, classes } = after
+    State { names, classes, items } = after
 
     only_own_name = names.all_changes(before.names, (member_id, _, _) => member_id == tx.user_id)
     tx.guard_rule(
@@ -54,5 +60,67 @@ pub State is saved_state.Stored {
     })
 
     tx.guard_rule("nobody is put in a class by someone else", joins_alone)
+
+    actor = copy tx.user_id
+
+    in_time = stays_true(before, after, item_rules.loans_end_in_time)
+    kept_dates = tx.keeps_rule("no loan ends later than the one it came from", in_time)
+    proved require kept_dates
+
+    not_passed_on = stays_true(before, after, item_rules.respects_no_passing_on)
+    kept_ban = tx.keeps_rule("nothing is passed on if its owner forbade that", not_passed_on)
+    proved require kept_ban
+
+    confirmed =
+      all_edits(before, after, (was, now) => item_rules.receiver_confirmed(was, now, actor))
+    kept_holder = tx.keeps_rule("the holder changes only when the receiver confirms", confirmed)
+    proved require kept_holder
+
+    by_holder = all_edits(before, after, (was, now) => item_rules.holder_decided(was, now, actor))
+    kept_offers = tx.keeps_rule("only the holder offers or promises an item", by_holder)
+    proved require kept_offers
+
+    own_name = all_edits(before, after, (was, now) => item_rules.asked_in_own_name(was, now, actor))
+    kept_requests = tx.keeps_rule("nobody asks in someone else's name", own_name)
+    proved require kept_requests
+
+    same_terms =
+      all_edits(before, after, (was, now) => item_rules.conditions_travel(was, now, actor))
+    kept_terms = tx.keeps_rule("the owner's conditions travel with the item", same_terms)
+    proved require kept_terms
+
+    whole_chain = all_edits(before, after, item_rules.chain_is_kept)
+    kept_chain = tx.keeps_rule("no loan is dropped from the chain or cut short", whole_chain)
+    proved require kept_chain
+
+    same_owner = items.all_changes(before.items, (_, was, now) => match (was, now) {
+      (none, some(added)) => opened(added).owner_id == actor and opened(added).loans.is_empty()
+      (some(a), some(b)) => a.owner == b.owner and opened(a).owner_id == opened(b).owner_id
+      (some(removed), none) => opened(removed).loans.is_empty()
+      (none, none) => true
+    })
+
+    kept_owner = tx.keeps_rule("an item begins and ends at home, with one owner", same_owner)
+    proved require kept_owner
   }
+}
+
+// Whether `rule` is true of each new item, and stays true of each that it was true of.
+fn stays_true(before: State, after: State, rule: fn(Item) -> Bool) -> Bool {
+  after.items.all_changes(before.items, (_, was, now) => {
+    saved = now else return true
+    rule(opened(saved)) or (was is some(earlier) and not rule(opened(earlier)))
+  })
+}
+
+// Whether `rule` is true of each edited item, as it was and as it is now.
+fn all_edits(before: State, after: State, rule: fn(Item, Item) -> Bool) -> Bool {
+  after.items.all_changes(before.items, (_, was, now) => {
+    (some(earlier), some(saved)) = (was, now) else return true
+    rule(opened(earlier), opened(saved))
+  })
+}
+
+fn opened(stored: Private<Item>) -> read Item {
+  stored.read(private_rows.read_as(stored.owner)) else panic("a row's owner can read it")
 }

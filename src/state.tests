@@ -1,28 +1,130 @@
 // These tests break each rule in `State.rules` on purpose. The mutations never do, so nothing else
-// would notice if a rule were weakened or removed. The same works for a rule that you add.
+// would notice if a rule were weakened or removed.
+import time
+import ./item { Loan, day, request_by, sling_with_bo }
 
-// Returns whether the rules let `user_id` make this edit, starting from a State in which Ann and
-// Bo are in a class.
-fn is_allowed(user_id: Str, role: Int = 0, make_edit: fn(edit State)) -> Bool {
-  var before = State {}
-  before.classes.insert("yoga", class_of(["ann", "bo"]))
+// Returns the name of the first rule that this edit breaks, or none if it's allowed.
+fn broken_rule(before: State, user_id: Str, role: Int = 0, make_edit: fn(edit State)) -> Text? {
   var after = copy before, tx = saved_state.fake_tx(user_id, Moment.epoch(), role)
   make_edit(edit after)
   saved_state.run_rules(before, after, edit tx)
-  tx.broken_rule is none  // It's an Error, whose text() is the rule's message, or else its name.
-}
-
-test "only staff can set someone else's name" {
-  expect is_allowed("ann", current => current.names.put("ann", "Ann"))
-  expect not is_allowed("bo", current => current.names.put("ann", "Ann"))
-  expect is_allowed("bo", Role.staff.rank(), current => current.names.put("ann", "Ann"))
-}
-
-test "nobody is put in a class by someone else" {
-  expect is_allowed("cy", current => current.classes.put("yoga", class_of(["ann", "bo", "cy"])))
-  expect not is_allowed("bo", current => current.classes.put("yoga", class_of(["ann", "bo", "cy"])))
+  tx.broken_rule.map(rule => Text("{rule.text()}"))
 }
 
 fn class_of(parent_ids: List<Text>) -> Class {
   Class { name: "Yoga", code: "CODE", time_zone: "UTC", parent_ids }
+}
+
+fn save(edit db: State, id: Str, item: Item) { db.items.put(("yoga", id), Private("yoga", item)) }
+
+fn state_with(sling: Item) -> State {
+  var db = State {}
+  db.classes.insert("yoga", class_of(["ann", "bo", "cy"]))
+  save(edit db, "sling", sling)
+  db
+}
+
+fn broken_by_edit(sling: Item, user_id: Str, make_edit: fn(edit Item)) -> Text? {
+  var edited = copy sling
+  make_edit(edit edited)
+  broken_rule(state_with(sling), user_id, db => save(edit db, "sling", edited))
+}
+
+fn promised_to_cy() -> Item {
+  var sling = sling_with_bo()
+  sling.accept(request_by("cy", day(4, 20)), "")
+  sling
+}
+
+fn lend_to(edit sling: Item, borrower_id: Str, until: time.Date) {
+  sling.loans.push(Loan { borrower_id, since: day(4, 1), until })
+  sling.plan = :keep
+}
+
+test "only staff can set someone else's name" {
+  expect broken_rule(State {}, "ann", db => db.names.put("ann", "Ann")) is none
+  expect broken_rule(State {}, "bo", db => db.names.put("ann", "Ann")) is not none
+  expect broken_rule(State {}, "bo", Role.staff.rank(), db => db.names.put("ann", "Ann")) is none
+}
+
+test "nobody is put in a class by someone else" {
+  (before, with_di) = (state_with(sling_with_bo()), class_of(["ann", "bo", "cy", "di"]))
+  expect broken_rule(before, "di", db => db.classes.put("yoga", with_di)) is none
+  expect broken_rule(before, "ann", db => db.classes.put("yoga", with_di)) is not none
+}
+
+test "no loan ends later than the one it came from" {
+  rule = "no loan ends later than the one it came from"
+  expect broken_by_edit(promised_to_cy(), "cy", it => lend_to(edit it, "cy", day(5, 1))) is none
+  expect broken_by_edit(promised_to_cy(), "cy", it => lend_to(edit it, "cy", day(5, 2))) == rule
+  expect broken_by_edit(sling_with_bo(), "ann", it => it.loans[0].until = day(6, 2)) == rule
+}
+
+test "nothing is passed on if its owner forbade that" {
+  rule = "nothing is passed on if its owner forbade that"
+  var sling = sling_with_bo()
+  sling.take_off_board()
+  expect broken_by_edit(sling, "bo", it => it.plan = :offer) is none
+  sling.terms.may_pass_on = false
+  expect broken_by_edit(sling, "bo", it => it.plan = :offer) == rule
+  expect broken_by_edit(sling, "cy", it => lend_to(edit it, "cy", day(5, 1))) == rule
+}
+
+test "the holder changes only when the receiver confirms" {
+  (rule, sling) = ("the holder changes only when the receiver confirms", promised_to_cy())
+  expect broken_by_edit(sling, each("ann", "bo"), it => lend_to(edit it, "cy", day(5, 1))) == rule
+  expect broken_by_edit(sling, "di", it => lend_to(edit it, "di", day(5, 1))) == rule
+  expect broken_by_edit(sling_with_bo(), "cy", it => lend_to(edit it, "cy", day(5, 1))) == rule
+  expect broken_by_edit(sling, "bo", it => it.come_home(day(4, 1))) == rule
+  expect broken_by_edit(sling, "ann", it => it.come_home(day(4, 1))) is none
+}
+
+test "only the holder offers or promises an item" {
+  (rule, sling) = ("only the holder offers or promises an item", sling_with_bo())
+  (asked, made_up) = (request_by("cy", day(4, 20)), request_by("di", day(4, 20)))
+  expect broken_by_edit(sling, "bo", it => it.accept(asked, "")) is none
+  expect broken_by_edit(sling, each("ann", "cy"), it => it.accept(asked, "")) == rule
+  expect broken_by_edit(sling, "bo", it => it.accept(made_up, "")) == rule
+  expect broken_by_edit(Item { ..sling, plan: :keep }, "ann", it => it.plan = :offer) == rule
+}
+
+test "nobody asks in someone else's name" {
+  request = request_by("di", day(4, 1))
+  expect broken_by_edit(sling_with_bo(), "di", it => it.requests.push(request)) is none
+  expect broken_by_edit(sling_with_bo(), "bo", it => it.requests.push(request))
+    == "nobody asks in someone else's name"
+}
+
+test "the owner's conditions travel with the item" {
+  rule = "the owner's conditions travel with the item"
+  (out, home) = (Item { ..sling_with_bo(), plan: :keep }, Item { ..sling_with_bo(), loans: [] })
+  expect broken_by_edit(out, "ann", it => it.terms.back_by = day(7, 1)) is none
+  expect broken_by_edit(out, "bo", it => it.terms.back_by = day(7, 1)) == rule
+  expect broken_by_edit(out, "ann", it => it.terms.back_by = day(5, 20)) == rule
+  expect broken_by_edit(out, "ann", it => it.terms.care = "Dry clean") == rule
+  expect broken_by_edit(out, "ann", it => it.terms.may_pass_on = false) == rule
+  expect broken_by_edit(home, "ann", it => it.terms.may_pass_on = false) is none
+  expect broken_by_edit(home, "bo", it => it.terms.may_pass_on = false) == rule
+}
+
+test "no loan is dropped from the chain or cut short" {
+  rule = "no loan is dropped from the chain or cut short"
+  var sling = sling_with_bo()
+  lend_to(edit sling, "cy", day(4, 20))
+  expect broken_by_edit(sling, "cy", it => _ = it.loans.remove(0)) == rule
+  expect broken_by_edit(sling, "ann", it => it.loans.clear()) == rule
+  expect broken_by_edit(sling, "ann", it => it.loans[1].until = day(4, 19)) == rule
+  sling.come_home(day(4, 10))
+  expect broken_by_edit(sling, "ann", it => it.past_trips.clear()) == rule
+}
+
+test "an item begins and ends at home, with one owner" {
+  rule = "an item begins and ends at home, with one owner"
+  (out, home) = (sling_with_bo(), Item { ..sling_with_bo(), loans: [] })
+  expect broken_rule(state_with(out), "ann", db => save(edit db, "new", home)) is none
+  expect broken_rule(state_with(out), "bo", db => save(edit db, "new", home)) == rule
+  expect broken_rule(state_with(out), "ann", db => save(edit db, "new", out)) == rule
+  expect broken_by_edit(out, "bo", it => it.owner_id = "bo") == rule
+  expect broken_rule(state_with(out), "ann", db => db.items.remove(("yoga", "sling"))) == rule
+  expect broken_rule(state_with(home), "ann", db => db.items.remove(("yoga", "sling"))) is none
 }

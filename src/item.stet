@@ -1,0 +1,100 @@
+// A piece of gear, the hands that it's passing through, and each step that moves it along.
+// access.stet says who may take a step, and item_rules.stet what no step may ever do.
+import time { Date }
+import ../share/kinds { Kind }
+
+pub type ItemName = Text
+  where not it.is_blank() and it.char_count() <= 60, "Say what it is, in up to 60 characters."
+
+pub type Note = Text where it.char_count() <= 400, "Keep this to 400 characters."
+
+pub data Details { name: ItemName, kind: Kind, about: Note }
+
+// The owner's conditions. An item has one set, whoever is holding it.
+pub data Terms { back_by: Date, may_pass_on: Bool, care: Note }
+
+pub data Loan { borrower_id: Text, since: Date, until: Date }
+
+// A chain of loans that has ended with the item back home.
+pub data Trip { loans: List<Loan>, home_on: Date }
+
+pub data Request { parent_id: Text, until: Date, message: Note }
+pub data Promise { request: Request, reply: Note }
+
+// What the holder means to do with the item.
+pub type Plan = keep | offer | hand_over(Promise) | bring_home(Note)
+
+pub data Item {
+  owner_id: Text,
+  details: Details,
+  terms: Terms,
+  plan: Plan = :offer,
+
+  // The first loan came from the owner, and each later one from the loan before it. This is empty
+  // while the item is at home.
+  loans: List<Loan> = [],
+  requests: List<Request> = [],  // those still waiting for an answer
+  is_wanted_back: Bool = false,
+  past_trips: List<Trip> = [],
+}
+
+// The holder isn't saved but worked out, so an item can't have two, or none.
+pub fn Item.holder_id(self) -> Text { @loans.last()?.borrower_id else @owner_id }
+
+pub fn Item.is_home(self) -> Bool { @loans.is_empty() }
+
+// The day that the holder's time runs out, which is as long as they can lend it for.
+pub fn Item.due(self) -> Date { @loans.last()?.until else @terms.back_by }
+
+pub fn Item.promise(self) -> Promise? {
+  if @plan is :hand_over(promise) { promise } else { none }
+}
+
+pub fn Item.is_promised_to(self, parent_id: Str) -> Bool {
+  @plan is :hand_over(promise) and promise.request.parent_id == parent_id
+}
+
+pub fn Item.request_from(self, parent_id: Str) -> Request? {
+  @requests.first_where(request => request.parent_id == parent_id)
+}
+
+// The owner may have brought the return date forward since a request was made.
+pub fn Item.loan_end(self, request: Request) -> Date {
+  if request.until < @due() { request.until } else { @due() }
+}
+
+// ## Steps
+
+pub fn Item.take_off_board(edit self) {
+  @plan = :keep
+  @requests.clear()
+}
+
+// Removes a parent's request, even one that has been accepted.
+pub fn Item.drop_request(edit self, parent_id: Str) {
+  if @is_promised_to(parent_id) { @plan = :offer }
+  @requests.retain(request => request.parent_id != parent_id)
+}
+
+pub fn Item.accept(edit self, request: Request, reply: Note) {
+  @requests.retain(other => other.parent_id != request.parent_id)
+  @plan = :hand_over(Promise { request, reply })
+}
+
+pub fn Item.hand_over(edit self, request: Request, today: Date) {
+  @loans.push(Loan { borrower_id: request.parent_id, since: today, until: @loan_end(request) })
+  @take_off_board()
+}
+
+pub fn Item.come_home(edit self, today: Date) {
+  @past_trips.push(Trip { loans: replace(edit @loans, []), home_on: today })
+  @is_wanted_back = false
+  @take_off_board()
+}
+
+// Drops any request, promise or offer whose date has passed.
+pub fn Item.drop_lapsed(edit self, today: Date) {
+  @requests.retain(request => request.until >= today)
+  if @plan is :hand_over(promise) and @loan_end(promise.request) < today { @plan = :offer }
+  if @plan is :offer and @due() < today { @take_off_board() }
+}

@@ -1,0 +1,67 @@
+// What no change to an item may do. `State.rules` tests each of these on every change, where `was`
+// and `now` are the item before and after it, and `actor` is whoever made it.
+//
+// These read the item's fields, and call none of its methods. A mistake in one of those would
+// otherwise be in the rule too.
+import ./item { Item, Loan }
+
+fn holder(item: Item) -> Str {
+  if item.loans.is_empty() { item.owner_id } else { item.loans[item.loans.size - 1].borrower_id }
+}
+
+fn is_on_offer(item: Item) -> Bool { item.plan is :offer | :hand_over(_) }
+
+pub fn loans_end_in_time(item: Item) -> Bool {
+  loans = item.loans
+  (loans.all(loan => loan.until <= item.terms.back_by))
+    and (every i in 1..loans.size { loans[i].until <= loans[i - 1].until })
+}
+
+pub fn respects_no_passing_on(item: Item) -> Bool {
+  item.terms.may_pass_on
+    or item.loans.is_empty()
+    or (item.loans.size == 1 and not is_on_offer(item))
+}
+
+pub fn receiver_confirmed(was: Item, now: Item, actor: Str) -> Bool {
+  was_promised = was.plan is :hand_over(promise) and promise.request.parent_id == actor
+  holder(now) == holder(was) or (holder(now) == actor and (was_promised or actor == was.owner_id))
+}
+
+pub fn holder_decided(was: Item, now: Item, actor: Str) -> Bool {
+  match now.plan {
+    :keep | :bring_home(_) => true
+    :offer => is_on_offer(was) or actor == holder(was)
+    :hand_over(promise) =>
+      now.plan == was.plan or (actor == holder(was) and was.requests.has(promise.request))
+  }
+}
+
+pub fn asked_in_own_name(was: Item, now: Item, actor: Str) -> Bool {
+  now.requests.all(request => request.parent_id == actor or was.requests.has(request))
+}
+
+pub fn conditions_travel(was: Item, now: Item, actor: Str) -> Bool {
+  is_more_time = now.terms.back_by >= was.terms.back_by
+    and now.terms.may_pass_on == was.terms.may_pass_on
+    and now.terms.care == was.terms.care
+  now.terms == was.terms or (actor == was.owner_id and (was.loans.is_empty() or is_more_time))
+}
+
+// A chain only grows, until the item comes home and the whole of it is filed as a past trip.
+pub fn chain_is_kept(was: Item, now: Item) -> Bool {
+  if now.past_trips == was.past_trips { return continues(was.loans, now.loans) }
+  filed = was.past_trips.size
+  now.past_trips.size == filed + 1
+    and now.past_trips[..filed] == was.past_trips
+    and now.past_trips[filed].loans == was.loans
+    and now.loans.is_empty()
+}
+
+fn continues(earlier: [Loan], later: [Loan]) -> Bool {
+  earlier.size <= later.size and every i in 0..earlier.size {
+    later[i].borrower_id == earlier[i].borrower_id
+      and later[i].since == earlier[i].since
+      and later[i].until >= earlier[i].until
+  }
+}
