@@ -1,11 +1,28 @@
-// Starting a class and joining one.
+// Starting a class, joining one, and who is in it.
 import calls
 import tzdata
-import server/backend { Tx, User }
+import server/backend { Now, Tx, User }
 import ./access
+import ./account
 import ./class { Class, ClassName }
 import ./class_code
 import ./state { State }
+
+pub data Classmate { key id: Text, name: Text, is_me: Bool, is_organiser: Bool }
+pub data MyClass { name: Text, code: Text, am_organiser: Bool, parents: List<Classmate> }
+
+export query mine(user: User, db: State, now: Now) -> MyClass {
+  me = access.parent(db, user.id, now)
+  class = me.class
+  parents = class.parent_ids.map(id => Classmate {
+    id,
+    name: account.name_of(db, id),
+    is_me: id == me.id,
+    is_organiser: class.is_organiser(id),
+  })
+
+  MyClass { name: class.name, code: class.code, am_organiser: class.is_organiser(me.id), parents }
+}
 
 // This is none until the user has started a class or joined one.
 export query my_class_name(user: User, db: State) -> Text? {
@@ -23,6 +40,17 @@ export mutation start(user: User, edit db: State, edit tx: Tx, time_zone: Text, 
   }
 
   db.classes.insert(tx.new_id(), class)
+}
+
+export mutation join(user: User, edit db: State, code: Text) {
+  check_has_no_class(db, user)
+  (id, class) = access.class_with_code(db, code)
+  db.classes.put(id, Class { ..class, parent_ids: class.parent_ids + [user.id] })
+}
+
+export mutation renew_code(user: User, edit db: State, edit tx: Tx) {
+  me = access.organiser(db, user.id, tx.now)
+  db.classes.put(me.class_id, Class { ..me.class, code: class_code.from_secret(tx.new_id()) })
 }
 
 fn check_has_no_class(db: State, user: User) {

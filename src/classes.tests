@@ -1,9 +1,56 @@
-import test_tabs { open_tab }
-import server/scenarios
+import test_tabs { css, open_tab }
+import server/scenarios { TestClient }
 import ./account { join_by_form, joined }
 import ./main { play }
 
 with scenarios
+
+// Has someone sign up and start a class.
+pub fn founder(name: Str) -> TestClient {
+  parent = joined(name)
+  parent.send(Server.classes.start("UTC", "Buggy Fit"))
+  parent
+}
+
+// Has someone sign up and join `host`'s class.
+pub fn classmate(host: TestClient, name: Str) -> TestClient {
+  parent = joined(name)
+  parent.send(Server.classes.join(code_of(host)))
+  parent
+}
+
+fn code_of(parent: TestClient) -> Text { parent.send(Server.classes.mine()).code }
+
+test "an invitation link leads through signing up and into the class" with test_tabs {
+  play(() => {
+    tab = open_tab("/join#{code_of(founder("Ann"))}")
+    join_by_form(tab, "Bo")
+    tab.click("Join the class")
+    expect tab.address() == "/"
+    tab.click("Class")
+    expect tab.texts(css(".classmate")) == ["Ann", "Bo (you)"] and tab.is_visible("2 parents")
+    expect not tab.is_visible("Change the code")
+  })
+}
+
+test "only the organiser changes the code, and the old one then stops working" with test_tabs {
+  play(() => {
+    ann = founder("Ann")
+    (bo, cy, old_code) = (classmate(ann, "Bo"), joined("Cy").open_tab("/"), code_of(ann))
+    expect bo.send(Server.classes.renew_code()) fails e and e.kind is :forbidden
+    tab = ann.open_tab("/class")
+    tab.click("Change the code")
+    tab.click("Change it")
+    expect tab.is_visible(code_of(ann))
+
+    cy.type("Class code", old_code)
+    cy.click("Join the class")
+    expect cy.is_visible("No class has that code. Ask a classmate for the latest one.")
+    cy.type("Class code", code_of(ann).lower_ascii())
+    cy.click("Join the class")
+    expect cy.is_visible("Buggy Fit")
+  })
+}
 
 test "a newcomer starts a class" with test_tabs {
   play(() => {
@@ -21,5 +68,6 @@ test "a parent is in one class at a time" {
     ann.send(Server.classes.start("UTC", "Buggy Fit"))
     expect ann.send(Server.classes.start("UTC", "Yoga")) fails e
       and e.message == "You're already in Buggy Fit."
+    expect ann.send(Server.classes.join(code_of(founder("Bo")))) fails e and e.kind is :invalid
   })
 }

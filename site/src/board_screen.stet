@@ -1,18 +1,9 @@
 // The first screen, which is the class's board.
-import locale
 import ../../src/classes
-import ./layout { Field, Layout }
+import ./layout { Shell }
 
-view BoardScreen() at "/" in Layout {
-  live class_name = await Server.classes.my_class_name()
+view BoardScreen() at "/" in Shell {
+  live my_class = await Server.classes.mine()
 
-  if @class_name is some(name) {
-    <h1>{name}</h1>
-  } else {
-    <form on.submit={await Server.classes.start(locale.zone_name() else "UTC", form)}>
-      <Field label="Class name" name="name" required/>
-      <button>"Start the class"</button>
-    </form>
-  }
-  <button on.click={Server.sign_out("/")}>"Sign out"</button>
+  <main class="flow"><h1>{@my_class.name}</h1></main>
 }
