@@ -2,8 +2,10 @@
 // test the user themselves.
 import calls
 import time { Date }
+import server/private_rows { Private }
 import ./class { Class }
 import ./class_code
+import ./item { Item, Stage }
 import ./state { State }
 
 // A parent who is in a class. Only this module can make one, so no export can skip the check.
@@ -39,4 +41,72 @@ pub fn class_with_code(db: State, typed: Str) -> (Text, Class) {
     "No class has that code. Ask a classmate for the latest one.",
     field: "code",
   )
+}
+
+// ## Items
+
+// Returns none if the item is another class's.
+pub fn class_item(me: Parent, stored: Private<Item>) -> Item? {
+  claim if result is not none { stored.owner == me.class_id }
+
+  var item = copy try stored.read(private_rows.read_as(me.class_id))
+  item.drop_lapsed(me.today)
+  item
+}
+
+// The class's items by id, newest first.
+pub fn items(db: State, me: Parent) -> Map<Text, Item> {
+  var found = Map<Text, Item>()
+  for row in db.items.all().under(me.class_id).reversed() {
+    if class_item(me, row.value()) is some(item) { found[row.key().1] = item }
+  }
+
+  found
+}
+
+// Returns the item if `me` may do `action` to it now. Otherwise the page shows why they may not.
+pub fn item_to(db: State, me: Parent, action: Action, id: Str) -> Item {
+  missing = "That item isn't here. Its owner may have removed it."
+  stored = db.items.get((me.class_id, id)) else fail calls.not_found(missing)
+  item = class_item(me, stored) else fail calls.not_found(missing)
+  if refusal(me, action, item) is some(reason) { fail calls.forbidden(reason) }
+  item
+}
+
+// The page offers just these, so it never has a button that the server would refuse.
+pub fn allowed(me: Parent, item: Item) -> List<Action> {
+  Action.all.filter(action => refusal(me, action, item) is none)
+}
+
+pub type Action = look | describe | remove | set_terms | keep
+
+// What a parent is to an item. The `receiver` is the one that it's promised to.
+type Part = owner_at_home | owner_waiting | borrower | receiver | classmate
+
+fn part_of(me: Parent, item: Item) -> Part {
+  if item.owner_id == me.id {
+    if item.is_home() { :owner_at_home } else { :owner_waiting }
+  } else if item.holder_id() == me.id {
+    :borrower
+  } else if item.is_promised_to(me.id) {
+    :receiver
+  } else {
+    :classmate
+  }
+}
+
+fn refusal(me: Parent, action: Action, item: Item) -> Str? {
+  refusal_for(action, part_of(me, item), item.stage())
+}
+
+// The first row that matches wins.
+table refusal_for(action: Action, who: Part, stage: Stage) -> Str? {
+  :look                              | _                                | _         => none
+  :describe                          | :owner_at_home or :owner_waiting | _         => none
+  :remove or :set_terms              | :owner_at_home                   | :promised => "You've promised it to someone. Call that off first."
+  :remove or :set_terms              | :owner_at_home                   | _         => none
+  :remove or :set_terms              | :owner_waiting                   | _         => "That has to wait until it's back with you."
+  :describe or :remove or :set_terms | _                                | _         => "Only its owner can do that."
+  :keep                              | :owner_at_home or :borrower      | _         => none
+  :keep                              | _                                | _         => "Only the parent who has it can do that."
 }

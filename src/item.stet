@@ -46,6 +46,17 @@ pub fn Item.is_home(self) -> Bool { @loans.is_empty() }
 // The day that the holder's time runs out, which is as long as they can lend it for.
 pub fn Item.due(self) -> Date { @loans.last()?.until else @terms.back_by }
 
+pub type Stage = at_home | in_use | on_offer | promised | going_home
+
+pub fn Item.stage(self) -> Stage {
+  match @plan {
+    :keep => if @is_home() { :at_home } else { :in_use }
+    :offer => :on_offer
+    :hand_over(_) => :promised
+    :bring_home(_) => :going_home
+  }
+}
+
 pub fn Item.promise(self) -> Promise? {
   if @plan is :hand_over(promise) { promise } else { none }
 }

@@ -24,6 +24,10 @@ pub type State {
 
 pub State is store.Tables
 
+pub fn State.put_item(edit self, class_id: Str, id: Str, item: Item) {
+  @items.put((class_id, id), Private(class_id, item))
+}
+
 pub const database = saved_state.Database<State>.new()
 
 // Users sign in with an email address that they've shown is theirs. Their session is in a cookie.

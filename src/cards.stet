@@ -1,0 +1,55 @@
+// An item as the page is shown it.
+import calls { Seen }
+import time { Date }
+import ./access { Action, Parent }
+import ./account
+import ./item { Details, Item, Stage, Terms }
+import ./state { State }
+
+pub data Person { id: Text, name: Text, is_me: Bool }
+
+// What the whole class can see of an item. A mutation that decides something takes this back from
+// the page, and refuses if any of it has changed since.
+pub data Summary {
+  id: Text,
+  details: Details,
+  terms: Terms,
+  owner: Person,
+  holder: Person,
+  stage: Stage,
+  due: Date,
+  is_home: Bool,
+  is_wanted_back: Bool,
+}
+
+pub data Card { key id: Text, item: Summary, today: Date, allowed: List<Action> }
+
+pub fn card(db: State, me: Parent, id: Str, item: Item) -> Card {
+  Card { id, item: summary(db, me, id, item), today: me.today, allowed: access.allowed(me, item) }
+}
+
+// Returns the saved item, if `me` may do `action` to it and it's still as they saw it.
+pub fn item_as_seen(db: State, me: Parent, action: Action, seen: Seen<Summary>) -> Item {
+  id = seen.value.id
+  item = access.item_to(db, me, action, id)
+  seen.check_unchanged(summary(db, me, id, item))
+  item
+}
+
+fn person(db: State, me: Parent, id: Str) -> Person {
+  Person { id, name: account.name_of(db, id), is_me: id == me.id }
+}
+
+fn summary(db: State, me: Parent, id: Str, item: Item) -> Summary {
+  Summary {
+    id,
+    details: item.details,
+    terms: item.terms,
+    owner: person(db, me, item.owner_id),
+    holder: person(db, me, item.holder_id()),
+    stage: item.stage(),
+    due: item.due(),
+    is_home: item.is_home(),
+    is_wanted_back: item.is_wanted_back,
+  }
+}

@@ -1,0 +1,78 @@
+// What an owner does with their own things.
+import calls { Edit, Seen }
+import time { Date }
+import server/backend { Tx, User }
+import ./access
+import ./cards { Summary }
+import ./item { Details, Item, Terms }
+import ./state { State }
+
+const max_items_each = 50
+
+// A date that's further off than this is probably a slip in typing the year.
+const max_loan_years = 3
+
+// Puts a new item on the board, and returns its id.
+export mutation add(
+  user: User,
+  edit db: State,
+  edit tx: Tx,
+  details: Details,
+  terms: Terms,
+) -> Text {
+  me = access.parent(db, user.id, tx.now)
+  check_return_date(terms.back_by, me.today)
+  if access.items(db, me).count((_, item) => item.owner_id == me.id) >= max_items_each {
+    fail calls.invalid("You can have up to {max_items_each} things here. Remove one first.")
+  }
+
+  id = tx.new_id()
+  db.put_item(me.class_id, id, Item { owner_id: me.id, details, terms })
+  id
+}
+
+export mutation describe(
+  user: User,
+  edit db: State,
+  edit tx: Tx,
+  id: Text,
+  change: Edit<Details>,
+) -> Details {
+  me = access.parent(db, user.id, tx.now)
+  var item = access.item_to(db, me, :describe, id)
+  item.details = change.over(item.details)
+  db.put_item(me.class_id, id, item)
+  item.details
+}
+
+// Offers an item that's at home, on new conditions.
+export mutation set_terms(
+  user: User,
+  edit db: State,
+  edit tx: Tx,
+  seen: Seen<Summary>,
+  terms: Terms,
+) {
+  me = access.parent(db, user.id, tx.now)
+  var item = cards.item_as_seen(db, me, :set_terms, seen)
+  check_return_date(terms.back_by, me.today)
+  item.terms = terms
+  item.plan = :offer
+  db.put_item(me.class_id, seen.value.id, item)
+}
+
+export mutation remove(user: User, edit db: State, edit tx: Tx, seen: Seen<Summary>) {
+  me = access.parent(db, user.id, tx.now)
+  _ = cards.item_as_seen(db, me, :remove, seen)
+  db.items.remove((me.class_id, seen.value.id))
+}
+
+fn check_return_date(back_by: Date, today: Date) {
+  if back_by < today {
+    fail calls.invalid("That date has already passed.", field: "back_by")
+  }
+
+  if today.plus_months(12 * max_loan_years) is some(latest) and back_by > latest {
+    fail calls.invalid("Choose a date within {max_loan_years} years.", field: "back_by")
+  }
+}

@@ -1,0 +1,85 @@
+import server/scenarios { TestClient }
+import ../share/kinds { Kind }
+import ./cards { Card }
+import ./classes { classmate, founder }
+import ./item { day }
+import ./main { play }
+import ./board
+import ./account
+
+with scenarios
+
+// Puts an item on the board until June 1, and returns its id.
+pub fn lend(
+  owner: TestClient,
+  name: Str,
+  may_pass_on: Bool = true,
+  kind: Kind = :carrying,
+) -> Text {
+  terms = Terms { back_by: day(6, 1), may_pass_on, care: "Wash cold" }
+  owner.send(Server.owning.add(Details { name, kind, about: "" }, terms))
+}
+
+pub fn card_for(parent: TestClient, id: Str) -> Card { parent.send(Server.board.one(id)) }
+
+// The item as a parent's page would show it now.
+pub fn seen_by(parent: TestClient, id: Str) -> Seen<Summary> { Seen.of(card_for(parent, id).item) }
+
+fn terms_until(back_by: Date) -> Terms { Terms { back_by, may_pass_on: false, care: "" } }
+
+const bath = Details { name: "Bath", kind: :bathing, about: "" }
+
+test "a return date is from today to three years away" {
+  play(() => {
+    ann = founder("Ann")
+    _ = ann.send(Server.owning.add(bath, terms_until(day(3, 1))))
+    id = ann.send(Server.owning.add(bath, terms_until(Date { year: 2030, month: 3, day: 1 })))
+    refused = terms_until(each(day(2, 28), Date { year: 2030, month: 3, day: 2 }))
+    expect ann.send(Server.owning.add(bath, refused)) fails e and e.field == "back_by"
+    expect ann.send(Server.owning.set_terms(seen_by(ann, id), refused)) fails e
+      and e.field == "back_by"
+  })
+}
+
+test "today is the day that it is where the class meets" {
+  play(() => {
+    ann = account.joined("Ann")
+    ann.send(Server.classes.start("Pacific/Honolulu", "Beach Fit"))
+    id = ann.send(Server.owning.add(bath, terms_until(day(2, 28))))
+    expect card_for(ann, id).today == day(2, 28)
+  })
+}
+
+test "only its owner describes an item, sets its conditions or removes it" {
+  play(() => {
+    ann = founder("Ann")
+    (bo, id, reason) = (classmate(ann, "Bo"), lend(ann, "Sling"), "Only its owner can do that.")
+    seen = seen_by(bo, id)
+    expect bo.send(Server.owning.describe(id, Edit.of(seen.value.details, bath))) fails e
+      and e.message == reason
+    expect bo.send(Server.owning.set_terms(seen, terms_until(day(9, 1)))) fails e
+      and e.message == reason
+    expect bo.send(Server.owning.remove(seen)) fails e and e.message == reason
+    ann.send(Server.owning.remove(seen_by(ann, id)))
+    expect bo.send(Server.board.all()).is_empty()
+  })
+}
+
+test "another class can't see or touch an item" {
+  play(() => {
+    (ann, mal) = (founder("Ann"), founder("Mal"))
+    id = lend(ann, "Sling")
+    expect mal.send(Server.board.all()).is_empty()
+    expect mal.send(Server.board.one(id)) fails e and e.kind is :not_found
+    expect mal.send(Server.owning.remove(seen_by(ann, id))) fails e and e.kind is :not_found
+  })
+}
+
+test "each parent can have 50 items" {
+  play(() => {
+    ann = founder("Ann")
+    for number in 1..=50 { _ = lend(ann, "Vest {number}") }
+    expect lend(ann, "One more") fails e and e.message.contains("up to 50 things")
+    _ = lend(classmate(ann, "Bo"), "Bo's first")
+  })
+}
