@@ -7,7 +7,10 @@
   --radius: 14px;
   --font-size: 16px;
   --font-heading: "Iowan Old Style", Charter, "Bitstream Charter", Georgia, serif;
-  --background: light-dark(#fdf9f4, #191513);
+}
+
+@media (prefers-color-scheme: light) {
+  :root { --background: #fdf9f4 }
 }
 
 main { overflow-wrap: anywhere }
@@ -21,3 +24,11 @@ main { overflow-wrap: anywhere }
 .sign-in-again > .row { order: -1 }
 .sign-in-again::backdrop { background: var(--background) }
 fieldset[name=code] { display: contents }
+
+/* A link that makes the whole of its tile or row clickable. */
+.covering { color: inherit; font-weight: 600; text-decoration: none }
+.covering::after { content: ""; position: absolute; inset: 0 }
+.covering:hover { color: var(--primary-text) }
+
+.thumbnail-row { position: relative; display: flex; gap: 1rem; align-items: center }
+.thumbnail-row > .drawing { width: 4rem; height: 4rem; border-radius: var(--radius) }
