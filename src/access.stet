@@ -5,7 +5,7 @@ import time { Date }
 import server/private_rows { Private }
 import ./class { Class }
 import ./class_code
-import ./item { Item, Stage }
+import ./item { Item, Request, Stage }
 import ./state { State }
 
 // A parent who is in a class. Only this module can make one, so no export can skip the check.
@@ -78,7 +78,7 @@ pub fn allowed(me: Parent, item: Item) -> List<Action> {
   Action.all.filter(action => refusal(me, action, item) is none)
 }
 
-pub type Action = look | describe | remove | set_terms | keep
+pub type Action = look | describe | remove | set_terms | keep | ask | accept | decline | receive
 
 // What a parent is to an item. The `receiver` is the one that it's promised to.
 type Part = owner_at_home | owner_waiting | borrower | receiver | classmate
@@ -101,12 +101,40 @@ fn refusal(me: Parent, action: Action, item: Item) -> Str? {
 
 // The first row that matches wins.
 table refusal_for(action: Action, who: Part, stage: Stage) -> Str? {
-  :look                              | _                                | _         => none
-  :describe                          | :owner_at_home or :owner_waiting | _         => none
-  :remove or :set_terms              | :owner_at_home                   | :promised => "You've promised it to someone. Call that off first."
-  :remove or :set_terms              | :owner_at_home                   | _         => none
-  :remove or :set_terms              | :owner_waiting                   | _         => "That has to wait until it's back with you."
-  :describe or :remove or :set_terms | _                                | _         => "Only its owner can do that."
-  :keep                              | :owner_at_home or :borrower      | _         => none
-  :keep                              | _                                | _         => "Only the parent who has it can do that."
+  :look                        | _                                | _         => none
+
+  :describe                    | :owner_at_home or :owner_waiting | _         => none
+  :describe                    | _                                | _         => only_owner
+
+  :remove or :set_terms        | :owner_at_home                   | :promised => "Call off your promise first."
+  :remove or :set_terms        | :owner_at_home                   | _         => none
+  :remove or :set_terms        | :owner_waiting                   | _         => "Wait until it's back with you."
+  :remove or :set_terms        | _                                | _         => only_owner
+
+  :accept                      | :owner_at_home or :borrower      | :promised => "You've already promised it."
+  :accept or :decline or :keep | :owner_at_home or :borrower      | _         => none
+  :accept or :decline or :keep | _                                | _         => only_holder
+
+  :ask                         | :owner_at_home or :owner_waiting | _         => "That's your own."
+  :ask                         | :borrower                        | _         => "You already have it."
+  :ask                         | _                                | :on_offer => none
+  :ask                         | _                                | :promised => "It has already been promised."
+  :ask                         | _                                | _         => "It isn't on offer any more."
+
+  :receive                     | :receiver                        | _         => none
+  :receive                     | :borrower                        | _         => "You already have it."
+  :receive                     | _                                | _         => "It isn't promised to you."
 }
+
+const only_owner = "Only its owner can do that."
+const only_holder = "Only the parent who has it can do that."
+
+// ## Within a class
+
+// What an asker and the holder write to each other is for those two alone.
+pub fn may_read(me: Parent, item: Item, request: Request) -> Bool {
+  me.id == request.parent_id or me.id == item.holder_id()
+}
+
+// The owner is told where their item is going too.
+pub fn may_know_receiver(me: Parent, item: Item) -> Bool { part_of(me, item) != :classmate }

@@ -1,11 +1,14 @@
 import server/access_test { Customer }
-import server/scenarios { anonymous }
+import server/scenarios { TestClient, anonymous }
 import server/two_worlds
 import ./account { joined, signed_in }
+import ./borrowing { asks, hand }
 import ./classes { classmate, founder }
+import ./item { day }
 import ./main { play }
-import ./owning { lend }
+import ./owning { card_for, lend, seen_by }
 import ./people { invited }
+import ./holding
 
 // This fails if a user can see or change what's another's, or use what's only for staff. It finds
 // each export by itself, so keep it when you replace the example. If the app is meant to share
@@ -45,7 +48,7 @@ const only_for_admins = """
 fn set_up_users(name: Str) -> Customer {
   (user, signed_out, admin) = (founder(name), joined("old-{name}"), signed_in("admin"))
   friend = classmate(user, "friend-{name}")
-  _ = lend(user, "Sling of {name}")
+  lend_things_round(name, user, friend)
   expect signed_out.post("/_calls/sign_out", "").status() == 204
   ((clerk, _), (leaver, leaver_id)) =
     (invited("clerk-{name}", :staff), invited("left-{name}", :staff))
@@ -56,4 +59,12 @@ fn set_up_users(name: Str) -> Customer {
     refused: [(signed_out, "/_calls/account/my_name"), (clerk, only_for_admins)],
     leavers: [(leaver, admin.new_call(Server.people.set_disabled(leaver_id, true)))],
   }
+}
+
+// Makes each call that only works at one stage of a loan, which the test couldn't find by itself.
+fn lend_things_round(name: Str, owner: TestClient, friend: TestClient) {
+  id = lend(owner, "Sling of {name}")
+  asks(friend, id, day(5, 1))
+  owner.send(Server.holding.decline(id, card_for(owner, id).asks[0].parent.id))
+  hand(id, owner, friend, day(5, 1))
 }

@@ -3,7 +3,7 @@ import calls { Seen }
 import time { Date }
 import ./access { Action, Parent }
 import ./account
-import ./item { Details, Item, Stage, Terms }
+import ./item { Details, Item, Request, Stage, Terms }
 import ./state { State }
 
 pub data Person { id: Text, name: Text, is_me: Bool }
@@ -22,10 +22,48 @@ pub data Summary {
   is_wanted_back: Bool,
 }
 
-pub data Card { key id: Text, item: Summary, today: Date, allowed: List<Action> }
+// A request, as its asker and the holder see it.
+pub data Ask { parent: Person, until: Date, message: Text }
+
+// A handover that has been agreed. The two messages are blank for anyone else.
+pub data Handover { receiver: Person, until: Date, message: Text = "", reply: Text = "" }
+
+// An item, with as much of the rest as this parent may see.
+pub data Card {
+  key id: Text,
+  item: Summary,
+  asks: List<Ask>,
+  handover: Handover?,
+  today: Date,
+  allowed: List<Action>,
+}
 
 pub fn card(db: State, me: Parent, id: Str, item: Item) -> Card {
-  Card { id, item: summary(db, me, id, item), today: me.today, allowed: access.allowed(me, item) }
+  readable = item.requests.filter(request => access.may_read(me, item, request))
+  Card {
+    id,
+    item: summary(db, me, id, item),
+    asks: readable.map(request => ask(db, me, item, request)),
+    handover: handover(db, me, item),
+    today: me.today,
+    allowed: access.allowed(me, item),
+  }
+}
+
+pub fn ask(db: State, me: Parent, item: Item, request: Request) -> Ask {
+  Ask {
+    parent: person(db, me, request.parent_id),
+    until: item.loan_end(request),
+    message: request.message,
+  }
+}
+
+fn handover(db: State, me: Parent, item: Item) -> Handover? {
+  if not access.may_know_receiver(me, item) { return none }
+  promise = try item.promise()
+  Ask { parent: receiver, until, message } = ask(db, me, item, promise.request)
+  if not access.may_read(me, item, promise.request) { return Handover { receiver, until } }
+  Handover { receiver, until, message, reply: promise.reply }
 }
 
 // Returns the saved item, if `me` may do `action` to it and it's still as they saw it.

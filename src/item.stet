@@ -69,6 +69,10 @@ pub fn Item.request_from(self, parent_id: Str) -> Request? {
   @requests.first_where(request => request.parent_id == parent_id)
 }
 
+pub fn Item.is_wanted_by(self, parent_id: Str) -> Bool {
+  @is_promised_to(parent_id) or @request_from(parent_id) is not none
+}
+
 // The owner may have brought the return date forward since a request was made.
 pub fn Item.loan_end(self, request: Request) -> Date {
   if request.until < @due() { request.until } else { @due() }

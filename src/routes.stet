@@ -4,7 +4,9 @@ import server/http
 import ./account
 import ./account_mail
 import ./board
+import ./borrowing
 import ./classes
+import ./holding
 import ./owning
 import ./people
 import ./reset
@@ -21,7 +23,9 @@ pub fn config() -> http.Config {
 pub fn add(edit router: backend.Router) {
   account.add_routes(edit router)
   board.add_routes(edit router)
+  borrowing.add_routes(edit router)
   classes.add_routes(edit router)
+  holding.add_routes(edit router)
   owning.add_routes(edit router)
   people.add_routes(edit router)
   reset.add_routes(edit router)

@@ -1,0 +1,49 @@
+// Asking for an item, and confirming that it has arrived.
+import calls { Seen }
+import time { Date }
+import server/backend { Tx, User }
+import ./access
+import ./cards { Summary }
+import ./item { Note, Request }
+import ./state { State }
+
+// Asking again replaces a parent's earlier request.
+export mutation ask(
+  user: User,
+  edit db: State,
+  edit tx: Tx,
+  seen: Seen<Summary>,
+  until: Date,
+  message: Note,
+) {
+  me = access.parent(db, user.id, tx.now)
+  var item = cards.item_as_seen(db, me, :ask, seen)
+  if until < me.today {
+    fail calls.invalid("That date has already passed.", field: "until")
+  }
+
+  if until > item.due() {
+    fail calls.invalid("It has to be back before then.", field: "until")
+  }
+
+  item.drop_request(me.id)
+  item.requests.push(Request { parent_id: me.id, until, message })
+  db.put_item(me.class_id, seen.value.id, item)
+}
+
+// Takes back the user's request, whether or not it has been accepted.
+export mutation withdraw(user: User, edit db: State, edit tx: Tx, seen: Seen<Summary>) {
+  me = access.parent(db, user.id, tx.now)
+  var item = cards.item_as_seen(db, me, :look, seen)
+  item.drop_request(me.id)
+  db.put_item(me.class_id, seen.value.id, item)
+}
+
+// Confirms the handover, which is the only way for a borrower to become the holder.
+export mutation receive(user: User, edit db: State, edit tx: Tx, seen: Seen<Summary>) {
+  me = access.parent(db, user.id, tx.now)
+  var item = cards.item_as_seen(db, me, :receive, seen)
+  promise = item.promise() else panic("only a promised item can be received")
+  item.hand_over(promise.request, me.today)
+  db.put_item(me.class_id, seen.value.id, item)
+}

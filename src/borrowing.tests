@@ -1,0 +1,164 @@
+import tasks
+import server/scenarios { TestClient, kill, start, wait }
+import ./classes { classmate, founder }
+import ./holding
+import ./item { Terms, day }
+import ./main { play }
+import ./owning { card_for, lend, seen_by }
+
+with scenarios
+
+// Returns Ann, Bo and Cy, and the id of the sling that Ann is offering until June 1.
+pub fn class_with_sling(may_pass_on: Bool = true) -> (TestClient, TestClient, TestClient, Text) {
+  ann = founder("Ann")
+  (bo, cy) = (classmate(ann, "Bo"), classmate(ann, "Cy"))
+  id = lend(ann, "Sling", may_pass_on)
+  (ann, bo, cy, id)
+}
+
+pub fn asks(parent: TestClient, id: Str, until: Date, message: Str = "") {
+  parent.send(Server.borrowing.ask(seen_by(parent, id), until, message))
+}
+
+// Has the holder say yes to the latest request.
+pub fn says_yes(holder: TestClient, id: Str, reply: Str = "") {
+  latest = card_for(holder, id).asks.last() else panic("nobody has asked")
+  holder.send(Server.holding.accept(id, Seen.of(latest), reply))
+}
+
+pub fn confirms(parent: TestClient, id: Str) {
+  parent.send(Server.borrowing.receive(seen_by(parent, id)))
+}
+
+// Plays a whole handover.
+pub fn hand(id: Str, holder: TestClient, receiver: TestClient, until: Date) {
+  asks(receiver, id, until)
+  says_yes(holder, id)
+  confirms(receiver, id)
+}
+
+pub fn holder_name(parent: TestClient, id: Str) -> Text { card_for(parent, id).item.holder.name }
+
+test "the holder changes when the promised parent confirms, and not before" {
+  play(() => {
+    (ann, bo, cy, id) = class_with_sling()
+    asks(cy, id, day(5, 1))
+    asks(bo, id, day(5, 1))
+    expect confirms(bo, id) fails e and e.message == "It isn't promised to you."
+    says_yes(ann, id)
+    expect confirms(ann, id) fails e and e.kind is :forbidden
+    expect confirms(cy, id) fails e and e.kind is :forbidden
+    expect holder_name(cy, id) == "Ann"
+
+    confirms(bo, id)
+    expect holder_name(cy, id) == "Bo" and card_for(cy, id).item.due == day(5, 1)
+    expect card_for(cy, id).asks.is_empty()
+    expect confirms(bo, id) fails e and e.message == "You already have it."
+  })
+}
+
+test "a parent can ask for any date from today to the return date" {
+  play(() => {
+    (ann, bo, _, id) = class_with_sling()
+    expect asks(bo, id, day(2, 28)) fails e and e.message == "That date has already passed."
+    expect asks(bo, id, day(6, 2)) fails e and e.message == "It has to be back before then."
+    expect asks(ann, id, day(6, 1)) fails e and e.message == "That's your own."
+    asks(bo, id, day(3, 1))
+    asks(bo, id, day(6, 1))
+    expect card_for(ann, id).asks.map(it => it.until) == [day(6, 1)]
+  })
+}
+
+test "nobody agrees to conditions that they haven't seen" {
+  play(() => {
+    (ann, bo, cy, id) = class_with_sling()
+    asks(cy, id, day(6, 1))
+    stale = seen_by(bo, id)
+    sooner = Terms { back_by: day(4, 1), may_pass_on: false, care: "" }
+    ann.send(Server.owning.set_terms(seen_by(ann, id), sooner))
+    expect bo.send(Server.borrowing.ask(stale, day(3, 20), "")) fails e
+      and e.code == "changed_elsewhere"
+
+    says_yes(ann, id)
+    expect card_for(cy, id).handover?.until == day(4, 1)
+    expect ann.send(Server.owning.set_terms(seen_by(ann, id), sooner)) fails e
+      and e.kind is :forbidden
+    confirms(cy, id)
+    expect card_for(cy, id).item.due == day(4, 1)
+    expect ann.send(Server.owning.set_terms(seen_by(ann, id), sooner)) fails e
+      and e.kind is :forbidden
+    expect ann.send(Server.owning.remove(seen_by(ann, id))) fails e and e.kind is :forbidden
+  })
+}
+
+test "a holder can't accept a request that has changed or been withdrawn" {
+  play(() => {
+    (ann, bo, _, id) = class_with_sling()
+    asks(bo, id, day(3, 8))
+    accepting = Server.holding.accept(id, Seen.of(card_for(ann, id).asks[0]), "")
+    expect bo.send(accepting) fails e and e.message == "Only the parent who has it can do that."
+    asks(bo, id, day(6, 1))
+    expect ann.send(accepting) fails e and e.code == "changed_elsewhere"
+    bo.send(Server.borrowing.withdraw(seen_by(bo, id)))
+    expect ann.send(accepting) fails e and e.message == "They're no longer asking for it."
+  })
+}
+
+test "a handover can't be confirmed after the loan would have ended" {
+  play(() => {
+    (ann, bo, _, id) = class_with_sling()
+    asks(bo, id, day(3, 1))
+    says_yes(ann, id)
+    wait(16h)
+    expect confirms(bo, id) fails e and e.kind is :forbidden
+    expect card_for(bo, id).item.stage == :on_offer
+  })
+}
+
+test "of two yeses at once, only one is a promise" {
+  play(() => {
+    (ann, bo, cy, id) = class_with_sling()
+    asks(bo, id, day(5, 1))
+    asks(cy, id, day(5, 1))
+    yeses = card_for(ann, id).asks.map(it => Server.holding.accept(id, Seen.of(it), ""))
+    simulate(only: [], () => {
+      replies = tasks.map_index(2, i => ann.post_call(yeses[i]))
+      expect replies.map(reply => reply.status()).sorted() == [200, 403]
+    })
+  })
+}
+
+test "if a promise is called off just as it's confirmed, exactly one of those happens" {
+  play(() => {
+    (ann, bo, _, id) = class_with_sling()
+    asks(bo, id, day(5, 1))
+    calling_off = Server.holding.decline(id, card_for(ann, id).asks[0].parent.id)
+    says_yes(ann, id)
+    confirming = Server.borrowing.receive(seen_by(bo, id))
+    simulate(only: [], () => {
+      replies = tasks.map_index(2, i => if i == 0 {
+        ann.post_call(calling_off)
+      } else {
+        bo.post_call(confirming)
+      })
+
+      expect replies.map(reply => reply.status()).sorted() == [200, 403]
+      expect holder_name(ann, id) == (if replies[0].status() == 200 { "Ann" } else { "Bo" })
+    })
+  })
+}
+
+test "a confirmation outlasts a restart, and can safely be sent again" {
+  play(() => {
+    (ann, bo, _, id) = class_with_sling()
+    asks(bo, id, day(5, 1))
+    says_yes(ann, id)
+    (same_call, confirming) =
+      (bo.with_header("idempotency-key", "k1"), Server.borrowing.receive(seen_by(bo, id)))
+    same_call.send(confirming)
+    kill()
+    start([])
+    expect holder_name(ann, id) == "Bo"
+    same_call.send(confirming)
+  })
+}
