@@ -78,7 +78,19 @@ pub fn allowed(me: Parent, item: Item) -> List<Action> {
   Action.all.filter(action => refusal(me, action, item) is none)
 }
 
-pub type Action = look | describe | remove | set_terms | keep | ask | accept | decline | receive
+pub type Action =
+  | look
+  | describe
+  | remove
+  | set_terms
+  | keep
+  | ask
+  | accept
+  | decline
+  | receive
+  | pass_on
+  | bring_home
+  | welcome_home
 
 // What a parent is to an item. The `receiver` is the one that it's promised to.
 type Part = owner_at_home | owner_waiting | borrower | receiver | classmate
@@ -96,7 +108,17 @@ fn part_of(me: Parent, item: Item) -> Part {
 }
 
 fn refusal(me: Parent, action: Action, item: Item) -> Str? {
-  refusal_for(action, part_of(me, item), item.stage())
+  if refusal_for(action, part_of(me, item), item.stage()) is some(reason) { return reason }
+  if action is :pass_on { refusal_to_pass_on(item, me.today) } else { none }
+}
+
+fn refusal_to_pass_on(item: Item, today: Date) -> Str? {
+  if not item.terms.may_pass_on { return "Its owner doesn't want it passed on." }
+  if item.due() < today {
+    return "Your time with it is up, so there's none left to pass on."
+  }
+
+  none
 }
 
 // The first row that matches wins.
@@ -124,6 +146,14 @@ table refusal_for(action: Action, who: Part, stage: Stage) -> Str? {
   :receive                     | :receiver                        | _         => none
   :receive                     | :borrower                        | _         => "You already have it."
   :receive                     | _                                | _         => "It isn't promised to you."
+
+  :pass_on or :bring_home      | :borrower                        | :promised => "Call off your promise first."
+  :pass_on or :bring_home      | :borrower                        | _         => none
+  :pass_on or :bring_home      | _                                | _         => "You aren't borrowing it."
+
+  :welcome_home                | :owner_waiting                   | _         => none
+  :welcome_home                | :owner_at_home                   | _         => "It's already back with you."
+  :welcome_home                | _                                | _         => only_owner
 }
 
 const only_owner = "Only its owner can do that."
@@ -138,3 +168,13 @@ pub fn may_read(me: Parent, item: Item, request: Request) -> Bool {
 
 // The owner is told where their item is going too.
 pub fn may_know_receiver(me: Parent, item: Item) -> Bool { part_of(me, item) != :classmate }
+
+pub fn may_see_chain(me: Parent, item: Item) -> Bool {
+  me.id == item.owner_id or item.loans.any(loan => loan.borrower_id == me.id)
+}
+
+pub fn may_see_past_trips(me: Parent, item: Item) -> Bool { me.id == item.owner_id }
+
+pub fn may_read_return_note(me: Parent, item: Item) -> Bool {
+  part_of(me, item) is :owner_waiting | :borrower
+}

@@ -67,4 +67,7 @@ fn lend_things_round(name: Str, owner: TestClient, friend: TestClient) {
   asks(friend, id, day(5, 1))
   owner.send(Server.holding.decline(id, card_for(owner, id).asks[0].parent.id))
   hand(id, owner, friend, day(5, 1))
+  friend.send(Server.holding.pass_on(seen_by(friend, id)))
+  friend.send(Server.holding.bring_home(seen_by(friend, id), "On Tuesday"))
+  owner.send(Server.owning.welcome_home(seen_by(owner, id)))
 }

@@ -3,7 +3,7 @@ import calls { Seen }
 import time { Date }
 import ./access { Action, Parent }
 import ./account
-import ./item { Details, Item, Request, Stage, Terms }
+import ./item { Details, Item, Loan, Request, Stage, Terms }
 import ./state { State }
 
 pub data Person { id: Text, name: Text, is_me: Bool }
@@ -28,12 +28,18 @@ pub data Ask { parent: Person, until: Date, message: Text }
 // A handover that has been agreed. The two messages are blank for anyone else.
 pub data Handover { receiver: Person, until: Date, message: Text = "", reply: Text = "" }
 
+// One link in a chain of hands. `gave_up_on` is none for the parent who has the item now.
+pub data Hand { parent: Person, since: Date, until: Date, gave_up_on: Date? }
+
 // An item, with as much of the rest as this parent may see.
 pub data Card {
   key id: Text,
   item: Summary,
   asks: List<Ask>,
   handover: Handover?,
+  return_note: Text,
+  chain: List<Hand>,
+  past_chains: List<List<Hand>>,  // newest first
   today: Date,
   allowed: List<Action>,
 }
@@ -45,6 +51,9 @@ pub fn card(db: State, me: Parent, id: Str, item: Item) -> Card {
     item: summary(db, me, id, item),
     asks: readable.map(request => ask(db, me, item, request)),
     handover: handover(db, me, item),
+    return_note: return_note(me, item),
+    chain: if access.may_see_chain(me, item) { chain(db, me, item.loans, none) } else { [] },
+    past_chains: past_chains(db, me, item),
     today: me.today,
     allowed: access.allowed(me, item),
   }
@@ -64,6 +73,26 @@ fn handover(db: State, me: Parent, item: Item) -> Handover? {
   Ask { parent: receiver, until, message } = ask(db, me, item, promise.request)
   if not access.may_read(me, item, promise.request) { return Handover { receiver, until } }
   Handover { receiver, until, message, reply: promise.reply }
+}
+
+fn return_note(me: Parent, item: Item) -> Text {
+  if item.plan is :bring_home(note) and access.may_read_return_note(me, item) { note } else { "" }
+}
+
+fn chain(db: State, me: Parent, loans: [Loan], home_on: Date?) -> List<Hand> {
+  var hands = List<Hand>()
+  for i, loan in loans {
+    gave_up_on = if loans.get(i + 1) is some(next) { some(next.since) } else { home_on }
+    parent = person(db, me, loan.borrower_id)
+    hands.push(Hand { parent, since: loan.since, until: loan.until, gave_up_on })
+  }
+
+  hands
+}
+
+fn past_chains(db: State, me: Parent, item: Item) -> List<List<Hand>> {
+  if not access.may_see_past_trips(me, item) { return [] }
+  item.past_trips.reversed().map(trip => chain(db, me, trip.loans, trip.home_on))
 }
 
 // Returns the saved item, if `me` may do `action` to it and it's still as they saw it.

@@ -40,4 +40,27 @@ export mutation keep(user: User, edit db: State, edit tx: Tx, seen: Seen<Summary
   db.put_item(me.class_id, seen.value.id, item)
 }
 
+// Puts a borrowed item back on the board, for the time that remains.
+export mutation pass_on(user: User, edit db: State, edit tx: Tx, seen: Seen<Summary>) {
+  me = access.parent(db, user.id, tx.now)
+  var item = cards.item_as_seen(db, me, :pass_on, seen)
+  item.plan = :offer
+  db.put_item(me.class_id, seen.value.id, item)
+}
+
+// Tells the owner to expect the item. The user is still its holder until the owner confirms.
+export mutation bring_home(
+  user: User,
+  edit db: State,
+  edit tx: Tx,
+  seen: Seen<Summary>,
+  note: Note,
+) {
+  me = access.parent(db, user.id, tx.now)
+  var item = cards.item_as_seen(db, me, :bring_home, seen)
+  item.take_off_board()
+  item.plan = :bring_home(note)
+  db.put_item(me.class_id, seen.value.id, item)
+}
+
 const no_longer_asking = "They're no longer asking for it."

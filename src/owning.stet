@@ -67,6 +67,14 @@ export mutation remove(user: User, edit db: State, edit tx: Tx, seen: Seen<Summa
   db.items.remove((me.class_id, seen.value.id))
 }
 
+// Confirms that the item is back, which ends every loan in its chain.
+export mutation welcome_home(user: User, edit db: State, edit tx: Tx, seen: Seen<Summary>) {
+  me = access.parent(db, user.id, tx.now)
+  var item = cards.item_as_seen(db, me, :welcome_home, seen)
+  item.come_home(me.today)
+  db.put_item(me.class_id, seen.value.id, item)
+}
+
 fn check_return_date(back_by: Date, today: Date) {
   if back_by < today {
     fail calls.invalid("That date has already passed.", field: "back_by")

@@ -1,0 +1,107 @@
+import server/scenarios { TestClient, wait }
+import ./borrowing { asks, class_with_sling, confirms, hand, holder_name, says_yes }
+import ./classes { classmate }
+import ./item { day }
+import ./main { play }
+import ./owning { card_for, seen_by }
+import ./board
+
+with scenarios
+
+pub fn relists(holder: TestClient, id: Str) {
+  holder.send(Server.holding.pass_on(seen_by(holder, id)))
+}
+
+test "an onward loan is for no longer than the loan it came from, on the owner's conditions" {
+  play(() => {
+    (ann, bo, cy, id) = class_with_sling()
+    (di, terms) = (classmate(ann, "Di"), card_for(ann, id).item.terms)
+    hand(id, ann, bo, day(5, 1))
+    expect asks(cy, id, day(4, 1)) fails e and e.message == "It isn't on offer any more."
+    expect relists(cy, id) fails e and e.message == "You aren't borrowing it."
+    relists(bo, id)
+    expect asks(cy, id, day(5, 2)) fails e and e.field == "until"
+    hand(id, bo, cy, day(4, 1))
+    expect relists(bo, id) fails e and e.message == "You aren't borrowing it."
+    relists(cy, id)
+    expect asks(di, id, day(4, 2)) fails e and e.field == "until"
+    hand(id, cy, di, day(4, 1))
+    expect card_for(di, id).item.terms == terms
+    expect card_for(ann, id).chain.map(it => "{it.parent.name} {it.until}")
+      == ["Bo 2027-05-01", "Cy 2027-04-01", "Di 2027-04-01"]
+  })
+}
+
+test "an item can't be passed on if its owner forbade that" {
+  play(() => {
+    (ann, bo, cy, id) = class_with_sling(may_pass_on: false)
+    asks(cy, id, day(5, 1))
+    earlier_ask = Seen.of(card_for(cy, id).asks[0])
+    hand(id, ann, bo, day(5, 1))
+    expect relists(bo, id) fails e and e.message == "Its owner doesn't want it passed on."
+    expect asks(cy, id, day(4, 1)) fails e and e.kind is :forbidden
+    expect bo.send(Server.holding.accept(id, earlier_ask, "")) fails e
+      and e.message == no_longer_asking
+    expect confirms(cy, id) fails e and e.kind is :forbidden
+  })
+}
+
+test "a late item leaves the board, and can't be passed on" {
+  play(() => {
+    (ann, bo, _, id) = class_with_sling()
+    hand(id, ann, bo, day(3, 1))
+    relists(bo, id)
+    wait(16h)
+    expect card_for(ann, id).item.stage == :in_use and holder_name(ann, id) == "Bo"
+    expect relists(bo, id) fails e and e.message.contains("Your time with it is up")
+  })
+}
+
+test "an item is home only when its owner says so" {
+  play(() => {
+    (ann, bo, cy, id) = class_with_sling()
+    hand(id, ann, bo, day(5, 1))
+    expect cy.send(Server.holding.bring_home(seen_by(cy, id), "")) fails e and e.kind is :forbidden
+    bo.send(Server.holding.bring_home(seen_by(bo, id), "On Tuesday"))
+    expect card_for(ann, id).return_note == "On Tuesday" and card_for(cy, id).return_note == ""
+    expect ann.send(Server.holding.keep(seen_by(ann, id))) fails e and e.kind is :forbidden
+    expect bo.send(Server.owning.welcome_home(seen_by(bo, id))) fails e and e.kind is :forbidden
+    expect holder_name(ann, id) == "Bo"
+    ann.send(Server.owning.welcome_home(seen_by(ann, id)))
+    expect holder_name(bo, id) == "Ann" and bo.send(Server.board.all()).is_empty()
+  })
+}
+
+test "an owner whose screen is behind can't end a loan that they haven't seen" {
+  play(() => {
+    (ann, bo, cy, id) = class_with_sling()
+    hand(id, ann, bo, day(5, 1))
+    stale = seen_by(ann, id)
+    relists(bo, id)
+    hand(id, bo, cy, day(5, 1))
+    expect ann.send(Server.owning.welcome_home(stale)) fails e and e.code == "changed_elsewhere"
+  })
+}
+
+test "a borrower has to call off a promise before doing anything else with the item" {
+  play(() => {
+    (ann, bo, cy, id) = class_with_sling()
+    hand(id, ann, bo, day(5, 1))
+    relists(bo, id)
+    asks(cy, id, day(5, 1))
+    says_yes(bo, id)
+    expect relists(bo, id) fails e and e.message == "Call off your promise first."
+    expect bo.send(Server.holding.bring_home(seen_by(bo, id), "")) fails e and e.kind is :forbidden
+  })
+}
+
+test "a chain is shown to those who are in it, and afterwards only to the owner" {
+  play(() => {
+    (ann, bo, cy, id) = class_with_sling()
+    hand(id, ann, bo, day(5, 1))
+    everyone = [copy ann, bo, cy]
+    expect everyone.map(parent => card_for(parent, id).chain.size) == [1, 1, 0]
+    ann.send(Server.owning.welcome_home(seen_by(ann, id)))
+    expect everyone.map(parent => card_for(parent, id).past_chains.size) == [1, 0, 0]
+  })
+}
