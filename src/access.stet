@@ -91,6 +91,8 @@ pub type Action =
   | pass_on
   | bring_home
   | welcome_home
+  | extend
+  | recall
 
 // What a parent is to an item. The `receiver` is the one that it's promised to.
 type Part = owner_at_home | owner_waiting | borrower | receiver | classmate
@@ -114,6 +116,7 @@ fn refusal(me: Parent, action: Action, item: Item) -> Str? {
 
 fn refusal_to_pass_on(item: Item, today: Date) -> Str? {
   if not item.terms.may_pass_on { return "Its owner doesn't want it passed on." }
+  if item.is_wanted_back { return "Its owner has asked for it back." }
   if item.due() < today {
     return "Your time with it is up, so there's none left to pass on."
   }
@@ -123,37 +126,37 @@ fn refusal_to_pass_on(item: Item, today: Date) -> Str? {
 
 // The first row that matches wins.
 table refusal_for(action: Action, who: Part, stage: Stage) -> Str? {
-  :look                        | _                                | _         => none
+  :look                               | _                                | _         => none
 
-  :describe                    | :owner_at_home or :owner_waiting | _         => none
-  :describe                    | _                                | _         => only_owner
+  :describe                           | :owner_at_home or :owner_waiting | _         => none
+  :describe                           | _                                | _         => only_owner
 
-  :remove or :set_terms        | :owner_at_home                   | :promised => "Call off your promise first."
-  :remove or :set_terms        | :owner_at_home                   | _         => none
-  :remove or :set_terms        | :owner_waiting                   | _         => "Wait until it's back with you."
-  :remove or :set_terms        | _                                | _         => only_owner
+  :remove or :set_terms               | :owner_at_home                   | :promised => "Call off your promise first."
+  :remove or :set_terms               | :owner_at_home                   | _         => none
+  :remove or :set_terms               | :owner_waiting                   | _         => "Wait until it's back with you."
+  :remove or :set_terms               | _                                | _         => only_owner
 
-  :accept                      | :owner_at_home or :borrower      | :promised => "You've already promised it."
-  :accept or :decline or :keep | :owner_at_home or :borrower      | _         => none
-  :accept or :decline or :keep | _                                | _         => only_holder
+  :accept                             | :owner_at_home or :borrower      | :promised => "You've already promised it."
+  :accept or :decline or :keep        | :owner_at_home or :borrower      | _         => none
+  :accept or :decline or :keep        | _                                | _         => only_holder
 
-  :ask                         | :owner_at_home or :owner_waiting | _         => "That's your own."
-  :ask                         | :borrower                        | _         => "You already have it."
-  :ask                         | _                                | :on_offer => none
-  :ask                         | _                                | :promised => "It has already been promised."
-  :ask                         | _                                | _         => "It isn't on offer any more."
+  :ask                                | :owner_at_home or :owner_waiting | _         => "That's your own."
+  :ask                                | :borrower                        | _         => "You already have it."
+  :ask                                | _                                | :on_offer => none
+  :ask                                | _                                | :promised => "It has already been promised."
+  :ask                                | _                                | _         => "It isn't on offer any more."
 
-  :receive                     | :receiver                        | _         => none
-  :receive                     | :borrower                        | _         => "You already have it."
-  :receive                     | _                                | _         => "It isn't promised to you."
+  :receive                            | :receiver                        | _         => none
+  :receive                            | :borrower                        | _         => "You already have it."
+  :receive                            | _                                | _         => "It isn't promised to you."
 
-  :pass_on or :bring_home      | :borrower                        | :promised => "Call off your promise first."
-  :pass_on or :bring_home      | :borrower                        | _         => none
-  :pass_on or :bring_home      | _                                | _         => "You aren't borrowing it."
+  :pass_on or :bring_home             | :borrower                        | :promised => "Call off your promise first."
+  :pass_on or :bring_home             | :borrower                        | _         => none
+  :pass_on or :bring_home             | _                                | _         => "You aren't borrowing it."
 
-  :welcome_home                | :owner_waiting                   | _         => none
-  :welcome_home                | :owner_at_home                   | _         => "It's already back with you."
-  :welcome_home                | _                                | _         => only_owner
+  :welcome_home or :extend or :recall | :owner_waiting                   | _         => none
+  :welcome_home or :extend or :recall | :owner_at_home                   | _         => "It's already back with you."
+  :welcome_home or :extend or :recall | _                                | _         => only_owner
 }
 
 const only_owner = "Only its owner can do that."

@@ -47,11 +47,11 @@ const only_for_admins = """
 // prints a line to add here, and a release waits for that.
 fn set_up_users(name: Str) -> Customer {
   (user, signed_out, admin) = (founder(name), joined("old-{name}"), signed_in("admin"))
-  friend = classmate(user, "friend-{name}")
-  lend_things_round(name, user, friend)
   expect signed_out.post("/_calls/sign_out", "").status() == 204
   ((clerk, _), (leaver, leaver_id)) =
     (invited("clerk-{name}", :staff), invited("left-{name}", :staff))
+  friend = classmate(user, "friend-{name}")
+  lend_things_round(name, user, friend)
   Customer {
     people: [user, friend],
     staff: [copy admin, copy clerk],  // They may see every user's data.
@@ -68,6 +68,8 @@ fn lend_things_round(name: Str, owner: TestClient, friend: TestClient) {
   owner.send(Server.holding.decline(id, card_for(owner, id).asks[0].parent.id))
   hand(id, owner, friend, day(5, 1))
   friend.send(Server.holding.pass_on(seen_by(friend, id)))
+  owner.send(Server.owning.extend(seen_by(owner, id), day(7, 1)))
+  owner.send(Server.owning.set_wanted_back(seen_by(owner, id), true))
   friend.send(Server.holding.bring_home(seen_by(friend, id), "On Tuesday"))
   owner.send(Server.owning.welcome_home(seen_by(owner, id)))
 }

@@ -107,6 +107,23 @@ pub fn Item.come_home(edit self, today: Date) {
   @take_off_board()
 }
 
+// Every loan that would end sooner moves too, so that none outlasts the one it came from.
+pub fn Item.extend(edit self, until: Date) {
+  @terms.back_by = later_of(@terms.back_by, until)
+  @loans = @loans.map(loan => Loan { ..loan, until: later_of(loan.until, until) })
+  @is_wanted_back = false
+}
+
+fn later_of(a: Date, b: Date) -> Date {
+  if a < b { b } else { a }
+}
+
+// This stops the item going any further, but leaves the holder's date as they agreed it.
+pub fn Item.recall(edit self) {
+  @is_wanted_back = true
+  if @plan is not :bring_home(_) { @take_off_board() }
+}
+
 // Drops any request, promise or offer whose date has passed.
 pub fn Item.drop_lapsed(edit self, today: Date) {
   @requests.retain(request => request.until >= today)

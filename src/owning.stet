@@ -75,6 +75,39 @@ export mutation welcome_home(user: User, edit db: State, edit tx: Tx, seen: Seen
   db.put_item(me.class_id, seen.value.id, item)
 }
 
+// Gives the holder more time.
+export mutation extend(
+  user: User,
+  edit db: State,
+  edit tx: Tx,
+  seen: Seen<Summary>,
+  back_by: Date,
+) {
+  me = access.parent(db, user.id, tx.now)
+  var item = cards.item_as_seen(db, me, :extend, seen)
+  check_return_date(back_by, me.today)
+  if back_by <= item.due() {
+    fail calls.invalid("Choose a later date than the one they have now.", field: "back_by")
+  }
+
+  item.extend(back_by)
+  db.put_item(me.class_id, seen.value.id, item)
+}
+
+// Asks for the item back early, or says that there's no hurry after all.
+export mutation set_wanted_back(
+  user: User,
+  edit db: State,
+  edit tx: Tx,
+  seen: Seen<Summary>,
+  is_wanted: Bool,
+) {
+  me = access.parent(db, user.id, tx.now)
+  var item = cards.item_as_seen(db, me, :recall, seen)
+  if is_wanted { item.recall() } else { item.is_wanted_back = false }
+  db.put_item(me.class_id, seen.value.id, item)
+}
+
 fn check_return_date(back_by: Date, today: Date) {
   if back_by < today {
     fail calls.invalid("That date has already passed.", field: "back_by")

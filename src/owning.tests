@@ -1,7 +1,9 @@
 import server/scenarios { TestClient }
 import ../share/kinds { Kind }
+import ./borrowing { asks, class_with_sling, confirms, hand, says_yes }
 import ./cards { Card }
 import ./classes { classmate, founder }
+import ./holding { relists }
 import ./item { day }
 import ./main { play }
 import ./board
@@ -81,5 +83,44 @@ test "each parent can have 50 items" {
     for number in 1..=50 { _ = lend(ann, "Vest {number}") }
     expect lend(ann, "One more") fails e and e.message.contains("up to 50 things")
     _ = lend(classmate(ann, "Bo"), "Bo's first")
+  })
+}
+
+test "only the owner gives more time, and every loan that would end sooner gets it" {
+  play(() => {
+    (ann, bo, cy, id) = class_with_sling()
+    hand(id, ann, bo, day(5, 1))
+    relists(bo, id)
+    hand(id, bo, cy, day(4, 1))
+    expect cy.send(Server.owning.extend(seen_by(cy, id), day(4, 9))) fails e
+      and e.kind is :forbidden
+    expect ann.send(Server.owning.extend(seen_by(ann, id), day(4, 1))) fails e
+      and e.field == "back_by"
+
+    ann.send(Server.owning.extend(seen_by(ann, id), day(4, 9)))
+    expect card_for(ann, id).chain.map(it => it.until) == [day(5, 1), day(4, 9)]
+    expect card_for(ann, id).item.terms.back_by == day(6, 1)
+    ann.send(Server.owning.extend(seen_by(ann, id), day(7, 1)))
+    expect card_for(ann, id).chain.map(it => it.until) == [day(7, 1), day(7, 1)]
+    expect card_for(ann, id).item.terms.back_by == day(7, 1)
+  })
+}
+
+test "asking for an item back stops it being passed on, but doesn't shorten the loan" {
+  play(() => {
+    (ann, bo, cy, id) = class_with_sling()
+    hand(id, ann, bo, day(5, 1))
+    relists(bo, id)
+    asks(cy, id, day(5, 1))
+    says_yes(bo, id)
+    ann.send(Server.owning.set_wanted_back(seen_by(ann, id), true))
+    expect confirms(cy, id) fails e and e.kind is :forbidden
+    expect relists(bo, id) fails e and e.message == "Its owner has asked for it back."
+    expect bo.send(Server.owning.set_wanted_back(seen_by(bo, id), false)) fails e
+      and e.kind is :forbidden
+    expect card_for(bo, id).item.due == day(5, 1)
+
+    ann.send(Server.owning.set_wanted_back(seen_by(ann, id), false))
+    relists(bo, id)
   })
 }
