@@ -136,9 +136,13 @@ table refusal_for(action: Action, who: Part, stage: Stage) -> Str? {
   :remove or :set_terms               | :owner_waiting                   | _         => "Wait until it's back with you."
   :remove or :set_terms               | _                                | _         => only_owner
 
+  :accept                             | :owner_at_home or :borrower      | :on_offer => none
   :accept                             | :owner_at_home or :borrower      | :promised => "You've already promised it."
-  :accept or :decline or :keep        | :owner_at_home or :borrower      | _         => none
-  :accept or :decline or :keep        | _                                | _         => only_holder
+  :accept                             | :owner_at_home or :borrower      | _         => "It isn't on offer."
+  :accept                             | _                                | _         => only_holder
+
+  :decline or :keep                   | :owner_at_home or :borrower      | _         => none
+  :decline or :keep                   | _                                | _         => only_holder
 
   :ask                                | :owner_at_home or :owner_waiting | _         => "That's your own."
   :ask                                | :borrower                        | _         => "You already have it."

@@ -41,7 +41,7 @@ test "an item can't be passed on if its owner forbade that" {
     expect relists(bo, id) fails e and e.message == "Its owner doesn't want it passed on."
     expect asks(cy, id, day(4, 1)) fails e and e.kind is :forbidden
     expect bo.send(Server.holding.accept(id, earlier_ask, "")) fails e
-      and e.message == no_longer_asking
+      and e.message == "It isn't on offer."
     expect confirms(cy, id) fails e and e.kind is :forbidden
   })
 }

@@ -2,6 +2,7 @@
 // access.stet says who may take a step, and item_rules.stet what no step may ever do.
 import time { Date }
 import ../share/kinds { Kind }
+import ./item_rules
 
 pub type ItemName = Text
   where not it.is_blank() and it.char_count() <= 60, "Say what it is, in up to 60 characters."
@@ -109,6 +110,8 @@ pub fn Item.come_home(edit self, today: Date) {
 
 // Every loan that would end sooner moves too, so that none outlasts the one it came from.
 pub fn Item.extend(edit self, until: Date) {
+  claim if item_rules.loans_end_in_time(old self) { item_rules.loans_end_in_time(self) }
+
   @terms.back_by = later_of(@terms.back_by, until)
   @loans = @loans.map(loan => Loan { ..loan, until: later_of(loan.until, until) })
   @is_wanted_back = false

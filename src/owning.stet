@@ -27,7 +27,7 @@ export mutation add(
   }
 
   id = tx.new_id()
-  db.put_item(me.class_id, id, Item { owner_id: me.id, details, terms })
+  db.add_item(me.class_id, id, Item { owner_id: me.id, details, terms })
   id
 }
 

@@ -24,6 +24,10 @@ pub type State {
 
 pub State is store.Tables
 
+pub fn State.add_item(edit self, class_id: Str, id: Str, item: Item) {
+  @items.insert((class_id, id), Private(class_id, item))
+}
+
 pub fn State.put_item(edit self, class_id: Str, id: Str, item: Item) {
   @items.put((class_id, id), Private(class_id, item))
 }

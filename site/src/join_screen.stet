@@ -26,6 +26,7 @@ pub view FindYourClass() {
         <p>"Each class has its own board, which only its parents can see."</p>
       </hgroup>
     </header>
+    // allow(unchecked-edit): The code comes from the invitation link, and replaces nothing.
     <form class="card" on.submit={await Server.classes.join(form)}>
       <h2>"Someone gave me a code"</h2>
       <Field
