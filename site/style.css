@@ -32,3 +32,6 @@ fieldset[name=code] { display: contents }
 
 .thumbnail-row { position: relative; display: flex; gap: 1rem; align-items: center }
 .thumbnail-row > .drawing { width: 4rem; height: 4rem; border-radius: var(--radius) }
+
+/* Text that someone wrote, with their line breaks. */
+.typed { white-space: pre-line }

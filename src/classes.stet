@@ -1,5 +1,6 @@
 // Starting a class, joining one, and who is in it.
 import calls
+import time { Date }
 import tzdata
 import server/backend { Now, Tx, User }
 import ./access
@@ -28,6 +29,10 @@ export query mine(user: User, db: State, now: Now) -> MyClass {
 export query my_class_name(user: User, db: State) -> Text? {
   (_, class) = try access.class_of(db, user.id)
   class.name
+}
+
+export query today(user: User, db: State, now: Now) -> Date {
+  access.parent(db, user.id, now).today
 }
 
 export mutation start(user: User, edit db: State, edit tx: Tx, time_zone: Text, name: ClassName) {

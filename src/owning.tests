@@ -1,4 +1,5 @@
-import server/scenarios { TestClient }
+import test_tabs { css }
+import server/scenarios { TestClient, wait }
 import ../share/kinds { Kind }
 import ./borrowing { asks, class_with_sling, confirms, hand, says_yes }
 import ./cards { Card }
@@ -122,5 +123,46 @@ test "asking for an item back stops it being passed on, but doesn't shorten the 
 
     ann.send(Server.owning.set_wanted_back(seen_by(ann, id), false))
     relists(bo, id)
+  })
+}
+
+// ## Through the page
+
+test "an owner lends something once, whatever the network does" with test_tabs {
+  play(() => {
+    ann = founder("Ann")
+    tab = ann.open_tab("/")
+    tab.click("Lend something")
+    tab.type("What is it?", "Baby bath")
+    tab.click("Bath time")
+    tab.click("It can be passed on")
+    tab.type("How should it be looked after?", "No bleach")
+    tab.type("Back with you by", "2027-02-01")
+    tab.click("Put it on the board")
+    expect tab.is_visible("That date has already passed.")
+
+    tab.type("Back with you by", "2027-09-15")
+    tab.set_network(each(:ok, :lost_reply(1)))
+    tab.click("Put it on the board")
+    wait(45s)
+    expect tab.texts(css(".tag li"))
+      == ["Home by September 15, 2027", "No passing on: straight home afterwards", "No bleach"]
+    expect ann.send(Server.board.all()).map(card => card.item.details.kind) == [:bathing]
+  })
+}
+
+test "an owner renames an item, and then removes it" with test_tabs {
+  play(() => {
+    ann = founder("Ann")
+    tab = ann.open_tab("/items/{lend(ann, "Sling")}")
+    tab.click("More")
+    tab.click("Edit the description")
+    tab.type("What is it?", "Ring sling")
+    tab.click("Save")
+    expect tab.texts(css("h1")) == ["Ring sling"]
+    tab.click("More")
+    tab.click("Remove")
+    tab.click("Remove it")
+    expect tab.address() == "/" and tab.count(css(".tile")) == 0
   })
 }

@@ -7,6 +7,8 @@ import ./account_screen
 import ./board_screen
 import ./class_screen
 import ./join_screen { FindYourClass }
+import ./item_screen
+import ./lend_screen
 import ./people_screen
 import ./reset_screens
 import ./welcome { Welcome }
