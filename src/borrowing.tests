@@ -1,5 +1,6 @@
 import tasks
-import server/scenarios { TestClient, kill, start, wait }
+import test_tabs { BrowserTab, css }
+import server/scenarios { TestClient, becomes_true, kill, start, wait }
 import ./classes { classmate, founder }
 import ./holding
 import ./item { Terms, day }
@@ -160,5 +161,67 @@ test "a confirmation outlasts a restart, and can safely be sent again" {
     start([])
     expect holder_name(ann, id) == "Bo"
     same_call.send(confirming)
+  })
+}
+
+// ## Through the page
+
+// Waits for an item's screen to say what happens next.
+pub fn expect_next_step(tab: BrowserTab, headline: Str, detail: Str) {
+  expect becomes_true(15s, () => tab.is_visible(headline))
+  expect tab.texts(css(".next-step hgroup p")) == [detail]
+}
+
+test "a parent asks, the owner says yes, and the parent confirms" with test_tabs {
+  play(() => {
+    (ann, bo, cy, id) = class_with_sling()
+    asker = bo.open_tab("/")
+    asker.click("Sling")
+    expect_next_step(asker, "Free to borrow until Jun 1", "You'd collect it from Ann.")
+    asker.click("Ask to borrow it")
+    asker.type("Until when?", "2027-06-02")
+    asker.click("Send my request")
+    expect asker.is_visible("It has to be back before then.")
+    asker.type("Until when?", "2027-05-01")
+    asker.type("A message, if you like", "For our holiday")
+    asker.click("Send my request")
+    expect_next_step(asker, "Waiting for Ann to answer", "You've asked for it until May 1.")
+
+    asks(cy, id, day(4, 1))
+    owner = ann.open_tab("/items/{id}")
+    expect_next_step(owner, "2 parents are asking for it", "You choose who has it next.")
+    expect owner.texts(css(".requests strong")) == ["Bo, until May 1", "Cy, until Apr 1"]
+    owner.click("Say yes to Bo")
+    owner.type("When will you hand it over?", "On Tuesday")
+    owner.click("Promise it")
+    expect_next_step(owner, "Next: hand it to Bo", "It stays in your name until Bo confirms.")
+
+    expect_next_step(
+      asker,
+      "Ann said yes",
+      "Confirm once it's in your hands. It's then yours until May 1.",
+    )
+    expect asker.texts(css(".message")) == ["Bo: For our holiday", "Ann: On Tuesday"]
+    asker.click("I've got it")
+    asker.click("Yes, I have it")
+    expect_next_step(
+      asker,
+      "Next: back to Ann by May 1",
+      "If you finish early, you can pass it on.",
+    )
+    expect_next_step(owner, "With Bo until May 1", "It comes back to you after that.")
+  })
+}
+
+test "a request can be turned down, or taken back" with test_tabs {
+  play(() => {
+    (ann, bo, cy, id) = class_with_sling()
+    asks(bo, id, day(5, 1))
+    asks(cy, id, day(4, 1))
+    owner = ann.open_tab("/items/{id}")
+    owner.click("Not this time, Bo")
+    expect owner.texts(css(".requests strong")) == ["Cy, until Apr 1"]
+    cy.open_tab("/items/{id}").click("I don't need it now")
+    expect_next_step(owner, "On the board until Jun 1", "Nobody has asked for it yet.")
   })
 }

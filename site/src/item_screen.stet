@@ -2,10 +2,14 @@
 import icons { Icon }
 import locale
 import ../../src/board
-import ../../src/cards { Summary }
+import ../../src/cards { Card, Person, Summary }
+import ./asker_buttons { AskerButtons }
+import ./badges { TimeLeftBadge }
 import ./drawings { Drawing }
 import ./layout { Shell }
+import ./next_step
 import ./owner_menu { OwnerMenu }
+import ./request_list { RequestList }
 import ./wording
 
 view ItemScreen(id: Text) at "/items/{id}" in Shell {
@@ -24,9 +28,36 @@ view ItemScreen(id: Text) at "/items/{id}" in Shell {
       if @card.allowed.has(:describe) { <OwnerMenu card={@card}/> }
     </div>
     <div class="panels">
+      <NextStepPanel card={@card}/>
       <ConditionsTag item={@card.item}/>
     </div>
   </main>
+}
+
+view NextStepPanel(card: Card) {
+  live step = next_step.of(card)
+
+  <div class="card stack next-step">
+    <div class="row">
+      <hgroup><h2>{@step.headline}</h2><p>{@step.detail}</p></hgroup>
+      if card.item.stage != :at_home { <TimeLeftBadge card={card}/> }
+    </div>
+    if card.handover is some(handover) {
+      <Message from={handover.receiver} text={handover.message}/>
+      <Message from={card.item.holder} text={handover.reply}/>
+    }
+    <Message from={card.item.holder} text={card.return_note}/>
+    if card.item.holder.is_me and not card.asks.is_empty() { <RequestList card={card}/> }
+    <div class="row buttons">
+      <AskerButtons card={card}/>
+    </div>
+  </div>
+}
+
+view Message(from: Person, text: Str) {
+  if not text.is_blank() {
+    <p class="message typed" class.mine={from.is_me}><strong>"{from.name}: "</strong>{text}</p>
+  }
 }
 
 // This looks like a luggage tag, since it goes wherever the item does.
