@@ -1,5 +1,8 @@
+import test_tabs { css }
 import server/scenarios { TestClient, wait }
-import ./borrowing { asks, class_with_sling, confirms, hand, holder_name, says_yes }
+import ./borrowing {
+  asks, class_with_sling, confirms, expect_next_step, hand, holder_name, says_yes,
+}
 import ./classes { classmate }
 import ./item { day }
 import ./main { play }
@@ -103,5 +106,95 @@ test "a chain is shown to those who are in it, and afterwards only to the owner"
     expect everyone.map(parent => card_for(parent, id).chain.size) == [1, 1, 0]
     ann.send(Server.owning.welcome_home(seen_by(ann, id)))
     expect everyone.map(parent => card_for(parent, id).past_chains.size) == [1, 0, 0]
+  })
+}
+
+// ## Through the page
+
+test "a borrower who finishes early passes it on, and the owner can follow" with test_tabs {
+  play(() => {
+    (ann, bo, cy, id) = class_with_sling()
+    hand(id, ann, bo, day(5, 1))
+    (owner, holder) = (ann.open_tab("/items/{id}"), bo.open_tab("/items/{id}"))
+    expect cy.open_tab("/").texts(css(".taken p")) == ["Ann's, with Bo · due May 1"]
+    holder.click("Pass it on")
+    holder.click("Put it on the board")
+    expect_next_step(holder, "Next: another parent, or back to Ann by May 1", "It's on the board.")
+    expect_next_step(owner, "Bo is offering it on", "Whoever has it, it's due back by May 1.")
+    expect cy.open_tab("/").texts(css(".tile p")) == ["Ann's, with Bo · until May 1"]
+
+    asks(cy, id, day(4, 1), "Yes please")
+    expect_next_step(
+      holder,
+      "1 parent is asking for it",
+      "Choose who has it next, or take it back to Ann by May 1.",
+    )
+    holder.click("Say yes to Cy")
+    holder.click("Promise it")
+    expect_next_step(holder, "Next: hand it to Cy", "It stays in your name until Cy confirms.")
+    expect_next_step(owner, "Bo is passing it to Cy", "It will then be due on Apr 1.")
+    expect owner.count(css(".message")) == 0
+
+    holder.click("Call it off")
+    holder.click("Take it off the board")
+    expect_next_step(owner, "With Bo until May 1", "It comes back to you after that.")
+  })
+}
+
+test "an item that can't be passed on goes home, and is lent again" with test_tabs {
+  play(() => {
+    (ann, bo, _, id) = class_with_sling(may_pass_on: false)
+    hand(id, ann, bo, day(5, 1))
+    holder = bo.open_tab("/items/{id}")
+    expect_next_step(holder, "Next: back to Ann by May 1", "It can't be passed on.")
+    expect holder.texts(css(".next-step button")) == ["Give it back"]
+    holder.click("Give it back")
+    holder.type("When will you hand it over?", "On Tuesday")
+    holder.click("Tell Ann")
+    expect_next_step(
+      holder,
+      "Next: hand it back to Ann",
+      "It stays in your name until Ann confirms.",
+    )
+
+    owner = ann.open_tab("/items/{id}")
+    expect owner.is_visible("Bo is bringing it back") and owner.is_visible("Bo: On Tuesday")
+    owner.click("It's back with me")
+    owner.click("Yes, I have it")
+    owner.click("Lend it again")
+    owner.type("Back with you by", "2027-08-01")
+    owner.click("Offer it")
+    expect_next_step(owner, "On the board until Aug 1", "Nobody has asked for it yet.")
+    expect owner.texts(css(".tag li"))[1..]
+      == ["No passing on: straight home afterwards", "Wash cold"]
+  })
+}
+
+test "a holder is told when they're late, given more time, or asked for the item" with test_tabs {
+  play(() => {
+    (ann, bo, _, id) = class_with_sling()
+    hand(id, ann, bo, day(3, 1))
+    wait(40h)
+    (owner, holder) = (ann.open_tab("/items/{id}"), bo.open_tab("/items/{id}"))
+    expect_next_step(holder, "Next: back to Ann, as soon as you can", "It was due on Mar 1.")
+    expect_next_step(owner, "Still with Bo", "It was due back on Mar 1.")
+    expect holder.is_visible("2 days late") and not holder.is_visible("Pass it on")
+
+    owner.click("Give more time")
+    owner.type("New date", "2027-04-01")
+    owner.click("Move the date")
+    owner.click("Ask for it back")
+    owner.click("Ask for it")
+    expect_next_step(
+      holder,
+      "Next: back to Ann, who would like it early",
+      "Your loan runs until Apr 1.",
+    )
+    owner.click("No hurry after all")
+    expect_next_step(
+      holder,
+      "Next: back to Ann by Apr 1",
+      "If you finish early, you can pass it on.",
+    )
   })
 }

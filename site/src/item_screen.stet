@@ -6,8 +6,10 @@ import ../../src/cards { Card, Person, Summary }
 import ./asker_buttons { AskerButtons }
 import ./badges { TimeLeftBadge }
 import ./drawings { Drawing }
+import ./holder_buttons { HolderButtons }
 import ./layout { Shell }
 import ./next_step
+import ./owner_buttons { OwnerButtons }
 import ./owner_menu { OwnerMenu }
 import ./request_list { RequestList }
 import ./wording
@@ -49,6 +51,8 @@ view NextStepPanel(card: Card) {
     <Message from={card.item.holder} text={card.return_note}/>
     if card.item.holder.is_me and not card.asks.is_empty() { <RequestList card={card}/> }
     <div class="row buttons">
+      if card.item.owner.is_me { <OwnerButtons card={card}/> }
+      if card.item.holder.is_me { <HolderButtons card={card}/> }
       <AskerButtons card={card}/>
     </div>
   </div>
