@@ -5,6 +5,7 @@ import ../../src/board
 import ../../src/cards { Card, Person, Summary }
 import ./asker_buttons { AskerButtons }
 import ./badges { TimeLeftBadge }
+import ./chain_of_hands { ChainOfHands, PastChains }
 import ./drawings { Drawing }
 import ./holder_buttons { HolderButtons }
 import ./layout { Shell }
@@ -33,6 +34,8 @@ view ItemScreen(id: Text) at "/items/{id}" in Shell {
       <NextStepPanel card={@card}/>
       <ConditionsTag item={@card.item}/>
     </div>
+    <ChainOfHands card={@card}/>
+    <PastChains card={@card}/>
   </main>
 }
 

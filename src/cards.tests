@@ -1,0 +1,45 @@
+import test_tabs { css }
+import server/scenarios { wait }
+import ./borrowing { class_with_sling, hand }
+import ./holding { relists }
+import ./item { day }
+import ./main { play }
+import ./owning { seen_by }
+
+with scenarios, test_tabs
+
+test "the owner sees the whole chain of hands, drawn to scale, and keeps it afterwards" {
+  play(() => {
+    (ann, bo, cy, id) = class_with_sling()
+    ten_days = Terms { back_by: day(3, 11), may_pass_on: true, care: "" }
+    ann.send(Server.owning.set_terms(seen_by(ann, id), ten_days))
+    hand(id, ann, bo, day(3, 10))
+    wait(48h)
+    relists(bo, id)
+    hand(id, bo, cy, day(3, 8))
+    wait(24h)
+
+    tab = ann.open_tab("/items/{id}")
+    expect tab.texts(css(".chain strong")) == ["Lent by you", "Bo", "Cy has it now", "Home to you"]
+    expect tab.texts(css(".chain small")) == [
+      "on Mar 1",
+      "Mar 1 to Mar 3 · lent until Mar 10",
+      "since Mar 3 · lent until Mar 8",
+      "by Mar 8",
+    ]
+
+    // A day is a tenth of the scale.
+    bars = [
+      ("li:nth-child(2) .agreed", "left: 0%; width: 90%;"),
+      ("li:nth-child(2) .held", "left: 0%; width: 20%;"),
+      (".current .agreed", "left: 20%; width: 50%;"),
+      (".current .held", "left: 20%; width: 10%;"),
+    ]
+    for (bar, style) in bars { expect tab.attribute(css(bar), "style") == style }
+
+    tab.click("It's back with me")
+    tab.click("Yes, I have it")
+    expect not tab.is_visible("Chain of hands")
+    expect tab.texts(css(".past li")) == ["Bo (Mar 1 to Mar 3) → Cy (Mar 3 to Mar 4) → home"]
+  })
+}
