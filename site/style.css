@@ -35,3 +35,10 @@ fieldset[name=code] { display: contents }
 
 /* Text that someone wrote, with their line breaks. */
 .typed { white-space: pre-line }
+
+.shell nav a { position: relative }
+.count { min-width: 1.15rem; padding-inline: .3rem; border-radius: 1rem; background: var(--primary); color: var(--primary-foreground); font-size: .72rem; font-weight: 700; line-height: 1.15rem; text-align: center }
+
+@media (max-width: 48rem) {
+  .count { position: absolute; top: .125rem; left: calc(50% + .4rem) }
+}

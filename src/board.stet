@@ -14,6 +14,21 @@ export query one(user: User, db: State, now: Now, id: Text) -> Card {
   cards.card(db, me, id, access.item_to(db, me, :look, id))
 }
 
+// The items that a parent has a part in. Those that need them come first, and then the soonest due.
+pub data MyGear { holding: List<Card>, asked_for: List<Card>, own: List<Card> }
+
+export query mine(user: User, db: State, now: Now) -> MyGear {
+  everything = class_cards(db, access.parent(db, user.id, now))
+    .sorted_by(card => (not card.needs_me, card.item.due))
+  MyGear {
+    holding: everything.filter(card => card.item.holder.is_me and not card.item.owner.is_me),
+    asked_for: everything.filter(
+      card => card.asks.any(ask => ask.parent.is_me) or card.allowed.has(:receive)
+    ),
+    own: everything.filter(card => card.item.owner.is_me),
+  }
+}
+
 fn class_cards(db: State, me: Parent) -> List<Card> {
   access.items(db, me).map((id, item) => cards.card(db, me, id, item))
 }

@@ -1,6 +1,9 @@
 import test_tabs { css }
 import server/scenarios
+import ./borrowing { asks, class_with_sling, hand, says_yes }
 import ./classes { classmate, founder }
+import ./holding { relists }
+import ./item { day }
 import ./main { play }
 import ./owning { lend }
 
@@ -26,8 +29,45 @@ test "the board lists what's on offer, newest first, and can be searched and fil
   })
 }
 
-test "an empty board says what to do" {
+test "each empty screen says what to do" {
   play(() => {
-    expect founder("Ann").open_tab("/").is_visible("Invite the rest of your class")
+    tab = founder("Ann").open_tab("/")
+    expect tab.is_visible("Invite the rest of your class")
+    tab.click("Borrowing")
+    expect tab.is_visible("See what's on the board")
+    tab.click("Lending")
+    expect tab.is_visible("You haven't lent anything yet.") and tab.count(css(".count")) == 0
+  })
+}
+
+test "each parent's own lists say where everything goes next, with what needs them first" {
+  play(() => {
+    (ann, bo, cy, sling) = class_with_sling()
+    (bath, cot, pram, vest) =
+      (lend(ann, "Bath"), lend(ann, "Cot"), lend(bo, "Pram"), lend(ann, "Vest"))
+    hand(sling, ann, bo, day(5, 1))
+    relists(bo, sling)
+    hand(sling, bo, cy, day(3, 5))
+    hand(bath, ann, cy, day(3, 4))
+    asks(cy, cot, day(4, 1))
+    asks(cy, pram, day(4, 1))
+    says_yes(bo, pram)
+    asks(bo, vest, day(4, 1))
+
+    borrower = cy.open_tab("/borrowing")
+    expect borrower.texts(css(".gear a")) == ["Bath", "Sling", "Pram", "Cot"]
+    expect borrower.texts(css(".headline")) == [
+      "Next: back to Ann by Mar 4",
+      "Next: back to Ann by Mar 5",
+      "Bo said yes",
+      "Waiting for Ann to answer",
+    ]
+    expect borrower.texts(css("[href='/borrowing'] .count")) == ["2"]
+
+    owner = ann.open_tab("/lending")
+    expect owner.texts(css(".gear a")) == ["Bath", "Sling", "Vest", "Cot"]
+    expect owner.texts(css(".route")) == ["You → Cy", "You → Bo → Cy"]
+    expect owner.texts(css("[href='/lending'] .count")) == ["2"]
+    expect bo.open_tab("/borrowing").texts(css(".gear a")) == ["Vest"]
   })
 }

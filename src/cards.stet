@@ -40,6 +40,7 @@ pub data Card {
   return_note: Text,
   chain: List<Hand>,
   past_chains: List<List<Hand>>,  // newest first
+  needs_me: Bool,
   today: Date,
   allowed: List<Action>,
 }
@@ -54,6 +55,7 @@ pub fn card(db: State, me: Parent, id: Str, item: Item) -> Card {
     return_note: return_note(me, item),
     chain: if access.may_see_chain(me, item) { chain(db, me, item.loans, none) } else { [] },
     past_chains: past_chains(db, me, item),
+    needs_me: item.is_waiting_for(me.id, me.today),
     today: me.today,
     allowed: access.allowed(me, item),
   }

@@ -79,6 +79,21 @@ pub fn Item.loan_end(self, request: Request) -> Date {
   if request.until < @due() { request.until } else { @due() }
 }
 
+// A holder is nudged from this many days before their date.
+pub const days_of_warning = 3
+
+// Whether the next move is this parent's.
+pub fn Item.is_waiting_for(self, parent_id: Str, today: Date) -> Bool {
+  is_holder = parent_id == @holder_id()
+  is_due =
+    not @is_home() and (@is_wanted_back or time.days_between(today, @due()) <= days_of_warning)
+  match @plan {
+    :hand_over(_) => is_holder or @is_promised_to(parent_id)
+    :bring_home(_) => is_holder or parent_id == @owner_id
+    :keep | :offer => is_holder and (is_due or not @requests.is_empty())
+  }
+}
+
 // ## Steps
 
 pub fn Item.take_off_board(edit self) {

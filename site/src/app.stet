@@ -9,6 +9,7 @@ import ./class_screen
 import ./join_screen { FindYourClass }
 import ./item_screen
 import ./lend_screen
+import ./my_gear_screens
 import ./people_screen
 import ./reset_screens
 import ./welcome { Welcome }

@@ -6,6 +6,7 @@ import widgets/dialog
 import widgets/menus
 import widgets/toasts
 import ../../src/account
+import ../../src/board
 import ./sign_in { SignInAgain }
 
 // Goes around every screen.
@@ -27,6 +28,12 @@ pub view Shell(children: view()) in Layout {
   live name = await Server.account.my_name()
   live is_staff = await Server.account.is_staff()
 
+  // This isn't awaited, since it's refused for someone who has no class yet.
+  live gear = Server.board.mine()
+  live to_do_as_borrower =
+    @gear.map(it => (it.holding + it.asked_for).count(card => card.needs_me)) else 0
+  live to_do_as_owner = @gear?.own.count(card => card.needs_me) else 0
+
   // Shows what the rest of the class has done meanwhile.
   task live { await Server.follow_changes() }
 
@@ -43,6 +50,10 @@ pub view Shell(children: view()) in Layout {
       <a class="brand" href="/"><Icon name={icons.baby}/>"Back Before the Next Baby"</a>
       <nav>
         <NavLink to="" icon={icons.layout_grid}>"Board"</NavLink>
+        <NavLink to="borrowing" icon={icons.hand_heart} count={@to_do_as_borrower}>
+          "Borrowing"
+        </NavLink>
+        <NavLink to="lending" icon={icons.tag} count={@to_do_as_owner}>"Lending"</NavLink>
         <NavLink to="class" icon={icons.users}>"Class"</NavLink>
       </nav>
       <div class="row">
@@ -58,12 +69,17 @@ pub view Shell(children: view()) in Layout {
   </div>
 }
 
-view NavLink(to: Str, icon: icons.Drawing, children: view()) {
+view NavLink(to: Str, icon: icons.Drawing, count: Int = 0, children: view()) {
   live is_current = (router.segments().first() else "") == to
 
-  <a href={if to.is_empty() { "/" } else { "/{to}" }} aria-current={if @is_current { "page" }}>
+  <a
+    href={if to.is_empty() { "/" } else { "/{to}" }}
+    aria-current={if @is_current { "page" }}
+    title={if count > 0 { "{count} for you to look at" }}
+  >
     <Icon name={icon}/>
     children()
+    if count > 0 { <span class="count" aria-hidden="true">"{count}"</span> }
   </a>
 }
 

@@ -1,0 +1,75 @@
+// What a parent is borrowing, and what they're lending.
+import icons { Icon }
+import ../../src/board
+import ../../src/cards { Card }
+import ./badges { TimeLeftBadge }
+import ./drawings { Drawing }
+import ./layout { Shell }
+import ./next_step
+
+view BorrowingScreen() at "/borrowing" in Shell {
+  live gear = await Server.board.mine()
+
+  <title>"Borrowing"</title>
+  <main class="flow">
+    <h1>"What you're borrowing"</h1>
+    if @gear.holding.is_empty() and @gear.asked_for.is_empty() {
+      <div class="empty">
+        <p>"You aren't borrowing anything."</p>
+        <a href="/">"See what's on the board"</a>
+      </div>
+    }
+    <GearGroup title="With you now" cards={@gear.holding}/>
+    <GearGroup title="Asked for" cards={@gear.asked_for}/>
+  </main>
+}
+
+view LendingScreen() at "/lending" in Shell {
+  live gear = await Server.board.mine()
+
+  <title>"Lending"</title>
+  <main class="flow">
+    <header>
+      <h1>"What you're lending"</h1>
+      <a class="button primary" href="/lend"><Icon name={icons.plus}/>"Lend something"</a>
+    </header>
+    if @gear.own.is_empty() { <p class="empty">"You haven't lent anything yet."</p> }
+    <GearGroup title="Out with the class" cards={@gear.own.filter(card => not card.item.is_home)}/>
+    <GearGroup title="At home" cards={@gear.own.filter(card => card.item.is_home)}/>
+  </main>
+}
+
+view GearGroup(title: Str, cards: List<Card>) {
+  if cards.is_empty() { return }
+  <div class="stack">
+    <h2>{title}</h2>
+    <ul class="gear">
+      for card in cards { <GearRow card={card}/> }
+    </ul>
+  </div>
+}
+
+view GearRow(card: Card) {
+  live step = next_step.of(card)
+
+  <li class="card thumbnail-row" class.needs-me={card.needs_me}>
+    <Drawing kind={card.item.details.kind}/>
+    <div class="parts">
+      <div>
+        <h3><a class="covering" href="/items/{card.id}">{card.item.details.name}</a></h3>
+        if not card.chain.is_empty() { <p class="muted route">{route(card)}</p> }
+      </div>
+      <div><p class="headline">{@step.headline}</p><p class="muted">{@step.detail}</p></div>
+      <div class="row">
+        if card.needs_me { <span class="badge primary">"Your move"</span> }
+        if card.item.stage != :at_home { <TimeLeftBadge card={card}/> }
+      </div>
+    </div>
+  </li>
+}
+
+// Such as "You → Bo → Cy".
+fn route(card: Card) -> Text {
+  people = [card.item.owner].list() + card.chain.map(hand => hand.parent)
+  people.map(person => if person.is_me { Text("You") } else { person.name }).join(" → ")
+}
