@@ -6,6 +6,7 @@
 :root {
   --radius: 14px;
   --font-size: 16px;
+  --spacing: 4.5px;
   --font-heading: "Iowan Old Style", Charter, "Bitstream Charter", Georgia, serif;
 }
 
@@ -14,7 +15,11 @@
 }
 
 main { overflow-wrap: anywhere }
-.brand { font-family: var(--font-heading) }
+.brand, h2, h3 { font-family: var(--font-heading) }
+h2 { font-size: 1.3rem }
+.flow > section { border-top: 1px solid var(--border) }
+.flow > form.card { max-width: none }
+.list > li { align-items: center }
 .class-code { padding: 1rem; border-radius: var(--radius); background: var(--muted); font: 600 clamp(1.2rem, 6vw, 1.8rem) ui-monospace, monospace; letter-spacing: .08em; text-align: center; user-select: all }
 
 .sign-in { width: 100%; max-width: 24rem; margin-inline: auto }
@@ -31,6 +36,7 @@ fieldset[name=code] { display: contents }
 .covering:hover { color: var(--primary-text) }
 
 .thumbnail-row { position: relative; display: flex; gap: 1rem; align-items: center }
+.thumbnail-row :is(h3, p) { margin: 0 }
 .thumbnail-row > .drawing { width: 4rem; height: 4rem; border-radius: var(--radius) }
 
 /* Text that someone wrote, with their line breaks. */

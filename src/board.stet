@@ -29,6 +29,16 @@ export query mine(user: User, db: State, now: Now) -> MyGear {
   }
 }
 
+// How many items are waiting for the user. Every screen shows this, even before they have a class.
+pub data ToDo { borrowing: Int = 0, lending: Int = 0 }
+
+export query to_do(user: User, db: State, now: Now) -> ToDo {
+  if access.class_of(db, user.id) is none { return ToDo {} }
+  waiting = class_cards(db, access.parent(db, user.id, now)).filter(card => card.needs_me)
+  lending = waiting.count(card => card.item.owner.is_me)
+  ToDo { borrowing: waiting.size - lending, lending }
+}
+
 fn class_cards(db: State, me: Parent) -> List<Card> {
   access.items(db, me).map((id, item) => cards.card(db, me, id, item))
 }

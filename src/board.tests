@@ -62,6 +62,8 @@ test "each parent's own lists say where everything goes next, with what needs th
       "Bo said yes",
       "Waiting for Ann to answer",
     ]
+    expect borrower.texts(css(".time-left"))
+      == ["3 days left", "4 days left", "4 weeks left", "4 weeks left"]
     expect borrower.texts(css("[href='/borrowing'] .count")) == ["2"]
 
     owner = ann.open_tab("/lending")

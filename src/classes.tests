@@ -56,6 +56,7 @@ test "a newcomer starts a class" with test_tabs {
   play(() => {
     tab = open_tab("/")
     join_by_form(tab, "Ann")
+    expect not tab.is_visible("Join your class first.")
     tab.type("Class name", "Buggy Fit")
     tab.click("Start the class")
     expect tab.is_visible("Buggy Fit")

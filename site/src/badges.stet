@@ -5,11 +5,18 @@ import ../../src/cards { Card }
 import ./wording
 
 pub view TimeLeftBadge(card: Card) {
-  live days = time.days_between(card.today, card.item.due)
+  live due = date_for_me(card)
+  live days = time.days_between(card.today, @due)
 
   <span class="badge time-left" class.danger={@days < 0} class.warning={0 <= @days <= 7}>
-    {wording.time_left(card.item.due, card.today)}
+    {wording.time_left(@due, card.today)}
   </span>
+}
+
+// Someone who has asked for a shorter loan counts down to their own date.
+fn date_for_me(card: Card) -> time.Date {
+  if card.handover is some(handover) and handover.receiver.is_me { return handover.until }
+  card.asks.first_where(ask => ask.parent.is_me)?.until else card.item.due
 }
 
 pub view PassingOnBadge(may_pass_on: Bool) {

@@ -9,6 +9,7 @@
 .tile:hover { translate: 0 -2px; box-shadow: 0 8px 20px #0002 }
 .tile > :global(.drawing) { height: 9.5rem; padding: .75rem }
 .words { display: grid; gap: .25rem; align-content: center; padding: 1rem }
+.words > * { margin: 0 }
 .words h3 { font-size: 1.2rem }
 .words .row { --gap: .375rem; margin-top: .5rem }
 .muted { font-size: .9rem }

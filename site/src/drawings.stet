@@ -19,14 +19,12 @@ pub view Drawing(kind: Kind) {
 }
 
 view Sling() {
-  <path
-    class="soft"
-    d="M39 56C26 36 28 14 39 12l7 3c-8 4-8 20 2 36zM81 56c13-20 11-42 0-44l-7 3c8 4 8 20-2 36z"
-  />
+  <path class="soft" d="M35 48C34 22 45 7 60 7s26 15 25 41h-7c2-20-6-33-18-33S40 28 42 48z"/>
   <path class="paper" d="M45 70l-9 14a5 5 0 0 0 8 5l10-13zM75 70l9 14a5 5 0 0 1-8 5L66 76z"/>
   <circle class="paper" cx="60" cy="37" r="14"/>
   <path d="M52 37q2.5 3 5 0M63 37q2.5 3 5 0M60 23q-1-5 4-5"/>
   <path class="bold" d="M35 45q25 9 50 0c2 22-8 36-25 36S33 67 35 45z"/>
+  <circle class="gold" cx="82" cy="44" r="5"/>
   <path d="M37 56q19 16 41 16M83 56q-9 8-23 13"/>
 }
 

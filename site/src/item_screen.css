@@ -1,6 +1,7 @@
-.heading { display: flex; gap: clamp(1rem, 3vw, 1.75rem); align-items: start }
+.heading { display: flex; gap: clamp(1rem, 3vw, 1.75rem); align-items: start; padding-bottom: .5rem }
 .heading > :global(.drawing) { width: clamp(5rem, 18vw, 11rem); aspect-ratio: 6 / 5; border-radius: calc(var(--radius) * 1.5) }
 .words { display: grid; flex: 1; gap: .375rem; align-self: center }
+.words > *, .tag > * { margin: 0 }
 .panels { display: grid; gap: 1.5rem; align-items: start }
 
 .next-step > .row:first-child { align-items: start; justify-content: space-between }

@@ -84,6 +84,11 @@ view ConditionsTag(item: Summary) {
         <li class="typed"><Icon name={icons.hand_heart}/>{item.terms.care}</li>
       }
     </ul>
-    <small>"These travel with it, whoever has it."</small>
+    <small>
+      "These travel with it, whoever has it."
+      if item.due < item.terms.back_by {
+        " This loan ends sooner, on {locale.date(item.due, :long)}."
+      }
+    </small>
   </aside>
 }

@@ -27,12 +27,7 @@ pub view Layout(children: view()) {
 pub view Shell(children: view()) in Layout {
   live name = await Server.account.my_name()
   live is_staff = await Server.account.is_staff()
-
-  // This isn't awaited, since it's refused for someone who has no class yet.
-  live gear = Server.board.mine()
-  live to_do_as_borrower =
-    @gear.map(it => (it.holding + it.asked_for).count(card => card.needs_me)) else 0
-  live to_do_as_owner = @gear?.own.count(card => card.needs_me) else 0
+  live to_do = await Server.board.to_do()
 
   // Shows what the rest of the class has done meanwhile.
   task live { await Server.follow_changes() }
@@ -50,10 +45,10 @@ pub view Shell(children: view()) in Layout {
       <a class="brand" href="/"><Icon name={icons.baby}/>"Back Before the Next Baby"</a>
       <nav>
         <NavLink to="" icon={icons.layout_grid}>"Board"</NavLink>
-        <NavLink to="borrowing" icon={icons.hand_heart} count={@to_do_as_borrower}>
+        <NavLink to="borrowing" icon={icons.hand_heart} count={@to_do.borrowing}>
           "Borrowing"
         </NavLink>
-        <NavLink to="lending" icon={icons.tag} count={@to_do_as_owner}>"Lending"</NavLink>
+        <NavLink to="lending" icon={icons.tag} count={@to_do.lending}>"Lending"</NavLink>
         <NavLink to="class" icon={icons.users}>"Class"</NavLink>
       </nav>
       <div class="row">

@@ -1,10 +1,17 @@
 // What a visitor sees: what the app is for, beside the form for signing in.
 import icons { Icon }
+import ../../share/kinds { Kind }
+import ./drawings { Drawing }
 import ./sign_in { SignInForm }
 
 pub view Welcome() {
   <main class="welcome">
     <div class="stack">
+      <div class="gear">
+        for kind in [Kind.carrying, Kind.bathing, Kind.wheels, Kind.sleeping] {
+          <Drawing kind={kind}/>
+        }
+      </div>
       <h1>"Back Before the Next Baby"</h1>
       <p class="lead">
         "Babies outgrow things in weeks. Lend yours round the class, and know that it's coming home."
