@@ -6,7 +6,7 @@ import server/private_rows { Private }
 import ./class { Class }
 import ./class_code
 import ./item { Item, Request, Stage }
-import ./state { State }
+import ./state { State, Update }
 
 // A parent who is in a class. Only this module can make one, so no export can skip the check.
 pub check Parent {
@@ -184,4 +184,13 @@ pub fn may_see_past_trips(me: Parent, item: Item) -> Bool { me.id == item.owner_
 
 pub fn may_read_return_note(me: Parent, item: Item) -> Bool {
   part_of(me, item) is :owner_waiting | :borrower
+}
+
+// ## Updates
+
+// Returns none if the update is someone else's.
+pub fn own_update(parent_id: Str, stored: Private<Update>) -> Update? {
+  claim if result is not none { stored.owner == parent_id }
+
+  copy try stored.read(private_rows.read_as(parent_id))
 }

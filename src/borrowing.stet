@@ -4,6 +4,7 @@ import time { Date }
 import server/backend { Tx, User }
 import ./access
 import ./cards { Summary }
+import ./changes
 import ./item { Note, Request }
 import ./state { State }
 
@@ -28,7 +29,7 @@ export mutation ask(
 
   item.drop_request(me.id)
   item.requests.push(Request { parent_id: me.id, until, message })
-  db.put_item(me.class_id, seen.value.id, item)
+  changes.save(edit db, edit tx, me, seen.value.id, item)
 }
 
 // Takes back the user's request, whether or not it has been accepted.
@@ -36,7 +37,7 @@ export mutation withdraw(user: User, edit db: State, edit tx: Tx, seen: Seen<Sum
   me = access.parent(db, user.id, tx.now)
   var item = cards.item_as_seen(db, me, :look, seen)
   item.drop_request(me.id)
-  db.put_item(me.class_id, seen.value.id, item)
+  changes.save(edit db, edit tx, me, seen.value.id, item)
 }
 
 // Confirms the handover, which is the only way for a borrower to become the holder.
@@ -45,5 +46,5 @@ export mutation receive(user: User, edit db: State, edit tx: Tx, seen: Seen<Summ
   var item = cards.item_as_seen(db, me, :receive, seen)
   promise = item.promise() else panic("only a promised item can be received")
   item.hand_over(promise.request, me.today)
-  db.put_item(me.class_id, seen.value.id, item)
+  changes.save(edit db, edit tx, me, seen.value.id, item)
 }

@@ -3,6 +3,7 @@ import calls { Seen }
 import server/backend { Tx, User }
 import ./access
 import ./cards { Ask, Summary }
+import ./changes
 import ./item { Note }
 import ./state { State }
 
@@ -20,7 +21,7 @@ export mutation accept(
   request = item.request_from(seen.value.parent.id) else fail calls.invalid(no_longer_asking)
   seen.check_unchanged(cards.ask(db, me, item, request))
   item.accept(request, reply)
-  db.put_item(me.class_id, id, item)
+  changes.save(edit db, edit tx, me, id, item)
 }
 
 // Turns down a request, or calls off a promise.
@@ -29,7 +30,7 @@ export mutation decline(user: User, edit db: State, edit tx: Tx, id: Text, paren
   var item = access.item_to(db, me, :decline, id)
   if not item.is_wanted_by(parent_id) { fail calls.invalid(no_longer_asking) }
   item.drop_request(parent_id)
-  db.put_item(me.class_id, id, item)
+  changes.save(edit db, edit tx, me, id, item)
 }
 
 // Takes the item off the board, and closes any requests for it.
@@ -37,7 +38,7 @@ export mutation keep(user: User, edit db: State, edit tx: Tx, seen: Seen<Summary
   me = access.parent(db, user.id, tx.now)
   var item = cards.item_as_seen(db, me, :keep, seen)
   item.take_off_board()
-  db.put_item(me.class_id, seen.value.id, item)
+  changes.save(edit db, edit tx, me, seen.value.id, item)
 }
 
 // Puts a borrowed item back on the board, for the time that remains.
@@ -45,7 +46,7 @@ export mutation pass_on(user: User, edit db: State, edit tx: Tx, seen: Seen<Summ
   me = access.parent(db, user.id, tx.now)
   var item = cards.item_as_seen(db, me, :pass_on, seen)
   item.plan = :offer
-  db.put_item(me.class_id, seen.value.id, item)
+  changes.save(edit db, edit tx, me, seen.value.id, item)
 }
 
 // Tells the owner to expect the item. The user is still its holder until the owner confirms.
@@ -60,7 +61,7 @@ export mutation bring_home(
   var item = cards.item_as_seen(db, me, :bring_home, seen)
   item.take_off_board()
   item.plan = :bring_home(note)
-  db.put_item(me.class_id, seen.value.id, item)
+  changes.save(edit db, edit tx, me, seen.value.id, item)
 }
 
 const no_longer_asking = "They're no longer asking for it."

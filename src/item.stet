@@ -70,9 +70,14 @@ pub fn Item.request_from(self, parent_id: Str) -> Request? {
   @requests.first_where(request => request.parent_id == parent_id)
 }
 
-pub fn Item.is_wanted_by(self, parent_id: Str) -> Bool {
-  @is_promised_to(parent_id) or @request_from(parent_id) is not none
+// Everyone who is asking for the item, or has been promised it.
+pub fn Item.asker_ids(self) -> List<Text> {
+  var ids = @requests.map(request => request.parent_id)
+  if @plan is :hand_over(promise) { ids.push(promise.request.parent_id) }
+  ids
 }
+
+pub fn Item.is_wanted_by(self, parent_id: Str) -> Bool { @asker_ids().has(parent_id) }
 
 // The owner may have brought the return date forward since a request was made.
 pub fn Item.loan_end(self, request: Request) -> Date {

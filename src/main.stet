@@ -18,7 +18,11 @@ import ./routes
 import ./state { database }
 
 // Only these functions can look inside a private row.
-claim never uses private_rows.read_as except [state.State.rules, access.class_item]
+claim never uses private_rows.read_as except [
+  state.State.rules,
+  access.class_item,
+  access.own_update,
+]
 
 fn main() {
   system.private_file_modes()  // so that this machine's other users can't read what it saves

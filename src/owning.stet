@@ -4,6 +4,7 @@ import time { Date }
 import server/backend { Tx, User }
 import ./access
 import ./cards { Summary }
+import ./changes
 import ./item { Details, Item, Terms }
 import ./state { State }
 
@@ -41,7 +42,7 @@ export mutation describe(
   me = access.parent(db, user.id, tx.now)
   var item = access.item_to(db, me, :describe, id)
   item.details = change.over(item.details)
-  db.put_item(me.class_id, id, item)
+  changes.save(edit db, edit tx, me, id, item)
   item.details
 }
 
@@ -58,13 +59,13 @@ export mutation set_terms(
   check_return_date(terms.back_by, me.today)
   item.terms = terms
   item.plan = :offer
-  db.put_item(me.class_id, seen.value.id, item)
+  changes.save(edit db, edit tx, me, seen.value.id, item)
 }
 
 export mutation remove(user: User, edit db: State, edit tx: Tx, seen: Seen<Summary>) {
   me = access.parent(db, user.id, tx.now)
-  _ = cards.item_as_seen(db, me, :remove, seen)
-  db.items.remove((me.class_id, seen.value.id))
+  item = cards.item_as_seen(db, me, :remove, seen)
+  changes.remove(edit db, edit tx, me, seen.value.id, item)
 }
 
 // Confirms that the item is back, which ends every loan in its chain.
@@ -72,7 +73,7 @@ export mutation welcome_home(user: User, edit db: State, edit tx: Tx, seen: Seen
   me = access.parent(db, user.id, tx.now)
   var item = cards.item_as_seen(db, me, :welcome_home, seen)
   item.come_home(me.today)
-  db.put_item(me.class_id, seen.value.id, item)
+  changes.save(edit db, edit tx, me, seen.value.id, item)
 }
 
 // Gives the holder more time.
@@ -91,7 +92,7 @@ export mutation extend(
   }
 
   item.extend(back_by)
-  db.put_item(me.class_id, seen.value.id, item)
+  changes.save(edit db, edit tx, me, seen.value.id, item)
 }
 
 // Asks for the item back early, or says that there's no hurry after all.
@@ -105,7 +106,7 @@ export mutation set_wanted_back(
   me = access.parent(db, user.id, tx.now)
   var item = cards.item_as_seen(db, me, :recall, seen)
   if is_wanted { item.recall() } else { item.is_wanted_back = false }
-  db.put_item(me.class_id, seen.value.id, item)
+  changes.save(edit db, edit tx, me, seen.value.id, item)
 }
 
 fn check_return_date(back_by: Date, today: Date) {

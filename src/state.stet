@@ -13,6 +13,11 @@ import ./roles { Role }
 pub type UserName = Text
   where not it.is_blank() and it.char_count() <= 100, "Enter a name of up to 100 characters."
 
+pub data Update { at: Moment, item_id: Text, text: Text }
+
+// `read_through` is the id of the newest update that a parent has seen.
+pub data Inbox { read_through: Text = "", wants_email: Bool = true }
+
 pub type State {
   // By user id. Show these to others, and not email addresses.
   pub names: store.Table<Text, UserName> = store.Table(),
@@ -20,6 +25,10 @@ pub type State {
 
   // By class id and item id. Each row is private to its class.
   pub items: store.Table<(Text, Text), Private<Item>> = store.Table(),
+
+  // By parent id and update id. Each row is private to its parent.
+  pub updates: store.Table<(Text, Text), Private<Update>> = store.Table(),
+  pub inboxes: store.Table<Text, Inbox> = store.Table(),  // by parent id
 }
 
 pub State is store.Tables
@@ -54,7 +63,7 @@ pub State is saved_state.Stored {
   // nothing is saved. To add a rule, copy one of these, and test it in state.tests.
   fn rules(before: State, after: State, edit tx: saved_state.Tx) {
     // A new table won't compile until it's listed here. Give it a rule, or write `name: _`.
-    State { names, classes, items } = after
+    State { names, classes, items, updates: _, inboxes: _ } = after
 
     only_own_name = names.all_changes(before.names, (member_id, _, _) => member_id == tx.user_id)
     tx.guard_rule(

@@ -12,6 +12,7 @@ import ./lend_screen
 import ./my_gear_screens
 import ./people_screen
 import ./reset_screens
+import ./updates_screen
 import ./welcome { Welcome }
 
 // The page's settings, which an ordinary app leaves as they are.

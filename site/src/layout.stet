@@ -7,6 +7,7 @@ import widgets/menus
 import widgets/toasts
 import ../../src/account
 import ../../src/board
+import ../../src/updates
 import ./sign_in { SignInAgain }
 
 // Goes around every screen.
@@ -28,6 +29,7 @@ pub view Shell(children: view()) in Layout {
   live name = await Server.account.my_name()
   live is_staff = await Server.account.is_staff()
   live to_do = await Server.board.to_do()
+  live unread = await Server.updates.unread()
 
   // Shows what the rest of the class has done meanwhile.
   task live { await Server.follow_changes() }
@@ -49,6 +51,7 @@ pub view Shell(children: view()) in Layout {
           "Borrowing"
         </NavLink>
         <NavLink to="lending" icon={icons.tag} count={@to_do.lending}>"Lending"</NavLink>
+        <NavLink to="updates" icon={icons.bell} count={@unread}>"Updates"</NavLink>
         <NavLink to="class" icon={icons.users}>"Class"</NavLink>
       </nav>
       <div class="row">

@@ -1,0 +1,87 @@
+// Who has to be told of a change to an item, and in what words. This is worked out from the item
+// before and after, so that no mutation can forget someone.
+import time { Date }
+import ./item { Item }
+
+pub data News { to: Text, text: Text }
+
+// One change to an item. `who` is the name of the parent who made it.
+pub data Change { was: Item, now: Item, actor_id: Text, who: Text }
+
+pub fn Change.news(self) -> List<News> {
+  everything = @for_askers()
+    + (if @was.holder_id() == @now.holder_id() {
+      @for_holder() + @for_owner()
+    } else {
+      @of_handover()
+    })
+
+  everything.filter(news => news.to != @actor_id)
+}
+
+pub fn day(date: Date) -> Text { "{time.month_names[date.month - 1]} {date.day}" }
+
+pub fn quoted_name(item: Item) -> Text { "“{item.details.name}”" }
+
+fn Change.it(self) -> Text { quoted_name(@now) }
+
+fn Change.of_handover(self) -> List<News> {
+  (owner, giver) = (@now.owner_id, @was.holder_id())
+  var all: List<News> = [
+    News { to: owner, text: "{@who} now has {@it()}, until {day(@now.due())}." },
+  ]
+  if giver != owner {
+    all.push(News { to: giver, text: "{@who} now has {@it()}, so it's no longer in your name." })
+  }
+
+  all
+}
+
+fn Change.for_askers(self) -> List<News> {
+  @was.asker_ids().filter_map(id => News { to: id, text: try @for_asker(id) })
+}
+
+fn Change.for_asker(self, id: Str) -> Text? {
+  if not @now.is_wanted_by(id) { return "{@it()} isn't coming to you this time." }
+  if @now.is_promised_to(id) and not @was.is_promised_to(id) {
+    return "{@who} said yes to you for {@it()}. Confirm once it's in your hands."
+  }
+
+  if @now.is_home() and @now.terms != @was.terms {
+    return "{@who} changed the conditions for {@it()}."
+  }
+
+  none
+}
+
+fn Change.for_holder(self) -> List<News> {
+  var texts = List<Text>()
+  for request in @now.requests.filter(request => not @was.requests.has(request)) {
+    texts.push("{@who} would like to borrow {@it()} until {day(request.until)}.")
+  }
+
+  if @was.is_wanted_by(@actor_id) and not @now.is_wanted_by(@actor_id) {
+    texts.push("{@who} no longer needs {@it()}.")
+  }
+
+  if @now.due() > @was.due() {
+    texts.push("{@who} says you can keep {@it()} until {day(@now.due())}.")
+  } else if @now.is_wanted_back and not @was.is_wanted_back {
+    texts.push("{@who} would like {@it()} back early.")
+  } else if @was.is_wanted_back and not @now.is_wanted_back {
+    texts.push("{@who} is in no hurry for {@it()} after all.")
+  }
+
+  texts.map(text => News { to: @now.holder_id(), text })
+}
+
+fn Change.for_owner(self) -> List<News> {
+  text: Text = match (@was.stage(), @now.stage()) {
+    (:in_use | :going_home, :on_offer) => "{@who} has finished with {@it()}, and is offering it on."
+    (:in_use | :on_offer, :going_home) => "{@who} is bringing {@it()} back."
+    (:going_home, :in_use) => "{@who} still needs {@it()} after all."
+    else => return []
+  }
+
+  [News { to: @now.owner_id, text }]
+}

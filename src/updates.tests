@@ -1,0 +1,86 @@
+import test_tabs { css }
+import server/scenarios { TestClient }
+import ./borrowing { asks, class_with_sling, hand }
+import ./holding { relists }
+import ./item { Terms, day }
+import ./main { play }
+import ./owning { seen_by }
+
+with scenarios
+
+// What a parent has been told, oldest first.
+pub fn told(parent: TestClient) -> List<Text> {
+  parent.send(Server.updates.list()).reversed().map(update => update.text)
+}
+
+test "everyone hears what concerns them as an item goes round" {
+  play(() => {
+    (ann, bo, cy, id) = class_with_sling()
+    asks(cy, id, day(6, 1))
+    hand(id, ann, bo, day(5, 1))
+    relists(bo, id)
+    hand(id, bo, cy, day(4, 1))
+    ann.send(Server.owning.extend(seen_by(ann, id), day(4, 8)))
+    ann.send(Server.owning.set_wanted_back(seen_by(ann, id), true))
+    cy.send(Server.holding.bring_home(seen_by(cy, id), ""))
+    ann.send(Server.owning.welcome_home(seen_by(ann, id)))
+
+    expect told(ann) == [
+      "Cy would like to borrow “Sling” until June 1.",
+      "Bo would like to borrow “Sling” until May 1.",
+      "Bo now has “Sling”, until May 1.",
+      "Bo has finished with “Sling”, and is offering it on.",
+      "Cy now has “Sling”, until April 1.",
+      "Cy is bringing “Sling” back.",
+    ]
+    expect told(bo) == [
+      "Ann said yes to you for “Sling”. Confirm once it's in your hands.",
+      "Cy would like to borrow “Sling” until April 1.",
+      "Cy now has “Sling”, so it's no longer in your name.",
+    ]
+    expect told(cy) == [
+      "“Sling” isn't coming to you this time.",
+      "Bo said yes to you for “Sling”. Confirm once it's in your hands.",
+      "Ann says you can keep “Sling” until April 8.",
+      "Ann would like “Sling” back early.",
+      "Ann now has “Sling”, so it's no longer in your name.",
+    ]
+  })
+}
+
+test "an asker hears if the conditions change, or the item is removed" {
+  play(() => {
+    (ann, bo, _, id) = class_with_sling()
+    asks(bo, id, day(6, 1))
+    stricter = Terms { back_by: day(4, 1), may_pass_on: false, care: "" }
+    ann.send(Server.owning.set_terms(seen_by(ann, id), stricter))
+    ann.send(Server.owning.remove(seen_by(ann, id)))
+    expect told(bo)
+      == ["Ann changed the conditions for “Sling”.", "“Sling” isn't coming to you this time."]
+  })
+}
+
+test "a parent keeps their latest 100 updates" {
+  play(() => {
+    (ann, bo, cy, id) = class_with_sling()
+    asks(cy, id, day(6, 1))
+    for number in 1..=100 { asks(bo, id, day(6, 1), "Try {number}") }
+    expect told(ann).size == 100 and told(ann).all(text => text.starts_with("Bo"))
+  })
+}
+
+test "updates are counted until they've been seen" with test_tabs {
+  play(() => {
+    (ann, bo, _, id) = class_with_sling()
+    asks(bo, id, day(5, 1))
+    bo.send(Server.borrowing.withdraw(seen_by(bo, id)))
+    (tab, count) = (ann.open_tab("/"), css("[href='/updates'] .count"))
+    expect tab.texts(count) == ["2"]
+    tab.click("Updates")
+    expect tab.texts(css(".updates a"))
+      == ["Bo no longer needs “Sling”.", "Bo would like to borrow “Sling” until May 1."]
+    expect tab.count(css(".updates .badge")) == 2 and tab.count(count) == 0
+    tab.reload()
+    expect tab.count(css(".updates .badge")) == 0
+  })
+}
