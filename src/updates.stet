@@ -4,6 +4,7 @@ import server/private_rows { Private }
 import ./access
 import ./news { News }
 import ./state { Inbox, State, Update }
+import ./update_mail
 
 const updates_kept = 100
 
@@ -35,6 +36,12 @@ export mutation mark_read(user: User, edit db: State, id: Text) {
   }
 }
 
+export query wants_email(user: User, db: State) -> Bool { inbox_of(db, user.id).wants_email }
+
+export mutation set_wants_email(user: User, edit db: State, is_wanted: Bool) {
+  db.inboxes.put(user.id, Inbox { ..inbox_of(db, user.id), wants_email: is_wanted })
+}
+
 pub fn post(edit db: State, edit tx: Tx, item_id: Str, all_news: [News]) {
   for news in all_news {
     id = tx.new_id()
@@ -44,6 +51,7 @@ pub fn post(edit db: State, edit tx: Tx, item_id: Str, all_news: [News]) {
       text: news.text,
     }))
 
+    if inbox_of(db, news.to).wants_email { update_mail.add(edit tx, news.to, id) }
     keys = db.updates.all().under(news.to).keys()
     if keys.size > updates_kept { db.updates.remove(keys[0]) }
   }

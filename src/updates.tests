@@ -1,5 +1,5 @@
 import test_tabs { css }
-import server/scenarios { TestClient }
+import server/scenarios { TestClient, checkpoint, last_as_reply, wait }
 import ./borrowing { asks, class_with_sling, hand }
 import ./holding { relists }
 import ./item { Terms, day }
@@ -82,5 +82,23 @@ test "updates are counted until they've been seen" with test_tabs {
     expect tab.count(css(".updates .badge")) == 2 and tab.count(count) == 0
     tab.reload()
     expect tab.count(css(".updates .badge")) == 0
+  })
+}
+
+test "an update is emailed with a link to its item, until the parent turns that off"
+    with test_tabs {
+  play(() => {
+    (ann, bo, cy, id) = class_with_sling()
+    (since, to_ann) = (checkpoint(), "MAIL Ann@example.com")
+    asks(bo, id, day(5, 1))
+    wait(20s)
+    lines = last_as_reply(since.outgoing_calls(to_ann)).body.lines().map(line => Text(line))
+    expect lines[..3]
+      == ["Bo would like to borrow “Sling” until May 1.", "", "https://app.example/items/{id}"]
+
+    ann.open_tab("/account").click("Email me my updates and reminders")
+    asks(cy, id, day(5, 1))
+    wait(20s)
+    expect since.outgoing_calls(to_ann).size == 1 and told(ann).size == 2
   })
 }

@@ -1,40 +1,77 @@
 // A user's own account.
+import editing { Draft }
+import widgets/toasts
 import ../../src/account
+import ../../src/updates
 import ./layout { Field, Shell }
 
 view AccountScreen() at "/account" in Shell {
-  var is_changed = false
+  live name = await Server.account.my_name()
+  live wants_email = await Server.updates.wants_email()
 
   <title>"Your account"</title>
   <main class="flow narrow">
     <h1>"Your account"</h1>
-    <form
-      class="card"
-      on.submit={
-        @is_changed = false
-        await Server.account.change_password(form)
-        form.reset()
-        @is_changed = true
-      }
-    >
-      <Field
-        label="Current password"
-        name="old_password"
-        type="password"
-        required
-        autocomplete="current-password"
+    <label>
+      <input
+        type="checkbox"
+        role="switch"
+        checked={@wants_email}
+        on.change={await Server.updates.set_wants_email(checked)}
       />
-      <Field
-        label="New password"
-        name="new_password"
-        type="password"
-        required
-        autocomplete="new-password"
-      />
-      <button class="primary">"Change password"</button>
-      <p role="status">
-        if @is_changed { "Your password has been changed." }
-      </p>
-    </form>
+      "Email me my updates and reminders"
+    </label>
+    <NameForm name={@name}/>
+    <PasswordForm/>
   </main>
+}
+
+view NameForm(name: account.UserName) {
+  var draft = Draft.of(name)
+
+  <form
+    class="card"
+    edits={edit @draft}
+    key={1}
+    on.submit={
+      await Server.account.rename(form)
+      toasts.show("Your name has been changed.", kind: :success)
+    }
+  >
+    <Field label="The name that your class sees" value={edit @draft} required/>
+    <button>"Change name"</button>
+  </form>
+}
+
+view PasswordForm() {
+  var is_changed = false
+
+  <form
+    class="card"
+    on.submit={
+      @is_changed = false
+      await Server.account.change_password(form)
+      form.reset()
+      @is_changed = true
+    }
+  >
+    <Field
+      label="Current password"
+      name="old_password"
+      type="password"
+      required
+      autocomplete="current-password"
+    />
+    <Field
+      label="New password"
+      name="new_password"
+      type="password"
+      required
+      autocomplete="new-password"
+    />
+    <button>"Change password"</button>
+    <p role="status">
+      if @is_changed { "Your password has been changed." }
+    </p>
+  </form>
 }
