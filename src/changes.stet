@@ -4,6 +4,7 @@ import ./access { Parent }
 import ./account
 import ./item { Item }
 import ./news { Change }
+import ./reminders
 import ./state { State }
 import ./updates
 
@@ -12,6 +13,9 @@ pub fn save(edit db: State, edit tx: Tx, me: Parent, id: Str, item: Item) {
   db.put_item(me.class_id, id, item)
   change = Change { was, now: item, actor_id: me.id, who: account.name_of(db, me.id) }
   updates.post(edit db, edit tx, id, change.news())
+  if (item.holder_id(), item.due()) != (was.holder_id(), was.due()) {
+    reminders.schedule(edit db, me, tx.now, id, item)
+  }
 }
 
 // Anyone who was asking for the item is told first.

@@ -22,6 +22,10 @@ pub fn Class.date_at(self, now: Moment) -> Date {
   tzdata.load(@time_zone)?.to_local(now).date else time.date(now)
 }
 
+pub fn Class.start_of(self, day: Date) -> Moment {
+  tzdata.load(@time_zone)?.start_of_day(day) else day.start_of_day()
+}
+
 pub data ClassIndexes { code: store.Index<Text>, parent: store.Index<Text> }
 
 pub ClassIndexes is store.Indexes<Text, Class> {

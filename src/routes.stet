@@ -9,6 +9,7 @@ import ./classes
 import ./holding
 import ./owning
 import ./people
+import ./reminders
 import ./reset
 import ./state { database }
 import ./update_mail
@@ -36,6 +37,7 @@ pub fn add(edit router: backend.Router) {
   router.background(() => account_mail.send_codes(database))
   router.background(() => account_mail.send_links(database))
   router.background(() => update_mail.send_all())
+  router.background(() => reminders.send_all())
 }
 
 // Says who sent each request.

@@ -18,6 +18,13 @@ pub data Update { at: Moment, item_id: Text, text: Text }
 // `read_through` is the id of the newest update that a parent has seen.
 pub data Inbox { read_through: Text = "", wants_email: Bool = true }
 
+pub data Reminder { at: Moment, holder_id: Text }
+pub data ReminderIndexes { due: store.Due }
+
+pub ReminderIndexes is store.Indexes<Text, Reminder> {
+  fn add_keys(edit self, _item_id: Text, reminder: Reminder) { @due.add(reminder.at) }
+}
+
 pub type State {
   // By user id. Show these to others, and not email addresses.
   pub names: store.Table<Text, UserName> = store.Table(),
@@ -29,6 +36,9 @@ pub type State {
   // By parent id and update id. Each row is private to its parent.
   pub updates: store.Table<(Text, Text), Private<Update>> = store.Table(),
   pub inboxes: store.Table<Text, Inbox> = store.Table(),  // by parent id
+
+  // By item id.
+  pub reminders: store.Table<Text, Reminder, store.InMemory, ReminderIndexes> = store.Table(),
 }
 
 pub State is store.Tables
@@ -63,7 +73,7 @@ pub State is saved_state.Stored {
   // nothing is saved. To add a rule, copy one of these, and test it in state.tests.
   fn rules(before: State, after: State, edit tx: saved_state.Tx) {
     // A new table won't compile until it's listed here. Give it a rule, or write `name: _`.
-    State { names, classes, items, updates: _, inboxes: _ } = after
+    State { names, classes, items, updates: _, inboxes: _, reminders: _ } = after
 
     only_own_name = names.all_changes(before.names, (member_id, _, _) => member_id == tx.user_id)
     tx.guard_rule(
