@@ -37,7 +37,7 @@ Who may see and do what
 - An item that's promised takes no new requests. Earlier ones wait in case the promise falls through, and are closed at the handover.
 - An owner can confirm that an item is home at any time, even if its holder forgot to say that they were bringing it.
 - More time goes to every loan in the current chain that would end sooner.
-- Nobody leaves a class, or is removed, while they hold someone's item or one of theirs is out. When they go, so do their items and requests.
+- Nobody leaves a class, or is removed, while they hold someone's item or one of theirs is out. When they go, so do their items and requests. Removing someone also changes the class's code.
 - Each parent keeps their latest 100 updates. Each is also emailed, unless they turn that off.
 - A holder is reminded three days before their date, and they and the owner are told the day after it.
 - A parent can have up to 50 items.

@@ -17,6 +17,10 @@ pub data Class {
 // The organiser is whoever has been in the class longest, so it always has one.
 pub fn Class.is_organiser(self, parent_id: Str) -> Bool { @parent_ids.first() == parent_id }
 
+pub fn Class.without(self, parent_id: Str) -> Class {
+  Class { ..self, parent_ids: @parent_ids.filter(id => id != parent_id) }
+}
+
 // The day that it is where the class meets.
 pub fn Class.date_at(self, now: Moment) -> Date {
   tzdata.load(@time_zone)?.to_local(now).date else time.date(now)

@@ -7,6 +7,7 @@ import ./board
 import ./borrowing
 import ./classes
 import ./holding
+import ./leaving
 import ./owning
 import ./people
 import ./reminders
@@ -29,6 +30,7 @@ pub fn add(edit router: backend.Router) {
   borrowing.add_routes(edit router)
   classes.add_routes(edit router)
   holding.add_routes(edit router)
+  leaving.add_routes(edit router)
   owning.add_routes(edit router)
   people.add_routes(edit router)
   reset.add_routes(edit router)

@@ -88,6 +88,20 @@ pub State is saved_state.Stored {
 
     tx.guard_rule("nobody is put in a class by someone else", joins_alone)
 
+    by_organiser = classes.all_changes(before.classes, (_, was, now) => {
+      class = was else return true
+      others_stay = class.parent_ids.all(id => id == tx.user_id or now?.parent_ids.has(id) == true)
+      class.is_organiser(tx.user_id) or (others_stay and (now is none or now?.code == class.code))
+    })
+
+    tx.guard_rule("only the organiser removes a parent or changes the code", by_organiser)
+
+    own_class = items.all_changes(before.items, (key, _, _) => {
+      before.classes.get(key.0)?.parent_ids.has(tx.user_id) == true
+    })
+
+    tx.guard_rule("only a class's parents change its items", own_class)
+
     actor = copy tx.user_id
 
     in_time = stays_true(before, after, item_rules.loans_end_in_time)

@@ -19,7 +19,7 @@ fn save(edit db: State, id: Str, item: Item) { db.items.put(("yoga", id), Privat
 
 fn state_with(sling: Item) -> State {
   var db = State {}
-  db.classes.insert("yoga", class_of(["ann", "bo", "cy"]))
+  db.classes.insert("yoga", class_of(["ann", "bo", "cy", "di"]))
   save(edit db, "sling", sling)
   db
 }
@@ -48,9 +48,25 @@ test "only staff can set someone else's name" {
 }
 
 test "nobody is put in a class by someone else" {
-  (before, with_di) = (state_with(sling_with_bo()), class_of(["ann", "bo", "cy", "di"]))
-  expect broken_rule(before, "di", db => db.classes.put("yoga", with_di)) is none
-  expect broken_rule(before, "ann", db => db.classes.put("yoga", with_di)) is not none
+  (before, with_ed) = (state_with(sling_with_bo()), class_of(["ann", "bo", "cy", "di", "ed"]))
+  expect broken_rule(before, "ed", db => db.classes.put("yoga", with_ed)) is none
+  expect broken_rule(before, "ann", db => db.classes.put("yoga", with_ed)) is not none
+}
+
+test "only the organiser removes a parent or changes the code" {
+  (before, class) = (state_with(sling_with_bo()), class_of(["ann", "bo", "cy", "di"]))
+  changed = each(class.without("cy"), Class { ..class, code: "NEW" })
+  expect broken_rule(before, "ann", db => db.classes.put("yoga", changed)) is none
+  expect broken_rule(before, "bo", db => db.classes.put("yoga", changed)) is not none
+  expect broken_rule(before, "cy", db => db.classes.put("yoga", class.without("cy"))) is none
+}
+
+test "only a class's parents change its items" {
+  expect broken_by_edit(
+    sling_with_bo(),
+    "mal",
+    it => it.requests.push(request_by("mal", day(4, 1))),
+  ) == "only a class's parents change its items"
 }
 
 test "no loan ends later than the one it came from" {

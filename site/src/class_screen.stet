@@ -5,10 +5,25 @@ import icons { Icon }
 import widgets/dialog
 import widgets/toasts
 import ../../src/classes { Classmate, MyClass }
+import ../../src/leaving
 import ./layout { Shell }
 
 view ClassScreen() at "/class" in Shell {
   live my_class = await Server.classes.mine()
+
+  action leave() {
+    skip if running
+
+    detail = "Your items, their history and your requests will be removed."
+    if await dialog.confirm(
+      "Leave {@my_class.name}?",
+      detail: detail,
+      accept: "Leave",
+      is_destructive: true,
+    ) {
+      await Server.leaving.leave()
+    }
+  }
 
   <title>{@my_class.name}</title>
   <main class="flow narrow">
@@ -20,8 +35,11 @@ view ClassScreen() at "/class" in Shell {
     </header>
     <Invitation my_class={@my_class}/>
     <ul class="list">
-      for parent in @my_class.parents { <ClassmateRow parent={parent}/> }
+      for parent in @my_class.parents {
+        <ClassmateRow parent={parent} may_remove={@my_class.am_organiser and not parent.is_me}/>
+      }
     </ul>
+    <p><button on.click={leave()}>"Leave the class"</button></p>
   </main>
 }
 
@@ -62,7 +80,21 @@ view Invitation(my_class: MyClass) {
   </div>
 }
 
-view ClassmateRow(parent: Classmate) {
+view ClassmateRow(parent: Classmate, may_remove: Bool) {
+  action remove() {
+    skip if running
+
+    detail = "Their items and requests will be removed, and the class will get a new code."
+    if await dialog.confirm(
+      "Remove {parent.name}?",
+      detail: detail,
+      accept: "Remove them",
+      is_destructive: true,
+    ) {
+      await Server.leaving.remove_parent(parent.id)
+    }
+  }
+
   <li>
     <Avatar name={parent.name}/>
     <div class="classmate">
@@ -70,5 +102,10 @@ view ClassmateRow(parent: Classmate) {
       if parent.is_me { " (you)" }
     </div>
     if parent.is_organiser { <span class="badge">"Organiser"</span> }
+    if may_remove {
+      <button class="small ghost" aria-label="Remove {parent.name}" on.click={remove()}>
+        "Remove"
+      </button>
+    }
   </li>
 }

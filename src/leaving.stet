@@ -1,0 +1,47 @@
+// Leaving a class, or being removed from it by its organiser.
+import calls
+import server/backend { Tx, User }
+import ./access { Parent }
+import ./changes
+import ./class { Class }
+import ./class_code
+import ./news
+import ./state { State }
+
+export mutation leave(user: User, edit db: State, edit tx: Tx) {
+  me = access.parent(db, user.id, tx.now)
+  clear_up_after(edit db, edit tx, me, me.id)
+  class = me.class.without(me.id)
+  if class.parent_ids.is_empty() {
+    db.classes.remove(me.class_id)
+  } else {
+    db.classes.put(me.class_id, class)
+  }
+}
+
+// The code changes too, or they could come straight back in.
+export mutation remove_parent(user: User, edit db: State, edit tx: Tx, id: Text) {
+  me = access.organiser(db, user.id, tx.now)
+  if id == me.id { fail calls.invalid("To remove yourself, leave the class.") }
+  if not me.class.parent_ids.has(id) { fail calls.not_found("They aren't in the class.") }
+  clear_up_after(edit db, edit tx, me, id)
+  code = class_code.from_secret(tx.new_id())
+  db.classes.put(me.class_id, Class { ..me.class.without(id), code })
+}
+
+// Removes a leaver's items and requests. It fails if that would strand an item.
+fn clear_up_after(edit db: State, edit tx: Tx, me: Parent, leaver_id: Str) {
+  for id in access.items(db, me).keys() {
+    var item = access.item_to(db, me, :look, id)
+    if not item.is_home() and (item.owner_id == leaver_id or item.holder_id() == leaver_id) {
+      fail calls.invalid("{news.quoted_name(item)} has to be back with its owner first.")
+    }
+
+    if item.owner_id == leaver_id {
+      changes.remove(edit db, edit tx, me, id, item)
+    } else if item.is_wanted_by(leaver_id) {
+      item.drop_request(leaver_id)
+      changes.save(edit db, edit tx, me, id, item)
+    }
+  }
+}

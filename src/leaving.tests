@@ -1,0 +1,54 @@
+import test_tabs { css }
+import server/scenarios
+import ./borrowing { asks, class_with_sling, hand, says_yes }
+import ./classes
+import ./holding { relists }
+import ./item { day }
+import ./main { play }
+import ./owning { card_for, lend }
+
+with scenarios
+
+test "an owner and a holder can't leave mid-loan, but an earlier borrower can" {
+  play(() => {
+    (ann, bo, cy, id) = class_with_sling()
+    hand(id, ann, bo, day(5, 1))
+    relists(bo, id)
+    hand(id, bo, cy, day(5, 1))
+    (reason, cy_id) =
+      ("“Sling” has to be back with its owner first.", card_for(ann, id).item.holder.id)
+    expect ann.send(Server.leaving.leave()) fails e and e.message == reason
+    expect cy.send(Server.leaving.leave()) fails e and e.message == reason
+    expect ann.send(Server.leaving.remove_parent(cy_id)) fails e and e.message == reason
+    expect bo.send(Server.leaving.remove_parent(cy_id)) fails e and e.kind is :forbidden
+
+    bo.send(Server.leaving.leave())
+    expect card_for(bo, id) fails e and e.code == "no_class"
+    expect card_for(ann, id).chain.map(it => it.parent.name) == ["Bo", "Cy"]
+  })
+}
+
+test "a removed parent's items and requests go, and their code no longer works" with test_tabs {
+  play(() => {
+    (ann, bo, cy, id) = class_with_sling()
+    (_, code) = (lend(bo, "Bath"), bo.send(Server.classes.mine()).code)
+    asks(bo, id, day(5, 1))
+    says_yes(ann, id)
+    tab = ann.open_tab("/class")
+    tab.click("Remove Bo")
+    tab.click("Remove them")
+    expect tab.texts(css(".classmate")) == ["Ann (you)", "Cy"]
+    expect cy.open_tab("/").texts(css(".tile h3")) == ["Sling"]
+    expect bo.send(Server.classes.join(code)) fails e and e.field == "code"
+  })
+}
+
+test "when the organiser leaves, the next to have joined takes over" with test_tabs {
+  play(() => {
+    (ann, bo, _, _) = class_with_sling()
+    tab = ann.open_tab("/class")
+    tab.click("Leave the class")
+    tab.click("Leave")
+    expect tab.is_visible("Find your class") and bo.send(Server.classes.mine()).am_organiser
+  })
+}
