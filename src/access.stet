@@ -110,6 +110,11 @@ fn part_of(me: Parent, item: Item) -> Part {
 }
 
 fn refusal(me: Parent, action: Action, item: Item) -> Str? {
+  // Nothing that a borrower does can stop an owner from confirming that their item is home.
+  claim if action is :welcome_home {
+    (result is none) == (me.id == item.owner_id and not item.loans.is_empty())
+  }
+
   if refusal_for(action, part_of(me, item), item.stage()) is some(reason) { return reason }
   if action is :pass_on { refusal_to_pass_on(item, me.today) } else { none }
 }

@@ -1,5 +1,6 @@
 // Saving a change to an item, along with all that follows from it.
 import server/backend { Tx }
+import server/private_rows { Private }
 import ./access { Parent }
 import ./account
 import ./item { Item }
@@ -9,8 +10,21 @@ import ./state { State }
 import ./updates
 
 pub fn save(edit db: State, edit tx: Tx, me: Parent, id: Str, item: Item) {
+  claim db.items.differs_only_at(old db.items, (me.class_id, id)) and tx.user_id == old tx.user_id
+  claim if succeeds {
+    db.items.row((me.class_id, id)) is some(row) and identical(row, Private(me.class_id, item))
+  }
+
+  claim if fails { identical(db.items, old db.items) }
+
   was = access.item_to(db, me, :look, id)
   db.put_item(me.class_id, id, item)
+  follow_up(edit db, edit tx, me, id, was, item)
+}
+
+fn follow_up(edit db: State, edit tx: Tx, me: Parent, id: Str, was: Item, item: Item) {
+  claim identical(db.items, old db.items) and tx.user_id == old tx.user_id
+
   change = Change { was, now: item, actor_id: me.id, who: account.name_of(db, me.id) }
   updates.post(edit db, edit tx, id, change.news())
   if (item.holder_id(), item.due()) != (was.holder_id(), was.due()) {
@@ -18,9 +32,8 @@ pub fn save(edit db: State, edit tx: Tx, me: Parent, id: Str, item: Item) {
   }
 }
 
-// Anyone who was asking for the item is told first.
-pub fn remove(edit db: State, edit tx: Tx, me: Parent, id: Str, take item: Item) {
-  item.take_off_board()
-  save(edit db, edit tx, me, id, item)
+// Anyone who was asking for the item hears just as if it had been taken off the board.
+pub fn remove(edit db: State, edit tx: Tx, me: Parent, id: Str, item: Item) {
   db.items.remove((me.class_id, id))
+  follow_up(edit db, edit tx, me, id, item, Item { ..item, plan: :keep, requests: [] })
 }

@@ -45,7 +45,12 @@ pub fn Item.holder_id(self) -> Text { @loans.last()?.borrower_id else @owner_id 
 pub fn Item.is_home(self) -> Bool { @loans.is_empty() }
 
 // The day that the holder's time runs out, which is as long as they can lend it for.
-pub fn Item.due(self) -> Date { @loans.last()?.until else @terms.back_by }
+pub fn Item.due(self) -> Date {
+  // Nobody is told that they have longer than the owner allowed.
+  claim if item_rules.loans_end_in_time(self) { result <= @terms.back_by }
+
+  @loans.last()?.until else @terms.back_by
+}
 
 pub type Stage = at_home | in_use | on_offer | promised | going_home
 
@@ -118,6 +123,9 @@ pub fn Item.accept(edit self, request: Request, reply: Note) {
 }
 
 pub fn Item.hand_over(edit self, request: Request, today: Date) {
+  claim if item_rules.loans_end_in_time(old self) { item_rules.loans_end_in_time(self) }
+  claim @loans.size > 0 and @loans[@loans.size - 1].borrower_id == request.parent_id
+
   @loans.push(Loan { borrower_id: request.parent_id, since: today, until: @loan_end(request) })
   @take_off_board()
 }
@@ -149,6 +157,8 @@ pub fn Item.recall(edit self) {
 
 // Drops any request, promise or offer whose date has passed.
 pub fn Item.drop_lapsed(edit self, today: Date) {
+  claim if @plan is :hand_over(_) { identical(@plan, old @plan) }
+
   @requests.retain(request => request.until >= today)
   if @plan is :hand_over(promise) and @loan_end(promise.request) < today { @plan = :offer }
   if @plan is :offer and @due() < today { @take_off_board() }

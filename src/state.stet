@@ -162,6 +162,27 @@ fn all_edits(before: State, after: State, rule: fn(Item, Item) -> Bool) -> Bool 
   })
 }
 
+// Whether all that happened to the items is that some lost askers, and some were removed from home.
+// Any number of such changes keep the rules, which is how a loop over items is proved.
+pub spec fn only_tidied(before: State, after: State) -> Bool {
+  every key: (Text, Text) {
+    match (before.items.row(key), after.items.row(key)) {
+      (none, now) => now is none
+      (some(was), none) => opened(was).loans.is_empty()
+      (some(was), some(now)) =>
+        was.owner == now.owner and only_lost_askers(opened(was), opened(now))
+    }
+  }
+}
+
+spec fn only_lost_askers(was: Item, now: Item) -> Bool {
+  identical(now, Item { ..was, plan: now.plan, requests: now.requests })
+    and (every request in now.requests { was.requests.has(request) })
+    and (now.plan == was.plan
+      or now.plan is :keep
+      or (now.plan is :offer and was.plan is :hand_over(_)))
+}
+
 fn opened(stored: Private<Item>) -> read Item {
   stored.read(private_rows.read_as(stored.owner)) else panic("a row's owner can read it")
 }
