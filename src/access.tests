@@ -2,7 +2,7 @@ import server/access_test { Customer }
 import server/scenarios { TestClient, anonymous }
 import server/two_worlds
 import ./account { joined, signed_in }
-import ./borrowing { asks, hand }
+import ./borrowing { asks, class_with_sling, hand, says_yes }
 import ./classes { classmate, founder }
 import ./item { day }
 import ./main { play }
@@ -11,8 +11,7 @@ import ./people { invited }
 import ./holding
 
 // This fails if a user can see or change what's another's, or use what's only for staff. It finds
-// each export by itself, so keep it when you replace the example. If the app is meant to share
-// something, list that here.
+// each export by itself. The list has those that are meant for everyone.
 test "each route keeps users apart" with scenarios {
   set_time_limit(5m)
   access_test.run(play, set_up_users, [
@@ -22,18 +21,47 @@ test "each route keeps users apart" with scenarios {
 }
 
 // The test above lets a `:shared` route send anything. This one plays a scene twice, changing only
-// a secret, and fails if any route then sends an outsider something different. Copy it for each
-// thing that your app hides, such as a private title or a bid.
+// a secret, and fails if any route then sends an outsider something different.
 test "only staff can tell what a member's email address is" with scenarios {
   set_time_limit(5m)
   two_worlds.run(play, worlds => {
     (admin, (bo, _)) = (signed_in("admin"), invited("bo"))
+    bo.send(Server.classes.join(founder("cy").send(Server.classes.mine()).code))
     _ = worlds.secretly_either(
       owner: admin,
       outsiders: [bo, anonymous()],
       () => admin.post_call(Server.people.invite("Ann", "ann@example.com", :member)),
       () => admin.post_call(Server.people.invite("Ann", "amy@example.com", :member)),
     )
+  })
+}
+
+test "neither the owner nor a classmate can tell what an asker and the holder wrote"
+    with scenarios {
+  set_time_limit(5m)
+  two_worlds.run(play, worlds => {
+    (ann, bo, cy, id) = class_with_sling()
+    di = classmate(ann, "Di")
+    hand(id, ann, bo, day(5, 1))
+    bo.send(Server.holding.pass_on(seen_by(bo, id)))
+    seen = seen_by(cy, id)
+    _ = worlds.secretly_either(
+      owner: cy,
+      outsiders: [copy ann, di],
+      () => cy.post_call(Server.borrowing.ask(seen, day(4, 1), "We're at 4 Elm Road")),
+      () => cy.post_call(Server.borrowing.ask(seen, day(4, 1), "We're at 9 Oak Lane")),
+    )
+    _ = card_for(ann, id)
+    says_yes(bo, id, card_for(bo, id).asks[0].message)
+    ann.send(Server.owning.extend(seen_by(ann, id), day(5, 2)))
+    ann.send(Server.owning.set_wanted_back(seen_by(ann, id), false))
+  })
+}
+
+test "an admin sees nothing of a class that they aren't in" with scenarios {
+  play(() => {
+    (_, _, _, id) = class_with_sling()
+    expect card_for(signed_in("admin"), id) fails e and e.code == "no_class"
   })
 }
 
@@ -72,4 +100,5 @@ fn lend_things_round(name: Str, owner: TestClient, friend: TestClient) {
   owner.send(Server.owning.set_wanted_back(seen_by(owner, id), true))
   friend.send(Server.holding.bring_home(seen_by(friend, id), "On Tuesday"))
   owner.send(Server.owning.welcome_home(seen_by(owner, id)))
+  asks(friend, lend(owner, "Bath of {name}"), day(5, 1), "Message of {name}")
 }
