@@ -19,7 +19,8 @@ main { overflow-wrap: anywhere }
 h2 { font-size: 1.3rem }
 .flow > section { border-top: 1px solid var(--border) }
 .flow > form.card { max-width: none }
-.list > li { align-items: center }
+.list > li { position: relative; column-gap: .75rem; align-items: center }
+.updates a { font-weight: inherit }
 .class-code { padding: 1rem; border-radius: var(--radius); background: var(--muted); font: 600 clamp(1.2rem, 6vw, 1.8rem) ui-monospace, monospace; letter-spacing: .08em; text-align: center; user-select: all }
 
 .sign-in { width: 100%; max-width: 24rem; margin-inline: auto }
@@ -47,4 +48,9 @@ fieldset[name=code] { display: contents }
 
 @media (max-width: 48rem) {
   .count { position: absolute; top: .125rem; left: calc(50% + .4rem) }
+}
+
+/* A tablet has no room for the name beside the nav. */
+@media (min-width: 48.01rem) and (max-width: 66rem) {
+  .brand span { display: none }
 }

@@ -1,5 +1,6 @@
 .chain { padding: 0; list-style: none }
 .chain li { position: relative; display: grid; gap: .375rem 1rem; grid-template-columns: 2.5rem minmax(0, 1fr); align-items: center; padding-bottom: 1.25rem }
+.chain li:last-child { padding-bottom: 0 }
 .chain li > :first-child, .chain li > :global(.avatar) { align-self: start; width: 2.5rem; height: 2.5rem; font-size: .95rem }
 
 /* The line between two parents is dotted for the handover that's still to come. */
@@ -19,7 +20,7 @@
 .legend { display: flex; gap: .375rem; align-items: center; color: var(--muted-foreground) }
 .legend i { width: 1.25rem; height: .625rem; margin-inline-start: .5rem; border-radius: 1rem }
 
-@media (min-width: 50rem) {
-  .chain li { grid-template-columns: 2.5rem 19rem minmax(0, 1fr) }
+@media (min-width: 68rem) {
+  .chain li { grid-template-columns: 2.5rem 17rem minmax(0, 1fr) }
   .track { grid-column: 3 }
 }

@@ -21,10 +21,12 @@ pub view ChainOfHands(card: Card) {
   last = if card.today > @item.terms.back_by { card.today } else { @item.terms.back_by }
   scale = Scale { first: first.since, last }
 
-  <section>
-    <header>
+  <section class="card stack">
+    <header class="row">
       <h2>"Chain of hands"</h2>
-      <small class="legend"><i class="held"></i>"Had it" <i class="agreed"></i>"Lent until"</small>
+      <small class="legend end">
+        <i class="held"></i>"Had it" <i class="agreed"></i>"Lent until"
+      </small>
     </header>
     <ol class="chain">
       <HomeLink
@@ -88,7 +90,7 @@ fn time_held(hand: Hand, today: Date) -> Text {
 
 pub view PastChains(card: Card) {
   if card.past_chains.is_empty() { return }
-  <section>
+  <section class="card stack">
     <h2>"Earlier trips"</h2>
     <ul class="list past">
       for i, chain in card.past_chains key i {

@@ -33,9 +33,9 @@ view ItemScreen(id: Text) at "/items/{id}" in Shell {
     <div class="panels">
       <NextStepPanel card={@card}/>
       <ConditionsTag item={@card.item}/>
+      <ChainOfHands card={@card}/>
+      <PastChains card={@card}/>
     </div>
-    <ChainOfHands card={@card}/>
-    <PastChains card={@card}/>
   </main>
 }
 

@@ -44,7 +44,9 @@ pub view Shell(children: view()) in Layout {
 
   <div class="shell">
     <header>
-      <a class="brand" href="/"><Icon name={icons.baby}/>"Back Before the Next Baby"</a>
+      <a class="brand" href="/" aria-label="Back Before the Next Baby">
+        <Icon name={icons.baby}/><span>"Back Before the Next Baby"</span>
+      </a>
       <nav>
         <NavLink to="" icon={icons.layout_grid}>"Board"</NavLink>
         <NavLink to="borrowing" icon={icons.hand_heart} count={@to_do.borrowing}>

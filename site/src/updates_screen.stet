@@ -27,7 +27,7 @@ view UpdatesScreen() at "/updates" in Shell {
       for update in @latest {
         <li>
           <div>
-            <a href="/items/{update.item_id}">{update.text}</a>
+            <a class="covering" href="/items/{update.item_id}">{update.text}</a>
             <small>{locale.date_time(update.at)}</small>
           </div>
           if @new_ids.has(update.id) { <span class="badge primary">"New"</span> }
