@@ -11,6 +11,13 @@ fn holder(item: Item) -> Str {
 
 fn is_on_offer(item: Item) -> Bool { item.plan is :offer | :hand_over(_) }
 
+pub fn starts_fresh(item: Item, actor: Str) -> Bool {
+  item.owner_id == actor
+    and item.loans.is_empty()
+    and item.requests.is_empty()
+    and item.plan is not :hand_over(_)
+}
+
 pub fn loans_end_in_time(item: Item) -> Bool {
   loans = item.loans
   (loans.all(loan => loan.until <= item.terms.back_by))

@@ -135,7 +135,7 @@ pub State is saved_state.Stored {
     proved require kept_chain
 
     same_owner = items.all_changes(before.items, (_, was, now) => match (was, now) {
-      (none, some(added)) => opened(added).owner_id == actor and opened(added).loans.is_empty()
+      (none, some(added)) => item_rules.starts_fresh(opened(added), actor)
       (some(a), some(b)) => a.owner == b.owner and opened(a).owner_id == opened(b).owner_id
       (some(removed), none) => opened(removed).loans.is_empty()
       (none, none) => true

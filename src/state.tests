@@ -136,7 +136,9 @@ test "no loan is dropped from the chain or cut short" {
 
 test "an item begins and ends at home, with one owner" {
   rule = "an item begins and ends at home, with one owner"
-  (out, home) = (sling_with_bo(), Item { ..sling_with_bo(), loans: [] })
+  (out, home) = (sling_with_bo(), Item { ..sling_with_bo(), loans: [], requests: [] })
+  forged = Item { ..each(sling_with_bo(), promised_to_cy()), loans: [] }
+  expect broken_rule(state_with(out), "ann", db => save(edit db, "new", forged)) == rule
   expect broken_rule(state_with(out), "ann", db => save(edit db, "new", home)) is none
   expect broken_rule(state_with(out), "bo", db => save(edit db, "new", home)) == rule
   expect broken_rule(state_with(out), "ann", db => save(edit db, "new", out)) == rule
