@@ -1,10 +1,10 @@
 import test_tabs { css }
 import server/scenarios { wait }
-import ./borrowing { class_with_sling, hand }
+import ./borrowing { asks, class_with_sling, confirms, expect_next_step, hand, says_yes }
 import ./holding { relists }
 import ./item { day }
 import ./main { play }
-import ./owning { seen_by }
+import ./owning { card_for, seen_by }
 
 with scenarios, test_tabs
 
@@ -41,5 +41,28 @@ test "the owner sees the whole chain of hands, drawn to scale, and keeps it afte
     tab.click("Yes, I have it")
     expect not tab.is_visible("Chain of hands")
     expect tab.texts(css(".past li")) == ["Bo (Mar 1 to Mar 3) → Cy (Mar 3 to Mar 4) → home"]
+  })
+}
+
+test "the rest of the class can follow an item, but isn't told who asks or is promised it" {
+  play(() => {
+    (ann, bo, cy, id) = class_with_sling()
+    asks(cy, id, day(4, 1))
+    asks(bo, id, day(5, 1))
+    expect card_for(cy, id).asks.map(it => it.parent.name) == ["Cy"]
+    says_yes(ann, id)
+    expect card_for(cy, id).handover is none
+
+    tab = cy.open_tab("/items/{id}")
+    expect_next_step(
+      tab,
+      "Promised to another parent",
+      "Your request stands, in case that falls through.",
+    )
+    confirms(bo, id)
+    expect_next_step(tab, "With Bo", "It's due home on May 1.")
+    expect tab.count(css(".next-step button")) == 0 and not tab.is_visible("Chain of hands")
+    ann.send(Server.owning.welcome_home(seen_by(ann, id)))
+    expect_next_step(tab, "At home with Ann", "It isn't on offer just now.")
   })
 }
