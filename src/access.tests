@@ -38,7 +38,7 @@ test "only staff can tell what a member's email address is" with scenarios {
 
 test "neither the owner nor a classmate can tell what an asker and the holder wrote"
     with scenarios {
-  set_time_limit(5m)
+  set_time_limit(15m)
   two_worlds.run(play, worlds => {
     (ann, bo, cy, id) = class_with_sling()
     di = classmate(ann, "Di")

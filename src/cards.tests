@@ -28,6 +28,9 @@ test "the owner sees the whole chain of hands, drawn to scale, and keeps it afte
       "by Mar 8",
     ]
 
+    expect tab.is_visible("Home by March 11, 2027")
+    expect tab.has_text(css(".tag small"), "This loan ends sooner, on March 8, 2027.")
+
     // A day is a tenth of the scale.
     bars = [
       ("li:nth-child(2) .agreed", "left: 0%; width: 90%;"),

@@ -159,6 +159,7 @@ test "an item that can't be passed on goes home, and is lent again" with test_ta
 
     owner = ann.open_tab("/items/{id}")
     expect owner.is_visible("Bo is bringing it back") and owner.is_visible("Bo: On Tuesday")
+    expect owner.texts(css("[href='/lending'] .count")) == ["1"]
     owner.click("It's back with me")
     owner.click("Yes, I have it")
     owner.click("Lend it again")
