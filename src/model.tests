@@ -1,0 +1,195 @@
+// NOTES.md as a plain model of one class, which Di organises, and one sling, which is Ann's. It
+// calls none of the server's code. routes.tests compares the two.
+import ./item { Stage }
+
+// Each Int here is a day, counted from March 1.
+pub type Move =
+  | describe
+  | remove
+  | set_terms(back_by: Int, may_pass_on: Bool)
+  | keep
+  | ask(until: Int)
+  | withdraw
+  | accept(Text)
+  | decline(Text)
+  | receive
+  | pass_on
+  | bring_home
+  | welcome_home
+  | extend(until: Int)
+  | want_back(Bool)
+  | join
+  | leave
+  | remove_parent(Text)
+
+pub data Wish { who: Text, until: Int }
+pub data Link { who: Text, since: Int, until: Int }
+
+pub data Sling {
+  back_by: Int,
+  may_pass_on: Bool = true,
+  stage: Stage = :on_offer,
+  asks: List<Wish> = [],
+  promised: Wish? = none,
+  chain: List<Link> = [],
+  past_chains: List<List<Link>> = [],  // newest first
+  is_wanted_back: Bool = false,
+}
+
+// What one parent is shown. `sling` has only the parts that they may see.
+pub data Sight { holder: Text, due: Int, sling: Sling, messages: List<Text> }
+
+pub data Model { today: Int = 0, parents: List<Text>, sling: Sling, is_removed: Bool = false }
+
+fn Model.holder(self) -> Text { @sling.chain.last()?.who else "ann" }
+pub fn Model.due(self) -> Int { @sling.chain.last()?.until else @sling.back_by }
+
+// Returns the model after a move, or none if the move is refused.
+pub fn Model.after(self, who: Str, move: Move) -> Model? {
+  if not @allows(who, move) { return none }
+  var next = copy self
+  next.make(who, move)
+  next
+}
+
+fn Model.allows(self, who: Str, move: Move) -> Bool {
+  if not @parents.has(who) { return move is :join }
+  (is_owner, is_holder, is_out) = (who == "ann", who == @holder(), @holder() != "ann")
+  (is_offered, is_promised) = (@sling.stage == :on_offer, @sling.stage == :promised)
+  match move {
+    :describe => is_owner
+    :remove => is_owner and not is_out and not is_promised
+    :set_terms(back_by, _) => is_owner and not is_out and not is_promised and back_by >= @today
+    :keep => is_holder
+    :ask(until) => not is_owner and not is_holder and is_offered and @today <= until <= @due()
+    :withdraw => true
+    :accept(asker) => is_holder and is_offered and @is_asking(asker)
+    :decline(asker) => is_holder and (@is_asking(asker) or @sling.promised?.who == asker)
+    :receive => @sling.promised?.who == who
+    :pass_on => is_holder
+      and is_out
+      and not is_promised
+      and @today <= @due()
+      and @sling.may_pass_on
+      and not @sling.is_wanted_back
+    :bring_home => is_holder and is_out and not is_promised
+    :welcome_home | :want_back(_) => is_owner and is_out
+    :extend(until) => is_owner and is_out and until >= @today and until > @due()
+    :join => false
+    :leave => @is_free_to_go(who)
+    :remove_parent(other) =>
+      who == @parents[0] and other != who and @parents.has(other) and @is_free_to_go(other)
+  }
+}
+
+fn Model.is_asking(self, who: Str) -> Bool { @sling.asks.any(wish => wish.who == who) }
+
+fn Model.is_free_to_go(self, who: Str) -> Bool {
+  @holder() == "ann" or (who != "ann" and who != @holder())
+}
+
+fn Model.make(edit self, who: Str, move: Move) {
+  match move {
+    :describe => {}
+    :remove => @is_removed = true
+    :set_terms(back_by, may_pass_on) => @sling = Sling {
+      ..@sling,
+      back_by,
+      may_pass_on,
+      stage: :on_offer,
+    }
+    :keep => @close()
+    :ask(until) => {
+      @forget(who)
+      @sling.asks.push(Wish { who, until })
+    }
+    :withdraw => @forget(who)
+    :accept(asker) => {
+      promised = copy @sling.asks.first_where(wish => wish.who == asker)
+      @forget(asker)
+      @sling = Sling { ..@sling, promised, stage: :promised }
+    }
+    :decline(asker) => @forget(asker)
+    :receive => {
+      until = min(@sling.promised?.until else panic("it's promised"), @due())
+      @sling.chain.push(Link { who, since: @today, until })
+      @close()
+    }
+    :pass_on => @sling.stage = :on_offer
+    :bring_home => {
+      @close()
+      @sling.stage = :going_home
+    }
+    :welcome_home => {
+      chain = replace(edit @sling.chain, [])
+      @sling.past_chains.insert(0, chain)
+      @sling.is_wanted_back = false
+      @close()
+    }
+    :extend(until) => {
+      for edit link in @sling.chain { link.until = max(link.until, until) }
+      @sling.back_by = max(@sling.back_by, until)
+      @sling.is_wanted_back = false
+    }
+    :want_back(is_wanted) => {
+      @sling.is_wanted_back = is_wanted
+      if is_wanted and @sling.stage != :going_home { @close() }
+    }
+    :join => @parents.push(who)
+    :leave => @let_go(who)
+    :remove_parent(other) => @let_go(other)
+  }
+}
+
+fn Model.close(edit self) {
+  stage: Stage = if @holder() == "ann" { :at_home } else { :in_use }
+  @sling = Sling { ..@sling, stage, asks: [], promised: none }
+}
+
+fn Model.forget(edit self, who: Str) {
+  @sling.asks.retain(wish => wish.who != who)
+  if @sling.promised?.who == who {
+    @sling = Sling { ..@sling, stage: :on_offer, promised: none }
+  }
+}
+
+fn Model.let_go(edit self, who: Str) {
+  @parents.retain(parent => parent != who)
+  @forget(who)
+  if who == "ann" { @is_removed = true }
+}
+
+pub fn Model.pass_a_day(edit self) {
+  @today += 1
+  for who in copy @parents {
+    last_night = Wish { who, until: @today - 1 }
+    if @sling.asks.has(last_night) or @sling.promised == last_night { @forget(who) }
+  }
+
+  if @due() < @today and @sling.stage != :going_home { @close() }
+}
+
+pub fn Model.sight(self, who: Str) -> Sight? {
+  if @is_removed or not @parents.has(who) { return none }
+  (holder, due) = (@holder(), @due())
+  (is_owner, is_holder) = (who == "ann", who == holder)
+  var sling = copy @sling
+  for edit wish in sling.asks { wish.until = min(wish.until, due) }
+  if edit sling.promised is some(wish) { wish.until = min(wish.until, due) }
+
+  sling.asks.retain(wish => is_holder or wish.who == who)
+  var messages = sling.asks.map(wish => Text("from {wish.who}"))
+  if sling.promised is some(wish) and (is_holder or wish.who == who) {
+    messages += ["from {wish.who}", "to {wish.who}"]
+  } else if not is_owner {
+    sling.promised = none
+  }
+
+  if sling.stage == :going_home and (is_owner or is_holder) { messages.push("from {holder}") }
+  if not is_owner {
+    sling.past_chains.clear()
+    if not sling.chain.any(link => link.who == who) { sling.chain.clear() }
+  }
+
+  Sight { holder, due, sling, messages }
+}

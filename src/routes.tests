@@ -1,0 +1,189 @@
+// Compares the exports with model.tests. They're called directly, with no server, which is quick
+// enough to try every move by every parent at each point of a long walk.
+import calls { Edit, Seen }
+import random
+import time { Date }
+import server/saved_state { Tx }
+import ./cards { Ask, Card, Hand, Person }
+import ./class { Class }
+import ./item { Details, Item, Terms, day, sling_with_bo }
+import ./model { Link, Model, Move, Sight, Sling, Wish }
+import ./state { State }
+
+const everyone: List<Text> = ["di", "ann", "bo", "cy"]
+
+test "each move is taken or refused, and shown to each parent, just as the model says" (seed: u64) {
+  _ = walk(seed, 40)
+}
+
+test "a walk reaches long chains, late items and requests that wait behind a promise" {
+  passed = walk(1, 300)
+  expect passed.any(it => it.sling.chain.size >= 3)
+  expect passed.any(it => not it.sling.chain.is_empty() and it.due() < it.today)
+  expect passed.any(it => it.sling.promised is not none and not it.sling.asks.is_empty())
+  expect passed.any(it => not it.sling.chain.is_empty() and not it.sling.may_pass_on)
+  expect passed.any(it => it.sling.is_wanted_back) and passed.any(it => it.parents.size < 4)
+}
+
+// Returns each point that the walk passed through.
+fn walk(seed: u64, length: Int) -> List<Model> {
+  var (db, model) = first_day()
+  var rng = random.new(seed), passed = List<Model>()
+  for step in 0..length {
+    passed.push(model)
+    now = noon(model) + 1s * step  // Fake transactions at one moment would make the same ids.
+    outcomes = try_every_move(db, model, now)
+    var choices = outcomes.filter(it => it.model != model and not it.model.is_removed)
+    rng.shuffle(edit choices)
+    if rng.below(3) > 0 { choices.sort_by(it => not is_onward(it.move, model)) }
+    chosen = choices[0]
+    (db, model) = (copy chosen.db, chosen.model)
+    if rng.below(4) == 0 { model.pass_a_day() }
+  }
+
+  passed
+}
+
+fn first_day() -> (State, Model) {
+  var db = State {}
+  db.classes.insert("yoga", Class {
+    name: "Yoga",
+    code: "CODE",
+    time_zone: "UTC",
+    parent_ids: everyone,
+  })
+
+  terms = Terms { back_by: date(6), may_pass_on: true, care: "" }
+  db.add_item("yoga", "sling", Item { ..sling_with_bo(), terms, loans: [], requests: [] })
+  (db, Model { parents: everyone, sling: Sling { back_by: 6 } })
+}
+
+// A walk leans towards moving the sling along, so that chains get a chance to grow.
+fn is_onward(move: Move, model: Model) -> Bool {
+  move is :receive | :accept(_) | :pass_on | :join or move == :ask(model.due())
+}
+
+data Outcome { move: Move, db: State, model: Model }
+
+// Returns where each move that's allowed would lead.
+fn try_every_move(db: State, model: Model, now: Moment) -> List<Outcome> {
+  var outcomes = List<Outcome>()
+  owners_card = card(db, model, "ann") else panic("Ann can see her sling")
+  for who in everyone {
+    shown = card(db, model, who) else owners_card
+    for move in moves(model) {
+      var after = copy db, tx = saved_state.fake_tx(who, now)
+      is_taken = {
+        send(edit after, edit tx, shown, move)
+        true
+      } catch _ {
+        false
+      }
+
+      expected = model.after(who, move)
+      expect (who, move, is_taken) == (who, move, expected is not none)
+      next = expected else continue
+
+      saved_state.run_rules(db, after, edit tx)
+      expect tx.broken_rule is none
+      for parent in everyone {
+        expect (who, move, card(after, next, parent).map(sight)) == (who, move, next.sight(parent))
+      }
+
+      outcomes.push(Outcome { move, db: after, model: next })
+    }
+  }
+
+  outcomes
+}
+
+// The dates are those on both sides of each limit.
+fn moves(model: Model) -> List<Move> {
+  (today, due) = (model.today, model.due())
+  var all: List<Move> = [:describe, :remove, :keep, :withdraw, :receive, :pass_on, :bring_home]
+  all += [:welcome_home, :want_back(true), :want_back(false), :join, :leave]
+  all += [:ask(today - 1), :ask(today), :ask(due), :ask(due + 1)]
+  all += [:extend(today - 1), :extend(due), :extend(due + 1), :extend(today + 4)]
+  all += [:set_terms(today - 1, true), :set_terms(today, true)]
+  all += [:set_terms(today + 6, true), :set_terms(today + 3, false)]
+  for other in everyone {
+    all += [:accept(other), :decline(other), :remove_parent(other)]
+  }
+
+  all
+}
+
+fn send(edit db: State, edit tx: Tx, shown: Card, move: Move) {
+  (user, id, seen) = (backend.fake_user(tx.user_id), shown.id, Seen.of(shown.item))
+  details = shown.item.details
+  match move {
+    :describe => _ = owning.describe(user, edit db, edit tx, id, Edit.of(details, Details {
+      ..details,
+      name: "Wrap",
+    }))
+    :remove => owning.remove(user, edit db, edit tx, seen)
+    :set_terms(back_by, may_pass_on) => {
+      terms = Terms { back_by: date(back_by), may_pass_on, care: "" }
+      owning.set_terms(user, edit db, edit tx, seen, terms)
+    }
+    :keep => holding.keep(user, edit db, edit tx, seen)
+    :ask(until) => borrowing.ask(user, edit db, edit tx, seen, date(until), "from {user.id}")
+    :withdraw => borrowing.withdraw(user, edit db, edit tx, seen)
+    :accept(asker) => {
+      made_up = Ask {
+        parent: Person { id: asker, name: "", is_me: false },
+        until: shown.item.due,
+        message: "",
+      }
+
+      ask = shown.asks.first_where(it => it.parent.id == asker) else made_up
+      holding.accept(user, edit db, edit tx, id, Seen.of(ask), "to {asker}")
+    }
+    :decline(asker) => holding.decline(user, edit db, edit tx, id, asker)
+    :receive => borrowing.receive(user, edit db, edit tx, seen)
+    :pass_on => holding.pass_on(user, edit db, edit tx, seen)
+    :bring_home => holding.bring_home(user, edit db, edit tx, seen, "from {user.id}")
+    :welcome_home => owning.welcome_home(user, edit db, edit tx, seen)
+    :extend(until) => owning.extend(user, edit db, edit tx, seen, date(until))
+    :want_back(is_wanted) => owning.set_wanted_back(user, edit db, edit tx, seen, is_wanted)
+    :join => classes.join(user, edit db, db.classes.get("yoga")?.code else "")
+    :leave => leaving.leave(user, edit db, edit tx)
+    :remove_parent(other) => leaving.remove_parent(user, edit db, edit tx, other)
+  }
+}
+
+fn card(db: State, model: Model, who: Str) -> Card? {
+  board.one(backend.fake_user(who), db, noon(model), "sling") catch _ { return none }
+}
+
+fn sight(shown: Card) -> Sight {
+  var messages = shown.asks.map(it => it.message)
+  if shown.handover is some(it) { messages += [it.message, it.reply] }
+  messages.push(shown.return_note)
+  item = shown.item
+  sling = Sling {
+    back_by: number(item.terms.back_by),
+    may_pass_on: item.terms.may_pass_on,
+    stage: item.stage,
+    asks: shown.asks.map(it => Wish { who: it.parent.id, until: number(it.until) }),
+    promised: shown.handover.map(it => Wish { who: it.receiver.id, until: number(it.until) }),
+    chain: shown.chain.map(link),
+    past_chains: shown.past_chains.map(chain => chain.map(link)),
+    is_wanted_back: item.is_wanted_back,
+  }
+
+  Sight {
+    holder: item.holder.id,
+    due: number(item.due),
+    sling,
+    messages: messages.filter(it => it != ""),
+  }
+}
+
+fn link(hand: Hand) -> Link {
+  Link { who: hand.parent.id, since: number(hand.since), until: number(hand.until) }
+}
+
+fn date(days: Int) -> Date { day(3, 1).plus_days(days) else panic("a walk is short") }
+fn number(on: Date) -> Int { time.days_between(day(3, 1), on) }
+fn noon(model: Model) -> Moment { date(model.today).start_of_day() + 12h }
