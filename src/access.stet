@@ -6,6 +6,7 @@ import server/private_rows { Private }
 import ./class { Class }
 import ./class_code
 import ./item { Item, Request, Stage }
+import ./item_rules
 import ./state { State, Update }
 
 // A parent who is in a class. Only this module can make one, so no export can skip the check.
@@ -22,6 +23,14 @@ pub fn class_of(db: State, parent_id: Str) -> (Text, Class)? {
 }
 
 pub fn parent(db: State, id: Str, now: Moment) -> Parent {
+  claim if succeeds {
+    result.id == id
+      and identical(db.classes.row(result.class_id), some(result.class))
+      and identical(result.today, result.class.date_at(now))
+  }
+
+  claim if succeeds { result.class.parent_ids.has(id) }
+
   (class_id, class) =
     class_of(db, id) else fail calls.forbidden("Join your class first.").with_code("no_class")
   Parent { id, class_id, today: class.date_at(now), class }
@@ -109,7 +118,37 @@ fn part_of(me: Parent, item: Item) -> Part {
   }
 }
 
+// Who may do what, as NOTES.md gives it. `refusal` is proved to refuse all else, and nothing more.
+spec fn may(me: Parent, action: Action, item: Item) -> Bool {
+  is_owner = me.id == item.owner_id
+  is_out = not item.loans.is_empty()
+  is_borrower = not is_owner and me.id == item_rules.holder(item)
+  has_it = is_borrower or (is_owner and not is_out)
+  is_promised = item.plan is :hand_over(_)
+  match action {
+    :look => true
+    :describe => is_owner
+    :remove | :set_terms => is_owner and not is_out and not is_promised
+    :keep | :decline => has_it
+    :accept => has_it and item.plan is :offer
+    :ask => not is_owner and not is_borrower and item.plan is :offer
+    :receive => not is_owner
+      and not is_borrower
+      and item.plan is :hand_over(promise)
+      and promise.request.parent_id == me.id
+    :pass_on => is_borrower
+      and not is_promised
+      and item.terms.may_pass_on
+      and not item.is_wanted_back
+      and me.today <= item_rules.due(item)
+    :bring_home => is_borrower and not is_promised
+    :welcome_home | :extend | :recall => is_owner and is_out
+  }
+}
+
 fn refusal(me: Parent, action: Action, item: Item) -> Str? {
+  claim (result is none) == may(me, action, item)
+
   // Nothing that a borrower does can stop an owner from confirming that their item is home.
   claim if action is :welcome_home {
     (result is none) == (me.id == item.owner_id and not item.loans.is_empty())

@@ -34,6 +34,10 @@ pub data ClassIndexes { code: store.Index<Text>, parent: store.Index<Text> }
 
 pub ClassIndexes is store.Indexes<Text, Class> {
   fn add_keys(edit self, _id: Text, class: Class) {
+    claim every id: Text {
+      @parent.has(id) == ((old @parent).has(id) or class.parent_ids.has(id))
+    }
+
     @code.add_unique(class.code)
     for parent_id in class.parent_ids { @parent.add_unique(parent_id) }
   }

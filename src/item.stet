@@ -157,9 +157,25 @@ pub fn Item.recall(edit self) {
 
 // Drops any request, promise or offer whose date has passed.
 pub fn Item.drop_lapsed(edit self, today: Date) {
-  claim if @plan is :hand_over(_) { identical(@plan, old @plan) }
+  claim is_as_of(today, old self, self)
 
   @requests.retain(request => request.until >= today)
   if @plan is :hand_over(promise) and @loan_end(promise.request) < today { @plan = :offer }
   if @plan is :offer and @due() < today { @take_off_board() }
+}
+
+// Whether `item` is `saved` with all that has lapsed by `today` taken out, and nothing else.
+spec fn is_as_of(today: Date, saved: Item, item: Item) -> Bool {
+  if not identical(item, Item { ..saved, plan: item.plan, requests: item.requests }) {
+    return false
+  }
+
+  if saved.plan is :offer | :hand_over(_) and item_rules.due(saved) < today {
+    return item.plan is :keep and item.requests.is_empty()
+  }
+
+  has_lapsed = saved.plan is :hand_over(promise) and promise.request.until < today
+  (if has_lapsed { item.plan is :offer } else { identical(item.plan, saved.plan) })
+    and (every request in item.requests { saved.requests.has(request) and today <= request.until })
+    and (every request in saved.requests { item.requests.has(request) or request.until < today })
 }

@@ -3,10 +3,15 @@
 //
 // These read the item's fields, and call none of its methods. A mistake in one of those would
 // otherwise be in the rule too.
+import time { Date }
 import ./item { Item, Loan }
 
-fn holder(item: Item) -> Str {
+pub fn holder(item: Item) -> Str {
   if item.loans.is_empty() { item.owner_id } else { item.loans[item.loans.size - 1].borrower_id }
+}
+
+pub fn due(item: Item) -> Date {
+  if item.loans.is_empty() { item.terms.back_by } else { item.loans[item.loans.size - 1].until }
 }
 
 fn is_on_offer(item: Item) -> Bool { item.plan is :offer | :hand_over(_) }
