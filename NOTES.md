@@ -11,10 +11,11 @@ Lending
 - Nothing is passed on, or offered on, if its owner forbade that.
 - Every item has exactly one holder.
 - The holder changes only when the receiving parent confirms: the one it was promised to, or its owner.
+- A new loan is the one that was promised. It runs from the day that it's confirmed to the date that was asked for, or to the giver's own date if that's sooner.
 - Only the holder can offer an item or promise it, and only to a parent who asked for it.
 - Nobody can ask in someone else's name.
 - Only the owner sets an item's conditions. While it's out they stay as they were, except that the owner can give more time.
-- Nobody's loan is made shorter than they agreed to.
+- Nobody's loan is made shorter than they agreed to, and only the owner makes one longer.
 - Nobody is ever dropped from an item's chain of hands.
 - An item never changes owner or class, and can't be removed while it's out.
 

@@ -10,7 +10,8 @@ import ./state { State }
 import ./updates
 
 pub fn save(edit db: State, edit tx: Tx, me: Parent, id: Str, item: Item) {
-  claim db.items.differs_only_at(old db.items, (me.class_id, id)) and tx.user_id == old tx.user_id
+  claim db.items.differs_only_at(old db.items, (me.class_id, id))
+    and (tx.user_id, tx.now) == (old tx.user_id, old tx.now)
   claim if succeeds {
     db.items.row((me.class_id, id)) is some(row) and identical(row, Private(me.class_id, item))
   }
@@ -23,7 +24,7 @@ pub fn save(edit db: State, edit tx: Tx, me: Parent, id: Str, item: Item) {
 }
 
 fn follow_up(edit db: State, edit tx: Tx, me: Parent, id: Str, was: Item, item: Item) {
-  claim identical(db.items, old db.items) and tx.user_id == old tx.user_id
+  claim identical(db.items, old db.items) and (tx.user_id, tx.now) == (old tx.user_id, old tx.now)
 
   change = Change { was, now: item, actor_id: me.id, who: account.name_of(db, me.id) }
   updates.post(edit db, edit tx, id, change.news())

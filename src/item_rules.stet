@@ -6,6 +6,9 @@
 import time { Date }
 import ./item { Item, Loan }
 
+// Who made a change, and on which day.
+pub data Occasion { actor: Text, today: Date }
+
 pub fn holder(item: Item) -> Str {
   if item.loans.is_empty() { item.owner_id } else { item.loans[item.loans.size - 1].borrower_id }
 }
@@ -38,6 +41,27 @@ pub fn respects_no_passing_on(item: Item) -> Bool {
 pub fn receiver_confirmed(was: Item, now: Item, actor: Str) -> Bool {
   was_promised = was.plan is :hand_over(promise) and promise.request.parent_id == actor
   holder(now) == holder(was) or (holder(now) == actor and (was_promised or actor == was.owner_id))
+}
+
+// The chain grows by one loan at a time, which is confirmed by the parent that it was promised to.
+// It runs from today to the date that they asked for, or to the giver's own if that's sooner.
+pub fn loan_is_as_promised(was: Item, now: Item, occasion: Occasion) -> Bool {
+  Occasion { actor, today } = occasion
+  if now.loans.size <= was.loans.size { return true }
+  :hand_over(promise) = was.plan else return false
+  (loan, asked_for) = (now.loans[was.loans.size], promise.request.until)
+  now.loans.size == was.loans.size + 1
+    and promise.request.parent_id == actor
+    and loan.borrower_id == actor
+    and loan.until == (if asked_for < due(was) { asked_for } else { due(was) })
+    and loan.since == today
+    and today <= loan.until
+}
+
+pub fn owner_gave_the_time(was: Item, now: Item, actor: Str) -> Bool {
+  actor == was.owner_id or every i in 0..min(was.loans.size, now.loans.size) {
+    now.loans[i].until <= was.loans[i].until
+  }
 }
 
 pub fn holder_decided(was: Item, now: Item, actor: Str) -> Bool {

@@ -31,17 +31,17 @@ export mutation remove_parent(user: User, edit db: State, edit tx: Tx, id: Text)
 
 // Removes a leaver's items and requests. It fails if that would strand an item.
 fn clear_up_after(edit db: State, edit tx: Tx, me: Parent, leaver_id: Str) {
-  claim state.only_tidied(old db, db) and tx.user_id == old tx.user_id
+  claim state.only_tidied(old db, db, me.class_id) and tx.user_id == old tx.user_id
 
   for id in access.items(db, me).keys() {
-    invariant state.only_tidied(old db, db) and tx.user_id == old tx.user_id
+    invariant state.only_tidied(old db, db, me.class_id) and tx.user_id == old tx.user_id
 
     clear_item(edit db, edit tx, me, leaver_id, id)
   }
 }
 
 fn clear_item(edit db: State, edit tx: Tx, me: Parent, leaver_id: Str, id: Str) {
-  claim state.only_tidied(old db, db) and tx.user_id == old tx.user_id
+  claim state.only_tidied(old db, db, me.class_id) and tx.user_id == old tx.user_id
 
   var item = access.item_to(db, me, :look, id)
   if not item.is_home() and (item.owner_id == leaver_id or item.holder_id() == leaver_id) {

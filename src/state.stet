@@ -6,7 +6,7 @@ import server/saved_state
 import server/store
 import ./class { Class, ClassIndexes }
 import ./item { Item }
-import ./item_rules
+import ./item_rules { Occasion }
 import ./roles { Role }
 
 // A form shows the message that follows each `where`.
@@ -100,7 +100,8 @@ pub State is saved_state.Stored {
       before.classes.get(key.0)?.parent_ids.has(tx.user_id) == true
     })
 
-    tx.guard_rule("only a class's parents change its items", own_class)
+    kept_class = tx.keeps_rule("only a class's parents change its items", own_class)
+    proved require kept_class
 
     actor = copy tx.user_id
 
@@ -143,6 +144,15 @@ pub State is saved_state.Stored {
 
     kept_owner = tx.keeps_rule("an item begins and ends at home, with one owner", same_owner)
     proved require kept_owner
+
+    as_promised = all_edits_by(tx, before, after, item_rules.loan_is_as_promised)
+    kept_promise = tx.keeps_rule("a new loan is the one that was promised", as_promised)
+    proved require kept_promise
+
+    by_owner =
+      all_edits(before, after, (was, now) => item_rules.owner_gave_the_time(was, now, actor))
+    kept_time = tx.keeps_rule("only the owner gives more time", by_owner)
+    proved require kept_time
   }
 }
 
@@ -162,11 +172,29 @@ fn all_edits(before: State, after: State, rule: fn(Item, Item) -> Bool) -> Bool 
   })
 }
 
-// Whether all that happened to the items is that some lost askers, and some were removed from home.
-// Any number of such changes keep the rules, which is how a loop over items is proved.
-pub spec fn only_tidied(before: State, after: State) -> Bool {
+// The same, for a rule that needs to know the day in the item's class.
+fn all_edits_by(
+  tx: saved_state.Tx,
+  before: State,
+  after: State,
+  rule: fn(Item, Item, Occasion) -> Bool,
+) -> Bool {
+  after.items.all_changes(before.items, (key, was, now) => {
+    (some(earlier), some(saved)) = (was, now) else return true
+    class = before.classes.get(key.0) else return false
+    rule(opened(earlier), opened(saved), Occasion {
+      actor: tx.user_id,
+      today: class.date_at(tx.now),
+    })
+  })
+}
+
+// Whether all that happened to the items is that some of one class's lost askers, or were removed
+// from home. Any number of such changes keep the rules, which is how a loop is proved.
+pub spec fn only_tidied(before: State, after: State, class_id: Str) -> Bool {
   every key: (Text, Text) {
     match (before.items.row(key), after.items.row(key)) {
+      (was, now) if key.0 != class_id => identical(was, now)
       (none, now) => now is none
       (some(was), none) => opened(was).loans.is_empty()
       (some(was), some(now)) =>

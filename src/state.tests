@@ -3,9 +3,10 @@
 import time
 import ./item { Loan, day, request_by, sling_with_bo }
 
-// Returns the name of the first rule that this edit breaks, or none if it's allowed.
+// Returns the name of the first rule that this edit breaks, or none if it's allowed. The edit is
+// made on April 1.
 fn broken_rule(before: State, user_id: Str, role: Int = 0, make_edit: fn(edit State)) -> Text? {
-  var after = copy before, tx = saved_state.fake_tx(user_id, Moment.epoch(), role)
+  var after = copy before, tx = saved_state.fake_tx(user_id, day(4, 1).start_of_day(), role)
   make_edit(edit after)
   saved_state.run_rules(before, after, edit tx)
   tx.broken_rule.map(rule => Text("{rule.text()}"))
@@ -30,9 +31,9 @@ fn broken_by_edit(sling: Item, user_id: Str, make_edit: fn(edit Item)) -> Text? 
   broken_rule(state_with(sling), user_id, db => save(edit db, "sling", edited))
 }
 
-fn promised_to_cy() -> Item {
+fn promised_to_cy(until: time.Date = day(4, 20)) -> Item {
   var sling = sling_with_bo()
-  sling.accept(request_by("cy", day(4, 20)), "")
+  sling.accept(request_by("cy", until), "")
   sling
 }
 
@@ -71,8 +72,9 @@ test "only a class's parents change its items" {
 
 test "no loan ends later than the one it came from" {
   rule = "no loan ends later than the one it came from"
-  expect broken_by_edit(promised_to_cy(), "cy", it => lend_to(edit it, "cy", day(5, 1))) is none
-  expect broken_by_edit(promised_to_cy(), "cy", it => lend_to(edit it, "cy", day(5, 2))) == rule
+  sling = promised_to_cy(until: day(5, 2))
+  expect broken_by_edit(sling, "cy", it => lend_to(edit it, "cy", day(5, 1))) is none
+  expect broken_by_edit(sling, "cy", it => lend_to(edit it, "cy", day(5, 2))) == rule
   expect broken_by_edit(sling_with_bo(), "ann", it => it.loans[0].until = day(6, 2)) == rule
 }
 
@@ -145,4 +147,41 @@ test "an item begins and ends at home, with one owner" {
   expect broken_by_edit(out, "bo", it => it.owner_id = "bo") == rule
   expect broken_rule(state_with(out), "ann", db => db.items.remove(("yoga", "sling"))) == rule
   expect broken_rule(state_with(home), "ann", db => db.items.remove(("yoga", "sling"))) is none
+}
+
+test "a new loan runs from today to the date that was promised" {
+  (rule, sling) = ("a new loan is the one that was promised", promised_to_cy())
+  expect broken_by_edit(sling, "cy", it => lend_to(edit it, "cy", day(4, 20))) is none
+  other_day = each(day(3, 2), day(4, 19), day(4, 21))
+  expect broken_by_edit(sling, "cy", it => lend_to(edit it, "cy", other_day)) == rule
+  expect broken_by_edit(sling, "cy", it => it.hand_over(request_by("cy", day(4, 20)), other_day))
+    == rule
+
+  lapsed = promised_to_cy(until: day(3, 31))
+  expect broken_by_edit(lapsed, "cy", it => lend_to(edit it, "cy", day(3, 31))) == rule
+}
+
+test "every hand in the chain is confirmed, and not only the last" {
+  (rule, sling) = ("a new loan is the one that was promised", promised_to_cy())
+  (first, actor) = each(("di", "cy"), ("di", "bo"), ("cy", "cy"))
+  expect broken_by_edit(sling, actor, it => {
+    lend_to(edit it, first, day(4, 20))
+    lend_to(edit it, actor, day(4, 20))
+  }) == rule
+
+  expect broken_by_edit(sling, "cy", it => lend_to(edit it, "bo", day(4, 20))) == rule
+  expect broken_by_edit(sling, "ann", it => lend_to(edit it, "ann", day(4, 20))) == rule
+  expect broken_by_edit(sling_with_bo(), "ann", it => lend_to(edit it, "bo", day(3, 2))) == rule
+}
+
+test "only the owner gives more time" {
+  (rule, sling) = ("only the owner gives more time", promised_to_cy())
+  expect broken_by_edit(sling, "ann", it => it.loans[0].until = day(6, 1)) is none
+  expect broken_by_edit(sling, each("bo", "di"), it => it.loans[0].until = day(6, 1)) == rule
+
+  (until, broken) = each((day(4, 20), rule), (day(6, 1), "a new loan is the one that was promised"))
+  expect broken_by_edit(sling, "cy", it => {
+    it.loans[0].until = day(6, 1)
+    lend_to(edit it, "cy", until)
+  }) == broken
 }
