@@ -9,6 +9,7 @@
 Lending
 - No onward loan ends later than the loan it came from, and no loan ends later than the owner's return date.
 - Nothing is passed on, or offered on, if its owner forbade that.
+- Only its owner asks for an item back, or takes that back. Meanwhile it isn't offered or passed on.
 - Every item has exactly one holder.
 - The holder changes only when the receiving parent confirms: the one it was promised to, or its owner.
 - A new loan is the one that was promised. It runs from the day that it's confirmed to the date that was asked for, or to the giver's own date if that's sooner.
@@ -37,7 +38,7 @@ Who may see and do what
 - An offer, a request or a promise lapses once its date has passed.
 - An item that's promised takes no new requests. Earlier ones wait in case the promise falls through, and are closed at the handover.
 - An owner can confirm that an item is home at any time, even if its holder forgot to say that they were bringing it.
-- More time goes to every loan in the current chain that would end sooner.
+- More time goes to every loan in the current chain that would end sooner, and ends the owner's request to have the item back early.
 - Nobody leaves a class, or is removed, while they hold someone's item or one of theirs is out. When they go, so do their items and requests. Removing someone also changes the class's code.
 - Each parent keeps their latest 100 updates. Each is also emailed, unless they turn that off.
 - A holder is reminded three days before their date, and they and the owner are told the day after it.

@@ -38,6 +38,10 @@ pub fn respects_no_passing_on(item: Item) -> Bool {
     or (item.loans.size == 1 and not is_on_offer(item))
 }
 
+pub fn respects_recall(item: Item) -> Bool {
+  not item.is_wanted_back or (not item.loans.is_empty() and not is_on_offer(item))
+}
+
 pub fn receiver_confirmed(was: Item, now: Item, actor: Str) -> Bool {
   was_promised = was.plan is :hand_over(promise) and promise.request.parent_id == actor
   holder(now) == holder(was) or (holder(now) == actor and (was_promised or actor == was.owner_id))
@@ -62,6 +66,10 @@ pub fn owner_gave_the_time(was: Item, now: Item, actor: Str) -> Bool {
   actor == was.owner_id or every i in 0..min(was.loans.size, now.loans.size) {
     now.loans[i].until <= was.loans[i].until
   }
+}
+
+pub fn owner_recalled(was: Item, now: Item, actor: Str) -> Bool {
+  now.is_wanted_back == was.is_wanted_back or actor == was.owner_id
 }
 
 pub fn holder_decided(was: Item, now: Item, actor: Str) -> Bool {

@@ -153,6 +153,14 @@ pub State is saved_state.Stored {
       all_edits(before, after, (was, now) => item_rules.owner_gave_the_time(was, now, actor))
     kept_time = tx.keeps_rule("only the owner gives more time", by_owner)
     proved require kept_time
+
+    goes_no_further = stays_true(before, after, item_rules.respects_recall)
+    kept_recall = tx.keeps_rule("an item that's wanted back isn't offered on", goes_no_further)
+    proved require kept_recall
+
+    owners_word = all_edits(before, after, (was, now) => item_rules.owner_recalled(was, now, actor))
+    kept_word = tx.keeps_rule("only the owner says whether it's wanted back", owners_word)
+    proved require kept_word
   }
 }
 

@@ -185,3 +185,21 @@ test "only the owner gives more time" {
     lend_to(edit it, "cy", until)
   }) == broken
 }
+
+test "an item that's wanted back isn't offered on" {
+  rule = "an item that's wanted back isn't offered on"
+  var sling = each(sling_with_bo(), promised_to_cy())
+  expect broken_by_edit(sling, "ann", it => it.recall()) is none
+  expect broken_by_edit(sling, "ann", it => it.is_wanted_back = true) == rule
+  sling.recall()
+  expect broken_by_edit(sling, "bo", it => it.plan = :offer) == rule
+  expect broken_by_edit(sling, "bo", it => it.plan = :bring_home("")) is none
+}
+
+test "only the owner says whether it's wanted back" {
+  (rule, is_wanted_back) = ("only the owner says whether it's wanted back", each(true, false))
+  sling = Item { ..sling_with_bo(), plan: :keep, requests: [], is_wanted_back }
+  expect broken_by_edit(sling, "ann", it => it.is_wanted_back = not is_wanted_back) is none
+  expect broken_by_edit(sling, each("bo", "di"), it => it.is_wanted_back = not is_wanted_back)
+    == rule
+}
