@@ -15,6 +15,7 @@ Lending
 - A new loan is the one that was promised. It runs from the day that it's confirmed to the date that was asked for, or to the giver's own date if that's sooner.
 - Only the holder can offer an item or promise it, and only to a parent who asked for it.
 - Nobody can ask in someone else's name.
+- Only the holder turns down a request, calls off a promise, takes an item off the board or says that they're bringing it home. Otherwise an offer, a request or a promise ends only if its asker withdraws or leaves, its date passes, the owner asks for the item, or the item changes hands, which closes them all.
 - Only the owner sets an item's conditions. While it's out they stay as they were, except that the owner can give more time.
 - Nobody's loan is made shorter than they agreed to, and only the owner makes one longer.
 - Nobody is ever dropped from an item's chain of hands.
@@ -36,7 +37,7 @@ Who may see and do what
 - A return date is today or later, and at most three years away.
 - An asker may choose an earlier date than the one on offer. That then limits every later loan in the chain.
 - An offer, a request or a promise lapses once its date has passed.
-- An item that's promised takes no new requests. Earlier ones wait in case the promise falls through, and are closed at the handover.
+- An item that's promised takes no new requests. Earlier ones wait in case the promise falls through.
 - An owner can confirm that an item is home at any time, even if its holder forgot to say that they were bringing it.
 - More time goes to every loan in the current chain that would end sooner, and ends the owner's request to have the item back early.
 - Nobody leaves a class, or is removed, while they hold someone's item or one of theirs is out. When they go, so do their items and requests. Removing someone also changes the class's code.

@@ -113,6 +113,14 @@ pub fn Item.take_off_board(edit self) {
 
 // Removes a parent's request, even one that has been accepted.
 pub fn Item.drop_request(edit self, parent_id: Str) {
+  claim identical(self, Item { ..old self, plan: @plan, requests: @requests })
+  claim if old @is_promised_to(parent_id) { @plan is :offer } else { identical(@plan, old @plan) }
+  claim every request in @requests {
+    (old @requests).has(request) and request.parent_id != parent_id
+  }
+
+  claim every request in old @requests { @requests.has(request) or request.parent_id == parent_id }
+
   if @is_promised_to(parent_id) { @plan = :offer }
   @requests.retain(request => request.parent_id != parent_id)
 }

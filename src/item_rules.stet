@@ -4,10 +4,10 @@
 // These read the item's fields, and call none of its methods. A mistake in one of those would
 // otherwise be in the rule too.
 import time { Date }
-import ./item { Item, Loan }
+import ./item { Item, Loan, Request }
 
-// Who made a change, and on which day.
-pub data Occasion { actor: Text, today: Date }
+// Who made a change, on which day, and who is in the item's class afterwards.
+pub data Occasion { actor: Text, today: Date, parent_ids: List<Text> }
 
 pub fn holder(item: Item) -> Str {
   if item.loans.is_empty() { item.owner_id } else { item.loans[item.loans.size - 1].borrower_id }
@@ -18,6 +18,8 @@ pub fn due(item: Item) -> Date {
 }
 
 fn is_on_offer(item: Item) -> Bool { item.plan is :offer | :hand_over(_) }
+
+pub fn offer_has_lapsed(item: Item, today: Date) -> Bool { is_on_offer(item) and due(item) < today }
 
 pub fn starts_fresh(item: Item, actor: Str) -> Bool {
   item.owner_id == actor
@@ -50,7 +52,7 @@ pub fn receiver_confirmed(was: Item, now: Item, actor: Str) -> Bool {
 // The chain grows by one loan at a time, which is confirmed by the parent that it was promised to.
 // It runs from today to the date that they asked for, or to the giver's own if that's sooner.
 pub fn loan_is_as_promised(was: Item, now: Item, occasion: Occasion) -> Bool {
-  Occasion { actor, today } = occasion
+  Occasion { actor, today, .. } = occasion
   if now.loans.size <= was.loans.size { return true }
   :hand_over(promise) = was.plan else return false
   (loan, asked_for) = (now.loans[was.loans.size], promise.request.until)
@@ -79,6 +81,45 @@ pub fn holder_decided(was: Item, now: Item, actor: Str) -> Bool {
     :hand_over(promise) =>
       now.plan == was.plan or (actor == holder(was) and was.requests.has(promise.request))
   }
+}
+
+// Nobody else changes what the holder means to do, unless an offer or a promise is over.
+pub fn plan_stands(was: Item, now: Item, occasion: Occasion) -> Bool {
+  if now.plan == was.plan or occasion.actor == holder(was) { return true }
+  match (was.plan, now.plan) {
+    (:hand_over(promise), :offer) => request_is_over(promise.request, occasion)
+    else => offer_is_over(was, now, occasion)
+  }
+}
+
+pub fn requests_stand(was: Item, now: Item, occasion: Occasion) -> Bool {
+  // This is no part of the rule. It shows the prover why `ask` and `withdraw` keep it.
+  spec current = was.requests.filter(request => request.until >= occasion.today)
+  claim if current.all(request => request.parent_id == occasion.actor or now.requests.has(request)) { result }
+
+  occasion.actor == holder(was)
+    or offer_is_over(was, now, occasion)
+    or was.requests.all(request => now.requests.has(request) or request_is_over(request, occasion))
+}
+
+// Its asker took it back or left the class, or its date has passed.
+fn request_is_over(request: Request, occasion: Occasion) -> Bool {
+  request.parent_id == occasion.actor
+    or not occasion.parent_ids.has(request.parent_id)
+    or request.until < occasion.today
+}
+
+// The item changed hands, its owner asked for it back, or its date has passed.
+fn offer_is_over(was: Item, now: Item, occasion: Occasion) -> Bool {
+  is_recalled =
+    occasion.actor == was.owner_id and now.is_wanted_back and was.plan is not :bring_home(_)
+  now.plan is :keep
+    and (now.loans.size != was.loans.size or is_recalled or offer_has_lapsed(was, occasion.today))
+}
+
+// Otherwise a promise could be used twice, and the new holder could read the last one's messages.
+pub fn handover_closes_requests(was: Item, now: Item) -> Bool {
+  now.loans.size == was.loans.size or (now.plan is :keep and now.requests.is_empty())
 }
 
 pub fn asked_in_own_name(was: Item, now: Item, actor: Str) -> Bool {

@@ -31,17 +31,20 @@ export mutation remove_parent(user: User, edit db: State, edit tx: Tx, id: Text)
 
 // Removes a leaver's items and requests. It fails if that would strand an item.
 fn clear_up_after(edit db: State, edit tx: Tx, me: Parent, leaver_id: Str) {
-  claim state.only_tidied(old db, db, me.class_id) and tx.user_id == old tx.user_id
+  claim state.only_tidied(old db, db, me.class_id, leaver_id, me.today)
+  claim (tx.user_id, tx.now) == (old tx.user_id, old tx.now)
 
   for id in access.items(db, me).keys() {
-    invariant state.only_tidied(old db, db, me.class_id) and tx.user_id == old tx.user_id
+    invariant state.only_tidied(old db, db, me.class_id, leaver_id, me.today)
+    invariant (tx.user_id, tx.now) == (old tx.user_id, old tx.now)
 
     clear_item(edit db, edit tx, me, leaver_id, id)
   }
 }
 
 fn clear_item(edit db: State, edit tx: Tx, me: Parent, leaver_id: Str, id: Str) {
-  claim state.only_tidied(old db, db, me.class_id) and tx.user_id == old tx.user_id
+  claim state.only_tidied(old db, db, me.class_id, leaver_id, me.today)
+  claim (tx.user_id, tx.now) == (old tx.user_id, old tx.now)
 
   var item = access.item_to(db, me, :look, id)
   if not item.is_home() and (item.owner_id == leaver_id or item.holder_id() == leaver_id) {

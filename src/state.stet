@@ -1,11 +1,12 @@
 // What the server saves, and the rules that it follows. Rows are held in memory, and each change is
 // synced to a log on disk before the reply is sent.
+import time { Date }
 import server/members
 import server/private_rows { Private }
 import server/saved_state
 import server/store
 import ./class { Class, ClassIndexes }
-import ./item { Item }
+import ./item { Item, Request }
 import ./item_rules { Occasion }
 import ./roles { Role }
 
@@ -161,6 +162,18 @@ pub State is saved_state.Stored {
     owners_word = all_edits(before, after, (was, now) => item_rules.owner_recalled(was, now, actor))
     kept_word = tx.keeps_rule("only the owner says whether it's wanted back", owners_word)
     proved require kept_word
+
+    closed = all_edits(before, after, item_rules.handover_closes_requests)
+    kept_closing = tx.keeps_rule("a handover closes every request", closed)
+    proved require kept_closing
+
+    plan_stands = all_edits_by(tx, before, after, item_rules.plan_stands)
+    kept_plan = tx.keeps_rule("nobody else undoes the holder's plan", plan_stands)
+    proved require kept_plan
+
+    requests_stand = all_edits_by(tx, before, after, item_rules.requests_stand)
+    kept_askers = tx.keeps_rule("only the holder turns down a request", requests_stand)
+    proved require kept_askers
   }
 }
 
@@ -180,7 +193,7 @@ fn all_edits(before: State, after: State, rule: fn(Item, Item) -> Bool) -> Bool 
   })
 }
 
-// The same, for a rule that needs to know the day in the item's class.
+// The same, for a rule that needs to know about the item's class.
 fn all_edits_by(
   tx: saved_state.Tx,
   before: State,
@@ -190,33 +203,47 @@ fn all_edits_by(
   after.items.all_changes(before.items, (key, was, now) => {
     (some(earlier), some(saved)) = (was, now) else return true
     class = before.classes.get(key.0) else return false
-    rule(opened(earlier), opened(saved), Occasion {
-      actor: tx.user_id,
-      today: class.date_at(tx.now),
-    })
+    parent_ids = after.classes.get(key.0)?.parent_ids else []
+    occasion = Occasion { actor: tx.user_id, today: class.date_at(tx.now), parent_ids }
+    rule(opened(earlier), opened(saved), occasion)
   })
 }
 
-// Whether all that happened to the items is that some of one class's lost askers, or were removed
-// from home. Any number of such changes keep the rules, which is how a loop is proved.
-pub spec fn only_tidied(before: State, after: State, class_id: Str) -> Bool {
+// Whether all that happened to the items is that a leaver's were removed from home, and others in
+// the class lost the leaver's requests or what had lapsed. Any number of such changes keep the
+// rules, which is how a loop over items is proved.
+pub spec fn only_tidied(
+  before: State,
+  after: State,
+  class_id: Str,
+  leaver_id: Str,
+  today: Date,
+) -> Bool {
   every key: (Text, Text) {
     match (before.items.row(key), after.items.row(key)) {
       (was, now) if key.0 != class_id => identical(was, now)
       (none, now) => now is none
-      (some(was), none) => opened(was).loans.is_empty()
+      (some(was), none) => opened(was).loans.is_empty() and opened(was).owner_id == leaver_id
       (some(was), some(now)) =>
-        was.owner == now.owner and only_lost_askers(opened(was), opened(now))
+        was.owner == now.owner and only_lost_askers(opened(was), opened(now), leaver_id, today)
     }
   }
 }
 
-spec fn only_lost_askers(was: Item, now: Item) -> Bool {
+spec fn only_lost_askers(was: Item, now: Item, leaver_id: Str, today: Date) -> Bool {
+  fell_through = was.plan is :hand_over(promise) and is_void(promise.request, leaver_id, today)
+  the_rest_stand = (now.plan == was.plan or (now.plan is :offer and fell_through))
+    and (every request in was.requests {
+      now.requests.has(request) or is_void(request, leaver_id, today)
+    })
+
   identical(now, Item { ..was, plan: now.plan, requests: now.requests })
     and (every request in now.requests { was.requests.has(request) })
-    and (now.plan == was.plan
-      or now.plan is :keep
-      or (now.plan is :offer and was.plan is :hand_over(_)))
+    and (the_rest_stand or (now.plan is :keep and item_rules.offer_has_lapsed(was, today)))
+}
+
+spec fn is_void(request: Request, leaver_id: Str, today: Date) -> Bool {
+  request.parent_id == leaver_id or request.until < today
 }
 
 fn opened(stored: Private<Item>) -> read Item {

@@ -203,3 +203,50 @@ test "only the owner says whether it's wanted back" {
   expect broken_by_edit(sling, each("bo", "di"), it => it.is_wanted_back = not is_wanted_back)
     == rule
 }
+
+test "only the holder and the receiver can call off a promise, until it lapses" {
+  (rule, sling) = ("nobody else undoes the holder's plan", promised_to_cy(until: day(4, 1)))
+  expect broken_by_edit(sling, each("bo", "cy"), it => it.plan = :offer) is none
+  expect broken_by_edit(sling, each("ann", "di"), it => it.plan = :offer) == rule
+  expect broken_by_edit(sling, each("ann", "cy", "di"), it => it.plan = :keep) == rule
+  expect broken_by_edit(promised_to_cy(until: day(3, 31)), "di", it => it.plan = :offer) is none
+}
+
+test "only the holder takes an item off the board, until its offer lapses" {
+  rule = "nobody else undoes the holder's plan"
+  var sling = sling_with_bo()
+  sling.loans[0].until = day(4, 1)
+  expect broken_by_edit(sling, "bo", it => it.take_off_board()) is none
+  expect broken_by_edit(sling, each("ann", "di"), it => it.take_off_board()) == rule
+  sling.loans[0].until = day(3, 31)
+  expect broken_by_edit(sling, "di", it => it.take_off_board()) is none
+}
+
+test "only the holder says whether they're bringing an item home" {
+  (rule, other) = ("nobody else undoes the holder's plan", each("ann", "di"))
+  var sling = Item { ..sling_with_bo(), plan: :keep, requests: [], is_wanted_back: true }
+  expect broken_by_edit(sling, other, it => it.plan = :bring_home("")) == rule
+  sling.plan = :bring_home("On Tuesday")
+  expect broken_by_edit(sling, "bo", it => it.plan = :keep) is none
+  expect broken_by_edit(sling, other, it => it.plan = :keep) == rule
+  expect broken_by_edit(sling, other, it => it.plan = :bring_home("Never")) == rule
+}
+
+test "only the holder turns down a request, until it lapses or its asker leaves" {
+  rule = "only the holder turns down a request"
+  var sling = Item { ..sling_with_bo(), requests: [request_by("cy", day(4, 1))] }
+  expect broken_by_edit(sling, each("bo", "cy"), it => it.requests.clear()) is none
+  expect broken_by_edit(sling, each("ann", "di"), it => it.requests.clear()) == rule
+  sling.requests = [request_by("cy", day(3, 31)), request_by("gone", day(4, 20))]
+  expect broken_by_edit(sling, "di", it => it.requests.clear()) is none
+}
+
+test "a handover closes every request, and uses up its promise" {
+  rule = "a handover closes every request"
+  sling = Item { ..promised_to_cy(), requests: [request_by("di", day(4, 20))] }
+  expect broken_by_edit(sling, "cy", it => lend_to(edit it, "cy", day(4, 20))) == rule
+  expect broken_by_edit(sling, "ann", it => {
+    it.come_home(day(4, 1))
+    it.plan = sling.plan
+  }) == rule
+}
