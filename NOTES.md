@@ -14,12 +14,12 @@ Lending
 - The holder changes only when the receiving parent confirms: the one it was promised to, or its owner.
 - A new loan is the one that was promised. It runs from the day that it's confirmed to the date that was asked for, or to the giver's own date if that's sooner.
 - Only the holder can offer an item or promise it, and only to a parent who asked for it.
-- Nobody can ask in someone else's name.
+- Nobody can ask in someone else's name, for what isn't on offer, or for longer than it's offered.
 - Only the holder turns down a request, calls off a promise, takes an item off the board or says that they're bringing it home. Otherwise an offer, a request or a promise ends only if its asker withdraws or leaves, its date passes, the owner asks for the item, or the item changes hands, which closes them all.
 - Only the owner sets an item's conditions. While it's out they stay as they were, except that the owner can give more time.
 - Nobody's loan is made shorter than they agreed to, and only the owner makes one longer.
 - Nobody is ever dropped from an item's chain of hands.
-- An item never changes owner or class, and can't be removed while it's out.
+- An item never changes owner or class. Only its owner describes or removes it, and it can't be removed while it's out.
 
 Who may see and do what
 - **A visitor** can only sign in or create an account.

@@ -24,6 +24,7 @@ pub fn offer_has_lapsed(item: Item, today: Date) -> Bool { is_on_offer(item) and
 pub fn starts_fresh(item: Item, actor: Str) -> Bool {
   item.owner_id == actor
     and item.loans.is_empty()
+    and item.past_trips.is_empty()
     and item.requests.is_empty()
     and item.plan is not :hand_over(_)
 }
@@ -126,6 +127,17 @@ pub fn asked_in_own_name(was: Item, now: Item, actor: Str) -> Bool {
   now.requests.all(request => request.parent_id == actor or was.requests.has(request))
 }
 
+pub fn asked_for_an_offer(was: Item, now: Item, occasion: Occasion) -> Bool {
+  may_ask = now.plan is :offer and occasion.actor != was.owner_id and occasion.actor != holder(was)
+  now.requests.all(request => {
+    was.requests.has(request) or (may_ask and occasion.today <= request.until <= due(was))
+  })
+}
+
+pub fn owner_described(was: Item, now: Item, actor: Str) -> Bool {
+  now.details == was.details or actor == was.owner_id
+}
+
 pub fn conditions_travel(was: Item, now: Item, actor: Str) -> Bool {
   is_more_time = now.terms.back_by >= was.terms.back_by
     and now.terms.may_pass_on == was.terms.may_pass_on
@@ -140,6 +152,7 @@ pub fn chain_is_kept(was: Item, now: Item) -> Bool {
   now.past_trips.size == filed + 1
     and now.past_trips[..filed] == was.past_trips
     and now.past_trips[filed].loans == was.loans
+    and not was.loans.is_empty()
     and now.loans.is_empty()
 }
 

@@ -97,10 +97,7 @@ pub State is saved_state.Stored {
 
     tx.guard_rule("only the organiser removes a parent or changes the code", by_organiser)
 
-    own_class = items.all_changes(before.items, (key, _, _) => {
-      before.classes.get(key.0)?.parent_ids.has(tx.user_id) == true
-    })
-
+    own_class = items.all_changes(before.items, (key, _, _) => before.has_parent(key.0, tx.user_id))
     kept_class = tx.keeps_rule("only a class's parents change its items", own_class)
     proved require kept_class
 
@@ -174,7 +171,28 @@ pub State is saved_state.Stored {
     requests_stand = all_edits_by(tx, before, after, item_rules.requests_stand)
     kept_askers = tx.keeps_rule("only the holder turns down a request", requests_stand)
     proved require kept_askers
+
+    on_offer = all_edits_by(tx, before, after, item_rules.asked_for_an_offer)
+    kept_asking = tx.keeps_rule("a parent asks only for what's on offer to them", on_offer)
+    proved require kept_asking
+
+    described = all_edits(before, after, (was, now) => item_rules.owner_described(was, now, actor))
+    kept_details = tx.keeps_rule("only its owner describes an item", described)
+    proved require kept_details
+
+    owner_removed = items.all_changes(before.items, (key, was, now) => {
+      (some(removed), none) = (was, now) else return true
+      owner_id = opened(removed).owner_id
+      owner_id == actor or not after.has_parent(key.0, owner_id)
+    })
+
+    kept_item = tx.keeps_rule("an item goes only if its owner removes it or leaves", owner_removed)
+    proved require kept_item
   }
+}
+
+fn State.has_parent(self, class_id: Str, parent_id: Str) -> Bool {
+  @classes.get(class_id)?.parent_ids.has(parent_id) == true
 }
 
 // Whether `rule` is true of each new item, and stays true of each that it was true of.

@@ -1,7 +1,7 @@
 // These tests break each rule in `State.rules` on purpose. The mutations never do, so nothing else
 // would notice if a rule were weakened or removed.
 import time
-import ./item { Loan, day, request_by, sling_with_bo }
+import ./item { Loan, Trip, day, request_by, sling_with_bo }
 
 // Returns the name of the first rule that this edit breaks, or none if it's allowed. The edit is
 // made on April 1.
@@ -134,6 +134,7 @@ test "no loan is dropped from the chain or cut short" {
   expect broken_by_edit(sling, "ann", it => it.loans[1].until = day(4, 19)) == rule
   sling.come_home(day(4, 10))
   expect broken_by_edit(sling, "ann", it => it.past_trips.clear()) == rule
+  expect broken_by_edit(sling, "di", it => it.come_home(day(4, 11))) == rule
 }
 
 test "an item begins and ends at home, with one owner" {
@@ -144,6 +145,8 @@ test "an item begins and ends at home, with one owner" {
   expect broken_rule(state_with(out), "ann", db => save(edit db, "new", home)) is none
   expect broken_rule(state_with(out), "bo", db => save(edit db, "new", home)) == rule
   expect broken_rule(state_with(out), "ann", db => save(edit db, "new", out)) == rule
+  with_a_past = Item { ..home, past_trips: [Trip { loans: out.loans, home_on: day(4, 1) }] }
+  expect broken_rule(state_with(out), "ann", db => save(edit db, "new", with_a_past)) == rule
   expect broken_by_edit(out, "bo", it => it.owner_id = "bo") == rule
   expect broken_rule(state_with(out), "ann", db => db.items.remove(("yoga", "sling"))) == rule
   expect broken_rule(state_with(home), "ann", db => db.items.remove(("yoga", "sling"))) is none
@@ -249,4 +252,33 @@ test "a handover closes every request, and uses up its promise" {
     it.come_home(day(4, 1))
     it.plan = sling.plan
   }) == rule
+}
+
+test "a parent asks only for what's on offer to them" {
+  (rule, sling) = ("a parent asks only for what's on offer to them", sling_with_bo())
+  expect broken_by_asking(sling, "di", day(5, 1)) is none
+  expect broken_by_asking(sling, "di", each(day(3, 31), day(5, 2))) == rule
+  expect broken_by_asking(sling, each("ann", "bo"), day(5, 1)) == rule
+  expect broken_by_asking(Item { ..sling, plan: :keep }, "di", day(5, 1)) == rule
+  expect broken_by_asking(promised_to_cy(), "di", day(5, 1)) == rule
+}
+
+fn broken_by_asking(sling: Item, user_id: Str, until: time.Date) -> Text? {
+  broken_by_edit(sling, user_id, it => it.requests.push(request_by(user_id, until)))
+}
+
+test "only its owner describes an item" {
+  expect broken_by_edit(sling_with_bo(), "ann", it => it.details.name = "Wrap") is none
+  expect broken_by_edit(sling_with_bo(), each("bo", "di"), it => it.details.name = "Wrap")
+    == "only its owner describes an item"
+}
+
+test "an item goes only if its owner removes it or leaves" {
+  before = state_with(Item { ..sling_with_bo(), owner_id: "di", loans: [] })
+  expect broken_rule(before, each("ann", "bo"), db => db.items.remove(("yoga", "sling")))
+    == "an item goes only if its owner removes it or leaves"
+  expect broken_rule(before, "ann", db => {
+    db.items.remove(("yoga", "sling"))
+    db.classes.put("yoga", class_of(["ann", "bo", "cy"]))
+  }) is none
 }
