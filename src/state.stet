@@ -6,6 +6,7 @@ import server/private_rows { Private }
 import server/saved_state
 import server/store
 import ./class { Class, ClassIndexes }
+import ./class_rules
 import ./item { Item, Request }
 import ./item_rules { Occasion }
 import ./roles { Role }
@@ -82,26 +83,36 @@ pub State is saved_state.Stored {
       only_own_name or tx.role >= Role.staff.rank(),
     )
 
+    actor = copy tx.user_id
+
     joins_alone = classes.all_changes(before.classes, (_, was, now) => {
-      class = now else return true
-      class.parent_ids.all(id => id == tx.user_id or was?.parent_ids.has(id) == true)
+      class_rules.joined_by_choice(was, now, actor)
     })
 
-    tx.guard_rule("nobody is put in a class by someone else", joins_alone)
+    kept_joining = tx.keeps_rule("nobody is put in a class by someone else", joins_alone)
+    proved require kept_joining
 
     by_organiser = classes.all_changes(before.classes, (_, was, now) => {
-      class = was else return true
-      others_stay = class.parent_ids.all(id => id == tx.user_id or now?.parent_ids.has(id) == true)
-      class.is_organiser(tx.user_id) or (others_stay and (now is none or now?.code == class.code))
+      class_rules.organiser_decided(was, now, actor)
     })
 
-    tx.guard_rule("only the organiser removes a parent or changes the code", by_organiser)
+    kept_organiser =
+      tx.keeps_rule("only the organiser removes a parent or changes the code", by_organiser)
+    proved require kept_organiser
 
-    own_class = items.all_changes(before.items, (key, _, _) => before.has_parent(key.0, tx.user_id))
+    in_order =
+      classes.all_changes(before.classes, (_, was, now) => class_rules.order_is_kept(was, now))
+    kept_order = tx.keeps_rule("parents stay in the order that they joined", in_order)
+    proved require kept_order
+
+    same_zone =
+      classes.all_changes(before.classes, (_, was, now) => class_rules.time_zone_is_kept(was, now))
+    kept_zone = tx.keeps_rule("a class keeps its time zone", same_zone)
+    proved require kept_zone
+
+    own_class = items.all_changes(before.items, (key, _, _) => before.has_parent(key.0, actor))
     kept_class = tx.keeps_rule("only a class's parents change its items", own_class)
     proved require kept_class
-
-    actor = copy tx.user_id
 
     in_time = stays_true(before, after, item_rules.loans_end_in_time)
     kept_dates = tx.keeps_rule("no loan ends later than the one it came from", in_time)

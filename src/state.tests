@@ -62,6 +62,22 @@ test "only the organiser removes a parent or changes the code" {
   expect broken_rule(before, "cy", db => db.classes.put("yoga", class.without("cy"))) is none
 }
 
+test "nobody moves ahead of a parent who joined before them" {
+  (rule, before) = ("parents stay in the order that they joined", state_with(sling_with_bo()))
+  (actor, changed) = each(
+    ("bo", class_of(["bo", "ann", "cy", "di"])),
+    ("ed", class_of(["ed", "ann", "bo", "cy", "di"])),
+    ("ann", class_of(["ann", "di", "bo"])),
+  )
+  expect broken_rule(before, actor, db => db.classes.put("yoga", changed)) == rule
+}
+
+test "a class keeps its time zone" {
+  moved = Class { ..class_of(["ann", "bo", "cy", "di"]), time_zone: "Asia/Tokyo" }
+  expect broken_rule(state_with(sling_with_bo()), "ann", db => db.classes.put("yoga", moved))
+    == "a class keeps its time zone"
+}
+
 test "only a class's parents change its items" {
   expect broken_by_edit(
     sling_with_bo(),

@@ -1,0 +1,26 @@
+// What no change to a class may do, in the manner of item_rules.stet. `was` is none for a new
+// class, and `now` is none for one that its last parent has left.
+import ./class { Class }
+
+pub fn joined_by_choice(was: Class?, now: Class?, actor: Str) -> Bool {
+  class = now else return true
+  class.parent_ids.all(id => id == actor or was?.parent_ids.has(id) == true)
+}
+
+pub fn organiser_decided(was: Class?, now: Class?, actor: Str) -> Bool {
+  class = was else return true
+  others_stay = class.parent_ids.all(id => id == actor or now?.parent_ids.has(id) == true)
+  class.parent_ids.first() == actor or (others_stay and (now is none or now?.code == class.code))
+}
+
+// The first parent is the organiser, so anyone who could change the order could take over.
+pub fn order_is_kept(was: Class?, now: Class?) -> Bool {
+  (some(earlier), some(later)) = (was, now) else return true
+  stayed = earlier.parent_ids.filter(id => later.parent_ids.has(id))
+  later.parent_ids == earlier.parent_ids or later.parent_ids.starts_with(stayed)
+}
+
+// The time zone decides when each of the class's dates passes.
+pub fn time_zone_is_kept(was: Class?, now: Class?) -> Bool {
+  was is none or now is none or was?.time_zone == now?.time_zone
+}
