@@ -20,6 +20,7 @@ Lending
 - Nobody's loan is made shorter than they agreed to, and only the owner makes one longer.
 - Nobody is ever dropped from an item's chain of hands.
 - An item never changes owner or class. Only its owner describes or removes it, and it can't be removed while it's out.
+- Nobody leaves a class, or is removed, while they hold someone's item or one of theirs is out.
 
 Who may see and do what
 - **A visitor** can only sign in or create an account.
@@ -40,7 +41,7 @@ Who may see and do what
 - An item that's promised takes no new requests. Earlier ones wait in case the promise falls through.
 - An owner can confirm that an item is home at any time, even if its holder forgot to say that they were bringing it.
 - More time goes to every loan in the current chain that would end sooner, and ends the owner's request to have the item back early.
-- Nobody leaves a class, or is removed, while they hold someone's item or one of theirs is out. When they go, so do their items and requests. Removing someone also changes the class's code.
+- When a parent leaves a class or is removed, their items and requests go too. Removing someone also changes the class's code.
 - Each parent keeps their latest 100 updates. Each is also emailed, unless they turn that off.
 - A holder is reminded three days before their date, and they and the owner are told the day after it.
 - A parent can have up to 50 items.

@@ -65,6 +65,10 @@ pub fn class_item(me: Parent, stored: Private<Item>) -> Item? {
 
 // The class's items by id, newest first.
 pub fn items(db: State, me: Parent) -> Map<Text, Item> {
+  claim every id: Text {
+    if db.items.row((me.class_id, id))?.owner == me.class_id { result.has(id) }
+  }
+
   var found = Map<Text, Item>()
   for row in db.items.all().under(me.class_id).reversed() {
     if class_item(me, row.value()) is some(item) { found[row.key().1] = item }

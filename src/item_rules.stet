@@ -96,7 +96,7 @@ pub fn plan_stands(was: Item, now: Item, occasion: Occasion) -> Bool {
 pub fn requests_stand(was: Item, now: Item, occasion: Occasion) -> Bool {
   // This is no part of the rule. It shows the prover why `ask` and `withdraw` keep it.
   spec current = was.requests.filter(request => request.until >= occasion.today)
-  claim if current.all(request => request.parent_id == occasion.actor or now.requests.has(request)) { result }
+  claim if current.all(it => it.parent_id == occasion.actor or now.requests.has(it)) { result }
 
   occasion.actor == holder(was)
     or offer_is_over(was, now, occasion)

@@ -33,8 +33,13 @@ export mutation remove_parent(user: User, edit db: State, edit tx: Tx, id: Text)
 fn clear_up_after(edit db: State, edit tx: Tx, me: Parent, leaver_id: Str) {
   claim state.only_tidied(old db, db, me.class_id, leaver_id, me.today)
   claim (tx.user_id, tx.now) == (old tx.user_id, old tx.now)
+  claim if succeeds {
+    every id: Text { not db.is_tied_to(me.class_id, id, leaver_id) }
+  }
 
-  for id in access.items(db, me).keys() {
+  ids = access.items(db, me).keys()
+  for done, id in ids {
+    invariant every i in 0..done { not db.is_tied_to(me.class_id, ids[i], leaver_id) }
     invariant state.only_tidied(old db, db, me.class_id, leaver_id, me.today)
     invariant (tx.user_id, tx.now) == (old tx.user_id, old tx.now)
 
@@ -45,6 +50,7 @@ fn clear_up_after(edit db: State, edit tx: Tx, me: Parent, leaver_id: Str) {
 fn clear_item(edit db: State, edit tx: Tx, me: Parent, leaver_id: Str, id: Str) {
   claim state.only_tidied(old db, db, me.class_id, leaver_id, me.today)
   claim (tx.user_id, tx.now) == (old tx.user_id, old tx.now)
+  claim if succeeds { not db.is_tied_to(me.class_id, id, leaver_id) }
 
   var item = access.item_to(db, me, :look, id)
   if not item.is_home() and (item.owner_id == leaver_id or item.holder_id() == leaver_id) {

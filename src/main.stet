@@ -20,6 +20,7 @@ import ./state { database }
 // Only these functions can look inside a private row.
 claim never uses private_rows.read_as except [
   state.State.rules,
+  state.State.invariants,
   access.class_item,
   access.own_update,
 ]

@@ -110,7 +110,7 @@ pub State is saved_state.Stored {
     kept_zone = tx.keeps_rule("a class keeps its time zone", same_zone)
     proved require kept_zone
 
-    own_class = items.all_changes(before.items, (key, _, _) => before.has_parent(key.0, actor))
+    own_class = items.all_changes(before.items, (key, _, _) => before.parent_ids(key.0).has(actor))
     kept_class = tx.keeps_rule("only a class's parents change its items", own_class)
     proved require kept_class
 
@@ -194,16 +194,46 @@ pub State is saved_state.Stored {
     owner_removed = items.all_changes(before.items, (key, was, now) => {
       (some(removed), none) = (was, now) else return true
       owner_id = opened(removed).owner_id
-      owner_id == actor or not after.has_parent(key.0, owner_id)
+      owner_id == actor or not after.parent_ids(key.0).has(owner_id)
     })
 
     kept_item = tx.keeps_rule("an item goes only if its owner removes it or leaves", owner_removed)
     proved require kept_item
   }
+
+  // The rules above only see changes. A release also tests these on the rows that it starts with.
+  fn invariants(before: State, after: State, edit checks: saved_state.Checks) {
+    within_terms = after.items.all_changes(before.items, (_, _, now) => {
+      item = opened(now else return true)
+      item_rules.loans_end_in_time(item)
+        and item_rules.respects_no_passing_on(item)
+        and item_rules.respects_recall(item)
+    })
+
+    checks.guard_rule("every item is within its owner's conditions", within_terms)
+
+    in_class = after.items.all_changes(before.items, (key, _, now) => {
+      stored = now else return true
+      stored.owner == key.0 and is_among(after.parent_ids(key.0), opened(stored))
+    })
+
+    checks.guard_rule("an item's owner and holder are in its class", in_class)
+
+    none_stranded = after.classes.all_changes(before.classes, (id, _, _) => {
+      parent_ids = after.parent_ids(id)
+      after.items.all().under(id).values().all(stored => is_among(parent_ids, opened(stored)))
+    })
+
+    checks.guard_rule("nobody leaves with an item, or leaves one behind", none_stranded)
+  }
 }
 
-fn State.has_parent(self, class_id: Str, parent_id: Str) -> Bool {
-  @classes.get(class_id)?.parent_ids.has(parent_id) == true
+fn State.parent_ids(self, class_id: Str) -> List<Text> {
+  @classes.get(class_id)?.parent_ids else []
+}
+
+fn is_among(parent_ids: [Text], item: Item) -> Bool {
+  parent_ids.has(item.owner_id) and parent_ids.has(item_rules.holder(item))
 }
 
 // Whether `rule` is true of each new item, and stays true of each that it was true of.
@@ -273,6 +303,13 @@ spec fn only_lost_askers(was: Item, now: Item, leaver_id: Str, today: Date) -> B
 
 spec fn is_void(request: Request, leaver_id: Str, today: Date) -> Bool {
   request.parent_id == leaver_id or request.until < today
+}
+
+// Whether a parent owns or holds the item that a class has under this id.
+pub spec fn State.is_tied_to(self, class_id: Str, id: Str, parent_id: Str) -> Bool {
+  stored = @items.row((class_id, id)) else return false
+  stored.owner == class_id
+    and (opened(stored).owner_id == parent_id or item_rules.holder(opened(stored)) == parent_id)
 }
 
 fn opened(stored: Private<Item>) -> read Item {

@@ -298,3 +298,31 @@ test "an item goes only if its owner removes it or leaves" {
     db.classes.put("yoga", class_of(["ann", "bo", "cy"]))
   }) is none
 }
+
+test "a stored item is refused if it's already outside its owner's conditions" {
+  var sling = sling_with_bo()
+  match each(0..3) {
+    0 => sling.terms.back_by = day(4, 30)
+    1 => sling.terms.may_pass_on = false
+    else => sling.is_wanted_back = true
+  }
+
+  expect broken_by_edit(sling, "ann", it => it.details.name = "Wrap")
+    == "every item is within its owner's conditions"
+}
+
+test "an item's owner and holder are in its class" {
+  var sling = sling_with_bo()
+  sling.loans[0].borrower_id = "mal"
+  expect broken_by_edit(sling, "ann", it => it.details.name = "Wrap")
+    == "an item's owner and holder are in its class"
+}
+
+test "nobody leaves with an item, or leaves one behind" {
+  (class, leaver) = (class_of(["ann", "bo", "cy", "di"]), each("ann", "bo"))
+  expect broken_rule(
+    state_with(sling_with_bo()),
+    leaver,
+    db => db.classes.put("yoga", class.without(leaver)),
+  ) == "nobody leaves with an item, or leaves one behind"
+}
