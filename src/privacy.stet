@@ -1,0 +1,147 @@
+// Proves that an item's screen gives away nothing that's hidden from the parent who opens it, even
+// by a refusal. Nothing calls this code. It doesn't ask access.stet what's hidden, or a mistake
+// there would be here too.
+import time { Date }
+import server/backend { Now, User }
+import ./access { Parent }
+import ./board
+import ./cards { Card }
+import ./item { Item, Request }
+import ./item_rules { due, holder }
+import ./state { State }
+
+// Whether two items differ only in what NOTES.md hides from this parent.
+spec fn look_alike(viewer: Str, a: Item, b: Item) -> Bool {
+  is_in_chain =
+    a.loans.any(it => it.borrower_id == viewer) or b.loans.any(it => it.borrower_id == viewer)
+  (a.owner_id, a.details, a.terms) == (b.owner_id, b.details, b.terms)
+    and (a.loans.is_empty(), a.is_wanted_back) == (b.loans.is_empty(), b.is_wanted_back)
+    and (holder(a), due(a)) == (holder(b), due(b))
+    and plans_look_alike(viewer, a, b)
+    and made_by(viewer, a.requests) == made_by(viewer, b.requests)
+    and (if viewer == holder(a) { a.requests == b.requests })
+    and (if viewer == a.owner_id or is_in_chain { a.loans == b.loans })
+    and (if viewer == a.owner_id { a.past_trips == b.past_trips })
+}
+
+// A promise's date isn't counted as hidden, since the whole class sees the promise lapse.
+spec fn plans_look_alike(viewer: Str, a: Item, b: Item) -> Bool {
+  if a.plan == b.plan { return true }
+  if viewer == holder(a) { return false }
+  match (a.plan, b.plan) {
+    (:hand_over(p), :hand_over(q)) => viewer != p.request.parent_id
+      and viewer != q.request.parent_id
+      and p.request.until == q.request.until
+      and (viewer != a.owner_id or p.request.parent_id == q.request.parent_id)
+    (:bring_home(_), :bring_home(_)) => viewer != a.owner_id
+    else => false
+  }
+}
+
+spec fn made_by(viewer: Str, requests: [Request]) -> [Request] {
+  requests.filter(it => it.parent_id == viewer)
+}
+
+// A parent gets the same reply whichever of two items is saved, if those look alike to them.
+pub fn classmate_learns_no_more(
+  user: User,
+  edit db: State,
+  now: Now,
+  asked_id: Text,
+  key: (Text, Text),
+  a: Item,
+  b: Item,
+) -> ProofOnly<Bool> fails nothing {
+  claim result
+
+  db.put_item(key.0, key.1, a)
+  with_a = copy db
+  db.put_item(key.0, key.1, b)
+  first = reply_of(() => board.one(user, with_a, now, asked_id))
+  second = reply_of(() => board.one(user, db, now, asked_id))
+  is_kept: ProofOnly<Bool> = proof_only(if look_alike(user.id, a, b) { identical(first, second) })
+
+  // The rest only guides the proof.
+  me = access.parent(with_a, user.id, now) catch _ { return is_kept }
+  if key.0 != me.class_id or key.1 != asked_id { return is_kept }
+  a_today = access.item_to(with_a, me, :look, asked_id) catch _ { return is_kept }
+  b_today = access.item_to(db, me, :look, asked_id) catch _ { return is_kept }
+  prove identical(a_today, as_of(me.today, a)) and identical(b_today, as_of(me.today, b))
+  prove first is :shown(card) and identical(card, cards.card(with_a, me, asked_id, a_today))
+  prove second is :shown(card) and identical(card, cards.card(db, me, asked_id, b_today))
+  proof if look_alike(me.id, a, b) {
+    lapse_alike(me.id, me.today, a, b)
+    cards_are_equal(with_a, db, me, asked_id, a_today, b_today)
+  }
+
+  is_kept
+}
+
+// Adding or changing an item makes no difference to the reply to anyone outside its class.
+pub fn outsider_learns_nothing(
+  user: User,
+  edit db: State,
+  now: Now,
+  asked_id: Text,
+  key: (Text, Text),
+  item: Item,
+) -> ProofOnly<Bool> fails nothing {
+  claim result
+
+  if db.classes.get(key.0)?.parent_ids.has(user.id) == true { return proof_only(true) }
+  first = reply_of(() => board.one(user, db, now, asked_id))
+  db.put_item(key.0, key.1, item)
+  second = reply_of(() => board.one(user, db, now, asked_id))
+  proof_only(identical(first, second))
+}
+
+type Reply<E> = shown(Card) | refused(E)
+
+fn reply_of<E>(query: fn() -> Card fails E) -> Reply<E> {
+  card = query() catch refusal { return :refused(refusal) }
+  :shown(card)
+}
+
+// ## Lemmas
+
+proof fn cards_are_equal(db: State, other_db: State, me: Parent, id: Str, a: Item, b: Item) {
+  require look_alike(me.id, a, b) and identical(db.names, other_db.names)
+  claim identical(cards.card(db, me, id, a), cards.card(other_db, me, id, b))
+
+  (x, y) = (cards.card(db, me, id, a), cards.card(other_db, me, id, b))
+  prove x.item == y.item
+  prove x.handover == y.handover
+  prove x.return_note == y.return_note
+  prove x.needs_me == y.needs_me
+  prove x.chain == y.chain
+  prove x.past_chains == y.past_chains
+  prove x.allowed == y.allowed
+  prove x.asks == y.asks
+}
+
+fn as_of(today: Date, saved: Item) -> Item {
+  var item = saved
+  item.drop_lapsed(today)
+  item
+}
+
+proof fn lapse_alike(viewer: Str, today: Date, a: Item, b: Item) {
+  require look_alike(viewer, a, b)
+  claim look_alike(viewer, as_of(today, a), as_of(today, b))
+
+  filters_commute(viewer, today, a.requests)
+  filters_commute(viewer, today, b.requests)
+  (x, y) = (as_of(today, a), as_of(today, b))
+  prove made_by(viewer, x.requests) == made_by(viewer, y.requests)
+  prove if a.requests == b.requests { x.requests == y.requests }
+  prove plans_look_alike(viewer, x, y)
+}
+
+proof fn filters_commute(viewer: Str, today: Date, requests: [Request]) {
+  claim made_by(viewer, requests.filter(it => it.until >= today))
+    == made_by(viewer, requests).filter(it => it.until >= today)
+
+  if requests.size > 0 {
+    filters_commute(viewer, today, requests[..requests.size - 1])
+  }
+}
