@@ -1,3 +1,4 @@
+import calls { Seen }
 import server/access_test { Customer }
 import server/scenarios { TestClient, anonymous }
 import server/two_worlds
@@ -8,7 +9,9 @@ import ./item { day }
 import ./main { play }
 import ./owning { card_for, lend, seen_by }
 import ./people { invited }
-import ./holding
+import ./holding { relists }
+import ./board
+import ./leaving
 
 // This fails if a user can see or change what's another's, or use what's only for staff. It finds
 // each export by itself. The list has those that are meant for everyone.
@@ -55,6 +58,61 @@ test "neither the owner nor a classmate can tell what an asker and the holder wr
     says_yes(bo, id, card_for(bo, id).asks[0].message)
     ann.send(Server.owning.extend(seen_by(ann, id), day(5, 2)))
     ann.send(Server.owning.set_wanted_back(seen_by(ann, id), false))
+  })
+}
+
+test "neither the owner nor a classmate can tell that someone is asking the holder" with scenarios {
+  set_time_limit(15m)
+  two_worlds.run(play, worlds => {
+    (ann, bo, cy, id) = class_with_sling()
+    di = classmate(ann, "Di")
+    hand(id, ann, bo, day(5, 1))
+    relists(bo, id)
+    asking = Server.borrowing.ask(seen_by(cy, id), day(4, 1), "")
+    _ = worlds.secretly(owner: cy, outsiders: [copy ann, di], () => cy.post_call(asking))
+    ann.send(Server.owning.extend(seen_by(ann, id), day(5, 2)))
+    ann.send(Server.owning.set_wanted_back(seen_by(ann, id), false))
+  })
+}
+
+test "nobody who has the item later can tell what its holder wrote to someone else" with scenarios {
+  set_time_limit(15m)
+  two_worlds.run(play, worlds => {
+    (ann, bo, cy, id) = class_with_sling()
+    di = classmate(ann, "Di")
+    hand(id, ann, bo, day(5, 1))
+    relists(bo, id)
+    asks(cy, id, day(4, 1))
+    ask = card_for(bo, id).asks[0]
+    _ = worlds.secretly_either(
+      owner: cy,
+      outsiders: [copy ann, copy di],
+      () => bo.post_call(Server.holding.accept(id, Seen.of(ask), "We're at 4 Elm Road")),
+      () => bo.post_call(Server.holding.accept(id, Seen.of(ask), "We're at 9 Oak Lane")),
+    )
+    reply = card_for(cy, id).handover?.reply else panic("it's promised to Cy")
+    _ = (ann.send(Server.board.mine()), di.send(Server.board.all()))
+    bo.send(Server.holding.decline(id, ask.parent.id))
+    asks(cy, id, day(4, 1), reply)
+    hand(id, bo, di, day(4, 1))
+    _ = card_for(di, id)
+    ann.send(Server.owning.welcome_home(seen_by(ann, id)))
+    di.send(Server.leaving.leave())
+  })
+}
+
+test "a classmate can't tell what a borrower wrote about bringing an item home" with scenarios {
+  set_time_limit(15m)
+  two_worlds.run(play, worlds => {
+    (ann, bo, cy, id) = class_with_sling()
+    hand(id, ann, bo, day(5, 1))
+    seen = seen_by(bo, id)
+    _ = worlds.secretly_either(
+      owner: ann,
+      outsiders: [cy],
+      () => bo.post_call(Server.holding.bring_home(seen, "It's in your porch")),
+      () => bo.post_call(Server.holding.bring_home(seen, "It's in your shed")),
+    )
   })
 }
 

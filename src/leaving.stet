@@ -24,8 +24,8 @@ export mutation remove_parent(user: User, edit db: State, edit tx: Tx, id: Text)
   me = access.organiser(db, user.id, tx.now)
   if id == me.id { fail calls.invalid("To remove yourself, leave the class.") }
   if not me.class.parent_ids.has(id) { fail calls.not_found("They aren't in the class.") }
-  clear_up_after(edit db, edit tx, me, id)
   code = class_code.from_secret(tx.new_id())
+  clear_up_after(edit db, edit tx, me, id)
   db.classes.put(me.class_id, Class { ..me.class.without(id), code })
 }
 
