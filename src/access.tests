@@ -77,6 +77,7 @@ test "neither the owner nor a classmate can tell that someone is asking the hold
 
 test "nobody who has the item later can tell what its holder wrote to someone else" with scenarios {
   set_time_limit(15m)
+  is_passed_on = each(true, false)
   two_worlds.run(play, worlds => {
     (ann, bo, cy, id) = class_with_sling()
     di = classmate(ann, "Di")
@@ -94,7 +95,7 @@ test "nobody who has the item later can tell what its holder wrote to someone el
     _ = (ann.send(Server.board.mine()), di.send(Server.board.all()))
     bo.send(Server.holding.decline(id, ask.parent.id))
     asks(cy, id, day(4, 1), reply)
-    hand(id, bo, di, day(4, 1))
+    if is_passed_on { hand(id, bo, di, day(4, 1)) }
     _ = card_for(di, id)
     ann.send(Server.owning.welcome_home(seen_by(ann, id)))
     di.send(Server.leaving.leave())
