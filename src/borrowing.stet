@@ -27,8 +27,7 @@ export mutation ask(
     fail calls.invalid("It has to be back before then.", field: "until")
   }
 
-  item.drop_request(me.id)
-  item.requests.push(Request { parent_id: me.id, until, message })
+  item.add_request(Request { parent_id: me.id, until, message })
   changes.save(edit db, edit tx, me, seen.value.id, item)
 }
 

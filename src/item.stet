@@ -125,6 +125,16 @@ pub fn Item.drop_request(edit self, parent_id: Str) {
   @requests.retain(request => request.parent_id != parent_id)
 }
 
+// This replaces any earlier request of that parent's.
+pub fn Item.add_request(edit self, request: Request) {
+  claim identical(self, Item { ..old self, requests: @requests })
+  claim every it in @requests { (old @requests).has(it) or identical(it, request) }
+  claim every it in old @requests { @requests.has(it) or it.parent_id == request.parent_id }
+
+  @requests.retain(other => other.parent_id != request.parent_id)
+  @requests.push(request)
+}
+
 pub fn Item.accept(edit self, request: Request, reply: Note) {
   @requests.retain(other => other.parent_id != request.parent_id)
   @plan = :hand_over(Promise { request, reply })
@@ -159,31 +169,34 @@ fn later_of(a: Date, b: Date) -> Date {
 
 // This stops the item going any further, but leaves the holder's date as they agreed it.
 pub fn Item.recall(edit self) {
+  claim identical(self, Item { ..old self, plan: @plan, requests: @requests, is_wanted_back: true })
+  claim if old @plan is :bring_home(_) {
+    identical((@plan, @requests), old (@plan, @requests))
+  } else {
+    @plan is :keep and @requests.is_empty()
+  }
+
   @is_wanted_back = true
   if @plan is not :bring_home(_) { @take_off_board() }
 }
 
 // Drops any request, promise or offer whose date has passed.
 pub fn Item.drop_lapsed(edit self, today: Date) {
-  claim is_as_of(today, old self, self)
+  spec is_late = item_rules.offer_has_lapsed(old self, today)
+  spec fell_through = old @plan is :hand_over(promise) and promise.request.until < today
+  claim identical(self, Item { ..old self, plan: @plan, requests: @requests })
+  claim if is_late {
+    @plan is :keep and @requests.is_empty()
+  } else if fell_through {
+    @plan is :offer
+  } else {
+    identical(@plan, old @plan)
+  }
+
+  claim every it in @requests { (old @requests).has(it) and today <= it.until }
+  claim is_late or every it in old @requests { @requests.has(it) or it.until < today }
 
   @requests.retain(request => request.until >= today)
   if @plan is :hand_over(promise) and @loan_end(promise.request) < today { @plan = :offer }
   if @plan is :offer and @due() < today { @take_off_board() }
-}
-
-// Whether `item` is `saved` with all that has lapsed by `today` taken out, and nothing else.
-spec fn is_as_of(today: Date, saved: Item, item: Item) -> Bool {
-  if not identical(item, Item { ..saved, plan: item.plan, requests: item.requests }) {
-    return false
-  }
-
-  if saved.plan is :offer | :hand_over(_) and item_rules.due(saved) < today {
-    return item.plan is :keep and item.requests.is_empty()
-  }
-
-  has_lapsed = saved.plan is :hand_over(promise) and promise.request.until < today
-  (if has_lapsed { item.plan is :offer } else { identical(item.plan, saved.plan) })
-    and (every request in item.requests { saved.requests.has(request) and today <= request.until })
-    and (every request in saved.requests { item.requests.has(request) or request.until < today })
 }

@@ -94,9 +94,10 @@ pub fn plan_stands(was: Item, now: Item, occasion: Occasion) -> Bool {
 }
 
 pub fn requests_stand(was: Item, now: Item, occasion: Occasion) -> Bool {
-  // This is no part of the rule. It shows the prover why `ask` and `withdraw` keep it.
+  // These claims are no part of the rule. They show the prover why the mutations keep it.
   spec current = was.requests.filter(request => request.until >= occasion.today)
   claim if current.all(it => it.parent_id == occasion.actor or now.requests.has(it)) { result }
+  claim if identical(now.requests, current) { result }
 
   occasion.actor == holder(was)
     or offer_is_over(was, now, occasion)

@@ -110,6 +110,8 @@ export mutation set_wanted_back(
 }
 
 fn check_return_date(back_by: Date, today: Date) {
+  claim if succeeds { today <= back_by }
+
   if back_by < today {
     fail calls.invalid("That date has already passed.", field: "back_by")
   }
