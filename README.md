@@ -11,21 +11,37 @@ A lending board for the parents in a postnatal exercise class. An owner offers a
 It needs no settings, though the first two commands need Node 22.15 or later. Create an account with the code that's printed, start a class, and give the others its code. NOTES.md has the rules, and what was decided where the brief is silent.
 
 ## What's proved
-These are proved for every mutation and job, and checked again on each write (src/item_rules.stet):
-- No loan ends later than the one it came from, or than the owner's return date.
-- Nothing is passed on, or offered on, if its owner forbade that.
+These are proved for every mutation and job, and checked again on each write (src/item_rules.stet and src/class_rules.stet):
+- No change makes a loan end later than the one it came from, or than the owner's return date.
+- No change passes an item on, or offers it on, if its owner forbade that or has asked for it back. Only the owner asks for it back, or takes that back.
 - The holder changes only by the receiver's own action, and the receiver is the parent it was promised to, or its owner. There's always exactly one holder, who is the last borrower in the chain, or else the owner.
-- Only the holder offers or promises an item, and only to a parent who asked in their own name.
-- Only the owner changes the conditions, and while the item is out, only by moving the date later.
-- While an item exists, no loan is dropped from its history or given an earlier date. It keeps its owner, and can't be removed while it's out.
+- Each new loan is confirmed by its own borrower, on a promise that hasn't lapsed. It runs from that day to the date that they asked for, or to the giver's date if that's sooner. A handover closes every request.
+- Only the holder offers or promises an item, and only to a parent who asked in their own name, while it was on offer, for no longer than it was offered.
+- Only the holder says that they're bringing an item home, or ends an offer, a promise or someone else's request. The exceptions are that an asker withdraws or leaves the class, a date passes, the owner asks for the item, or it changes hands.
+- Only the owner describes an item, lengthens a loan or changes the conditions. While the item is out, the conditions change only by a later date.
+- While an item exists, no loan is dropped from its history or given an earlier date. It keeps its owner, and goes only from home, when its owner removes it or leaves.
+- Only a class's parents change its items. Nobody is put in a class by someone else, or moves ahead of an earlier joiner. Only the organiser removes another parent or changes the code, and the time zone never changes.
 
-It's also proved that only two functions, besides the rules, can open a stored item or update, and only for the class or the parent that they're given. The proofs take Stet's store on trust.
+These are proved of the functions that do the job today, so they don't cover a new export that goes round them:
+- The check of who may do what to an item refuses just what `may` in src/access.stet forbids, and nothing else.
+- An offer, a request or a promise lapses when its date has passed, and no sooner.
+- Clearing up after a leaver succeeds only if it leaves them owning and holding nothing in the class.
+- The reply to an item's screen, even a refusal, is the same whatever is hidden from its viewer: other people's requests and messages, who was promised the item, the note about bringing it home, and the chains. For someone outside the class, it's the same whether or not the item exists (src/privacy.stet). A promise's date isn't counted as hidden, and nor is how long a reply takes.
+
+It's also proved that only two functions, besides the rules and the checks below, can open a stored item or update, and only for the class or the parent that they're given.
+
+The proofs take Stet's store and sign-in on trust. The rules and the mutations get the class's date from one function, `Class.date_at`, which is only tested.
+
+## What's checked as it runs
+- On each write, and on all the rows when a release finds data that wasn't checked: every item is within its owner's conditions, and its owner and holder are in its class. A release won't start on data that breaks those.
+- On each write: only staff set someone else's name.
 
 ## What's only tested
-- That each export passes those two functions the right parent, and what classmates may see of each other's messages and chains.
-- That a fair request succeeds, and that one from an out-of-date screen or with a past date is refused.
+- That a fair request succeeds and does what was asked, and that each parent is shown all that they should be. src/routes.tests tries every move by every parent against a plain model, as days pass.
+- That the lists, the updates and the replies to writes keep the same secrets as an item's screen, and that only staff see email addresses. src/access.tests prints the few calls that it couldn't compare, and doesn't compare mail.
+- That a call from an out-of-date screen, or with a return date that's past or too far off, is refused.
+- That joining takes the class's current code, that removing a parent changes it, and that a leaver's requests go with them.
 - Races, lost replies and restarts.
-- Joining and leaving a class, and who may remove an item. That only its parents change a class's items, and only its organiser removes someone, is also checked on each write.
 - Updates, email, reminders, and all that the page shows.
 
 ## Finding your way
