@@ -4,6 +4,7 @@
 - **Where does an item go when an onward loan ends?** The brief doesn't say. Here it goes straight home to its owner, and never back up the chain, since each earlier borrower has finished with it.
 - **May an owner change their mind while an item is out?** Here they can give more time, or ask for it back early, which stops it being passed on. They can't shorten a loan or rewrite the conditions that a borrower agreed to.
 - **Who is in a class?** The brief names nobody in charge. Here any parent can start a class, and whoever has its code can join it.
+- **What if an owner is gone while their item is out,** as when staff disable their account? Here only the owner can confirm that it's home, so its holder can't leave the class until then.
 
 ## Rules that always hold
 Lending
@@ -39,6 +40,7 @@ Who may see and do what
 - An asker may choose an earlier date than the one on offer. That then limits every later loan in the chain.
 - An offer, a request or a promise lapses once its date has passed.
 - An item that's promised takes no new requests. Earlier ones wait in case the promise falls through.
+- Turning a parent down ends whatever they're asking or have been promised by then, even from a screen that's out of date.
 - An owner can confirm that an item is home at any time, even if its holder forgot to say that they were bringing it.
 - More time goes to every loan in the current chain that would end sooner, and ends the owner's request to have the item back early.
 - When a parent leaves a class or is removed, their items and requests go too. Removing someone also changes the class's code.
