@@ -105,6 +105,19 @@ test "a holder can't accept a request that has changed or been withdrawn" {
   })
 }
 
+test "nobody confirms a loan that ends on another day than their screen says" {
+  play(() => {
+    (ann, bo, _, id) = class_with_sling()
+    asks(bo, id, day(5, 1))
+    says_yes(ann, id)
+    stale = seen_by(bo, id)
+    bo.send(Server.borrowing.withdraw(stale))
+    asks(bo, id, day(3, 2))
+    says_yes(ann, id)
+    expect bo.send(Server.borrowing.receive(stale)) fails e and e.code == "changed_elsewhere"
+  })
+}
+
 test "a handover can't be confirmed after the loan would have ended" {
   play(() => {
     (ann, bo, _, id) = class_with_sling()

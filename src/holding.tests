@@ -86,6 +86,27 @@ test "an owner whose screen is behind can't end a loan that they haven't seen" {
   })
 }
 
+test "saying no to a request doesn't call off a promise that was made since" {
+  play(() => {
+    (ann, bo, _, id) = class_with_sling()
+    asks(bo, id, day(5, 1))
+    saying_no = Server.holding.decline(id, card_for(ann, id).asks[0].parent.id)
+    says_yes(ann, id)
+    expect ann.send(saying_no) fails e and e.message == "They're no longer asking for it."
+    confirms(bo, id)
+  })
+}
+
+test "taking an item off the board doesn't turn down a request that the holder hasn't seen" {
+  play(() => {
+    (ann, bo, _, id) = class_with_sling()
+    stale = seen_by(ann, id)
+    asks(bo, id, day(5, 1))
+    expect ann.send(Server.holding.keep(stale)) fails e and e.code == "changed_elsewhere"
+    expect card_for(ann, id).asks.size == 1
+  })
+}
+
 test "a borrower has to call off a promise before doing anything else with the item" {
   play(() => {
     (ann, bo, cy, id) = class_with_sling()

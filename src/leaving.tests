@@ -1,7 +1,7 @@
 import test_tabs { css }
 import server/scenarios
 import ./borrowing { asks, class_with_sling, hand, says_yes }
-import ./classes
+import ./classes { founder }
 import ./holding { relists }
 import ./item { day }
 import ./main { play }
@@ -40,6 +40,18 @@ test "a removed parent's items and requests go, and their code no longer works" 
     expect tab.texts(css(".classmate")) == ["Ann (you)", "Cy"]
     expect cy.open_tab("/").texts(css(".tile h3")) == ["Sling"]
     expect bo.send(Server.classes.join(code)) fails e and e.field == "code"
+  })
+}
+
+test "a screen that's left over from one class can't leave another, or change its code" {
+  play(() => {
+    ann = founder("Ann")
+    stale = each(Server.leaving.leave(), Server.classes.renew_code())
+    ann.send(Server.leaving.leave())
+    ann.send(Server.classes.start("UTC", "Buggy Fit"))
+    (id, code) = (lend(ann, "Sling"), ann.send(Server.classes.mine()).code)
+    expect ann.send(stale) fails e and e.code == "changed_elsewhere"
+    expect card_for(ann, id).id == id and ann.send(Server.classes.mine()).code == code
   })
 }
 
