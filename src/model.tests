@@ -193,3 +193,23 @@ pub fn Model.sight(self, who: Str) -> Sight? {
 
   Sight { holder, due, sling, messages }
 }
+
+// Whether a parent who is still looking at `earlier` knows what they're deciding. An answer to one
+// asker depends only on what that parent is asking, and any other move on all but the chains.
+pub fn Model.is_as_shown(self, earlier: Model, who: Str, move: Move) -> Bool {
+  (some(shown), some(current)) = (earlier.sight(who), @sight(who)) else return false
+  match move {
+    :accept(asker) | :decline(asker) => shown.wish_of(asker) == current.wish_of(asker)
+    else => shown.without_chains() == current.without_chains()
+  }
+}
+
+// A parent's request that's waiting, and the one that has been accepted.
+fn Sight.wish_of(self, who: Str) -> (Wish?, Wish?) {
+  waiting = @sling.asks.first_where(wish => wish.who == who)
+  (waiting, if @sling.promised?.who == who { @sling.promised } else { none })
+}
+
+fn Sight.without_chains(self) -> Sight {
+  Sight { ..self, sling: Sling { ..@sling, chain: [], past_chains: [] } }
+}

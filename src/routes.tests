@@ -17,7 +17,7 @@ test "each move is taken or refused, and shown to each parent, just as the model
 }
 
 test "a walk reaches long chains, late items and requests that wait behind a promise" {
-  passed = walk(1, 300)
+  passed = walk(1, 300).map(point => point.model)
   expect passed.any(it => it.sling.chain.size >= 3)
   expect passed.any(it => not it.sling.chain.is_empty() and it.due() < it.today)
   expect passed.any(it => it.sling.promised is not none and not it.sling.asks.is_empty())
@@ -25,12 +25,37 @@ test "a walk reaches long chains, late items and requests that wait behind a pro
   expect passed.any(it => it.sling.is_wanted_back) and passed.any(it => it.parents.size < 4)
 }
 
+test "a move from an old screen is taken only if what it decides on is as it was shown" (
+  seed: u64,
+) {
+  passed = walk(seed, 20)
+  for i, point in passed {
+    for earlier in passed[max(0, i - 4)..i] { try_old_screens(earlier, point) }
+  }
+}
+
+// A description is merged by its form, and the class's moves are in leaving.tests.
+fn try_old_screens(earlier: Point, point: Point) {
+  Point { db, model } = point
+  decisions = moves(model).filter(it => it is not :describe | :join | :leave | :remove_parent(_))
+  for who in everyone {
+    shown = card(earlier.db, earlier.model, who) else continue
+    for move in decisions {
+      var after = copy db, tx = saved_state.fake_tx(who, noon(model) + 1h)
+      is_fair = model.after(who, move) is not none and model.is_as_shown(earlier.model, who, move)
+      expect (who, move, is_taken(edit after, edit tx, shown, move)) == (who, move, is_fair)
+    }
+  }
+}
+
+data Point { db: State, model: Model }
+
 // Returns each point that the walk passed through.
-fn walk(seed: u64, length: Int) -> List<Model> {
+fn walk(seed: u64, length: Int) -> List<Point> {
   var (db, model) = first_day()
-  var rng = random.new(seed), passed = List<Model>()
+  var rng = random.new(seed), passed = List<Point>()
   for step in 0..length {
-    passed.push(model)
+    passed.push(Point { db: copy db, model })
     now = noon(model) + 1s * step  // Fake transactions at one moment would make the same ids.
     outcomes = try_every_move(db, model, now)
     var choices = outcomes.filter(it => it.model != model and not it.model.is_removed)
@@ -73,15 +98,9 @@ fn try_every_move(db: State, model: Model, now: Moment) -> List<Outcome> {
     shown = card(db, model, who) else owners_card
     for move in moves(model) {
       var after = copy db, tx = saved_state.fake_tx(who, now)
-      is_taken = {
-        send(edit after, edit tx, shown, move)
-        true
-      } catch _ {
-        false
-      }
-
+      was_taken = is_taken(edit after, edit tx, shown, move)
       expected = model.after(who, move)
-      expect (who, move, is_taken) == (who, move, expected is not none)
+      expect (who, move, was_taken) == (who, move, expected is not none)
       next = expected else continue
 
       saved_state.run_rules(db, after, edit tx)
@@ -111,6 +130,11 @@ fn moves(model: Model) -> List<Move> {
   }
 
   all
+}
+
+fn is_taken(edit db: State, edit tx: Tx, shown: Card, move: Move) -> Bool {
+  _ = send(edit db, edit tx, shown, move) catch _ { return false }
+  true
 }
 
 fn send(edit db: State, edit tx: Tx, shown: Card, move: Move) {
