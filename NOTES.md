@@ -40,7 +40,7 @@ Who may see and do what
 - An asker may choose an earlier date than the one on offer. That then limits every later loan in the chain.
 - An offer, a request or a promise lapses once its date has passed.
 - An item that's promised takes no new requests. Earlier ones wait in case the promise falls through.
-- Turning a parent down ends whatever they're asking or have been promised by then, even from a screen that's out of date.
+- A decision about an item is refused if the screen that it came from is out of date, as when a request has arrived since. Saying yes or no to one parent depends only on that parent's request.
 - An owner can confirm that an item is home at any time, even if its holder forgot to say that they were bringing it.
 - More time goes to every loan in the current chain that would end sooner, and ends the owner's request to have the item back early.
 - When a parent leaves a class or is removed, their items and requests go too. Removing someone also changes the class's code.

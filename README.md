@@ -39,7 +39,7 @@ The proofs take Stet's store and sign-in on trust. The rules and the mutations g
 ## What's only tested
 - That a fair request succeeds and does what was asked, and that each parent is shown all that they should be. src/routes.tests tries every move by every parent against a plain model, as days pass.
 - That the lists, the updates and the replies to writes keep the same secrets as an item's screen, and that only staff see email addresses. src/access.tests prints the few calls that it couldn't compare, and doesn't compare mail.
-- That a decision from an out-of-date screen is refused, apart from turning someone down, and so is a return date that's past or too far off.
+- That a decision from an out-of-date screen is refused, unless things have changed back to just what it showed, and so is a return date that's past or too far off.
 - That joining takes the class's current code, that removing a parent changes it, and that a leaver's requests go with them.
 - Races, lost replies and restarts.
 - Updates, email, reminders, and all that the page shows.

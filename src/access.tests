@@ -4,7 +4,7 @@ import server/scenarios { TestClient, anonymous }
 import server/two_worlds
 import ./account { joined, signed_in }
 import ./borrowing { asks, class_with_sling, hand, says_yes }
-import ./classes { classmate, founder }
+import ./classes { class_seen_by, classmate, founder }
 import ./item { day }
 import ./main { play }
 import ./owning { card_for, lend, seen_by }
@@ -55,7 +55,7 @@ test "neither the owner nor a classmate can tell what an asker and the holder wr
       () => cy.post_call(Server.borrowing.ask(seen, day(4, 1), "We're at 9 Oak Lane")),
     )
     _ = card_for(ann, id)
-    says_yes(bo, id, card_for(bo, id).asks[0].message)
+    says_yes(bo, id, card_for(bo, id).item.asks[0].message)
     ann.send(Server.owning.extend(seen_by(ann, id), day(5, 2)))
     ann.send(Server.owning.set_wanted_back(seen_by(ann, id), false))
   })
@@ -84,21 +84,21 @@ test "nobody who has the item later can tell what its holder wrote to someone el
     hand(id, ann, bo, day(5, 1))
     relists(bo, id)
     asks(cy, id, day(4, 1))
-    ask = card_for(bo, id).asks[0]
+    ask = card_for(bo, id).item.asks[0]
     _ = worlds.secretly_either(
       owner: cy,
       outsiders: [copy ann, copy di],
       () => bo.post_call(Server.holding.accept(id, Seen.of(ask), "We're at 4 Elm Road")),
       () => bo.post_call(Server.holding.accept(id, Seen.of(ask), "We're at 9 Oak Lane")),
     )
-    reply = card_for(cy, id).handover?.reply else panic("it's promised to Cy")
+    reply = card_for(cy, id).item.handover?.reply else panic("it's promised to Cy")
     _ = (ann.send(Server.board.mine()), di.send(Server.board.all()))
-    bo.send(Server.holding.decline(id, ask.parent.id))
+    bo.send(Server.holding.call_off(seen_by(bo, id)))
     asks(cy, id, day(4, 1), reply)
     if is_passed_on { hand(id, bo, di, day(4, 1)) }
     _ = card_for(di, id)
     ann.send(Server.owning.welcome_home(seen_by(ann, id)))
-    di.send(Server.leaving.leave())
+    di.send(Server.leaving.leave(class_seen_by(di)))
   })
 }
 
@@ -152,7 +152,10 @@ fn set_up_users(name: Str) -> Customer {
 fn lend_things_round(name: Str, owner: TestClient, friend: TestClient) {
   id = lend(owner, "Sling of {name}")
   asks(friend, id, day(5, 1))
-  owner.send(Server.holding.decline(id, card_for(owner, id).asks[0].parent.id))
+  owner.send(Server.holding.decline(id, Seen.of(card_for(owner, id).item.asks[0])))
+  asks(friend, id, day(5, 1))
+  says_yes(owner, id)
+  owner.send(Server.holding.call_off(seen_by(owner, id)))
   hand(id, owner, friend, day(5, 1))
   friend.send(Server.holding.pass_on(seen_by(friend, id)))
   owner.send(Server.owning.extend(seen_by(owner, id), day(7, 1)))

@@ -23,7 +23,7 @@ export query mine(user: User, db: State, now: Now) -> MyGear {
   MyGear {
     holding: everything.filter(card => card.item.holder.is_me and not card.item.owner.is_me),
     asked_for: everything.filter(
-      card => card.asks.any(ask => ask.parent.is_me) or card.allowed.has(:receive)
+      card => card.item.asks.any(ask => ask.parent.is_me) or card.allowed.has(:receive)
     ),
     own: everything.filter(card => card.item.owner.is_me),
   }

@@ -23,7 +23,7 @@ pub fn asks(parent: TestClient, id: Str, until: Date, message: Str = "") {
 
 // Has the holder say yes to the latest request.
 pub fn says_yes(holder: TestClient, id: Str, reply: Str = "") {
-  latest = card_for(holder, id).asks.last() else panic("nobody has asked")
+  latest = card_for(holder, id).item.asks.last() else panic("nobody has asked")
   holder.send(Server.holding.accept(id, Seen.of(latest), reply))
 }
 
@@ -53,7 +53,7 @@ test "the holder changes when the promised parent confirms, and not before" {
 
     confirms(bo, id)
     expect holder_name(cy, id) == "Bo" and card_for(cy, id).item.due == day(5, 1)
-    expect card_for(cy, id).asks.is_empty()
+    expect card_for(cy, id).item.asks.is_empty()
     expect confirms(bo, id) fails e and e.message == "You already have it."
   })
 }
@@ -66,7 +66,7 @@ test "a parent can ask for any date from today to the return date" {
     expect asks(ann, id, day(6, 1)) fails e and e.message == "That's your own."
     asks(bo, id, day(3, 1))
     asks(bo, id, day(6, 1))
-    expect card_for(ann, id).asks.map(it => it.until) == [day(6, 1)]
+    expect card_for(ann, id).item.asks.map(it => it.until) == [day(6, 1)]
   })
 }
 
@@ -81,7 +81,7 @@ test "nobody agrees to conditions that they haven't seen" {
       and e.code == "changed_elsewhere"
 
     says_yes(ann, id)
-    expect card_for(cy, id).handover?.until == day(4, 1)
+    expect card_for(cy, id).item.handover?.until == day(4, 1)
     expect ann.send(Server.owning.set_terms(seen_by(ann, id), sooner)) fails e
       and e.kind is :forbidden
     confirms(cy, id)
@@ -96,7 +96,7 @@ test "a holder can't accept a request that has changed or been withdrawn" {
   play(() => {
     (ann, bo, _, id) = class_with_sling()
     asks(bo, id, day(3, 8))
-    accepting = Server.holding.accept(id, Seen.of(card_for(ann, id).asks[0]), "")
+    accepting = Server.holding.accept(id, Seen.of(card_for(ann, id).item.asks[0]), "")
     expect bo.send(accepting) fails e and e.message == "Only the parent who has it can do that."
     asks(bo, id, day(6, 1))
     expect ann.send(accepting) fails e and e.code == "changed_elsewhere"
@@ -134,7 +134,7 @@ test "of two yeses at once, only one is a promise" {
     (ann, bo, cy, id) = class_with_sling()
     asks(bo, id, day(5, 1))
     asks(cy, id, day(5, 1))
-    yeses = card_for(ann, id).asks.map(it => Server.holding.accept(id, Seen.of(it), ""))
+    yeses = card_for(ann, id).item.asks.map(it => Server.holding.accept(id, Seen.of(it), ""))
     simulate(only: [], () => {
       replies = tasks.map_index(2, i => ann.post_call(yeses[i]))
       expect replies.map(reply => reply.status()).sorted() == [200, 403]
@@ -146,8 +146,8 @@ test "if a promise is called off just as it's confirmed, exactly one of those ha
   play(() => {
     (ann, bo, _, id) = class_with_sling()
     asks(bo, id, day(5, 1))
-    calling_off = Server.holding.decline(id, card_for(ann, id).asks[0].parent.id)
     says_yes(ann, id)
+    calling_off = Server.holding.call_off(seen_by(ann, id))
     confirming = Server.borrowing.receive(seen_by(bo, id))
     simulate(only: [], () => {
       replies = tasks.map_index(2, i => if i == 0 {
@@ -236,5 +236,20 @@ test "a request can be turned down, or taken back" with test_tabs {
     expect owner.texts(css(".requests strong")) == ["Cy, until Apr 1"]
     cy.open_tab("/items/{id}").click("I don't need it now")
     expect_next_step(owner, "On the board until Jun 1", "Nobody has asked for it yet.")
+  })
+}
+
+test "a holder's own answers don't count as changes that they haven't seen" with test_tabs {
+  play(() => {
+    (ann, bo, cy, id) = class_with_sling()
+    asks(bo, id, day(5, 1))
+    asks(cy, id, day(4, 1))
+    owner = ann.open_tab("/items/{id}")
+    for button in ["Not this time, Bo", "Not this time, Cy", "Take it off the board"] {
+      owner.click(button)
+      wait(1s)
+    }
+
+    expect_next_step(owner, "At home with you", "It isn't on the board.")
   })
 }

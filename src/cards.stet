@@ -8,8 +8,8 @@ import ./state { State }
 
 pub data Person { id: Text, name: Text, is_me: Bool }
 
-// What the whole class can see of an item. A mutation that decides something takes this back from
-// the page, and refuses if any of it has changed since.
+// Where an item stands, as one parent is shown it. A mutation that decides something takes this
+// back from the page, and refuses if any of it has changed. So put here whatever bears on one.
 pub data Summary {
   id: Text,
   details: Details,
@@ -20,6 +20,8 @@ pub data Summary {
   due: Date,
   is_home: Bool,
   is_wanted_back: Bool,
+  asks: List<Ask>,
+  handover: Handover?,
 }
 
 // A request, as its asker and the holder see it.
@@ -35,8 +37,6 @@ pub data Hand { parent: Person, since: Date, until: Date, gave_up_on: Date? }
 pub data Card {
   key id: Text,
   item: Summary,
-  asks: List<Ask>,
-  handover: Handover?,
   return_note: Text,
   chain: List<Hand>,
   past_chains: List<List<Hand>>,  // newest first
@@ -46,12 +46,9 @@ pub data Card {
 }
 
 pub fn card(db: State, me: Parent, id: Str, item: Item) -> Card {
-  readable = item.requests.filter(request => access.may_read(me, item, request))
   Card {
     id,
     item: summary(db, me, id, item),
-    asks: readable.map(request => ask(db, me, item, request)),
-    handover: handover(db, me, item),
     return_note: return_note(me, item),
     chain: if access.may_see_chain(me, item) { chain(db, me, item.loans, none) } else { [] },
     past_chains: past_chains(db, me, item),
@@ -61,7 +58,7 @@ pub fn card(db: State, me: Parent, id: Str, item: Item) -> Card {
   }
 }
 
-pub fn ask(db: State, me: Parent, item: Item, request: Request) -> Ask {
+fn ask(db: State, me: Parent, item: Item, request: Request) -> Ask {
   Ask {
     parent: person(db, me, request.parent_id),
     until: item.loan_end(request),
@@ -105,11 +102,20 @@ pub fn item_as_seen(db: State, me: Parent, action: Action, seen: Seen<Summary>) 
   item
 }
 
+// Returns the request, if it's still waiting and is as its holder saw it.
+pub fn request_as_seen(db: State, me: Parent, item: Item, seen: Seen<Ask>) -> Request {
+  request = item.request_from(seen.value.parent.id)
+    else fail calls.invalid("They're no longer asking for it.")
+  seen.check_unchanged(ask(db, me, item, request))
+  request
+}
+
 fn person(db: State, me: Parent, id: Str) -> Person {
   Person { id, name: account.name_of(db, id), is_me: id == me.id }
 }
 
 fn summary(db: State, me: Parent, id: Str, item: Item) -> Summary {
+  readable = item.requests.filter(request => access.may_read(me, item, request))
   Summary {
     id,
     details: item.details,
@@ -120,5 +126,7 @@ fn summary(db: State, me: Parent, id: Str, item: Item) -> Summary {
     due: item.due(),
     is_home: item.is_home(),
     is_wanted_back: item.is_wanted_back,
+    asks: readable.map(request => ask(db, me, item, request)),
+    handover: handover(db, me, item),
   }
 }

@@ -52,9 +52,9 @@ test "the rest of the class can follow an item, but isn't told who asks or is pr
     (ann, bo, cy, id) = class_with_sling()
     asks(cy, id, day(4, 1))
     asks(bo, id, day(5, 1))
-    expect card_for(cy, id).asks.map(it => it.parent.name) == ["Cy"]
+    expect card_for(cy, id).item.asks.map(it => it.parent.name) == ["Cy"]
     says_yes(ann, id)
-    expect card_for(cy, id).handover is none
+    expect card_for(cy, id).item.handover is none
 
     tab = cy.open_tab("/items/{id}")
     expect_next_step(

@@ -44,7 +44,7 @@ test "the server takes just what the page offers, and the chain follows the conf
 
 // Leans towards moving the item along, so that chains get a chance to grow.
 fn choose(edit rng: random.Rng, card: Card) -> Action {
-  has_asker = not card.asks.is_empty()
+  has_asker = not card.item.asks.is_empty()
   possible =
     card.allowed.filter(it => it != :remove and (has_asker or it is not :accept | :decline))
   if rng.below(5) == 0 { return possible[rng.below(possible.size)] }
@@ -57,7 +57,7 @@ fn choose(edit rng: random.Rng, card: Card) -> Action {
 // Sends an action's call, with arguments that are in order.
 fn attempt(parent: TestClient, card: Card, action: Action, may_pass_on: Bool) {
   (id, item, seen) = (card.id, card.item, Seen.of(card.item))
-  ask = card.asks.first() else Ask { parent: item.owner, until: item.due, message: "" }
+  ask = card.item.asks.first() else Ask { parent: item.owner, until: item.due, message: "" }
   match action {
     :look => _ = card_for(parent, id)
     :describe => _ = parent.send(Server.owning.describe(id, Edit.of(item.details, item.details)))
@@ -70,7 +70,7 @@ fn attempt(parent: TestClient, card: Card, action: Action, may_pass_on: Bool) {
     :keep => parent.send(Server.holding.keep(seen))
     :ask => parent.send(Server.borrowing.ask(seen, item.due.plus_days(-1) else never, ""))
     :accept => parent.send(Server.holding.accept(id, Seen.of(ask), ""))
-    :decline => parent.send(Server.holding.decline(id, ask.parent.id))
+    :decline => parent.send(Server.holding.decline(id, Seen.of(ask)))
     :receive => parent.send(Server.borrowing.receive(seen))
     :pass_on => parent.send(Server.holding.pass_on(seen))
     :bring_home => parent.send(Server.holding.bring_home(seen, ""))

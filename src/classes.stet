@@ -1,5 +1,5 @@
 // Starting a class, joining one, and who is in it.
-import calls
+import calls { Seen }
 import time { Date }
 import tzdata
 import server/backend { Now, Tx, User }
@@ -10,7 +10,7 @@ import ./class_code
 import ./state { State }
 
 pub data Classmate { key id: Text, name: Text, is_me: Bool, is_organiser: Bool }
-pub data MyClass { name: Text, code: Text, am_organiser: Bool, parents: List<Classmate> }
+pub data MyClass { id: Text, name: Text, code: Text, am_organiser: Bool, parents: List<Classmate> }
 
 export query mine(user: User, db: State, now: Now) -> MyClass {
   me = access.parent(db, user.id, now)
@@ -22,7 +22,13 @@ export query mine(user: User, db: State, now: Now) -> MyClass {
     is_organiser: class.is_organiser(id),
   })
 
-  MyClass { name: class.name, code: class.code, am_organiser: class.is_organiser(me.id), parents }
+  MyClass {
+    id: me.class_id,
+    name: class.name,
+    code: class.code,
+    am_organiser: class.is_organiser(me.id),
+    parents,
+  }
 }
 
 // This is none until the user has started a class or joined one.
@@ -53,8 +59,9 @@ export mutation join(user: User, edit db: State, code: Text) {
   db.classes.put(id, Class { ..class, parent_ids: class.parent_ids + [user.id] })
 }
 
-export mutation renew_code(user: User, edit db: State, edit tx: Tx) {
+export mutation renew_code(user: User, edit db: State, edit tx: Tx, class_id: Seen<Text>) {
   me = access.organiser(db, user.id, tx.now)
+  class_id.check_unchanged(me.class_id)
   db.classes.put(me.class_id, Class { ..me.class, code: class_code.from_secret(tx.new_id()) })
 }
 

@@ -19,6 +19,11 @@ pub fn classmate(host: TestClient, name: Str) -> TestClient {
   parent
 }
 
+// The class that a parent's page would show them now.
+pub fn class_seen_by(parent: TestClient) -> Seen<Text> {
+  Seen.of(parent.send(Server.classes.mine()).id)
+}
+
 fn code_of(parent: TestClient) -> Text { parent.send(Server.classes.mine()).code }
 
 test "an invitation link leads through signing up and into the class" with test_tabs {
@@ -37,7 +42,7 @@ test "only the organiser changes the code, and the old one then stops working" w
   play(() => {
     ann = founder("Ann")
     (bo, cy, old_code) = (classmate(ann, "Bo"), joined("Cy").open_tab("/"), code_of(ann))
-    expect bo.send(Server.classes.renew_code()) fails e and e.kind is :forbidden
+    expect bo.send(Server.classes.renew_code(class_seen_by(bo))) fails e and e.kind is :forbidden
     tab = ann.open_tab("/class")
     tab.click("Change the code")
     tab.click("Change it")

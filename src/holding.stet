@@ -18,19 +18,27 @@ export mutation accept(
 ) {
   me = access.parent(db, user.id, tx.now)
   var item = access.item_to(db, me, :accept, id)
-  request = item.request_from(seen.value.parent.id) else fail calls.invalid(no_longer_asking)
-  seen.check_unchanged(cards.ask(db, me, item, request))
+  request = cards.request_as_seen(db, me, item, seen)
   item.accept(request, reply)
   changes.save(edit db, edit tx, me, id, item)
 }
 
-// Turns down a request, or calls off a promise.
-export mutation decline(user: User, edit db: State, edit tx: Tx, id: Text, parent_id: Text) {
+// Turns down a request that's still waiting.
+export mutation decline(user: User, edit db: State, edit tx: Tx, id: Text, seen: Seen<Ask>) {
   me = access.parent(db, user.id, tx.now)
   var item = access.item_to(db, me, :decline, id)
-  if not item.is_wanted_by(parent_id) { fail calls.invalid(no_longer_asking) }
-  item.drop_request(parent_id)
+  request = cards.request_as_seen(db, me, item, seen)
+  item.drop_request(request.parent_id)
   changes.save(edit db, edit tx, me, id, item)
+}
+
+// Takes back a promise, which puts the item on offer again.
+export mutation call_off(user: User, edit db: State, edit tx: Tx, seen: Seen<Summary>) {
+  me = access.parent(db, user.id, tx.now)
+  var item = cards.item_as_seen(db, me, :decline, seen)
+  promise = copy item.promise() else fail calls.invalid("It isn't promised to anyone.")
+  item.drop_request(promise.request.parent_id)
+  changes.save(edit db, edit tx, me, seen.value.id, item)
 }
 
 // Takes the item off the board, and closes any requests for it.
@@ -63,5 +71,3 @@ export mutation bring_home(
   item.plan = :bring_home(note)
   changes.save(edit db, edit tx, me, seen.value.id, item)
 }
-
-const no_longer_asking = "They're no longer asking for it."

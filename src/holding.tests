@@ -39,7 +39,7 @@ test "an item can't be passed on if its owner forbade that" {
   play(() => {
     (ann, bo, cy, id) = class_with_sling(may_pass_on: false)
     asks(cy, id, day(5, 1))
-    earlier_ask = Seen.of(card_for(cy, id).asks[0])
+    earlier_ask = Seen.of(card_for(cy, id).item.asks[0])
     hand(id, ann, bo, day(5, 1))
     expect relists(bo, id) fails e and e.message == "Its owner doesn't want it passed on."
     expect asks(cy, id, day(4, 1)) fails e and e.kind is :forbidden
@@ -90,7 +90,7 @@ test "saying no to a request doesn't call off a promise that was made since" {
   play(() => {
     (ann, bo, _, id) = class_with_sling()
     asks(bo, id, day(5, 1))
-    saying_no = Server.holding.decline(id, card_for(ann, id).asks[0].parent.id)
+    saying_no = Server.holding.decline(id, Seen.of(card_for(ann, id).item.asks[0]))
     says_yes(ann, id)
     expect ann.send(saying_no) fails e and e.message == "They're no longer asking for it."
     confirms(bo, id)
@@ -103,7 +103,7 @@ test "taking an item off the board doesn't turn down a request that the holder h
     stale = seen_by(ann, id)
     asks(bo, id, day(5, 1))
     expect ann.send(Server.holding.keep(stale)) fails e and e.code == "changed_elsewhere"
-    expect card_for(ann, id).asks.size == 1
+    expect card_for(ann, id).item.asks.size == 1
   })
 }
 

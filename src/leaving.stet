@@ -1,5 +1,5 @@
 // Leaving a class, or being removed from it by its organiser.
-import calls
+import calls { Seen }
 import server/backend { Tx, User }
 import ./access { Parent }
 import ./changes
@@ -8,8 +8,9 @@ import ./class_code
 import ./news
 import ./state { State }
 
-export mutation leave(user: User, edit db: State, edit tx: Tx) {
+export mutation leave(user: User, edit db: State, edit tx: Tx, class_id: Seen<Text>) {
   me = access.parent(db, user.id, tx.now)
+  class_id.check_unchanged(me.class_id)
   clear_up_after(edit db, edit tx, me, me.id)
   class = me.class.without(me.id)
   if class.parent_ids.is_empty() {

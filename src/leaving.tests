@@ -1,7 +1,7 @@
 import test_tabs { css }
 import server/scenarios
 import ./borrowing { asks, class_with_sling, hand, says_yes }
-import ./classes { founder }
+import ./classes { class_seen_by, founder }
 import ./holding { relists }
 import ./item { day }
 import ./main { play }
@@ -17,12 +17,12 @@ test "an owner and a holder can't leave mid-loan, but an earlier borrower can" {
     hand(id, bo, cy, day(5, 1))
     (reason, cy_id) =
       ("“Sling” has to be back with its owner first.", card_for(ann, id).item.holder.id)
-    expect ann.send(Server.leaving.leave()) fails e and e.message == reason
-    expect cy.send(Server.leaving.leave()) fails e and e.message == reason
+    expect ann.send(Server.leaving.leave(class_seen_by(ann))) fails e and e.message == reason
+    expect cy.send(Server.leaving.leave(class_seen_by(cy))) fails e and e.message == reason
     expect ann.send(Server.leaving.remove_parent(cy_id)) fails e and e.message == reason
     expect bo.send(Server.leaving.remove_parent(cy_id)) fails e and e.kind is :forbidden
 
-    bo.send(Server.leaving.leave())
+    bo.send(Server.leaving.leave(class_seen_by(bo)))
     expect card_for(bo, id) fails e and e.code == "no_class"
     expect card_for(ann, id).chain.map(it => it.parent.name) == ["Bo", "Cy"]
   })
@@ -46,8 +46,9 @@ test "a removed parent's items and requests go, and their code no longer works" 
 test "a screen that's left over from one class can't leave another, or change its code" {
   play(() => {
     ann = founder("Ann")
-    stale = each(Server.leaving.leave(), Server.classes.renew_code())
-    ann.send(Server.leaving.leave())
+    seen = class_seen_by(ann)
+    stale = each(Server.leaving.leave(seen), Server.classes.renew_code(seen))
+    ann.send(Server.leaving.leave(class_seen_by(ann)))
     ann.send(Server.classes.start("UTC", "Buggy Fit"))
     (id, code) = (lend(ann, "Sling"), ann.send(Server.classes.mine()).code)
     expect ann.send(stale) fails e and e.code == "changed_elsewhere"

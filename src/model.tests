@@ -12,6 +12,7 @@ pub type Move =
   | withdraw
   | accept(Text)
   | decline(Text)
+  | call_off
   | receive
   | pass_on
   | bring_home
@@ -64,7 +65,8 @@ fn Model.allows(self, who: Str, move: Move) -> Bool {
     :ask(until) => not is_owner and not is_holder and is_offered and @today <= until <= @due()
     :withdraw => true
     :accept(asker) => is_holder and is_offered and @is_asking(asker)
-    :decline(asker) => is_holder and (@is_asking(asker) or @sling.promised?.who == asker)
+    :decline(asker) => is_holder and @is_asking(asker)
+    :call_off => is_holder and is_promised
     :receive => @sling.promised?.who == who
     :pass_on => is_holder
       and is_out
@@ -110,6 +112,7 @@ fn Model.make(edit self, who: Str, move: Move) {
       @sling = Sling { ..@sling, promised, stage: :promised }
     }
     :decline(asker) => @forget(asker)
+    :call_off => @sling = Sling { ..@sling, stage: :on_offer, promised: none }
     :receive => {
       until = min(@sling.promised?.until else panic("it's promised"), @due())
       @sling.chain.push(Link { who, since: @today, until })
@@ -204,11 +207,7 @@ pub fn Model.is_as_shown(self, earlier: Model, who: Str, move: Move) -> Bool {
   }
 }
 
-// A parent's request that's waiting, and the one that has been accepted.
-fn Sight.wish_of(self, who: Str) -> (Wish?, Wish?) {
-  waiting = @sling.asks.first_where(wish => wish.who == who)
-  (waiting, if @sling.promised?.who == who { @sling.promised } else { none })
-}
+fn Sight.wish_of(self, who: Str) -> Wish? { @sling.asks.first_where(wish => wish.who == who) }
 
 fn Sight.without_chains(self) -> Sight {
   Sight { ..self, sling: Sling { ..@sling, chain: [], past_chains: [] } }

@@ -109,14 +109,14 @@ proof fn cards_are_equal(db: State, other_db: State, me: Parent, id: Str, a: Ite
   claim identical(cards.card(db, me, id, a), cards.card(other_db, me, id, b))
 
   (x, y) = (cards.card(db, me, id, a), cards.card(other_db, me, id, b))
+  prove x.item.handover == y.item.handover
+  prove x.item.asks == y.item.asks
   prove x.item == y.item
-  prove x.handover == y.handover
   prove x.return_note == y.return_note
   prove x.needs_me == y.needs_me
   prove x.chain == y.chain
   prove x.past_chains == y.past_chains
   prove x.allowed == y.allowed
-  prove x.asks == y.asks
 }
 
 fn as_of(today: Date, saved: Item) -> Item {

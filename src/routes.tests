@@ -120,7 +120,7 @@ fn try_every_move(db: State, model: Model, now: Moment) -> List<Outcome> {
 fn moves(model: Model) -> List<Move> {
   (today, due) = (model.today, model.due())
   var all: List<Move> = [:describe, :remove, :keep, :withdraw, :receive, :pass_on, :bring_home]
-  all += [:welcome_home, :want_back(true), :want_back(false), :join, :leave]
+  all += [:welcome_home, :want_back(true), :want_back(false), :call_off, :join, :leave]
   all += [:ask(today - 1), :ask(today), :ask(due), :ask(due + 1)]
   all += [:extend(today - 1), :extend(due), :extend(due + 1), :extend(today + 4)]
   all += [:set_terms(today - 1, true), :set_terms(today, true)]
@@ -153,17 +153,9 @@ fn send(edit db: State, edit tx: Tx, shown: Card, move: Move) {
     :keep => holding.keep(user, edit db, edit tx, seen)
     :ask(until) => borrowing.ask(user, edit db, edit tx, seen, date(until), "from {user.id}")
     :withdraw => borrowing.withdraw(user, edit db, edit tx, seen)
-    :accept(asker) => {
-      made_up = Ask {
-        parent: Person { id: asker, name: "", is_me: false },
-        until: shown.item.due,
-        message: "",
-      }
-
-      ask = shown.asks.first_where(it => it.parent.id == asker) else made_up
-      holding.accept(user, edit db, edit tx, id, Seen.of(ask), "to {asker}")
-    }
-    :decline(asker) => holding.decline(user, edit db, edit tx, id, asker)
+    :accept(asker) => holding.accept(user, edit db, edit tx, id, ask_of(shown, asker), "to {asker}")
+    :decline(asker) => holding.decline(user, edit db, edit tx, id, ask_of(shown, asker))
+    :call_off => holding.call_off(user, edit db, edit tx, seen)
     :receive => borrowing.receive(user, edit db, edit tx, seen)
     :pass_on => holding.pass_on(user, edit db, edit tx, seen)
     :bring_home => holding.bring_home(user, edit db, edit tx, seen, "from {user.id}")
@@ -171,9 +163,16 @@ fn send(edit db: State, edit tx: Tx, shown: Card, move: Move) {
     :extend(until) => owning.extend(user, edit db, edit tx, seen, date(until))
     :want_back(is_wanted) => owning.set_wanted_back(user, edit db, edit tx, seen, is_wanted)
     :join => classes.join(user, edit db, db.classes.get("yoga")?.code else "")
-    :leave => leaving.leave(user, edit db, edit tx)
+    :leave => leaving.leave(user, edit db, edit tx, Seen.of(Text("yoga")))
     :remove_parent(other) => leaving.remove_parent(user, edit db, edit tx, other)
   }
+}
+
+// Makes up a request if the screen has none.
+fn ask_of(shown: Card, asker: Str) -> Seen<Ask> {
+  parent = Person { id: asker, name: "", is_me: false }
+  made_up = Ask { parent, until: shown.item.due, message: "" }
+  Seen.of(shown.item.asks.first_where(it => it.parent.id == asker) else made_up)
 }
 
 fn card(db: State, model: Model, who: Str) -> Card? {
@@ -181,16 +180,16 @@ fn card(db: State, model: Model, who: Str) -> Card? {
 }
 
 fn sight(shown: Card) -> Sight {
-  var messages = shown.asks.map(it => it.message)
-  if shown.handover is some(it) { messages += [it.message, it.reply] }
+  var messages = shown.item.asks.map(it => it.message)
+  if shown.item.handover is some(it) { messages += [it.message, it.reply] }
   messages.push(shown.return_note)
   item = shown.item
   sling = Sling {
     back_by: number(item.terms.back_by),
     may_pass_on: item.terms.may_pass_on,
     stage: item.stage,
-    asks: shown.asks.map(it => Wish { who: it.parent.id, until: number(it.until) }),
-    promised: shown.handover.map(it => Wish { who: it.receiver.id, until: number(it.until) }),
+    asks: shown.item.asks.map(it => Wish { who: it.parent.id, until: number(it.until) }),
+    promised: shown.item.handover.map(it => Wish { who: it.receiver.id, until: number(it.until) }),
     chain: shown.chain.map(link),
     past_chains: shown.past_chains.map(chain => chain.map(link)),
     is_wanted_back: item.is_wanted_back,

@@ -28,10 +28,10 @@ pub view AskerButtons(card: Card) {
 
   if card.allowed.has(:receive) {
     <button class="primary" on.click={receive()}>"I've got it"</button>
-  } else if card.allowed.has(:ask) and card.asks.is_empty() {
+  } else if card.allowed.has(:ask) and @item.asks.is_empty() {
     <button class="primary" on.click={@is_asking = true}>"Ask to borrow it"</button>
   }
-  if card.allowed.has(:receive) or card.asks.any(ask => ask.parent.is_me) {
+  if card.allowed.has(:receive) or @item.asks.any(ask => ask.parent.is_me) {
     <button on.click={await Server.borrowing.withdraw(@decision.seen)}>
       "I don't need it now"
     </button>

@@ -15,8 +15,8 @@ pub view TimeLeftBadge(card: Card) {
 
 // Someone who has asked for a shorter loan counts down to their own date.
 fn date_for_me(card: Card) -> time.Date {
-  if card.handover is some(handover) and handover.receiver.is_me { return handover.until }
-  card.asks.first_where(ask => ask.parent.is_me)?.until else card.item.due
+  if card.item.handover is some(handover) and handover.receiver.is_me { return handover.until }
+  card.item.asks.first_where(ask => ask.parent.is_me)?.until else card.item.due
 }
 
 pub view PassingOnBadge(may_pass_on: Bool) {

@@ -75,7 +75,7 @@ view Tile(card: Card) {
       <h3><a class="covering" href="/items/{card.id}">{@item.details.name}</a></h3>
       <p class="muted">"{wording.whose(card)} · until {wording.day(@item.due, card.today)}"</p>
       <div class="row">
-        if card.asks.any(ask => ask.parent.is_me) {
+        if @item.asks.any(ask => ask.parent.is_me) {
           <span class="badge primary">"You've asked"</span>
         }
         <TimeLeftBadge card={card}/>

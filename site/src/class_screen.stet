@@ -1,6 +1,7 @@
 // The class's code, and the parents who are in it.
 import avatar { Avatar }
 import browser
+import calls
 import icons { Icon }
 import widgets/dialog
 import widgets/toasts
@@ -10,6 +11,7 @@ import ./layout { Shell }
 
 view ClassScreen() at "/class" in Shell {
   live my_class = await Server.classes.mine()
+  live decision = calls.deciding_on(@my_class.id)
 
   action leave() {
     skip if running
@@ -21,7 +23,7 @@ view ClassScreen() at "/class" in Shell {
       accept: "Leave",
       is_destructive: true,
     ) {
-      await Server.leaving.leave()
+      await Server.leaving.leave(@decision.seen)
     }
   }
 
@@ -44,6 +46,8 @@ view ClassScreen() at "/class" in Shell {
 }
 
 view Invitation(my_class: MyClass) {
+  live decision = calls.deciding_on(my_class.id)
+
   action copy_link() {
     skip if running
 
@@ -59,7 +63,7 @@ view Invitation(my_class: MyClass) {
 
     detail = "The old code and its links will stop working. Everyone who has joined stays."
     if await dialog.confirm("Change the code?", detail: detail, accept: "Change it") {
-      await Server.classes.renew_code()
+      await Server.classes.renew_code(@decision.seen)
     }
   }
 

@@ -25,7 +25,7 @@ pub view HolderButtons(card: Card) {
   action keep() {
     skip if running
 
-    if card.asks.is_empty()
+    if @item.asks.is_empty()
         or await dialog.confirm("Say no to everyone who has asked?", accept: "Take it off") {
       await Server.holding.keep(@decision.seen)
     }
@@ -39,10 +39,8 @@ pub view HolderButtons(card: Card) {
   }
   if @item.stage == :on_offer { <button on.click={keep()}>"Take it off the board"</button> }
   if @item.stage == :going_home { <button on.click={keep()}>"I still need it"</button> }
-  if card.handover is some(handover) {
-    <button on.click={await Server.holding.decline(card.id, handover.receiver.id)}>
-      "Call it off"
-    </button>
+  if @item.stage == :promised {
+    <button on.click={await Server.holding.call_off(@decision.seen)}>"Call it off"</button>
   }
   if @is_returning {
     <FormDialog title="Give it back to {@item.owner.name}" on.close={@is_returning = false}>

@@ -47,12 +47,12 @@ view NextStepPanel(card: Card) {
       <hgroup><h2>{@step.headline}</h2><p>{@step.detail}</p></hgroup>
       if card.item.stage != :at_home { <TimeLeftBadge card={card}/> }
     </div>
-    if card.handover is some(handover) {
+    if card.item.handover is some(handover) {
       <Message from={handover.receiver} text={handover.message}/>
       <Message from={card.item.holder} text={handover.reply}/>
     }
     <Message from={card.item.holder} text={card.return_note}/>
-    if card.item.holder.is_me and not card.asks.is_empty() { <RequestList card={card}/> }
+    if card.item.holder.is_me and not card.item.asks.is_empty() { <RequestList card={card}/> }
     <div class="row buttons">
       if card.item.owner.is_me { <OwnerButtons card={card}/> }
       if card.item.holder.is_me { <HolderButtons card={card}/> }

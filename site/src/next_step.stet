@@ -8,7 +8,7 @@ fn NextStep.new(headline: Text, detail: Text) -> NextStep { NextStep { headline,
 
 pub fn of(card: Card) -> NextStep {
   item = card.item
-  if item.holder.is_me and card.handover is some(handover) {
+  if item.holder.is_me and item.handover is some(handover) {
     name = handover.receiver.name
     return NextStep("Next: hand it to {name}", "It stays in your name until {name} confirms.")
   }
@@ -24,13 +24,13 @@ pub fn of(card: Card) -> NextStep {
 fn due(card: Card) -> Text { wording.day(card.item.due, card.today) }
 
 fn asking(card: Card) -> Text {
-  "{card.asks.size.with_noun("parent is", "parents are")} asking for it"
+  "{card.item.asks.size.with_noun("parent is", "parents are")} asking for it"
 }
 
 fn for_owner_at_home(card: Card) -> NextStep {
   if card.item.stage == :at_home {
     NextStep("At home with you", "It isn't on the board.")
-  } else if card.asks.is_empty() {
+  } else if card.item.asks.is_empty() {
     NextStep("On the board until {due(card)}", "Nobody has asked for it yet.")
   } else {
     NextStep(asking(card), "You choose who has it next.")
@@ -45,7 +45,7 @@ fn for_waiting_owner(card: Card) -> NextStep {
     NextStep("Still with {holder}", "It was due back on {due(card)}.")
   } else if item.is_wanted_back {
     NextStep("You've asked {holder} for it back", "Their loan runs until {due(card)}.")
-  } else if card.handover is some(handover) {
+  } else if item.handover is some(handover) {
     until = wording.day(handover.until, card.today)
     NextStep(
       "{holder} is passing it to {handover.receiver.name}",
@@ -66,7 +66,7 @@ fn for_borrower(card: Card) -> NextStep {
     NextStep("Next: back to {owner}, as soon as you can", "It was due on {due(card)}.")
   } else if item.is_wanted_back {
     NextStep("Next: back to {owner}, who would like it early", "Your loan runs until {due(card)}.")
-  } else if not card.asks.is_empty() {
+  } else if not item.asks.is_empty() {
     NextStep(asking(card), "Choose who has it next, or take it back to {owner} by {due(card)}.")
   } else if item.stage == :on_offer {
     NextStep("Next: another parent, or back to {owner} by {due(card)}", "It's on the board.")
@@ -79,7 +79,7 @@ fn for_borrower(card: Card) -> NextStep {
 
 fn for_classmate(card: Card) -> NextStep {
   holder = card.item.holder.name
-  if card.handover is some(handover) {
+  if card.item.handover is some(handover) {
     until = wording.day(handover.until, card.today)
     return NextStep(
       "{holder} said yes",
@@ -87,7 +87,7 @@ fn for_classmate(card: Card) -> NextStep {
     )
   }
 
-  if card.asks.first() is some(ask) {
+  if card.item.asks.first() is some(ask) {
     until = wording.day(ask.until, card.today)
     return if card.item.stage == :promised {
       NextStep("Promised to another parent", "Your request stands, in case that falls through.")

@@ -7,9 +7,9 @@ import ./form_dialog { FormButtons, FormDialog }
 import ./wording
 
 pub view RequestList(card: Card) {
-  if card.handover is not none { <h3>"Also asking"</h3> }
+  if card.item.handover is not none { <h3>"Also asking"</h3> }
   <ul class="list requests">
-    for ask in card.asks key ask.parent.id { <RequestRow card={card} ask={ask}/> }
+    for ask in card.item.asks key ask.parent.id { <RequestRow card={card} ask={ask}/> }
   </ul>
 }
 
@@ -37,7 +37,7 @@ view RequestRow(card: Card, ask: Ask) {
       <button
         class="small ghost"
         aria-label="Not this time, {@name}"
-        on.click={await Server.holding.decline(card.id, ask.parent.id)}
+        on.click={await Server.holding.decline(card.id, @decision.seen)}
       >
         "Not this time"
       </button>
