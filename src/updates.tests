@@ -1,10 +1,11 @@
 import test_tabs { css }
 import server/scenarios { TestClient, checkpoint, last_as_reply, wait }
-import ./borrowing { asks, class_with_sling, hand }
+import ./borrowing { asks, class_with_sling, hand, says_yes }
 import ./holding { relists }
 import ./item { Terms, day }
 import ./main { play }
-import ./owning { seen_by }
+import ./owning { card_for, lend, seen_by }
+import ./leaving
 
 with scenarios
 
@@ -57,6 +58,29 @@ test "an asker hears if the conditions change, or the item is removed" {
     ann.send(Server.owning.remove(seen_by(ann, id)))
     expect told(bo)
       == ["Ann changed the conditions for “Sling”.", "“Sling” isn't coming to you this time."]
+  })
+}
+
+test "a holder hears if the parent that they've promised is removed from the class" {
+  play(() => {
+    (ann, bo, cy, _) = class_with_sling()
+    bath = lend(bo, "Bath")
+    asks(cy, bath, day(5, 1))
+    cy_id = card_for(bo, bath).item.asks[0].parent.id
+    says_yes(bo, bath)
+    ann.send(Server.leaving.remove_parent(cy_id))
+    expect told(bo)[1..] == ["Cy is no longer in the class, so won't be borrowing “Bath”."]
+    expect told(cy)[1..] == ["“Bath” isn't coming to you this time."]
+  })
+}
+
+test "a removed owner isn't told that the organiser took back a request" {
+  play(() => {
+    (ann, bo, _, _) = class_with_sling()
+    bath = lend(bo, "Bath")
+    asks(ann, bath, day(5, 1))
+    ann.send(Server.leaving.remove_parent(card_for(ann, bath).item.owner.id))
+    expect told(bo) == ["Ann would like to borrow “Bath” until May 1."]
   })
 }
 
