@@ -212,3 +212,28 @@ fn Sight.wish_of(self, who: Str) -> Wish? { @sling.asks.first_where(wish => wish
 fn Sight.without_chains(self) -> Sight {
   Sight { ..self, sling: Sling { ..@sling, chain: [], past_chains: [] } }
 }
+
+// Whether a parent gets an update when someone else's move leads to `next`.
+pub fn Model.tells(self, next: Model, who: Str) -> Bool {
+  (was, now) = (@sling, next.sling)
+  if next.is_removed { return @is_asking(who) or was.promised?.who == who }
+  if who == @holder() { return @holders_concerns() != next.holders_concerns() }
+  if who == "ann" { return @holder() != next.holder() or is_news_to_owner(was.stage, now.stage) }
+  if was.promised?.who == who { return now.promised?.who != who }
+  has_new_terms = (was.back_by, was.may_pass_on) != (now.back_by, now.may_pass_on)
+  @is_asking(who) and (not next.is_asking(who) or (@holder() == "ann" and has_new_terms))
+}
+
+fn Model.holders_concerns(self) -> (Text, Int, Bool, List<Wish>, Wish?) {
+  asks = @sling.asks.sorted_by(wish => wish.who[..])
+  (@holder(), @due(), @sling.is_wanted_back, asks, @sling.promised)
+}
+
+// Whom a borrower promises it to shows on the owner's screen, but isn't news until the handover.
+table is_news_to_owner(was: Stage, now: Stage) -> Bool {
+  :going_home | :going_home              => false
+  :going_home | _                        => true
+  :in_use     | :on_offer or :going_home => true
+  :on_offer   | :going_home              => true
+  _           | _                        => false
+}

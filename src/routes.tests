@@ -12,7 +12,9 @@ import ./state { State }
 
 const everyone: List<Text> = ["di", "ann", "bo", "cy"]
 
-test "each move is taken or refused, and shown to each parent, just as the model says" (seed: u64) {
+test "each move is taken or refused, and shown and told to each parent, as the model says" (
+  seed: u64,
+) {
   _ = walk(seed, 40)
 }
 
@@ -107,6 +109,9 @@ fn try_every_move(db: State, model: Model, now: Moment) -> List<Outcome> {
       expect tx.broken_rule is none
       for parent in everyone {
         expect (who, move, card(after, next, parent).map(sight)) == (who, move, next.sight(parent))
+        is_told = newest_update(after, parent) != newest_update(db, parent)
+        expect (who, move, parent, is_told)
+          == (who, move, parent, parent != who and model.tells(next, parent))
       }
 
       outcomes.push(Outcome { move, db: after, model: next })
@@ -177,6 +182,10 @@ fn ask_of(shown: Card, asker: Str) -> Seen<Ask> {
 
 fn card(db: State, model: Model, who: Str) -> Card? {
   board.one(backend.fake_user(who), db, noon(model), "sling") catch _ { return none }
+}
+
+fn newest_update(db: State, who: Str) -> Text? {
+  updates.list(backend.fake_user(who), db).first()?.id
 }
 
 fn sight(shown: Card) -> Sight {
