@@ -44,6 +44,7 @@ Who may see and do what
 - An owner can confirm that an item is home at any time, even if its holder forgot to say that they were bringing it.
 - More time goes to every loan in the current chain that would end sooner, and ends the owner's request to have the item back early.
 - When a parent leaves a class or is removed, their items and requests go too. Removing someone also changes the class's code.
+- A holder is told whenever someone else ends a request or a promise, including by removing the asker from the class. Nobody is told when one lapses.
 - Each parent keeps their latest 100 updates. Each is also emailed, unless they turn that off.
 - A holder is reminded three days before their date, and they and the owner are told the day after it.
 - A parent can have up to 50 items.

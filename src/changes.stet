@@ -27,7 +27,7 @@ fn follow_up(edit db: State, edit tx: Tx, me: Parent, id: Str, was: Item, item: 
   claim identical(db.items, old db.items) and (tx.user_id, tx.now) == (old tx.user_id, old tx.now)
 
   change = Change { was, now: item, actor_id: me.id, who: account.name_of(db, me.id) }
-  updates.post(edit db, edit tx, id, change.news())
+  updates.post(edit db, edit tx, id, change.news(db))
   if (item.holder_id(), item.due()) != (was.holder_id(), was.due()) {
     reminders.schedule(edit db, me, tx.now, id, item)
   }

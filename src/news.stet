@@ -1,17 +1,19 @@
 // Who has to be told of a change to an item, and in what words. This is worked out from the item
 // before and after, so that no mutation can forget someone.
 import time { Date }
+import ./account
 import ./item { Item }
+import ./state { State }
 
 pub data News { to: Text, text: Text }
 
 // One change to an item. `who` is the name of the parent who made it.
 pub data Change { was: Item, now: Item, actor_id: Text, who: Text }
 
-pub fn Change.news(self) -> List<News> {
+pub fn Change.news(self, db: State) -> List<News> {
   everything = @for_askers()
     + (if @was.holder_id() == @now.holder_id() {
-      @for_holder() + @for_owner()
+      @for_holder(db) + @for_owner()
     } else {
       @of_handover()
     })
@@ -54,14 +56,18 @@ fn Change.for_asker(self, id: Str) -> Text? {
   none
 }
 
-fn Change.for_holder(self) -> List<News> {
+fn Change.for_holder(self, db: State) -> List<News> {
   var texts = List<Text>()
   for request in @now.requests.filter(request => not @was.requests.has(request)) {
     texts.push("{@who} would like to borrow {@it()} until {day(request.until)}.")
   }
 
-  if @was.is_wanted_by(@actor_id) and not @now.is_wanted_by(@actor_id) {
-    texts.push("{@who} no longer needs {@it()}.")
+  for id in @dropped_out() {
+    texts.push(if id == @actor_id {
+      "{@who} no longer needs {@it()}."
+    } else {
+      "{account.name_of(db, id)} is no longer in the class, so won't be borrowing {@it()}."
+    })
   }
 
   if @now.due() > @was.due() {
@@ -73,6 +79,13 @@ fn Change.for_holder(self) -> List<News> {
   }
 
   texts.map(text => News { to: @now.holder_id(), text })
+}
+
+// The askers who have gone while the offer stays open. Unless the holder said no, they withdrew,
+// left the class or were removed from it.
+fn Change.dropped_out(self) -> List<Text> {
+  if @now.stage() is not :on_offer | :promised { return [] }
+  @was.asker_ids().filter(id => not @now.is_wanted_by(id))
 }
 
 fn Change.for_owner(self) -> List<News> {

@@ -185,7 +185,7 @@ fn card(db: State, model: Model, who: Str) -> Card? {
 }
 
 fn newest_update(db: State, who: Str) -> Text? {
-  updates.list(backend.fake_user(who), db).first()?.id
+  db.updates.all().under(who).reversed().limit(1).keys().first()?.1
 }
 
 fn sight(shown: Card) -> Sight {
