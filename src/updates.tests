@@ -49,6 +49,16 @@ test "everyone hears what concerns them as an item goes round" {
   })
 }
 
+test "an update gives the year of a date that isn't this year's" {
+  play(() => {
+    (ann, bo, _, id) = class_with_sling()
+    hand(id, ann, bo, day(5, 1))
+    next_april = day(4, 8).plus_months(12) else panic("there's such a day")
+    ann.send(Server.owning.extend(seen_by(ann, id), next_april))
+    expect told(bo).last() == "Ann says you can keep “Sling” until April 8, 2028."
+  })
+}
+
 test "an asker hears if the conditions change, or the item is removed" {
   play(() => {
     (ann, bo, _, id) = class_with_sling()
