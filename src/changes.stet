@@ -26,7 +26,8 @@ pub fn save(edit db: State, edit tx: Tx, me: Parent, id: Str, item: Item) {
 fn follow_up(edit db: State, edit tx: Tx, me: Parent, id: Str, was: Item, item: Item) {
   claim identical(db.items, old db.items) and (tx.user_id, tx.now) == (old tx.user_id, old tx.now)
 
-  change = Change { was, now: item, actor_id: me.id, who: account.name_of(db, me.id) }
+  who = account.name_of(db, me.id)
+  change = Change { was, now: item, actor_id: me.id, who, today: me.today }
   updates.post(edit db, edit tx, id, change.news(db))
   if (item.holder_id(), item.due()) != (was.holder_id(), was.due()) {
     reminders.schedule(edit db, me, tx.now, id, item)

@@ -8,7 +8,7 @@ import ./state { State }
 pub data News { to: Text, text: Text }
 
 // One change to an item. `who` is the name of the parent who made it.
-pub data Change { was: Item, now: Item, actor_id: Text, who: Text }
+pub data Change { was: Item, now: Item, actor_id: Text, who: Text, today: Date }
 
 pub fn Change.news(self, db: State) -> List<News> {
   everything = @for_askers()
@@ -21,7 +21,11 @@ pub fn Change.news(self, db: State) -> List<News> {
   everything.filter(news => news.to != @actor_id)
 }
 
-pub fn day(date: Date) -> Text { "{time.month_names[date.month - 1]} {date.day}" }
+// A date, with its year unless that's this year.
+pub fn day(date: Date, today: Date) -> Text {
+  month_and_day: Text = "{time.month_names[date.month - 1]} {date.day}"
+  if date.year == today.year { month_and_day } else { "{month_and_day}, {date.year}" }
+}
 
 pub fn quoted_name(item: Item) -> Text { "“{item.details.name}”" }
 
@@ -30,7 +34,7 @@ fn Change.it(self) -> Text { quoted_name(@now) }
 fn Change.of_handover(self) -> List<News> {
   (owner, giver) = (@now.owner_id, @was.holder_id())
   var all: List<News> = [
-    News { to: owner, text: "{@who} now has {@it()}, until {day(@now.due())}." },
+    News { to: owner, text: "{@who} now has {@it()}, until {day(@now.due(), @today)}." },
   ]
   if giver != owner {
     all.push(News { to: giver, text: "{@who} now has {@it()}, so it's no longer in your name." })
@@ -59,19 +63,21 @@ fn Change.for_asker(self, id: Str) -> Text? {
 fn Change.for_holder(self, db: State) -> List<News> {
   var texts = List<Text>()
   for request in @now.requests.filter(request => not @was.requests.has(request)) {
-    texts.push("{@who} would like to borrow {@it()} until {day(request.until)}.")
+    texts.push("{@who} would like to borrow {@it()} until {day(request.until, @today)}.")
   }
 
   for id in @dropped_out() {
-    texts.push(if id == @actor_id {
-      "{@who} no longer needs {@it()}."
-    } else {
-      "{account.name_of(db, id)} is no longer in the class, so won't be borrowing {@it()}."
-    })
+    texts.push(
+      if id == @actor_id {
+        "{@who} no longer needs {@it()}."
+      } else {
+        "{account.name_of(db, id)} is no longer in the class, so won't be borrowing {@it()}."
+      }
+    )
   }
 
   if @now.due() > @was.due() {
-    texts.push("{@who} says you can keep {@it()} until {day(@now.due())}.")
+    texts.push("{@who} says you can keep {@it()} until {day(@now.due(), @today)}.")
   } else if @now.is_wanted_back and not @was.is_wanted_back {
     texts.push("{@who} would like {@it()} back early.")
   } else if @was.is_wanted_back and not @now.is_wanted_back {

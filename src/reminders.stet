@@ -42,7 +42,7 @@ fn send(edit db: State, edit tx: Tx, id: Str) {
 }
 
 fn reminders_for(db: State, item: Item, today: Date) -> List<News> {
-  (name, due) = (news.quoted_name(item), news.day(item.due()))
+  (name, due) = (news.quoted_name(item), news.day(item.due(), today))
   (owner, holder) = (account.name_of(db, item.owner_id), account.name_of(db, item.holder_id()))
   if today <= item.due() {
     return [News { to: item.holder_id(), text: "{name} is due back with {owner} by {due}." }]
