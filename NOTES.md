@@ -45,6 +45,6 @@ Who may see and do what
 - More time goes to every loan in the current chain that would end sooner, and ends the owner's request to have the item back early.
 - When a parent leaves a class or is removed, their items and requests go too. Removing someone also changes the class's code.
 - A holder is told whenever someone else ends a request or a promise, including by removing the asker from the class. Nobody is told when one lapses.
-- Each parent keeps their latest 100 updates. Each is also emailed, unless they turn that off.
+- Each parent keeps their latest 100 updates. Each is also emailed, unless they turn that off. But one parent's doings send another at most 100 emails in 24 hours, counted afresh after a restart. Reminders aren't limited.
 - A holder is reminded three days before their date, and they and the owner are told the day after it.
 - A parent can have up to 50 items.

@@ -4,13 +4,19 @@ import json
 import smtp
 import server/jobs
 import server/mail
+import server/rate
 import server/saved_state
 import ./access
 import ./mail_settings { Mailer }
 import ./state { database }
 
-// A job holds only the update's key, so that its text stays private.
-data Letter { parent_id: Text, update_id: Text }
+// How many emails one parent's doings can send another. It takes this many to borrow all 50 of
+// someone's things. Any more updates are only on the page.
+const from_one_parent = rate.Rate { name: "update_mail", n: 100, per: 24h }
+
+// A job holds only ids, so that the update's text stays private. `actor_id` is the parent who
+// caused it, and is blank for a reminder.
+data Letter { parent_id: Text, update_id: Text, actor_id: Text = "" }
 Letter is json.Json { is_saved = true }
 
 data Letters {}
@@ -21,7 +27,7 @@ Letters is jobs.Queue {
 }
 
 pub fn add(edit tx: saved_state.Tx, parent_id: Str, update_id: Str) {
-  Letters {}.add(edit tx, parent_id, Letter { parent_id, update_id })
+  Letters {}.add(edit tx, parent_id, Letter { parent_id, update_id, actor_id: tx.user_id })
 }
 
 // Sends the mail until the server stops. account_mail.stet logs what's wrong with the settings.
@@ -31,11 +37,15 @@ pub fn send_all() {
 }
 
 fn send(mailer: Mailer, site_url: Href, job: jobs.Job<Letter>) {
-  Letter { parent_id, update_id } = job.value
+  Letter { parent_id, update_id, actor_id } = job.value
   member = database.members().get(parent_id) else return
   if member.disabled { return }
   stored = database.state().updates.get((parent_id, update_id)) else return
   update = access.own_update(parent_id, stored) else return
+
+  // A letter counts once, however many tries it takes.
+  is_counted = not actor_id.is_empty() and job.earlier_tries == 0
+  if is_counted and not rate.spend(from_one_parent, "{actor_id} {parent_id}", 1) { return }
 
   address =
     smtp.Address.parse_international(member.name) else fail jobs.give_up(error.other("bad address"))
