@@ -6,7 +6,7 @@ import time { Date }
 import server/saved_state { Tx }
 import ./cards { Ask, Card, Hand, Person }
 import ./class { Class }
-import ./item { Details, Item, Terms, day, sling_with_bo }
+import ./item { Details, Item, Loan, Terms, Trip, day, sling_with_bo }
 import ./model { Link, Model, Move, Sight, Sling, Wish }
 import ./state { State }
 
@@ -219,3 +219,22 @@ fn link(hand: Hand) -> Link {
 fn date(days: Int) -> Date { day(3, 1).plus_days(days) else panic("a walk is short") }
 fn number(on: Date) -> Int { time.days_between(day(3, 1), on) }
 fn noon(model: Model) -> Moment { date(model.today).start_of_day() + 12h }
+
+// ## An item with a long history
+
+test "an item that has been lent 500 times can't be asked for again" {
+  var db = with_history(past: 500, current: 0), tx = saved_state.fake_tx("cy", noon(first_day().1))
+  shown = card(db, first_day().1, "cy") else panic("Cy is in the class")
+  expect send(edit db, edit tx, shown, :ask(1)) fails calls.CallError(e)
+    and e.message.contains("lent 500 times")
+}
+
+// The sling is on offer. Bo had each of its loans, and has it now if any is current.
+fn with_history(past: Int, current: Int) -> State {
+  var (db, _) = first_day()
+  loan = Loan { borrower_id: "bo", since: date(0), until: date(6) }
+  past_trips = List.filled(past, Trip { loans: [loan], home_on: date(0) })
+  sling = Item { ..sling_with_bo(), loans: List.filled(current, loan), past_trips, requests: [] }
+  db.put_item("yoga", "sling", sling)
+  db
+}
