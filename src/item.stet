@@ -25,6 +25,10 @@ pub data Promise { request: Request, reply: Note }
 // What the holder means to do with the item.
 pub type Plan = keep | offer | hand_over(Promise) | bring_home(Note)
 
+// Each write saves an item's whole history, so that can't grow for ever. This is a new loan every
+// week for nearly ten years.
+pub const max_loans = 500
+
 pub data Item {
   owner_id: Text,
   details: Details,

@@ -4,7 +4,7 @@
 // These read the item's fields, and call none of its methods. A mistake in one of those would
 // otherwise be in the rule too.
 import time { Date }
-import ./item { Item, Loan, Request }
+import ./item { Item, Loan, Request, max_loans }
 
 // Who made a change, on which day, and who is in the item's class afterwards.
 pub data Occasion { actor: Text, today: Date, parent_ids: List<Text> }
@@ -156,6 +156,12 @@ pub fn chain_is_kept(was: Item, now: Item) -> Bool {
     and not was.loans.is_empty()
     and now.loans.is_empty()
 }
+
+pub fn history_is_bounded(was: Item, now: Item) -> Bool {
+  times_lent(now) <= max(max_loans, times_lent(was))
+}
+
+fn times_lent(item: Item) -> Int { item.loans.size + item.past_trips.sum(trip => trip.loans.size) }
 
 fn continues(earlier: [Loan], later: [Loan]) -> Bool {
   earlier.size <= later.size and every i in 0..earlier.size {

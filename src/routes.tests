@@ -229,6 +229,23 @@ test "an item that has been lent 500 times can't be asked for again" {
     and e.message.contains("lent 500 times")
 }
 
+test "an item can be lent until its 500th loan, however those fall into trips" {
+  (loans, current) = (each(498..=501), each(0, 1, 250, 498))
+  (_, model) = first_day()
+  var db = with_history(past: loans - current, current: current)
+  holder: Text = if current == 0 { "ann" } else { "bo" }
+  handover: List<(Text, Move)> = [("cy", :ask(1)), (holder, :accept("cy")), ("cy", :receive)]
+  for i, (who, move) in handover {
+    var after = copy db, tx = saved_state.fake_tx(who, noon(model) + 1s * i)
+    shown = card(db, model, who) else panic("they're in the class")
+    was_taken = is_taken(edit after, edit tx, shown, move)
+    saved_state.run_rules(db, after, edit tx)
+    expect tx.broken_rule is none
+    db = after
+    expect move is not :receive or was_taken == (loans < 500)
+  }
+}
+
 // The sling is on offer. Bo had each of its loans, and has it now if any is current.
 fn with_history(past: Int, current: Int) -> State {
   var (db, _) = first_day()

@@ -199,6 +199,9 @@ pub State is saved_state.Stored {
 
     kept_item = tx.keeps_rule("an item goes only if its owner removes it or leaves", owner_removed)
     proved require kept_item
+
+    is_bounded = all_edits(before, after, item_rules.history_is_bounded)
+    tx.guard_rule("an item's history doesn't grow past its limit", is_bounded)
   }
 
   // The rules above only see changes. A release also tests these on the rows that it starts with.

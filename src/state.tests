@@ -153,6 +153,17 @@ test "no loan is dropped from the chain or cut short" {
   expect broken_by_edit(sling, "di", it => it.come_home(day(4, 11))) == rule
 }
 
+test "an item's history doesn't grow past its limit, but a longer one can still come home" {
+  var sling = promised_to_cy()
+  trip = Trip { loans: sling.loans, home_on: day(3, 1) }
+  sling.past_trips = List.filled(498, trip)
+  expect broken_by_edit(sling, "cy", it => lend_to(edit it, "cy", day(4, 20))) is none
+  sling.past_trips = List.filled(each(499, 600), trip)
+  expect broken_by_edit(sling, "cy", it => lend_to(edit it, "cy", day(4, 20)))
+    == "an item's history doesn't grow past its limit"
+  expect broken_by_edit(sling, "ann", it => it.come_home(day(4, 1))) is none
+}
+
 test "an item begins and ends at home, with one owner" {
   rule = "an item begins and ends at home, with one owner"
   (out, home) = (sling_with_bo(), Item { ..sling_with_bo(), loans: [], requests: [] })
