@@ -48,3 +48,4 @@ Who may see and do what
 - Each parent keeps their latest 100 updates. Each is also emailed, unless they turn that off. But one parent's doings send another at most 100 emails in 24 hours, counted afresh after a restart. Reminders aren't limited.
 - A holder is reminded three days before their date, and they and the owner are told the day after it.
 - A parent can have up to 50 items.
+- An item can be lent 500 times in all. After that nobody can ask for it, until its owner lists it afresh.

@@ -34,7 +34,7 @@ The proofs take Stet's store and sign-in on trust. The rules and the mutations g
 
 ## What's checked as it runs
 - On each write, and on all the rows when a release finds data that wasn't checked: every item is within its owner's conditions, and its owner and holder are in its class. A release won't start on data that breaks those.
-- On each write: only staff set someone else's name.
+- On each write: only staff set someone else's name, and no item's history grows past 500 loans.
 
 ## What's only tested
 - That a fair request succeeds and does what was asked, and that each parent is shown all that they should be. src/routes.tests tries every move by every parent against a plain model, as days pass.

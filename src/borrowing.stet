@@ -5,7 +5,7 @@ import server/backend { Tx, User }
 import ./access
 import ./cards { Summary }
 import ./changes
-import ./item { Note, Request }
+import ./item { Note, Request, max_loans }
 import ./state { State }
 
 // Asking again replaces a parent's earlier request.
@@ -25,6 +25,11 @@ export mutation ask(
 
   if until > item.due() {
     fail calls.invalid("It has to be back before then.", field: "until")
+  }
+
+  // A handover closes every request, so one that gets past this can still be met.
+  if item.times_lent() >= max_loans {
+    fail calls.invalid("It has been lent {max_loans} times. Its owner will have to list it afresh.")
   }
 
   item.add_request(Request { parent_id: me.id, until, message })

@@ -48,6 +48,8 @@ pub fn Item.holder_id(self) -> Text { @loans.last()?.borrower_id else @owner_id 
 
 pub fn Item.is_home(self) -> Bool { @loans.is_empty() }
 
+pub fn Item.times_lent(self) -> Int { @loans.size + @past_trips.sum(trip => trip.loans.size) }
+
 // The day that the holder's time runs out, which is as long as they can lend it for.
 pub fn Item.due(self) -> Date {
   // Nobody is told that they have longer than the owner allowed.
