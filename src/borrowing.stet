@@ -5,7 +5,8 @@ import server/backend { Tx, User }
 import ./access
 import ./cards { Summary }
 import ./changes
-import ./item { Note, Request, max_loans }
+import ./item { Item, Note, Request, max_loans }
+import ./item_rules
 import ./state { State }
 
 // Asking again replaces a parent's earlier request.
@@ -19,7 +20,15 @@ export mutation ask(
 ) {
   me = access.parent(db, user.id, tx.now)
   var item = cards.item_as_seen(db, me, :ask, seen)
-  if until < me.today {
+  check_request(item, until, me.today)
+  item.add_request(Request { parent_id: me.id, until, message })
+  changes.save(edit db, edit tx, me, seen.value.id, item)
+}
+
+fn check_request(item: Item, until: Date, today: Date) {
+  claim if succeeds { today <= until <= item_rules.due(item) }
+
+  if until < today {
     fail calls.invalid("That date has already passed.", field: "until")
   }
 
@@ -31,9 +40,6 @@ export mutation ask(
   if item.times_lent() >= max_loans {
     fail calls.invalid("It has been lent {max_loans} times. Its owner will have to list it afresh.")
   }
-
-  item.add_request(Request { parent_id: me.id, until, message })
-  changes.save(edit db, edit tx, me, seen.value.id, item)
 }
 
 // Takes back the user's request, whether or not it has been accepted.

@@ -98,8 +98,15 @@ fn past_chains(db: State, me: Parent, item: Item) -> List<List<Hand>> {
 pub fn item_as_seen(db: State, me: Parent, action: Action, seen: Seen<Summary>) -> Item {
   id = seen.value.id
   item = access.item_to(db, me, action, id)
-  seen.check_unchanged(summary(db, me, id, item))
+  check_unchanged(db, me, id, item, seen)
   item
+}
+
+fn check_unchanged(db: State, me: Parent, id: Str, item: Item, seen: Seen<Summary>) {
+  // With a claim to go by, the mutations' proofs don't search through `summary`.
+  claim if succeeds { seen.value.id == id }
+
+  seen.check_unchanged(summary(db, me, id, item))
 }
 
 // Returns the request, if it's still waiting and is as its holder saw it.

@@ -161,7 +161,9 @@ pub fn history_is_bounded(was: Item, now: Item) -> Bool {
   times_lent(now) <= max(max_loans, times_lent(was))
 }
 
-fn times_lent(item: Item) -> Int { item.loans.size + item.past_trips.sum(trip => trip.loans.size) }
+fn times_lent(item: Item) -> Int {
+  item.loans.size + item.past_trips.sum(trip => trip.loans.size)
+}
 
 fn continues(earlier: [Loan], later: [Loan]) -> Bool {
   earlier.size <= later.size and every i in 0..earlier.size {

@@ -218,7 +218,10 @@ pub fn Model.tells(self, next: Model, who: Str) -> Bool {
   (was, now) = (@sling, next.sling)
   if next.is_removed { return @is_asking(who) or was.promised?.who == who }
   if who == @holder() { return @holders_concerns() != next.holders_concerns() }
-  if who == "ann" { return @holder() != next.holder() or is_news_to_owner(was.stage, now.stage) }
+  if who == "ann" {
+    return @holder() != next.holder() or is_news_to_owner(was.stage, now.stage)
+  }
+
   if was.promised?.who == who { return now.promised?.who != who }
   has_new_terms = (was.back_by, was.may_pass_on) != (now.back_by, now.may_pass_on)
   @is_asking(who) and (not next.is_asking(who) or (@holder() == "ann" and has_new_terms))

@@ -63,8 +63,12 @@ pub fn classmate_learns_no_more(
 
   // The rest only guides the proof.
   me = access.parent(with_a, user.id, now) catch _ { return is_kept }
-  if key.0 != me.class_id or key.1 != asked_id { return is_kept }
   a_today = access.item_to(with_a, me, :look, asked_id) catch _ { return is_kept }
+  if key.0 != me.class_id or key.1 != asked_id {
+    proof cards_are_equal(with_a, db, me, asked_id, a_today, a_today)
+    return is_kept
+  }
+
   b_today = access.item_to(db, me, :look, asked_id) catch _ { return is_kept }
   prove identical(a_today, as_of(me.today, a)) and identical(b_today, as_of(me.today, b))
   prove first is :shown(card) and identical(card, cards.card(with_a, me, asked_id, a_today))
