@@ -1,4 +1,4 @@
-import calls { Seen }
+import calls { Edit, Seen }
 import server/access_test { Customer }
 import server/scenarios { TestClient, anonymous }
 import server/two_worlds
@@ -50,7 +50,7 @@ test "neither the owner nor a classmate can tell what an asker and the holder wr
     seen = seen_by(cy, id)
     _ = worlds.secretly_either(
       owner: cy,
-      outsiders: [copy ann, di],
+      outsiders: [copy ann, copy di],
       () => cy.post_call(Server.borrowing.ask(seen, day(4, 1), "We're at 4 Elm Road")),
       () => cy.post_call(Server.borrowing.ask(seen, day(4, 1), "We're at 9 Oak Lane")),
     )
@@ -58,6 +58,8 @@ test "neither the owner nor a classmate can tell what an asker and the holder wr
     says_yes(bo, id, card_for(bo, id).item.asks[0].message)
     ann.send(Server.owning.extend(seen_by(ann, id), day(5, 2)))
     ann.send(Server.owning.set_wanted_back(seen_by(ann, id), false))
+    expect ann.send(Server.holding.call_off(seen_by(ann, id))) fails e and e.kind is :forbidden
+    try_other_calls(di, id)
   })
 }
 
@@ -69,9 +71,11 @@ test "neither the owner nor a classmate can tell that someone is asking the hold
     hand(id, ann, bo, day(5, 1))
     relists(bo, id)
     asking = Server.borrowing.ask(seen_by(cy, id), day(4, 1), "")
-    _ = worlds.secretly(owner: cy, outsiders: [copy ann, di], () => cy.post_call(asking))
+    _ = worlds.secretly(owner: cy, outsiders: [copy ann, copy di], () => cy.post_call(asking))
     ann.send(Server.owning.extend(seen_by(ann, id), day(5, 2)))
     ann.send(Server.owning.set_wanted_back(seen_by(ann, id), false))
+    expect ann.send(Server.holding.call_off(seen_by(ann, id))) fails e and e.kind is :forbidden
+    try_other_calls(di, id)
   })
 }
 
@@ -93,6 +97,11 @@ test "nobody who has the item later can tell what its holder wrote to someone el
     )
     reply = card_for(cy, id).item.handover?.reply else panic("it's promised to Cy")
     _ = (ann.send(Server.board.mine()), di.send(Server.board.all()))
+    for outsider in [copy ann, copy di] {
+      expect outsider.send(Server.holding.decline(id, Seen.of(ask))) fails e
+        and e.kind is :forbidden
+    }
+
     bo.send(Server.holding.call_off(seen_by(bo, id)))
     asks(cy, id, day(4, 1), reply)
     if is_passed_on { hand(id, bo, di, day(4, 1)) }
@@ -110,11 +119,26 @@ test "a classmate can't tell what a borrower wrote about bringing an item home" 
     seen = seen_by(bo, id)
     _ = worlds.secretly_either(
       owner: ann,
-      outsiders: [cy],
+      outsiders: [copy cy],
       () => bo.post_call(Server.holding.bring_home(seen, "It's in your porch")),
       () => bo.post_call(Server.holding.bring_home(seen, "It's in your shed")),
     )
+    try_other_calls(cy, id)
   })
+}
+
+// Makes calls whose arguments the test can't make up, and leaves the secret in place.
+fn try_other_calls(onlooker: TestClient, id: Str) {
+  seen = seen_by(onlooker, id)
+  for call in [Server.holding.call_off(seen), Server.owning.welcome_home(seen)] {
+    expect onlooker.send(call) fails e and e.kind is :forbidden
+  }
+
+  name = onlooker.send(Server.account.my_name())
+  _ = onlooker.send(Server.account.rename(Edit.of(name, name)))
+  code = onlooker.send(Server.classes.mine()).code
+  onlooker.send(Server.leaving.leave(class_seen_by(onlooker)))
+  onlooker.send(Server.classes.join(code))
 }
 
 test "an admin sees nothing of a class that they aren't in" with scenarios {
