@@ -1,10 +1,12 @@
 # Notes
 
 ## Open questions
+- **How does a class get rid of someone who has an item out? Decide this before a release.** Here nobody can be removed while they hold someone's item or one of theirs is out. So a stranger with the code can join twice, lend themselves something, and stay for good, seeing the board and every new code. The alternative is to remove them anyway, which has to delete a chain of hands, or leave an item with someone outside the class.
 - **Where does an item go when an onward loan ends?** The brief doesn't say. Here it goes straight home to its owner, and never back up the chain, since each earlier borrower has finished with it.
 - **May an owner change their mind while an item is out?** Here they can give more time, or ask for it back early, which stops it being passed on. They can't shorten a loan or rewrite the conditions that a borrower agreed to.
 - **Who is in a class?** The brief names nobody in charge. Here any parent can start a class, and whoever has its code can join it.
-- **What if an owner is gone while their item is out,** as when staff disable their account? Here only the owner can confirm that it's home, so its holder can't leave the class until then.
+- **What if an owner is gone while their item is out,** as when staff disable their account? Here only the owner can confirm that it's home, so its holder can't leave the class, or join another, until then. The same goes if an owner just won't confirm. A disabled parent's other things stay on the board, and a disabled organiser stays the organiser. The alternative is for the organiser or staff to close the loan, but the brief lets only the receiver change the holder.
+- **Should more time rewrite the loans that are over?** Here it does, so that no loan ends later than the one it came from. An earlier borrower's line in the chain can then show a date that they never agreed to. The alternative is to record a new loan from the owner.
 
 ## Rules that always hold
 Lending
@@ -35,7 +37,7 @@ Who may see and do what
 
 ## Other rules
 - A parent is in one class at a time.
-- A day is a day in the time zone where the class was started. An item is late from the day after its date.
+- A day is a day in the time zone where the class was started, or in UTC if the server doesn't know that zone. An item is late from the day after its date.
 - A return date is today or later, and at most three years away.
 - An asker may choose an earlier date than the one on offer. That then limits every later loan in the chain.
 - An offer, a request or a promise lapses once its date has passed.
@@ -43,9 +45,9 @@ Who may see and do what
 - A decision about an item is refused if the screen that it came from is out of date, as when a request has arrived since. Saying yes or no to one parent depends only on that parent's request.
 - An owner can confirm that an item is home at any time, even if its holder forgot to say that they were bringing it.
 - More time goes to every loan in the current chain that would end sooner, and ends the owner's request to have the item back early.
-- When a parent leaves a class or is removed, their items and requests go too. Removing someone also changes the class's code.
+- When a parent leaves a class or is removed, their items, those items' histories and their requests go too. Removing someone also changes the class's code.
 - A holder is told whenever someone else ends a request or a promise, including by removing the asker from the class. Nobody is told when one lapses.
 - Each parent keeps their latest 100 updates. Each is also emailed, unless they turn that off. But one parent's doings send another at most 100 emails in 24 hours, counted afresh after a restart. Reminders aren't limited.
-- A holder is reminded three days before their date, and they and the owner are told the day after it.
+- A holder is reminded on the morning three days before their date, if they have the item by then, and they and the owner are told the day after it.
 - A parent can have up to 50 items.
-- An item can be lent 500 times in all. After that nobody can ask for it, until its owner lists it afresh.
+- An item can be lent 500 times in all. After that, anyone who asks for it is told so, and its owner has to list it afresh.

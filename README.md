@@ -17,9 +17,9 @@ These are proved for every mutation and job, and checked again on each write (sr
 - The holder changes only by the receiver's own action, and the receiver is the parent it was promised to, or its owner. There's always exactly one holder, who is the last borrower in the chain, or else the owner.
 - Each new loan is confirmed by its own borrower, on a promise that hasn't lapsed. It runs from that day to the date that they asked for, or to the giver's date if that's sooner. A handover closes every request.
 - Only the holder offers or promises an item, and only to a parent who asked in their own name, while it was on offer, for no longer than it was offered.
-- Only the holder says that they're bringing an item home, or ends an offer, a promise or someone else's request. The exceptions are that an asker withdraws or leaves the class, a date passes, the owner asks for the item, or it changes hands.
+- Only the holder says that they're bringing an item home, or ends an offer, a promise or someone else's request. The exceptions are that an asker withdraws, leaves or is removed, a date passes, the owner asks for the item, or it changes hands.
 - Only the owner describes an item, lengthens a loan or changes the conditions. While the item is out, the conditions change only by a later date.
-- While an item exists, no loan is dropped from its history or given an earlier date. It keeps its owner, and goes only from home, when its owner removes it or leaves.
+- While an item exists, no loan is dropped from its history or given an earlier date. It keeps its owner, and goes only from home, when its owner removes it, leaves or is removed from the class.
 - Only a class's parents change its items. Nobody is put in a class by someone else, or moves ahead of an earlier joiner. Only the organiser removes another parent or changes the code, and the time zone never changes.
 
 These are proved of the functions that do the job today, so they don't cover a new export that goes round them:
@@ -40,9 +40,10 @@ The proofs take Stet's store and sign-in on trust. The rules and the mutations g
 - That a fair request succeeds and does what was asked, and that each parent is shown all that they should be. src/routes.tests tries every move by every parent against a plain model, as days pass.
 - That the lists, the updates and the replies to writes keep the same secrets as an item's screen, and that only staff see email addresses. src/access.tests prints the few calls that it couldn't compare, and doesn't compare mail.
 - That a decision from an out-of-date screen is refused, unless things have changed back to just what it showed, and so is a return date that's past or too far off.
-- That joining takes the class's current code, that removing a parent changes it, and that a leaver's requests go with them.
+- That joining takes the class's current code, that removing a parent changes it, and that a leaver's requests go with them. No rule protects a class's name, which nothing changes today.
 - Races, lost replies and restarts.
-- Updates, email, reminders, and all that the page shows.
+- Who gets each update, which the model checks for every move, and the limit on email. No rule covers updates, email settings or reminders.
+- The day that an item is shown as having come home, and all else that the page shows.
 
 ## Finding your way
 - src/item.stet is an item and its steps, src/state.stet is what's saved, and src/access.stet says who may do what.
