@@ -22,6 +22,12 @@ export mutation leave(user: User, edit db: State, edit tx: Tx, class_id: Seen<Te
 
 // The code changes too, or they could come straight back in.
 export mutation remove_parent(user: User, edit db: State, edit tx: Tx, id: Text) {
+  // Nothing that a parent does can stop the organiser from removing them.
+  spec class = access.class_of(old db, user.id)?.1
+  claim succeeds == (class?.is_organiser(user.id) == true
+    and id != user.id
+    and class?.parent_ids.has(id) == true)
+
   me = access.organiser(db, user.id, tx.now)
   if id == me.id { fail calls.invalid("To remove yourself, leave the class.") }
   if not me.class.parent_ids.has(id) { fail calls.not_found("They aren't in the class.") }

@@ -36,6 +36,29 @@ test "a move from an old screen is taken only if what it decides on is as it was
   }
 }
 
+// This doesn't ask the model what's allowed, since that could share a mistake with the code.
+test "whatever the parents have done, the organiser can remove any other, and no loan changes" (
+  seed: u64,
+) {
+  for point in walk(seed, 20) {
+    Point { db, model } = point
+    (organiser, now) = (backend.fake_user(model.parents[0]), noon(model) + 1h)
+    for other in model.parents[1..] {
+      var after = copy db, tx = saved_state.fake_tx(organiser.id, now)
+      leaving.remove_parent(organiser, edit after, edit tx, other)
+      saved_state.run_rules(db, after, edit tx)
+      expect tx.broken_rule is none
+      expect classes.mine(organiser, after, now).parents.all(it => it.id != other)
+
+      was = card(db, model, "ann") else continue
+      if was.item.is_home { continue }
+      kept = card(after, model, "ann") else panic("Ann can still see her sling")
+      expect (kept.item.holder, kept.item.terms, kept.chain, kept.past_chains)
+        == (was.item.holder, was.item.terms, was.chain, was.past_chains)
+    }
+  }
+}
+
 // A description is merged by its form, and the class's moves are in leaving.tests.
 fn try_old_screens(earlier: Point, point: Point) {
   Point { db, model } = point
