@@ -9,7 +9,8 @@ import ./item { Item, Request, Stage }
 import ./item_rules
 import ./state { State, Update }
 
-// A parent who is in a class. Only this module can make one, so no export can skip the check.
+// A parent who is in a class, or is settling up with it. Only this module can make one, so no
+// export can skip the check.
 pub check Parent {
   pub readonly id: Text,
   pub readonly class_id: Text,
@@ -17,19 +18,34 @@ pub check Parent {
   pub readonly today: Date,
 }
 
-// The class that a parent is in, with its id.
+pub fn Parent.is_settling_up(self) -> Bool { @class.settling_ids.has(@id) }
+
+// The class that a parent is in or is settling up with, and its id.
 pub fn class_of(db: State, parent_id: Str) -> (Text, Class)? {
   db.classes.find(it => it.parent, parent_id)
 }
 
 pub fn parent(db: State, id: Str, now: Moment) -> Parent {
+  me = parent_even_if_settling(db, id, now)
+  if me.is_settling_up() {
+    fail calls.forbidden("You've been removed from {me.class.name}.").with_code("settling_up")
+  }
+
+  me
+}
+
+// This is for what a removed parent may still see and do, so don't show them `class`, but for its
+// name. `items` and `item_to` give them only their unsettled items.
+pub fn parent_even_if_settling(db: State, id: Str, now: Moment) -> Parent {
   claim if succeeds {
     result.id == id
       and identical(db.classes.row(result.class_id), some(result.class))
       and identical(result.today, result.class.date_at(now))
   }
 
-  claim if succeeds { result.class.parent_ids.has(id) }
+  claim if succeeds {
+    result.class.parent_ids.has(id) or result.class.settling_ids.has(id)
+  }
 
   (class_id, class) =
     class_of(db, id) else fail calls.forbidden("Join your class first.").with_code("no_class")
@@ -45,11 +61,14 @@ pub fn organiser(db: State, id: Str, now: Moment) -> Parent {
   me
 }
 
+// A class that everyone has left lasts only for those who are settling up, and can't be joined.
 pub fn class_with_code(db: State, typed: Str) -> (Text, Class) {
-  db.classes.find(it => it.code, class_code.tidy(typed)) else fail calls.invalid(
-    "No class has that code. Ask a classmate for the latest one.",
-    field: "code",
-  )
+  if db.classes.find(it => it.code, class_code.tidy(typed)) is some((id, class))
+      and not class.parent_ids.is_empty() {
+    return (id, class)
+  }
+
+  fail calls.invalid("No class has that code. Ask a classmate for the latest one.", field: "code")
 }
 
 // ## Items
@@ -63,15 +82,16 @@ pub fn class_item(me: Parent, stored: Private<Item>) -> Item? {
   item
 }
 
-// The class's items by id, newest first.
-pub fn items(db: State, me: Parent) -> Map<Text, Item> {
-  claim every id: Text {
-    if db.items.row((me.class_id, id))?.owner == me.class_id { result.has(id) }
-  }
+// This is for saving a change and for clearing up, and never for a reply.
+pub fn item_even_if_hidden(db: State, me: Parent, id: Str) -> Item? {
+  class_item(me, try db.items.get((me.class_id, id)))
+}
 
+// The class's items that `me` may see, by id, newest first.
+pub fn items(db: State, me: Parent) -> Map<Text, Item> {
   var found = Map<Text, Item>()
   for row in db.items.all().under(me.class_id).reversed() {
-    if class_item(me, row.value()) is some(item) { found[row.key().1] = item }
+    if class_item(me, row.value()) is some(item) and may_see(me, item) { found[row.key().1] = item }
   }
 
   found
@@ -80,10 +100,20 @@ pub fn items(db: State, me: Parent) -> Map<Text, Item> {
 // Returns the item if `me` may do `action` to it now. Otherwise the page shows why they may not.
 pub fn item_to(db: State, me: Parent, action: Action, id: Str) -> Item {
   missing = "That item isn't here. Its owner may have removed it."
-  stored = db.items.get((me.class_id, id)) else fail calls.not_found(missing)
-  item = class_item(me, stored) else fail calls.not_found(missing)
+  item = item_even_if_hidden(db, me, id) else fail calls.not_found(missing)
+  if not may_see(me, item) { fail calls.not_found(missing) }
   if refusal(me, action, item) is some(reason) { fail calls.forbidden(reason) }
   item
+}
+
+// A removed parent sees only their unsettled items, and a removed owner's are hidden from the
+// class.
+fn may_see(me: Parent, item: Item) -> Bool {
+  not (me.is_settling_up() or me.class.settling_ids.has(item.owner_id)) or item.is_out_for(me.id)
+}
+
+pub fn is_unsettled(me: Parent, item: Item) -> Bool {
+  me.class.settling_ids.has(item.owner_id) or me.class.settling_ids.has(item.holder_id())
 }
 
 // The page offers just these, so it never has a button that the server would refuse.
@@ -129,6 +159,8 @@ spec fn may(me: Parent, action: Action, item: Item) -> Bool {
   is_borrower = not is_owner and me.id == item_rules.holder(item)
   has_it = is_borrower or (is_owner and not is_out)
   is_promised = item.plan is :hand_over(_)
+  can_only_go_home = item_rules.is_unsettled(item, me.class.settling_ids)
+  if can_only_go_home and action is :ask | :accept | :receive | :pass_on { return false }
   match action {
     :look => true
     :describe => is_owner
@@ -159,6 +191,10 @@ fn refusal(me: Parent, action: Action, item: Item) -> Str? {
   }
 
   if refusal_for(action, part_of(me, item), item.stage()) is some(reason) { return reason }
+  if action is :ask | :accept | :receive | :pass_on and is_unsettled(me, item) {
+    return "It can only go home now."
+  }
+
   if action is :pass_on { refusal_to_pass_on(item, me.today) } else { none }
 }
 

@@ -10,7 +10,7 @@ export query all(user: User, db: State, now: Now) -> List<Card> {
 }
 
 export query one(user: User, db: State, now: Now, id: Text) -> Card {
-  me = access.parent(db, user.id, now)
+  me = access.parent_even_if_settling(db, user.id, now)
   cards.card(db, me, id, access.item_to(db, me, :look, id))
 }
 
@@ -18,7 +18,7 @@ export query one(user: User, db: State, now: Now, id: Text) -> Card {
 pub data MyGear { holding: List<Card>, asked_for: List<Card>, own: List<Card> }
 
 export query mine(user: User, db: State, now: Now) -> MyGear {
-  everything = class_cards(db, access.parent(db, user.id, now))
+  everything = class_cards(db, access.parent_even_if_settling(db, user.id, now))
     .sorted_by(card => (not card.needs_me, card.item.due))
   MyGear {
     holding: everything.filter(card => card.item.holder.is_me and not card.item.owner.is_me),
@@ -34,7 +34,8 @@ pub data ToDo { borrowing: Int = 0, lending: Int = 0 }
 
 export query to_do(user: User, db: State, now: Now) -> ToDo {
   if access.class_of(db, user.id) is none { return ToDo {} }
-  waiting = class_cards(db, access.parent(db, user.id, now)).filter(card => card.needs_me)
+  me = access.parent_even_if_settling(db, user.id, now)
+  waiting = class_cards(db, me).filter(card => card.needs_me)
   lending = waiting.count(card => card.item.owner.is_me)
   ToDo { borrowing: waiting.size - lending, lending }
 }

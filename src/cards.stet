@@ -20,6 +20,7 @@ pub data Summary {
   due: Date,
   is_home: Bool,
   is_wanted_back: Bool,
+  goes_once_home: Bool,  // It's this parent's own, and they've been removed from the class.
   asks: List<Ask>,
   handover: Handover?,
 }
@@ -133,6 +134,7 @@ fn summary(db: State, me: Parent, id: Str, item: Item) -> Summary {
     due: item.due(),
     is_home: item.is_home(),
     is_wanted_back: item.is_wanted_back,
+    goes_once_home: item.owner_id == me.id and me.is_settling_up(),
     asks: readable.map(request => ask(db, me, item, request)),
     handover: handover(db, me, item),
   }

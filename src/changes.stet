@@ -12,13 +12,9 @@ import ./updates
 pub fn save(edit db: State, edit tx: Tx, me: Parent, id: Str, item: Item) {
   claim db.items.differs_only_at(old db.items, (me.class_id, id))
     and (tx.user_id, tx.now) == (old tx.user_id, old tx.now)
-  claim if succeeds {
-    db.items.row((me.class_id, id)) is some(row) and identical(row, Private(me.class_id, item))
-  }
+  claim db.items.row((me.class_id, id)) is some(row) and identical(row, Private(me.class_id, item))
 
-  claim if fails { identical(db.items, old db.items) }
-
-  was = access.item_to(db, me, :look, id)
+  was = access.item_even_if_hidden(db, me, id) else panic("an item is read before it's saved")
   db.put_item(me.class_id, id, item)
   follow_up(edit db, edit tx, me, id, was, item)
 }

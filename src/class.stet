@@ -12,9 +12,12 @@ pub data Class {
   code: Text,  // Whoever has this can join.
   time_zone: Text,
   parent_ids: List<Text>,  // in the order that they joined
+
+  // The parents who were removed while they had an item out, until the last of those is home.
+  settling_ids: List<Text> = [],
 }
 
-// The organiser is whoever has been in the class longest, so it always has one.
+// The organiser is whoever has been in the class longest, so it has one while it has a parent.
 pub fn Class.is_organiser(self, parent_id: Str) -> Bool { @parent_ids.first() == parent_id }
 
 pub fn Class.without(self, parent_id: Str) -> Class {
@@ -35,10 +38,12 @@ pub data ClassIndexes { code: store.Index<Text>, parent: store.Index<Text> }
 pub ClassIndexes is store.Indexes<Text, Class> {
   fn add_keys(edit self, _id: Text, class: Class) {
     claim every id: Text {
-      @parent.has(id) == ((old @parent).has(id) or class.parent_ids.has(id))
+      @parent.has(id)
+        == ((old @parent).has(id) or class.parent_ids.has(id) or class.settling_ids.has(id))
     }
 
     @code.add_unique(class.code)
     for parent_id in class.parent_ids { @parent.add_unique(parent_id) }
+    for parent_id in class.settling_ids { @parent.add_unique(parent_id) }
   }
 }

@@ -1,5 +1,5 @@
 // What no change to a class may do, in the manner of item_rules.stet. `was` is none for a new
-// class, and `now` is none for one that its last parent has left.
+// class, and `now` is none for one that nobody is in or settling up with any more.
 import ./class { Class }
 
 pub fn joined_by_choice(was: Class?, now: Class?, actor: Str) -> Bool {

@@ -66,7 +66,10 @@ export mutation renew_code(user: User, edit db: State, edit tx: Tx, class_id: Se
 }
 
 fn check_has_no_class(db: State, user: User) {
-  if access.class_of(db, user.id) is some((_, class)) {
-    fail calls.invalid("You're already in {class.name}.")
+  (_, class) = access.class_of(db, user.id) else return
+  if class.settling_ids.has(user.id) {
+    fail calls.invalid("You have still to settle up with {class.name}.")
   }
+
+  fail calls.invalid("You're already in {class.name}.")
 }

@@ -43,7 +43,7 @@ export mutation call_off(user: User, edit db: State, edit tx: Tx, seen: Seen<Sum
 
 // Takes the item off the board, and closes any requests for it.
 export mutation keep(user: User, edit db: State, edit tx: Tx, seen: Seen<Summary>) {
-  me = access.parent(db, user.id, tx.now)
+  me = access.parent_even_if_settling(db, user.id, tx.now)
   var item = cards.item_as_seen(db, me, :keep, seen)
   item.take_off_board()
   changes.save(edit db, edit tx, me, seen.value.id, item)
@@ -65,7 +65,7 @@ export mutation bring_home(
   seen: Seen<Summary>,
   note: Note,
 ) {
-  me = access.parent(db, user.id, tx.now)
+  me = access.parent_even_if_settling(db, user.id, tx.now)
   var item = cards.item_as_seen(db, me, :bring_home, seen)
   item.take_off_board()
   item.plan = :bring_home(note)

@@ -48,6 +48,11 @@ pub fn Item.holder_id(self) -> Text { @loans.last()?.borrower_id else @owner_id 
 
 pub fn Item.is_home(self) -> Bool { @loans.is_empty() }
 
+// Whether the item is out, and this parent is its owner or its holder.
+pub fn Item.is_out_for(self, parent_id: Str) -> Bool {
+  not @is_home() and (parent_id == @owner_id or parent_id == @holder_id())
+}
+
 pub fn Item.times_lent(self) -> Int { @loans.size + @past_trips.sum(trip => trip.loans.size) }
 
 // The day that the holder's time runs out, which is as long as they can lend it for.

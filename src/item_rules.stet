@@ -17,9 +17,18 @@ pub fn due(item: Item) -> Date {
   if item.loans.is_empty() { item.terms.back_by } else { item.loans[item.loans.size - 1].until }
 }
 
-fn is_on_offer(item: Item) -> Bool { item.plan is :offer | :hand_over(_) }
+pub fn is_on_offer(item: Item) -> Bool { item.plan is :offer | :hand_over(_) }
 
 pub fn offer_has_lapsed(item: Item, today: Date) -> Bool { is_on_offer(item) and due(item) < today }
+
+// Whether the item is out, and this parent is its owner or its holder.
+pub fn is_out_for(item: Item, parent_id: Str) -> Bool {
+  not item.loans.is_empty() and (parent_id == item.owner_id or parent_id == holder(item))
+}
+
+pub fn is_unsettled(item: Item, settling_ids: [Text]) -> Bool {
+  settling_ids.has(item.owner_id) or settling_ids.has(holder(item))
+}
 
 pub fn starts_fresh(item: Item, actor: Str) -> Bool {
   item.owner_id == actor
@@ -111,12 +120,18 @@ fn request_is_over(request: Request, occasion: Occasion) -> Bool {
     or request.until < occasion.today
 }
 
-// The item changed hands, its owner asked for it back, or its date has passed.
+// The item changed hands, its owner asked for it back, its date has passed, or its owner or its
+// holder is no longer in the class.
 fn offer_is_over(was: Item, now: Item, occasion: Occasion) -> Bool {
   is_recalled =
     occasion.actor == was.owner_id and now.is_wanted_back and was.plan is not :bring_home(_)
+  has_lost_a_parent = is_on_offer(was)
+    and not (occasion.parent_ids.has(was.owner_id) and occasion.parent_ids.has(holder(was)))
   now.plan is :keep
-    and (now.loans.size != was.loans.size or is_recalled or offer_has_lapsed(was, occasion.today))
+    and (now.loans.size != was.loans.size
+      or is_recalled
+      or offer_has_lapsed(was, occasion.today)
+      or has_lost_a_parent)
 }
 
 // Otherwise a promise could be used twice, and the new holder could read the last one's messages.

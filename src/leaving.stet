@@ -1,52 +1,85 @@
-// Leaving a class, or being removed from it by its organiser.
+// Leaving a class, being removed from it by its organiser, and settling up after that.
 import calls { Seen }
 import server/backend { Tx, User }
 import ./access { Parent }
 import ./changes
 import ./class { Class }
 import ./class_code
+import ./item { Item }
 import ./news
 import ./state { State }
+import ./updates
 
 export mutation leave(user: User, edit db: State, edit tx: Tx, class_id: Seen<Text>) {
   me = access.parent(db, user.id, tx.now)
   class_id.check_unchanged(me.class_id)
-  clear_up_after(edit db, edit tx, me, me.id)
-  class = me.class.without(me.id)
-  if class.parent_ids.is_empty() {
-    db.classes.remove(me.class_id)
-  } else {
-    db.classes.put(me.class_id, class)
+  if item_out_for(db, me, me.id) is some(item) {
+    fail calls.invalid("{news.quoted_name(item)} has to be back with its owner first.")
   }
+
+  clear_up_after(edit db, edit tx, me, me.id)
+  save_class(edit db, me, me.class.without(me.id))
 }
 
 // The code changes too, or they could come straight back in.
 export mutation remove_parent(user: User, edit db: State, edit tx: Tx, id: Text) {
   // Nothing that a parent does can stop the organiser from removing them.
   spec class = access.class_of(old db, user.id)?.1
-  claim succeeds == (class?.is_organiser(user.id) == true
-    and id != user.id
-    and class?.parent_ids.has(id) == true)
+  claim succeeds
+    == (class?.is_organiser(user.id) == true
+      and id != user.id
+      and class?.parent_ids.has(id) == true)
 
   me = access.organiser(db, user.id, tx.now)
   if id == me.id { fail calls.invalid("To remove yourself, leave the class.") }
   if not me.class.parent_ids.has(id) { fail calls.not_found("They aren't in the class.") }
-  code = class_code.from_secret(tx.new_id())
+  var class = Class { ..me.class.without(id), code: class_code.from_secret(tx.new_id()) }
+  if item_out_for(db, me, id) is not none { class.settling_ids.push(id) }
   clear_up_after(edit db, edit tx, me, id)
-  db.classes.put(me.class_id, Class { ..me.class.without(id), code })
+  db.classes.put(me.class_id, class)
 }
 
-// Removes a leaver's items and requests. It fails if that would strand an item.
+// Follows the homecoming of an unsettled item, which is `me`'s. It goes if they were removed, and
+// they and its last holder have finished settling up if it was their last.
+pub fn settle(edit db: State, me: Parent, id: Str, holder_id: Str) {
+  if me.is_settling_up() { db.items.remove((me.class_id, id)) }
+  settling_ids = me.class.settling_ids.filter(parent_id => {
+    (parent_id != me.id and parent_id != holder_id) or item_out_for(db, me, parent_id) is not none
+  })
+
+  save_class(edit db, me, Class { ..me.class, settling_ids })
+}
+
+fn save_class(edit db: State, me: Parent, class: Class) {
+  if class.parent_ids.is_empty() and class.settling_ids.is_empty() {
+    db.classes.remove(me.class_id)
+  } else {
+    db.classes.put(me.class_id, class)
+  }
+}
+
+// The ids of all the class's items, newest first.
+fn item_ids(db: State, me: Parent) -> List<Text> {
+  db.items.all().under(me.class_id).reversed().keys().map(key => key.1)
+}
+
+// The newest item that's out, and that a parent owns or holds.
+fn item_out_for(db: State, me: Parent, parent_id: Str) -> Item? {
+  for id in item_ids(db, me) {
+    item = access.item_even_if_hidden(db, me, id) else continue
+    if item.is_out_for(parent_id) { return item }
+  }
+
+  none
+}
+
+// Removes a leaver's requests and their items at home. If they were removed with an item out, it's
+// taken off the board.
 fn clear_up_after(edit db: State, edit tx: Tx, me: Parent, leaver_id: Str) {
   claim state.only_tidied(old db, db, me.class_id, leaver_id, me.today)
   claim (tx.user_id, tx.now) == (old tx.user_id, old tx.now)
-  claim if succeeds {
-    every id: Text { not db.is_tied_to(me.class_id, id, leaver_id) }
-  }
 
-  ids = access.items(db, me).keys()
-  for done, id in ids {
-    invariant every i in 0..done { not db.is_tied_to(me.class_id, ids[i], leaver_id) }
+  for id in item_ids(db, me) {
     invariant state.only_tidied(old db, db, me.class_id, leaver_id, me.today)
     invariant (tx.user_id, tx.now) == (old tx.user_id, old tx.now)
 
@@ -57,14 +90,13 @@ fn clear_up_after(edit db: State, edit tx: Tx, me: Parent, leaver_id: Str) {
 fn clear_item(edit db: State, edit tx: Tx, me: Parent, leaver_id: Str, id: Str) {
   claim state.only_tidied(old db, db, me.class_id, leaver_id, me.today)
   claim (tx.user_id, tx.now) == (old tx.user_id, old tx.now)
-  claim if succeeds { not db.is_tied_to(me.class_id, id, leaver_id) }
 
-  var item = access.item_to(db, me, :look, id)
-  if not item.is_home() and (item.owner_id == leaver_id or item.holder_id() == leaver_id) {
-    fail calls.invalid("{news.quoted_name(item)} has to be back with its owner first.")
-  }
-
-  if item.owner_id == leaver_id {
+  var item = access.item_even_if_hidden(db, me, id) else return
+  if item.is_out_for(leaver_id) {
+    if item.stage() is :on_offer | :promised { item.take_off_board() }
+    changes.save(edit db, edit tx, me, id, item)
+    updates.post(edit db, edit tx, id, news.of_removal(db, me.class, item, leaver_id))
+  } else if item.owner_id == leaver_id {
     changes.remove(edit db, edit tx, me, id, item)
   } else if item.is_wanted_by(leaver_id) {
     item.drop_request(leaver_id)

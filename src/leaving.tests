@@ -19,7 +19,6 @@ test "an owner and a holder can't leave mid-loan, but an earlier borrower can" {
       ("“Sling” has to be back with its owner first.", card_for(ann, id).item.holder.id)
     expect ann.send(Server.leaving.leave(class_seen_by(ann))) fails e and e.message == reason
     expect cy.send(Server.leaving.leave(class_seen_by(cy))) fails e and e.message == reason
-    expect ann.send(Server.leaving.remove_parent(cy_id)) fails e and e.message == reason
     expect bo.send(Server.leaving.remove_parent(cy_id)) fails e and e.kind is :forbidden
 
     bo.send(Server.leaving.leave(class_seen_by(bo)))

@@ -38,9 +38,15 @@ pub data Sling {
 }
 
 // What one parent is shown. `sling` has only the parts that they may see.
-pub data Sight { holder: Text, due: Int, sling: Sling, messages: List<Text> }
+pub data Sight { holder: Text, due: Int, sling: Sling, messages: List<Text>, goes_once_home: Bool }
 
-pub data Model { today: Int = 0, parents: List<Text>, sling: Sling, is_removed: Bool = false }
+pub data Model {
+  today: Int = 0,
+  parents: List<Text>,
+  settling: List<Text> = [],  // those who were removed while they owned or held the sling
+  sling: Sling,
+  is_removed: Bool = false,
+}
 
 fn Model.holder(self) -> Text { @sling.chain.last()?.who else "ann" }
 pub fn Model.due(self) -> Int { @sling.chain.last()?.until else @sling.back_by }
@@ -54,7 +60,14 @@ pub fn Model.after(self, who: Str, move: Move) -> Model? {
 }
 
 fn Model.allows(self, who: Str, move: Move) -> Bool {
-  if not @parents.has(who) { return move is :join }
+  if @settling.has(who) {
+    if move is not :describe | :keep | :bring_home | :welcome_home | :extend(_) | :want_back(_) {
+      return false
+    }
+  } else if not @parents.has(who) {
+    return move is :join and not @parents.is_empty()
+  }
+
   (is_owner, is_holder, is_out) = (who == "ann", who == @holder(), @holder() != "ann")
   (is_offered, is_promised) = (@sling.stage == :on_offer, @sling.stage == :promised)
   match move {
@@ -63,7 +76,7 @@ fn Model.allows(self, who: Str, move: Move) -> Bool {
     :set_terms(back_by, _) => is_owner and not is_out and not is_promised and back_by >= @today
     :keep => is_holder
     :ask(until) => not is_owner and not is_holder and is_offered and @today <= until <= @due()
-    :withdraw => true
+    :withdraw => @can_see(who)
     :accept(asker) => is_holder and is_offered and @is_asking(asker)
     :decline(asker) => is_holder and @is_asking(asker)
     :call_off => is_holder and is_promised
@@ -74,14 +87,20 @@ fn Model.allows(self, who: Str, move: Move) -> Bool {
       and @today <= @due()
       and @sling.may_pass_on
       and not @sling.is_wanted_back
+      and @settling.is_empty()
     :bring_home => is_holder and is_out and not is_promised
     :welcome_home | :want_back(_) => is_owner and is_out
     :extend(until) => is_owner and is_out and until >= @today and until > @due()
     :join => false
     :leave => @is_free_to_go(who)
-    :remove_parent(other) =>
-      who == @parents[0] and other != who and @parents.has(other) and @is_free_to_go(other)
+    :remove_parent(other) => who == @parents[0] and other != who and @parents.has(other)
   }
+}
+
+fn Model.can_see(self, who: Str) -> Bool {
+  if @is_removed { return false }
+  if @settling.has("ann") { return who == "ann" or who == @holder() }
+  @parents.has(who) or @settling.has(who)
 }
 
 fn Model.is_asking(self, who: Str) -> Bool { @sling.asks.any(wish => wish.who == who) }
@@ -128,6 +147,8 @@ fn Model.make(edit self, who: Str, move: Move) {
       @sling.past_chains.insert(0, chain)
       @sling.is_wanted_back = false
       @close()
+      @is_removed = @settling.has("ann")
+      @settling.clear()
     }
     :extend(until) => {
       for edit link in @sling.chain { link.until = max(link.until, until) }
@@ -159,7 +180,12 @@ fn Model.forget(edit self, who: Str) {
 fn Model.let_go(edit self, who: Str) {
   @parents.retain(parent => parent != who)
   @forget(who)
-  if who == "ann" { @is_removed = true }
+  if not @is_free_to_go(who) {
+    @settling.push(who)
+    if @sling.stage != :going_home { @close() }
+  } else if who == "ann" {
+    @is_removed = true
+  }
 }
 
 pub fn Model.pass_a_day(edit self) {
@@ -173,7 +199,7 @@ pub fn Model.pass_a_day(edit self) {
 }
 
 pub fn Model.sight(self, who: Str) -> Sight? {
-  if @is_removed or not @parents.has(who) { return none }
+  if not @can_see(who) { return none }
   (holder, due) = (@holder(), @due())
   (is_owner, is_holder) = (who == "ann", who == holder)
   var sling = copy @sling
@@ -194,7 +220,7 @@ pub fn Model.sight(self, who: Str) -> Sight? {
     if not sling.chain.any(link => link.who == who) { sling.chain.clear() }
   }
 
-  Sight { holder, due, sling, messages }
+  Sight { holder, due, sling, messages, goes_once_home: is_owner and @settling.has(who) }
 }
 
 // Whether a parent who is still looking at `earlier` knows what they're deciding. An answer to one
@@ -216,7 +242,12 @@ fn Sight.without_chains(self) -> Sight {
 // Whether a parent gets an update when someone else's move leads to `next`.
 pub fn Model.tells(self, next: Model, who: Str) -> Bool {
   (was, now) = (@sling, next.sling)
-  if next.is_removed { return @is_asking(who) or was.promised?.who == who }
+  is_asker = @is_asking(who) or was.promised?.who == who
+  if next.settling.size > @settling.size {
+    return is_asker or (@parents.has(who) and (who == "ann" or who == @holder()))
+  }
+
+  if next.is_removed { return is_asker or (who == @holder() and who != "ann") }
   if who == @holder() { return @holders_concerns() != next.holders_concerns() }
   if who == "ann" {
     return @holder() != next.holder() or is_news_to_owner(was.stage, now.stage)

@@ -2,6 +2,7 @@
 // before and after, so that no mutation can forget someone.
 import time { Date }
 import ./account
+import ./class { Class }
 import ./item { Item }
 import ./state { State }
 
@@ -19,6 +20,23 @@ pub fn Change.news(self, db: State) -> List<News> {
     })
 
   everything.filter(news => news.to != @actor_id)
+}
+
+// The news that the owner or the holder of an item that's out has been removed. `class` is as it
+// was before that. The other of the two isn't told if they did it, or were removed earlier.
+pub fn of_removal(db: State, class: Class, item: Item, removed_id: Str) -> List<News> {
+  (name, who) = (quoted_name(item), account.name_of(db, removed_id))
+  text: Text = "You've been removed from {class.name}. {name} has still to go home."
+  var all: List<News> = [News { to: removed_id, text }]
+  other_id = if removed_id == item.owner_id { item.holder_id() } else { item.owner_id }
+  if class.parent_ids.has(other_id) and not class.is_organiser(other_id) {
+    all.push(News {
+      to: other_id,
+      text: "{who} is no longer in the class, so {name} can only go home.",
+    })
+  }
+
+  all
 }
 
 // A date, with its year unless that's this year.

@@ -6,6 +6,7 @@ import ./access
 import ./cards { Summary }
 import ./changes
 import ./item { Details, Item, Terms }
+import ./leaving
 import ./state { State }
 
 const max_items_each = 50
@@ -39,7 +40,7 @@ export mutation describe(
   id: Text,
   change: Edit<Details>,
 ) -> Details {
-  me = access.parent(db, user.id, tx.now)
+  me = access.parent_even_if_settling(db, user.id, tx.now)
   var item = access.item_to(db, me, :describe, id)
   item.details = change.over(item.details)
   changes.save(edit db, edit tx, me, id, item)
@@ -70,10 +71,12 @@ export mutation remove(user: User, edit db: State, edit tx: Tx, seen: Seen<Summa
 
 // Confirms that the item is back, which ends every loan in its chain.
 export mutation welcome_home(user: User, edit db: State, edit tx: Tx, seen: Seen<Summary>) {
-  me = access.parent(db, user.id, tx.now)
+  me = access.parent_even_if_settling(db, user.id, tx.now)
   var item = cards.item_as_seen(db, me, :welcome_home, seen)
+  (was_unsettled, holder_id) = (access.is_unsettled(me, item), item.holder_id())
   item.come_home(me.today)
   changes.save(edit db, edit tx, me, seen.value.id, item)
+  if was_unsettled { leaving.settle(edit db, me, seen.value.id, holder_id) }
 }
 
 // Gives the holder more time.
@@ -84,7 +87,7 @@ export mutation extend(
   seen: Seen<Summary>,
   back_by: Date,
 ) {
-  me = access.parent(db, user.id, tx.now)
+  me = access.parent_even_if_settling(db, user.id, tx.now)
   var item = cards.item_as_seen(db, me, :extend, seen)
   check_return_date(back_by, me.today)
   if back_by <= item.due() {
@@ -103,7 +106,7 @@ export mutation set_wanted_back(
   seen: Seen<Summary>,
   is_wanted: Bool,
 ) {
-  me = access.parent(db, user.id, tx.now)
+  me = access.parent_even_if_settling(db, user.id, tx.now)
   var item = cards.item_as_seen(db, me, :recall, seen)
   if is_wanted { item.recall() } else { item.is_wanted_back = false }
   changes.save(edit db, edit tx, me, seen.value.id, item)

@@ -29,7 +29,7 @@ pub fn send_all() {
 
 fn send(edit db: State, edit tx: Tx, id: Str) {
   reminder = db.reminders.get(id) else panic("a row that's due is there")
-  holder = access.parent(db, reminder.holder_id, tx.now) catch _ {
+  holder = access.parent_even_if_settling(db, reminder.holder_id, tx.now) catch _ {
     panic("a holder can't leave their class")
   }
 

@@ -27,6 +27,14 @@ test "a walk reaches long chains, late items and requests that wait behind a pro
   expect passed.any(it => it.sling.is_wanted_back) and passed.any(it => it.parents.size < 4)
 }
 
+test "walks reach a removed holder, a removed owner, both, and a class that everyone has left" {
+  var passed = List<Model>()
+  for seed in 0..10 { passed += walk(u64(seed), 12).map(point => point.model) }
+  expect passed.any(it => it.settling.size == 1 and not it.settling.has("ann"))
+  expect passed.any(it => it.settling == ["ann"]) and passed.any(it => it.settling.size == 2)
+  expect passed.any(it => it.parents.is_empty())
+}
+
 test "a move from an old screen is taken only if what it decides on is as it was shown" (
   seed: u64,
 ) {
@@ -42,7 +50,7 @@ test "whatever the parents have done, the organiser can remove any other, and no
 ) {
   for point in walk(seed, 20) {
     Point { db, model } = point
-    (organiser, now) = (backend.fake_user(model.parents[0]), noon(model) + 1h)
+    (organiser, now) = (backend.fake_user(model.parents.first() else continue), noon(model) + 1h)
     for other in model.parents[1..] {
       var after = copy db, tx = saved_state.fake_tx(organiser.id, now)
       leaving.remove_parent(organiser, edit after, edit tx, other)
@@ -75,17 +83,27 @@ fn try_old_screens(earlier: Point, point: Point) {
 
 data Point { db: State, model: Model }
 
+// Removing the sling's owner or holder stops its chain from growing. So a walk only goes that way
+// in these extra steps at its end, in which the class tends to break up.
+const closing_steps = 8
+
 // Returns each point that the walk passed through.
 fn walk(seed: u64, length: Int) -> List<Point> {
   var (db, model) = first_day()
   var rng = random.new(seed), passed = List<Point>()
-  for step in 0..length {
+  for step in 0..length + closing_steps {
     passed.push(Point { db: copy db, model })
     now = noon(model) + 1s * step  // Fake transactions at one moment would make the same ids.
     outcomes = try_every_move(db, model, now)
     var choices = outcomes.filter(it => it.model != model and not it.model.is_removed)
     rng.shuffle(edit choices)
-    if rng.below(3) > 0 { choices.sort_by(it => not is_onward(it.move, model)) }
+    if step < length {
+      choices.retain(it => it.model.settling.is_empty())
+      if rng.below(3) > 0 { choices.sort_by(it => not is_onward(it.move, model)) }
+    } else if rng.below(3) > 0 {
+      choices.sort_by(it => (it.move is not :remove_parent(_), it.move is not :leave))
+    }
+
     chosen = choices[0]
     (db, model) = (copy chosen.db, chosen.model)
     if rng.below(4) == 0 { model.pass_a_day() }
@@ -132,6 +150,8 @@ fn try_every_move(db: State, model: Model, now: Moment) -> List<Outcome> {
       expect tx.broken_rule is none
       for parent in everyone {
         expect (who, move, card(after, next, parent).map(sight)) == (who, move, next.sight(parent))
+        expect (who, move, standing(after, now, parent))
+          == (who, move, (next.parents.has(parent), next.settling.has(parent)))
         is_told = newest_update(after, parent) != newest_update(db, parent)
         expect (who, move, parent, is_told)
           == (who, move, parent, parent != who and model.tells(next, parent))
@@ -207,6 +227,15 @@ fn card(db: State, model: Model, who: Str) -> Card? {
   board.one(backend.fake_user(who), db, noon(model), "sling") catch _ { return none }
 }
 
+// Whether a parent is in the class, and whether they're settling up with it.
+fn standing(db: State, now: Moment, who: Str) -> (Bool, Bool) {
+  _ = classes.mine(backend.fake_user(who), db, now) catch e {
+    return (false, e is calls.CallError(refusal) and refusal.code == "settling_up")
+  }
+
+  (true, false)
+}
+
 fn newest_update(db: State, who: Str) -> Text? {
   db.updates.all().under(who).reversed().limit(1).keys().first()?.1
 }
@@ -232,6 +261,7 @@ fn sight(shown: Card) -> Sight {
     due: number(item.due),
     sling,
     messages: messages.filter(it => it != ""),
+    goes_once_home: item.goes_once_home,
   }
 }
 

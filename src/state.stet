@@ -110,8 +110,15 @@ pub State is saved_state.Stored {
     kept_zone = tx.keeps_rule("a class keeps its time zone", same_zone)
     proved require kept_zone
 
-    own_class = items.all_changes(before.items, (key, _, _) => before.parent_ids(key.0).has(actor))
-    kept_class = tx.keeps_rule("only a class's parents change its items", own_class)
+    own_class = items.all_changes(before.items, (key, was, _) => {
+      is_theirs_to_settle = before.settling_ids(key.0).has(actor)
+        and was is some(earlier)
+        and item_rules.is_out_for(opened(earlier), actor)
+      before.parent_ids(key.0).has(actor) or is_theirs_to_settle
+    })
+
+    kept_class =
+      tx.keeps_rule("only a class's parents change its items, but to settle up", own_class)
     proved require kept_class
 
     in_time = stays_true(before, after, item_rules.loans_end_in_time)
@@ -144,10 +151,12 @@ pub State is saved_state.Stored {
     kept_chain = tx.keeps_rule("no loan is dropped from the chain or cut short", whole_chain)
     proved require kept_chain
 
-    same_owner = items.all_changes(before.items, (_, was, now) => match (was, now) {
+    same_owner = items.all_changes(before.items, (key, was, now) => match (was, now) {
       (none, some(added)) => item_rules.starts_fresh(opened(added), actor)
       (some(a), some(b)) => a.owner == b.owner and opened(a).owner_id == opened(b).owner_id
+      // A removed owner's item goes in the same change that brings it home.
       (some(removed), none) => opened(removed).loans.is_empty()
+        or (opened(removed).owner_id == actor and before.settling_ids(key.0).has(actor))
       (none, none) => true
     })
 
@@ -217,14 +226,13 @@ pub State is saved_state.Stored {
 
     in_class = after.items.all_changes(before.items, (key, _, now) => {
       stored = now else return true
-      stored.owner == key.0 and is_among(after.parent_ids(key.0), opened(stored))
+      stored.owner == key.0 and is_among(after.classes.get(key.0), opened(stored))
     })
 
     checks.guard_rule("an item's owner and holder are in its class", in_class)
 
-    none_stranded = after.classes.all_changes(before.classes, (id, _, _) => {
-      parent_ids = after.parent_ids(id)
-      after.items.all().under(id).values().all(stored => is_among(parent_ids, opened(stored)))
+    none_stranded = after.classes.all_changes(before.classes, (id, _, now) => {
+      after.items.all().under(id).values().all(stored => is_among(now, opened(stored)))
     })
 
     checks.guard_rule("nobody leaves with an item, or leaves one behind", none_stranded)
@@ -235,8 +243,16 @@ fn State.parent_ids(self, class_id: Str) -> List<Text> {
   @classes.get(class_id)?.parent_ids else []
 }
 
-fn is_among(parent_ids: [Text], item: Item) -> Bool {
-  parent_ids.has(item.owner_id) and parent_ids.has(item_rules.holder(item))
+fn State.settling_ids(self, class_id: Str) -> List<Text> {
+  @classes.get(class_id)?.settling_ids else []
+}
+
+// Whether the item's owner and holder are each in the class, or settling up while it's out.
+fn is_among(its_class: Class?, item: Item) -> Bool {
+  class = its_class else return false
+  [item.owner_id[..], item_rules.holder(item)].all(id => {
+    class.parent_ids.has(id) or (class.settling_ids.has(id) and not item.loans.is_empty())
+  })
 }
 
 // Whether `rule` is true of each new item, and stays true of each that it was true of.
@@ -271,9 +287,9 @@ fn all_edits_by(
   })
 }
 
-// Whether all that happened to the items is that a leaver's were removed from home, and others in
-// the class lost the leaver's requests or what had lapsed. Any number of such changes keep the
-// rules, which is how a loop over items is proved.
+// Whether all that happened to the items is that a leaver's were removed from home, those that they
+// have out were taken off the board, and others in the class lost the leaver's requests or what had
+// lapsed. Any number of such changes keep the rules, which is how a loop over items is proved.
 pub spec fn only_tidied(
   before: State,
   after: State,
@@ -299,9 +315,12 @@ spec fn only_lost_askers(was: Item, now: Item, leaver_id: Str, today: Date) -> B
       now.requests.has(request) or is_void(request, leaver_id, today)
     })
 
+  is_closed = item_rules.offer_has_lapsed(was, today)
+    or (item_rules.is_on_offer(was) and item_rules.is_out_for(was, leaver_id))
+
   identical(now, Item { ..was, plan: now.plan, requests: now.requests })
     and (every request in now.requests { was.requests.has(request) })
-    and (the_rest_stand or (now.plan is :keep and item_rules.offer_has_lapsed(was, today)))
+    and (the_rest_stand or (now.plan is :keep and is_closed))
 }
 
 spec fn is_void(request: Request, leaver_id: Str, today: Date) -> Bool {

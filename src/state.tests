@@ -83,7 +83,7 @@ test "only a class's parents change its items" {
     sling_with_bo(),
     "mal",
     it => it.requests.push(request_by("mal", day(4, 1))),
-  ) == "only a class's parents change its items"
+  ) == "only a class's parents change its items, but to settle up"
 }
 
 test "no loan ends later than the one it came from" {
