@@ -24,7 +24,7 @@ pub fn class_seen_by(parent: TestClient) -> Seen<Text> {
   Seen.of(parent.send(Server.classes.mine()).id)
 }
 
-fn code_of(parent: TestClient) -> Text { parent.send(Server.classes.mine()).code }
+pub fn code_of(parent: TestClient) -> Text { parent.send(Server.classes.mine()).code }
 
 test "an invitation link leads through signing up and into the class" with test_tabs {
   play(() => {

@@ -1,11 +1,16 @@
 // Removing a parent who has an item out, and how they then settle up.
-import server/scenarios { TestClient }
-import ./borrowing { hand }
-import ./classes { classmate, founder }
+import tasks
+import server/scenarios { TestClient, kill, start, wait }
+import ./account { signed_in }
+import ./borrowing { asks, confirms, hand, holder_name, says_yes }
+import ./classes { class_seen_by, classmate, code_of, founder }
+import ./holding { relists }
 import ./item { day }
 import ./leaving
 import ./main { play }
-import ./owning { lend }
+import ./owning { card_for, lend, seen_by }
+import ./updates { told }
+import ./board
 
 with scenarios
 
@@ -27,12 +32,233 @@ fn parent_names(parent: TestClient) -> List<Text> {
   parent.send(Server.classes.mine()).parents.map(it => it.name)
 }
 
+fn on_board(parent: TestClient) -> List<Text> {
+  parent.send(Server.board.all()).map(card => card.item.details.name)
+}
+
+fn gear_of(parent: TestClient) -> List<Text> {
+  gear = parent.send(Server.board.mine())
+  (gear.holding + gear.asked_for + gear.own).map(card => card.item.details.name)
+}
+
+// Whether an item's address answers a parent just as a made-up item's does.
+fn is_hidden_from(parent: TestClient, id: Str) -> Bool {
+  (real, made_up) =
+    (parent.post_call(Server.board.one(id)), parent.post_call(Server.board.one("x")))
+  real.status() == 404 and (real.status(), real.body) == (made_up.status(), made_up.body)
+}
+
+fn has_no_class(parent: TestClient) -> Bool { parent.send(Server.classes.my_class_name()) is none }
+
+fn welcomes(owner: TestClient, id: Str) {
+  owner.send(Server.owning.welcome_home(seen_by(owner, id)))
+}
+
+fn leaves(parent: TestClient) { parent.send(Server.leaving.leave(class_seen_by(parent))) }
+fn starts_a_class(parent: TestClient) { parent.send(Server.classes.start("UTC", "Yoga")) }
+
 test "two strangers who lend each other something can both be removed" {
   play(() => {
-    (ann, _, _, xan, yul) = class_of_five()
-    hand(lend(xan, "Junk"), xan, yul, day(5, 1))
+    (ann, bo, _, xan, yul) = class_of_five()
+    (sling, junk) = (lend(ann, "Sling"), lend(xan, "Junk"))
+    hand(junk, xan, yul, day(5, 1))
     removes(ann, "Xan")
     removes(ann, "Yul")
     expect parent_names(ann) == ["Ann", "Bo", "Cy"]
+    expect on_board(ann) == ["Sling"] and on_board(bo) == ["Sling"] and is_hidden_from(ann, junk)
+    for stranger in [copy xan, copy yul] {
+      expect holder_name(stranger, junk) == "Yul" and gear_of(stranger) == ["Junk"]
+      expect stranger.send(Server.classes.my_class_name()) == "Buggy Fit"
+      expect code_of(stranger) fails e and e.code == "settling_up"
+      expect on_board(stranger) fails e and e.code == "settling_up"
+      expect lend(stranger, "More junk") fails e and e.code == "settling_up"
+      expect is_hidden_from(stranger, sling)
+    }
+
+    // Xan was removed first, so isn't told about Yul.
+    removed = "You've been removed from Buggy Fit. “Junk” has still to go home."
+    expect told(xan)[2..] == [removed]
+    expect told(yul)[1..] == ["Xan is no longer in the class, so “Junk” can only go home.", removed]
+
+    // The refusal doesn't say whether a code is right.
+    refusal = "You have still to settle up with Buggy Fit."
+    for code in [code_of(ann), "WRONG"] {
+      expect yul.send(Server.classes.join(code)) fails e and e.message == refusal
+    }
+
+    expect starts_a_class(yul) fails e and e.message == refusal
+    welcomes(xan, junk)
+    expect is_hidden_from(ann, junk) and on_board(ann) == ["Sling"]
+    starts_a_class(xan)
+    starts_a_class(yul)
+  })
+}
+
+test "a removed holder's offer ends, and they're reminded to bring the item home" {
+  set_time_limit(3m)
+  play(() => {
+    (ann, bo, cy, xan, _) = class_of_five()
+    sling = lend(ann, "Sling")
+    hand(sling, ann, bo, day(5, 1))
+    relists(bo, sling)
+    asks(xan, sling, day(4, 1))
+    asks(cy, sling, day(4, 1))
+    says_yes(bo, sling)
+    removes(ann, "Bo")
+    for asker in [copy cy, copy xan] {
+      expect told(asker).last() == "“Sling” isn't coming to you this time."
+    }
+
+    expect confirms(cy, sling) fails e and e.message == "It isn't promised to you."
+    expect relists(bo, sling) fails e and e.kind is :forbidden
+    expect card_for(ann, sling).chain.map(it => (it.parent.name, it.until)) == [("Bo", day(5, 1))]
+    expect on_board(cy) == ["Sling"] and holder_name(cy, sling) == "Bo"
+
+    // It's then 8 am on April 28, and their sessions have ended.
+    wait(24h * 57 + 23h)
+    (ann_again, bo_again) = (signed_in("Ann"), signed_in("Bo"))
+    expect told(bo_again).last()
+      == "You've been removed from Buggy Fit. “Sling” has still to go home."
+    wait(2h)
+    expect told(bo_again).last() == "“Sling” is due back with Ann by May 1."
+    bo_again.send(Server.holding.bring_home(seen_by(bo_again, sling), "On Tuesday"))
+    expect told(ann_again).last() == "Bo is bringing “Sling” back."
+    welcomes(ann_again, sling)
+    expect has_no_class(bo_again) and card_for(bo_again, sling) fails e and e.code == "no_class"
+    terms = card_for(ann_again, sling).item.terms
+    ann_again.send(Server.owning.set_terms(seen_by(ann_again, sling), terms))
+    expect card_for(ann_again, sling).item.stage is :on_offer
+  })
+}
+
+test "a removed owner's item is between them and its holder, and goes once it's home" {
+  play(() => {
+    (ann, bo, cy, xan, _) = class_of_five()
+    (bath, cot) = (lend(xan, "Bath"), lend(xan, "Cot"))
+    hand(cot, xan, bo, day(4, 1))
+    relists(bo, cot)
+    hand(cot, bo, cy, day(4, 1))
+    removes(ann, "Xan")
+    expect is_hidden_from(ann, bath) and is_hidden_from(xan, bath) and gear_of(xan) == ["Cot"]
+    expect told(cy).last() == "Xan is no longer in the class, so “Cot” can only go home."
+    expect on_board(cy) == ["Cot"]
+    expect relists(cy, cot) fails e and e.message == "It can only go home now."
+    for other in [copy ann, copy bo] {
+      expect is_hidden_from(other, cot) and on_board(other).is_empty()
+    }
+
+    xan.send(Server.owning.extend(seen_by(xan, cot), day(4, 15)))
+    expect told(cy).last() == "Xan says you can keep “Cot” until April 15."
+    expect leaves(cy) fails e and e.message == "“Cot” has to be back with its owner first."
+    welcomes(xan, cot)
+    expect is_hidden_from(cy, cot) and is_hidden_from(ann, cot) and has_no_class(xan)
+    leaves(cy)
+  })
+}
+
+test "a removed parent is settling up until their last item is home, across a restart" {
+  play(() => {
+    (ann, bo, cy, _, _) = class_of_five()
+    (sling, bath) = (lend(ann, "Sling"), lend(cy, "Bath"))
+    hand(sling, ann, bo, day(5, 1))
+    hand(bath, cy, bo, day(5, 1))
+    removes(ann, "Bo")
+    expect told(bo)[2..].map(text => Text(text.cut_text(". ").1 else ""))
+      == ["“Bath” has still to go home.", "“Sling” has still to go home."]
+    kill()
+    start([])
+    welcomes(ann, sling)
+    expect gear_of(bo) == ["Bath"] and is_hidden_from(bo, sling)
+    expect starts_a_class(bo) fails e and e.kind is :invalid
+    welcomes(cy, bath)
+    starts_a_class(bo)
+  })
+}
+
+test "a removed parent who passed an item on has nothing to settle, and stays in its chain" {
+  play(() => {
+    (ann, bo, cy, _, _) = class_of_five()
+    sling = lend(ann, "Sling")
+    hand(sling, ann, bo, day(5, 1))
+    relists(bo, sling)
+    hand(sling, bo, cy, day(5, 1))
+    removes(ann, "Bo")
+    expect has_no_class(bo) and card_for(ann, sling).chain.map(it => it.parent.name) == ["Bo", "Cy"]
+    relists(cy, sling)
+  })
+}
+
+test "removed parents never take over, and can settle up after everyone else has left" {
+  play(() => {
+    (ann, bo, cy, xan, yul) = class_of_five()
+    bath = lend(bo, "Bath")
+    hand(bath, bo, cy, day(5, 1))
+    removes(ann, "Bo")
+    removes(ann, "Cy")
+    leaves(ann)
+    expect xan.send(Server.classes.mine()).am_organiser
+    code = code_of(xan)
+    leaves(xan)
+    leaves(yul)
+    expect ann.send(Server.classes.join(code)) fails e and e.field == "code"
+    expect code_of(bo) fails e and e.code == "settling_up"
+    welcomes(bo, bath)
+    expect has_no_class(bo) and has_no_class(cy)
+    expect ann.send(Server.classes.join(code)) fails e and e.field == "code"
+  })
+}
+
+test "a parent with items out both ways has settled up only when all are home, in any order" {
+  (first, second, third) = each((0, 1, 2), (1, 2, 0), (2, 0, 1), (2, 1, 0))
+  play(() => {
+    (ann, _, cy, xan, yul) = class_of_five()
+    owners = [copy xan, copy yul, copy xan]
+    ids = [lend(xan, "Junk"), lend(yul, "Tat"), lend(xan, "Cot")]
+    hand(ids[0], xan, yul, day(5, 1))
+    hand(ids[1], yul, xan, day(5, 1))
+    hand(ids[2], xan, cy, day(5, 1))
+    removes(ann, "Yul")
+    removes(ann, "Xan")
+    welcomes(owners[first], ids[first])
+    expect not has_no_class(xan) and not has_no_class(yul)
+    welcomes(owners[second], ids[second])
+    expect not has_no_class(xan) and has_no_class(yul) == (third == 2)
+    welcomes(owners[third], ids[third])
+    expect has_no_class(xan) and has_no_class(yul)
+  })
+}
+
+test "a parent who confirms a handover just as they're removed is removed all the same" {
+  play(() => {
+    (ann, bo, _, xan, _) = class_of_five()
+    bath = lend(bo, "Bath")
+    asks(xan, bath, day(5, 1))
+    removing = Server.leaving.remove_parent(card_for(bo, bath).item.asks[0].parent.id)
+    says_yes(bo, bath)
+    confirming = Server.borrowing.receive(seen_by(xan, bath))
+    simulate(only: [], () => {
+      replies = tasks.map_index(2, i => if i == 0 {
+        ann.post_call(removing)
+      } else {
+        xan.post_call(confirming)
+      })
+
+      expect replies[0].status() == 200 and not parent_names(ann).has("Xan")
+      expect (replies[1].status(), holder_name(bo, bath), has_no_class(xan)) is (200, "Xan", false)
+        | (403, "Bo", true)
+    })
+  })
+}
+
+test "a removed holder whose last two items come home at once is left with no class" {
+  play(() => {
+    (ann, bo, cy, xan, _) = class_of_five()
+    (owners, ids) = ([copy bo, copy cy], [lend(bo, "Bath"), lend(cy, "Cot")])
+    for i, id in ids { hand(id, owners[i], xan, day(5, 1)) }
+    removes(ann, "Xan")
+    simulate(only: [], () => {
+      _ = tasks.map_index(2, i => welcomes(owners[i], ids[i]))
+      expect has_no_class(xan)
+    })
   })
 }
