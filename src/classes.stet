@@ -37,6 +37,10 @@ export query my_class_name(user: User, db: State) -> Text? {
   class.name
 }
 
+export query am_settling_up(user: User, db: State) -> Bool {
+  access.class_of(db, user.id) is some((_, class)) and class.settling_ids.has(user.id)
+}
+
 export query today(user: User, db: State, now: Now) -> Date {
   access.parent(db, user.id, now).today
 }

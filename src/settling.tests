@@ -1,8 +1,9 @@
 // Removing a parent who has an item out, and how they then settle up.
 import tasks
-import server/scenarios { TestClient, kill, start, wait }
+import test_tabs { css }
+import server/scenarios { TestClient, becomes_true, kill, start, wait }
 import ./account { signed_in }
-import ./borrowing { asks, confirms, hand, holder_name, says_yes }
+import ./borrowing { asks, confirms, expect_next_step, hand, holder_name, says_yes }
 import ./classes { class_seen_by, classmate, code_of, founder }
 import ./holding { relists }
 import ./item { day }
@@ -260,5 +261,62 @@ test "a removed holder whose last two items come home at once is left with no cl
       _ = tasks.map_index(2, i => welcomes(owners[i], ids[i]))
       expect has_no_class(xan)
     })
+  })
+}
+
+// ## Through the page
+
+test "a removed holder's page turns to what has still to go home" with test_tabs {
+  play(() => {
+    (ann, bo, _, _, _) = class_of_five()
+    (sling, _) = (lend(ann, "Sling"), lend(ann, "Cot"))
+    hand(sling, ann, bo, day(5, 1))
+    (tab, organiser) = (bo.open_tab("/class"), ann.open_tab("/class"))
+    organiser.click("Remove Bo")
+    expect organiser.screen().contains("Anything out on loan has still to go home.")
+    organiser.click("Remove them")
+    expect organiser.texts(css(".classmate")) == ["Ann (you)", "Cy", "Xan", "Yul"]
+
+    expect becomes_true(10s, () => tab.is_visible("Still to go home"))
+    for address in ["/class", "/", "/lend", "/join"] {
+      tab.visit(address)
+      expect tab.texts(css("h1")) == ["You've been removed from Buggy Fit."]
+      expect tab.texts(css(".gear a")) == ["Sling"] and not tab.is_visible("Class")
+    }
+
+    tab.click("Lending")
+    expect not tab.is_visible("Lend something")
+    tab.click("Settling up")
+    tab.click("Sling")
+    expect_next_step(tab, "Next: back to Ann by May 1", "It can only go home now.")
+    expect tab.texts(css(".next-step button")) == ["Give it back"]
+    tab.click("Give it back")
+    tab.click("Tell Ann")
+    expect_next_step(tab, "Next: hand it back to Ann", "It stays in your name until Ann confirms.")
+    welcomes(ann, sling)
+    expect becomes_true(10s, () => tab.is_visible("Find your class"))
+    expect tab.is_visible("Board")
+  })
+}
+
+test "a removed owner is warned that each item goes as they confirm it" with test_tabs {
+  play(() => {
+    (ann, bo, _, xan, _) = class_of_five()
+    for name in ["Bath", "Cot"] { hand(lend(xan, name), xan, bo, day(5, 1)) }
+    removes(ann, "Xan")
+    tab = xan.open_tab("/")
+    expect tab.texts(css(".gear a")) == ["Cot", "Bath"]
+    for name in ["Cot", "Bath"] {
+      tab.click(name)
+      expect tab.texts(css(".next-step button"))
+        == ["It's back with me", "Give more time", "Ask for it back"]
+      tab.click("It's back with me")
+      expect tab.is_visible("This ends Bo's loan. The item and its history will then be removed.")
+      tab.click("Yes, I have it")
+      expect tab.address() == "/"
+      if name == "Cot" { expect tab.texts(css(".gear a")) == ["Bath"] }
+    }
+
+    expect tab.is_visible("Find your class")
   })
 }

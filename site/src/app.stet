@@ -12,6 +12,7 @@ import ./lend_screen
 import ./my_gear_screens
 import ./people_screen
 import ./reset_screens
+import ./settling_up { SettlingUp }
 import ./updates_screen
 import ./welcome { Welcome }
 
@@ -26,6 +27,8 @@ view ErrorPage(error: CallError) at else in Layout {
     <Welcome/>
   } else if error.code == "no_class" {
     <FindYourClass/>
+  } else if error.code == "settling_up" {
+    <SettlingUp reason={error.message}/>
   } else {
     <main class="flow narrow">
       <h1>{error.message}</h1>

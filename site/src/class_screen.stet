@@ -88,7 +88,7 @@ view ClassmateRow(parent: Classmate, may_remove: Bool) {
   action remove() {
     skip if running
 
-    detail = "Their items and requests will be removed, and the class will get a new code."
+    detail = "Their requests and their items at home will be removed, and the class will get a new code. Anything out on loan has still to go home."
     if await dialog.confirm(
       "Remove {parent.name}?",
       detail: detail,

@@ -7,6 +7,7 @@ import widgets/menus
 import widgets/toasts
 import ../../src/account
 import ../../src/board
+import ../../src/classes
 import ../../src/updates
 import ./sign_in { SignInAgain }
 
@@ -28,6 +29,7 @@ pub view Layout(children: view()) {
 pub view Shell(children: view()) in Layout {
   live name = await Server.account.my_name()
   live is_staff = await Server.account.is_staff()
+  live am_settling_up = await Server.classes.am_settling_up()
   live to_do = await Server.board.to_do()
   live unread = await Server.updates.unread()
 
@@ -48,13 +50,15 @@ pub view Shell(children: view()) in Layout {
         <Icon name={icons.baby}/><span>"Back Before the Next Baby"</span>
       </a>
       <nav>
-        <NavLink to="" icon={icons.layout_grid}>"Board"</NavLink>
+        <NavLink to="" icon={icons.layout_grid}>
+          if @am_settling_up { "Settling up" } else { "Board" }
+        </NavLink>
         <NavLink to="borrowing" icon={icons.hand_heart} count={@to_do.borrowing}>
           "Borrowing"
         </NavLink>
         <NavLink to="lending" icon={icons.tag} count={@to_do.lending}>"Lending"</NavLink>
         <NavLink to="updates" icon={icons.bell} count={@unread}>"Updates"</NavLink>
-        <NavLink to="class" icon={icons.users}>"Class"</NavLink>
+        if not @am_settling_up { <NavLink to="class" icon={icons.users}>"Class"</NavLink> }
       </nav>
       <div class="row">
         <menus.Menu aria-label="Account menu" class="plain">

@@ -2,6 +2,7 @@
 import icons { Icon }
 import ../../src/board
 import ../../src/cards { Card }
+import ../../src/classes
 import ./badges { TimeLeftBadge }
 import ./drawings { Drawing }
 import ./layout { Shell }
@@ -9,6 +10,7 @@ import ./next_step
 
 view BorrowingScreen() at "/borrowing" in Shell {
   live gear = await Server.board.mine()
+  live am_settling_up = await Server.classes.am_settling_up()
 
   <title>"Borrowing"</title>
   <main class="flow">
@@ -16,7 +18,7 @@ view BorrowingScreen() at "/borrowing" in Shell {
     if @gear.holding.is_empty() and @gear.asked_for.is_empty() {
       <div class="empty">
         <p>"You aren't borrowing anything."</p>
-        <a href="/">"See what's on the board"</a>
+        if not @am_settling_up { <a href="/">"See what's on the board"</a> }
       </div>
     }
     <GearGroup title="With you now" cards={@gear.holding}/>
@@ -26,12 +28,15 @@ view BorrowingScreen() at "/borrowing" in Shell {
 
 view LendingScreen() at "/lending" in Shell {
   live gear = await Server.board.mine()
+  live am_settling_up = await Server.classes.am_settling_up()
 
   <title>"Lending"</title>
   <main class="flow">
     <header>
       <h1>"What you're lending"</h1>
-      <a class="button primary" href="/lend"><Icon name={icons.plus}/>"Lend something"</a>
+      if not @am_settling_up {
+        <a class="button primary" href="/lend"><Icon name={icons.plus}/>"Lend something"</a>
+      }
     </header>
     if @gear.own.is_empty() { <p class="empty">"You haven't lent anything yet."</p> }
     <GearGroup title="Out with the class" cards={@gear.own.filter(card => not card.item.is_home)}/>
@@ -39,7 +44,7 @@ view LendingScreen() at "/lending" in Shell {
   </main>
 }
 
-view GearGroup(title: Str, cards: List<Card>) {
+pub view GearGroup(title: Str, cards: List<Card>) {
   if cards.is_empty() { return }
   <div class="stack">
     <h2>{title}</h2>

@@ -70,8 +70,10 @@ fn for_borrower(card: Card) -> NextStep {
     NextStep(asking(card), "Choose who has it next, or take it back to {owner} by {due(card)}.")
   } else if item.stage == :on_offer {
     NextStep("Next: another parent, or back to {owner} by {due(card)}", "It's on the board.")
-  } else if item.terms.may_pass_on {
+  } else if card.allowed.has(:pass_on) {
     NextStep("Next: back to {owner} by {due(card)}", "If you finish early, you can pass it on.")
+  } else if item.terms.may_pass_on {
+    NextStep("Next: back to {owner} by {due(card)}", "It can only go home now.")
   } else {
     NextStep("Next: back to {owner} by {due(card)}", "It can't be passed on.")
   }

@@ -1,5 +1,6 @@
 // What an owner can do: set the conditions, give more time, ask for an item, and welcome it home.
 import calls
+import router
 import widgets/dialog
 import ../../src/cards { Card }
 import ../../src/owning
@@ -44,14 +45,17 @@ view WelcomeHomeButton(card: Card) {
   action welcome_home() {
     skip if running
 
-    detail: Text = "This ends {card.item.holder.name}'s loan."
+    var detail: Text = "This ends {card.item.holder.name}'s loan."
+    if card.item.goes_once_home { detail.add(" The item and its history will then be removed.") }
     if await dialog.confirm(
       "Is it back in your hands?",
       detail: detail,
       accept: "Yes, I have it",
       decline: "Not yet",
     ) {
+      goes = card.item.goes_once_home
       await Server.owning.welcome_home(@decision.seen)
+      if goes { router.replace("/") }
     }
   }
 
