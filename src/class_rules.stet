@@ -13,6 +13,27 @@ pub fn organiser_decided(was: Class?, now: Class?, actor: Str) -> Bool {
   class.parent_ids.first() == actor or (others_stay and (now is none or now?.code == class.code))
 }
 
+// Only a removal starts anyone settling up, so nobody can leave that way by choice.
+pub fn settling_follows_removal(was: Class?, now: Class?, actor: Str) -> Bool {
+  class = now else return true
+  earlier = was else return class.settling_ids.is_empty()
+  class.settling_ids.all(id => {
+    earlier.settling_ids.has(id)
+      or (earlier.parent_ids.first() == actor and id != actor and earlier.parent_ids.has(id))
+  })
+}
+
+pub fn removed_parent_stays_out(was: Class?, now: Class?, actor: Str) -> Bool {
+  (some(earlier), some(later)) = (was, now) else return true
+  not earlier.settling_ids.has(actor)
+    or (later.name, later.code, later.parent_ids) == (earlier.name, earlier.code, earlier.parent_ids)
+}
+
+pub fn empty_class_stays_empty(was: Class?, now: Class?) -> Bool {
+  (some(earlier), some(later)) = (was, now) else return true
+  later.parent_ids.is_empty() or not earlier.parent_ids.is_empty()
+}
+
 // The first parent is the organiser, so anyone who could change the order could take over.
 pub fn order_is_kept(was: Class?, now: Class?) -> Bool {
   (some(earlier), some(later)) = (was, now) else return true

@@ -172,6 +172,14 @@ pub fn chain_is_kept(was: Item, now: Item) -> Bool {
     and now.loans.is_empty()
 }
 
+pub fn goes_no_further(was: Item, now: Item) -> Bool {
+  now.loans.size <= was.loans.size and (is_on_offer(was) or not is_on_offer(now))
+}
+
+pub fn has_same_loans(was: Item, now: Item) -> Bool {
+  now.loans == was.loans and now.terms == was.terms and now.past_trips == was.past_trips
+}
+
 pub fn history_is_bounded(was: Item, now: Item) -> Bool {
   times_lent(now) <= max(max_loans, times_lent(was))
 }

@@ -110,6 +110,28 @@ pub State is saved_state.Stored {
     kept_zone = tx.keeps_rule("a class keeps its time zone", same_zone)
     proved require kept_zone
 
+    by_removal = classes.all_changes(before.classes, (_, was, now) => {
+      class_rules.settling_follows_removal(was, now, actor)
+    })
+
+    kept_settling = tx.keeps_rule("only a removed parent is settling up", by_removal)
+    proved require kept_settling
+
+    stays_out = classes.all_changes(before.classes, (_, was, now) => {
+      class_rules.removed_parent_stays_out(was, now, actor)
+    })
+
+    kept_out =
+      tx.keeps_rule("a parent who is settling up can't rejoin or change the class", stays_out)
+    proved require kept_out
+
+    stays_empty = classes.all_changes(before.classes, (_, was, now) => {
+      class_rules.empty_class_stays_empty(was, now)
+    })
+
+    kept_empty = tx.keeps_rule("nobody joins a class that everyone has left", stays_empty)
+    proved require kept_empty
+
     own_class = items.all_changes(before.items, (key, was, _) => {
       is_theirs_to_settle = before.settling_ids(key.0).has(actor)
         and was is some(earlier)
@@ -209,6 +231,25 @@ pub State is saved_state.Stored {
     kept_item = tx.keeps_rule("an item goes only if its owner removes it or leaves", owner_removed)
     proved require kept_item
 
+    only_goes_home = items.all_changes(before.items, (key, was, now) => {
+      (some(earlier), some(saved)) = (was, now) else return true
+      not item_rules.is_unsettled(opened(earlier), before.settling_ids(key.0))
+        or item_rules.goes_no_further(opened(earlier), opened(saved))
+    })
+
+    kept_course = tx.keeps_rule("an unsettled item can only go home", only_goes_home)
+    proved require kept_course
+
+    loans_stand = items.all_changes(before.items, (key, was, now) => {
+      earlier = opened(was else return true)
+      earlier.loans.is_empty()
+        or after.parent_ids(key.0) == before.parent_ids(key.0)
+        or (now is some(saved) and item_rules.has_same_loans(earlier, opened(saved)))
+    })
+
+    kept_loans = tx.keeps_rule("removing a parent changes no loan", loans_stand)
+    proved require kept_loans
+
     is_bounded = all_edits(before, after, item_rules.history_is_bounded)
     tx.guard_rule("an item's history doesn't grow past its limit", is_bounded)
   }
@@ -236,6 +277,26 @@ pub State is saved_state.Stored {
     })
 
     checks.guard_rule("nobody leaves with an item, or leaves one behind", none_stranded)
+
+    // The rule that an unsettled item can only go home then keeps it so.
+    off_the_board = after.classes.all_changes(before.classes, (id, _, now) => {
+      class = now else return true
+      class.settling_ids.is_empty() or after.has_closed_unsettled_items(id, class.settling_ids)
+    })
+
+    checks.guard_rule("an unsettled item isn't on offer, or asked for", off_the_board)
+
+    none_kept_waiting = after.classes.all_changes(before.classes, (id, _, _) => {
+      after.all_have_items_out(id, after.settling_ids(id))
+    })
+      and after.items.all_changes(before.items, (key, was, now) => {
+        earlier = opened(was else return true)
+        if now is some(saved) and not opened(saved).loans.is_empty() { return true }
+        freed_ids = after.settling_ids(key.0).filter(id => item_rules.is_out_for(earlier, id))
+        after.all_have_items_out(key.0, freed_ids)
+      })
+
+    checks.guard_rule("nobody is settling up with nothing to settle", none_kept_waiting)
   }
 }
 
@@ -253,6 +314,28 @@ fn is_among(its_class: Class?, item: Item) -> Bool {
   [item.owner_id[..], item_rules.holder(item)].all(id => {
     class.parent_ids.has(id) or (class.settling_ids.has(id) and not item.loans.is_empty())
   })
+}
+
+fn State.has_closed_unsettled_items(self, class_id: Str, settling_ids: [Text]) -> Bool {
+  for row in @items.all().under(class_id) {
+    stored = row.value()
+    item = opened(stored)
+    is_open = item_rules.is_on_offer(item) or not item.requests.is_empty()
+    if is_open and item_rules.is_unsettled(item, settling_ids) { return false }
+  }
+
+  true
+}
+
+fn State.all_have_items_out(self, class_id: Str, parent_ids: [Text]) -> Bool {
+  var left = parent_ids.list()
+  for row in @items.all().under(class_id) {
+    if left.is_empty() { break }
+    stored = row.value()
+    left.retain(id => not item_rules.is_out_for(opened(stored), id))
+  }
+
+  left.is_empty()
 }
 
 // Whether `rule` is true of each new item, and stays true of each that it was true of.

@@ -337,3 +337,129 @@ test "nobody leaves with an item, or leaves one behind" {
     db => db.classes.put("yoga", class.without(leaver)),
   ) == "nobody leaves with an item, or leaves one behind"
 }
+
+// ## Removing a parent
+
+// Di organises the class, and Bo has Ann's sling, which isn't on offer.
+fn before_removal() -> State {
+  var db = state_with(sling_in_use())
+  db.classes.put("yoga", class_of(["di", "ann", "bo", "cy"]))
+  db
+}
+
+fn sling_in_use() -> Item { Item { ..sling_with_bo(), plan: :keep, requests: [] } }
+
+fn start_settling(edit db: State, id: Str) {
+  class = db.classes.get("yoga") else panic("there's a class")
+  db.classes.put("yoga", Class {
+    ..class.without(id),
+    settling_ids: class.settling_ids + [Text(id)],
+  })
+}
+
+fn end_settling(edit db: State) {
+  _ = db.classes.update("yoga", class => class.settling_ids.clear())
+}
+
+fn after_removing(id: Str) -> State {
+  var db = before_removal()
+  start_settling(edit db, id)
+  db
+}
+
+test "only a removed parent is settling up" {
+  (rule, id) = ("only a removed parent is settling up", each("ann", "bo"))
+  expect broken_rule(before_removal(), "di", db => start_settling(edit db, id)) is none
+  expect broken_rule(before_removal(), id, db => start_settling(edit db, id)) == rule
+  other = each("di", "ed")
+  expect broken_rule(before_removal(), "di", db => start_settling(edit db, other)) == rule
+}
+
+test "a parent who is settling up can't rejoin or change the class" {
+  before = after_removing("bo")
+  class = before.classes.get("yoga") else panic("there's a class")
+  changed = each(class_of(["di", "ann", "cy", "bo"]), Class { ..class, name: "Bo's" })
+  expect broken_rule(before, "bo", db => db.classes.put("yoga", changed))
+    == "a parent who is settling up can't rejoin or change the class"
+}
+
+test "nobody joins a class that everyone has left" {
+  var before = before_removal()
+  empty = Class { ..class_of([]), settling_ids: ["ann", "bo"] }
+  before.classes.put("yoga", empty)
+  joined = Class { ..empty, parent_ids: ["ed"] }
+  expect broken_rule(before, "ed", db => db.classes.put("yoga", joined))
+    == "nobody joins a class that everyone has left"
+}
+
+test "a parent who is settling up changes only their unsettled items" {
+  var before = after_removing("bo")
+  cot = Item { ..sling_with_bo(), loans: [], requests: [] }
+  save(edit before, "cot", cot)
+  going_home = Item { ..sling_in_use(), plan: :bring_home("") }
+  expect broken_rule(before, "bo", db => save(edit db, "sling", going_home)) is none
+  (id, item) = each(
+    ("cot", Item { ..cot, requests: [request_by("bo", day(4, 20))] }),
+    ("new", Item { ..cot, owner_id: "bo" }),
+  )
+  expect broken_rule(before, "bo", db => save(edit db, id, item))
+    == "only a class's parents change its items, but to settle up"
+}
+
+test "an unsettled item can only go home" {
+  offered = Item { ..sling_in_use(), plan: :offer }
+  expect broken_rule(after_removing(each("ann", "bo")), "bo", db => save(edit db, "sling", offered))
+    == "an unsettled item can only go home"
+}
+
+test "a removal ends an item's offer and its requests, but not its journey home" {
+  var before = before_removal()
+  id = each("ann", "bo")
+  save(edit before, "sling", each(sling_with_bo(), promised_to_cy()))
+  expect broken_rule(before, "di", db => start_settling(edit db, id))
+    == "an unsettled item isn't on offer, or asked for"
+  expect broken_by_removal(before, id, sling_in_use()) is none
+  save(edit before, "sling", Item { ..sling_in_use(), plan: :bring_home("") })
+  expect broken_by_removal(before, id, sling_in_use()) == "nobody else undoes the holder's plan"
+}
+
+fn broken_by_removal(before: State, id: Str, sling: Item) -> Text? {
+  broken_rule(before, "di", db => {
+    start_settling(edit db, id)
+    save(edit db, "sling", sling)
+  })
+}
+
+test "removing a parent changes no loan, even one of the organiser's own" {
+  var before = before_removal(), sling = Item { ..sling_in_use(), owner_id: "di" }
+  save(edit before, "sling", sling)
+  expect broken_by_removal(before, "bo", sling) is none
+  match each(0..3) {
+    0 => sling.come_home(day(4, 1))
+    1 => sling.extend(day(5, 2))
+    else => sling.terms.back_by = day(7, 1)
+  }
+
+  expect broken_by_removal(before, "bo", sling) == "removing a parent changes no loan"
+}
+
+test "only a removed owner takes away an item that's out, and that ends their settling up" {
+  (removed, actor) = (each("ann", "bo"), each("ann", "bo", "di"))
+  broken = broken_rule(after_removing(removed), actor, db => {
+    db.items.remove(("yoga", "sling"))
+    end_settling(edit db)
+  })
+
+  expect (broken is none) == (removed == "ann" and actor == "ann")
+}
+
+test "a parent is settling up for just as long as they have an item out" {
+  rule = "nobody is settling up with nothing to settle"
+  expect broken_rule(before_removal(), "di", db => start_settling(edit db, "cy")) == rule
+  var sling = sling_in_use()
+  sling.come_home(day(4, 1))
+  expect broken_rule(after_removing("bo"), "ann", db => save(edit db, "sling", sling)) == rule
+  expect broken_rule(after_removing("ann"), "ann", db => db.items.remove(("yoga", "sling"))) == rule
+  expect broken_rule(after_removing("bo"), each("bo", "di"), db => end_settling(edit db))
+    == "nobody leaves with an item, or leaves one behind"
+}
