@@ -10,6 +10,7 @@ import ./main { play }
 import ./owning { card_for, lend, seen_by }
 import ./people { invited }
 import ./holding { relists }
+import ./settling { removes }
 import ./board
 import ./leaving
 
@@ -124,6 +125,52 @@ test "a classmate can't tell what a borrower wrote about bringing an item home" 
       () => bo.post_call(Server.holding.bring_home(seen, "It's in your shed")),
     )
     try_other_calls(cy, id)
+  })
+}
+
+test "a removed parent can't tell what the class does next" with scenarios {
+  set_time_limit(15m)
+  two_worlds.run(play, worlds => {
+    (ann, bo, cy, id) = class_with_sling()
+    (bath, cot, di) = (lend(bo, "Bath"), lend(ann, "Cot"), joined("Di"))
+    hand(id, ann, bo, day(5, 1))
+    hand(bath, bo, cy, day(5, 1))
+    (old_cot, old_class) = (seen_by(bo, cot), class_seen_by(bo))
+    removes(ann, "Bo")
+    _ = worlds.secretly(owner: ann, outsiders: [copy bo], () => {
+      removes(ann, "Cy")
+      di.send(Server.classes.join(ann.send(Server.classes.mine()).code))
+      _ = lend(ann, "Pram")
+      ann.post_call(Server.owning.remove(seen_by(ann, cot)))
+    })
+
+    expect bo.send(Server.borrowing.ask(old_cot, day(4, 1), "")) fails e and e.kind is :forbidden
+    expect bo.send(Server.owning.welcome_home(old_cot)) fails e and e.kind is :not_found
+    bo.send(Server.holding.bring_home(seen_by(bo, id), ""))
+    bo.send(Server.owning.extend(seen_by(bo, bath), day(5, 2)))
+    bo.send(Server.owning.set_wanted_back(seen_by(bo, bath), true))
+    _ = bo.send(Server.account.rename(Edit.of(Text("Bo"), Text("Bo"))))
+    expect bo.send(Server.leaving.leave(old_class)) fails e and e.code == "settling_up"
+  })
+}
+
+test "the class can't tell what becomes of a removed owner's item" with scenarios {
+  set_time_limit(15m)
+  two_worlds.run(play, worlds => {
+    (ann, bo, cy, id) = class_with_sling()
+    (di, bath) = (classmate(ann, "Di"), lend(bo, "Bath"))
+    hand(bath, bo, di, day(5, 1))
+    relists(di, bath)
+    hand(bath, di, cy, day(5, 1))
+    old_bath = seen_by(di, bath)
+    removes(ann, "Bo")
+    homecoming = Server.owning.welcome_home(seen_by(bo, bath))
+    _ = worlds.secretly(owner: bo, outsiders: [copy ann, copy di], () => bo.post_call(homecoming))
+    for outsider in [copy ann, copy di] {
+      expect outsider.send(Server.holding.call_off(old_bath)) fails e and e.kind is :not_found
+    }
+
+    try_other_calls(di, id)
   })
 }
 

@@ -23,7 +23,7 @@ fn class_of_five() -> (TestClient, TestClient, TestClient, TestClient, TestClien
   (ann, bo, cy, xan, yul)
 }
 
-fn removes(organiser: TestClient, name: Str) {
+pub fn removes(organiser: TestClient, name: Str) {
   parents = organiser.send(Server.classes.mine()).parents
   parent = parents.first_where(it => it.name == name) else panic("they're in the class")
   organiser.send(Server.leaving.remove_parent(parent.id))
