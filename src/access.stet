@@ -87,11 +87,12 @@ pub fn item_even_if_hidden(db: State, me: Parent, id: Str) -> Item? {
   class_item(me, try db.items.get((me.class_id, id)))
 }
 
-// The class's items that `me` may see, by id, newest first.
-pub fn items(db: State, me: Parent) -> Map<Text, Item> {
+// The class's items that `me` may see and that `is_wanted` picks, by id, newest first.
+pub fn items(db: State, me: Parent, is_wanted: fn(Item) -> Bool) -> Map<Text, Item> {
   var found = Map<Text, Item>()
   for row in db.items.all().under(me.class_id).reversed() {
-    if class_item(me, row.value()) is some(item) and may_see(me, item) { found[row.key().1] = item }
+    item = class_item(me, row.value()) else continue
+    if may_see(me, item) and is_wanted(item) { found[row.key().1] = item }
   }
 
   found

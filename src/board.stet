@@ -35,11 +35,11 @@ pub data ToDo { borrowing: Int = 0, lending: Int = 0 }
 export query to_do(user: User, db: State, now: Now) -> ToDo {
   if access.class_of(db, user.id) is none { return ToDo {} }
   me = access.parent_even_if_settling(db, user.id, now)
-  waiting = class_cards(db, me).filter(card => card.needs_me)
-  lending = waiting.count(card => card.item.owner.is_me)
+  waiting = access.items(db, me, item => item.is_waiting_for(me.id, me.today))
+  lending = waiting.count((_, item) => item.owner_id == me.id)
   ToDo { borrowing: waiting.size - lending, lending }
 }
 
 fn class_cards(db: State, me: Parent) -> List<Card> {
-  access.items(db, me).map((id, item) => cards.card(db, me, id, item))
+  access.items(db, me, _ => true).map((id, item) => cards.card(db, me, id, item))
 }

@@ -26,7 +26,8 @@ pub fn settling_follows_removal(was: Class?, now: Class?, actor: Str) -> Bool {
 pub fn removed_parent_stays_out(was: Class?, now: Class?, actor: Str) -> Bool {
   (some(earlier), some(later)) = (was, now) else return true
   not earlier.settling_ids.has(actor)
-    or (later.name, later.code, later.parent_ids) == (earlier.name, earlier.code, earlier.parent_ids)
+    or (later.name, later.code, later.parent_ids)
+      == (earlier.name, earlier.code, earlier.parent_ids)
 }
 
 pub fn empty_class_stays_empty(was: Class?, now: Class?) -> Bool {

@@ -33,6 +33,7 @@ export mutation remove_parent(user: User, edit db: State, edit tx: Tx, id: Text)
   me = access.organiser(db, user.id, tx.now)
   if id == me.id { fail calls.invalid("To remove yourself, leave the class.") }
   if not me.class.parent_ids.has(id) { fail calls.not_found("They aren't in the class.") }
+  tx.allow_when_full()  // This may use the reserve that the server keeps for bans.
   var class = Class { ..me.class.without(id), code: class_code.from_secret(tx.new_id()) }
   if item_out_for(db, me, id) is not none { class.settling_ids.push(id) }
   clear_up_after(edit db, edit tx, me, id)

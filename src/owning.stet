@@ -24,7 +24,7 @@ export mutation add(
 ) -> Text {
   me = access.parent(db, user.id, tx.now)
   check_return_date(terms.back_by, me.today)
-  if access.items(db, me).count((_, item) => item.owner_id == me.id) >= max_items_each {
+  if access.items(db, me, item => item.owner_id == me.id).size >= max_items_each {
     fail calls.invalid("You can have up to {max_items_each} things here. Remove one first.")
   }
 

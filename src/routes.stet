@@ -1,4 +1,5 @@
 // The server's routes.
+import system
 import server/backend
 import server/http
 import ./account
@@ -23,6 +24,9 @@ pub fn config() -> http.Config {
   }
 }
 
+// With the usual limits, strangers could make a class too large for them to be removed from it.
+const for_any_class = http.Options { memory: system.no_limit, time_limit: 5m }
+
 // A file's add_routes serves its queries and mutations.
 pub fn add(edit router: backend.Router) {
   account.add_routes(edit router)
@@ -30,7 +34,7 @@ pub fn add(edit router: backend.Router) {
   borrowing.add_routes(edit router)
   classes.add_routes(edit router)
   holding.add_routes(edit router)
-  leaving.add_routes(edit router)
+  router.with(for_any_class, group => leaving.add_routes(edit group))
   owning.add_routes(edit router)
   people.add_routes(edit router)
   reset.add_routes(edit router)

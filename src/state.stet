@@ -1,5 +1,6 @@
 // What the server saves, and the rules that it follows. Rows are held in memory, and each change is
 // synced to a log on disk before the reply is sent.
+import system
 import time { Date }
 import server/members
 import server/private_rows { Private }
@@ -64,6 +65,9 @@ pub const store_options: saved_state.Options = saved_state.Options {
     // the rest, so say that in your README.
     top_role: Role.admin.rank(),
   },
+
+  // A removal can rewrite all of a class's items, and its parents decide how large those are.
+  max_change_bytes: system.no_limit,
 }
 
 pub State is saved_state.Stored {
@@ -273,7 +277,7 @@ pub State is saved_state.Stored {
     checks.guard_rule("an item's owner and holder are in its class", in_class)
 
     none_stranded = after.classes.all_changes(before.classes, (id, _, now) => {
-      after.items.all().under(id).values().all(stored => is_among(now, opened(stored)))
+      after.all_items(id, item => is_among(now, item))
     })
 
     checks.guard_rule("nobody leaves with an item, or leaves one behind", none_stranded)
@@ -281,7 +285,10 @@ pub State is saved_state.Stored {
     // The rule that an unsettled item can only go home then keeps it so.
     off_the_board = after.classes.all_changes(before.classes, (id, _, now) => {
       class = now else return true
-      class.settling_ids.is_empty() or after.has_closed_unsettled_items(id, class.settling_ids)
+      class.settling_ids.is_empty() or after.all_items(id, item => {
+        is_open = item_rules.is_on_offer(item) or not item.requests.is_empty()
+        not (is_open and item_rules.is_unsettled(item, class.settling_ids))
+      })
     })
 
     checks.guard_rule("an unsettled item isn't on offer, or asked for", off_the_board)
@@ -316,12 +323,11 @@ fn is_among(its_class: Class?, item: Item) -> Bool {
   })
 }
 
-fn State.has_closed_unsettled_items(self, class_id: Str, settling_ids: [Text]) -> Bool {
+// This reads one row at a time, since a class can be large.
+fn State.all_items(self, class_id: Str, rule: fn(Item) -> Bool) -> Bool {
   for row in @items.all().under(class_id) {
     stored = row.value()
-    item = opened(stored)
-    is_open = item_rules.is_on_offer(item) or not item.requests.is_empty()
-    if is_open and item_rules.is_unsettled(item, settling_ids) { return false }
+    if not rule(opened(stored)) { return false }
   }
 
   true

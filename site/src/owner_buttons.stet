@@ -46,7 +46,10 @@ view WelcomeHomeButton(card: Card) {
     skip if running
 
     var detail: Text = "This ends {card.item.holder.name}'s loan."
-    if card.item.goes_once_home { detail.add(" The item and its history will then be removed.") }
+    if card.item.goes_once_home {
+      detail.add(" The item and its history will then be removed.")
+    }
+
     if await dialog.confirm(
       "Is it back in your hands?",
       detail: detail,
