@@ -26,6 +26,16 @@ pub fn class_of(db: State, parent_id: Str) -> (Text, Class)? {
 }
 
 pub fn parent(db: State, id: Str, now: Moment) -> Parent {
+  claim if succeeds {
+    result.id == id
+      and identical(db.classes.row(result.class_id), some(result.class))
+      and identical(result.today, result.class.date_at(now))
+  }
+
+  claim if succeeds {
+    result.class.parent_ids.has(id) and not result.class.settling_ids.has(id)
+  }
+
   me = parent_even_if_settling(db, id, now)
   if me.is_settling_up() {
     fail calls.forbidden("You've been removed from {me.class.name}.").with_code("settling_up")
@@ -110,6 +120,8 @@ pub fn item_to(db: State, me: Parent, action: Action, id: Str) -> Item {
 // A removed parent sees only their unsettled items, and a removed owner's are hidden from the
 // class.
 fn may_see(me: Parent, item: Item) -> Bool {
+  claim if result and me.is_settling_up() { item_rules.is_out_for(item, me.id) }
+
   not (me.is_settling_up() or me.class.settling_ids.has(item.owner_id)) or item.is_out_for(me.id)
 }
 

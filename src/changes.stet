@@ -12,6 +12,7 @@ import ./updates
 pub fn save(edit db: State, edit tx: Tx, me: Parent, id: Str, item: Item) {
   claim db.items.differs_only_at(old db.items, (me.class_id, id))
     and (tx.user_id, tx.now) == (old tx.user_id, old tx.now)
+  claim identical(db.classes, old db.classes)
   claim db.items.row((me.class_id, id)) is some(row) and identical(row, Private(me.class_id, item))
 
   was = access.item_even_if_hidden(db, me, id) else panic("an item is read before it's saved")

@@ -154,6 +154,11 @@ pub fn Item.accept(edit self, request: Request, reply: Note) {
 pub fn Item.hand_over(edit self, request: Request, today: Date) {
   claim if item_rules.loans_end_in_time(old self) { item_rules.loans_end_in_time(self) }
   claim @loans.size > 0 and @loans[@loans.size - 1].borrower_id == request.parent_id
+  claim @loans.size == (old @loans).size + 1
+  spec givers_date = item_rules.due(old self)
+  claim if not (request.until < today or givers_date < today) {
+    item_rules.meets_request(@loans[(old @loans).size], request, givers_date, today)
+  }
 
   @loans.push(Loan { borrower_id: request.parent_id, since: today, until: @loan_end(request) })
   @take_off_board()
@@ -168,6 +173,7 @@ pub fn Item.come_home(edit self, today: Date) {
 // Every loan that would end sooner moves too, so that none outlasts the one it came from.
 pub fn Item.extend(edit self, until: Date) {
   claim if item_rules.loans_end_in_time(old self) { item_rules.loans_end_in_time(self) }
+  claim identical(self, Item { ..old self, terms: @terms, loans: @loans, is_wanted_back: false })
 
   @terms.back_by = later_of(@terms.back_by, until)
   @loans = @loans.map(loan => Loan { ..loan, until: later_of(loan.until, until) })

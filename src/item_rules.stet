@@ -60,16 +60,18 @@ pub fn receiver_confirmed(was: Item, now: Item, actor: Str) -> Bool {
 }
 
 // The chain grows by one loan at a time, which is confirmed by the parent that it was promised to.
-// It runs from today to the date that they asked for, or to the giver's own if that's sooner.
 pub fn loan_is_as_promised(was: Item, now: Item, occasion: Occasion) -> Bool {
-  Occasion { actor, today, .. } = occasion
   if now.loans.size <= was.loans.size { return true }
   :hand_over(promise) = was.plan else return false
-  (loan, asked_for) = (now.loans[was.loans.size], promise.request.until)
   now.loans.size == was.loans.size + 1
-    and promise.request.parent_id == actor
-    and loan.borrower_id == actor
-    and loan.until == (if asked_for < due(was) { asked_for } else { due(was) })
+    and promise.request.parent_id == occasion.actor
+    and meets_request(now.loans[was.loans.size], promise.request, due(was), occasion.today)
+}
+
+// A loan runs from today to the date that was asked for, or to the giver's own if that's sooner.
+pub fn meets_request(loan: Loan, request: Request, givers_date: Date, today: Date) -> Bool {
+  loan.borrower_id == request.parent_id
+    and loan.until == (if request.until < givers_date { request.until } else { givers_date })
     and loan.since == today
     and today <= loan.until
 }
@@ -125,13 +127,15 @@ fn request_is_over(request: Request, occasion: Occasion) -> Bool {
 fn offer_is_over(was: Item, now: Item, occasion: Occasion) -> Bool {
   is_recalled =
     occasion.actor == was.owner_id and now.is_wanted_back and was.plan is not :bring_home(_)
-  has_lost_a_parent = is_on_offer(was)
-    and not (occasion.parent_ids.has(was.owner_id) and occasion.parent_ids.has(holder(was)))
   now.plan is :keep
     and (now.loans.size != was.loans.size
       or is_recalled
       or offer_has_lapsed(was, occasion.today)
-      or has_lost_a_parent)
+      or (is_on_offer(was) and has_lost_a_parent(was, occasion.parent_ids)))
+}
+
+fn has_lost_a_parent(item: Item, parent_ids: [Text]) -> Bool {
+  not parent_ids.has(item.owner_id) or not parent_ids.has(holder(item))
 }
 
 // Otherwise a promise could be used twice, and the new holder could read the last one's messages.

@@ -11,6 +11,10 @@ import ./state { State }
 import ./updates
 
 export mutation leave(user: User, edit db: State, edit tx: Tx, class_id: Seen<Text>) {
+  claim if succeeds {
+    every id: Text { not db.is_tied_to(class_id.value, id, user.id) }
+  }
+
   me = access.parent(db, user.id, tx.now)
   class_id.check_unchanged(me.class_id)
   if item_out_for(db, me, me.id) is some(item) {
@@ -24,11 +28,12 @@ export mutation leave(user: User, edit db: State, edit tx: Tx, class_id: Seen<Te
 // The code changes too, or they could come straight back in.
 export mutation remove_parent(user: User, edit db: State, edit tx: Tx, id: Text) {
   // Nothing that a parent does can stop the organiser from removing them.
-  spec class = access.class_of(old db, user.id)?.1
   claim succeeds
-    == (class?.is_organiser(user.id) == true
+    == (access.class_of(old db, user.id) is some((_, was))
+      and was.is_organiser(user.id)
+      and not was.settling_ids.has(user.id)
       and id != user.id
-      and class?.parent_ids.has(id) == true)
+      and was.parent_ids.has(id))
 
   me = access.organiser(db, user.id, tx.now)
   if id == me.id { fail calls.invalid("To remove yourself, leave the class.") }
@@ -36,6 +41,7 @@ export mutation remove_parent(user: User, edit db: State, edit tx: Tx, id: Text)
   tx.allow_when_full()  // This may use the reserve that the server keeps for bans.
   var class = Class { ..me.class.without(id), code: class_code.from_secret(tx.new_id()) }
   if item_out_for(db, me, id) is not none { class.settling_ids.push(id) }
+  prove not class.parent_ids.has(id)
   clear_up_after(edit db, edit tx, me, id)
   db.classes.put(me.class_id, class)
 }
@@ -61,12 +67,23 @@ fn save_class(edit db: State, me: Parent, class: Class) {
 
 // The ids of all the class's items, newest first.
 fn item_ids(db: State, me: Parent) -> List<Text> {
+  claim every id: Text {
+    if db.items.row((me.class_id, id)) is not none { result.has(id) }
+  }
+
   db.items.all().under(me.class_id).reversed().keys().map(key => key.1)
 }
 
 // The newest item that's out, and that a parent owns or holds.
 fn item_out_for(db: State, me: Parent, parent_id: Str) -> Item? {
-  for id in item_ids(db, me) {
+  claim if result is none {
+    every id: Text { not db.is_out_for(me.class_id, id, parent_id) }
+  }
+
+  ids = item_ids(db, me)
+  for done, id in ids {
+    invariant every i in 0..done { not db.is_out_for(me.class_id, ids[i], parent_id) }
+
     item = access.item_even_if_hidden(db, me, id) else continue
     if item.is_out_for(parent_id) { return item }
   }
@@ -79,8 +96,11 @@ fn item_out_for(db: State, me: Parent, parent_id: Str) -> Item? {
 fn clear_up_after(edit db: State, edit tx: Tx, me: Parent, leaver_id: Str) {
   claim state.only_tidied(old db, db, me.class_id, leaver_id, me.today)
   claim (tx.user_id, tx.now) == (old tx.user_id, old tx.now)
+  claim every id: Text { not db.has_at_home(me.class_id, id, leaver_id) }
 
-  for id in item_ids(db, me) {
+  ids = item_ids(db, me)
+  for done, id in ids {
+    invariant every i in 0..done { not db.has_at_home(me.class_id, ids[i], leaver_id) }
     invariant state.only_tidied(old db, db, me.class_id, leaver_id, me.today)
     invariant (tx.user_id, tx.now) == (old tx.user_id, old tx.now)
 
@@ -91,6 +111,7 @@ fn clear_up_after(edit db: State, edit tx: Tx, me: Parent, leaver_id: Str) {
 fn clear_item(edit db: State, edit tx: Tx, me: Parent, leaver_id: Str, id: Str) {
   claim state.only_tidied(old db, db, me.class_id, leaver_id, me.today)
   claim (tx.user_id, tx.now) == (old tx.user_id, old tx.now)
+  claim not db.has_at_home(me.class_id, id, leaver_id)
 
   var item = access.item_even_if_hidden(db, me, id) else return
   if item.is_out_for(leaver_id) {

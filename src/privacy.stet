@@ -62,7 +62,7 @@ pub fn classmate_learns_no_more(
   is_kept: ProofOnly<Bool> = proof_only(if look_alike(user.id, a, b) { identical(first, second) })
 
   // The rest only guides the proof.
-  me = access.parent(with_a, user.id, now) catch _ { return is_kept }
+  me = access.parent_even_if_settling(with_a, user.id, now) catch _ { return is_kept }
   a_today = access.item_to(with_a, me, :look, asked_id) catch _ { return is_kept }
   if key.0 != me.class_id or key.1 != asked_id {
     proof cards_are_equal(with_a, db, me, asked_id, a_today, a_today)
@@ -81,7 +81,8 @@ pub fn classmate_learns_no_more(
   is_kept
 }
 
-// Adding or changing an item makes no difference to the reply to anyone outside its class.
+// Adding or changing an item makes no difference to the reply to anyone outside its class, unless
+// they're settling up with it.
 pub fn outsider_learns_nothing(
   user: User,
   edit db: State,
@@ -92,11 +93,50 @@ pub fn outsider_learns_nothing(
 ) -> ProofOnly<Bool> fails nothing {
   claim result
 
-  if db.classes.get(key.0)?.parent_ids.has(user.id) == true { return proof_only(true) }
+  if db.classes.get(key.0) is some(class)
+      and (class.parent_ids.has(user.id) or class.settling_ids.has(user.id)) {
+    return proof_only(true)
+  }
+
   first = reply_of(() => board.one(user, db, now, asked_id))
   db.put_item(key.0, key.1, item)
   second = reply_of(() => board.one(user, db, now, asked_id))
   proof_only(identical(first, second))
+}
+
+// To a parent who is settling up, any item but their unsettled ones might as well not exist. Nor
+// might a removed owner's item, to anyone but that owner and its holder.
+pub fn hidden_item_seems_missing(
+  user: User,
+  edit db: State,
+  now: Now,
+  asked_id: Text,
+  key: (Text, Text),
+  item: Item,
+) -> ProofOnly<Bool> fails nothing {
+  claim result
+
+  class = copy db.classes.get(key.0) else return proof_only(true)
+  is_hidden = (class.settling_ids.has(user.id) or class.settling_ids.has(item.owner_id))
+    and not item_rules.is_out_for(item, user.id)
+  if not is_hidden { return proof_only(true) }
+  db.items.remove(key)
+  without = copy db
+  db.put_item(key.0, key.1, item)
+  first = reply_of(() => board.one(user, without, now, asked_id))
+  second = reply_of(() => board.one(user, db, now, asked_id))
+  is_kept: ProofOnly<Bool> = proof_only(identical(first, second))
+
+  // The rest only guides the proof.
+  me = access.parent_even_if_settling(without, user.id, now) catch _ { return is_kept }
+  if key.0 == me.class_id and key.1 == asked_id {
+    prove first is :refused(_) and second is :refused(_)
+    return is_kept
+  }
+
+  other = access.item_to(without, me, :look, asked_id) catch _ { return is_kept }
+  proof cards_are_equal(without, db, me, asked_id, other, other)
+  is_kept
 }
 
 type Reply<E> = shown(Card) | refused(E)

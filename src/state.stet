@@ -416,11 +416,24 @@ spec fn is_void(request: Request, leaver_id: Str, today: Date) -> Bool {
   request.parent_id == leaver_id or request.until < today
 }
 
-// Whether a parent owns or holds the item that a class has under this id.
+// The item that a class has under this id.
+pub spec fn State.saved_item(self, class_id: Str, id: Str) -> Item? {
+  stored = try @items.row((class_id, id))
+  if stored.owner == class_id { copy opened(stored) } else { none }
+}
+
+// Whether a parent owns or holds that item.
 pub spec fn State.is_tied_to(self, class_id: Str, id: Str, parent_id: Str) -> Bool {
-  stored = @items.row((class_id, id)) else return false
-  stored.owner == class_id
-    and (opened(stored).owner_id == parent_id or item_rules.holder(opened(stored)) == parent_id)
+  item = @saved_item(class_id, id) else return false
+  item.owner_id == parent_id or item_rules.holder(item) == parent_id
+}
+
+pub spec fn State.is_out_for(self, class_id: Str, id: Str, parent_id: Str) -> Bool {
+  @saved_item(class_id, id) is some(item) and item_rules.is_out_for(item, parent_id)
+}
+
+pub spec fn State.has_at_home(self, class_id: Str, id: Str, parent_id: Str) -> Bool {
+  @saved_item(class_id, id) is some(item) and item.loans.is_empty() and item.owner_id == parent_id
 }
 
 fn opened(stored: Private<Item>) -> read Item {
