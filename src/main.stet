@@ -13,6 +13,8 @@ import server/http
 import server/private_rows
 import server/saved_state
 import ./access
+import ./changes
+import ./leaving
 import ./people
 import ./privacy  // so that it is proved
 import ./routes
@@ -24,6 +26,17 @@ claim never uses private_rows.read_as except [
   state.State.invariants,
   access.class_item,
   access.own_update,
+]
+
+// Any other code gets its items from `access.items` or `access.item_to`, which leave out hidden
+// ones.
+claim never uses access.class_item except [
+  access.items,
+  access.item_to,
+  changes.save,
+  leaving.leave,
+  leaving.remove_parent,
+  leaving.settle,
 ]
 
 fn main() {
