@@ -1,7 +1,7 @@
 # Notes
 
 ## Open questions
-None.
+- **Should a class have a size limit?** None is given, so it has none. But a removal rewrites every item that the parent has asked for, so strangers with dozens of accounts can make it slow for everyone, or too large for a small server's memory (README.md, Limits). A server whose memory they've filled can refuse it too. A limit on a class's parents, or on each one's requests, would bound that.
 
 ## Rules that always hold
 Lending
