@@ -157,6 +157,19 @@ test "a removed owner's item is between them and its holder, and goes once it's 
   })
 }
 
+test "a removed owner and a removed holder both hear that their item is late" {
+  play(() => {
+    (ann, _, _, xan, yul) = class_of_five()
+    hand(lend(xan, "Junk"), xan, yul, day(3, 2))
+    removes(ann, "Yul")
+    removes(ann, "Xan")
+    wait(50h)
+    expect told(yul).last() == "“Junk” was due back with Xan on March 2."
+    expect told(xan).last() == "“Junk” was due back on March 2, and is still with Yul."
+    expect told(ann).is_empty()
+  })
+}
+
 test "a removed parent is settling up until their last item is home, across a restart" {
   play(() => {
     (ann, bo, cy, _, _) = class_of_five()
