@@ -212,6 +212,7 @@ pub fn Item.drop_lapsed(edit self, today: Date) {
 
   claim every it in @requests { (old @requests).has(it) and today <= it.until }
   claim is_late or every it in old @requests { @requests.has(it) or it.until < today }
+  claim is_late or item_rules.only_lapsed_are_gone(old @requests, @requests, today)
 
   @requests.retain(request => request.until >= today)
   if @plan is :hand_over(promise) and @loan_end(promise.request) < today { @plan = :offer }

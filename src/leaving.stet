@@ -21,8 +21,10 @@ export mutation leave(user: User, edit db: State, edit tx: Tx, class_id: Seen<Te
     fail calls.invalid("{news.quoted_name(item)} has to be back with its owner first.")
   }
 
+  class = me.class.without(me.id)
+  prove not class.parent_ids.has(me.id)
   clear_up_after(edit db, edit tx, me, me.id)
-  save_class(edit db, me, me.class.without(me.id))
+  save_class(edit db, me, class)
 }
 
 // The code changes too, or they could come straight back in.
