@@ -1,7 +1,8 @@
 # Notes
 
 ## Open questions
-- **Should a class have a size limit?** None is given, so it has none. But a removal rewrites every item that the parent has asked for, so strangers with dozens of accounts can make it slow for everyone, or too large for a small server's memory (README.md, Limits). A server whose memory they've filled can refuse it too. A limit on a class's parents, or on each one's requests, would bound that.
+- **Does leaving a line and joining it again earn a second turn in the same offer?** It doesn't today, since two parents could then keep an offer from everyone else for good. They wait for the next offer.
+- **Does having 20 requests count as "can't ask just now"?** It doesn't today: only the item's state opens its line. The limit also holds during a turn, so that parent has to withdraw another request first.
 
 ## Rules that always hold
 Lending
@@ -20,8 +21,15 @@ Lending
 - An item never changes owner or class. Only its owner describes or removes it, and it can't be removed while it's out. A removed owner's item goes, with its history, once they confirm that it's home.
 - Nobody leaves a class by choice while they hold someone's item or one of theirs is out.
 
+Lines
+- Turns go in the order that parents joined, and during one nobody else can ask for the item or be promised it.
+- Each parent in line gets one turn in an offer. Once all have had theirs, the offer is open to all, and stays so. New conditions or more time don't restart it.
+- Nobody is overtaken. A parent joins at the back, by their own choice, and has one place. An item's owner and holder have none.
+- A parent loses their place only by leaving the line or the class, being removed, receiving the item, or letting their turn run out while the offer goes on. A line closes only if its item goes or its owner is removed.
+- Only an item's owner and holder are shown who else is in its line, or whose turn it is. Someone who is settling up sees and hears nothing of any line.
+
 Removing a parent
-- Nothing that a parent does can stop the organiser from removing them.
+- Nothing that a parent does within the limits below can stop the organiser from removing them.
 - A removed parent who holds someone's item, or has one of their own out, is *settling up*, and those are their *unsettled* items. When the last is home, they're a parent with no class.
 - A removed parent learns nothing new of the class, and changes nothing in it, beyond their unsettled items.
 - Removing a parent never changes who holds an item that's out, or its dates, or its chain.
@@ -30,8 +38,8 @@ Removing a parent
 Who may see and do what
 - **A visitor** can only sign in or create an account.
 - **A parent with no class** can start one, or join one with its code, whoever they are. They see nothing of any class, and nor do the parents of another class.
-- **A parent in a class** sees its code, the others' names, and each item with its owner, its conditions and who has it now. They can lend their own things, and ask for what's on offer. But a removed owner's item is seen only by that owner and its holder.
-- **A parent who is settling up** sees their unsettled items as before, the class's name and their own updates, and nothing else of it. They're off its list of parents, and never become its organiser. They can't list or ask for anything, or start or join a class.
+- **A parent in a class** sees its code, the others' names, and each item with its owner, its conditions and who has it now. They see how many are waiting for it, their own place, and whether it's being kept for someone. They can lend their own things, ask for what's on offer, and join the line for what they can't ask for. But a removed owner's item is seen only by that owner and its holder.
+- **A parent who is settling up** sees their unsettled items as before but for their lines, the class's name and their own updates, and nothing else of it. They're off its list of parents, and never become its organiser. They can't list or ask for anything, or start or join a class.
 - **A holder** sees where the item goes next, and who is asking for it. What an asker and the holder write to each other is for those two alone.
 - **A borrower** also sees the chain of hands since the item last left home, until it's home again.
 - **An owner** sees every chain that their item has ever been through.
@@ -44,9 +52,15 @@ Who may see and do what
 - An item goes straight home after an onward loan, and never back up the chain.
 - A return date is today or later, and at most three years away.
 - An asker may choose an earlier date than the one on offer. That then limits every later loan in the chain.
-- An offer, a request or a promise lapses once its date has passed.
+- An offer, a request or a promise lapses once its date has passed, and its asker is told at the class's midnight, or when the server next starts. That includes any that lapsed before such updates were sent.
 - An item that's promised takes no new requests. Earlier ones wait in case the promise falls through.
-- A decision about an item is refused if the screen that it came from is out of date, as when a request has arrived since. Saying yes or no to one parent depends only on that parent's request.
+- A decision about an item is refused if the screen that it came from is out of date, as when a request has arrived since. Saying yes or no to one parent depends only on that parent's request. Of a line, only the decider's own turn counts.
+- A parent has until the end of the second day after being told of their turn, or of the offer if that's sooner, and is shown the sooner date. Once they ask, the turn lasts as long as their request or promise.
+- A turn counts on the Borrowing tab while the next move is that parent's, so not while they wait for an answer.
+- A parent who joins a line while turns are going gets one in that offer. One who joins after it has opened to all waits for the next.
+- A parent keeps their place if they say "Not this time", withdraw or are turned down, if their request or promise lapses or is called off, or if the offer ends before their time does, or with it. The next turn begins at once.
+- Leaving a line during one's turn ends its request or promise. At any other time, a request stays.
+- The holder is told when an empty line gets a parent. A parent in line is told when their turn begins, even if a removal of their own began it, when it runs out, when the offer ends during it, and when the line closes.
 - An owner can confirm that an item is home at any time, even if its holder forgot to say that they were bringing it. Nobody else can, even if the owner is gone or unwilling.
 - A disabled parent's things stay until the organiser removes that parent, and a disabled organiser stays the organiser.
 - More time goes to every loan in the current chain that would end sooner, even one that's over, and ends the owner's request to have the item back early.
@@ -54,8 +68,9 @@ Who may see and do what
 - An unsettled item's holder can say that they're bringing it home, or take that back, and a removal leaves that as it was. Its owner can describe it, give more time, ask for it back and confirm that it's home. Both get its updates and reminders.
 - A removal sends an update for each item that it leaves to be settled: to the removed parent, and to the other of its owner and holder if they're still in the class. Its askers are told that it isn't coming. Nobody is told of their own doing, so the organiser isn't.
 - Once everyone has left a class, its code stops working. Anyone who is settling up with it still can.
-- A holder is told whenever someone else ends a request or a promise, including by removing the asker from the class. Nobody is told when one lapses.
+- A holder is told whenever someone else ends a request or a promise, including by removing the asker from the class. They aren't told when one lapses.
 - Each parent keeps their latest 100 updates. Each is also emailed, unless they turn that off. But one parent's doings send another at most 100 emails in 24 hours, counted afresh after a restart. Reminders aren't limited.
-- A holder is reminded on the morning three days before their date, if they have the item by then, and they and the owner are told the day after it.
-- A parent can have up to 50 items.
+- A holder is reminded on the morning three days before their date, if they have the item by then, and they and the owner are told the day after it. If it's promised, the first of those says to whom.
+- A promised parent who hasn't confirmed is reminded once, at 9 am two days after the day of the yes. Promises from before there were such reminders get none.
+- A parent can have up to 50 items, 20 open requests counting promises, and 20 places in lines. A class can have 100 parents, not counting those who are settling up. Whatever is already over a limit stays.
 - An item can be lent 500 times in all. After that, anyone who asks for it is told so, and its owner has to list it afresh.
