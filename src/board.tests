@@ -29,6 +29,16 @@ test "the board lists what's on offer, newest first, and can be searched and fil
   })
 }
 
+test "a tile that I've asked for gives my own date, and counts the weeks to it" {
+  play(() => {
+    (_, bo, cy, id) = class_with_sling()
+    asks(bo, id, day(3, 22))
+    parts = css(".tile p, .tile .time-left")
+    expect bo.open_tab("/").texts(parts) == ["Ann's · until Mar 22", "3 weeks left"]
+    expect cy.open_tab("/").texts(parts) == ["Ann's · until Jun 1", "3 months left"]
+  })
+}
+
 test "each empty screen says what to do" {
   play(() => {
     tab = founder("Ann").open_tab("/")

@@ -42,6 +42,7 @@ pub data Card {
   chain: List<Hand>,
   past_chains: List<List<Hand>>,  // newest first
   needs_me: Bool,
+  is_unsettled: Bool,
   today: Date,
   allowed: List<Action>,
 }
@@ -54,6 +55,7 @@ pub fn card(db: State, me: Parent, id: Str, item: Item) -> Card {
     chain: if access.may_see_chain(me, item) { chain(db, me, item.loans, none) } else { [] },
     past_chains: past_chains(db, me, item),
     needs_me: item.is_waiting_for(me.id, me.today),
+    is_unsettled: access.is_unsettled(me, item),
     today: me.today,
     allowed: access.allowed(me, item),
   }

@@ -28,6 +28,10 @@ test "the owner sees the whole chain of hands, drawn to scale, and keeps it afte
       "by Mar 8",
     ]
 
+    expect cy.open_tab("/items/{id}").texts(css(".chain strong"))
+      == ["Lent by Ann", "Bo", "You have it now", "Home to Ann"]
+    expect bo.open_tab("/items/{id}").texts(css(".chain strong"))[1..3] == ["You", "Cy has it now"]
+
     expect tab.is_visible("Home by March 11, 2027")
     expect tab.has_text(css(".tag small"), "This loan ends sooner, on March 8, 2027.")
 

@@ -302,6 +302,7 @@ test "a removed holder's page turns to what has still to go home" with test_tabs
     tab.click("Settling up")
     tab.click("Sling")
     expect_next_step(tab, "Next: back to Ann by May 1", "It can only go home now.")
+    expect tab.texts(css(".tag li"))[1] == "No passing on for now: it can only go home"
     expect tab.texts(css(".next-step button")) == ["Give it back"]
     tab.click("Give it back")
     tab.click("Tell Ann")
@@ -309,6 +310,8 @@ test "a removed holder's page turns to what has still to go home" with test_tabs
     welcomes(ann, sling)
     expect becomes_true(10s, () => tab.is_visible("Find your class"))
     expect tab.is_visible("Board")
+    organiser.visit("/items/{sling}")
+    expect organiser.is_visible("Can be passed on within the class")
   })
 }
 

@@ -14,7 +14,7 @@ pub view TimeLeftBadge(card: Card) {
 }
 
 // Someone who has asked for a shorter loan counts down to their own date.
-fn date_for_me(card: Card) -> time.Date {
+pub fn date_for_me(card: Card) -> time.Date {
   if card.item.handover is some(handover) and handover.receiver.is_me { return handover.until }
   card.item.asks.first_where(ask => ask.parent.is_me)?.until else card.item.due
 }

@@ -58,9 +58,7 @@ view HandLink(hand: Hand, scale: Scale, today: Date) {
   <li class.current={hand.gave_up_on is none}>
     <Avatar name={hand.parent.name}/>
     <div class="who">
-      <strong>
-        {hand.parent.name} if hand.gave_up_on is none { " has it now" }
-      </strong>
+      <strong>{title_of(hand)}</strong>
       <small>"{time_held(hand, today)} · lent until {wording.day(hand.until, today)}"</small>
     </div>
     <div class="track" aria-hidden="true">
@@ -77,6 +75,15 @@ view HandLink(hand: Hand, scale: Scale, today: Date) {
       ></i>
     </div>
   </li>
+}
+
+fn title_of(hand: Hand) -> Text {
+  match (hand.parent.is_me, hand.gave_up_on is none) {
+    (true, true) => "You have it now"
+    (true, false) => "You"
+    (false, true) => "{hand.parent.name} has it now"
+    (false, false) => hand.parent.name
+  }
 }
 
 fn time_held(hand: Hand, today: Date) -> Text {

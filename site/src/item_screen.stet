@@ -32,7 +32,7 @@ view ItemScreen(id: Text) at "/items/{id}" in Shell {
     </div>
     <div class="panels">
       <NextStepPanel card={@card}/>
-      <ConditionsTag item={@card.item}/>
+      <ConditionsTag item={@card.item} is_unsettled={@card.is_unsettled}/>
       <ChainOfHands card={@card}/>
       <PastChains card={@card}/>
     </div>
@@ -68,14 +68,16 @@ view Message(from: Person, text: Str) {
 }
 
 // This looks like a luggage tag, since it goes wherever the item does.
-view ConditionsTag(item: Summary) {
+view ConditionsTag(item: Summary, is_unsettled: Bool) {
   <aside class="tag">
     <h2>
       if item.owner.is_me { "Your conditions" } else { "{item.owner.name}'s conditions" }
     </h2>
     <ul>
       <li><Icon name={icons.calendar_heart}/>"Home by {locale.date(item.terms.back_by, :long)}"</li>
-      if item.terms.may_pass_on {
+      if item.terms.may_pass_on and is_unsettled {
+        <li><Icon name={icons.house}/>"No passing on for now: it can only go home"</li>
+      } else if item.terms.may_pass_on {
         <li><Icon name={icons.repeat}/>"Can be passed on within the class"</li>
       } else {
         <li><Icon name={icons.house}/>"No passing on: straight home afterwards"</li>
