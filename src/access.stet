@@ -83,11 +83,17 @@ pub fn class_with_code(db: State, typed: Str) -> (Text, Class) {
 
 // ## Items
 
-// Returns none if the item is another class's.
-pub fn class_item(me: Parent, stored: Private<Item>) -> Item? {
+// Returns none if the item is another class's. This still has whatever has lapsed since it was saved.
+pub fn item_as_saved(me: Parent, stored: Private<Item>) -> Item? {
   claim if result is not none { stored.owner == me.class_id }
 
-  var item = copy try stored.read(private_rows.read_as(me.class_id))
+  copy try stored.read(private_rows.read_as(me.class_id))
+}
+
+fn class_item(me: Parent, stored: Private<Item>) -> Item? {
+  claim if result is not none { stored.owner == me.class_id }
+
+  var item = try item_as_saved(me, stored)
   item.drop_lapsed(me.today)
   item
 }

@@ -4,6 +4,7 @@ import server/private_rows { Private }
 import ./access { Parent }
 import ./account
 import ./item { Item }
+import ./lapses
 import ./news { Change }
 import ./reminders
 import ./state { State }
@@ -15,9 +16,21 @@ pub fn save(edit db: State, edit tx: Tx, me: Parent, id: Str, item: Item) {
   claim identical(db.classes, old db.classes)
   claim db.items.row((me.class_id, id)) is some(row) and identical(row, Private(me.class_id, item))
 
-  was = access.item_even_if_hidden(db, me, id) else panic("an item is read before it's saved")
+  was = catch_up(edit db, edit tx, me, id)
   db.put_item(me.class_id, id, item)
   follow_up(edit db, edit tx, me, id, was, item)
+}
+
+// Tells of whatever has lapsed since the item was saved, and returns it as it stands today.
+fn catch_up(edit db: State, edit tx: Tx, me: Parent, id: Str) -> Item {
+  claim identical(db.items, old db.items) and (tx.user_id, tx.now) == (old tx.user_id, old tx.now)
+
+  stored = db.items.get((me.class_id, id)) else panic("an item is read before it's saved")
+  saved = access.item_as_saved(me, stored) else panic("it's this class's")
+  var item = saved
+  item.drop_lapsed(me.today)
+  updates.post(edit db, edit tx, id, news.of_lapses(me.class, saved, item))
+  item
 }
 
 fn follow_up(edit db: State, edit tx: Tx, me: Parent, id: Str, was: Item, item: Item) {
@@ -26,6 +39,7 @@ fn follow_up(edit db: State, edit tx: Tx, me: Parent, id: Str, was: Item, item: 
   who = account.name_of(db, me.id)
   change = Change { was, now: item, actor_id: me.id, who, today: me.today }
   updates.post(edit db, edit tx, id, change.news(db))
+  lapses.schedule(edit db, me, id, item)
   if (item.holder_id(), item.due()) != (was.holder_id(), was.due()) {
     reminders.schedule(edit db, me, tx.now, id, item)
   }
@@ -33,6 +47,7 @@ fn follow_up(edit db: State, edit tx: Tx, me: Parent, id: Str, was: Item, item: 
 
 // Anyone who was asking for the item hears just as if it had been taken off the board.
 pub fn remove(edit db: State, edit tx: Tx, me: Parent, id: Str, item: Item) {
+  _ = catch_up(edit db, edit tx, me, id)
   db.items.remove((me.class_id, id))
   follow_up(edit db, edit tx, me, id, item, Item { ..item, plan: :keep, requests: [] })
 }

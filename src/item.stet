@@ -100,6 +100,13 @@ pub fn Item.loan_end(self, request: Request) -> Date {
   if request.until < @due() { request.until } else { @due() }
 }
 
+// The last day before something lapses that a parent has to be told of.
+pub fn Item.next_deadline(self) -> Date? {
+  var days = @requests.map(request => @loan_end(request))
+  if @plan is :hand_over(promise) { days.push(@loan_end(promise.request)) }
+  days.min()
+}
+
 // A holder is nudged from this many days before their date.
 pub const days_of_warning = 3
 

@@ -183,6 +183,12 @@ pub fn chain_is_kept(was: Item, now: Item) -> Bool {
     and now.loans.is_empty()
 }
 
+// Nothing is added to the item, and nothing changes but who is after it.
+pub fn only_drops(was: Item, now: Item) -> Bool {
+  now == Item { ..was, plan: now.plan, requests: now.requests }
+    and now.requests.all(request => was.requests.has(request))
+}
+
 pub fn goes_no_further(was: Item, now: Item) -> Bool {
   now.loans.size <= was.loans.size and (is_on_offer(was) or not is_on_offer(now))
 }

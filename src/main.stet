@@ -14,6 +14,7 @@ import server/private_rows
 import server/saved_state
 import ./access
 import ./changes
+import ./lapses
 import ./leaving
 import ./people
 import ./privacy  // so that it is proved
@@ -24,16 +25,17 @@ import ./state { database }
 claim never uses private_rows.read_as except [
   state.State.rules,
   state.State.invariants,
-  access.class_item,
+  access.item_as_saved,
   access.own_update,
 ]
 
 // Any other code gets its items from `access.items` or `access.item_to`, which leave out hidden
 // ones.
-claim never uses access.class_item except [
+claim never uses access.item_as_saved except [
   access.items,
   access.item_to,
   changes.save,
+  changes.remove,
   leaving.leave,
   leaving.remove_parent,
   leaving.settle,
@@ -49,6 +51,7 @@ fn main() {
     // After a deploy, a returning visitor then downloads only what has changed in the scripts.
     earlier_pages.remember(edit page, database.upload_folder().path)
     people.add_first_admin()
+    lapses.schedule_old_items()
 
     // Up to four cores serve requests. They share what's provided above, and each has its own
     // copy of anything that's created inside this call (stet doc SERVICE.cores).

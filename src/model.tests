@@ -105,6 +105,8 @@ fn Model.can_see(self, who: Str) -> Bool {
 
 fn Model.is_asking(self, who: Str) -> Bool { @sling.asks.any(wish => wish.who == who) }
 
+fn Model.has_asked(self, who: Str) -> Bool { @is_asking(who) or @sling.promised?.who == who }
+
 fn Model.is_free_to_go(self, who: Str) -> Bool {
   @holder() == "ann" or (who != "ann" and who != @holder())
 }
@@ -242,7 +244,7 @@ fn Sight.without_chains(self) -> Sight {
 // Whether a parent gets an update when someone else's move leads to `next`.
 pub fn Model.tells(self, next: Model, who: Str) -> Bool {
   (was, now) = (@sling, next.sling)
-  is_asker = @is_asking(who) or was.promised?.who == who
+  is_asker = @has_asked(who)
   if next.settling.size > @settling.size {
     return is_asker or (@parents.has(who) and (who == "ann" or who == @holder()))
   }
@@ -256,6 +258,11 @@ pub fn Model.tells(self, next: Model, who: Str) -> Bool {
   if was.promised?.who == who { return now.promised?.who != who }
   has_new_terms = (was.back_by, was.may_pass_on) != (now.back_by, now.may_pass_on)
   @is_asking(who) and (not next.is_asking(who) or (@holder() == "ann" and has_new_terms))
+}
+
+// Whether a parent gets an update as midnight leads to `next`.
+pub fn Model.tells_overnight(self, next: Model, who: Str) -> Bool {
+  @has_asked(who) and not next.has_asked(who)
 }
 
 fn Model.holders_concerns(self) -> (Text, Int, Bool, List<Wish>, Wish?) {

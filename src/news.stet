@@ -39,6 +39,21 @@ pub fn of_removal(db: State, class: Class, item: Item, removed_id: Str) -> List<
   all
 }
 
+// The news of what time alone has done to an item. Anyone who has since left the class isn't told.
+pub fn of_lapses(class: Class, was: Item, now: Item) -> List<News> {
+  name = quoted_name(now)
+  all = was.asker_ids().filter(id => not now.is_wanted_by(id)).map(id => News {
+    to: id,
+    text: if was.is_promised_to(id) {
+      "The promise of {name} to you has lapsed."
+    } else {
+      "Your request for {name} has lapsed."
+    },
+  })
+
+  all.filter(news => class.parent_ids.has(news.to))
+}
+
 // A date, with its year unless that's this year.
 pub fn day(date: Date, today: Date) -> Text {
   month_and_day: Text = "{time.month_names[date.month - 1]} {date.day}"

@@ -8,6 +8,7 @@ import ./board
 import ./borrowing
 import ./classes
 import ./holding
+import ./lapses
 import ./leaving
 import ./owning
 import ./people
@@ -44,6 +45,7 @@ pub fn add(edit router: backend.Router) {
   router.background(() => account_mail.send_links(database))
   router.background(() => update_mail.send_all())
   router.background(() => reminders.send_all())
+  router.background(() => lapses.save_all())
 }
 
 // Says who sent each request.

@@ -106,10 +106,26 @@ fn walk(seed: u64, length: Int) -> List<Point> {
 
     chosen = choices[0]
     (db, model) = (copy chosen.db, chosen.model)
-    if rng.below(4) == 0 { model.pass_a_day() }
+    if rng.below(4) == 0 { pass_a_day(edit db, edit model) }
   }
 
   passed
+}
+
+// Runs the job that's due at midnight, if there is one.
+fn pass_a_day(edit db: State, edit model: Model) {
+  (before, yesterday) = (copy db, copy model)
+  model.pass_a_day()
+  key: (Text, Text) = ("yoga", "sling")
+  var tx = saved_state.fake_tx("", date(model.today).start_of_day())
+  if db.lapses.get(key) is some(lapse) and lapse.at <= tx.now { lapses.save(edit db, edit tx, key) }
+  saved_state.run_rules(before, db, edit tx)
+  expect tx.broken_rule is none
+  for parent in everyone {
+    expect card(db, model, parent).map(sight) == model.sight(parent)
+    expect (parent, newest_update(db, parent) != newest_update(before, parent))
+      == (parent, yesterday.tells_overnight(model, parent))
+  }
 }
 
 fn first_day() -> (State, Model) {

@@ -28,6 +28,14 @@ pub ReminderIndexes is store.Indexes<Text, Reminder> {
   fn add_keys(edit self, _item_id: Text, reminder: Reminder) { @due.add(reminder.at) }
 }
 
+// When something about an item next lapses.
+pub data Lapse { at: Moment }
+pub data LapseIndexes { due: store.Due }
+
+pub LapseIndexes is store.Indexes<(Text, Text), Lapse> {
+  fn add_keys(edit self, _key: (Text, Text), lapse: Lapse) { @due.add(lapse.at) }
+}
+
 pub type State {
   // By user id. Show these to others, and not email addresses.
   pub names: store.Table<Text, UserName> = store.Table(),
@@ -42,6 +50,10 @@ pub type State {
 
   // By item id.
   pub reminders: store.Table<Text, Reminder, store.InMemory, ReminderIndexes> = store.Table(),
+
+  // By class id and item id.
+  pub lapses: store.Table<(Text, Text), Lapse, store.InMemory, LapseIndexes> = store.Table(),
+  pub has_scheduled_lapses: Bool = false,  // for the items of earlier releases
 }
 
 pub State is store.Tables
@@ -79,7 +91,16 @@ pub State is saved_state.Stored {
   // nothing is saved. To add a rule, copy one of these, and test it in state.tests.
   fn rules(before: State, after: State, edit tx: saved_state.Tx) {
     // A new table won't compile until it's listed here. Give it a rule, or write `name: _`.
-    State { names, classes, items, updates: _, inboxes: _, reminders: _ } = after
+    State {
+      names,
+      classes,
+      items,
+      updates: _,
+      inboxes: _,
+      reminders: _,
+      lapses: _,
+      has_scheduled_lapses: _,
+    } = after
 
     only_own_name = names.all_changes(before.names, (member_id, _, _) => member_id == tx.user_id)
     tx.guard_rule(
@@ -136,11 +157,16 @@ pub State is saved_state.Stored {
     kept_empty = tx.keeps_rule("nobody joins a class that everyone has left", stays_empty)
     proved require kept_empty
 
-    own_class = items.all_changes(before.items, (key, was, _) => {
+    own_class = items.all_changes(before.items, (key, was, now) => {
       is_theirs_to_settle = before.settling_ids(key.0).has(actor)
         and was is some(earlier)
         and item_rules.is_out_for(opened(earlier), actor)
-      before.parent_ids(key.0).has(actor) or is_theirs_to_settle
+
+      // The rules below let the server drop only what has lapsed.
+      is_clearing_lapses = actor.is_empty()
+        and (was, now) is (some(a), some(b))
+        and item_rules.only_drops(opened(a), opened(b))
+      before.parent_ids(key.0).has(actor) or is_theirs_to_settle or is_clearing_lapses
     })
 
     kept_class =

@@ -86,6 +86,16 @@ test "only a class's parents change its items" {
   ) == "only a class's parents change its items, but to settle up"
 }
 
+test "the server itself drops only what has lapsed" {
+  var sling = sling_with_bo()
+  sling.requests.push(request_by("di", day(3, 31)))
+  expect broken_by_edit(sling, "", it => it.drop_lapsed(day(4, 1))) is none
+  expect broken_by_edit(sling, "", it => it.requests.clear()) is not none
+  expect broken_by_edit(sling, "", it => it.take_off_board()) is not none
+  expect broken_by_edit(sling, "", it => it.requests.push(request_by("", day(4, 1)))) is not none
+  expect broken_rule(state_with(sling), "", db => db.items.remove(("yoga", "sling"))) is not none
+}
+
 test "no loan ends later than the one it came from" {
   rule = "no loan ends later than the one it came from"
   sling = promised_to_cy(until: day(5, 2))
