@@ -43,6 +43,8 @@ fn follow_up(edit db: State, edit tx: Tx, me: Parent, id: Str, was: Item, item: 
   if (item.holder_id(), item.due()) != (was.holder_id(), was.due()) {
     reminders.schedule(edit db, me, tx.now, id, item)
   }
+
+  reminders.follow_promise(edit db, me, id, was, item)
 }
 
 // Anyone who was asking for the item hears just as if it had been taken off the board.

@@ -1,5 +1,5 @@
 import server/scenarios { TestClient, kill, start, wait }
-import ./borrowing { class_with_sling, hand }
+import ./borrowing { asks, class_with_sling, confirms, hand, says_yes }
 import ./holding { relists }
 import ./item { day }
 import ./main { play }
@@ -47,5 +47,57 @@ test "nobody is reminded once the item is home, or its date has moved" {
     )
     wait(130h)
     expect reminded(bo).is_empty() and reminded(ann).is_empty()
+  })
+}
+
+test "a holder's reminder names the parent that they've promised it to" {
+  play(() => {
+    (ann, bo, cy, id) = class_with_sling()
+    hand(id, ann, bo, day(3, 5))
+    relists(bo, id)
+    asks(cy, id, day(3, 5))
+    says_yes(bo, id)
+    wait(25h)
+    expect reminded(bo)
+      == ["“Sling” is due back with Ann by March 5. You've promised it to Cy, who has it next."]
+  })
+}
+
+fn nudges(parent: TestClient) -> Int {
+  told(parent).count(text => text == "Has Ann handed you “Sling”? Confirm once it's in your hands.")
+}
+
+test "a promised parent is reminded once, on the second morning after the yes" {
+  play(() => {
+    (ann, bo, cy, id) = class_with_sling()
+    asks(cy, id, day(5, 1))
+    asks(bo, id, day(5, 1))
+    says_yes(ann, id)
+    wait(47h)
+    cy.send(Server.borrowing.withdraw(seen_by(cy, id)))
+    expect nudges(bo) == 0
+    wait(1h)
+    expect nudges(bo) == 1
+    ann.send(Server.holding.call_off(seen_by(ann, id)))
+    asks(cy, id, day(5, 1))
+    says_yes(ann, id)
+    wait(130h)
+    expect (nudges(bo), nudges(cy)) == (1, 1)
+  })
+}
+
+test "nobody is reminded of a promise that was met, was called off or has lapsed" {
+  way = each(0..3)
+  play(() => {
+    (ann, bo, _, id) = class_with_sling()
+    asks(bo, id, day(3, 3))
+    says_yes(ann, id)
+    if way == 0 { confirms(bo, id) }
+    if way == 1 { ann.send(Server.holding.call_off(seen_by(ann, id))) }
+    if way == 2 { kill() }
+    wait(72h)
+    if way == 2 { start([]) }
+    wait(1h)
+    expect nudges(bo) == 0
   })
 }

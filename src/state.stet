@@ -50,6 +50,8 @@ pub type State {
 
   // By item id.
   pub reminders: store.Table<Text, Reminder, store.InMemory, ReminderIndexes> = store.Table(),
+  pub promise_reminders: store.Table<Text, Reminder, store.InMemory, ReminderIndexes> =
+    store.Table(),
 
   // By class id and item id.
   pub lapses: store.Table<(Text, Text), Lapse, store.InMemory, LapseIndexes> = store.Table(),
@@ -98,6 +100,7 @@ pub State is saved_state.Stored {
       updates: _,
       inboxes: _,
       reminders: _,
+      promise_reminders: _,
       lapses: _,
       has_scheduled_lapses: _,
     } = after
