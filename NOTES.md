@@ -60,13 +60,13 @@ Who may see and do what
 - A parent who joins a line while turns are going gets one in that offer. One who joins after it has opened to all waits for the next.
 - A parent keeps their place if they say "Not this time", withdraw or are turned down, if their request or promise lapses or is called off, or if the offer ends before their time does, or with it. The next turn begins at once.
 - Leaving a line during one's turn ends its request or promise. At any other time, a request stays.
-- The holder is told when an empty line gets a parent. A parent in line is told when their turn begins, even if a removal of their own began it, when it runs out, when the offer ends during it, and when the line closes.
+- The holder is told when an empty line gets a parent. A parent in line is told when their turn begins, when it runs out, when the offer ends during it, and when the line closes, even by a removal that they made themselves.
 - An owner can confirm that an item is home at any time, even if its holder forgot to say that they were bringing it. Nobody else can, even if the owner is gone or unwilling.
 - A disabled parent's things stay until the organiser removes that parent, and a disabled organiser stays the organiser.
 - More time goes to every loan in the current chain that would end sooner, even one that's over, and ends the owner's request to have the item back early.
 - When a parent leaves a class or is removed, their items at home, those items' histories, their requests and the promises made to them go too. Removing someone also changes the class's code.
 - An unsettled item's holder can say that they're bringing it home, or take that back, and a removal leaves that as it was. Its owner can describe it, give more time, ask for it back and confirm that it's home. Both get its updates and reminders.
-- A removal sends an update for each item that it leaves to be settled: to the removed parent, and to the other of its owner and holder if they're still in the class. Its askers are told that it isn't coming. Nobody is told of their own doing, so the organiser isn't.
+- A removal sends an update for each item that it leaves to be settled: to the removed parent, and to the other of its owner and holder if they're still in the class. Its askers are told that it isn't coming. Nobody is told of their own doing, so the organiser isn't, but for news of their own place in a line.
 - Once everyone has left a class, its code stops working. Anyone who is settling up with it still can.
 - A holder is told whenever someone else ends a request or a promise, including by removing the asker from the class. They aren't told when one lapses.
 - Each parent keeps their latest 100 updates. Each is also emailed, unless they turn that off. But one parent's doings send another at most 100 emails in 24 hours, counted afresh after a restart. Reminders aren't limited.

@@ -155,6 +155,8 @@ pub type Action =
   | welcome_home
   | extend
   | recall
+  | join_line
+  | leave_line
 
 // What a parent is to an item. The `receiver` is the one that it's promised to.
 type Part = owner_at_home | owner_waiting | borrower | receiver | classmate
@@ -198,6 +200,11 @@ spec fn may(me: Parent, action: Action, item: Item) -> Bool {
       and me.today <= item_rules.due(item)
     :bring_home => is_borrower and not is_promised
     :welcome_home | :extend | :recall => is_owner and is_out
+    :join_line => not is_owner
+      and not is_borrower
+      and not item.line.parent_ids.has(me.id)
+      and item.plan is not :offer
+    :leave_line => not is_owner and not is_borrower and item.line.parent_ids.has(me.id)
   }
 }
 
@@ -214,7 +221,13 @@ fn refusal(me: Parent, action: Action, item: Item) -> Str? {
     return "It can only go home now."
   }
 
-  if action is :pass_on { refusal_to_pass_on(item, me.today) } else { none }
+  match action {
+    :pass_on => refusal_to_pass_on(item, me.today)
+    :join_line if item.line.has(me.id) => "You're already in its line."
+    :join_line if item.stage() is :on_offer => "You can ask for it now."
+    :leave_line if not item.line.has(me.id) => "You aren't in its line."
+    else => none
+  }
 }
 
 fn refusal_to_pass_on(item: Item, today: Date) -> Str? {
@@ -264,6 +277,10 @@ table refusal_for(action: Action, who: Part, stage: Stage) -> Str? {
   :welcome_home or :extend or :recall | :owner_waiting                   | _         => none
   :welcome_home or :extend or :recall | :owner_at_home                   | _         => "It's already back with you."
   :welcome_home or :extend or :recall | _                                | _         => only_owner
+
+  :join_line or :leave_line | :owner_at_home or :owner_waiting | _ => "That's your own."
+  :join_line or :leave_line | :borrower | _ => "You already have it."
+  :join_line or :leave_line | _ | _ => none
 }
 
 const only_owner = "Only its owner can do that."
@@ -287,6 +304,12 @@ pub fn may_see_past_trips(me: Parent, item: Item) -> Bool { me.id == item.owner_
 
 pub fn may_read_return_note(me: Parent, item: Item) -> Bool {
   part_of(me, item) is :owner_waiting | :borrower
+}
+
+pub fn may_see_line(me: Parent) -> Bool { not me.is_settling_up() }
+
+pub fn may_know_who_waits(me: Parent, item: Item) -> Bool {
+  me.id == item.owner_id or me.id == item.holder_id()
 }
 
 // ## Updates

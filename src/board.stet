@@ -15,18 +15,21 @@ export query one(user: User, db: State, now: Now, id: Text) -> Card {
 }
 
 // The items that a parent has a part in. Those that need them come first, and then the soonest due.
-pub data MyGear { holding: List<Card>, asked_for: List<Card>, own: List<Card> }
+pub data MyGear { holding: List<Card>, asked_for: List<Card>, in_line: List<Card>, own: List<Card> }
 
 export query mine(user: User, db: State, now: Now) -> MyGear {
   everything = class_cards(db, access.parent_even_if_settling(db, user.id, now))
     .sorted_by(card => (not card.needs_me, card.item.due))
   MyGear {
     holding: everything.filter(card => card.item.holder.is_me and not card.item.owner.is_me),
-    asked_for: everything.filter(
-      card => card.item.asks.any(ask => ask.parent.is_me) or card.allowed.has(:receive)
-    ),
+    asked_for: everything.filter(have_asked_for),
+    in_line: everything.filter(card => card.line.my_place is not none and not have_asked_for(card)),
     own: everything.filter(card => card.item.owner.is_me),
   }
+}
+
+fn have_asked_for(card: Card) -> Bool {
+  card.item.asks.any(ask => ask.parent.is_me) or card.allowed.has(:receive)
 }
 
 // How many items are waiting for the user. Every screen shows this, even before they have a class.

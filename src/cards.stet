@@ -34,6 +34,9 @@ pub data Handover { receiver: Person, until: Date, message: Text = "", reply: Te
 // One link in a chain of hands. `gave_up_on` is none for the parent who has the item now.
 pub data Hand { parent: Person, since: Date, until: Date, gave_up_on: Date? }
 
+// An item's line. `parents` is empty for anyone but its owner and its holder.
+pub data ShownLine { size: Int = 0, my_place: Int? = none, parents: List<Person> = [] }
+
 // An item, with as much of the rest as this parent may see.
 pub data Card {
   key id: Text,
@@ -41,6 +44,7 @@ pub data Card {
   return_note: Text,
   chain: List<Hand>,
   past_chains: List<List<Hand>>,  // newest first
+  line: ShownLine,
   needs_me: Bool,
   is_unsettled: Bool,
   today: Date,
@@ -54,6 +58,7 @@ pub fn card(db: State, me: Parent, id: Str, item: Item) -> Card {
     return_note: return_note(me, item),
     chain: if access.may_see_chain(me, item) { chain(db, me, item.loans, none) } else { [] },
     past_chains: past_chains(db, me, item),
+    line: shown_line(db, me, item),
     needs_me: item.is_waiting_for(me.id, me.today),
     is_unsettled: access.is_unsettled(me, item),
     today: me.today,
@@ -95,6 +100,17 @@ fn chain(db: State, me: Parent, loans: [Loan], home_on: Date?) -> List<Hand> {
 fn past_chains(db: State, me: Parent, item: Item) -> List<List<Hand>> {
   if not access.may_see_past_trips(me, item) { return [] }
   item.past_trips.reversed().map(trip => chain(db, me, trip.loans, trip.home_on))
+}
+
+fn shown_line(db: State, me: Parent, item: Item) -> ShownLine {
+  if not access.may_see_line(me) { return ShownLine {} }
+  line = item.line
+  var shown = ShownLine { size: line.parent_ids.size, my_place: line.place_of(me.id) }
+  if access.may_know_who_waits(me, item) {
+    shown.parents = line.parent_ids.map(id => person(db, me, id))
+  }
+
+  shown
 }
 
 // Returns the saved item, if `me` may do `action` to it and it's still as they saw it.

@@ -5,6 +5,7 @@ import ./access { Parent }
 import ./account
 import ./item { Item }
 import ./lapses
+import ./line { Line }
 import ./news { Change }
 import ./reminders
 import ./state { State }
@@ -37,7 +38,8 @@ fn follow_up(edit db: State, edit tx: Tx, me: Parent, id: Str, was: Item, item: 
   claim identical(db.items, old db.items) and (tx.user_id, tx.now) == (old tx.user_id, old tx.now)
 
   who = account.name_of(db, me.id)
-  change = Change { was, now: item, actor_id: me.id, who, today: me.today }
+  settling_ids = me.class.settling_ids
+  change = Change { was, now: item, actor_id: me.id, who, today: me.today, settling_ids }
   updates.post(edit db, edit tx, id, change.news(db))
   lapses.schedule(edit db, me, id, item)
   if (item.holder_id(), item.due()) != (was.holder_id(), was.due()) {
@@ -51,5 +53,12 @@ fn follow_up(edit db: State, edit tx: Tx, me: Parent, id: Str, was: Item, item: 
 pub fn remove(edit db: State, edit tx: Tx, me: Parent, id: Str, item: Item) {
   _ = catch_up(edit db, edit tx, me, id)
   db.items.remove((me.class_id, id))
-  follow_up(edit db, edit tx, me, id, item, Item { ..item, plan: :keep, requests: [] })
+  follow_up(edit db, edit tx, me, id, item, Item {
+    ..item,
+    plan: :keep,
+    requests: [],
+    line: Line {},
+  })
+
+  updates.post(edit db, edit tx, id, news.of_closed_line(item))
 }

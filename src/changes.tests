@@ -9,6 +9,7 @@ import ./holding
 import ./item { Terms, day }
 import ./main { play }
 import ./owning { card_for }
+import ./waiting
 
 test "the server takes just what the page offers, and the chain follows the confirmations"
     with scenarios {
@@ -77,5 +78,7 @@ fn attempt(parent: TestClient, card: Card, action: Action, may_pass_on: Bool) {
     :welcome_home => parent.send(Server.owning.welcome_home(seen))
     :extend => parent.send(Server.owning.extend(seen, item.due.plus_days(2) else never))
     :recall => parent.send(Server.owning.set_wanted_back(seen, not item.is_wanted_back))
+    :join_line => parent.send(Server.waiting.join(seen))
+    :leave_line => parent.send(Server.waiting.leave(seen))
   }
 }

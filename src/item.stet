@@ -3,6 +3,7 @@
 import time { Date }
 import ../share/kinds { Kind }
 import ./item_rules
+import ./line { Line }
 
 pub type ItemName = Text
   where not it.is_blank() and it.char_count() <= 60, "Say what it is, in up to 60 characters."
@@ -41,6 +42,7 @@ pub data Item {
   requests: List<Request> = [],  // those still waiting for an answer
   is_wanted_back: Bool = false,
   past_trips: List<Trip> = [],
+  line: Line = Line {},
 }
 
 // The holder isn't saved but worked out, so an item can't have two, or none.
@@ -169,6 +171,7 @@ pub fn Item.hand_over(edit self, request: Request, today: Date) {
 
   @loans.push(Loan { borrower_id: request.parent_id, since: today, until: @loan_end(request) })
   @take_off_board()
+  @line.remove(request.parent_id)
 }
 
 pub fn Item.come_home(edit self, today: Date) {

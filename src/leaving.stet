@@ -6,6 +6,7 @@ import ./changes
 import ./class { Class }
 import ./class_code
 import ./item { Item }
+import ./line { Line }
 import ./news
 import ./state { State }
 import ./updates
@@ -93,8 +94,8 @@ fn item_out_for(db: State, me: Parent, parent_id: Str) -> Item? {
   none
 }
 
-// Removes a leaver's requests and their items at home. If they were removed with an item out, it's
-// taken off the board.
+// Removes a leaver's requests, their places in lines and their items at home. If they were removed
+// with an item out, it's taken off the board, and its line closes if it's theirs.
 fn clear_up_after(edit db: State, edit tx: Tx, me: Parent, leaver_id: Str) {
   claim state.only_tidied(old db, db, me.class_id, leaver_id, me.today)
   claim (tx.user_id, tx.now) == (old tx.user_id, old tx.now)
@@ -117,13 +118,20 @@ fn clear_item(edit db: State, edit tx: Tx, me: Parent, leaver_id: Str, id: Str) 
 
   var item = access.item_even_if_hidden(db, me, id) else return
   if item.is_out_for(leaver_id) {
+    var all_news = news.of_removal(db, me.class, item, leaver_id)
     if item.stage() is :on_offer | :promised { item.take_off_board() }
+    if item.owner_id == leaver_id {
+      all_news += news.of_closed_line(item)
+      item.line = Line {}
+    }
+
     changes.save(edit db, edit tx, me, id, item)
-    updates.post(edit db, edit tx, id, news.of_removal(db, me.class, item, leaver_id))
+    updates.post(edit db, edit tx, id, all_news)
   } else if item.owner_id == leaver_id {
     changes.remove(edit db, edit tx, me, id, item)
-  } else if item.is_wanted_by(leaver_id) {
+  } else if item.is_wanted_by(leaver_id) or item.line.has(leaver_id) {
     item.drop_request(leaver_id)
+    item.line.remove(leaver_id)
     changes.save(edit db, edit tx, me, id, item)
   }
 }

@@ -19,6 +19,8 @@ pub type Move =
   | welcome_home
   | extend(until: Int)
   | want_back(Bool)
+  | join_line
+  | leave_line
   | join
   | leave
   | remove_parent(Text)
@@ -38,13 +40,24 @@ pub data Sling {
 }
 
 // What one parent is shown. `sling` has only the parts that they may see.
-pub data Sight { holder: Text, due: Int, sling: Sling, messages: List<Text>, goes_once_home: Bool }
+pub data Sight {
+  holder: Text,
+  due: Int,
+  sling: Sling,
+  messages: List<Text>,
+  goes_once_home: Bool,
+  queue: Queue,
+}
+
+// What one parent is shown of the line.
+pub data Queue { size: Int = 0, place: Int? = none, names: List<Text> = [] }
 
 pub data Model {
   today: Int = 0,
   parents: List<Text>,
   settling: List<Text> = [],  // those who were removed while they owned or held the sling
   sling: Sling,
+  line: List<Text> = [],
   is_removed: Bool = false,
 }
 
@@ -91,6 +104,9 @@ fn Model.allows(self, who: Str, move: Move) -> Bool {
     :bring_home => is_holder and is_out and not is_promised
     :welcome_home | :want_back(_) => is_owner and is_out
     :extend(until) => is_owner and is_out and until >= @today and until > @due()
+    :join_line =>
+      @can_see(who) and not is_owner and not is_holder and not @line.has(who) and not is_offered
+    :leave_line => @line.has(who)
     :join => false
     :leave => @is_free_to_go(who)
     :remove_parent(other) => who == @parents[0] and other != who and @parents.has(other)
@@ -138,6 +154,7 @@ fn Model.make(edit self, who: Str, move: Move) {
       until = min(@sling.promised?.until else panic("it's promised"), @due())
       @sling.chain.push(Link { who, since: @today, until })
       @close()
+      @line.retain(other => other != who)
     }
     :pass_on => @sling.stage = :on_offer
     :bring_home => {
@@ -161,6 +178,8 @@ fn Model.make(edit self, who: Str, move: Move) {
       @sling.is_wanted_back = is_wanted
       if is_wanted and @sling.stage != :going_home { @close() }
     }
+    :join_line => @line.push(who)
+    :leave_line => @line.retain(other => other != who)
     :join => @parents.push(who)
     :leave => @let_go(who)
     :remove_parent(other) => @let_go(other)
@@ -181,6 +200,7 @@ fn Model.forget(edit self, who: Str) {
 
 fn Model.let_go(edit self, who: Str) {
   @parents.retain(parent => parent != who)
+  @line.retain(other => other != who and who != "ann")
   @forget(who)
   if not @is_free_to_go(who) {
     @settling.push(who)
@@ -222,29 +242,44 @@ pub fn Model.sight(self, who: Str) -> Sight? {
     if not sling.chain.any(link => link.who == who) { sling.chain.clear() }
   }
 
-  Sight { holder, due, sling, messages, goes_once_home: is_owner and @settling.has(who) }
+  goes_once_home = is_owner and @settling.has(who)
+  Sight { holder, due, sling, messages, goes_once_home, queue: @queue(who) }
+}
+
+fn Model.queue(self, who: Str) -> Queue {
+  var queue = Queue {}
+  if @settling.has(who) { return queue }
+  for other in @line {
+    queue.size += 1
+    if other == who { queue.place = queue.size }
+    if who == "ann" or who == @holder() { queue.names.push(other) }
+  }
+
+  queue
 }
 
 // Whether a parent who is still looking at `earlier` knows what they're deciding. An answer to one
-// asker depends only on what that parent is asking, and any other move on all but the chains.
+// asker depends only on what that parent is asking, and any other move on all but the chains and the
+// line.
 pub fn Model.is_as_shown(self, earlier: Model, who: Str, move: Move) -> Bool {
   (some(shown), some(current)) = (earlier.sight(who), @sight(who)) else return false
   match move {
     :accept(asker) | :decline(asker) => shown.wish_of(asker) == current.wish_of(asker)
-    else => shown.without_chains() == current.without_chains()
+    else => shown.essentials() == current.essentials()
   }
 }
 
 fn Sight.wish_of(self, who: Str) -> Wish? { @sling.asks.first_where(wish => wish.who == who) }
 
-fn Sight.without_chains(self) -> Sight {
-  Sight { ..self, sling: Sling { ..@sling, chain: [], past_chains: [] } }
+fn Sight.essentials(self) -> Sight {
+  Sight { ..self, sling: Sling { ..@sling, chain: [], past_chains: [] }, queue: Queue {} }
 }
 
 // Whether a parent gets an update when someone else's move leads to `next`.
 pub fn Model.tells(self, next: Model, who: Str) -> Bool {
   (was, now) = (@sling, next.sling)
   is_asker = @has_asked(who)
+  if @line.is_empty() and not next.line.is_empty() { return who == @holder() and @parents.has(who) }
   if next.settling.size > @settling.size {
     return is_asker or (@parents.has(who) and (who == "ann" or who == @holder()))
   }
@@ -258,6 +293,11 @@ pub fn Model.tells(self, next: Model, who: Str) -> Bool {
   if was.promised?.who == who { return now.promised?.who != who }
   has_new_terms = (was.back_by, was.may_pass_on) != (now.back_by, now.may_pass_on)
   @is_asking(who) and (not next.is_asking(who) or (@holder() == "ann" and has_new_terms))
+}
+
+// Whether a parent hears of their place in line, which they do whoever's move led to `next`.
+pub fn Model.tells_of_line(self, next: Model, who: Str) -> Bool {
+  @line.has(who) and (next.is_removed or next.settling.has("ann"))
 }
 
 // Whether a parent gets an update as midnight leads to `next`.

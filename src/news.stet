@@ -9,7 +9,7 @@ import ./state { State }
 pub data News { to: Text, text: Text }
 
 // One change to an item. `who` is the name of the parent who made it.
-pub data Change { was: Item, now: Item, actor_id: Text, who: Text, today: Date }
+pub data Change { was: Item, now: Item, actor_id: Text, who: Text, today: Date, settling_ids: List<Text> }
 
 pub fn Change.news(self, db: State) -> List<News> {
   everything = @for_askers()
@@ -52,6 +52,12 @@ pub fn of_lapses(class: Class, was: Item, now: Item) -> List<News> {
   })
 
   all.filter(news => class.parent_ids.has(news.to))
+}
+
+// The news that an item's line has closed. `item` is as it was before that.
+pub fn of_closed_line(item: Item) -> List<News> {
+  text: Text = "The line for {quoted_name(item)} has closed."
+  item.line.parent_ids.map(id => News { to: id, text })
 }
 
 // A date, with its year unless that's this year.
@@ -107,6 +113,11 @@ fn Change.for_holder(self, db: State) -> List<News> {
         "{account.name_of(db, id)} is no longer in the class, so won't be borrowing {@it()}."
       }
     )
+  }
+
+  starts_line = @was.line.parent_ids.is_empty() and not @now.line.parent_ids.is_empty()
+  if starts_line and not @settling_ids.has(@now.holder_id()) {
+    texts.push("{@who} is waiting for {@it()}.")
   }
 
   if @now.due() > @was.due() {

@@ -7,7 +7,7 @@ import server/saved_state { Tx }
 import ./cards { Ask, Card, Hand, Person }
 import ./class { Class }
 import ./item { Details, Item, Loan, Terms, Trip, day, sling_with_bo }
-import ./model { Link, Model, Move, Sight, Sling, Wish }
+import ./model { Link, Model, Move, Queue, Sight, Sling, Wish }
 import ./state { State }
 
 const everyone: List<Text> = ["di", "ann", "bo", "cy"]
@@ -169,8 +169,8 @@ fn try_every_move(db: State, model: Model, now: Moment) -> List<Outcome> {
         expect (who, move, standing(after, now, parent))
           == (who, move, (next.parents.has(parent), next.settling.has(parent)))
         is_told = newest_update(after, parent) != newest_update(db, parent)
-        expect (who, move, parent, is_told)
-          == (who, move, parent, parent != who and model.tells(next, parent))
+        is_news = (parent != who and model.tells(next, parent)) or model.tells_of_line(next, parent)
+        expect (who, move, parent, is_told) == (who, move, parent, is_news)
       }
 
       outcomes.push(Outcome { move, db: after, model: next })
@@ -185,6 +185,7 @@ fn moves(model: Model) -> List<Move> {
   (today, due) = (model.today, model.due())
   var all: List<Move> = [:describe, :remove, :keep, :withdraw, :receive, :pass_on, :bring_home]
   all += [:welcome_home, :want_back(true), :want_back(false), :call_off, :join, :leave]
+  all += [:join_line, :leave_line]
   all += [:ask(today - 1), :ask(today), :ask(due), :ask(due + 1)]
   all += [:extend(today - 1), :extend(due), :extend(due + 1), :extend(today + 4)]
   all += [:set_terms(today - 1, true), :set_terms(today, true)]
@@ -226,6 +227,8 @@ fn send(edit db: State, edit tx: Tx, shown: Card, move: Move) {
     :welcome_home => owning.welcome_home(user, edit db, edit tx, seen)
     :extend(until) => owning.extend(user, edit db, edit tx, seen, date(until))
     :want_back(is_wanted) => owning.set_wanted_back(user, edit db, edit tx, seen, is_wanted)
+    :join_line => waiting.join(user, edit db, edit tx, seen)
+    :leave_line => waiting.leave(user, edit db, edit tx, seen)
     :join => classes.join(user, edit db, db.classes.get("yoga")?.code else "")
     :leave => leaving.leave(user, edit db, edit tx, Seen.of(Text("yoga")))
     :remove_parent(other) => leaving.remove_parent(user, edit db, edit tx, other)
@@ -278,6 +281,11 @@ fn sight(shown: Card) -> Sight {
     sling,
     messages: messages.filter(it => it != ""),
     goes_once_home: item.goes_once_home,
+    queue: Queue {
+      size: shown.line.size,
+      place: shown.line.my_place,
+      names: shown.line.parents.map(it => it.id),
+    },
   }
 }
 

@@ -39,7 +39,7 @@ fn on_board(parent: TestClient) -> List<Text> {
 
 fn gear_of(parent: TestClient) -> List<Text> {
   gear = parent.send(Server.board.mine())
-  (gear.holding + gear.asked_for + gear.own).map(card => card.item.details.name)
+  (gear.holding + gear.asked_for + gear.in_line + gear.own).map(card => card.item.details.name)
 }
 
 // Whether an item's address answers a parent just as a made-up item's does.

@@ -436,7 +436,7 @@ spec fn only_lost_askers(was: Item, now: Item, leaver_id: Str, today: Date) -> B
   is_closed = item_rules.offer_has_lapsed(was, today)
     or (item_rules.is_on_offer(was) and item_rules.is_out_for(was, leaver_id))
 
-  identical(now, Item { ..was, plan: now.plan, requests: now.requests })
+  identical(now, Item { ..was, plan: now.plan, requests: now.requests, line: now.line })
     and (every request in now.requests { was.requests.has(request) })
     and (the_rest_stand or (now.plan is :keep and is_closed))
 }
