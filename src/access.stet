@@ -180,6 +180,8 @@ spec fn may(me: Parent, action: Action, item: Item) -> Bool {
   is_borrower = not is_owner and me.id == item_rules.holder(item)
   has_it = is_borrower or (is_owner and not is_out)
   is_promised = item.plan is :hand_over(_)
+  is_open_to_me =
+    item.plan is :offer and (item.line.turn is none or item.line.turn?.parent_id == me.id)
   can_only_go_home = item_rules.is_unsettled(item, me.class.settling_ids)
   if can_only_go_home and action is :ask | :accept | :receive | :pass_on { return false }
   match action {
@@ -188,7 +190,7 @@ spec fn may(me: Parent, action: Action, item: Item) -> Bool {
     :remove | :set_terms => is_owner and not is_out and not is_promised
     :keep | :decline => has_it
     :accept => has_it and item.plan is :offer
-    :ask => not is_owner and not is_borrower and item.plan is :offer
+    :ask => not is_owner and not is_borrower and is_open_to_me
     :receive => not is_owner
       and not is_borrower
       and item.plan is :hand_over(promise)
@@ -203,7 +205,7 @@ spec fn may(me: Parent, action: Action, item: Item) -> Bool {
     :join_line => not is_owner
       and not is_borrower
       and not item.line.parent_ids.has(me.id)
-      and item.plan is not :offer
+      and not is_open_to_me
     :leave_line => not is_owner and not is_borrower and item.line.parent_ids.has(me.id)
   }
 }
@@ -221,10 +223,12 @@ fn refusal(me: Parent, action: Action, item: Item) -> Str? {
     return "It can only go home now."
   }
 
+  is_anothers_turn = item.line.turn is not none and not item.line.is_turn_of(me.id)
   match action {
+    :ask if is_anothers_turn => "It's being kept for someone in its line."
     :pass_on => refusal_to_pass_on(item, me.today)
     :join_line if item.line.has(me.id) => "You're already in its line."
-    :join_line if item.stage() is :on_offer => "You can ask for it now."
+    :join_line if item.stage() is :on_offer and not is_anothers_turn => "You can ask for it now."
     :leave_line if not item.line.has(me.id) => "You aren't in its line."
     else => none
   }

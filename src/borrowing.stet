@@ -42,11 +42,12 @@ fn check_request(item: Item, until: Date, today: Date) {
   }
 }
 
-// Takes back the user's request, whether or not it has been accepted.
+// Takes back the user's request, whether or not it has been accepted. If it's their turn, that ends
+// even if they haven't asked, so this is also how they say "Not this time".
 export mutation withdraw(user: User, edit db: State, edit tx: Tx, seen: Seen<Summary>) {
   me = access.parent(db, user.id, tx.now)
   var item = cards.item_as_seen(db, me, :look, seen)
-  item.drop_request(me.id)
+  item.drop_request(me.id, me.today)
   changes.save(edit db, edit tx, me, seen.value.id, item)
 }
 

@@ -23,6 +23,7 @@ pub data Summary {
   goes_once_home: Bool,  // It's this parent's own, and they've been removed from the class.
   asks: List<Ask>,
   handover: Handover?,
+  ask_by: Date?,  // It's this parent's turn, and they have until then to ask.
 }
 
 // A request, as its asker and the holder see it.
@@ -34,8 +35,14 @@ pub data Handover { receiver: Person, until: Date, message: Text = "", reply: Te
 // One link in a chain of hands. `gave_up_on` is none for the parent who has the item now.
 pub data Hand { parent: Person, since: Date, until: Date, gave_up_on: Date? }
 
-// An item's line. `parents` is empty for anyone but its owner and its holder.
-pub data ShownLine { size: Int = 0, my_place: Int? = none, parents: List<Person> = [] }
+// An item's line. Only its owner and its holder get `parents`, or anyone else in `kept_for`.
+pub data ShownLine {
+  size: Int = 0,
+  my_place: Int? = none,
+  parents: List<Person> = [],
+  is_kept: Bool = false,  // It's someone's turn.
+  kept_for: Person? = none,
+}
 
 // An item, with as much of the rest as this parent may see.
 pub data Card {
@@ -105,12 +112,18 @@ fn past_chains(db: State, me: Parent, item: Item) -> List<List<Hand>> {
 fn shown_line(db: State, me: Parent, item: Item) -> ShownLine {
   if not access.may_see_line(me) { return ShownLine {} }
   line = item.line
-  var shown = ShownLine { size: line.parent_ids.size, my_place: line.place_of(me.id) }
-  if access.may_know_who_waits(me, item) {
-    shown.parents = line.parent_ids.map(id => person(db, me, id))
+  knows_who = access.may_know_who_waits(me, item)
+  ShownLine {
+    size: line.parent_ids.size,
+    my_place: line.place_of(me.id),
+    parents: if knows_who { line.parent_ids.map(id => person(db, me, id)) } else { [] },
+    is_kept: line.turn is not none,
+    kept_for: if line.turn is some(turn) and (knows_who or turn.parent_id == me.id) {
+      person(db, me, turn.parent_id)
+    } else {
+      none
+    },
   }
-
-  shown
 }
 
 // Returns the saved item, if `me` may do `action` to it and it's still as they saw it.
@@ -155,5 +168,6 @@ fn summary(db: State, me: Parent, id: Str, item: Item) -> Summary {
     goes_once_home: item.owner_id == me.id and me.is_settling_up(),
     asks: readable.map(request => ask(db, me, item, request)),
     handover: handover(db, me, item),
+    ask_by: item.ask_by(me.id),
   }
 }

@@ -30,7 +30,7 @@ fn catch_up(edit db: State, edit tx: Tx, me: Parent, id: Str) -> Item {
   saved = access.item_as_saved(me, stored) else panic("it's this class's")
   var item = saved
   item.drop_lapsed(me.today)
-  updates.post(edit db, edit tx, id, news.of_lapses(me.class, saved, item))
+  updates.post(edit db, edit tx, id, news.of_lapses(me.class, saved, item, me.today))
   item
 }
 

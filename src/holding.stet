@@ -28,7 +28,7 @@ export mutation decline(user: User, edit db: State, edit tx: Tx, id: Text, seen:
   me = access.parent(db, user.id, tx.now)
   var item = access.item_to(db, me, :decline, id)
   request = cards.request_as_seen(db, me, item, seen)
-  item.drop_request(request.parent_id)
+  item.drop_request(request.parent_id, me.today)
   changes.save(edit db, edit tx, me, id, item)
 }
 
@@ -37,7 +37,7 @@ export mutation call_off(user: User, edit db: State, edit tx: Tx, seen: Seen<Sum
   me = access.parent(db, user.id, tx.now)
   var item = cards.item_as_seen(db, me, :decline, seen)
   promise = copy item.promise() else fail calls.invalid("It isn't promised to anyone.")
-  item.drop_request(promise.request.parent_id)
+  item.drop_request(promise.request.parent_id, me.today)
   changes.save(edit db, edit tx, me, seen.value.id, item)
 }
 
@@ -53,7 +53,7 @@ export mutation keep(user: User, edit db: State, edit tx: Tx, seen: Seen<Summary
 export mutation pass_on(user: User, edit db: State, edit tx: Tx, seen: Seen<Summary>) {
   me = access.parent(db, user.id, tx.now)
   var item = cards.item_as_seen(db, me, :pass_on, seen)
-  item.plan = :offer
+  item.put_on_board(me.today)
   changes.save(edit db, edit tx, me, seen.value.id, item)
 }
 

@@ -3,7 +3,7 @@
 import time { Date }
 import ../share/kinds { Kind }
 import ./item_rules
-import ./line { Line }
+import ./line { Line, Turn }
 
 pub type ItemName = Text
   where not it.is_blank() and it.char_count() <= 60, "Say what it is, in up to 60 characters."
@@ -102,10 +102,18 @@ pub fn Item.loan_end(self, request: Request) -> Date {
   if request.until < @due() { request.until } else { @due() }
 }
 
+// The last day on which a parent can ask, if it's their turn and they have yet to.
+pub fn Item.ask_by(self, parent_id: Str) -> Date? {
+  turn = try @line.turn
+  if turn.parent_id != parent_id or @is_wanted_by(parent_id) { return none }
+  if turn.last_day < @due() { turn.last_day } else { @due() }
+}
+
 // The last day before something lapses that a parent has to be told of.
 pub fn Item.next_deadline(self) -> Date? {
   var days = @requests.map(request => @loan_end(request))
   if @plan is :hand_over(promise) { days.push(@loan_end(promise.request)) }
+  if @line.turn is some(turn) and @ask_by(turn.parent_id) is some(day) { days.push(day) }
   days.min()
 }
 
@@ -120,20 +128,28 @@ pub fn Item.is_waiting_for(self, parent_id: Str, today: Date) -> Bool {
   match @plan {
     :hand_over(_) => is_holder or @is_promised_to(parent_id)
     :bring_home(_) => is_holder or parent_id == @owner_id
-    :keep | :offer => is_holder and (is_due or not @requests.is_empty())
+    :keep | :offer =>
+      (is_holder and (is_due or not @requests.is_empty())) or @ask_by(parent_id) is not none
   }
 }
 
 // ## Steps
 
+// An offer that's already going isn't started again.
+pub fn Item.put_on_board(edit self, today: Date) {
+  if @plan is :keep | :bring_home(_) { @line.start_turns(today) }
+  @plan = :offer
+}
+
 pub fn Item.take_off_board(edit self) {
   @plan = :keep
   @requests.clear()
+  @line.stop_turns()
 }
 
-// Removes a parent's request, even one that has been accepted.
-pub fn Item.drop_request(edit self, parent_id: Str) {
-  claim identical(self, Item { ..old self, plan: @plan, requests: @requests })
+// Removes a parent's request, even one that has been accepted, and ends their turn.
+pub fn Item.drop_request(edit self, parent_id: Str, today: Date) {
+  claim identical(self, Item { ..old self, plan: @plan, requests: @requests, line: @line })
   claim if old @is_promised_to(parent_id) { @plan is :offer } else { identical(@plan, old @plan) }
   claim every request in @requests {
     (old @requests).has(request) and request.parent_id != parent_id
@@ -143,6 +159,13 @@ pub fn Item.drop_request(edit self, parent_id: Str) {
 
   if @is_promised_to(parent_id) { @plan = :offer }
   @requests.retain(request => request.parent_id != parent_id)
+  @line.end_turn_of(parent_id, today)
+}
+
+// A request that was made out of turn doesn't depend on a place in line, so it stays.
+pub fn Item.leave_line(edit self, parent_id: Str, today: Date) {
+  if @line.is_turn_of(parent_id) { @drop_request(parent_id, today) }
+  @line.remove(parent_id)
 }
 
 // This replaces any earlier request of that parent's.
@@ -196,7 +219,14 @@ fn later_of(a: Date, b: Date) -> Date {
 
 // This stops the item going any further, but leaves the holder's date as they agreed it.
 pub fn Item.recall(edit self) {
-  claim identical(self, Item { ..old self, plan: @plan, requests: @requests, is_wanted_back: true })
+  claim identical(self, Item {
+    ..old self,
+    plan: @plan,
+    requests: @requests,
+    line: @line,
+    is_wanted_back: true,
+  })
+
   claim if old @plan is :bring_home(_) {
     identical((@plan, @requests), old (@plan, @requests))
   } else {
@@ -207,11 +237,12 @@ pub fn Item.recall(edit self) {
   if @plan is not :bring_home(_) { @take_off_board() }
 }
 
-// Drops any request, promise or offer whose date has passed.
+// Drops any request, promise, offer or turn whose date has passed. The next turn begins today,
+// however long ago the last one ended, since its parent can't have been told any sooner.
 pub fn Item.drop_lapsed(edit self, today: Date) {
   spec is_late = item_rules.offer_has_lapsed(old self, today)
   spec fell_through = old @plan is :hand_over(promise) and promise.request.until < today
-  claim identical(self, Item { ..old self, plan: @plan, requests: @requests })
+  claim identical(self, Item { ..old self, plan: @plan, requests: @requests, line: @line })
   claim if is_late {
     @plan is :keep and @requests.is_empty()
   } else if fell_through {
@@ -224,7 +255,25 @@ pub fn Item.drop_lapsed(edit self, today: Date) {
   claim is_late or every it in old @requests { @requests.has(it) or it.until < today }
   claim is_late or item_rules.only_lapsed_are_gone(old @requests, @requests, today)
 
+  @end_lapsed_turn(today)
   @requests.retain(request => request.until >= today)
   if @plan is :hand_over(promise) and @loan_end(promise.request) < today { @plan = :offer }
   if @plan is :offer and @due() < today { @take_off_board() }
+}
+
+fn Item.end_lapsed_turn(edit self, today: Date) {
+  claim identical(self, Item { ..old self, line: @line })
+
+  Turn { parent_id, last_day } = copy @line.turn else return
+  if @request_or_promise_of(parent_id) is some(request) {
+    if request.until < today { @line.end_turn_of(parent_id, today) }
+  } else if last_day < today and last_day < @due() {
+    // Had the offer ended first, or on the same day, they'd have kept their place.
+    @line.end_turn_of(parent_id, today)
+    @line.remove(parent_id)
+  }
+}
+
+fn Item.request_or_promise_of(self, parent_id: Str) -> Request? {
+  if @is_promised_to(parent_id) { @promise()?.request } else { @request_from(parent_id) }
 }

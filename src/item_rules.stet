@@ -185,8 +185,9 @@ pub fn chain_is_kept(was: Item, now: Item) -> Bool {
 
 // Nothing is added to the item, and nothing changes but who is after it.
 pub fn only_drops(was: Item, now: Item) -> Bool {
-  now == Item { ..was, plan: now.plan, requests: now.requests }
+  now == Item { ..was, plan: now.plan, requests: now.requests, line: now.line }
     and now.requests.all(request => was.requests.has(request))
+    and now.line.parent_ids.all(id => was.line.parent_ids.has(id))
 }
 
 pub fn goes_no_further(was: Item, now: Item) -> Bool {

@@ -130,7 +130,7 @@ fn clear_item(edit db: State, edit tx: Tx, me: Parent, leaver_id: Str, id: Str) 
   } else if item.owner_id == leaver_id {
     changes.remove(edit db, edit tx, me, id, item)
   } else if item.is_wanted_by(leaver_id) or item.line.has(leaver_id) {
-    item.drop_request(leaver_id)
+    item.drop_request(leaver_id, me.today)
     item.line.remove(leaver_id)
     changes.save(edit db, edit tx, me, id, item)
   }

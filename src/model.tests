@@ -50,7 +50,17 @@ pub data Sight {
 }
 
 // What one parent is shown of the line.
-pub data Queue { size: Int = 0, place: Int? = none, names: List<Text> = [] }
+pub data Queue {
+  size: Int = 0,
+  place: Int? = none,
+  names: List<Text> = [],
+  is_kept: Bool = false,
+  kept_for: Text? = none,
+  ask_by: Int? = none,
+}
+
+// Everyone who has been given a turn in this offer, and the day on which they were told.
+pub data Go { who: Text, told_on: Int }
 
 pub data Model {
   today: Int = 0,
@@ -58,10 +68,16 @@ pub data Model {
   settling: List<Text> = [],  // those who were removed while they owned or held the sling
   sling: Sling,
   line: List<Text> = [],
+  goes: List<Go> = [],
+  is_kept: Bool = false,  // The last of those turns is still going.
   is_removed: Bool = false,
 }
 
 fn Model.holder(self) -> Text { @sling.chain.last()?.who else "ann" }
+pub fn Model.whose_turn(self) -> Text? {
+  if @is_kept { @goes.last()?.who } else { none }
+}
+
 pub fn Model.due(self) -> Int { @sling.chain.last()?.until else @sling.back_by }
 
 // Returns the model after a move, or none if the move is refused.
@@ -83,12 +99,13 @@ fn Model.allows(self, who: Str, move: Move) -> Bool {
 
   (is_owner, is_holder, is_out) = (who == "ann", who == @holder(), @holder() != "ann")
   (is_offered, is_promised) = (@sling.stage == :on_offer, @sling.stage == :promised)
+  can_ask = is_offered and (not @is_kept or @whose_turn() == who)
   match move {
     :describe => is_owner
     :remove => is_owner and not is_out and not is_promised
     :set_terms(back_by, _) => is_owner and not is_out and not is_promised and back_by >= @today
     :keep => is_holder
-    :ask(until) => not is_owner and not is_holder and is_offered and @today <= until <= @due()
+    :ask(until) => not is_owner and not is_holder and can_ask and @today <= until <= @due()
     :withdraw => @can_see(who)
     :accept(asker) => is_holder and is_offered and @is_asking(asker)
     :decline(asker) => is_holder and @is_asking(asker)
@@ -105,7 +122,7 @@ fn Model.allows(self, who: Str, move: Move) -> Bool {
     :welcome_home | :want_back(_) => is_owner and is_out
     :extend(until) => is_owner and is_out and until >= @today and until > @due()
     :join_line =>
-      @can_see(who) and not is_owner and not is_holder and not @line.has(who) and not is_offered
+      @can_see(who) and not is_owner and not is_holder and not @line.has(who) and not can_ask
     :leave_line => @line.has(who)
     :join => false
     :leave => @is_free_to_go(who)
@@ -131,32 +148,30 @@ fn Model.make(edit self, who: Str, move: Move) {
   match move {
     :describe => {}
     :remove => @is_removed = true
-    :set_terms(back_by, may_pass_on) => @sling = Sling {
-      ..@sling,
-      back_by,
-      may_pass_on,
-      stage: :on_offer,
+    :set_terms(back_by, may_pass_on) => {
+      @sling = Sling { ..@sling, back_by, may_pass_on }
+      @offer()
     }
     :keep => @close()
     :ask(until) => {
       @forget(who)
       @sling.asks.push(Wish { who, until })
     }
-    :withdraw => @forget(who)
+    :withdraw => @pass_over(who)
     :accept(asker) => {
       promised = copy @sling.asks.first_where(wish => wish.who == asker)
       @forget(asker)
       @sling = Sling { ..@sling, promised, stage: :promised }
     }
-    :decline(asker) => @forget(asker)
-    :call_off => @sling = Sling { ..@sling, stage: :on_offer, promised: none }
+    :decline(asker) => @pass_over(asker)
+    :call_off => @pass_over(copy @sling.promised?.who else panic("it's promised"))
     :receive => {
       until = min(@sling.promised?.until else panic("it's promised"), @due())
       @sling.chain.push(Link { who, since: @today, until })
       @close()
       @line.retain(other => other != who)
     }
-    :pass_on => @sling.stage = :on_offer
+    :pass_on => @offer()
     :bring_home => {
       @close()
       @sling.stage = :going_home
@@ -179,14 +194,37 @@ fn Model.make(edit self, who: Str, move: Move) {
       if is_wanted and @sling.stage != :going_home { @close() }
     }
     :join_line => @line.push(who)
-    :leave_line => @line.retain(other => other != who)
+    :leave_line => {
+      @line.retain(other => other != who)
+      if @whose_turn() == who { @pass_over(who) }
+    }
     :join => @parents.push(who)
     :leave => @let_go(who)
     :remove_parent(other) => @let_go(other)
   }
 }
 
+fn Model.offer(edit self) {
+  if @sling.stage == :on_offer { return }
+  @sling.stage = :on_offer
+  @next_turn()
+}
+
+fn Model.next_turn(edit self) {
+  to_come = @line.filter(who => not @goes.any(go => go.who == who))
+  @is_kept = not to_come.is_empty()
+  if @is_kept { @goes.push(Go { who: to_come[0], told_on: @today }) }
+}
+
+// Ends a parent's request or promise, and their turn.
+fn Model.pass_over(edit self, who: Str) {
+  @forget(who)
+  if @whose_turn() == who { @next_turn() }
+}
+
 fn Model.close(edit self) {
+  @is_kept = false
+  @goes.clear()
   stage: Stage = if @holder() == "ann" { :at_home } else { :in_use }
   @sling = Sling { ..@sling, stage, asks: [], promised: none }
 }
@@ -201,7 +239,7 @@ fn Model.forget(edit self, who: Str) {
 fn Model.let_go(edit self, who: Str) {
   @parents.retain(parent => parent != who)
   @line.retain(other => other != who and who != "ann")
-  @forget(who)
+  @pass_over(who)
   if not @is_free_to_go(who) {
     @settling.push(who)
     if @sling.stage != :going_home { @close() }
@@ -212,12 +250,21 @@ fn Model.let_go(edit self, who: Str) {
 
 pub fn Model.pass_a_day(edit self) {
   @today += 1
+  if @due() < @today and @sling.stage != :going_home { @close() }
   for who in copy @parents {
     last_night = Wish { who, until: @today - 1 }
-    if @sling.asks.has(last_night) or @sling.promised == last_night { @forget(who) }
+    if @sling.asks.has(last_night) or @sling.promised == last_night {
+      @pass_over(who)
+    } else if @ask_by(who) == @today - 1 {
+      @line.retain(other => other != who)
+      @next_turn()
+    }
   }
+}
 
-  if @due() < @today and @sling.stage != :going_home { @close() }
+fn Model.ask_by(self, who: Str) -> Int? {
+  if @whose_turn() != who or @has_asked(who) { return none }
+  min(2 + try @goes.last()?.told_on, @due())
 }
 
 pub fn Model.sight(self, who: Str) -> Sight? {
@@ -255,12 +302,15 @@ fn Model.queue(self, who: Str) -> Queue {
     if who == "ann" or who == @holder() { queue.names.push(other) }
   }
 
+  queue.is_kept = @is_kept
+  if who == "ann" or who == @holder() or @whose_turn() == who { queue.kept_for = @whose_turn() }
+  queue.ask_by = @ask_by(who)
   queue
 }
 
 // Whether a parent who is still looking at `earlier` knows what they're deciding. An answer to one
 // asker depends only on what that parent is asking, and any other move on all but the chains and the
-// line.
+// other parents' part in the line.
 pub fn Model.is_as_shown(self, earlier: Model, who: Str, move: Move) -> Bool {
   (some(shown), some(current)) = (earlier.sight(who), @sight(who)) else return false
   match move {
@@ -272,7 +322,7 @@ pub fn Model.is_as_shown(self, earlier: Model, who: Str, move: Move) -> Bool {
 fn Sight.wish_of(self, who: Str) -> Wish? { @sling.asks.first_where(wish => wish.who == who) }
 
 fn Sight.essentials(self) -> Sight {
-  Sight { ..self, sling: Sling { ..@sling, chain: [], past_chains: [] }, queue: Queue {} }
+  Sight { ..self, sling: Sling { ..@sling, chain: [], past_chains: [] }, queue: Queue { ask_by: @queue.ask_by } }
 }
 
 // Whether a parent gets an update when someone else's move leads to `next`.
@@ -297,12 +347,16 @@ pub fn Model.tells(self, next: Model, who: Str) -> Bool {
 
 // Whether a parent hears of their place in line, which they do whoever's move led to `next`.
 pub fn Model.tells_of_line(self, next: Model, who: Str) -> Bool {
-  @line.has(who) and (next.is_removed or next.settling.has("ann"))
+  if next.is_removed or next.settling.has("ann") { return @line.has(who) }
+  if @whose_turn() != who { return next.whose_turn() == who }
+  next.sling.stage is not :on_offer | :promised and next.line.has(who)
 }
 
 // Whether a parent gets an update as midnight leads to `next`.
 pub fn Model.tells_overnight(self, next: Model, who: Str) -> Bool {
-  @has_asked(who) and not next.has_asked(who)
+  (@has_asked(who) and not next.has_asked(who))
+    or (@line.has(who) and not next.line.has(who))
+    or @tells_of_line(next, who)
 }
 
 fn Model.holders_concerns(self) -> (Text, Int, Bool, List<Wish>, Wish?) {

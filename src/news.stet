@@ -19,7 +19,7 @@ pub fn Change.news(self, db: State) -> List<News> {
       @of_handover()
     })
 
-  everything.filter(news => news.to != @actor_id)
+  everything.filter(news => news.to != @actor_id) + of_turns(@was, @now, @today)
 }
 
 // The news that the owner or the holder of an item that's out has been removed. `class` is as it
@@ -40,9 +40,9 @@ pub fn of_removal(db: State, class: Class, item: Item, removed_id: Str) -> List<
 }
 
 // The news of what time alone has done to an item. Anyone who has since left the class isn't told.
-pub fn of_lapses(class: Class, was: Item, now: Item) -> List<News> {
+pub fn of_lapses(class: Class, was: Item, now: Item, today: Date) -> List<News> {
   name = quoted_name(now)
-  all = was.asker_ids().filter(id => not now.is_wanted_by(id)).map(id => News {
+  var all = was.asker_ids().filter(id => not now.is_wanted_by(id)).map(id => News {
     to: id,
     text: if was.is_promised_to(id) {
       "The promise of {name} to you has lapsed."
@@ -51,7 +51,27 @@ pub fn of_lapses(class: Class, was: Item, now: Item) -> List<News> {
     },
   })
 
-  all.filter(news => class.parent_ids.has(news.to))
+  if was.line.turn is some(turn) and not now.line.has(turn.parent_id) {
+    text: Text = "Your turn for {name} ran out, so you've lost your place in line."
+    all.push(News { to: turn.parent_id, text })
+  }
+
+  (all + of_turns(was, now, today)).filter(news => class.parent_ids.has(news.to))
+}
+
+// The news that a turn has begun, or that the offer ended during one.
+fn of_turns(was: Item, now: Item, today: Date) -> List<News> {
+  if now.line.turn == was.line.turn { return [] }
+  name = quoted_name(now)
+  if now.line.turn is some(turn) and now.ask_by(turn.parent_id) is some(last_day) {
+    text: Text = "It's your turn for {name}. You have until {day(last_day, today)} to ask for it."
+    return [News { to: turn.parent_id, text }]
+  }
+
+  ended = was.line.turn else return []
+  if now.stage() is :on_offer or not now.line.has(ended.parent_id) { return [] }
+  text: Text = "{name} is no longer on offer, so your turn is over. You keep your place in line."
+  [News { to: ended.parent_id, text }]
 }
 
 // The news that an item's line has closed. `item` is as it was before that.

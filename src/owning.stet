@@ -59,7 +59,7 @@ export mutation set_terms(
   var item = cards.item_as_seen(db, me, :set_terms, seen)
   check_return_date(terms.back_by, me.today)
   item.terms = terms
-  item.plan = :offer
+  item.put_on_board(me.today)
   changes.save(edit db, edit tx, me, seen.value.id, item)
 }
 

@@ -35,20 +35,81 @@ test "walks reach a removed holder, a removed owner, both, and a class that ever
   expect passed.any(it => it.parents.is_empty())
 }
 
+test "so it is when parents crowd into the line, and days go by" (seed: u64) {
+  _ = walk(seed, 40, :to_the_line)
+}
+
+test "such walks reach later turns, lost places, rejoiners and offers that have opened to all" {
+  var passed = List<Model>()
+  for seed in 0..6 {
+    passed += walk(u64(seed), 60, :to_the_line).map(point => point.model)
+  }
+
+  expect passed.any(it => it.is_kept and it.goes.size == 3)
+  expect passed.any(it => it.is_kept and it.sling.promised is not none)
+  expect passed.any(it => it.is_kept and not it.sling.chain.is_empty())
+  expect passed.any(it => it.goes.any(go => not it.line.has(go.who) and go.told_on + 3 == it.today))
+  expect passed.any(
+    it => it.goes.size > 1 and it.line.last() == it.goes[0].who and it.line.size > 1
+  )
+  expect passed.any(
+    it => not it.is_kept and not it.goes.is_empty() and not it.sling.asks.is_empty()
+  )
+}
+
 test "a move from an old screen is taken only if what it decides on is as it was shown" (
   seed: u64,
+  leaning: Leaning,
 ) {
-  passed = walk(seed, 20)
+  passed = walk(seed, 20, leaning)
   for i, point in passed {
     for earlier in passed[max(0, i - 4)..i] { try_old_screens(earlier, point) }
   }
 }
 
+// After a restart, a parent can get in before the job that was due while the server was stopped.
+test "a move has the same outcome whether or not the job for lapses has run yet" (seed: u64) {
+  for i, point in walk(seed, 20, :to_the_line) {
+    later = Model { ..point.model, today: point.model.today + 1 + i % 4 }
+    var with_job = copy point.db, by_job = saved_state.fake_tx("", noon(later) - 1h)
+    lapses.save(edit with_job, edit by_job, ("yoga", "sling"))
+    for who in everyone {
+      shown = card(with_job, later, who) else continue
+      for move in moves(later) {
+        early = outcome_of(point.db, later, who, shown, move)
+        expect (who, move, early) == (who, move, outcome_of(with_job, later, who, shown, move))
+      }
+    }
+  }
+}
+
+// What each parent is shown and has been told, after a move and then the job.
+fn outcome_of(
+  db: State,
+  model: Model,
+  who: Str,
+  shown: Card,
+  move: Move,
+) -> List<(Card?, List<Text>)>? {
+  var after = copy db, tx = saved_state.fake_tx(who, noon(model))
+  if not is_taken(edit after, edit tx, shown, move) { return none }
+  saved_state.run_rules(db, after, edit tx)
+  expect tx.broken_rule is none
+  var by_job = saved_state.fake_tx("", noon(model) + 1h)
+  lapses.save(edit after, edit by_job, ("yoga", "sling"))
+
+  // Whoever has gone by the time that a lapse is noticed isn't told of it.
+  everyone.filter(parent => standing(after, noon(model), parent).0).map(parent => {
+    (card(after, model, parent), updates.list(backend.fake_user(parent), after).map(it => it.text))
+  })
+}
+
 // This doesn't ask the model what's allowed, since that could share a mistake with the code.
 test "whatever the parents have done, the organiser can remove any other, and no loan changes" (
   seed: u64,
+  leaning: Leaning,
 ) {
-  for point in walk(seed, 20) {
+  for point in walk(seed, 20, leaning) {
     Point { db, model } = point
     (organiser, now) = (backend.fake_user(model.parents.first() else continue), noon(model) + 1h)
     for other in model.parents[1..] {
@@ -87,8 +148,10 @@ data Point { db: State, model: Model }
 // in these extra steps at its end, in which the class tends to break up.
 const closing_steps = 8
 
+type Leaning = onward | to_the_line
+
 // Returns each point that the walk passed through.
-fn walk(seed: u64, length: Int) -> List<Point> {
+fn walk(seed: u64, length: Int, leaning: Leaning = :onward) -> List<Point> {
   var (db, model) = first_day()
   var rng = random.new(seed), passed = List<Point>()
   for step in 0..length + closing_steps {
@@ -99,7 +162,14 @@ fn walk(seed: u64, length: Int) -> List<Point> {
     rng.shuffle(edit choices)
     if step < length {
       choices.retain(it => it.model.settling.is_empty())
-      if rng.below(3) > 0 { choices.sort_by(it => not is_onward(it.move, model)) }
+      if leaning is :onward {
+        if rng.below(3) > 0 { choices.sort_by(it => not is_onward(it.move, model)) }
+      } else {
+        choices.sort_by(it => it.move is :leave | :remove_parent(_))
+        if rng.below(4) > 0 {
+          choices.sort_by(it => (not is_for_line(it, model), not is_onward(it.move, model)))
+        }
+      }
     } else if rng.below(3) > 0 {
       choices.sort_by(it => (it.move is not :remove_parent(_), it.move is not :leave))
     }
@@ -107,6 +177,9 @@ fn walk(seed: u64, length: Int) -> List<Point> {
     chosen = choices[0]
     (db, model) = (copy chosen.db, chosen.model)
     if rng.below(4) == 0 { pass_a_day(edit db, edit model) }
+    if leaning is :to_the_line and rng.below(8) == 0 {
+      for _ in 0..3 { pass_a_day(edit db, edit model) }
+    }
   }
 
   passed
@@ -145,6 +218,17 @@ fn first_day() -> (State, Model) {
 // A walk leans towards moving the sling along, so that chains get a chance to grow.
 fn is_onward(move: Move, model: Model) -> Bool {
   move is :receive | :accept(_) | :pass_on | :join or move == :ask(model.due())
+}
+
+// Or it leans towards filling the line, and then starting its turns or taking them.
+fn is_for_line(outcome: Outcome, model: Model) -> Bool {
+  next = outcome.model
+  if model.is_kept {
+    return outcome.move is :join_line | :leave_line | :withdraw | :decline(_) | :call_off
+      or is_onward(outcome.move, model)
+  }
+
+  outcome.move is :join_line or (next.is_kept and next.line.size > 1 and next.due() > next.today)
 }
 
 data Outcome { move: Move, db: State, model: Model }
@@ -285,6 +369,9 @@ fn sight(shown: Card) -> Sight {
       size: shown.line.size,
       place: shown.line.my_place,
       names: shown.line.parents.map(it => it.id),
+      is_kept: shown.line.is_kept,
+      kept_for: shown.line.kept_for?.id,
+      ask_by: item.ask_by.map(number),
     },
   }
 }

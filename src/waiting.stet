@@ -16,6 +16,6 @@ export mutation join(user: User, edit db: State, edit tx: Tx, seen: Seen<Summary
 export mutation leave(user: User, edit db: State, edit tx: Tx, seen: Seen<Summary>) {
   me = access.parent(db, user.id, tx.now)
   var item = cards.item_as_seen(db, me, :leave_line, seen)
-  item.line.remove(me.id)
+  item.leave_line(me.id, me.today)
   changes.save(edit db, edit tx, me, seen.value.id, item)
 }
