@@ -5,6 +5,7 @@
 // otherwise be in the rule too.
 import time { Date }
 import ./item { Item, Loan, Request, max_loans }
+import ./line { Line }
 
 // Who made a change, on which day, and who is in the item's class afterwards.
 pub data Occasion { actor: Text, today: Date, parent_ids: List<Text> }
@@ -36,6 +37,7 @@ pub fn starts_fresh(item: Item, actor: Str) -> Bool {
     and item.past_trips.is_empty()
     and item.requests.is_empty()
     and item.plan is not :hand_over(_)
+    and item.line == Line {}
 }
 
 pub fn loans_end_in_time(item: Item) -> Bool {

@@ -10,6 +10,7 @@ import ./class { Class, ClassIndexes }
 import ./class_rules
 import ./item { Item, Request }
 import ./item_rules { Occasion }
+import ./line_rules
 import ./roles { Role }
 
 // A form shows the message that follows each `where`.
@@ -25,6 +26,12 @@ pub data Reminder { at: Moment, holder_id: Text }
 pub data ReminderIndexes { due: store.Due }
 
 pub ReminderIndexes is store.Indexes<Text, Reminder> {
+  fn add_keys(edit self, _item_id: Text, reminder: Reminder) { @due.add(reminder.at) }
+}
+
+pub data PromiseIndexes { due: store.Due }
+
+pub PromiseIndexes is store.Indexes<Text, Reminder> {
   fn add_keys(edit self, _item_id: Text, reminder: Reminder) { @due.add(reminder.at) }
 }
 
@@ -50,7 +57,7 @@ pub type State {
 
   // By item id.
   pub reminders: store.Table<Text, Reminder, store.InMemory, ReminderIndexes> = store.Table(),
-  pub promise_reminders: store.Table<Text, Reminder, store.InMemory, ReminderIndexes> =
+  pub promise_reminders: store.Table<Text, Reminder, store.InMemory, PromiseIndexes> =
     store.Table(),
 
   // By class id and item id.
@@ -282,6 +289,25 @@ pub State is saved_state.Stored {
 
     kept_loans = tx.keeps_rule("removing a parent changes no loan", loans_stand)
     proved require kept_loans
+
+    only_others = stays_true(before, after, line_rules.has_no_owner_or_holder)
+    tx.guard_rule("an item's owner and holder aren't in its line", only_others)
+
+    is_kept = stays_true(before, after, line_rules.is_kept_for_its_turn)
+    tx.guard_rule("during a turn, nobody else asks or is promised", is_kept)
+
+    places_stand = all_edits_by(tx, before, after, line_rules.places_stand)
+    tx.guard_rule("nobody takes away another parent's place", places_stand)
+
+    in_line =
+      all_edits(before, after, (was, now) => line_rules.nobody_is_overtaken(was, now, actor))
+    tx.guard_rule("a parent joins a line at the back, and nobody is overtaken", in_line)
+
+    turn_stands = all_edits_by(tx, before, after, line_rules.turn_stands)
+    tx.guard_rule("nobody's turn is cut short", turn_stands)
+
+    in_turn = all_edits_by(tx, before, after, line_rules.turns_go_in_order)
+    tx.guard_rule("turns go in the order that parents joined", in_turn)
 
     is_bounded = all_edits(before, after, item_rules.history_is_bounded)
     tx.guard_rule("an item's history doesn't grow past its limit", is_bounded)

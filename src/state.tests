@@ -1,6 +1,7 @@
 // These tests break each rule in `State.rules` on purpose. The mutations never do, so nothing else
 // would notice if a rule were weakened or removed.
 import time
+import ./line { Line, Turn }
 import ./item { Loan, Trip, day, request_by, sling_with_bo }
 
 // Returns the name of the first rule that this edit breaks, or none if it's allowed. The edit is
@@ -472,4 +473,111 @@ test "a parent is settling up for just as long as they have an item out" {
   expect broken_rule(after_removing("ann"), "ann", db => db.items.remove(("yoga", "sling"))) == rule
   expect broken_rule(after_removing("bo"), each("bo", "di"), db => end_settling(edit db))
     == "nobody leaves with an item, or leaves one behind"
+}
+
+// ## Lines
+
+// Cy, Di and Ed are waiting for the sling, which Bo isn't offering.
+fn waited_for() -> Item {
+  Item { ..sling_in_use(), line: Line { parent_ids: ["cy", "di", "ed"] } }
+}
+
+fn kept_for_cy(last_day: time.Date = day(4, 1)) -> Item {
+  var sling = Item { ..waited_for(), plan: :offer }
+  sling.line.turn = Turn { parent_id: "cy", last_day }
+  sling
+}
+
+fn broken_in_line(sling: Item, user_id: Str, make_edit: fn(edit Item)) -> Text? {
+  var before = state_with(sling), edited = copy sling
+  before.classes.put("yoga", class_of(["ann", "bo", "cy", "di", "ed", "flo"]))
+  make_edit(edit edited)
+  broken_rule(before, user_id, db => save(edit db, "sling", edited))
+}
+
+test "an item's owner and holder aren't in its line, and a new item has none" {
+  id = each("ann", "bo")
+  expect broken_in_line(waited_for(), id, it => it.line.join(id))
+    == "an item's owner and holder aren't in its line"
+  forged = Item { ..waited_for(), loans: [] }
+  expect broken_rule(state_with(sling_with_bo()), "ann", db => save(edit db, "new", forged))
+    == "an item begins and ends at home, with one owner"
+}
+
+test "during a turn, nobody else asks or is promised" {
+  rule = "during a turn, nobody else asks or is promised"
+  id = each("cy", "di", "flo")
+  broken = broken_in_line(kept_for_cy(), id, it => it.add_request(request_by(id, day(4, 20))))
+  expect if id == "cy" { broken is none } else { broken == rule }
+
+  var promised = kept_for_cy()
+  promised.accept(request_by("cy", day(4, 20)), "")
+  expect broken_in_line(promised, "bo", it => it.line.end_turn_of("cy", day(4, 1))) == rule
+}
+
+test "nobody takes away another parent's place, until their turn has run out" {
+  (rule, other) = ("nobody takes away another parent's place", each("ann", "bo", "di"))
+  expect broken_in_line(waited_for(), "cy", it => it.line.remove("cy")) is none
+  expect broken_in_line(waited_for(), other, it => it.line.remove("cy")) == rule
+  expect broken_in_line(kept_for_cy(), other, it => it.leave_line("cy", day(4, 1))) == rule
+
+  var late = kept_for_cy(last_day: day(3, 31))
+  expect broken_in_line(late, other, it => it.leave_line("cy", day(4, 1))) is none
+  if each(true, false) {
+    late.add_request(request_by("cy", day(3, 31)))
+  } else {
+    late.loans[0].until = day(3, 31)
+  }
+
+  expect broken_in_line(late, other, it => it.leave_line("cy", day(4, 1))) == rule
+}
+
+test "a parent joins a line at the back, and nobody is overtaken" {
+  rule = "a parent joins a line at the back, and nobody is overtaken"
+  expect broken_in_line(waited_for(), "flo", it => it.line.join("flo")) is none
+  expect broken_in_line(waited_for(), "bo", it => it.line.join("flo")) == rule
+  expect broken_in_line(waited_for(), "cy", it => it.line.join("cy")) == rule
+  expect broken_in_line(waited_for(), "flo", it => it.line.parent_ids.insert(2, "flo")) == rule
+  expect broken_in_line(waited_for(), each("bo", "di"), it => it.line.parent_ids.swap(0, 1)) == rule
+}
+
+test "nobody's turn is cut short" {
+  (rule, today) = ("nobody's turn is cut short", day(4, 1))
+  var sling = kept_for_cy()
+  expect broken_in_line(sling, "cy", it => it.drop_request("cy", today)) is none
+  expect broken_in_line(sling, each("bo", "di"), it => it.drop_request("cy", today)) == rule
+  sling = kept_for_cy(last_day: day(3, 20))
+  sling.add_request(request_by("cy", today))
+  expect broken_in_line(sling, "bo", it => it.drop_request("cy", today)) is none
+  expect broken_in_line(sling, "di", it => it.drop_request("cy", today)) is not none
+}
+
+test "an offer's first turn goes to the first in line, for two days after today" {
+  rule = "turns go in the order that parents joined"
+  expect broken_in_line(waited_for(), "bo", it => it.put_on_board(day(4, 1))) is none
+  expect broken_in_line(waited_for(), "bo", it => {
+    it.put_on_board(day(4, 1))
+    match each(0..4) {
+      0 => it.line.stop_turns()
+      1 => it.line.turn = Turn { parent_id: "di", last_day: day(4, 3) }
+      2 => it.line.turn = Turn { parent_id: "cy", last_day: day(4, 2) }
+      else => it.line.served_ids.push("di")
+    }
+  }) == rule
+}
+
+test "each later turn goes to the next in line, once, and an open offer stays open" {
+  (rule, today) = ("turns go in the order that parents joined", day(4, 1))
+  expect broken_in_line(kept_for_cy(), "cy", it => {
+    it.drop_request("cy", today)
+    match each(0..4) {
+      0 => it.line.stop_turns()
+      1 => it.drop_request("di", today)
+      2 => it.line.start_turns(today)
+      else => it.line.served_ids.clear()
+    }
+  }) == rule
+
+  open = Item { ..waited_for(), plan: :offer }
+  expect broken_in_line(open, "bo", it => it.line.start_turns(today)) == rule
 }
