@@ -2,12 +2,14 @@
 import calls { Seen }
 import time { Date }
 import server/backend { Tx, User }
-import ./access
+import ./access { Parent }
 import ./cards { Summary }
 import ./changes
 import ./item { Item, Note, Request, max_loans }
 import ./item_rules
 import ./state { State }
+
+const max_requests_each = 20
 
 // Asking again replaces a parent's earlier request.
 export mutation ask(
@@ -21,6 +23,7 @@ export mutation ask(
   me = access.parent(db, user.id, tx.now)
   var item = cards.item_as_seen(db, me, :ask, seen)
   check_request(item, until, me.today)
+  if not item.is_wanted_by(me.id) { check_has_room(db, me) }
   item.add_request(Request { parent_id: me.id, until, message })
   changes.save(edit db, edit tx, me, seen.value.id, item)
 }
@@ -39,6 +42,14 @@ fn check_request(item: Item, until: Date, today: Date) {
   // A handover closes every request, so one that gets past this can still be met.
   if item.times_lent() >= max_loans {
     fail calls.invalid("It has been lent {max_loans} times. Its owner will have to list it afresh.")
+  }
+}
+
+fn check_has_room(db: State, me: Parent) {
+  if access.items(db, me, item => item.is_wanted_by(me.id)).size >= max_requests_each {
+    fail calls.invalid(
+      "You can have up to {max_requests_each} open requests, counting promises. Take one back first."
+    )
   }
 }
 

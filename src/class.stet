@@ -7,6 +7,8 @@ import server/store
 pub type ClassName = Text
   where not it.is_blank() and it.char_count() <= 60, "Enter a name of up to 60 characters."
 
+pub const max_parents = 100
+
 pub data Class {
   name: ClassName,
   code: Text,  // Whoever has this can join.

@@ -1,6 +1,6 @@
 // What no change to a class may do, in the manner of item_rules.stet. `was` is none for a new
 // class, and `now` is none for one that nobody is in or settling up with any more.
-import ./class { Class }
+import ./class { Class, max_parents }
 
 pub fn joined_by_choice(was: Class?, now: Class?, actor: Str) -> Bool {
   class = now else return true
@@ -33,6 +33,11 @@ pub fn removed_parent_stays_out(was: Class?, now: Class?, actor: Str) -> Bool {
 pub fn empty_class_stays_empty(was: Class?, now: Class?) -> Bool {
   (some(earlier), some(later)) = (was, now) else return true
   later.parent_ids.is_empty() or not earlier.parent_ids.is_empty()
+}
+
+pub fn size_is_bounded(was: Class?, now: Class?) -> Bool {
+  class = now else return true
+  class.parent_ids.size <= max(max_parents, was?.parent_ids.size else 0)
 }
 
 // The first parent is the organiser, so anyone who could change the order could take over.

@@ -5,7 +5,7 @@ import tzdata
 import server/backend { Now, Tx, User }
 import ./access
 import ./account
-import ./class { Class, ClassName }
+import ./class { Class, ClassName, max_parents }
 import ./class_code
 import ./state { State }
 
@@ -60,6 +60,10 @@ export mutation start(user: User, edit db: State, edit tx: Tx, time_zone: Text, 
 export mutation join(user: User, edit db: State, code: Text) {
   check_has_no_class(db, user)
   (id, class) = access.class_with_code(db, code)
+  if class.parent_ids.size >= max_parents {
+    fail calls.invalid("That class is full. A class can have up to {max_parents} parents.")
+  }
+
   db.classes.put(id, Class { ..class, parent_ids: class.parent_ids + [user.id] })
 }
 

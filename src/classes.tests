@@ -1,7 +1,9 @@
 import test_tabs { css, open_tab }
+import server/saved_state
 import server/scenarios { TestClient }
 import ./account { join_by_form, joined }
 import ./main { play }
+import ./leaving
 
 with scenarios
 
@@ -76,4 +78,17 @@ test "a parent is in one class at a time" {
       and e.message == "You're already in Buggy Fit."
     expect ann.send(Server.classes.join(code_of(founder("Bo")))) fails e and e.kind is :invalid
   })
+}
+
+test "with 100 parents in a class, the next is refused until one leaves" {
+  var db = State {}, tx = saved_state.fake_tx("parent 7", Clock.now())
+  parent_ids = List.filled_by(99, i => Text("parent {i}"))
+  db.classes.insert("yoga", Class { name: "Yoga", code: "CODE", time_zone: "UTC", parent_ids })
+  code = class_code.from_secret(tx.new_id())
+  _ = db.classes.update("yoga", class => class.code = code)
+  join(backend.fake_user("ann"), edit db, code)
+  expect join(backend.fake_user("bo"), edit db, code) fails calls.CallError(e)
+    and e.message == "That class is full. A class can have up to 100 parents."
+  leaving.leave(backend.fake_user("parent 7"), edit db, edit tx, Seen.of(Text("yoga")))
+  join(backend.fake_user("bo"), edit db, code)
 }

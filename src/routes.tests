@@ -384,6 +384,18 @@ fn date(days: Int) -> Date { day(3, 1).plus_days(days) else panic("a walk is sho
 fn number(on: Date) -> Int { time.days_between(day(3, 1), on) }
 fn noon(model: Model) -> Moment { date(model.today).start_of_day() + 12h }
 
+test "requests that were already over the limit stay, and can be changed" {
+  var (db, model) = first_day()
+  asked_for = Item { ..sling_with_bo(), loans: [] }
+  for number in 1..=30 { db.add_item("yoga", "vest {number}", asked_for) }
+  var tx = saved_state.fake_tx("cy", noon(model))
+  gear = board.mine(backend.fake_user("cy"), db, noon(model))
+  expect gear.asked_for.size == 30
+  send(edit db, edit tx, gear.asked_for[0], :ask(1))
+  shown = card(db, model, "cy") else panic("Cy is in the class")
+  expect not is_taken(edit db, edit tx, shown, :ask(1))
+}
+
 // ## An item with a long history
 
 test "an item that has been lent 500 times can't be asked for again" {

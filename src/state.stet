@@ -167,6 +167,10 @@ pub State is saved_state.Stored {
     kept_empty = tx.keeps_rule("nobody joins a class that everyone has left", stays_empty)
     proved require kept_empty
 
+    has_room =
+      classes.all_changes(before.classes, (_, was, now) => class_rules.size_is_bounded(was, now))
+    tx.guard_rule("a class doesn't grow past its limit", has_room)
+
     own_class = items.all_changes(before.items, (key, was, now) => {
       is_theirs_to_settle = before.settling_ids(key.0).has(actor)
         and was is some(earlier)

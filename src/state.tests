@@ -73,6 +73,17 @@ test "nobody moves ahead of a parent who joined before them" {
   expect broken_rule(before, actor, db => db.classes.put("yoga", changed)) == rule
 }
 
+test "a class doesn't grow past its limit, but a larger one can still change" {
+  size = each(99, 100, 150)
+  var before = State {}
+  class = class_of(List.filled_by(size, i => Text("parent {i}")))
+  before.classes.put("yoga", class)
+  with_ed = Class { ..class, parent_ids: class.parent_ids + [Text("ed")] }
+  expect (broken_rule(before, "ed", db => db.classes.put("yoga", with_ed)) is none) == (size < 100)
+  expect broken_rule(before, "parent 0", db => db.classes.put("yoga", class.without("parent 1")))
+    is none
+}
+
 test "a class keeps its time zone" {
   moved = Class { ..class_of(["ann", "bo", "cy", "di"]), time_zone: "Asia/Tokyo" }
   expect broken_rule(state_with(sling_with_bo()), "ann", db => db.classes.put("yoga", moved))

@@ -1,6 +1,6 @@
 import tasks
-import server/scenarios { TestClient }
-import ./borrowing { hand }
+import server/scenarios { TestClient, wait }
+import ./borrowing { asks, hand, says_yes }
 import ./classes { class_seen_by, classmate, founder }
 import ./item { day }
 import ./main { play }
@@ -9,6 +9,7 @@ import ./settling { removes }
 import ./updates { told }
 import ./board
 import ./leaving
+import ./holding
 
 with scenarios
 
@@ -115,5 +116,33 @@ test "parents who join at once each get one place, and the holder is told once" 
       expect names.sorted() == ["Cy", "Di", "Ed"]
       expect told(bo)[2..] == ["{names[0]} is waiting for “Sling”."]
     })
+  })
+}
+
+test "a parent can have 20 open requests, counting promises, and 20 places in lines" {
+  set_time_limit(2m)
+  play(() => {
+    (Five { ann, cy, ed, .. }, sling) = class_with_line()
+    var offered = List<Text>(), kept = List<Text>()
+    for number in 1..=20 {
+      offered.push(lend(ann, "Vest {number}"))
+      asks(ed, offered[number - 1], day(3, number))
+      kept.push(lend(ann, "Hat {number}"))
+      ann.send(Server.holding.keep(seen_by(ann, kept[number - 1])))
+      joins(ed, kept[number - 1])
+    }
+
+    says_yes(ann, offered[5])
+    (cot, pram) = (lend(cy, "Cot"), lend(cy, "Pram"))
+    expect asks(ed, cot, day(4, 1)) fails e and e.message.contains("up to 20 open requests")
+    expect joins(ed, sling) fails e and e.message.contains("up to 20 lines")
+    asks(ed, offered[1], day(4, 1))
+    ed.send(Server.borrowing.withdraw(seen_by(ed, offered[2])))
+    asks(ed, cot, day(4, 1))
+    expect asks(ed, pram, day(4, 1)) fails e and e.kind is :invalid
+    wait(15h)  // His first request lapses.
+    asks(ed, pram, day(4, 1))
+    quits(ed, kept[0])
+    joins(ed, sling)
   })
 }
