@@ -68,7 +68,8 @@ test "the rest of the class can follow an item, but isn't told who asks or is pr
     )
     confirms(bo, id)
     expect_next_step(tab, "With Bo", "It's due home on May 1.")
-    expect tab.count(css(".next-step button")) == 0 and not tab.is_visible("Chain of hands")
+    expect tab.texts(css(".next-step button")) == ["Join the line"]
+    expect not tab.is_visible("Chain of hands")
     ann.send(Server.owning.welcome_home(seen_by(ann, id)))
     expect_next_step(tab, "At home with Ann", "It isn't on offer just now.")
   })

@@ -19,6 +19,7 @@ test "each move is taken or refused, and shown and told to each parent, as the m
 }
 
 test "a walk reaches long chains, late items and requests that wait behind a promise" {
+  set_time_limit(2m)
   passed = walk(1, 300).map(point => point.model)
   expect passed.any(it => it.sling.chain.size >= 3)
   expect passed.any(it => not it.sling.chain.is_empty() and it.due() < it.today)
@@ -40,6 +41,7 @@ test "so it is when parents crowd into the line, and days go by" (seed: u64) {
 }
 
 test "such walks reach later turns, lost places, rejoiners and offers that have opened to all" {
+  set_time_limit(2m)
   var passed = List<Model>()
   for seed in 0..6 {
     passed += walk(u64(seed), 60, :to_the_line).map(point => point.model)

@@ -1,6 +1,7 @@
 import tasks
+import test_tabs { css }
 import server/scenarios { TestClient, wait }
-import ./borrowing { asks, hand, says_yes }
+import ./borrowing { asks, expect_next_step, hand, says_yes }
 import ./classes { class_seen_by, classmate, founder }
 import ./item { day }
 import ./main { play }
@@ -9,7 +10,7 @@ import ./settling { removes }
 import ./updates { told }
 import ./board
 import ./leaving
-import ./holding
+import ./holding { relists }
 
 with scenarios
 
@@ -144,5 +145,87 @@ test "a parent can have 20 open requests, counting promises, and 20 places in li
     asks(ed, pram, day(4, 1))
     quits(ed, kept[0])
     joins(ed, sling)
+  })
+}
+
+// ## Through the page
+
+test "a parent joins a line, sees their place wherever the item is, and leaves" with test_tabs {
+  play(() => {
+    (Five { ann, bo, ed, .. }, id) = class_with_line()
+    tab = ed.open_tab("/")
+    expect tab.texts(css(".taken .badge")) == ["2 waiting"]
+    tab.click("Sling")
+    expect tab.texts(css(".line p")) == ["2 parents are waiting."]
+    tab.click("Join the line")
+    expect tab.texts(css(".line p")) == ["3 parents are waiting. You're 3rd."]
+    expect tab.count(css(".line li")) == 0 and not tab.screen().contains("Cy")
+    for parent in [copy ann, copy bo] {
+      other = parent.open_tab("/items/{id}")
+      expect other.texts(css(".line strong")) == ["Cy", "Di", "Ed"]
+      expect not other.is_visible("Join the line")
+    }
+
+    expect bo.open_tab("/borrowing").texts(css(".waiting")) == ["3 waiting"]
+    tab.click("Borrowing")
+    expect tab.texts(css("main h2")) == ["In line for"]
+    expect tab.texts(css(".waiting")) == ["You're 3rd of 3 waiting"]
+    tab.click("Sling")
+    tab.click("Leave the line")
+    tab.click("Leave it")
+    expect tab.texts(css(".next-step button")) == ["Join the line"]
+    tab.click("Borrowing")
+    expect tab.is_visible("You aren't borrowing anything.")
+  })
+}
+
+test "each parent is shown as much of a turn as they may know" with test_tabs {
+  play(() => {
+    (Five { ann, bo, cy, di, ed }, id) = class_with_line()
+    relists(bo, id)
+    badges = [copy ann, copy cy, copy di, copy ed].map(parent => {
+      parent.open_tab("/").texts(css(".tile .badge"))[..2].join(", ")
+    })
+
+    expect badges == [
+      "Kept for Cy, 2 waiting",
+      "Your turn, You're 1st of 2 waiting",
+      "Kept for someone, You're 2nd of 2 waiting",
+      "Kept for someone, 2 waiting",
+    ]
+
+    (holder, first) = (bo.open_tab("/items/{id}"), cy.open_tab("/items/{id}"))
+    second = di.open_tab("/items/{id}")
+    headline = "Next: another parent, or back to Ann by May 1"
+    expect_next_step(holder, headline, "It's Cy's turn to ask for it.")
+    expect holder.texts(css(".line li:first-child .badge")) == ["Their turn"]
+    expect holder.count(css(".line .badge")) == 1
+    expect_next_step(second, "Being kept for someone", "Those in its line each get a turn first.")
+    expect second.texts(css(".next-step button")) == ["Leave the line"]
+    what_to_do = "Ask by Mar 3, or say “Not this time” to keep your place."
+    expect_next_step(first, "It's your turn", what_to_do)
+    expect first.texts(css("[href='/borrowing'] .count")) == ["1"]
+    first.click("Not this time")
+    expect first.texts(css(".line p")) == ["2 parents are waiting. You're 1st."]
+    expect first.count(css("[href='/borrowing'] .count")) == 0
+    expect_next_step(second, "It's your turn", what_to_do)
+  })
+}
+
+test "a parent changes the date on their request without giving up their turn" with test_tabs {
+  play(() => {
+    (Five { bo, cy, .. }, id) = class_with_line()
+    relists(bo, id)
+    asks(cy, id, day(4, 20), "Yes please")
+    tab = cy.open_tab("/items/{id}")
+    tab.click("Change my request")
+    expect tab.value("Until when?") == "2027-04-20"
+    tab.type("Until when?", "2027-04-25")
+    tab.click("Send my request")
+    expect_next_step(tab, "Waiting for Bo to answer", "You've asked for it until Apr 25.")
+    card = card_for(bo, id)
+    expect card.item.asks[0].message == "Yes please" and card.line.kept_for?.name == "Cy"
+    tab.click("Borrowing")
+    expect tab.texts(css("main h2, .waiting")) == ["Asked for", "You're 1st of 2 waiting"]
   })
 }

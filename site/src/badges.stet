@@ -19,6 +19,23 @@ pub fn date_for_me(card: Card) -> time.Date {
   card.item.asks.first_where(ask => ask.parent.is_me)?.until else card.item.due
 }
 
+// How many are waiting, if anyone is.
+pub view LineBadge(card: Card) {
+  if card.line.my_place is some(place) {
+    <span class="badge waiting">"You're {wording.ordinal(place)} of {card.line.size} waiting"</span>
+  } else if card.line.size > 0 {
+    <span class="badge waiting">"{card.line.size} waiting"</span>
+  }
+}
+
+pub view TurnBadge(card: Card) {
+  if card.line.kept_for?.is_me == true {
+    <span class="badge primary">"Your turn"</span>
+  } else if card.line.is_kept {
+    <span class="badge warning">"Kept for {card.line.kept_for?.name else "someone"}"</span>
+  }
+}
+
 pub view PassingOnBadge(may_pass_on: Bool) {
   if may_pass_on {
     <span class="badge success"><Icon name={icons.repeat}/>"Can be passed on"</span>

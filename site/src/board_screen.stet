@@ -5,7 +5,7 @@ import ../../share/kinds { Kind }
 import ../../src/board
 import ../../src/cards { Card }
 import ../../src/classes
-import ./badges { PassingOnBadge, TimeLeftBadge, date_for_me }
+import ./badges { LineBadge, PassingOnBadge, TimeLeftBadge, TurnBadge, date_for_me }
 import ./drawings { Drawing }
 import ./layout { Shell }
 import ./wording
@@ -77,7 +77,10 @@ view Tile(card: Card) {
       <div class="row">
         if @item.asks.any(ask => ask.parent.is_me) {
           <span class="badge primary">"You've asked"</span>
+        } else {
+          <TurnBadge card={card}/>
         }
+        <LineBadge card={card}/>
         <TimeLeftBadge card={card}/>
         <PassingOnBadge may_pass_on={@item.terms.may_pass_on}/>
       </div>
@@ -100,6 +103,7 @@ view TakenRow(card: Card) {
           "due {wording.day(@item.due, card.today)}"
         }
       </p>
+      <LineBadge card={card}/>
     </div>
   </li>
 }

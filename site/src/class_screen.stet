@@ -16,7 +16,7 @@ view ClassScreen() at "/class" in Shell {
   action leave() {
     skip if running
 
-    detail = "Your items, their history and your requests will be removed."
+    detail = "Your items, their history, your requests and your places in lines will be removed."
     if await dialog.confirm(
       "Leave {@my_class.name}?",
       detail: detail,
@@ -88,7 +88,7 @@ view ClassmateRow(parent: Classmate, may_remove: Bool) {
   action remove() {
     skip if running
 
-    detail = "Their requests and their items at home will be removed, and the class will get a new code. Anything out on loan has still to go home."
+    detail = "Their requests, their places in lines and their items at home will be removed, and the class will get a new code. Anything out on loan has still to go home."
     if await dialog.confirm(
       "Remove {parent.name}?",
       detail: detail,

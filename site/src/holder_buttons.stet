@@ -16,7 +16,13 @@ pub view HolderButtons(card: Card) {
     skip if running
 
     due = wording.day(@item.due, card.today)
-    detail: Text = "It goes on the board until {due}, on {@item.owner.name}'s conditions. You choose who has it next."
+    who_next = if card.line.size > 0 {
+      "Those in its line each get a turn to ask, and you say yes or no."
+    } else {
+      "You choose who has it next."
+    }
+
+    detail: Text = "It goes on the board until {due}, on {@item.owner.name}'s conditions. {who_next}"
     if await dialog.confirm("Finished with it?", detail: detail, accept: "Put it on the board") {
       await Server.holding.pass_on(@decision.seen)
     }

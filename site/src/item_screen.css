@@ -19,6 +19,6 @@
 .tag small { padding-top: .75rem; border-top: 1px dashed #cfb27f; color: inherit }
 
 @media (min-width: 50rem) {
-  .panels { grid-template-columns: minmax(0, 1fr) 21rem; grid-template-rows: auto auto 1fr }
-  .tag { grid-area: 1 / 2 / 4 }
+  .panels { grid-template-columns: minmax(0, 1fr) 21rem; grid-template-rows: auto auto auto 1fr }
+  .tag { grid-area: 1 / 2 / 5 }
 }

@@ -9,6 +9,7 @@ import ./chain_of_hands { ChainOfHands, PastChains }
 import ./drawings { Drawing }
 import ./holder_buttons { HolderButtons }
 import ./layout { Shell }
+import ./line_panel { LinePanel }
 import ./next_step
 import ./owner_buttons { OwnerButtons }
 import ./owner_menu { OwnerMenu }
@@ -33,6 +34,7 @@ view ItemScreen(id: Text) at "/items/{id}" in Shell {
     <div class="panels">
       <NextStepPanel card={@card}/>
       <ConditionsTag item={@card.item} is_unsettled={@card.is_unsettled}/>
+      <LinePanel card={@card}/>
       <ChainOfHands card={@card}/>
       <PastChains card={@card}/>
     </div>

@@ -3,7 +3,7 @@ import icons { Icon }
 import ../../src/board
 import ../../src/cards { Card }
 import ../../src/classes
-import ./badges { TimeLeftBadge }
+import ./badges { LineBadge, TimeLeftBadge }
 import ./drawings { Drawing }
 import ./layout { Shell }
 import ./next_step
@@ -15,7 +15,7 @@ view BorrowingScreen() at "/borrowing" in Shell {
   <title>"Borrowing"</title>
   <main class="flow">
     <h1>"What you're borrowing"</h1>
-    if @gear.holding.is_empty() and @gear.asked_for.is_empty() {
+    if @gear.holding.is_empty() and @gear.asked_for.is_empty() and @gear.in_line.is_empty() {
       <div class="empty">
         <p>"You aren't borrowing anything."</p>
         if not @am_settling_up { <a href="/">"See what's on the board"</a> }
@@ -23,6 +23,7 @@ view BorrowingScreen() at "/borrowing" in Shell {
     }
     <GearGroup title="With you now" cards={@gear.holding}/>
     <GearGroup title="Asked for" cards={@gear.asked_for}/>
+    <GearGroup title="In line for" cards={@gear.in_line}/>
   </main>
 }
 
@@ -68,6 +69,7 @@ view GearRow(card: Card) {
       <div class="row">
         if card.needs_me { <span class="badge primary">"Your move"</span> }
         if card.item.stage != :at_home { <TimeLeftBadge card={card}/> }
+        <LineBadge card={card}/>
       </div>
     </div>
   </li>

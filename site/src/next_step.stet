@@ -30,6 +30,8 @@ fn asking(card: Card) -> Text {
 fn for_owner_at_home(card: Card) -> NextStep {
   if card.item.stage == :at_home {
     NextStep("At home with you", "It isn't on the board.")
+  } else if card.item.asks.is_empty() and card.line.kept_for is some(parent) {
+    NextStep("On the board until {due(card)}", "It's {parent.name}'s turn to ask for it.")
   } else if card.item.asks.is_empty() {
     NextStep("On the board until {due(card)}", "Nobody has asked for it yet.")
   } else {
@@ -69,7 +71,13 @@ fn for_borrower(card: Card) -> NextStep {
   } else if not item.asks.is_empty() {
     NextStep(asking(card), "Choose who has it next, or take it back to {owner} by {due(card)}.")
   } else if item.stage == :on_offer {
-    NextStep("Next: another parent, or back to {owner} by {due(card)}", "It's on the board.")
+    detail: Text = if card.line.kept_for is some(parent) {
+      "It's {parent.name}'s turn to ask for it."
+    } else {
+      "It's on the board."
+    }
+
+    NextStep("Next: another parent, or back to {owner} by {due(card)}", detail)
   } else if card.allowed.has(:pass_on) {
     NextStep("Next: back to {owner} by {due(card)}", "If you finish early, you can pass it on.")
   } else if item.terms.may_pass_on {
@@ -98,7 +106,14 @@ fn for_classmate(card: Card) -> NextStep {
     }
   }
 
+  if card.item.ask_by is some(last_day) {
+    until = wording.day(last_day, card.today)
+    return NextStep("It's your turn", "Ask by {until}, or say “Not this time” to keep your place.")
+  }
+
   match card.item.stage {
+    :on_offer if card.line.is_kept =>
+      NextStep("Being kept for someone", "Those in its line each get a turn first.")
     :on_offer => NextStep("Free to borrow until {due(card)}", "You'd collect it from {holder}.")
     :promised => NextStep("Promised to another parent", "It may come round again.")
     :in_use => NextStep("With {holder}", "It's due home on {due(card)}.")

@@ -17,7 +17,7 @@ pub view OwnerMenu(card: Card) {
   action remove() {
     skip if running
 
-    detail = "Its history goes too, and any requests for it."
+    detail = "Its history goes too, with its line and any requests for it."
     if await dialog.confirm(
       "Remove {card.item.details.name}?",
       detail: detail,

@@ -18,6 +18,17 @@ pub fn time_left(due: Date, today: Date) -> Text {
   if months < 3 { "{days / 7} weeks left" } else { "{months} months left" }
 }
 
+// Such as "2nd".
+pub fn ordinal(place: Int) -> Text {
+  match (place % 100, place % 10) {
+    (11..=13, _) => "{place}th"
+    (_, 1) => "{place}st"
+    (_, 2) => "{place}nd"
+    (_, 3) => "{place}rd"
+    else => "{place}th"
+  }
+}
+
 pub fn name_or_you(person: Person) -> Text {
   if person.is_me { "you" } else { person.name }
 }
@@ -39,3 +50,6 @@ test "the time that's left is rounded down" {
       "2 weeks left", "13 weeks left", "3 months left",
     ]
 }
+
+expect [1, 2, 3, 4, 11, 12, 13, 21, 92].map(ordinal).join(" ")
+  == "1st 2nd 3rd 4th 11th 12th 13th 21st 92nd"
