@@ -1,12 +1,13 @@
 #!/usr/bin/env python3
-"""Strangers fill a class with the largest requests, and its organiser removes one of them.
+"""Strangers fill a class to its limits, and its organiser removes the one who holds everything.
 
-Each stranger lists 50 things and asks for everyone else's, so the removal rewrites every item.
-This takes a few minutes, and a few GB of disk:
+Each of 100 parents lists 50 things. One borrows everyone else's and offers them all on, and the
+rest each have 20 requests and 20 places in lines, so the removal rewrites every item. Each item
+is lent only once, since 500 loans each would take hours. This takes a few minutes:
 
-    stet build && slow/crowded_class.py tmp/main [STRANGERS]
+    stet build && slow/crowded_class.py tmp/main
 """
-import datetime, http.client, json, multiprocessing, os, re, subprocess, sys, tempfile, time
+import datetime, http.client, json, os, re, subprocess, sys, tempfile, time
 
 PORT = int(os.environ.get("PORT", 8391))
 UNTIL = str(datetime.date.today() + datetime.timedelta(days=90))
@@ -55,34 +56,57 @@ def sign_up(name, log):
     return parent
 
 
-def ask_for(stranger, items):
-    for item in items:
-        stranger.call("borrowing/ask", seen=item, until=UNTIL, message=LONGEST_NOTE)
+def seen(parent, id):
+    return parent.call("board/one", id=id)["item"]
 
 
-def play(log, count):
+def hand_over(id, owner, borrower):
+    borrower.call("borrowing/ask", seen=seen(borrower, id), until=UNTIL, message="")
+    owner.call("holding/accept", id=id, seen=seen(owner, id)["asks"][0], reply="")
+    borrower.call("borrowing/receive", seen=seen(borrower, id))
+
+
+def fill_class(log):
+    """Returns the organiser, the parent who holds everything, and the rest."""
     wait_for(log, f"port {PORT}")
-    ann, *strangers = [sign_up(f"parent{number}", log) for number in range(count + 1)]
+    ann, hoarder, *others = everyone = [sign_up(f"parent{number}", log) for number in range(100)]
     ann.call("classes/start", time_zone="UTC", name="Buggy Fit")
     code = ann.call("classes/mine")["code"]
-    details = dict(name="Junk", kind="carrying", about="")
-    terms = dict(back_by=UNTIL, may_pass_on=True, care="")
-    for stranger in strangers:
-        stranger.call("classes/join", code=code)
-        for _ in range(50):
-            stranger.call("owning/add", details=details, terms=terms)
+    details = dict(name=LONGEST_NOTE[:60], kind="carrying", about=LONGEST_NOTE)
+    terms = dict(back_by=UNTIL, may_pass_on=True, care=LONGEST_NOTE)
+    for parent in everyone[1:]:
+        parent.call("classes/join", code=code)
 
-    ids = [parent["id"] for parent in ann.call("classes/mine")["parents"][1:]]
-    items = [card["item"] for card in ann.call("board/all")]
-    others = [[item for item in items if item["owner"]["id"] != id] for id in ids]
-    with multiprocessing.Pool(6) as pool:
-        pool.starmap(ask_for, zip(strangers, others))
+    owned = {
+        parent: [parent.call("owning/add", details=details, terms=terms) for _ in range(50)]
+        for parent in everyone
+    }
+    del owned[hoarder]
+    for owner, ids in owned.items():
+        for id in ids:
+            hand_over(id, owner, hoarder)
 
-    ann.timed("leaving/remove_parent", id=ids[0])
+    # Each is after the things of the parent before them.
+    wanted = list(zip(others, owned.values()))
+    for parent, ids in wanted:
+        for id in ids[:20]:
+            parent.call("waiting/join", seen=seen(parent, id))
+    for ids in owned.values():
+        for id in ids:
+            hoarder.call("holding/pass_on", seen=seen(hoarder, id))
+    for parent, ids in wanted:
+        for id in ids[20:40]:
+            parent.call("borrowing/ask", seen=seen(parent, id), until=UNTIL, message=LONGEST_NOTE)
 
+    return ann, hoarder, others
+
+
+def remove_hoarder(ann):
     # Her page can't show the Remove button without these.
     ann.timed("board/to_do")
-    assert [parent["id"] for parent in ann.timed("classes/mine")["parents"][1:]] == ids[1:]
+    _, hoarder, *others = ann.timed("classes/mine")["parents"]
+    ann.timed("leaving/remove_parent", id=hoarder["id"])
+    assert ann.call("classes/mine")["parents"][1:] == others
 
 
 if __name__ == "__main__":
@@ -90,7 +114,7 @@ if __name__ == "__main__":
         settings = dict(os.environ, PORT=str(PORT), DATA=f"{folder}/data", SMTP="log")
         server = subprocess.Popen(sys.argv[1], env=settings, stdout=output, stderr=output)
         try:
-            play(open(f"{folder}/log"), int(sys.argv[2]) if len(sys.argv) > 2 else 64)
+            remove_hoarder(fill_class(open(f"{folder}/log"))[0])
         finally:
             server.terminate()
             server.wait()

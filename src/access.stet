@@ -83,7 +83,8 @@ pub fn class_with_code(db: State, typed: Str) -> (Text, Class) {
 
 // ## Items
 
-// Returns none if the item is another class's. This still has whatever has lapsed since it was saved.
+// Returns none if the item is another class's. This still has whatever has lapsed since it was
+// saved.
 pub fn item_as_saved(me: Parent, stored: Private<Item>) -> Item? {
   claim if result is not none { stored.owner == me.class_id }
 
@@ -202,10 +203,8 @@ spec fn may(me: Parent, action: Action, item: Item) -> Bool {
       and me.today <= item_rules.due(item)
     :bring_home => is_borrower and not is_promised
     :welcome_home | :extend | :recall => is_owner and is_out
-    :join_line => not is_owner
-      and not is_borrower
-      and not item.line.parent_ids.has(me.id)
-      and not is_open_to_me
+    :join_line =>
+      not is_owner and not is_borrower and not item.line.parent_ids.has(me.id) and not is_open_to_me
     :leave_line => not is_owner and not is_borrower and item.line.parent_ids.has(me.id)
   }
 }
@@ -282,9 +281,9 @@ table refusal_for(action: Action, who: Part, stage: Stage) -> Str? {
   :welcome_home or :extend or :recall | :owner_at_home                   | _         => "It's already back with you."
   :welcome_home or :extend or :recall | _                                | _         => only_owner
 
-  :join_line or :leave_line | :owner_at_home or :owner_waiting | _ => "That's your own."
-  :join_line or :leave_line | :borrower | _ => "You already have it."
-  :join_line or :leave_line | _ | _ => none
+  :join_line or :leave_line           | :owner_at_home or :owner_waiting | _         => "That's your own."
+  :join_line or :leave_line           | :borrower                        | _         => "You already have it."
+  :join_line or :leave_line           | _                                | _         => none
 }
 
 const only_owner = "Only its owner can do that."

@@ -119,6 +119,12 @@ fn clear_item(edit db: State, edit tx: Tx, me: Parent, leaver_id: Str, id: Str) 
   var item = access.item_even_if_hidden(db, me, id) else return
   if item.is_out_for(leaver_id) {
     var all_news = news.of_removal(db, me.class, item, leaver_id)
+
+    // An earlier removal left nothing to change on these, and no limit covers how many there are.
+    if me.class.settling_ids.has(item.owner_id) {
+      return updates.post(edit db, edit tx, id, all_news)
+    }
+
     if item.stage() is :on_offer | :promised { item.take_off_board() }
     if item.owner_id == leaver_id {
       all_news += news.of_closed_line(item)

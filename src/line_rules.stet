@@ -1,5 +1,6 @@
 // What no change to an item's line may do, in the manner of item_rules.stet. One change may both
-// catch up with what has lapsed and do what its actor asked, so each rule allows for the two at once.
+// catch up with what has lapsed and do what its actor asked, so each rule allows for the two at
+// once.
 import time { Date }
 import ./item { Item, Request }
 import ./item_rules { Occasion, due, holder, is_on_offer, offer_has_lapsed }
@@ -14,7 +15,11 @@ pub fn is_kept_for_its_turn(item: Item) -> Bool {
   if not is_on_offer(item) { return item.line.turn is none and item.requests.is_empty() }
   turn = item.line.turn else return true
   item.requests.all(request => request.parent_id == turn.parent_id)
-    and (if item.plan is :hand_over(promise) { promise.request.parent_id == turn.parent_id } else { true })
+    and (if item.plan is :hand_over(promise) {
+      promise.request.parent_id == turn.parent_id
+    } else {
+      true
+    })
 }
 
 pub fn places_stand(was: Item, now: Item, occasion: Occasion) -> Bool {

@@ -74,6 +74,7 @@ pub data Model {
 }
 
 fn Model.holder(self) -> Text { @sling.chain.last()?.who else "ann" }
+
 pub fn Model.whose_turn(self) -> Text? {
   if @is_kept { @goes.last()?.who } else { none }
 }
@@ -309,8 +310,8 @@ fn Model.queue(self, who: Str) -> Queue {
 }
 
 // Whether a parent who is still looking at `earlier` knows what they're deciding. An answer to one
-// asker depends only on what that parent is asking, and any other move on all but the chains and the
-// other parents' part in the line.
+// asker depends only on what that parent is asking, and any other move on all but the chains and
+// the other parents' part in the line.
 pub fn Model.is_as_shown(self, earlier: Model, who: Str, move: Move) -> Bool {
   (some(shown), some(current)) = (earlier.sight(who), @sight(who)) else return false
   match move {
@@ -322,7 +323,11 @@ pub fn Model.is_as_shown(self, earlier: Model, who: Str, move: Move) -> Bool {
 fn Sight.wish_of(self, who: Str) -> Wish? { @sling.asks.first_where(wish => wish.who == who) }
 
 fn Sight.essentials(self) -> Sight {
-  Sight { ..self, sling: Sling { ..@sling, chain: [], past_chains: [] }, queue: Queue { ask_by: @queue.ask_by } }
+  Sight {
+    ..self,
+    sling: Sling { ..@sling, chain: [], past_chains: [] },
+    queue: Queue { ask_by: @queue.ask_by },
+  }
 }
 
 // Whether a parent gets an update when someone else's move leads to `next`.

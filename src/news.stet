@@ -9,7 +9,14 @@ import ./state { State }
 pub data News { to: Text, text: Text }
 
 // One change to an item. `who` is the name of the parent who made it.
-pub data Change { was: Item, now: Item, actor_id: Text, who: Text, today: Date, settling_ids: List<Text> }
+pub data Change {
+  was: Item,
+  now: Item,
+  actor_id: Text,
+  who: Text,
+  today: Date,
+  settling_ids: List<Text>,
+}
 
 pub fn Change.news(self, db: State) -> List<News> {
   everything = @for_askers()

@@ -1,5 +1,4 @@
 // The server's routes.
-import system
 import server/backend
 import server/http
 import ./account
@@ -26,8 +25,8 @@ pub fn config() -> http.Config {
   }
 }
 
-// With the usual limits, strangers could make a class too large for them to be removed from it.
-const for_any_class = http.Options { memory: system.no_limit, time_limit: 5m }
+// The usual limits are too small for the largest removal. README.md says what that takes.
+const for_any_class = http.Options { memory: 2 << 30, time_limit: 5m }
 
 // A file's add_routes serves its queries and mutations.
 pub fn add(edit router: backend.Router) {

@@ -1,6 +1,5 @@
 // What the server saves, and the rules that it follows. Rows are held in memory, and each change is
 // synced to a log on disk before the reply is sent.
-import system
 import time { Date }
 import server/members
 import server/private_rows { Private }
@@ -87,8 +86,8 @@ pub const store_options: saved_state.Options = saved_state.Options {
     top_role: Role.admin.rank(),
   },
 
-  // A removal can rewrite all of a class's items, and its parents decide how large those are.
-  max_change_bytes: system.no_limit,
+  // A removal can rewrite all 5,000 of a class's items, each with 500 loans in its history.
+  max_change_bytes: 256 << 20,
 }
 
 pub State is saved_state.Stored {

@@ -49,7 +49,9 @@ pub view AskerButtons(card: Card) {
       if @my_ask is none { "Ask to borrow it" } else { "Change my request" }
     </button>
   } else if card.allowed.has(:join_line) {
-    <button class="primary" on.click={await Server.waiting.join(@decision.seen)}>"Join the line"</button>
+    <button class="primary" on.click={await Server.waiting.join(@decision.seen)}>
+      "Join the line"
+    </button>
   }
   if card.allowed.has(:receive) or @my_ask is not none {
     <button on.click={await Server.borrowing.withdraw(@decision.seen)}>
@@ -80,7 +82,10 @@ pub view AskerButtons(card: Card) {
           </small>
         </div>
         <div>
-          <label>"A message, if you like" <textarea name="message" value={@my_ask?.message else ""}></textarea></label>
+          <label>
+            "A message, if you like"
+            <textarea name="message" value={@my_ask?.message else ""}></textarea>
+          </label>
         </div>
         <FormButtons submit="Send my request" on.cancel={@is_asking = false}/>
       </form>

@@ -73,7 +73,9 @@ view Tile(card: Card) {
     <Drawing kind={@item.details.kind}/>
     <div class="words">
       <h3><a class="covering" href="/items/{card.id}">{@item.details.name}</a></h3>
-      <p class="muted">"{wording.whose(card)} · until {wording.day(date_for_me(card), card.today)}"</p>
+      <p class="muted">
+        "{wording.whose(card)} · until {wording.day(date_for_me(card), card.today)}"
+      </p>
       <div class="row">
         if @item.asks.any(ask => ask.parent.is_me) {
           <span class="badge primary">"You've asked"</span>

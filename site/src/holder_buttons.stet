@@ -22,7 +22,8 @@ pub view HolderButtons(card: Card) {
       "You choose who has it next."
     }
 
-    detail: Text = "It goes on the board until {due}, on {@item.owner.name}'s conditions. {who_next}"
+    detail: Text =
+      "It goes on the board until {due}, on {@item.owner.name}'s conditions. {who_next}"
     if await dialog.confirm("Finished with it?", detail: detail, accept: "Put it on the board") {
       await Server.holding.pass_on(@decision.seen)
     }

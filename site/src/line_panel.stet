@@ -20,7 +20,9 @@ pub view LinePanel(card: Card) {
         for i, parent in @line.parents key parent.id {
           <li>
             <Avatar name={parent.name}/>
-            <div><strong>{parent.name}</strong><small>"{wording.ordinal(i + 1)} in line"</small></div>
+            <div>
+              <strong>{parent.name}</strong><small>"{wording.ordinal(i + 1)} in line"</small>
+            </div>
             if @line.kept_for == parent { <span class="badge primary">"Their turn"</span> }
           </li>
         }
