@@ -4,6 +4,7 @@ import server/scenarios { TestClient, anonymous }
 import server/two_worlds
 import ./account { joined, signed_in }
 import ./borrowing { asks, class_with_sling, hand, says_yes }
+import ./cards { Ask }
 import ./classes { class_seen_by, classmate, founder }
 import ./item { day }
 import ./main { play }
@@ -11,6 +12,7 @@ import ./owning { card_for, lend, seen_by }
 import ./people { invited }
 import ./holding { relists }
 import ./settling { removes }
+import ./waiting { Five, class_with_line, joins, quits }
 import ./board
 import ./leaving
 
@@ -124,6 +126,7 @@ test "a classmate can't tell what a borrower wrote about bringing an item home" 
       () => bo.post_call(Server.holding.bring_home(seen, "It's in your porch")),
       () => bo.post_call(Server.holding.bring_home(seen, "It's in your shed")),
     )
+    joins(cy, id)
     try_other_calls(cy, id)
   })
 }
@@ -171,6 +174,46 @@ test "the class can't tell what becomes of a removed owner's item" with scenario
     }
 
     try_other_calls(di, id)
+  })
+}
+
+test "a parent in line can't tell who is ahead of them, or whose turn it is" with scenarios {
+  set_time_limit(15m)
+  two_worlds.run(play, worlds => {
+    (Five { bo, cy, di, ed, .. }, id) = class_with_line()
+    quits(cy, id)
+    quits(di, id)
+    (by_cy, by_ed) = (Server.waiting.join(seen_by(cy, id)), Server.waiting.join(seen_by(ed, id)))
+    _ = worlds.secretly_either(
+      owner: bo,
+      outsiders: [copy di],
+      () => cy.post_call(by_cy),
+      () => ed.post_call(by_ed),
+    )
+    joins(di, id)
+    relists(bo, id)
+    expect asks(di, id, day(4, 1)) fails e and e.kind is :forbidden
+    _ = (di.send(Server.board.all()), di.send(Server.board.mine()))
+    made_up = Ask { parent: card_for(di, id).item.owner, until: day(4, 1), message: "" }
+    expect di.send(Server.holding.decline(id, Seen.of(made_up))) fails e and e.kind is :forbidden
+    quits(di, id)
+    try_other_calls(di, id)
+  })
+}
+
+test "a holder who is settling up can't tell that anyone is in line" with scenarios {
+  set_time_limit(15m)
+  two_worlds.run(play, worlds => {
+    (ann, bo, cy, id) = class_with_sling()
+    hand(id, ann, bo, day(5, 1))
+    old_class = class_seen_by(bo)
+    removes(ann, "Bo")
+    joining = Server.waiting.join(seen_by(cy, id))
+    _ = worlds.secretly(owner: ann, outsiders: [copy bo], () => cy.post_call(joining))
+    expect joins(bo, id) fails e and e.code == "settling_up"
+    bo.send(Server.holding.bring_home(seen_by(bo, id), ""))
+    _ = bo.send(Server.account.rename(Edit.of(Text("Bo"), Text("Bo"))))
+    expect bo.send(Server.leaving.leave(old_class)) fails e and e.code == "settling_up"
   })
 }
 
@@ -233,5 +276,8 @@ fn lend_things_round(name: Str, owner: TestClient, friend: TestClient) {
   owner.send(Server.owning.set_wanted_back(seen_by(owner, id), true))
   friend.send(Server.holding.bring_home(seen_by(friend, id), "On Tuesday"))
   owner.send(Server.owning.welcome_home(seen_by(owner, id)))
+  joins(friend, id)
+  quits(friend, id)
+  joins(friend, id)
   asks(friend, lend(owner, "Bath of {name}"), day(5, 1), "Message of {name}")
 }
