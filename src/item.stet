@@ -3,7 +3,7 @@
 import time { Date }
 import ../share/kinds { Kind }
 import ./item_rules
-import ./line { Line, Turn }
+import ./line { Line }
 
 pub type ItemName = Text
   where not it.is_blank() and it.char_count() <= 60, "Say what it is, in up to 60 characters."
@@ -106,7 +106,7 @@ pub fn Item.loan_end(self, request: Request) -> Date {
 pub fn Item.ask_by(self, parent_id: Str) -> Date? {
   turn = try @line.turn
   if turn.parent_id != parent_id or @is_wanted_by(parent_id) { return none }
-  if turn.last_day < @due() { turn.last_day } else { @due() }
+  turn.last_day(@due())
 }
 
 // The last day before something lapses that a parent has to be told of.
@@ -264,7 +264,8 @@ pub fn Item.drop_lapsed(edit self, today: Date) {
 fn Item.end_lapsed_turn(edit self, today: Date) {
   claim identical(self, Item { ..old self, line: @line })
 
-  Turn { parent_id, last_day } = copy @line.turn else return
+  turn = copy @line.turn else return
+  (parent_id, last_day) = (turn.parent_id, turn.last_day(@due()))
   if @request_or_promise_of(parent_id) is some(request) {
     if request.until < today { @line.end_turn_of(parent_id, today) }
   } else if last_day < today and last_day < @due() {

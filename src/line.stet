@@ -4,8 +4,12 @@ import time { Date }
 // A parent has until the end of this many days after the one on which they're told.
 const days_to_ask = 2
 
-// `last_day` stops mattering once the parent has asked.
-pub data Turn { parent_id: Text, last_day: Date }
+pub data Turn { parent_id: Text, told_on: Date }
+
+// The last day on which its parent can ask, for an offer that ends on `due`.
+pub fn Turn.last_day(self, due: Date) -> Date {
+  if @told_on.plus_days(days_to_ask) is some(day) and day < due { day } else { due }
+}
 
 pub data Line {
   parent_ids: List<Text> = [],  // in the order that they joined
@@ -51,6 +55,5 @@ pub fn Line.end_turn_of(edit self, parent_id: Str, today: Date) {
 
 fn Line.give_next_turn(edit self, today: Date) {
   parent_id = copy @parent_ids.first_where(id => not @served_ids.has(id)) else return @stop_turns()
-  last_day = today.plus_days(days_to_ask) else panic("the calendar doesn't end this week")
-  @turn = Turn { parent_id, last_day }
+  @turn = Turn { parent_id, told_on: today }
 }

@@ -36,8 +36,13 @@ pub fn has_forfeited(item: Item, parent_id: Str, today: Date) -> Bool {
   turn = item.line.turn else return false
   turn.parent_id == parent_id
     and wish_of(item, parent_id) is none
-    and turn.last_day < today
-    and turn.last_day < due(item)
+    and has_run_out(turn, today)
+    and has_run_out(turn, due(item))
+}
+
+// A turn lasts until the end of the second day after its parent was told.
+fn has_run_out(turn: Turn, on: Date) -> Bool {
+  turn.told_on.plus_days(2) is some(last_day) and last_day < on
 }
 
 // The only parent who can arrive or move is the actor, who goes to the back.
@@ -53,7 +58,7 @@ pub fn turn_stands(was: Item, now: Item, occasion: Occasion) -> Bool {
   if turn.parent_id == occasion.actor or not occasion.parent_ids.has(turn.parent_id) { return true }
   match wish_of(was, turn.parent_id) {
     some(request) => occasion.actor == holder(was) or request.until < occasion.today
-    none => turn.last_day < occasion.today
+    none => has_run_out(turn, occasion.today)
   }
 }
 
@@ -73,9 +78,9 @@ pub fn turns_go_in_order(was: Item, now: Item, occasion: Occasion) -> Bool {
 fn is_next(line: Line, served_ids: [Text], occasion: Occasion) -> Bool {
   to_come = line.parent_ids.filter(id => not served_ids.has(id))
   first_other = to_come.first_where(id => id != occasion.actor)
-  Turn { parent_id, last_day } = copy line.turn else return first_other is none
+  Turn { parent_id, told_on } = copy line.turn else return first_other is none
   (to_come.first() == parent_id or first_other == parent_id)
-    and occasion.today.plus_days(2) == last_day
+    and told_on == occasion.today
     and served_ids.all(id => line.served_ids.has(id))
     and line.served_ids.all(id => {
       served_ids.has(id) or id == occasion.actor or not occasion.parent_ids.has(id)

@@ -493,9 +493,9 @@ fn waited_for() -> Item {
   Item { ..sling_in_use(), line: Line { parent_ids: ["cy", "di", "ed"] } }
 }
 
-fn kept_for_cy(last_day: time.Date = day(4, 1)) -> Item {
+fn kept_for_cy(told_on: time.Date = day(3, 30)) -> Item {
   var sling = Item { ..waited_for(), plan: :offer }
-  sling.line.turn = Turn { parent_id: "cy", last_day }
+  sling.line.turn = Turn { parent_id: "cy", told_on }
   sling
 }
 
@@ -532,7 +532,7 @@ test "nobody takes away another parent's place, until their turn has run out" {
   expect broken_in_line(waited_for(), other, it => it.line.remove("cy")) == rule
   expect broken_in_line(kept_for_cy(), other, it => it.leave_line("cy", day(4, 1))) == rule
 
-  var late = kept_for_cy(last_day: day(3, 31))
+  var late = kept_for_cy(told_on: day(3, 29))
   expect broken_in_line(late, other, it => it.leave_line("cy", day(4, 1))) is none
   if each(true, false) {
     late.add_request(request_by("cy", day(3, 31)))
@@ -557,7 +557,7 @@ test "nobody's turn is cut short" {
   var sling = kept_for_cy()
   expect broken_in_line(sling, "cy", it => it.drop_request("cy", today)) is none
   expect broken_in_line(sling, each("bo", "di"), it => it.drop_request("cy", today)) == rule
-  sling = kept_for_cy(last_day: day(3, 20))
+  sling = kept_for_cy(told_on: day(3, 18))
   sling.add_request(request_by("cy", today))
   expect broken_in_line(sling, "bo", it => it.drop_request("cy", today)) is none
   expect broken_in_line(sling, "di", it => it.drop_request("cy", today)) is not none
@@ -570,8 +570,8 @@ test "an offer's first turn goes to the first in line, for two days after today"
     it.put_on_board(day(4, 1))
     match each(0..4) {
       0 => it.line.stop_turns()
-      1 => it.line.turn = Turn { parent_id: "di", last_day: day(4, 3) }
-      2 => it.line.turn = Turn { parent_id: "cy", last_day: day(4, 2) }
+      1 => it.line.turn = Turn { parent_id: "di", told_on: day(4, 1) }
+      2 => it.line.turn = Turn { parent_id: "cy", told_on: day(3, 31) }
       else => it.line.served_ids.push("di")
     }
   }) == rule
