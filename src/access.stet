@@ -5,8 +5,9 @@ import time { Date }
 import server/private_rows { Private }
 import ./class { Class }
 import ./class_code
+import ./edits
 import ./item { Item, Request, Stage }
-import ./item_rules
+import ./item_rules { Occasion }
 import ./state { State, Update }
 
 // A parent who is in a class, or is settling up with it. Only this module can make one, so no
@@ -19,6 +20,10 @@ pub check Parent {
 }
 
 pub fn Parent.is_settling_up(self) -> Bool { @class.settling_ids.has(@id) }
+
+pub spec fn Parent.occasion(self) -> Occasion {
+  Occasion { actor: @id, today: @today, parent_ids: @class.parent_ids }
+}
 
 // The class that a parent is in or is settling up with, and its id.
 pub fn class_of(db: State, parent_id: Str) -> (Text, Class)? {
@@ -92,11 +97,7 @@ pub fn item_as_saved(me: Parent, stored: Private<Item>) -> Item? {
 }
 
 fn class_item(me: Parent, stored: Private<Item>) -> Item? {
-  claim if result is not none { stored.owner == me.class_id }
-
-  var item = try item_as_saved(me, stored)
-  item.drop_lapsed(me.today)
-  item
+  (try item_as_saved(me, stored)).as_of(me.today)
 }
 
 // This is for saving a change and for clearing up, and never for a reply.
@@ -124,6 +125,23 @@ pub fn item_to(db: State, me: Parent, action: Action, id: Str) -> Item {
   item
 }
 
+// The same, for a mutation. Its proof goes by these claims, and needn't look at what has lapsed.
+pub fn item_to_change(db: State, me: Parent, action: Action, id: Str) -> Item {
+  claim if succeeds { may(me, action, result) }
+  claim if succeeds {
+    db.saved_item(me.class_id, id) is some(saved)
+      and edits.is_caught_up(saved, result, me.today)
+      and identical((saved.owner_id, saved.loans), (result.owner_id, result.loans))
+  }
+
+  claim if succeeds and me.is_settling_up() { item_rules.is_out_for(result, me.id) }
+  claim if succeeds and result.plan is :hand_over(promise) {
+    me.today <= promise.request.until and me.today <= item_rules.due(result)
+  }
+
+  item_to(db, me, action, id)
+}
+
 // A removed parent sees only their unsettled items, and a removed owner's are hidden from the
 // class.
 fn may_see(me: Parent, item: Item) -> Bool {
@@ -138,6 +156,8 @@ pub fn is_unsettled(me: Parent, item: Item) -> Bool {
 
 // The page offers just these, so it never has a button that the server would refuse.
 pub fn allowed(me: Parent, item: Item) -> List<Action> {
+  claim result == Action.all.filter(action => may(me, action, item))
+
   Action.all.filter(action => refusal(me, action, item) is none)
 }
 
@@ -175,7 +195,7 @@ fn part_of(me: Parent, item: Item) -> Part {
 }
 
 // Who may do what, as NOTES.md gives it. `refusal` is proved to refuse all else, and nothing more.
-spec fn may(me: Parent, action: Action, item: Item) -> Bool {
+pub spec fn may(me: Parent, action: Action, item: Item) -> Bool {
   is_owner = me.id == item.owner_id
   is_out = not item.loans.is_empty()
   is_borrower = not is_owner and me.id == item_rules.holder(item)

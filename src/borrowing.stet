@@ -67,7 +67,6 @@ export mutation receive(user: User, edit db: State, edit tx: Tx, seen: Seen<Summ
   me = access.parent(db, user.id, tx.now)
   var item = cards.item_as_seen(db, me, :receive, seen)
   promise = item.promise() else panic("only a promised item can be received")
-  prove promise.request.parent_id == me.id
   item.hand_over(promise.request, me.today)
   changes.save(edit db, edit tx, me, seen.value.id, item)
 }

@@ -129,7 +129,7 @@ fn shown_line(db: State, me: Parent, item: Item) -> ShownLine {
 // Returns the saved item, if `me` may do `action` to it and it's still as they saw it.
 pub fn item_as_seen(db: State, me: Parent, action: Action, seen: Seen<Summary>) -> Item {
   id = seen.value.id
-  item = access.item_to(db, me, action, id)
+  item = access.item_to_change(db, me, action, id)
   check_unchanged(db, me, id, item, seen)
   item
 }

@@ -3,6 +3,7 @@ import server/backend { Tx }
 import server/private_rows { Private }
 import ./access { Parent }
 import ./account
+import ./edits
 import ./item { Item }
 import ./lapses
 import ./line { Line }
@@ -11,7 +12,37 @@ import ./reminders
 import ./state { State }
 import ./updates
 
+// `item` has to be what `me` may make of the item as it stands today.
 pub fn save(edit db: State, edit tx: Tx, me: Parent, id: Str, item: Item) {
+  proved require identical(db.classes.row(me.class_id), some(me.class))
+    and identical(me.today, me.class.date_at(tx.now))
+  proved require db.saved_item(me.class_id, id) is some(saved) and any current: Item {
+    edits.is_caught_up(saved, current, me.today)
+      and edits.keeps_rules(current, item, me.occasion(), me.class.settling_ids)
+  }
+
+  claim db.items.differs_only_at(old db.items, (me.class_id, id))
+    and (tx.user_id, tx.now) == (old tx.user_id, old tx.now)
+  claim identical(db.classes, old db.classes)
+  claim db.items.row((me.class_id, id)) is some(row) and identical(row, Private(me.class_id, item))
+  claim every key: (Text, Text) { state.is_fair_at(old db, db, key, me.id, tx.now) }
+
+  proof if db.saved_item(me.class_id, id) is some(saved) {
+    prove every current: Item {
+      if edits.is_caught_up(saved, current, me.today)
+          and edits.keeps_rules(current, item, me.occasion(), me.class.settling_ids) {
+        edits.is_fair(saved, item, me.occasion(), me.class.settling_ids)
+      }
+    } by {
+      edits.both_keep_rules(saved, current, item, me.occasion(), me.class.settling_ids)
+    }
+  }
+
+  write(edit db, edit tx, me, id, item)
+}
+
+// This is for an edit that's no parent's move, and that has its own proof.
+pub fn write(edit db: State, edit tx: Tx, me: Parent, id: Str, item: Item) {
   claim db.items.differs_only_at(old db.items, (me.class_id, id))
     and (tx.user_id, tx.now) == (old tx.user_id, old tx.now)
   claim identical(db.classes, old db.classes)
@@ -28,8 +59,7 @@ fn catch_up(edit db: State, edit tx: Tx, me: Parent, id: Str) -> Item {
 
   stored = db.items.get((me.class_id, id)) else panic("an item is read before it's saved")
   saved = access.item_as_saved(me, stored) else panic("it's this class's")
-  var item = saved
-  item.drop_lapsed(me.today)
+  item = saved.as_of(me.today)
   updates.post(edit db, edit tx, id, news.of_lapses(me.class, saved, item, me.today))
   item
 }

@@ -17,7 +17,7 @@ export mutation accept(
   reply: Note,
 ) {
   me = access.parent(db, user.id, tx.now)
-  var item = access.item_to(db, me, :accept, id)
+  var item = access.item_to_change(db, me, :accept, id)
   request = cards.request_as_seen(db, me, item, seen)
   item.accept(request, reply)
   changes.save(edit db, edit tx, me, id, item)
@@ -26,7 +26,7 @@ export mutation accept(
 // Turns down a request that's still waiting.
 export mutation decline(user: User, edit db: State, edit tx: Tx, id: Text, seen: Seen<Ask>) {
   me = access.parent(db, user.id, tx.now)
-  var item = access.item_to(db, me, :decline, id)
+  var item = access.item_to_change(db, me, :decline, id)
   request = cards.request_as_seen(db, me, item, seen)
   item.drop_request(request.parent_id, me.today)
   changes.save(edit db, edit tx, me, id, item)

@@ -4,6 +4,8 @@ import time { Date }
 import ../share/kinds { Kind }
 import ./item_rules
 import ./line { Line }
+import ./line_rules { has_forfeited, is_kept_for_its_turn, no_more_have_forfeited }
+import ./state
 
 pub type ItemName = Text
   where not it.is_blank() and it.char_count() <= 60, "Say what it is, in up to 60 characters."
@@ -95,7 +97,15 @@ pub fn Item.asker_ids(self) -> List<Text> {
   ids
 }
 
-pub fn Item.is_wanted_by(self, parent_id: Str) -> Bool { @asker_ids().has(parent_id) }
+pub fn Item.is_wanted_by(self, parent_id: Str) -> Bool {
+  @has_request(request => request.parent_id == parent_id)
+}
+
+// This counts a request that has been accepted too.
+fn Item.has_request(self, is_match: fn(Request) -> Bool) -> Bool {
+  @requests.any(request => is_match(request))
+    or (@plan is :hand_over(promise) and is_match(promise.request))
+}
 
 // The owner may have brought the return date forward since a request was made.
 pub fn Item.loan_end(self, request: Request) -> Date {
@@ -137,6 +147,10 @@ pub fn Item.is_waiting_for(self, parent_id: Str, today: Date) -> Bool {
 
 // An offer that's already going isn't started again.
 pub fn Item.put_on_board(edit self, today: Date) {
+  claim identical(self, Item { ..old self, plan: :offer, line: @line })
+  claim identical(@line.parent_ids, old @line.parent_ids)
+  claim if is_kept_for_its_turn(old self) { is_kept_for_its_turn(self) }
+
   if @plan is :keep | :bring_home(_) { @line.start_turns(today) }
   @plan = :offer
 }
@@ -156,6 +170,9 @@ pub fn Item.drop_request(edit self, parent_id: Str, today: Date) {
   }
 
   claim every request in old @requests { @requests.has(request) or request.parent_id == parent_id }
+  claim identical(@line.parent_ids, old @line.parent_ids)
+  claim if is_kept_for_its_turn(old self) { is_kept_for_its_turn(self) }
+  claim no_more_have_forfeited(old self, self, today)
 
   if @is_promised_to(parent_id) { @plan = :offer }
   @requests.retain(request => request.parent_id != parent_id)
@@ -173,12 +190,26 @@ pub fn Item.add_request(edit self, request: Request) {
   claim identical(self, Item { ..old self, requests: @requests })
   claim every it in @requests { (old @requests).has(it) or identical(it, request) }
   claim every it in old @requests { @requests.has(it) or it.parent_id == request.parent_id }
+  spec may_ask =
+    old @plan is :offer and (old @line.turn is none or old @line.is_turn_of(request.parent_id))
+  claim if is_kept_for_its_turn(old self) and may_ask { is_kept_for_its_turn(self) }
 
   @requests.retain(other => other.parent_id != request.parent_id)
   @requests.push(request)
 }
 
 pub fn Item.accept(edit self, request: Request, reply: Note) {
+  claim identical(self, Item {
+    ..old self,
+    plan: :hand_over(Promise { request, reply }),
+    requests: @requests,
+  })
+
+  claim every it in @requests { (old @requests).has(it) }
+  claim if is_kept_for_its_turn(old self) and (old @requests).has(request) {
+    is_kept_for_its_turn(self)
+  }
+
   @requests.retain(other => other.parent_id != request.parent_id)
   @plan = :hand_over(Promise { request, reply })
 }
@@ -228,13 +259,38 @@ pub fn Item.recall(edit self) {
   })
 
   claim if old @plan is :bring_home(_) {
-    identical((@plan, @requests), old (@plan, @requests))
+    identical((@plan, @requests, @line), old (@plan, @requests, @line))
   } else {
-    @plan is :keep and @requests.is_empty()
+    @plan is :keep and @requests.is_empty() and @line.turn is none
   }
+
+  claim identical(@line.parent_ids, old @line.parent_ids)
 
   @is_wanted_back = true
   if @plan is not :bring_home(_) { @take_off_board() }
+}
+
+// The item once a parent has left the class or been removed from it.
+pub fn Item.without(self, leaver_id: Str, today: Date) -> Item {
+  claim state.only_let_go(self, result, leaver_id, today)
+  claim identical((result.owner_id, result.loans), (@owner_id, @loans))
+
+  var item = self
+  if item.is_out_for(leaver_id) {
+    if item.stage() is :on_offer | :promised { item.take_off_board() }
+    if item.owner_id == leaver_id { item.line.parent_ids.clear() }
+  } else {
+    item.drop_request(leaver_id, today)
+    item.line.remove(leaver_id)
+  }
+
+  item
+}
+
+pub fn Item.as_of(take self, today: Date) -> Item {
+  var item = self
+  item.drop_lapsed(today)
+  item
 }
 
 // Drops any request, promise, offer or turn whose date has passed. The next turn begins today,
@@ -254,6 +310,13 @@ pub fn Item.drop_lapsed(edit self, today: Date) {
   claim every it in @requests { (old @requests).has(it) and today <= it.until }
   claim is_late or every it in old @requests { @requests.has(it) or it.until < today }
   claim is_late or item_rules.only_lapsed_are_gone(old @requests, @requests, today)
+  claim if item_rules.loans_end_in_time(old self) { item_rules.loans_end_in_time(self) }
+  claim if is_kept_for_its_turn(old self) { is_kept_for_its_turn(self) }
+  claim no_more_have_forfeited(old self, self, today)
+  claim every id in @line.parent_ids { (old @line.parent_ids).has(id) }
+  claim every id in old @line.parent_ids {
+    @line.parent_ids.has(id) != has_forfeited(old self, id, today)
+  }
 
   @end_lapsed_turn(today)
   @requests.retain(request => request.until >= today)
@@ -263,18 +326,27 @@ pub fn Item.drop_lapsed(edit self, today: Date) {
 
 fn Item.end_lapsed_turn(edit self, today: Date) {
   claim identical(self, Item { ..old self, line: @line })
+  claim every id: Text {
+    @line.parent_ids.has(id)
+      == ((old @line.parent_ids).has(id) and not has_forfeited(old self, id, today))
+  }
+
+  // A turn ends only if its parent has no request left.
+  claim identical(@line, old @line)
+    or (old @line.turn is some(turn)
+      and (every it in @requests { it.parent_id != turn.parent_id or it.until < today })
+      and (if @plan is :hand_over(promise) {
+        promise.request.parent_id != turn.parent_id or promise.request.until < today
+      }))
 
   turn = copy @line.turn else return
   (parent_id, last_day) = (turn.parent_id, turn.last_day(@due()))
-  if @request_or_promise_of(parent_id) is some(request) {
-    if request.until < today { @line.end_turn_of(parent_id, today) }
+  if @is_wanted_by(parent_id) {
+    is_current = @has_request(request => request.parent_id == parent_id and request.until >= today)
+    if not is_current { @line.end_turn_of(parent_id, today) }
   } else if last_day < today and last_day < @due() {
     // Had the offer ended first, or on the same day, they'd have kept their place.
     @line.end_turn_of(parent_id, today)
     @line.remove(parent_id)
   }
-}
-
-fn Item.request_or_promise_of(self, parent_id: Str) -> Request? {
-  if @is_promised_to(parent_id) { @promise()?.request } else { @request_from(parent_id) }
 }

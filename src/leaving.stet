@@ -6,7 +6,7 @@ import ./changes
 import ./class { Class }
 import ./class_code
 import ./item { Item }
-import ./line { Line }
+import ./item_rules { Occasion }
 import ./news
 import ./state { State }
 import ./updates
@@ -24,8 +24,11 @@ export mutation leave(user: User, edit db: State, edit tx: Tx, class_id: Seen<Te
 
   class = me.class.without(me.id)
   prove not class.parent_ids.has(me.id)
+  spec before = db
+  spec occasion = Occasion { actor: tx.user_id, today: me.today, parent_ids: class.parent_ids }
   clear_up_after(edit db, edit tx, me, me.id)
   save_class(edit db, me, class)
+  proof state.tidying_keeps_rules(before, db, me.class_id, me.id, occasion, me.class.settling_ids)
 }
 
 // The code changes too, or they could come straight back in.
@@ -45,8 +48,11 @@ export mutation remove_parent(user: User, edit db: State, edit tx: Tx, id: Text)
   var class = Class { ..me.class.without(id), code: class_code.from_secret(tx.new_id()) }
   if item_out_for(db, me, id) is not none { class.settling_ids.push(id) }
   prove not class.parent_ids.has(id)
+  spec before = db
+  spec occasion = Occasion { actor: tx.user_id, today: me.today, parent_ids: class.parent_ids }
   clear_up_after(edit db, edit tx, me, id)
   db.classes.put(me.class_id, class)
+  proof state.tidying_keeps_rules(before, db, me.class_id, id, occasion, me.class.settling_ids)
 }
 
 // Follows the homecoming of an unsettled item, which is `me`'s. It goes if they were removed, and
@@ -116,28 +122,43 @@ fn clear_item(edit db: State, edit tx: Tx, me: Parent, leaver_id: Str, id: Str) 
   claim (tx.user_id, tx.now) == (old tx.user_id, old tx.now)
   claim not db.has_at_home(me.class_id, id, leaver_id)
 
-  var item = access.item_even_if_hidden(db, me, id) else return
-  if item.is_out_for(leaver_id) {
-    var all_news = news.of_removal(db, me.class, item, leaver_id)
-
-    // An earlier removal left nothing to change on these, and no limit covers how many there are.
-    if me.class.settling_ids.has(item.owner_id) {
-      return updates.post(edit db, edit tx, id, all_news)
-    }
-
-    if item.stage() is :on_offer | :promised { item.take_off_board() }
-    if item.owner_id == leaver_id {
-      all_news += news.of_closed_line(item)
-      item.line = Line {}
-    }
-
-    changes.save(edit db, edit tx, me, id, item)
-    updates.post(edit db, edit tx, id, all_news)
-  } else if item.owner_id == leaver_id {
-    changes.remove(edit db, edit tx, me, id, item)
-  } else if item.is_wanted_by(leaver_id) or item.line.has(leaver_id) {
-    item.drop_request(leaver_id, me.today)
-    item.line.remove(leaver_id)
-    changes.save(edit db, edit tx, me, id, item)
+  item = access.item_even_if_hidden(db, me, id) else return
+  if item.is_home() and item.owner_id == leaver_id {
+    return changes.remove(edit db, edit tx, me, id, item)
   }
+
+  is_out = item.is_out_for(leaver_id)
+
+  // An earlier removal left nothing to change on its owner's items, and no limit covers those.
+  is_changed = if is_out {
+    not me.class.settling_ids.has(item.owner_id)
+  } else {
+    item.is_wanted_by(leaver_id) or item.line.has(leaver_id)
+  }
+
+  proof if db.saved_item(me.class_id, id) is some(saved) {
+    prove state.only_let_go(saved, item, leaver_id, me.today)
+  }
+
+  if is_changed { save_without(edit db, edit tx, me, leaver_id, id, item) }
+  if is_out {
+    updates.post(edit db, edit tx, id, news.of_removal(db, me.class, item, leaver_id))
+  }
+}
+
+fn save_without(edit db: State, edit tx: Tx, me: Parent, leaver_id: Str, id: Str, item: Item) {
+  proved require db.saved_item(me.class_id, id) is some(saved)
+    and state.only_let_go(saved, item, leaver_id, me.today)
+  claim state.only_tidied(old db, db, me.class_id, leaver_id, me.today)
+  claim (tx.user_id, tx.now) == (old tx.user_id, old tx.now)
+  claim db.has_at_home(me.class_id, id, leaver_id)
+    == (item.loans.is_empty() and item.owner_id == leaver_id)
+
+  cleared = item.without(leaver_id, me.today)
+  proof if db.saved_item(me.class_id, id) is some(saved) {
+    state.letting_go_adds_up(saved, item, cleared, leaver_id, me.today)
+  }
+
+  changes.write(edit db, edit tx, me, id, cleared)
+  prove identical(db.saved_item(me.class_id, id), some(cleared))
 }

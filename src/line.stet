@@ -32,11 +32,27 @@ pub fn Line.is_turn_of(self, parent_id: Str) -> Bool {
 
 // ## Steps
 
-pub fn Line.join(edit self, parent_id: Str) { @parent_ids.push(parent_id) }
+pub fn Line.join(edit self, parent_id: Str) {
+  claim identical(self, Line { ..old self, parent_ids: @parent_ids })
+  claim @parent_ids == old @parent_ids + [Text(parent_id)]
 
-pub fn Line.remove(edit self, parent_id: Str) { @parent_ids.retain(id => id != parent_id) }
+  @parent_ids.push(parent_id)
+}
+
+pub fn Line.remove(edit self, parent_id: Str) {
+  claim identical(self, Line { ..old self, parent_ids: @parent_ids })
+  claim @parent_ids == (old @parent_ids).filter(id => id != parent_id)
+  claim every id: Text {
+    @parent_ids.has(id) == ((old @parent_ids).has(id) and id != parent_id)
+  }
+
+  @parent_ids.retain(id => id != parent_id)
+}
 
 pub fn Line.start_turns(edit self, today: Date) {
+  claim identical(@parent_ids, old @parent_ids)
+  claim is_next(@turn, @parent_ids, [], today)
+
   @served_ids.clear()
   @give_next_turn(today)
 }
@@ -48,6 +64,17 @@ pub fn Line.stop_turns(edit self) {
 
 // This does nothing unless it's that parent's turn.
 pub fn Line.end_turn_of(edit self, parent_id: Str, today: Date) {
+  claim identical(@parent_ids, old @parent_ids)
+  spec served = old @served_ids + [Text(parent_id)]
+  claim if old @is_turn_of(parent_id) {
+    is_next(@turn, @parent_ids, served, today) and (@turn is none or @served_ids == served)
+  } else {
+    identical(self, old self)
+  }
+
+  claim not @is_turn_of(parent_id)
+  claim if old @is_turn_of(parent_id) and @turn is some(turn) { turn.told_on == today }
+
   if not @is_turn_of(parent_id) { return }
   @served_ids.push(parent_id)
   @give_next_turn(today)
@@ -56,4 +83,13 @@ pub fn Line.end_turn_of(edit self, parent_id: Str, today: Date) {
 fn Line.give_next_turn(edit self, today: Date) {
   parent_id = copy @parent_ids.first_where(id => not @served_ids.has(id)) else return @stop_turns()
   @turn = Turn { parent_id, told_on: today }
+}
+
+// Whether a turn begins today, for a parent who hasn't had one and is behind only those who have.
+// There's no turn only once everyone has had theirs.
+spec fn is_next(next: Turn?, parent_ids: [Text], served_ids: [Text], today: Date) -> Bool {
+  turn = next else return every id in parent_ids { served_ids.has(id) }
+  turn.told_on == today and not served_ids.has(turn.parent_id) and any place in 0..parent_ids.size {
+    parent_ids[place] == turn.parent_id and every i in 0..place { served_ids.has(parent_ids[i]) }
+  }
 }

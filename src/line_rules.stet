@@ -35,9 +35,15 @@ pub fn places_stand(was: Item, now: Item, occasion: Occasion) -> Bool {
 pub fn has_forfeited(item: Item, parent_id: Str, today: Date) -> Bool {
   turn = item.line.turn else return false
   turn.parent_id == parent_id
-    and wish_of(item, parent_id) is none
+    and item.requests.all(request => request.parent_id != parent_id)
+    and not (item.plan is :hand_over(promise) and promise.request.parent_id == parent_id)
     and has_run_out(turn, today)
     and has_run_out(turn, due(item))
+}
+
+pub spec fn no_more_have_forfeited(was: Item, now: Item, today: Date) -> Bool {
+  turn = now.line.turn else return true
+  not has_forfeited(now, turn.parent_id, today) or has_forfeited(was, turn.parent_id, today)
 }
 
 // A turn lasts until the end of the second day after its parent was told.

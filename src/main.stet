@@ -34,7 +34,7 @@ claim never uses private_rows.read_as except [
 claim never uses access.item_as_saved except [
   access.items,
   access.item_to,
-  changes.save,
+  changes.write,
   changes.remove,
   leaving.leave,
   leaving.remove_parent,

@@ -43,7 +43,7 @@ pub fn of_removal(db: State, class: Class, item: Item, removed_id: Str) -> List<
     })
   }
 
-  all
+  if removed_id == item.owner_id { all + of_closed_line(item) } else { all }
 }
 
 // The news of what time alone has done to an item. Anyone who has since left the class isn't told.

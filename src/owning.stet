@@ -41,7 +41,7 @@ export mutation describe(
   change: Edit<Details>,
 ) -> Details {
   me = access.parent_even_if_settling(db, user.id, tx.now)
-  var item = access.item_to(db, me, :describe, id)
+  var item = access.item_to_change(db, me, :describe, id)
   item.details = change.over(item.details)
   changes.save(edit db, edit tx, me, id, item)
   item.details

@@ -3,14 +3,15 @@
 // there would be here too.
 import time { Date }
 import server/backend { Now, User }
-import ./access { Parent }
+import ./access { Action, Parent }
 import ./board
 import ./cards { Card }
 import ./item { Item, Request }
 import ./item_rules { due, holder }
+import ./line { Line, Turn }
 import ./state { State }
 
-// Whether two items differ only in what NOTES.md hides from this parent.
+// Whether two items differ only in what NOTES.md hides from this parent, their lines aside.
 spec fn look_alike(viewer: Str, a: Item, b: Item) -> Bool {
   is_in_chain =
     a.loans.any(it => it.borrower_id == viewer) or b.loans.any(it => it.borrower_id == viewer)
@@ -38,6 +39,23 @@ spec fn plans_look_alike(viewer: Str, a: Item, b: Item) -> Bool {
   }
 }
 
+// The same, for their lines.
+spec fn lines_look_alike(viewer: Str, is_settling_up: Bool, a: Item, b: Item) -> Bool {
+  (x, y) = (a.line, b.line)
+  if own_turn(viewer, x) != own_turn(viewer, y) { return false }
+  if viewer == a.owner_id or viewer == holder(a) {
+    is_settling_up or (x.parent_ids == y.parent_ids and x.turn?.parent_id == y.turn?.parent_id)
+  } else {
+    x.parent_ids.size == y.parent_ids.size
+      and x.parent_ids.find(viewer) == y.parent_ids.find(viewer)
+      and (x.turn is none) == (y.turn is none)
+  }
+}
+
+spec fn own_turn(viewer: Str, line: Line) -> Turn? {
+  if line.turn is some(turn) and turn.parent_id == viewer { turn } else { none }
+}
+
 spec fn made_by(viewer: Str, requests: [Request]) -> [Request] {
   requests.filter(it => it.parent_id == viewer)
 }
@@ -59,22 +77,54 @@ pub fn classmate_learns_no_more(
   db.put_item(key.0, key.1, b)
   first = reply_of(() => board.one(user, with_a, now, asked_id))
   second = reply_of(() => board.one(user, db, now, asked_id))
-  is_kept: ProofOnly<Bool> = proof_only(if look_alike(user.id, a, b) { identical(first, second) })
+
+  // Lines are compared as they stand today, since the whole class sees one move when a turn lapses.
+  class = copy db.classes.get(key.0) else return proof_only(true)
+  (today, is_settling_up) = (class.date_at(now), class.settling_ids.has(user.id))
+  (a_now, b_now) = (a.as_of(today), b.as_of(today))
+  spec are_alike =
+    look_alike(user.id, a, b) and lines_look_alike(user.id, is_settling_up, a_now, b_now)
+  is_kept: ProofOnly<Bool> = proof_only(if are_alike { identical(first, second) })
 
   // The rest only guides the proof.
   me = access.parent_even_if_settling(with_a, user.id, now) catch _ { return is_kept }
-  a_today = access.item_to(with_a, me, :look, asked_id) catch _ { return is_kept }
   if key.0 != me.class_id or key.1 != asked_id {
-    proof cards_are_equal(with_a, db, me, asked_id, a_today, a_today)
+    other = access.item_to(with_a, me, :look, asked_id) catch _ { return is_kept }
+    prove identical(
+      db.items.row((me.class_id, asked_id)),
+      with_a.items.row((me.class_id, asked_id)),
+    )
+    proof cards_are_equal(with_a, db, me, asked_id, other, other)
     return is_kept
   }
 
-  b_today = access.item_to(db, me, :look, asked_id) catch _ { return is_kept }
-  prove identical(a_today, as_of(me.today, a)) and identical(b_today, as_of(me.today, b))
+  prove identical(me.class, class) and identical(me.today, today)
+  prove with_a.items.row((me.class_id, asked_id)) is some(row)
+    and identical(access.item_as_saved(me, row), some(a))
+  prove db.items.row((me.class_id, asked_id)) is some(row)
+    and identical(access.item_as_saved(me, row), some(b))
+  prove identical(access.item_even_if_hidden(with_a, me, asked_id), some(a_now))
+  prove identical(access.item_even_if_hidden(db, me, asked_id), some(b_now))
+  prove if are_alike {
+    a_now.is_out_for(me.id) == b_now.is_out_for(me.id) and a_now.owner_id == b_now.owner_id
+  }
+
+  a_today = access.item_to(with_a, me, :look, asked_id) catch _ {
+    _ = access.item_to(db, me, :look, asked_id) catch _ { return is_kept }
+    prove not are_alike
+    return is_kept
+  }
+
+  b_today = access.item_to(db, me, :look, asked_id) catch _ {
+    prove not are_alike
+    return is_kept
+  }
+
+  prove identical(a_today, a_now) and identical(b_today, b_now)
   prove first is :shown(card) and identical(card, cards.card(with_a, me, asked_id, a_today))
   prove second is :shown(card) and identical(card, cards.card(db, me, asked_id, b_today))
-  proof if look_alike(me.id, a, b) {
-    lapse_alike(me.id, me.today, a, b)
+  proof if are_alike {
+    lapse_alike(me.id, today, a, b)
     cards_are_equal(with_a, db, me, asked_id, a_today, b_today)
   }
 
@@ -150,32 +200,38 @@ fn reply_of<E>(query: fn() -> Card fails E) -> Reply<E> {
 
 proof fn cards_are_equal(db: State, other_db: State, me: Parent, id: Str, a: Item, b: Item) {
   require look_alike(me.id, a, b) and identical(db.names, other_db.names)
+  require lines_look_alike(me.id, me.is_settling_up(), a, b)
   claim identical(cards.card(db, me, id, a), cards.card(other_db, me, id, b))
 
   (x, y) = (cards.card(db, me, id, a), cards.card(other_db, me, id, b))
   prove x.item.handover == y.item.handover
   prove x.item.asks == y.item.asks
+  prove a.is_wanted_by(me.id)
+    == (a.is_promised_to(me.id) or not made_by(me.id, a.requests).is_empty())
+  prove b.is_wanted_by(me.id)
+    == (b.is_promised_to(me.id) or not made_by(me.id, b.requests).is_empty())
+  prove a.is_wanted_by(me.id) == b.is_wanted_by(me.id)
+  prove a.ask_by(me.id) == b.ask_by(me.id)
+  prove x.item.ask_by == y.item.ask_by
   prove x.item == y.item
+  prove x.line == y.line
+  prove a.line.has(me.id) == b.line.has(me.id) or me.id == a.owner_id or me.id == holder(a)
   prove x.return_note == y.return_note
   prove x.needs_me == y.needs_me
   prove x.chain == y.chain
   prove x.past_chains == y.past_chains
+  prove a.line.is_turn_of(me.id) == b.line.is_turn_of(me.id)
+  prove every action: Action { access.may(me, action, a) == access.may(me, action, b) }
   prove x.allowed == y.allowed
-}
-
-fn as_of(today: Date, saved: Item) -> Item {
-  var item = saved
-  item.drop_lapsed(today)
-  item
 }
 
 proof fn lapse_alike(viewer: Str, today: Date, a: Item, b: Item) {
   require look_alike(viewer, a, b)
-  claim look_alike(viewer, as_of(today, a), as_of(today, b))
+  claim look_alike(viewer, a.as_of(today), b.as_of(today))
 
   filters_commute(viewer, today, a.requests)
   filters_commute(viewer, today, b.requests)
-  (x, y) = (as_of(today, a), as_of(today, b))
+  (x, y) = (a.as_of(today), b.as_of(today))
   prove made_by(viewer, x.requests) == made_by(viewer, y.requests)
   prove if a.requests == b.requests { x.requests == y.requests }
   prove plans_look_alike(viewer, x, y)

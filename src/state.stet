@@ -7,6 +7,7 @@ import server/saved_state
 import server/store
 import ./class { Class, ClassIndexes }
 import ./class_rules
+import ./edits
 import ./item { Item, Request }
 import ./item_rules { Occasion }
 import ./line_rules
@@ -170,6 +171,11 @@ pub State is saved_state.Stored {
       classes.all_changes(before.classes, (_, was, now) => class_rules.size_is_bounded(was, now))
     tx.guard_rule("a class doesn't grow past its limit", has_room)
 
+    // This proves all the rules below that `edits.keeps_rules` lists, which is far quicker than
+    // proving each of them for each mutation.
+    proved require tx.skips_proof
+      or every key: (Text, Text) { is_fair_at(before, after, key, actor, tx.now) }
+
     own_class = items.all_changes(before.items, (key, was, now) => {
       is_theirs_to_settle = before.settling_ids(key.0).has(actor)
         and was is some(earlier)
@@ -187,34 +193,27 @@ pub State is saved_state.Stored {
     proved require kept_class
 
     in_time = stays_true(before, after, item_rules.loans_end_in_time)
-    kept_dates = tx.keeps_rule("no loan ends later than the one it came from", in_time)
-    proved require kept_dates
+    tx.guard_rule("no loan ends later than the one it came from", in_time)
 
     not_passed_on = stays_true(before, after, item_rules.respects_no_passing_on)
-    kept_ban = tx.keeps_rule("nothing is passed on if its owner forbade that", not_passed_on)
-    proved require kept_ban
+    tx.guard_rule("nothing is passed on if its owner forbade that", not_passed_on)
 
     confirmed =
       all_edits(before, after, (was, now) => item_rules.receiver_confirmed(was, now, actor))
-    kept_holder = tx.keeps_rule("the holder changes only when the receiver confirms", confirmed)
-    proved require kept_holder
+    tx.guard_rule("the holder changes only when the receiver confirms", confirmed)
 
     by_holder = all_edits(before, after, (was, now) => item_rules.holder_decided(was, now, actor))
-    kept_offers = tx.keeps_rule("only the holder offers or promises an item", by_holder)
-    proved require kept_offers
+    tx.guard_rule("only the holder offers or promises an item", by_holder)
 
     own_name = all_edits(before, after, (was, now) => item_rules.asked_in_own_name(was, now, actor))
-    kept_requests = tx.keeps_rule("nobody asks in someone else's name", own_name)
-    proved require kept_requests
+    tx.guard_rule("nobody asks in someone else's name", own_name)
 
     same_terms =
       all_edits(before, after, (was, now) => item_rules.conditions_travel(was, now, actor))
-    kept_terms = tx.keeps_rule("the owner's conditions travel with the item", same_terms)
-    proved require kept_terms
+    tx.guard_rule("the owner's conditions travel with the item", same_terms)
 
     whole_chain = all_edits(before, after, item_rules.chain_is_kept)
-    kept_chain = tx.keeps_rule("no loan is dropped from the chain or cut short", whole_chain)
-    proved require kept_chain
+    tx.guard_rule("no loan is dropped from the chain or cut short", whole_chain)
 
     same_owner = items.all_changes(before.items, (key, was, now) => match (was, now) {
       (none, some(added)) => item_rules.starts_fresh(opened(added), actor)
@@ -229,41 +228,32 @@ pub State is saved_state.Stored {
     proved require kept_owner
 
     as_promised = all_edits_by(tx, before, after, item_rules.loan_is_as_promised)
-    kept_promise = tx.keeps_rule("a new loan is the one that was promised", as_promised)
-    proved require kept_promise
+    tx.guard_rule("a new loan is the one that was promised", as_promised)
 
     by_owner =
       all_edits(before, after, (was, now) => item_rules.owner_gave_the_time(was, now, actor))
-    kept_time = tx.keeps_rule("only the owner gives more time", by_owner)
-    proved require kept_time
+    tx.guard_rule("only the owner gives more time", by_owner)
 
     goes_no_further = stays_true(before, after, item_rules.respects_recall)
-    kept_recall = tx.keeps_rule("an item that's wanted back isn't offered on", goes_no_further)
-    proved require kept_recall
+    tx.guard_rule("an item that's wanted back isn't offered on", goes_no_further)
 
     owners_word = all_edits(before, after, (was, now) => item_rules.owner_recalled(was, now, actor))
-    kept_word = tx.keeps_rule("only the owner says whether it's wanted back", owners_word)
-    proved require kept_word
+    tx.guard_rule("only the owner says whether it's wanted back", owners_word)
 
     closed = all_edits(before, after, item_rules.handover_closes_requests)
-    kept_closing = tx.keeps_rule("a handover closes every request", closed)
-    proved require kept_closing
+    tx.guard_rule("a handover closes every request", closed)
 
     plan_stands = all_edits_by(tx, before, after, item_rules.plan_stands)
-    kept_plan = tx.keeps_rule("nobody else undoes the holder's plan", plan_stands)
-    proved require kept_plan
+    tx.guard_rule("nobody else undoes the holder's plan", plan_stands)
 
     requests_stand = all_edits_by(tx, before, after, item_rules.requests_stand)
-    kept_askers = tx.keeps_rule("only the holder turns down a request", requests_stand)
-    proved require kept_askers
+    tx.guard_rule("only the holder turns down a request", requests_stand)
 
     on_offer = all_edits_by(tx, before, after, item_rules.asked_for_an_offer)
-    kept_asking = tx.keeps_rule("a parent asks only for what's on offer to them", on_offer)
-    proved require kept_asking
+    tx.guard_rule("a parent asks only for what's on offer to them", on_offer)
 
     described = all_edits(before, after, (was, now) => item_rules.owner_described(was, now, actor))
-    kept_details = tx.keeps_rule("only its owner describes an item", described)
-    proved require kept_details
+    tx.guard_rule("only its owner describes an item", described)
 
     owner_removed = items.all_changes(before.items, (key, was, now) => {
       (some(removed), none) = (was, now) else return true
@@ -280,8 +270,7 @@ pub State is saved_state.Stored {
         or item_rules.goes_no_further(opened(earlier), opened(saved))
     })
 
-    kept_course = tx.keeps_rule("an unsettled item can only go home", only_goes_home)
-    proved require kept_course
+    tx.guard_rule("an unsettled item can only go home", only_goes_home)
 
     loans_stand = items.all_changes(before.items, (key, was, now) => {
       earlier = opened(was else return true)
@@ -434,9 +423,45 @@ fn all_edits_by(
   })
 }
 
+// Whether the item under this key is new and fresh, is gone, or was edited within the rules.
+pub spec fn is_fair_at(
+  before: State,
+  after: State,
+  key: (Text, Text),
+  actor: Str,
+  now: Moment,
+) -> Bool {
+  match (before.items.row(key), after.items.row(key)) {
+    (some(was), some(saved)) => {
+      if identical(was, saved) { return true }
+      class = before.classes.row(key.0) else return false
+      parent_ids = after.classes.row(key.0)?.parent_ids else []
+      if class.date_at(now) returns today {
+        occasion = Occasion { actor, today, parent_ids }
+        return edits.is_fair(opened(was), opened(saved), occasion, class.settling_ids)
+      }
+
+      true
+    }
+    (none, some(added)) =>
+      item_rules.starts_fresh(opened(added), actor) and not opened(added).is_wanted_back
+    else => true
+  }
+}
+
+pub spec fn only_dropped_at(before: State, after: State, key: (Text, Text)) -> Bool {
+  match (before.items.row(key), after.items.row(key)) {
+    (was, now) if identical(was, now) => true
+    (some(was), some(now)) =>
+      was.owner == now.owner and item_rules.only_drops(opened(was), opened(now))
+    else => false
+  }
+}
+
 // Whether all that happened to the items is that a leaver's were removed from home, those that they
-// have out were taken off the board, and others in the class lost the leaver's requests or what had
-// lapsed. Any number of such changes keep the rules, which is how a loop over items is proved.
+// have out were taken off the board, and others in the class lost the leaver's requests and places
+// or what had lapsed. Any number of such changes keep the rules, which is how a loop over items is
+// proved.
 pub spec fn only_tidied(
   before: State,
   after: State,
@@ -449,10 +474,60 @@ pub spec fn only_tidied(
       (was, now) if key.0 != class_id => identical(was, now)
       (none, now) => now is none
       (some(was), none) => opened(was).loans.is_empty() and opened(was).owner_id == leaver_id
-      (some(was), some(now)) =>
-        was.owner == now.owner and only_lost_askers(opened(was), opened(now), leaver_id, today)
+      (some(was), some(now)) => was.owner == now.owner
+        and (identical(was, now) or only_let_go(opened(was), opened(now), leaver_id, today))
     }
   }
+}
+
+pub proof fn tidying_keeps_rules(
+  before: State,
+  after: State,
+  class_id: Str,
+  leaver_id: Str,
+  occasion: Occasion,
+  settling_ids: [Text],
+) {
+  require only_tidied(before, after, class_id, leaver_id, occasion.today)
+  require not occasion.parent_ids.has(leaver_id)
+  claim every key: (Text, Text) {
+    if key.0 == class_id
+        and (before.items.row(key), after.items.row(key)) is (some(was), some(now)) {
+      edits.is_fair(opened(was), opened(now), occasion, settling_ids)
+        and item_rules.has_same_loans(opened(was), opened(now))
+    }
+  } by {
+    if key.0 == class_id
+        and (before.items.row(key), after.items.row(key)) is (some(was), some(now)) {
+      letting_go_keeps_rules(opened(was), opened(now), leaver_id, occasion, settling_ids)
+    }
+  }
+}
+
+proof fn letting_go_keeps_rules(
+  was: Item,
+  now: Item,
+  leaver_id: Str,
+  occasion: Occasion,
+  settling_ids: [Text],
+) {
+  require identical(was, now) or only_let_go(was, now, leaver_id, occasion.today)
+  require not occasion.parent_ids.has(leaver_id)
+  claim edits.is_fair(was, now, occasion, settling_ids) and item_rules.has_same_loans(was, now)
+
+  proof unfold only_let_go(was, now, leaver_id, occasion.today) 1
+  prove edits.keeps_rules(was, now, occasion, settling_ids)
+}
+
+pub spec fn only_let_go(was: Item, now: Item, leaver_id: Str, today: Date) -> Bool {
+  opaque
+
+  only_lost_askers(was, now, leaver_id, today) and only_lost_places(was, now, leaver_id, today)
+}
+
+pub proof fn letting_go_adds_up(a: Item, b: Item, c: Item, leaver_id: Str, today: Date) {
+  require only_let_go(a, b, leaver_id, today) and only_let_go(b, c, leaver_id, today)
+  claim only_let_go(a, c, leaver_id, today)
 }
 
 spec fn only_lost_askers(was: Item, now: Item, leaver_id: Str, today: Date) -> Bool {
@@ -468,6 +543,15 @@ spec fn only_lost_askers(was: Item, now: Item, leaver_id: Str, today: Date) -> B
   identical(now, Item { ..was, plan: now.plan, requests: now.requests, line: now.line })
     and (every request in now.requests { was.requests.has(request) })
     and (the_rest_stand or (now.plan is :keep and is_closed))
+}
+
+spec fn only_lost_places(was: Item, now: Item, leaver_id: Str, today: Date) -> Bool {
+  (every id in now.line.parent_ids { was.line.parent_ids.has(id) })
+    and (was.owner_id == leaver_id or every id in was.line.parent_ids {
+      now.line.parent_ids.has(id) or id == leaver_id or line_rules.has_forfeited(was, id, today)
+    })
+    and line_rules.no_more_have_forfeited(was, now, today)
+    and (if line_rules.is_kept_for_its_turn(was) { line_rules.is_kept_for_its_turn(now) })
 }
 
 spec fn is_void(request: Request, leaver_id: Str, today: Date) -> Bool {
