@@ -127,6 +127,7 @@ test "a classmate can't tell what a borrower wrote about bringing an item home" 
       () => bo.post_call(Server.holding.bring_home(seen, "It's in your shed")),
     )
     joins(cy, id)
+    quits(cy, id)
     try_other_calls(cy, id)
   })
 }
