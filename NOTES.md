@@ -1,8 +1,7 @@
 # Notes
 
 ## Open questions
-- **Does leaving a line and joining it again earn a second turn in the same offer?** It doesn't today, since two parents could then keep an offer from everyone else for good. They wait for the next offer.
-- **Does having 20 requests count as "can't ask just now"?** It doesn't today: only the item's state opens its line. The limit also holds during a turn, so that parent has to withdraw another request first.
+- **Should a parent who was passed an item be able to keep it past the loan that it came from?** They can't today, since no onward loan may end later than that one. If Bo had the sling until April 1 and passed it to Cy, Cy's latest is April 1, even though Ann said June 1. So a Cy who took all the time on offer has no button, and needs Ann to give more time. The other way is to move Bo's finished loan too, as "Give more time" does, but the ticket lets a borrower change only their own.
 
 ## Rules that always hold
 Lending
@@ -16,7 +15,9 @@ Lending
 - Nobody can ask in someone else's name, for what isn't on offer, or for longer than it's offered.
 - Only the holder turns down a request, calls off a promise, takes an item off the board or says that they're bringing it home. Otherwise an offer, a request or a promise ends only if its asker withdraws or leaves, its date passes, the owner asks for the item, its owner or holder is removed from the class, or the item changes hands, which closes them all.
 - Only the owner sets an item's conditions. While it's out they stay as they were, except that the owner can give more time.
-- Nobody's loan is made shorter than they agreed to, and only the owner makes one longer. An owner who needs an item sooner can only ask for it back.
+- Nobody's loan is made shorter than they agreed to. An owner who needs an item sooner can only ask for it back.
+- Besides the owner, only the borrower who has an item makes a loan longer, and only their own. That's *keeping it longer*, which never goes past the owner's return date or the loan that theirs came from.
+- Nobody keeps an item longer while someone is in its line or its owner wants it back, or while it's late, on offer, promised, on its way home or unsettled.
 - Nobody is ever dropped from an item's chain of hands.
 - An item never changes owner or class. Only its owner describes or removes it, and it can't be removed while it's out. A removed owner's item goes, with its history, once they confirm that it's home.
 - Nobody leaves a class by choice while they hold someone's item or one of theirs is out.
@@ -51,13 +52,16 @@ Who may see and do what
 - A day is a day in the time zone where the class was started, or in UTC if the server doesn't know that zone. An item is late from the day after its date.
 - An item goes straight home after an onward loan, and never back up the chain.
 - A return date is today or later, and at most three years away.
-- An asker may choose an earlier date than the one on offer. That then limits every later loan in the chain.
+- An asker may choose an earlier date than the one on offer. Whatever date they have when they pass it on limits every later loan in the chain, until the owner gives more time.
+- Keeping an item longer takes effect at once, and can be done again, up to and including the day that it's due. The owner is told each time, and earlier borrowers aren't.
+- "Keep it longer" is shown only when it would work. If there's time to gain but someone is waiting, the item's line says so. A parent who is settling up is told only that the item can only go home.
 - An offer, a request or a promise lapses once its date has passed, and its asker is told at the class's midnight, or when the server next starts. That includes any that lapsed before such updates were sent.
 - An item that's promised takes no new requests. Earlier ones wait in case the promise falls through.
 - A decision about an item is refused if the screen that it came from is out of date, as when a request has arrived since. Saying yes or no to one parent depends only on that parent's request. Of a line, only the decider's own turn counts.
 - A parent has until the end of the second day after being told of their turn, or of the offer if that's sooner, and is shown the sooner date. Once they ask, the turn lasts as long as their request or promise.
+- Until they ask, the count on their own board, Borrowing list and item screen is of the days left to ask. Everyone else's stays a count to the item's date.
 - A turn counts on the Borrowing tab while the next move is that parent's, so not while they wait for an answer.
-- A parent who joins a line while turns are going gets one in that offer. One who joins after it has opened to all waits for the next.
+- A parent who joins a line while turns are going gets one in that offer. One who joins after it has opened to all waits for the next, and so does one who has had their turn, leaves and joins again.
 - A parent keeps their place if they say "Not this time", withdraw or are turned down, if their request or promise lapses or is called off, or if the offer ends before their time does, or with it. The next turn begins at once.
 - Leaving a line during one's turn ends its request or promise. At any other time, a request stays.
 - The holder is told when an empty line gets a parent. A parent in line is told when their turn begins, when it runs out, when the offer ends during it, and when the line closes, even by a removal that they made themselves.
@@ -73,4 +77,5 @@ Who may see and do what
 - A holder is reminded on the morning three days before their date, if they have the item by then, and they and the owner are told the day after it. If it's promised, the first of those says to whom.
 - A promised parent who hasn't confirmed is reminded once, at 9 am two days after the day of the yes. Promises from before there were such reminders get none.
 - A parent can have up to 50 items, 20 open requests counting promises, and 20 places in lines. A class can have 100 parents, not counting those who are settling up. Whatever is already over a limit stays.
+- Having 20 requests doesn't open an item's line to a parent, and that limit holds during their turn.
 - An item can be lent 500 times in all. After that, anyone who asks for it is told so, and its owner has to list it afresh.
