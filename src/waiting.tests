@@ -1,7 +1,7 @@
 import tasks
 import test_tabs { css }
 import server/scenarios { TestClient, wait }
-import ./borrowing { asks, expect_next_step, hand, says_yes }
+import ./borrowing { asks, class_with_sling, expect_next_step, hand, says_yes }
 import ./classes { class_seen_by, classmate, founder }
 import ./item { day }
 import ./main { play }
@@ -210,6 +210,38 @@ test "each parent is shown as much of a turn as they may know" with test_tabs {
     expect first.count(css("[href='/borrowing'] .count")) == 0
     expect_next_step(second, "It's your turn", what_to_do)
   })
+}
+
+test "a parent whose turn it is counts the days left to ask, until they ask" with test_tabs {
+  play(() => {
+    (ann, bo, cy, id) = class_with_sling()
+    hand(id, ann, bo, day(4, 1))
+    joins(cy, id)
+    wait(24h * 9)
+    relists(bo, id)
+    expect_counts(cy, id, "2 days left to ask")
+    expect_counts(bo, id, "3 weeks left")
+    wait(24h)
+    expect_counts(cy, id, "1 day left to ask")
+    wait(24h)
+    expect_counts(cy, id, "Last day to ask")
+    asks(cy, id, day(4, 1))
+    expect_counts(cy, id, "2 weeks left")
+  })
+}
+
+// Reads the count on the item's screen, the Borrowing list and the board, whose tile keeps its
+// date.
+fn expect_counts(parent: TestClient, id: Str, count: Text) {
+  tab = parent.open_tab("/items/{id}")
+  expect tab.texts(css(".time-left")) == [count]
+  for screen in ["/borrowing", "/"] {
+    tab.visit(screen)
+    expect tab.texts(css(".time-left")) == [count]
+  }
+
+  expect tab.texts(css(".tile p"))[0].ends_with("until Apr 1")
+  tab.close()  // An open tab would keep calling the server as the days pass.
 }
 
 test "a parent changes the date on their request without giving up their turn" with test_tabs {

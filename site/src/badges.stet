@@ -4,12 +4,14 @@ import time
 import ../../src/cards { Card }
 import ./wording
 
+// A parent whose turn it is counts down to their last day for asking, until they ask.
 pub view TimeLeftBadge(card: Card) {
-  live due = date_for_me(card)
+  live due = card.item.ask_by else date_for_me(card)
   live days = time.days_between(card.today, @due)
 
   <span class="badge time-left" class.danger={@days < 0} class.warning={0 <= @days <= 7}>
     {wording.time_left(@due, card.today)}
+    if card.item.ask_by is not none { " to ask" }
   </span>
 }
 
