@@ -84,6 +84,24 @@ pub fn owner_gave_the_time(was: Item, now: Item, actor: Str) -> Bool {
   }
 }
 
+// Anyone but the owner lengthens only the last loan, and only if it's theirs.
+pub fn borrower_took_the_time(was: Item, now: Item, actor: Str) -> Bool {
+  actor == was.owner_id or every i in 0..min(was.loans.size, now.loans.size) {
+    now.loans[i].until <= was.loans[i].until or (i == was.loans.size - 1 and actor == holder(was))
+  }
+}
+
+// This goes by the line afterwards, since a place may have lapsed unsaved. `places_stand` keeps the
+// borrower from emptying it.
+pub fn time_was_free_to_take(was: Item, now: Item, occasion: Occasion) -> Bool {
+  owner_gave_the_time(was, now, occasion.actor)
+    or (was.plan is :keep
+      and now.plan is :keep
+      and not was.is_wanted_back
+      and now.line.parent_ids.is_empty()
+      and occasion.today <= due(was))
+}
+
 pub fn owner_recalled(was: Item, now: Item, actor: Str) -> Bool {
   now.is_wanted_back == was.is_wanted_back or actor == was.owner_id
 }
@@ -192,8 +210,10 @@ pub fn only_drops(was: Item, now: Item) -> Bool {
     and now.line.parent_ids.all(id => was.line.parent_ids.has(id))
 }
 
-pub fn goes_no_further(was: Item, now: Item) -> Bool {
-  now.loans.size <= was.loans.size and (is_on_offer(was) or not is_on_offer(now))
+pub fn only_goes_home(was: Item, now: Item, actor: Str) -> Bool {
+  now.loans.size <= was.loans.size
+    and (is_on_offer(was) or not is_on_offer(now))
+    and owner_gave_the_time(was, now, actor)
 }
 
 pub fn has_same_loans(was: Item, now: Item) -> Bool {

@@ -230,9 +230,15 @@ pub State is saved_state.Stored {
     as_promised = all_edits_by(tx, before, after, item_rules.loan_is_as_promised)
     tx.guard_rule("a new loan is the one that was promised", as_promised)
 
-    by_owner =
-      all_edits(before, after, (was, now) => item_rules.owner_gave_the_time(was, now, actor))
-    tx.guard_rule("only the owner gives more time", by_owner)
+    own_loan =
+      all_edits(before, after, (was, now) => item_rules.borrower_took_the_time(was, now, actor))
+    tx.guard_rule("only the owner, or the borrower who has the item, lengthens a loan", own_loan)
+
+    was_free = all_edits_by(tx, before, after, item_rules.time_was_free_to_take)
+    tx.guard_rule(
+      "a borrower keeps an item longer only while nobody else is expecting it",
+      was_free,
+    )
 
     goes_no_further = stays_true(before, after, item_rules.respects_recall)
     tx.guard_rule("an item that's wanted back isn't offered on", goes_no_further)
@@ -267,7 +273,7 @@ pub State is saved_state.Stored {
     only_goes_home = items.all_changes(before.items, (key, was, now) => {
       (some(earlier), some(saved)) = (was, now) else return true
       not item_rules.is_unsettled(opened(earlier), before.settling_ids(key.0))
-        or item_rules.goes_no_further(opened(earlier), opened(saved))
+        or item_rules.only_goes_home(opened(earlier), opened(saved), actor)
     })
 
     tx.guard_rule("an unsettled item can only go home", only_goes_home)

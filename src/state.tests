@@ -226,16 +226,59 @@ test "every hand in the chain is confirmed, and not only the last" {
   expect broken_by_edit(sling_with_bo(), "ann", it => lend_to(edit it, "bo", day(3, 2))) == rule
 }
 
-test "only the owner gives more time" {
-  (rule, sling) = ("only the owner gives more time", promised_to_cy())
+test "only the owner, or the borrower who has the item, lengthens a loan" {
+  rule = "only the owner, or the borrower who has the item, lengthens a loan"
+  sling = promised_to_cy()
   expect broken_by_edit(sling, "ann", it => it.loans[0].until = day(6, 1)) is none
-  expect broken_by_edit(sling, each("bo", "di"), it => it.loans[0].until = day(6, 1)) == rule
+  expect broken_by_edit(sling_in_use(), "bo", it => it.loans[0].until = day(6, 1)) is none
+  expect broken_by_edit(each(promised_to_cy(), sling_in_use()), "di", it => {
+    it.loans[0].until = day(6, 1)
+  }) == rule
 
   (until, broken) = each((day(4, 20), rule), (day(6, 1), "a new loan is the one that was promised"))
   expect broken_by_edit(sling, "cy", it => {
     it.loans[0].until = day(6, 1)
     lend_to(edit it, "cy", until)
   }) == broken
+}
+
+test "a borrower lengthens only their own loan, within the last one and the owner's date" {
+  (too_late, not_theirs) = (
+    "no loan ends later than the one it came from",
+    "only the owner, or the borrower who has the item, lengthens a loan",
+  )
+  var sling = sling_in_use()
+  expect broken_by_edit(sling, "bo", it => it.loans[0].until = day(6, 2)) == too_late
+  lend_to(edit sling, "cy", day(4, 20))
+  expect broken_by_edit(sling, "cy", it => it.loans[1].until = day(5, 1)) is none
+  expect broken_by_edit(sling, "cy", it => it.loans[1].until = day(5, 2)) == too_late
+  expect broken_by_edit(sling, "cy", it => it.extend(day(5, 2))) == not_theirs
+  expect broken_by_edit(sling, "bo", it => it.loans[0].until = day(5, 2)) == not_theirs
+  expect broken_by_edit(sling, "bo", it => it.loans[1].until = day(5, 1)) == not_theirs
+}
+
+test "a borrower keeps an item longer only while nobody else is expecting it" {
+  rule = "a borrower keeps an item longer only while nobody else is expecting it"
+  sling = each(
+    waited_for(),
+    sling_with_bo(),
+    promised_to_cy(),
+    Item { ..sling_in_use(), is_wanted_back: true },
+    Item { ..sling_in_use(), plan: :bring_home("") },
+    due_on(day(3, 31)),
+  )
+  expect broken_in_line(sling, "ann", it => it.loans[0].until = day(6, 1)) is none
+  expect broken_in_line(sling, "bo", it => it.loans[0].until = day(6, 1)) == rule
+  expect broken_in_line(due_on(day(4, 1)), "bo", it => it.loans[0].until = day(6, 1)) is none
+
+  // Nor can they clear the way in the same change.
+  expect broken_in_line(sling, "bo", it => { it = due_on(day(6, 1)) }) is not none
+}
+
+fn due_on(until: time.Date) -> Item {
+  var sling = sling_in_use()
+  sling.loans[0].until = until
+  sling
 }
 
 test "an item that's wanted back isn't offered on" {
@@ -429,8 +472,8 @@ test "a parent who is settling up changes only their unsettled items" {
 }
 
 test "an unsettled item can only go home" {
-  offered = Item { ..sling_in_use(), plan: :offer }
-  expect broken_rule(after_removing(each("ann", "bo")), "bo", db => save(edit db, "sling", offered))
+  edited = each(Item { ..sling_in_use(), plan: :offer }, due_on(day(6, 1)))
+  expect broken_rule(after_removing(each("ann", "bo")), "bo", db => save(edit db, "sling", edited))
     == "an unsettled item can only go home"
 }
 
