@@ -171,6 +171,7 @@ pub type Action =
   | accept
   | decline
   | receive
+  | keep_longer
   | pass_on
   | bring_home
   | welcome_home
@@ -204,7 +205,10 @@ pub spec fn may(me: Parent, action: Action, item: Item) -> Bool {
   is_open_to_me =
     item.plan is :offer and (item.line.turn is none or item.line.turn?.parent_id == me.id)
   can_only_go_home = item_rules.is_unsettled(item, me.class.settling_ids)
-  if can_only_go_home and action is :ask | :accept | :receive | :pass_on { return false }
+  if can_only_go_home and action is :ask | :accept | :receive | :keep_longer | :pass_on {
+    return false
+  }
+
   match action {
     :look => true
     :describe => is_owner
@@ -216,6 +220,11 @@ pub spec fn may(me: Parent, action: Action, item: Item) -> Bool {
       and not is_borrower
       and item.plan is :hand_over(promise)
       and promise.request.parent_id == me.id
+    :keep_longer => is_borrower
+      and item.plan is :keep
+      and item.line.parent_ids.is_empty()
+      and not item.is_wanted_back
+      and me.today <= item_rules.due(item)
     :pass_on => is_borrower
       and not is_promised
       and item.terms.may_pass_on
@@ -238,18 +247,36 @@ fn refusal(me: Parent, action: Action, item: Item) -> Str? {
   }
 
   if refusal_for(action, part_of(me, item), item.stage()) is some(reason) { return reason }
-  if action is :ask | :accept | :receive | :pass_on and is_unsettled(me, item) {
+
+  // This comes before any reason that would tell a parent who is settling up about the line.
+  if action is :ask | :accept | :receive | :keep_longer | :pass_on and is_unsettled(me, item) {
     return "It can only go home now."
   }
 
   is_anothers_turn = item.line.turn is not none and not item.line.is_turn_of(me.id)
   match action {
     :ask if is_anothers_turn => "It's being kept for someone in its line."
+    :keep_longer => refusal_to_keep_longer(item, me.today)
     :pass_on => refusal_to_pass_on(item, me.today)
     :join_line if item.line.has(me.id) => "You're already in its line."
     :join_line if item.stage() is :on_offer and not is_anothers_turn => "You can ask for it now."
     :leave_line if not item.line.has(me.id) => "You aren't in its line."
     else => none
+  }
+}
+
+fn refusal_to_keep_longer(item: Item, today: Date) -> Str? {
+  if item.is_wanted_back { return "Its owner has asked for it back." }
+  if item.due() < today {
+    return "It's late, so only its owner can give you more time."
+  }
+
+  match item.plan {
+    :offer => "It's on offer. Take it off the board first."
+    :hand_over(_) => "You've promised it to someone."
+    :bring_home(_) => "You've said that you're bringing it home."
+    :keep if not item.line.parent_ids.is_empty() => "Someone is waiting for it."
+    :keep => none
   }
 }
 
@@ -293,6 +320,9 @@ table refusal_for(action: Action, who: Part, stage: Stage) -> Str? {
   :receive                            | :borrower                        | _         => "You already have it."
   :receive                            | _                                | _         => "It isn't promised to you."
 
+  :keep_longer                        | :borrower                        | _         => none
+  :keep_longer                        | _                                | _         => "You aren't borrowing it."
+
   :pass_on or :bring_home             | :borrower                        | :promised => "Call off your promise first."
   :pass_on or :bring_home             | :borrower                        | _         => none
   :pass_on or :bring_home             | _                                | _         => "You aren't borrowing it."
@@ -322,6 +352,9 @@ pub fn may_know_receiver(me: Parent, item: Item) -> Bool { part_of(me, item) != 
 pub fn may_see_chain(me: Parent, item: Item) -> Bool {
   me.id == item.owner_id or item.loans.any(loan => loan.borrower_id == me.id)
 }
+
+// It may be an earlier loan's date, which the rest of the class isn't shown.
+pub fn may_know_latest_due(me: Parent, item: Item) -> Bool { part_of(me, item) is :borrower }
 
 pub fn may_see_past_trips(me: Parent, item: Item) -> Bool { me.id == item.owner_id }
 

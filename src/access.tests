@@ -212,6 +212,8 @@ test "a holder who is settling up can't tell that anyone is in line" with scenar
     joining = Server.waiting.join(seen_by(cy, id))
     _ = worlds.secretly(owner: ann, outsiders: [copy bo], () => cy.post_call(joining))
     expect joins(bo, id) fails e and e.code == "settling_up"
+    expect bo.send(Server.holding.keep_longer(seen_by(bo, id), day(5, 2))) fails e
+      and e.kind is :forbidden
     bo.send(Server.holding.bring_home(seen_by(bo, id), ""))
     _ = bo.send(Server.account.rename(Edit.of(Text("Bo"), Text("Bo"))))
     expect bo.send(Server.leaving.leave(old_class)) fails e and e.code == "settling_up"
@@ -272,6 +274,7 @@ fn lend_things_round(name: Str, owner: TestClient, friend: TestClient) {
   says_yes(owner, id)
   owner.send(Server.holding.call_off(seen_by(owner, id)))
   hand(id, owner, friend, day(5, 1))
+  friend.send(Server.holding.keep_longer(seen_by(friend, id), day(5, 2)))
   friend.send(Server.holding.pass_on(seen_by(friend, id)))
   owner.send(Server.owning.extend(seen_by(owner, id), day(7, 1)))
   owner.send(Server.owning.set_wanted_back(seen_by(owner, id), true))

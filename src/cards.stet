@@ -52,6 +52,7 @@ pub data Card {
   chain: List<Hand>,
   past_chains: List<List<Hand>>,  // newest first
   line: ShownLine,
+  latest_due: Date?,  // This parent is borrowing it, and could never keep it past this day.
   needs_me: Bool,
   is_unsettled: Bool,
   today: Date,
@@ -66,6 +67,7 @@ pub fn card(db: State, me: Parent, id: Str, item: Item) -> Card {
     chain: if access.may_see_chain(me, item) { chain(db, me, item.loans, none) } else { [] },
     past_chains: past_chains(db, me, item),
     line: shown_line(db, me, item),
+    latest_due: if access.may_know_latest_due(me, item) { item.latest_due() } else { none },
     needs_me: item.is_waiting_for(me.id, me.today),
     is_unsettled: access.is_unsettled(me, item),
     today: me.today,

@@ -46,8 +46,13 @@ test "the server takes just what the page offers, and the chain follows the conf
 // Leans towards moving the item along, so that chains get a chance to grow.
 fn choose(edit rng: random.Rng, card: Card) -> Action {
   has_asker = not card.item.asks.is_empty()
-  possible =
-    card.allowed.filter(it => it != :remove and (has_asker or it is not :accept | :decline))
+  possible = card.allowed.filter(it => match it {
+    :remove => false
+    :accept | :decline => has_asker
+    :keep_longer => card.latest_due != card.item.due
+    else => true
+  })
+
   if rng.below(5) == 0 { return possible[rng.below(possible.size)] }
   is_at_an_end = card.item.is_wanted_back or not card.item.terms.may_pass_on
   if is_at_an_end and possible.has(:welcome_home) { return :welcome_home }
@@ -73,6 +78,7 @@ fn attempt(parent: TestClient, card: Card, action: Action, may_pass_on: Bool) {
     :accept => parent.send(Server.holding.accept(id, Seen.of(ask), ""))
     :decline => parent.send(Server.holding.decline(id, Seen.of(ask)))
     :receive => parent.send(Server.borrowing.receive(seen))
+    :keep_longer => parent.send(Server.holding.keep_longer(seen, item.due.plus_days(1) else never))
     :pass_on => parent.send(Server.holding.pass_on(seen))
     :bring_home => parent.send(Server.holding.bring_home(seen, ""))
     :welcome_home => parent.send(Server.owning.welcome_home(seen))

@@ -28,7 +28,9 @@ pub spec fn keeps_rules(was: Item, now: Item, occasion: Occasion, settling_ids: 
     and item_rules.requests_stand(was, now, occasion)
     and item_rules.asked_for_an_offer(was, now, occasion)
     and item_rules.owner_described(was, now, actor)
-    and (if item_rules.is_unsettled(was, settling_ids) { item_rules.only_goes_home(was, now, actor) })
+    and (if item_rules.is_unsettled(was, settling_ids) {
+      item_rules.only_goes_home(was, now, actor)
+    })
     and (if line_rules.has_no_owner_or_holder(was) { line_rules.has_no_owner_or_holder(now) })
     and (if is_kept_for_its_turn(was) { is_kept_for_its_turn(now) })
     and line_rules.places_stand(was, now, occasion)

@@ -1,10 +1,12 @@
 // What the parent who has an item does with it.
 import calls { Seen }
+import time { Date }
 import server/backend { Tx, User }
 import ./access
 import ./cards { Ask, Summary }
 import ./changes
-import ./item { Note }
+import ./item { Item, Note }
+import ./news
 import ./state { State }
 
 // Promises the item to one asker. The user is still its holder until that parent confirms.
@@ -47,6 +49,34 @@ export mutation keep(user: User, edit db: State, edit tx: Tx, seen: Seen<Summary
   var item = cards.item_as_seen(db, me, :keep, seen)
   item.take_off_board()
   changes.save(edit db, edit tx, me, seen.value.id, item)
+}
+
+// Moves the user's own date later. Nobody has to say yes.
+export mutation keep_longer(
+  user: User,
+  edit db: State,
+  edit tx: Tx,
+  seen: Seen<Summary>,
+  until: Date,
+) {
+  me = access.parent_even_if_settling(db, user.id, tx.now)
+  var item = cards.item_as_seen(db, me, :keep_longer, seen)
+  check_later_date(item, until, me.today)
+  item.keep_until(until)
+  changes.save(edit db, edit tx, me, seen.value.id, item)
+}
+
+fn check_later_date(item: Item, until: Date, today: Date) {
+  claim succeeds == (item.due() < until <= item.latest_due())
+
+  if until > item.latest_due() {
+    latest = news.day(item.latest_due(), today)
+    fail calls.invalid("The latest you can have is {latest}.", field: "until")
+  }
+
+  if until <= item.due() {
+    fail calls.invalid("Choose a later date than the one you have now.", field: "until")
+  }
 }
 
 // Puts a borrowed item back on the board, for the time that remains.

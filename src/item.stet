@@ -67,6 +67,13 @@ pub fn Item.due(self) -> Date {
   @loans.last()?.until else @terms.back_by
 }
 
+// The latest that its borrower can keep it until, which is when the giver's own time ran out.
+pub fn Item.latest_due(self) -> Date {
+  claim if item_rules.loans_end_in_time(self) { result <= @terms.back_by }
+
+  if @loans.size < 2 { @terms.back_by } else { @loans[@loans.size - 2].until }
+}
+
 pub type Stage = at_home | in_use | on_offer | promised | going_home
 
 pub fn Item.stage(self) -> Stage {
@@ -242,6 +249,13 @@ pub fn Item.extend(edit self, until: Date) {
   @terms.back_by = later_of(@terms.back_by, until)
   @loans = @loans.map(loan => Loan { ..loan, until: later_of(loan.until, until) })
   @is_wanted_back = false
+}
+
+// Only the holder's own loan moves.
+pub fn Item.keep_until(edit self, until: Date) {
+  require not @loans.is_empty()
+
+  @loans[@loans.size - 1].until = until
 }
 
 fn later_of(a: Date, b: Date) -> Date {

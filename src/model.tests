@@ -14,6 +14,7 @@ pub type Move =
   | decline(Text)
   | call_off
   | receive
+  | keep_longer(until: Int)
   | pass_on
   | bring_home
   | welcome_home
@@ -43,6 +44,7 @@ pub data Sling {
 pub data Sight {
   holder: Text,
   due: Int,
+  latest: Int?,
   sling: Sling,
   messages: List<Text>,
   goes_once_home: Bool,
@@ -81,6 +83,16 @@ pub fn Model.whose_turn(self) -> Text? {
 
 pub fn Model.due(self) -> Int { @sling.chain.last()?.until else @sling.back_by }
 
+// The holder can't have it past Ann's date, or past any loan that led to theirs.
+pub fn Model.latest(self) -> Int {
+  var latest = @sling.back_by
+  for i, link in @sling.chain {
+    if i + 1 < @sling.chain.size { latest = min(latest, link.until) }
+  }
+
+  latest
+}
+
 // Returns the model after a move, or none if the move is refused.
 pub fn Model.after(self, who: Str, move: Move) -> Model? {
   if not @allows(who, move) { return none }
@@ -112,6 +124,12 @@ fn Model.allows(self, who: Str, move: Move) -> Bool {
     :decline(asker) => is_holder and @is_asking(asker)
     :call_off => is_holder and is_promised
     :receive => @sling.promised?.who == who
+    :keep_longer(until) => is_holder
+      and @sling.stage == :in_use
+      and @today <= @due() < until <= @latest()
+      and @line.is_empty()
+      and not @sling.is_wanted_back
+      and @settling.is_empty()
     :pass_on => is_holder
       and is_out
       and not is_promised
@@ -172,6 +190,7 @@ fn Model.make(edit self, who: Str, move: Move) {
       @close()
       @line.retain(other => other != who)
     }
+    :keep_longer(until) => @sling.chain[@sling.chain.size - 1].until = until
     :pass_on => @offer()
     :bring_home => {
       @close()
@@ -291,7 +310,8 @@ pub fn Model.sight(self, who: Str) -> Sight? {
   }
 
   goes_once_home = is_owner and @settling.has(who)
-  Sight { holder, due, sling, messages, goes_once_home, queue: @queue(who) }
+  latest = if is_holder and not is_owner { some(@latest()) } else { none }
+  Sight { holder, due, latest, sling, messages, goes_once_home, queue: @queue(who) }
 }
 
 fn Model.queue(self, who: Str) -> Queue {
@@ -325,6 +345,7 @@ fn Sight.wish_of(self, who: Str) -> Wish? { @sling.asks.first_where(wish => wish
 fn Sight.essentials(self) -> Sight {
   Sight {
     ..self,
+    latest: none,
     sling: Sling { ..@sling, chain: [], past_chains: [] },
     queue: Queue { ask_by: @queue.ask_by },
   }
@@ -342,7 +363,8 @@ pub fn Model.tells(self, next: Model, who: Str) -> Bool {
   if next.is_removed { return is_asker or (who == @holder() and who != "ann") }
   if who == @holder() { return @holders_concerns() != next.holders_concerns() }
   if who == "ann" {
-    return @holder() != next.holder() or is_news_to_owner(was.stage, now.stage)
+    return (@holder(), @due()) != (next.holder(), next.due())
+      or is_news_to_owner(was.stage, now.stage)
   }
 
   if was.promised?.who == who { return now.promised?.who != who }

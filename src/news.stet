@@ -170,6 +170,8 @@ fn Change.for_owner(self) -> List<News> {
     (:in_use | :going_home, :on_offer) => "{@who} has finished with {@it()}, and is offering it on."
     (:in_use | :on_offer, :going_home) => "{@who} is bringing {@it()} back."
     (:going_home, :in_use) => "{@who} still needs {@it()} after all."
+    (:in_use, :in_use) if @now.due() > @was.due() =>
+      "{@who} is keeping {@it()} until {day(@now.due(), @today)}."
     else => return []
   }
 

@@ -69,6 +69,31 @@ test "a move from an old screen is taken only if what it decides on is as it was
   }
 }
 
+// A walk leans towards loans that take all the time on offer, so these moves leave some.
+test "any two moves go as the model says, on a first or an onward loan with time to gain" {
+  var (db, model) = first_day()
+  first: List<(Text, Move)> = [
+    ("bo", :ask(2)), ("ann", :accept("bo")), ("bo", :receive), ("bo", :keep_longer(3)),
+  ]
+  onward: List<(Text, Move)> = [
+    ("bo", :pass_on), ("cy", :ask(0)), ("bo", :accept("cy")), ("cy", :receive),
+    ("cy", :keep_longer(1)),
+  ]
+  for i, (who, move) in each(first, first + onward) {
+    var tx = saved_state.fake_tx(who, noon(model) - 1h + 1s * i)
+    send(edit db, edit tx, card(db, model, who) else panic("they're in the class"), move)
+    model = model.after(who, move) else panic("the model allows it")
+  }
+
+  for _ in 0..5 {
+    for next in try_every_move(db, model, noon(model)) {
+      if not next.model.is_removed { _ = try_every_move(next.db, next.model, noon(model) + 1s) }
+    }
+
+    pass_a_day(edit db, edit model)
+  }
+}
+
 // After a restart, a parent can get in before the job that was due while the server was stopped.
 test "a move has the same outcome whether or not the job for lapses has run yet" (seed: u64) {
   for i, point in walk(seed, 20, :to_the_line) {
@@ -273,6 +298,8 @@ fn moves(model: Model) -> List<Move> {
   all += [:welcome_home, :want_back(true), :want_back(false), :call_off, :join, :leave]
   all += [:join_line, :leave_line]
   all += [:ask(today - 1), :ask(today), :ask(due), :ask(due + 1)]
+  all += [:keep_longer(due), :keep_longer(due + 1)]
+  all += [:keep_longer(model.latest()), :keep_longer(model.latest() + 1)]
   all += [:extend(today - 1), :extend(due), :extend(due + 1), :extend(today + 4)]
   all += [:set_terms(today - 1, true), :set_terms(today, true)]
   all += [:set_terms(today + 6, true), :set_terms(today + 3, false)]
@@ -308,6 +335,7 @@ fn send(edit db: State, edit tx: Tx, shown: Card, move: Move) {
     :decline(asker) => holding.decline(user, edit db, edit tx, id, ask_of(shown, asker))
     :call_off => holding.call_off(user, edit db, edit tx, seen)
     :receive => borrowing.receive(user, edit db, edit tx, seen)
+    :keep_longer(until) => holding.keep_longer(user, edit db, edit tx, seen, date(until))
     :pass_on => holding.pass_on(user, edit db, edit tx, seen)
     :bring_home => holding.bring_home(user, edit db, edit tx, seen, "from {user.id}")
     :welcome_home => owning.welcome_home(user, edit db, edit tx, seen)
@@ -364,6 +392,7 @@ fn sight(shown: Card) -> Sight {
   Sight {
     holder: item.holder.id,
     due: number(item.due),
+    latest: shown.latest_due.map(number),
     sling,
     messages: messages.filter(it => it != ""),
     goes_once_home: item.goes_once_home,
