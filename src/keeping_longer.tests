@@ -1,0 +1,199 @@
+// A borrower keeping an item longer. Each scene starts at 9 am on March 1.
+import tasks
+import time { Date }
+import server/scenarios { TestClient, wait }
+import ./account { signed_in }
+import ./borrowing { asks, class_with_sling, hand, says_yes }
+import ./holding { relists }
+import ./item { day }
+import ./main { play }
+import ./owning { card_for, lend, seen_by }
+import ./settling { removes }
+import ./updates { told }
+import ./waiting { joins, quits }
+import ./board
+
+with scenarios
+
+// Bo has Ann's sling until April 1, and it's to be home by June 1.
+fn class_with_loan(may_pass_on: Bool = true) -> (TestClient, TestClient, TestClient, Text) {
+  (ann, bo, cy, id) = class_with_sling(may_pass_on)
+  hand(id, ann, bo, day(4, 1))
+  (ann, bo, cy, id)
+}
+
+fn keeps(parent: TestClient, id: Str, until: Date) {
+  parent.send(Server.holding.keep_longer(seen_by(parent, id), until))
+}
+
+fn expect_refusal(parent: TestClient, id: Str, reason: Str) {
+  before = card_for(parent, id)
+  expect keeps(parent, id, day(5, 1)) fails e and e.kind is :forbidden and e.message == reason
+  expect card_for(parent, id) == before and not before.allowed.has(:keep_longer)
+}
+
+fn chain_dates(parent: TestClient, id: Str) -> List<Date> {
+  card_for(parent, id).chain.map(it => it.until)
+}
+
+// Sessions don't last that long, so this returns a new one for Ann and for Bo.
+fn after_days(days: Int) -> (TestClient, TestClient) {
+  wait(24h * days)
+  (signed_in("Ann"), signed_in("Bo"))
+}
+
+test "the owner is told once, and the board, the chain and the reminders follow the new date" {
+  set_time_limit(3m)
+  may_pass_on = each(true, false)
+  play(() => {
+    (ann, bo, cy, id) = class_with_loan(may_pass_on)
+    (terms, owners_news, own_news) = (card_for(ann, id).item.terms, told(ann), told(bo))
+    wait(24h * 19)
+    keeps(bo, id, day(5, 1))
+    expect told(ann) == owners_news + [Text("Bo is keeping “Sling” until May 1.")]
+    for parent in [copy ann, copy bo, copy cy] {
+      expect parent.send(Server.board.all()).map(card => card.item.due) == [day(5, 1)]
+    }
+
+    expect card_for(ann, id).item.terms == terms and terms.back_by == day(6, 1)
+    expect chain_dates(ann, id) == [day(5, 1)] and told(cy).is_empty()
+    expect told(after_days(38).1) == own_news
+    (owner, holder) = after_days(1)
+    expect told(holder) == own_news + [Text("“Sling” is due back with Ann by May 1.")]
+    expect told(owner).size == owners_news.size + 1
+  })
+}
+
+test "only the borrower can, to a later date that's within the owner's" {
+  play(() => {
+    (ann, bo, cy, id) = class_with_loan()
+    for until in [day(3, 31), day(4, 1)] {
+      expect keeps(bo, id, until) fails e
+        and e.message == "Choose a later date than the one you have now."
+    }
+
+    for other in [copy ann, copy cy] {
+      expect_refusal(other, id, "You aren't borrowing it.")
+      expect card_for(other, id).latest_due is none
+    }
+
+    expect_refusal(ann, lend(ann, "Cot"), "You aren't borrowing it.")
+    for until in [day(5, 1), day(6, 1)] {
+      keeps(bo, id, until)
+      expect keeps(bo, id, day(6, 2)) fails e and e.message == "The latest you can have is June 1."
+      expect card_for(bo, id).item.due == until
+    }
+  })
+}
+
+test "they can on the day that it's due, but not once it's late" {
+  set_time_limit(3m)
+  play(() => {
+    (_, _, _, id) = class_with_loan()
+    keeps(after_days(31).1, id, day(4, 10))
+    (ann, bo) = after_days(10)
+    expect_refusal(bo, id, "It's late, so only its owner can give you more time.")
+    ann.send(Server.owning.extend(seen_by(ann, id), day(4, 15)))
+    expect told(bo).last() == "Ann says you can keep “Sling” until April 15."
+    keeps(bo, id, day(4, 20))
+    expect told(ann).filter(text => text.contains("is keeping"))
+      == ["Bo is keeping “Sling” until April 10.", "Bo is keeping “Sling” until April 20."]
+  })
+}
+
+test "they can't while anyone is in line, though the owner can still give more time" {
+  play(() => {
+    (ann, bo, cy, id) = class_with_loan()
+    joins(cy, id)
+    expect_refusal(bo, id, "Someone is waiting for it.")
+    ann.send(Server.owning.extend(seen_by(ann, id), day(4, 5)))
+    expect card_for(bo, id).item.due == day(4, 5)
+    quits(cy, id)
+    keeps(bo, id, day(5, 1))
+    expect card_for(cy, id).item.due == day(5, 1)
+  })
+}
+
+test "they can't while it's wanted back, on offer, promised or on its way home" {
+  play(() => {
+    (ann, bo, cy, id) = class_with_loan()
+    ann.send(Server.owning.set_wanted_back(seen_by(ann, id), true))
+    expect_refusal(bo, id, "Its owner has asked for it back.")
+    expect card_for(ann, id).item.is_wanted_back
+    ann.send(Server.owning.set_wanted_back(seen_by(ann, id), false))
+    relists(bo, id)
+    expect_refusal(bo, id, "It's on offer. Take it off the board first.")
+    asks(cy, id, day(4, 1))
+    says_yes(bo, id)
+    expect_refusal(bo, id, "You've promised it to someone.")
+    bo.send(Server.holding.call_off(seen_by(bo, id)))
+    bo.send(Server.holding.bring_home(seen_by(bo, id), ""))
+    expect_refusal(bo, id, "You've said that you're bringing it home.")
+    bo.send(Server.holding.keep(seen_by(bo, id)))
+    keeps(bo, id, day(5, 1))
+    expect card_for(ann, id).item.due == day(5, 1)
+  })
+}
+
+test "a removed borrower is refused in the same words, whether or not anyone is in line" {
+  is_waited_for = each(true, false)
+  play(() => {
+    (ann, bo, cy, id) = class_with_loan()
+    if is_waited_for { joins(cy, id) }
+    removes(ann, "Bo")
+    expect_refusal(bo, id, "It can only go home now.")
+    expect card_for(ann, id).item.due == day(4, 1)
+  })
+}
+
+test "a removed owner's item can't be kept longer" {
+  play(() => {
+    (ann, bo, cy, _) = class_with_loan()
+    bath = lend(bo, "Bath")
+    hand(bath, bo, cy, day(4, 1))
+    removes(ann, "Bo")
+    expect_refusal(cy, bath, "It can only go home now.")
+  })
+}
+
+test "an onward loan can be kept only as long as the one it came from, which doesn't move" {
+  play(() => {
+    (ann, bo, cy, id) = class_with_loan()
+    keeps(bo, id, day(4, 20))
+    relists(bo, id)
+    hand(id, bo, cy, day(3, 15))
+    givers_news = told(bo)
+    expect_refusal(bo, id, "You aren't borrowing it.")
+    expect keeps(cy, id, day(4, 21)) fails e and e.message == "The latest you can have is April 20."
+    keeps(cy, id, day(4, 10))
+    expect chain_dates(ann, id) == [day(4, 20), day(4, 10)] and told(bo) == givers_news
+    expect told(ann).last() == "Cy is keeping “Sling” until April 10."
+    keeps(cy, id, day(4, 20))
+    expect chain_dates(ann, id) == [day(4, 20), day(4, 20)]
+  })
+}
+
+test "a race with joining the line or asking for it back has just one winner" {
+  is_recall = each(true, false)
+  play(() => {
+    (ann, bo, cy, id) = class_with_loan()
+    parents = [copy bo, copy bo, if is_recall { copy ann } else { copy cy }]
+    calls = [
+      Server.holding.keep_longer(seen_by(bo, id), day(5, 1)),
+      Server.holding.keep_longer(seen_by(bo, id), day(4, 15)),
+      if is_recall {
+        Server.owning.set_wanted_back(seen_by(ann, id), true)
+      } else {
+        Server.waiting.join(seen_by(cy, id))
+      },
+    ]
+    simulate(only: [], () => {
+      were_taken = tasks.map_index(3, i => parents[i].post_call(calls[i]).status() == 200)
+      expect were_taken.count(it => it) == 1
+      card = card_for(ann, id)
+      expect were_taken
+        == [card.item.due == day(5, 1), card.item.due == day(4, 15), card.item.due == day(4, 1)]
+      expect were_taken[2] == (card.item.is_wanted_back or card.line.size > 0)
+    })
+  })
+}
