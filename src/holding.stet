@@ -71,7 +71,7 @@ fn check_later_date(item: Item, until: Date, today: Date) {
 
   if until > item.latest_due() {
     latest = news.day(item.latest_due(), today)
-    fail calls.invalid("The latest you can have is {latest}.", field: "until")
+    fail calls.invalid("You can't keep it past {latest}.", field: "until")
   }
 
   if until <= item.due() {

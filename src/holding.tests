@@ -168,7 +168,7 @@ test "an item that can't be passed on goes home, and is lent again" with test_ta
     hand(id, ann, bo, day(5, 1))
     holder = bo.open_tab("/items/{id}")
     expect_next_step(holder, "Next: back to Ann by May 1", "It can't be passed on.")
-    expect holder.texts(css(".next-step button")) == ["Give it back"]
+    expect holder.texts(css(".next-step button")) == ["Give it back", "Keep it longer"]
     holder.click("Give it back")
     holder.type("When will you hand it over?", "On Tuesday")
     holder.click("Tell Ann")

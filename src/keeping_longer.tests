@@ -1,9 +1,10 @@
 // A borrower keeping an item longer. Each scene starts at 9 am on March 1.
 import tasks
+import test_tabs { css }
 import time { Date }
 import server/scenarios { TestClient, wait }
 import ./account { signed_in }
-import ./borrowing { asks, class_with_sling, hand, says_yes }
+import ./borrowing { asks, class_with_sling, expect_next_step, hand, says_yes }
 import ./holding { relists }
 import ./item { day }
 import ./main { play }
@@ -80,7 +81,7 @@ test "only the borrower can, to a later date that's within the owner's" {
     expect_refusal(ann, lend(ann, "Cot"), "You aren't borrowing it.")
     for until in [day(5, 1), day(6, 1)] {
       keeps(bo, id, until)
-      expect keeps(bo, id, day(6, 2)) fails e and e.message == "The latest you can have is June 1."
+      expect keeps(bo, id, day(6, 2)) fails e and e.message == "You can't keep it past June 1."
       expect card_for(bo, id).item.due == until
     }
   })
@@ -164,7 +165,7 @@ test "an onward loan can be kept only as long as the one it came from, which doe
     hand(id, bo, cy, day(3, 15))
     givers_news = told(bo)
     expect_refusal(bo, id, "You aren't borrowing it.")
-    expect keeps(cy, id, day(4, 21)) fails e and e.message == "The latest you can have is April 20."
+    expect keeps(cy, id, day(4, 21)) fails e and e.message == "You can't keep it past April 20."
     keeps(cy, id, day(4, 10))
     expect chain_dates(ann, id) == [day(4, 20), day(4, 10)] and told(bo) == givers_news
     expect told(ann).last() == "Cy is keeping “Sling” until April 10."
@@ -195,5 +196,86 @@ test "a race with joining the line or asking for it back has just one winner" {
         == [card.item.due == day(5, 1), card.item.due == day(4, 15), card.item.due == day(4, 1)]
       expect were_taken[2] == (card.item.is_wanted_back or card.line.size > 0)
     })
+  })
+}
+
+// ## Through the page
+
+test "the form gives the latest date, and the button goes once that's taken" with test_tabs {
+  play(() => {
+    (ann, bo, cy, id) = class_with_loan()
+    (owner, tab) = (ann.open_tab("/items/{id}"), bo.open_tab("/items/{id}"))
+    expect not owner.is_visible("Keep it longer")
+    expect not cy.open_tab("/items/{id}").is_visible("Keep it longer")
+    tab.click("Keep it longer")
+    expect tab.is_visible("The latest you can have is Jun 1.")
+    for (typed, refusal) in [
+      ("2027-04-01", "Choose a later date than the one you have now."),
+      ("2027-06-02", "You can't keep it past June 1."),
+    ] {
+      tab.type("Until when?", typed)
+      tab.click("Move the date")
+      expect tab.is_visible(refusal)
+    }
+
+    tab.type("Until when?", "2027-05-01")
+    tab.click("Move the date")
+    expect_next_step(tab, "Next: back to Ann by May 1", "If you finish early, you can pass it on.")
+    expect_next_step(owner, "With Bo until May 1", "It comes back to you after that.")
+    expect owner.texts(css(".chain small"))[1..] == ["since Mar 1 · lent until May 1", "by May 1"]
+    expect owner.is_visible("Home by June 1, 2027")
+    expect cy.open_tab("/").texts(css(".taken p")) == ["Ann's, with Bo · due May 1"]
+
+    tab.click("Keep it longer")
+    tab.type("Until when?", "2027-06-01")
+    tab.click("Move the date")
+    expect tab.texts(css(".next-step button")) == ["Pass it on", "Give it back"]
+    joins(cy, id)
+    tab.reload()
+    expect tab.texts(css(".line p")) == ["1 parent is waiting."]
+  })
+}
+
+test "a parent who was passed an item is shown the giver's date as their latest" with test_tabs {
+  play(() => {
+    (_, bo, cy, id) = class_with_loan()
+    relists(bo, id)
+    hand(id, bo, cy, day(3, 15))
+    tab = cy.open_tab("/items/{id}")
+    tab.click("Keep it longer")
+    expect tab.is_visible("The latest you can have is Apr 1.")
+    tab.type("Until when?", "2027-04-01")
+    tab.click("Move the date")
+    expect tab.texts(css(".next-step button")) == ["Pass it on", "Give it back"]
+  })
+}
+
+test "the page says why not, if someone joins the line or it's wanted back" with test_tabs {
+  is_recall = each(true, false)
+  play(() => {
+    (ann, bo, cy, id) = class_with_loan()
+    tab = bo.open_tab("/items/{id}")
+    tab.click("Keep it longer")
+    tab.type("Until when?", "2027-05-01")
+    if is_recall {
+      ann.send(Server.owning.set_wanted_back(seen_by(ann, id), true))
+    }
+
+    joins(cy, id)
+    wait(5s)
+    tab.click("Move the date")
+    if is_recall {
+      // As with any decision, the first press only says that the item has changed.
+      expect tab.screen().contains("this has changed since you opened it")
+      tab.click("Move the date")
+    }
+
+    expect tab.is_visible(
+      if is_recall { "Its owner has asked for it back." } else { "Someone is waiting for it." }
+    )
+    tab.click("Cancel")
+    expect not tab.is_visible("Keep it longer")
+    expect tab.texts(css(".line p"))
+      == ["1 parent is waiting. You can't keep it longer while anyone is in line."]
   })
 }

@@ -1,4 +1,4 @@
-// What the parent who has an item can do: pass it on, bring it home, or change their mind.
+// What the parent who has an item can do: pass it on, keep it, bring it home, or think again.
 import calls
 import icons { Icon }
 import widgets/dialog
@@ -44,6 +44,7 @@ pub view HolderButtons(card: Card) {
   if @item.stage != :going_home and card.allowed.has(:bring_home) {
     <button on.click={@is_returning = true}><Icon name={icons.house}/>"Give it back"</button>
   }
+  <KeepLongerButton card={card}/>
   if @item.stage == :on_offer { <button on.click={keep()}>"Take it off the board"</button> }
   if @item.stage == :going_home { <button on.click={keep()}>"I still need it"</button> }
   if @item.stage == :promised {
@@ -64,6 +65,43 @@ pub view HolderButtons(card: Card) {
           </label>
         </div>
         <FormButtons submit="Tell {@item.owner.name}" on.cancel={@is_returning = false}/>
+      </form>
+    </FormDialog>
+  }
+}
+
+pub fn has_time_to_gain(card: Card) -> Bool {
+  card.latest_due is some(latest) and card.item.due < latest
+}
+
+// An open form outlasts its button, so that the server can say why it's refused.
+view KeepLongerButton(card: Card) {
+  live decision = calls.deciding_on(card.item)
+  var is_open = false
+
+  latest = card.latest_due else return
+
+  if card.allowed.has(:keep_longer) and has_time_to_gain(card) {
+    <button on.click={@is_open = true}><Icon name={icons.calendar_plus}/>"Keep it longer"</button>
+  }
+  if @is_open {
+    <FormDialog title="Keep it longer" on.close={@is_open = false}>
+      <form
+        on.submit={
+          await Server.holding.keep_longer(@decision.seen, form)
+          @is_open = false
+        }
+      >
+        <p>
+          "Your date is {wording.day(card.item.due, card.today)}. It moves at once, and we'll tell {card.item.owner.name}."
+        </p>
+        <div>
+          <label>"Until when?" <input name="until" type="date" required/></label>
+          <small class="muted">
+            "The latest you can have is {wording.day(latest, card.today)}."
+          </small>
+        </div>
+        <FormButtons submit="Move the date" on.cancel={@is_open = false}/>
       </form>
     </FormDialog>
   }

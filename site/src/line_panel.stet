@@ -1,6 +1,7 @@
 // An item's line: how many are waiting, and who they are if that may be shown.
 import avatar { Avatar }
 import ../../src/cards { Card }
+import ./holder_buttons { has_time_to_gain }
 import ./wording
 
 pub view LinePanel(card: Card) {
@@ -13,6 +14,7 @@ pub view LinePanel(card: Card) {
       <p>
         "{@line.size.with_noun("parent is", "parents are")} waiting."
         if @line.my_place is some(place) { " You're {wording.ordinal(place)}." }
+        if has_time_to_gain(card) { " You can't keep it longer while anyone is in line." }
       </p>
     </hgroup>
     if not @line.parents.is_empty() {
