@@ -254,6 +254,13 @@ pub fn Item.extend(edit self, until: Date) {
 // Only the holder's own loan moves.
 pub fn Item.keep_until(edit self, until: Date) {
   require not @loans.is_empty()
+  spec last = (old @loans).size - 1
+  claim identical(self, Item { ..old self, loans: @loans }) and @loans.size == last + 1
+  claim identical(@loans[last], Loan { ..(old @loans)[last], until })
+  claim every i in 0..last { identical(@loans[i], (old @loans)[i]) }
+  claim if item_rules.loans_end_in_time(old self) and until <= old @latest_due() {
+    item_rules.loans_end_in_time(self)
+  }
 
   @loans[@loans.size - 1].until = until
 }
