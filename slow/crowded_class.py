@@ -1,9 +1,9 @@
 #!/usr/bin/env python3
 """Strangers fill a class to its limits, and its organiser removes the one who holds everything.
 
-Each of 100 parents lists 50 things. One borrows everyone else's and offers them all on, and the
-rest each have 20 requests and 20 places in lines, so the removal rewrites every item. Each item
-is lent only once, since 500 loans each would take hours. This takes a few minutes:
+Each of 100 parents lists 50 things. One borrows everyone else's, keeps them longer and offers them
+all on, and the rest each have 20 requests and 20 places in lines, so the removal rewrites every
+item. Each item is lent only once, since 500 loans each would take hours. This takes a few minutes:
 
     stet build && slow/crowded_class.py tmp/main
 """
@@ -11,6 +11,7 @@ import datetime, http.client, json, os, re, subprocess, sys, tempfile, time
 
 PORT = int(os.environ.get("PORT", 8391))
 UNTIL = str(datetime.date.today() + datetime.timedelta(days=90))
+SOONER = str(datetime.date.today() + datetime.timedelta(days=30))
 LONGEST_NOTE = "\N{BABY}" * 400
 
 
@@ -61,7 +62,7 @@ def seen(parent, id):
 
 
 def hand_over(id, owner, borrower):
-    borrower.call("borrowing/ask", seen=seen(borrower, id), until=UNTIL, message="")
+    borrower.call("borrowing/ask", seen=seen(borrower, id), until=SOONER, message="")
     owner.call("holding/accept", id=id, seen=seen(owner, id)["asks"][0], reply="")
     borrower.call("borrowing/receive", seen=seen(borrower, id))
 
@@ -85,6 +86,7 @@ def fill_class(log):
     for owner, ids in owned.items():
         for id in ids:
             hand_over(id, owner, hoarder)
+            hoarder.call("holding/keep_longer", seen=seen(hoarder, id), until=UNTIL)
 
     # Each is after the things of the parent before them.
     wanted = list(zip(others, owned.values()))
