@@ -10,6 +10,9 @@ A lending board for the parents in a postnatal exercise class. An owner offers a
 
 It needs no settings, though the first two commands need Node 22.15 or later. Create an account with the code that's printed, start a class, and give the others its code. NOTES.md has the rules, and what was decided where the brief is silent.
 
+## Keeping it longer
+The borrower who has an item can move their own date later, without asking, and the owner is told. They can go as far as the owner's return date or, if the item was passed on to them, the end of the loan that it came from. They can't once it's late, or while anyone is in its line or otherwise expecting it.
+
 ## Waiting in line
 A parent who can't ask for an item just now can join its line. Whenever it's put on the board, those in line each get a turn, in order, with until the end of the second day to ask. After that it's open to all. Only its owner and holder see who is waiting.
 
@@ -32,7 +35,8 @@ These are proved for every mutation and job, and checked again on each write (sr
 - Each new loan is confirmed by its own borrower, on a promise that hasn't lapsed. It runs from that day to the date that they asked for, or to the giver's date if that's sooner. A handover closes every request.
 - Only the holder offers or promises an item, and only to a parent who asked in their own name, while it was on offer, for no longer than it was offered.
 - Only the holder says that they're bringing an item home, or ends an offer, a promise or someone else's request. The exceptions are that an asker withdraws, leaves or is removed, a date passes, the owner asks for the item, its owner or holder is no longer in the class, or it changes hands.
-- Only the owner describes an item, lengthens a loan or changes the conditions. While the item is out, the conditions change only by a later date.
+- Only the owner describes an item or changes the conditions. While the item is out, the conditions change only by a later date.
+- Besides the owner, only the borrower who has an item lengthens a loan, and only their current one. They never do so while someone is in its line or its owner wants it back, or while it's late, on offer, promised, on its way home or unsettled.
 - While an item exists, no loan is dropped from its history or given an earlier date. It keeps its owner, and goes only from home, when its owner removes it, leaves or is removed from the class. The exception is that a removed owner's own action takes away one that was out.
 - Only a class's parents change its items, but for a removed parent's own unsettled ones, and the server dropping what has lapsed. Nobody is put in a class by someone else, or moves ahead of an earlier joiner. Only the organiser removes another parent or changes the code, and the time zone never changes.
 - No change lets anyone but the parent whose turn it is ask for an item or be promised it, or leaves a turn going once it's off the board. None puts an item's owner or holder in its line.
@@ -61,6 +65,7 @@ The proofs take Stet's store and sign-in on trust. The rules and the mutations g
 - That a fair request succeeds and does what was asked, and that each parent is shown all that they should be. src/routes.tests tries every move by every parent against a plain model, as days pass.
 - That the lists, the updates and the replies to writes keep the same secrets as an item's screen, that a removed parent learns nothing else of the class, and that only staff see email addresses. src/access.tests prints the few calls that it couldn't compare, and doesn't compare mail.
 - That a decision from an out-of-date screen is refused, unless things have changed back to just what it showed, and so is a return date that's past or too far off.
+- That a borrower is shown, and can have, the latest date that those rules allow, and the reason that a refusal gives.
 - That joining takes the class's current code, that removing a parent changes it, and that a leaver's requests go with them. No rule protects a class's name, which nothing changes today.
 - That a leaver's places in lines go with them, that a removed owner's lines close, and that a parent has at most 20 requests and 20 places.
 - That a parent who is settling up can't start or join another class.
