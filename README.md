@@ -11,7 +11,7 @@ A lending board for the parents in a postnatal exercise class. An owner offers a
 It needs no settings, though the first two commands need Node 22.15 or later. Create an account with the code that's printed, start a class, and give the others its code. NOTES.md has the rules, and what was decided where the brief is silent.
 
 ## Keeping it longer
-The borrower who has an item can move their own date later, without asking, and the owner is told. They can go as far as the owner's return date or, if the item was passed on to them, the end of the loan that it came from. They can't once it's late, or while anyone is in its line or otherwise expecting it.
+The borrower who has an item can move their own date later, without asking, and the owner is told. They can go as far as the owner's return date or, if the item was passed on to them, the end of the loan that it came from. They can't while anyone is in its line or its owner wants it back, or while it's late, on offer, promised, on its way home or unsettled.
 
 ## Waiting in line
 A parent who can't ask for an item just now can join its line. Whenever it's put on the board, those in line each get a turn, in order, with until the end of the second day to ask. After that it's open to all. Only its owner and holder see who is waiting.
