@@ -28,33 +28,53 @@ The organiser can remove any other parent. One who has an item out then settles 
 - In that largest class, with its 2.5 million loans, the board and the Borrowing and Lending lists are refused for want of memory. The Class screen, at /class, still works.
 
 ## What's proved
-These are proved for every mutation and job, and checked again on each write (src/item_rules.stet, src/line_rules.stet and src/class_rules.stet, with the proof in src/edits.stet):
-- No change makes a loan end later than the one it came from, or than the owner's return date.
-- No change passes an item on, or offers it on, if its owner forbade that or has asked for it back. Only the owner asks for it back, or takes that back.
-- The holder changes only by the receiver's own action, and the receiver is the parent it was promised to, or its owner. There's always exactly one holder, who is the last borrower in the chain, or else the owner.
-- Each new loan is confirmed by its own borrower, on a promise that hasn't lapsed. It runs from that day to the date that they asked for, or to the giver's date if that's sooner. A handover closes every request.
-- Only the holder offers or promises an item, and only to a parent who asked in their own name, while it was on offer, for no longer than it was offered.
-- Only the holder says that they're bringing an item home, or ends an offer, a promise or someone else's request. The exceptions are that an asker withdraws, leaves or is removed, a date passes, the owner asks for the item, its owner or holder is no longer in the class, or it changes hands.
-- Only the owner describes an item or changes the conditions. While the item is out, the conditions change only by a later date.
-- Besides the owner, only the borrower who has an item lengthens a loan, and only their current one. They never do so while someone is in its line or its owner wants it back, or while it's late, on offer, promised, on its way home or unsettled.
-- While an item exists, no loan is dropped from its history or given an earlier date. It keeps its owner, and goes only from home, when its owner removes it, leaves or is removed from the class. The exception is that a removed owner's own action takes away one that was out.
-- Only a class's parents change its items, but for a removed parent's own unsettled ones, and the server dropping what has lapsed. Nobody is put in a class by someone else, or moves ahead of an earlier joiner. Only the organiser removes another parent or changes the code, and the time zone never changes.
-- No change lets anyone but the parent whose turn it is ask for an item or be promised it, or leaves a turn going once it's off the board. None puts an item's owner or holder in its line.
-- Nobody loses their place in line by someone else's action, unless they or the item's owner are no longer in the class, the item goes, or their turn ran out before they had asked and before the offer did.
-- Only a removal starts anyone settling up. Meanwhile they can't rejoin the class, or change its name, its code or its list of parents. Nobody joins a class that everyone has left.
-- Removing a parent changes no loan, conditions or history of an item that's out. While it's unsettled, no change puts it on offer or lends it on.
+Most of these say what can never happen. That a fair request goes through, and that the page shows the result, is only tested.
 
-These are proved of the functions that do the job today, so they don't cover a new export that goes round them:
-- The check of who may do what to an item refuses just what `may` in src/access.stet forbids, and nothing else.
+### For every change that the server saves
+Each write is checked against these too. They're in src/item_rules.stet, src/line_rules.stet and src/class_rules.stet, with the proof in src/edits.stet.
+
+Lending
+- No loan ends later than the one it came from, or than the owner's return date. When an owner gives more time, those earlier dates can move too.
+- An item isn't passed on, or offered on, if its owner forbade that or wants it back. Only the owner asks for it back, or takes that back.
+- An item has exactly one holder. That changes only when the receiver confirms, who is the parent it was promised to, or its owner.
+- A new loan needs a promise that hasn't lapsed. It runs from the day that it's confirmed to the date that was asked for, or to the giver's date if that's sooner. A handover closes every request.
+- A parent asks only in their own name, for what's on offer, and for no longer than it's offered.
+- Only the holder offers an item, promises it or says that they're bringing it home. A promise goes only to a parent who asked.
+- Only the holder ends an offer, a promise or someone else's request. These also end if their date passes, the asker withdraws, the owner asks for the item, or it changes hands, and if the asker, owner or holder is no longer in the class.
+- Only the owner describes an item or sets its conditions. While it's out, the only change to the conditions is a later date.
+- Besides the owner, only the borrower who has an item makes a loan longer, and only their current one. They can't while anyone is in its line or its owner wants it back, or while it's late, on offer, promised, on its way home or unsettled.
+- No loan is made shorter, or dropped from an item's history.
+- An item keeps its owner. It's deleted only from home, when that owner removes it or is no longer in the class. But a removed owner can delete their own while it's out, which the app does only as they confirm that it's home.
+
+Lines
+- During a parent's turn, nobody else asks for the item or is promised it. There are no turns while it's off the board.
+- An item's owner and holder are never in its line.
+- Nobody else takes away a parent's place. They lose it without choosing to only if their turn runs out before they've asked and before the offer ends, if the item is deleted, or if they or its owner are no longer in the class.
+
+Classes
+- Only a class's parents change its items. The exceptions are a removed parent's own unsettled items, and the server dropping what has lapsed.
+- Nobody is put in a class by someone else, or moves ahead of an earlier joiner. Nobody joins a class that everyone has left.
+- Only the organiser removes another parent or changes the code. The time zone never changes.
+- Only a removal starts anyone settling up. Meanwhile they can't rejoin the class, or change its name, its code or its list of parents.
+- Removing a parent changes no loan, conditions or history of an item that's out. While that item is unsettled, nobody puts it on offer or lends it on.
+
+### For the code that does the job today
+New code that went round these functions wouldn't be covered.
+- The check of who may do what to an item allows just what's listed in `may`, in src/access.stet.
 - An offer, a request or a promise lapses when its date has passed, and no sooner.
-- A parent joins a line at the back, and taking one out leaves the rest in order. Each turn goes to the first in line who hasn't had one in that offer, and there's none only once all have. That the mutations take these steps at the right times is checked on each write, as below.
-- Removing a parent is refused only if the caller isn't the organiser, or names themselves or someone who isn't in the class. This doesn't cover the checks on each write that are listed below, or the server's memory and time.
-- Leaving succeeds only if it leaves the parent owning and holding nothing in the class.
-- The reply to an item's screen, even a refusal, is the same whatever is hidden from its viewer: other people's requests and messages, who was promised the item, the note about bringing it home, the chains, who else is in line and whose turn it is, and all of the line for someone who is settling up. It's the same whether or not the item exists for someone outside the class, for a removed parent unless it's one of their unsettled items, and, if its owner was removed, for anyone but them and its holder (src/privacy.stet). A promise's date isn't counted as hidden, and nor is how long a reply takes. Nor is when a turn ends, so one that outlasts its days shows that its parent has asked.
+- A parent joins a line at the back, and the rest stay in order when one goes. The next turn goes to the first in line who hasn't had one in that offer, until all have. That these steps are taken at the right times isn't proved, but is checked on each write.
+- A removal is turned down only if it isn't the organiser's, or names them or someone who isn't in the class. It could still fail for want of memory or time, or on one of the checks below.
+- A parent who leaves owns and holds nothing in the class afterwards.
+- A stored item is opened only for its own class, and an update only for its own parent, apart from checking the rules.
+- An item's own screen gives away nothing that's hidden from its viewer, even by a refusal (src/privacy.stet). That the board, the other lists and the updates keep the same secrets is only tested.
+  - It hides other people's requests and messages, who was promised the item, the note about bringing it home, the chains, who else is in line and whose turn it is, from all but those whom NOTES.md lets see them. A parent who is settling up sees nothing of the line.
+  - The item seems not to exist to anyone outside its class, and to a removed parent unless they have to settle it. A removed owner's item exists only for them and its holder.
+  - It doesn't hide a promise's date, how long a reply takes, or when a turn ends. So a turn that outlasts its days shows that its parent has asked.
 
-It's also proved that only two functions, besides the rules and the checks below, can open a stored item or update, and only for the class or the parent that they're given. An item that's hidden from a parent is read on their behalf only to save a change, to remove an item, to clear up or to settle up.
-
-The proofs take Stet's store and sign-in on trust. The rules and the mutations get the class's date from one function, `Class.date_at`, which is only tested.
+### What the proofs leave out
+- They don't rule out a crash, which fails the request and saves nothing. So that an organiser can always remove a parent is only partly proved.
+- They take Stet's store and sign-in on trust.
+- Working out today's date in the class's time zone (`Class.date_at`) is only tested, and every rule about a date passing depends on it.
 
 ## What's checked as it runs
 - On each write, and on all the rows when a release finds data that wasn't checked: every item is within its owner's conditions, and its owner and holder are in its class, or settling up while it's out. Nobody is settling up with nothing to settle, and a removal leaves no offer or request on an unsettled item. A release won't start on data that breaks those.
