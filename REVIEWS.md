@@ -27,6 +27,6 @@ I didn't rebuild the class with 500 loans on every item, where README.md says th
 - **On the built server:** a visitor, a stranger, a classmate and the owner each trying to keep an item longer; forged conditions; dates from year 0 to 9999; line breaks and markup in a name; a path as the time zone; a 101st parent; 99 requests with the longest messages on one item; and a kill and a restart.
 - **Races and repeats:** 40 races of two "Keep it longer" calls, a recall and a join, none of which let the date move along with another winner. Keeping an item longer 300 times sent its owner 100 emails.
 - **Size:** slow/crowded_class.py, whose removal took 1.5 seconds.
-- **In simulated time:** 40 random walks of about 1,000 tries each, with five parents, several items, removals and stops of up to four days. None got a server error.
+- **In simulated time:** 40 random walks of 24 days each, with five parents, several items, removals and stops of up to four days. None got a server error.
 - **On the page:** lost, late and repeated calls; a removal or more time while a form is open; one decision straight after another; a turn running out in an open tab; and a phone's width.
 - **The proofs:** in a scratch copy, `stet prove` still passed when the lists showed hidden items, and when a removal crashed on an item called "Junk". The committed code does neither, but README.md read as if both were ruled out by proof.
