@@ -30,3 +30,35 @@ I didn't rebuild the class with 500 loans on every item, where README.md says th
 - **In simulated time:** 40 random walks of 24 days each, with five parents, several items, removals and stops of up to four days. None got a server error.
 - **On the page:** lost, late and repeated calls; a removal or more time while a form is open; one decision straight after another; a turn running out in an open tab; and a phone's width.
 - **The proofs:** in a scratch copy, `stet prove` still passed when the lists showed hidden items, and when a removal crashed on an item called "Junk". The committed code does neither, but README.md read as if both were ruled out by proof.
+
+## 2027-01-08, a second look, at 6a07c70
+The code is the same as above, so that review's findings still stand. I found two more small bugs, both in how the page shows names, and none in the server.
+
+### Bugs
+1. **The Lending list shows the chain of hands in the wrong order if two names in a row are written right to left.**
+   - Input: Ann lends her sling to مريم (Maryam), who passes it to فاطمة (Fatima). Ann opens Lending in Chromium.
+   - Right answer: the arrows lead from "You" to Maryam and then to Fatima. SPEC.md has the owner shown the chain of hands.
+   - What it did: they lead from "You" to Fatima and then to Maryam, so the chain ends at a parent who no longer has it. The headline beside it rightly says that it's with Fatima. This shows only on the screen, since the page's text is in the right order.
+2. **A long name cuts off a tile on the board, and the button that gives an item back.**
+   - Input: the window is 360 pixels wide. A parent called "Bartholomew Okonkwo-Lindqvist (Theodore's dad)" has his turn for Ann's cot, and she opens the board. He then presses "Give it back" on a bath, whose owner is "Annabel Featherstonehaugh-Cholmondeley (Ivy and Rose's mum)".
+   - Right answer: both can be read, since a name may have 100 characters.
+   - What it did: his name ran off the tile, and so did the cot's date and "Can be passed on". The button read "-Cholmondeley (Ivy and Rose's mum)", with no "Tell". At 375 pixels, "Charlotte Robinson (Oliver's mum)" is long enough to run off a tile.
+
+### For the owner to decide
+I saw each of these happen. NOTES.md allows for 1 to 4, or can be read that way.
+1. **A parent in line isn't told when a promise falls through.** Ann's sling is open to all, and she promises it to Bo. Cy joins the line, and Bo withdraws. Cy gets no turn and no update, and Di, who never waited, borrows it until June 1.
+2. **Asking for an item back ends its promise, and the holder's update doesn't say so.** Bo has promised Ann's sling to Cy. Ann asks for it back, and then says that there's no hurry. Cy is told that it isn't coming. Bo is told just those two things that Ann said, so he may think that Cy still has it next.
+3. **A parent can lose their place through no choice of theirs.**
+   - The server is stopped a minute into Cy's turn, for three days. When it starts, he has lost his place.
+   - On March 1 Cy is told that he has until March 2, when the offer ends, so he'd keep his place by doing nothing. Ann gives the holder more time. Cy isn't told, and loses it.
+4. **A removed parent who has nothing out is never told.** Cy gets no update or email, his cot's listing is deleted, and his board turns into "Find your class".
+5. **An invitation link does nothing, and doesn't say why, for a parent who is in another class.** Ed has started a class of his own. Ann's link takes him to his own board.
+
+### What I tried
+- **In Chromium, against the built server:** an invitation link through signing in; plain HTTP under a local network's name; nine tabs, and signing out in one; other languages and time zones; dark mode; and long and Arabic names. A tab left alone for a minute made two requests.
+- **In simulated time:** reloading, going Back and losing a reply with a form half filled in; one description or set of conditions edited in two tabs; search; and lapses and reminders in seven zones, four of which change their clocks around midnight. Those all came on the right day, and I didn't check the hour.
+- **Mail, through a relay on this machine:** a refused, full, deferred or hanging mailbox held up nobody else, and deferred and hung mail arrived after a restart. Also addresses with capitals, accents or an apostrophe, and SMTP commands in an item's name.
+- **Accounts:** staff inviting or deleting an existing parent or an invited admin, and signing up with an invited or taken address.
+- **Saved data:** the build at 7464055 filled a class, and today's showed the same items, requests, promises and updates. Going back to the old build, a second server on one folder, and a journal that was cut short, emptied or altered were each refused.
+- **Size:** with 100 parents and 4,800 items on offer, the board's query took 0.04 seconds, and the page took 6 to draw on a busy machine.
+- **Not tried:** out/backup, since `stet deploy docker` doesn't run with this copy of Stet, and the class with 500 loans on every item.
