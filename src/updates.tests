@@ -1,8 +1,9 @@
 import test_tabs { css }
 import server/scenarios { TestClient, checkpoint, last_as_reply, wait }
-import ./borrowing { asks, class_with_sling, hand, says_yes }
+import ./borrowing { asks, class_with_sling, confirms, hand, says_yes }
+import ./classes { classmate }
 import ./holding { relists }
-import ./item { Terms, day }
+import ./item { Stage, Terms, day }
 import ./main { play }
 import ./owning { card_for, lend, seen_by }
 import ./leaving
@@ -81,6 +82,52 @@ test "a holder hears if the parent that they've promised is removed from the cla
     ann.send(Server.leaving.remove_parent(cy_id))
     expect told(bo)[1..] == ["Cy is no longer in the class, so won't be borrowing “Bath”."]
     expect told(cy)[1..] == ["“Bath” isn't coming to you this time."]
+  })
+}
+
+fn wants_back(owner: TestClient, id: Str, is_wanted: Bool) {
+  owner.send(Server.owning.set_wanted_back(seen_by(owner, id), is_wanted))
+}
+
+test "a holder hears whose promise ended when the owner asked for the item back" {
+  play(() => {
+    (ann, bo, cy, id) = class_with_sling()
+    di = classmate(ann, "Di")
+    hand(id, ann, bo, day(4, 1))
+    relists(bo, id)
+    asks(di, id, day(4, 1))
+    asks(cy, id, day(4, 1))
+    says_yes(bo, id)
+    earlier = told(bo).size
+    wants_back(ann, id, true)
+    expect told(bo)[earlier..] == [
+      "Ann would like “Sling” back early. It's no longer promised to Cy. It's off the board, and any requests for it have ended.",
+    ]
+    not_coming = "“Sling” isn't coming to you this time."
+    expect told(cy)[1..] == [not_coming] and told(di) == [not_coming]
+
+    wants_back(ann, id, false)
+    expect told(bo)[earlier + 1..] == ["Ann is in no hurry for “Sling” after all."]
+    expect card_for(cy, id).item.stage == :in_use
+    expect confirms(cy, id) fails e and e.message == "It isn't promised to you."
+  })
+}
+
+test "a holder who has promised it to nobody hears that it's off the board only if it was on it" {
+  stage = each(Stage.on_offer, :in_use, :going_home)
+  play(() => {
+    (ann, bo, _, id) = class_with_sling()
+    hand(id, ann, bo, day(4, 1))
+    if stage is :on_offer { relists(bo, id) }
+    if stage is :going_home { bo.send(Server.holding.bring_home(seen_by(bo, id), "")) }
+    wants_back(ann, id, true)
+    expect told(bo)[1..] == [
+      if stage is :on_offer {
+        "Ann would like “Sling” back early. It's off the board, and any requests for it have ended."
+      } else {
+        "Ann would like “Sling” back early."
+      },
+    ]
   })
 }
 
