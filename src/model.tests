@@ -75,7 +75,7 @@ pub data Model {
   is_removed: Bool = false,
 }
 
-fn Model.holder(self) -> Text { @sling.chain.last()?.who else "ann" }
+pub fn Model.holder(self) -> Text { @sling.chain.last()?.who else "ann" }
 
 pub fn Model.whose_turn(self) -> Text? {
   if @is_kept { @goes.last()?.who } else { none }
@@ -370,6 +370,21 @@ pub fn Model.tells(self, next: Model, who: Str) -> Bool {
   if was.promised?.who == who { return now.promised?.who != who }
   has_new_terms = (was.back_by, was.may_pass_on) != (now.back_by, now.may_pass_on)
   @is_asking(who) and (not next.is_asking(who) or (@holder() == "ann" and has_new_terms))
+}
+
+// What the holder was counting on, and has lost.
+pub data Loss { promise_to: Text? = none, is_off_the_board: Bool = false }
+
+// What the holder has to be told that someone else's move has ended. It's none if they no longer
+// have the sling, or if a removal means that it can only go home, since they're told that instead.
+pub fn Model.holders_loss(self, next: Model, mover: Str) -> Loss? {
+  if mover == @holder() or next.holder() != @holder() { return none }
+  if next.is_removed or next.settling.size > @settling.size { return none }
+  Loss {
+    promise_to: if next.sling.promised is none { @sling.promised?.who } else { none },
+    is_off_the_board: @sling.stage is :on_offer | :promised
+      and next.sling.stage is not :on_offer | :promised,
+  }
 }
 
 // Whether a parent hears of their place in line, which they do whoever's move led to `next`.

@@ -7,7 +7,7 @@ import server/saved_state { Tx }
 import ./cards { Ask, Card, Hand, Person }
 import ./class { Class }
 import ./item { Details, Item, Loan, Terms, Trip, day, sling_with_bo }
-import ./model { Link, Model, Move, Queue, Sight, Sling, Wish }
+import ./model { Link, Loss, Model, Move, Queue, Sight, Sling, Wish }
 import ./state { State }
 
 const everyone: List<Text> = ["di", "ann", "bo", "cy"]
@@ -237,6 +237,7 @@ fn first_day() -> (State, Model) {
     parent_ids: everyone,
   })
 
+  for id in everyone { db.names.insert(id, id.upper_ascii()) }
   terms = Terms { back_by: date(6), may_pass_on: true, care: "" }
   db.add_item("yoga", "sling", Item { ..sling_with_bo(), terms, loans: [], requests: [] })
   (db, Model { parents: everyone, sling: Sling { back_by: 6 } })
@@ -284,11 +285,26 @@ fn try_every_move(db: State, model: Model, now: Moment) -> List<Outcome> {
         expect (who, move, parent, is_told) == (who, move, parent, is_news)
       }
 
+      if model.holders_loss(next, who) is some(loss) {
+        expect_told_of(loss, told_since(db, after, model.holder()))
+      }
+
       outcomes.push(Outcome { move, db: after, model: next })
     }
   }
 
   outcomes
+}
+
+// One update says all that has ended, and none says so of anything that hasn't.
+fn expect_told_of(loss: Loss, texts: [Text]) {
+  if loss.promise_to is some(id) {
+    expect texts is [text] and text.contains(id.upper_ascii())
+  } else {
+    expect not texts.any(text => text.contains("promised"))
+  }
+
+  expect texts.any(text => text.contains("off the board")) == loss.is_off_the_board
 }
 
 // The dates are those on both sides of each limit.
@@ -371,6 +387,11 @@ fn standing(db: State, now: Moment, who: Str) -> (Bool, Bool) {
 
 fn newest_update(db: State, who: Str) -> Text? {
   db.updates.all().under(who).reversed().limit(1).keys().first()?.1
+}
+
+fn told_since(before: State, after: State, who: Str) -> List<Text> {
+  all = updates.list(backend.fake_user(who), after)
+  all.filter(update => not before.updates.has((who, update.id))).map(update => update.text)
 }
 
 fn sight(shown: Card) -> Sight {
