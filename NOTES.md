@@ -8,6 +8,7 @@ Lending
 - No onward loan ends later than the loan it came from, and no loan ends later than the owner's return date.
 - Nothing is passed on, or offered on, if its owner forbade that.
 - Only its owner asks for an item back, or takes that back. Meanwhile it isn't offered or passed on.
+- When an owner's asking for an item back ends a promise, its holder is told so, and whose it was.
 - Every item has exactly one holder.
 - The holder changes only when the receiving parent confirms: the one it was promised to, or its owner.
 - A new loan is the one that was promised. It runs from the day that it's confirmed to the date that was asked for, or to the giver's own date if that's sooner.
@@ -73,6 +74,7 @@ Who may see and do what
 - A removal sends an update for each item that it leaves to be settled: to the removed parent, and to the other of its owner and holder if they're still in the class. Its askers are told that it isn't coming. Nobody is told of their own doing, so the organiser isn't, but for news of their own place in a line.
 - Once everyone has left a class, its code stops working. Anyone who is settling up with it still can.
 - A holder is told whenever someone else ends a request or a promise, including by removing the asker from the class. They aren't told when one lapses.
+- A holder gets one update when the owner asks for an item back. If it was on offer or promised, that also says that it's off the board and that any requests have ended.
 - Each parent keeps their latest 100 updates. Each is also emailed, unless they turn that off. But one parent's doings send another at most 100 emails in 24 hours, counted afresh after a restart. Reminders aren't limited.
 - A holder is reminded on the morning three days before their date, if they have the item by then, and they and the owner are told the day after it. If it's promised, the first of those says to whom.
 - A promised parent who hasn't confirmed is reminded once, at 9 am two days after the day of the yes. Promises from before there were such reminders get none.

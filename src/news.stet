@@ -150,12 +150,26 @@ fn Change.for_holder(self, db: State) -> List<News> {
   if @now.due() > @was.due() {
     texts.push("{@who} says you can keep {@it()} until {day(@now.due(), @today)}.")
   } else if @now.is_wanted_back and not @was.is_wanted_back {
-    texts.push("{@who} would like {@it()} back early.")
+    texts.push(@of_recall(db))
   } else if @was.is_wanted_back and not @now.is_wanted_back {
     texts.push("{@who} is in no hurry for {@it()} after all.")
   }
 
   texts.map(text => News { to: @now.holder_id(), text })
+}
+
+// Says what the owner's asking has ended too, since that stays ended if there's no hurry after all.
+fn Change.of_recall(self, db: State) -> Text {
+  var text: Text = "{@who} would like {@it()} back early."
+  if @was.promise() is some(promise) {
+    text.add(" It's no longer promised to {account.name_of(db, promise.request.parent_id)}.")
+  }
+
+  if @was.stage() is :on_offer | :promised {
+    text.add(" It's off the board, and any requests for it have ended.")
+  }
+
+  text
 }
 
 // The askers who have gone while the offer stays open. Unless the holder said no, they withdrew,
