@@ -3,7 +3,8 @@ import calls { Seen }
 import tasks
 import server/scenarios { TestClient, kill, start, wait }
 import ./account { signed_in }
-import ./borrowing { asks, confirms, hand, holder_name, says_yes }
+import ./borrowing { asks, class_with_sling, confirms, hand, holder_name, says_yes }
+import ./classes { class_seen_by, classmate }
 import ./holding { relists }
 import ./item { Terms, day }
 import ./main { play }
@@ -13,6 +14,7 @@ import ./updates { told }
 import ./waiting { Five, class_with_line, joins, names_in_line, place, quits }
 import ./board
 import ./cards
+import ./leaving
 
 with scenarios
 
@@ -229,5 +231,105 @@ test "however a turn's end races with the next parent's request, nobody asks out
         expect were_taken.count(it => it) == 1 and whose_turn(bo, id) == "Cy" and askers == ["Cy"]
       }
     })
+  })
+}
+
+// ## A promise that falls through
+
+const on_offer_again = "“Sling” is on offer again, and anyone can ask for it."
+
+fn calls_off(holder: TestClient, id: Str) {
+  holder.send(Server.holding.call_off(seen_by(holder, id)))
+}
+
+// Ann has promised her sling to Bo, and Cy has joined its line. Returns Di and its id too.
+fn class_with_promise(until: Date) -> (TestClient, TestClient, TestClient, TestClient, Text) {
+  (ann, bo, cy, id) = class_with_sling()
+  di = classmate(ann, "Di")
+  asks(bo, id, until)
+  says_yes(ann, id)
+  joins(cy, id)
+  (ann, bo, cy, di, id)
+}
+
+type Ending = withdrawn | called_off | left | removed | lapsed
+
+test "a parent in line is told once when a promise falls through, and no turn starts" {
+  ending = each(Ending.all)
+  play(() => {
+    (ann, bo, cy, di, id) = class_with_promise(day(3, 2))
+    wait(38h)
+    expect told(cy).is_empty()
+    match ending {
+      :withdrawn => says_not_this_time(bo, id)
+      :called_off => calls_off(ann, id)
+      :left => bo.send(Server.leaving.leave(class_seen_by(bo)))
+      :removed => removes(ann, "Bo")
+      :lapsed => wait(1h)
+    }
+
+    expect told(cy) == [on_offer_again]
+    wait(96h)
+    expect told(cy) == [on_offer_again] and told(di).is_empty()
+    expect not card_for(ann, id).line.is_kept and place(cy, id) == (some(1), 1)
+    asks(di, id, day(6, 1))
+    asks(cy, id, day(6, 1))
+  })
+}
+
+test "a parent in line hears nothing of a promise that's met" {
+  play(() => {
+    (_, bo, cy, _, id) = class_with_promise(day(3, 2))
+    confirms(bo, id)
+    wait(48h)
+    expect told(cy).is_empty()
+  })
+}
+
+test "a promise that falls through in a turn opens the item to all only after the last turn" {
+  play(() => {
+    (ann, bo, cy, id) = class_with_sling()
+    di = classmate(ann, "Di")
+    hand(id, ann, bo, day(4, 1))
+    joins(cy, id)
+    joins(di, id)
+    relists(bo, id)
+    asks(cy, id, day(4, 1))
+    says_yes(bo, id)
+    says_not_this_time(cy, id)
+    expect told(di) == [your_turn("March 3")] and told(cy).size == 2
+    asks(di, id, day(4, 1))
+    says_yes(bo, id)
+    calls_off(bo, id)
+    expect told(cy)[2..] == [on_offer_again]
+    expect told(di)[2..] == ["“Sling” isn't coming to you this time."]
+  })
+}
+
+test "an organiser in line is told when their own removal of a parent ends its promise" {
+  play(() => {
+    (ann, bo, cy, _) = class_with_sling()
+    cot = lend(bo, "Cot")
+    asks(cy, cot, day(4, 1))
+    says_yes(bo, cot)
+    joins(ann, cot)
+    removes(ann, "Cy")
+    expect told(ann) == ["“Cot” is on offer again, and anyone can ask for it."]
+  })
+}
+
+test "a promise that lapses while the server is stopped is news only if the offer still stands" {
+  (last_day, is_offered) = each((day(3, 4), false), (day(3, 5), true))
+  play(() => {
+    (ann, bo, cy, id) = class_with_sling()
+    offers_until(ann, id, last_day)
+    asks(bo, id, day(3, 2))
+    says_yes(ann, id)
+    joins(cy, id)
+    kill()
+    wait(96h)
+    start([])
+    wait(1m)
+    expect told(cy) == if is_offered { [Text(on_offer_again)].list() } else { [] }
   })
 }
