@@ -390,8 +390,15 @@ pub fn Model.holders_loss(self, next: Model, mover: Str) -> Loss? {
 // Whether a parent hears of their place in line, which they do whoever's move led to `next`.
 pub fn Model.tells_of_line(self, next: Model, who: Str) -> Bool {
   if next.is_removed or next.settling.has("ann") { return @line.has(who) }
+  if @tells_it_is_open(next, who) { return true }
   if @whose_turn() != who { return next.whose_turn() == who }
   next.sling.stage is not :on_offer | :promised and next.line.has(who)
+}
+
+// Whether a parent was waiting behind someone else's promise, and now anyone can ask.
+pub fn Model.tells_it_is_open(self, next: Model, who: Str) -> Bool {
+  wish = @sling.promised else return false
+  wish.who != who and next.line.has(who) and next.sling.stage == :on_offer and not next.is_kept
 }
 
 // Whether a parent gets an update as midnight leads to `next`.

@@ -19,6 +19,8 @@ pub data Change {
 }
 
 pub fn Change.news(self, db: State) -> List<News> {
+  claim every id in @now.line.parent_ids { hears_if_open_again(@was, @now, id, result) }
+
   everything = @for_askers()
     + (if @was.holder_id() == @now.holder_id() {
       @for_holder(db) + @for_owner()
@@ -48,6 +50,10 @@ pub fn of_removal(db: State, class: Class, item: Item, removed_id: Str) -> List<
 
 // The news of what time alone has done to an item. Anyone who has since left the class isn't told.
 pub fn of_lapses(class: Class, was: Item, now: Item, today: Date) -> List<News> {
+  claim every id in now.line.parent_ids {
+    if class.parent_ids.has(id) { hears_if_open_again(was, now, id, result) }
+  }
+
   name = quoted_name(now)
   var all = was.asker_ids().filter(id => not now.is_wanted_by(id)).map(id => News {
     to: id,
@@ -64,6 +70,17 @@ pub fn of_lapses(class: Class, was: Item, now: Item, today: Date) -> List<News> 
   }
 
   (all + of_turns(was, now, today)).filter(news => class.parent_ids.has(news.to))
+}
+
+// Whether a parent is told, if someone else's promise has fallen through and anyone may now ask.
+spec fn hears_if_open_again(was: Item, now: Item, id: Str, all: [News]) -> Bool {
+  :hand_over(promise) = was.plan else return true
+  if promise.request.parent_id != id and now.plan is :offer and now.line.turn is none {
+    any news in all {
+      news.to == id
+        and news.text == "“{now.details.name}” is on offer again, and anyone can ask for it."
+    }
+  }
 }
 
 // The news that a turn has begun, or that the offer ended during one.

@@ -50,6 +50,7 @@ test "such walks reach later turns, lost places, rejoiners and offers that have 
   expect passed.any(it => it.is_kept and it.goes.size == 3)
   expect passed.any(it => it.is_kept and it.sling.promised is not none)
   expect passed.any(it => it.is_kept and not it.sling.chain.is_empty())
+  expect passed.any(it => not it.is_kept and it.sling.promised is not none and it.line.size > 1)
   expect passed.any(it => it.goes.any(go => not it.line.has(go.who) and go.told_on + 3 == it.today))
   expect passed.any(
     it => it.goes.size > 1 and it.line.last() == it.goes[0].who and it.line.size > 1
@@ -225,6 +226,10 @@ fn pass_a_day(edit db: State, edit model: Model) {
     expect card(db, model, parent).map(sight) == model.sight(parent)
     expect (parent, newest_update(db, parent) != newest_update(before, parent))
       == (parent, yesterday.tells_overnight(model, parent))
+    expect_told_it_is_open(
+      yesterday.tells_it_is_open(model, parent),
+      told_since(before, db, parent),
+    )
   }
 }
 
@@ -283,6 +288,7 @@ fn try_every_move(db: State, model: Model, now: Moment) -> List<Outcome> {
         is_told = newest_update(after, parent) != newest_update(db, parent)
         is_news = (parent != who and model.tells(next, parent)) or model.tells_of_line(next, parent)
         expect (who, move, parent, is_told) == (who, move, parent, is_news)
+        expect_told_it_is_open(model.tells_it_is_open(next, parent), told_since(db, after, parent))
       }
 
       if model.holders_loss(next, who) is some(loss) {
@@ -294,6 +300,10 @@ fn try_every_move(db: State, model: Model, now: Moment) -> List<Outcome> {
   }
 
   outcomes
+}
+
+fn expect_told_it_is_open(is_open: Bool, texts: [Text]) {
+  expect texts.count(text => text.contains("on offer again")) == if is_open { 1 } else { 0 }
 }
 
 // One update says all that has ended, and none says so of anything that hasn't.
