@@ -28,6 +28,7 @@ Lines
 - Each parent in line gets one turn in an offer. Once all have had theirs, the offer is open to all, and stays so. New conditions or more time don't restart it.
 - Nobody is overtaken. A parent joins at the back, by their own choice, and has one place. An item's owner and holder have none.
 - A parent loses their place only by leaving the line or the class, being removed, receiving the item, or letting their turn run out while the offer goes on. A line closes only if its item goes or its owner is removed.
+- When a promise falls through and anyone may ask, everyone in the item's line is told, but for the parent it was promised to. That starts no turn, and changes nobody's place.
 - Only an item's owner and holder are shown who else is in its line, or whose turn it is. Someone who is settling up sees and hears nothing of any line.
 
 Removing a parent
@@ -65,7 +66,7 @@ Who may see and do what
 - A parent who joins a line while turns are going gets one in that offer. One who joins after it has opened to all waits for the next, and so does one who has had their turn, leaves and joins again.
 - A parent keeps their place if they say "Not this time", withdraw or are turned down, if their request or promise lapses or is called off, or if the offer ends before their time does, or with it. The next turn begins at once.
 - Leaving a line during one's turn ends its request or promise. At any other time, a request stays.
-- The holder is told when an empty line gets a parent. A parent in line is told when their turn begins, when it runs out, when the offer ends during it, and when the line closes, even by a removal that they made themselves.
+- The holder is told when an empty line gets a parent. A parent in line is told when their turn begins, when it runs out, when the offer ends during it, when a promise falls through and leaves the item open to all, and when the line closes, even by a removal that they made themselves.
 - An owner can confirm that an item is home at any time, even if its holder forgot to say that they were bringing it. Nobody else can, even if the owner is gone or unwilling.
 - A disabled parent's things stay until the organiser removes that parent, and a disabled organiser stays the organiser.
 - More time goes to every loan in the current chain that would end sooner, even one that's over, and ends the owner's request to have the item back early.

@@ -28,7 +28,7 @@ pub fn Change.news(self, db: State) -> List<News> {
       @of_handover()
     })
 
-  everything.filter(news => news.to != @actor_id) + of_turns(@was, @now, @today)
+  everything.filter(news => news.to != @actor_id) + for_line(@was, @now, @today)
 }
 
 // The news that the owner or the holder of an item that's out has been removed. `class` is as it
@@ -69,7 +69,7 @@ pub fn of_lapses(class: Class, was: Item, now: Item, today: Date) -> List<News> 
     all.push(News { to: turn.parent_id, text })
   }
 
-  (all + of_turns(was, now, today)).filter(news => class.parent_ids.has(news.to))
+  (all + for_line(was, now, today)).filter(news => class.parent_ids.has(news.to))
 }
 
 // Whether a parent is told, if someone else's promise has fallen through and anyone may now ask.
@@ -81,6 +81,25 @@ spec fn hears_if_open_again(was: Item, now: Item, id: Str, all: [News]) -> Bool 
         and news.text == "“{now.details.name}” is on offer again, and anyone can ask for it."
     }
   }
+}
+
+// The news for those in line, who get it even if the change was their own doing.
+fn for_line(was: Item, now: Item, today: Date) -> List<News> {
+  claim every id in now.line.parent_ids { hears_if_open_again(was, now, id, result) }
+
+  of_turns(was, now, today) + of_opening_again(was, now)
+}
+
+// The news that a promise has fallen through, and left the item open to all.
+fn of_opening_again(was: Item, now: Item) -> List<News> {
+  claim every id in now.line.parent_ids { hears_if_open_again(was, now, id, result) }
+
+  if was.stage() is not :promised or now.stage() is not :on_offer or now.line.turn is not none {
+    return []
+  }
+
+  text: Text = "{quoted_name(now)} is on offer again, and anyone can ask for it."
+  now.line.parent_ids.filter(id => not was.is_promised_to(id)).map(id => News { to: id, text })
 }
 
 // The news that a turn has begun, or that the offer ended during one.
