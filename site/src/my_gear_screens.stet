@@ -63,7 +63,7 @@ view GearRow(card: Card) {
     <div class="parts">
       <div>
         <h3><a class="covering" href="/items/{card.id}">{card.item.details.name}</a></h3>
-        if not card.chain.is_empty() { <p class="muted route">{route(card)}</p> }
+        if not card.chain.is_empty() { <Route card={card}/> }
       </div>
       <div><p class="headline">{@step.headline}</p><p class="muted">{@step.detail}</p></div>
       <div class="row">
@@ -76,7 +76,13 @@ view GearRow(card: Card) {
 }
 
 // Such as "You → Bo → Cy".
-fn route(card: Card) -> Text {
+view Route(card: Card) {
   people = [card.item.owner].list() + card.chain.map(hand => hand.parent)
-  people.map(person => if person.is_me { Text("You") } else { person.name }).join(" → ")
+
+  <p class="muted route">
+    for i, person in people key i {
+      if i > 0 { " → " }
+      <span>if person.is_me { "You" } else { "{person.name}" }</span>
+    }
+  </p>
 }
