@@ -8,6 +8,7 @@ import ./classes { classmate }
 import ./holding { relists }
 import ./item { day }
 import ./main { play }
+import ./owning { seen_by }
 
 with scenarios
 with test_tabs
@@ -18,16 +19,19 @@ fn renames(parent: TestClient, name: account.UserName) {
 
 // ## The order of a chain
 
-// The sling goes from Ann to Bo, Cy and Di. Returns those four, and its id.
+// Returns Ann, Bo, Cy and Di, and the id of the sling, which has gone to each in that order.
 fn class_with_chain() -> (List<TestClient>, Text) {
   (ann, bo, cy, id) = class_with_sling()
   parents: List<TestClient> = [copy ann, bo, cy, classmate(ann, "Di")]
+  pass_along(id, parents)
+  (parents, id)
+}
+
+fn pass_along(id: Str, parents: [TestClient]) {
   for i in 1..parents.size {
     if i > 1 { relists(parents[i - 1], id) }
     hand(id, parents[i - 1], parents[i], day(5, 1))
   }
-
-  (parents, id)
 }
 
 // The arrows point right, so each name has to be drawn to the right of the last, or below it.
@@ -50,5 +54,31 @@ test "the arrows lead through the hands in order when their names are written ri
     borrowing = parents[3].open_tab("/borrowing")
     expect borrowing.texts(css(".route")) == ["Ann → مريم → فاطمة → You"]
     expect_drawn_in_order(borrowing, ".route > *", 4)
+  })
+}
+
+// The last two have hidden marks, which turn round all that follows them if they're let out.
+const scripts: List<Text> = ["Bo", "مريم", "Sara שרה", "2", "\u{202E}Bo", "\u{2069}\u{202E}Bo"]
+
+test "every chain is drawn in order, whichever two scripts are next to each other" {
+  set_time_limit(3m)
+  play(() => {
+    (parents, id) = class_with_chain()
+    ann = parents[0]
+    ann.send(Server.owning.welcome_home(seen_by(ann, id)))
+    ann.send(Server.owning.set_terms(seen_by(ann, id), seen_by(ann, id).value.terms))
+    pass_along(id, parents)
+    renames(parents[3], "فاطمة")
+    tab = ann.open_tab("/")
+    for first in scripts {
+      renames(parents[1], first)
+      for second in scripts {
+        renames(parents[2], second)
+        tab.visit("/lending")
+        expect_drawn_in_order(tab, ".route > *", 4)
+        tab.click("Sling")
+        expect_drawn_in_order(tab, ".past p > *", 3)
+      }
+    }
   })
 }

@@ -101,8 +101,14 @@ pub view PastChains(card: Card) {
     <h2>"Earlier trips"</h2>
     <ul class="list past">
       for i, chain in card.past_chains key i {
-        stops = chain.map(hand => Text("{hand.parent.name} ({time_held(hand, card.today)})"))
-        <li>"{stops.join(" → ")} → home"</li>
+        <li>
+          <p>
+            for place, hand in chain key place {
+              <span>{hand.parent.name}</span>" ({time_held(hand, card.today)}) → "
+            }
+            "home"
+          </p>
+        </li>
       }
     </ul>
   </section>
