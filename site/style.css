@@ -43,6 +43,9 @@ fieldset[name=code] { display: contents }
 /* Text that someone wrote, with their line breaks. */
 .typed { white-space: pre-line }
 
+/* A name in a chain. Inline, a hidden direction mark in it could still turn round the names after it. */
+bdi { display: inline-block }
+
 .shell nav a { position: relative }
 .count { min-width: 1.15rem; padding-inline: .3rem; border-radius: 1rem; background: var(--primary); color: var(--primary-foreground); font-size: .72rem; font-weight: 700; line-height: 1.15rem; text-align: center }
 

@@ -104,7 +104,7 @@ pub view PastChains(card: Card) {
         <li>
           <p>
             for place, hand in chain key place {
-              <span>{hand.parent.name}</span>" ({time_held(hand, card.today)}) → "
+              <bdi>{hand.parent.name}</bdi>" ({time_held(hand, card.today)}) → "
             }
             "home"
           </p>

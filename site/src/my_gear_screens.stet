@@ -82,7 +82,7 @@ view Route(card: Card) {
   <p class="muted route">
     for i, person in people key i {
       if i > 0 { " → " }
-      <span>if person.is_me { "You" } else { "{person.name}" }</span>
+      <bdi>if person.is_me { "You" } else { "{person.name}" }</bdi>
     }
   </p>
 }
