@@ -2,8 +2,8 @@
 import calls { Edit }
 import test_tabs { BrowserTab, css }
 import server/scenarios { TestClient }
-import ./account
-import ./borrowing { class_with_sling, hand }
+import ./account { joined, signed_in }
+import ./borrowing { asks, class_with_sling, hand, says_yes }
 import ./classes { classmate }
 import ./holding { relists }
 import ./item { day }
@@ -146,4 +146,110 @@ fn keep_for(parent: TestClient, owner: TestClient, id: Str) {
   owner.send(Server.holding.keep(seen_by(owner, id)))
   joins(parent, id)
   offers_again(owner, id)
+}
+
+// A tile and an item's screen each have a layout for a phone, and one or two for a wider window.
+fn expect_fit_from_360_up(tab: BrowserTab) {
+  for width in [1280, 800, 600, 360] { expect_fit(tab, width) }
+}
+
+// The buttons on an item's screen that open a dialog.
+const openers: List<Text> = [
+  "Ask to borrow it", "Change my request", "Say yes", "I've got it", "Leave the line", "Pass it on",
+  "Give it back", "Keep it longer", "Change the conditions", "It's back with me", "Give more time",
+  "Ask for it back",
+]
+
+fn expect_dialog_fits(tab: BrowserTab, opener: Str) {
+  tab.click(opener)
+  expect tab.is_visible(css("dialog"))
+  expect_fit_from_360_up(tab)
+  tab.press("escape")
+}
+
+test "the longest names of parents, items and classes fit every screen and dialog" {
+  set_time_limit(5m)
+
+  // The last is one character to a browser, which can't wrap it.
+  (name, title) = each(
+    (Text(with_spaces), Text(with_spaces[..60])),
+    ("W".repeat(100), "W".repeat(60)),
+    ("👶\u{200D}".repeat(50), "👶\u{200D}".repeat(30)),
+  )
+
+  play(() => {
+    (parents, ids) = busy_class(name, title)
+    var opened = Set<Text>()
+    for parent in parents {
+      tab = parent.open_tab("/")
+      expect_fit_from_360_up(tab)
+      for screen in ["borrowing", "lending", "updates", "account", "class"] {
+        tab.visit("/{screen}")
+        expect_fit_from_360_up(tab)
+      }
+
+      for id in ids {
+        tab.visit("/items/{id}")
+        expect_fit_from_360_up(tab)
+        for label in openers.filter(it => tab.is_visible(css("button", text: it))) {
+          expect_dialog_fits(tab, css("button", text: label))
+          opened.add(label)
+        }
+      }
+    }
+
+    expect opened.size == openers.size
+
+    tab = parents[0].open_tab("/items/{ids[0]}")
+    tab.click("More")
+    expect_dialog_fits(tab, "Remove")
+    tab.visit("/class")
+    expect_dialog_fits(tab, css(".list li:last-child button"))
+    expect_dialog_fits(tab, "Leave the class")
+    tab.click("Leave the class")
+    tab.click("Leave")
+    expect tab.has_text(css("body"), "has to be back with its owner first.")
+    expect_fit_from_360_up(tab)
+
+    tab.click(css(".list li:last-child button"))
+    tab.click("Remove them")
+    removed = parents[2].open_tab("/")
+    expect removed.is_visible("Still to go home")
+    expect_fit_from_360_up(removed)
+    expect_fit_from_360_up(signed_in("admin").open_tab("/people"))
+  })
+}
+
+// Returns three parents and the ids of the first one's items, which between them show a name in
+// each place that one can be. The first item is at home. `title` names the class and the items.
+fn busy_class(name: Str, title: Str) -> (List<TestClient>, List<Text>) {
+  ann = joined("Ann")
+  ann.send(Server.classes.start("UTC", title))
+  (bo, cy) = (classmate(ann, "Bo"), classmate(ann, "Cy"))
+  parents: List<TestClient> = [copy ann, copy bo, copy cy]
+  for parent in parents { renames(parent, name) }
+  ids = List.filled_by(5, _ => lend(ann, title))
+  [kept, passed_on, offered_on, promised, going_home] = ids else panic("there are five")
+
+  keep_for(bo, ann, kept)
+  joins(cy, kept)
+
+  pass_along(passed_on, parents)
+  ann.send(Server.owning.welcome_home(seen_by(ann, passed_on)))
+  offers_again(ann, passed_on)
+  hand(passed_on, ann, bo, day(6, 1))
+  relists(bo, passed_on)
+  hand(passed_on, bo, cy, day(5, 1))
+
+  hand(offered_on, ann, bo, day(5, 1))
+  relists(bo, offered_on)
+  asks(cy, offered_on, day(5, 1), "Yes please")
+
+  asks(cy, promised, day(5, 1), "Me too")
+  asks(bo, promised, day(5, 1), "Yes please")
+  says_yes(ann, promised, "On Tuesday")
+
+  hand(going_home, ann, bo, day(5, 1))
+  bo.send(Server.holding.bring_home(seen_by(bo, going_home), "On Tuesday"))
+  (parents, ids)
 }
