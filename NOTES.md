@@ -54,6 +54,7 @@ Who may see and do what
 - A day is a day in the time zone where the class was started, or in UTC if the server doesn't know that zone. An item is late from the day after its date.
 - An item goes straight home after an onward loan, and never back up the chain.
 - The arrows in a chain of hands lead from left to right in the order that the item went, whatever script the names are in.
+- In a window of 360 pixels or more, no name of a parent, an item or a class runs off a tile, a button, a dialog or the screen, or pushes anything else off. It wraps, except that it's shortened on a button, or if it has nowhere to break.
 - A return date is today or later, and at most three years away.
 - An asker may choose an earlier date than the one on offer. Whatever date they have when they pass it on limits every later loan in the chain, until the owner gives more time.
 - Keeping an item longer takes effect at once, and can be done again, up to and including the day that it's due. The owner is told each time, and earlier borrowers aren't.

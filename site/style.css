@@ -14,7 +14,14 @@
   :root { --background: #fdf9f4 }
 }
 
-main { overflow-wrap: anywhere }
+/* A name can be 100 characters with no space. Only the bar with the nav never shows one. */
+body { overflow-wrap: anywhere }
+.shell > header { overflow-wrap: normal }
+
+/* A long run of joined emoji or marks can't wrap, so it's cut short, and widens nothing. */
+:where(div:not(.list > li > *), li, hgroup, section, aside, h1, h2, h3, p, p > span, strong) { min-width: 0 }
+h1, h2, p, p > span, strong, bdi, .covering, .avatar, .list:not(.updates) > li > div { overflow-x: clip; text-overflow: ellipsis }
+
 .brand, h2, h3 { font-family: var(--font-heading) }
 h2 { font-size: 1.3rem }
 .flow > section { border-top: 1px solid var(--border) }
@@ -32,7 +39,7 @@ h2 { font-size: 1.3rem }
 fieldset[name=code] { display: contents }
 
 /* A link that makes the whole of its tile or row clickable. */
-.covering { color: inherit; font-weight: 600; text-decoration: none }
+.covering { display: block; color: inherit; font-weight: 600; text-decoration: none }
 .covering::after { content: ""; position: absolute; inset: 0 }
 .covering:hover { color: var(--primary-text) }
 
@@ -44,7 +51,7 @@ fieldset[name=code] { display: contents }
 .typed { white-space: pre-line }
 
 /* A name in a chain. Inline, a hidden direction mark in it could still turn round the names after it. */
-bdi { display: inline-block }
+bdi { display: inline-block; max-width: 100% }
 
 .shell nav a { position: relative }
 .count { min-width: 1.15rem; padding-inline: .3rem; border-radius: 1rem; background: var(--primary); color: var(--primary-foreground); font-size: .72rem; font-weight: 700; line-height: 1.15rem; text-align: center }

@@ -34,7 +34,7 @@ pub view TurnBadge(card: Card) {
   if card.line.kept_for?.is_me == true {
     <span class="badge primary">"Your turn"</span>
   } else if card.line.is_kept {
-    <span class="badge warning">"Kept for {card.line.kept_for?.name else "someone"}"</span>
+    <span class="badge warning kept">"Kept for {card.line.kept_for?.name else "someone"}"</span>
   }
 }
 

@@ -9,7 +9,7 @@ pub view FormDialog(title: Str, on.close, children: view()) {
 
 pub view FormButtons(submit: Str, on.cancel) {
   <footer>
-    <button class="primary">{submit}</button>
+    <button class="primary"><span>{submit}</span></button>
     <button type="button" class="ghost" on.click={on.cancel()}>"Cancel"</button>
   </footer>
 }
