@@ -33,6 +33,41 @@ test "whoever has the item is reminded once before their date and once after, ac
   })
 }
 
+test "a late item is reported once, when the server was stopped through the earlier reminder" {
+  set_time_limit(2m)
+  stops_again = each(false, true)
+  play(() => {
+    (ann, bo, _, id) = class_with_sling()
+    hand(id, ann, bo, day(3, 10))
+    wait_until(day(3, 7), 8h)
+    stop_until(day(3, 11), 7h)
+    wait_until(day(3, 11), 8h)
+    if stops_again { stop_until(day(3, 11), 10h) }
+    wait_until(day(3, 12), 12h)
+    expect reminded(bo) == ["“Sling” was due back with Ann on March 10."]
+    expect reminded(ann) == ["“Sling” was due back on March 10, and is still with Bo."]
+
+    ann.send(Server.owning.extend(seen_by(ann, id), day(3, 20)))
+    wait_until(day(3, 17), 8h)
+    expect reminded(bo).size == 1
+    wait_until(day(3, 17), 10h)
+    expect reminded(bo)[1..] == ["“Sling” is due back with Ann by March 20."]
+    wait_until(day(3, 21), 8h)
+    expect reminded(bo).size == 2 and reminded(ann).size == 1
+    wait_until(day(3, 22), 0h)
+    expect reminded(bo)[2..] == ["“Sling” was due back with Ann on March 20."]
+    expect reminded(ann)[1..] == ["“Sling” was due back on March 20, and is still with Bo."]
+  })
+}
+
+fn wait_until(date: Date, hour: Duration) { wait(date.start_of_day() + hour - Clock.now()) }
+
+fn stop_until(date: Date, hour: Duration) {
+  kill()
+  wait_until(date, hour)
+  start([])
+}
+
 test "nobody is reminded once the item is home, or its date has moved" {
   play(() => {
     (ann, bo, _, id) = class_with_sling()
