@@ -19,6 +19,7 @@ Lending
 - Nobody's loan is made shorter than they agreed to. An owner who needs an item sooner can only ask for it back.
 - Besides the owner, only the borrower who has an item makes a loan longer, and only their own. That's *keeping it longer*, which never goes past the owner's return date or the loan that theirs came from.
 - Nobody keeps an item longer while someone is in its line or its owner wants it back, or while it's late, on offer, promised, on its way home or unsettled.
+- However the server is stopped and started, nobody's updates have the same reminder twice for one loan and one date.
 - Nobody is ever dropped from an item's chain of hands.
 - An item never changes owner or class. Only its owner describes or removes it, and it can't be removed while it's out. A removed owner's item goes, with its history, once they confirm that it's home.
 - Nobody leaves a class by choice while they hold someone's item or one of theirs is out.
@@ -80,6 +81,7 @@ Who may see and do what
 - A holder gets one update when the owner asks for an item back. If it was on offer or promised, that also says that it's off the board and that any requests have ended.
 - Each parent keeps their latest 100 updates. Each is also emailed, unless they turn that off. But one parent's doings send another at most 100 emails in 24 hours, counted afresh after a restart. Reminders aren't limited.
 - A holder is reminded on the morning three days before their date, if they have the item by then, and they and the owner are told the day after it. If it's promised, the first of those says to whom.
+- A reminder that was missed while the server was stopped is sent when it starts, whatever the hour. If the item is late by then, only that is said.
 - A promised parent who hasn't confirmed is reminded once, at 9 am two days after the day of the yes. Promises from before there were such reminders get none.
 - A parent can have up to 50 items, 20 open requests counting promises, and 20 places in lines. A class can have 100 parents, not counting those who are settling up. Whatever is already over a limit stays.
 - Having 20 requests doesn't open an item's line to a parent, and that limit holds during their turn.

@@ -33,7 +33,13 @@ fn send(edit db: State, edit tx: Tx, id: Str) {
   reminder = db.reminders.get(id) else panic("a row that's due is there")
   (holder, item) = holder_and_item(db, reminder, id, tx.now)
   updates.post(edit db, edit tx, id, reminders_for(db, item, holder.today))
-  schedule(edit db, holder, tx.now, id, item)
+
+  // A late item's reminder is the last, even if a long stop meant that it went before its hour.
+  if item.due() < holder.today {
+    db.reminders.remove(id)
+  } else {
+    schedule(edit db, holder, tx.now, id, item)
+  }
 }
 
 fn holder_and_item(db: State, reminder: Reminder, id: Str, now: Moment) -> (Parent, Item) {
