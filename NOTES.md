@@ -1,7 +1,7 @@
 # Notes
 
 ## Open questions
-- **Should a parent who was passed an item be able to keep it past the loan that it came from?** They can't today, since no onward loan may end later than that one. If Bo had the sling until April 1 and passed it to Cy, Cy's latest is April 1, even though Ann said June 1. So a Cy who took all the time on offer has no button, and needs Ann to give more time. The other way is to move Bo's finished loan too, as "Give more time" does, but the ticket lets a borrower change only their own.
+None.
 
 ## Rules that always hold
 Lending
@@ -59,6 +59,7 @@ Who may see and do what
 - A return date is today or later, and at most three years away.
 - An asker may choose an earlier date than the one on offer. Whatever date they have when they pass it on limits every later loan in the chain, until the owner gives more time.
 - Keeping an item longer takes effect at once, and can be done again, up to and including the day that it's due. The owner is told each time, and earlier borrowers aren't.
+- A parent who was passed an item and took all the time on offer can't keep it longer, even if the owner's return date is later. Its owner can give them more time.
 - "Keep it longer" is shown only when it would work. If there's time to gain but someone is waiting, the item's line says so. A parent who is settling up is told only that the item can only go home.
 - An offer, a request or a promise lapses once its date has passed, and its asker is told at the class's midnight, or when the server next starts. That includes any that lapsed before such updates were sent.
 - An item that's promised takes no new requests. Earlier ones wait in case the promise falls through.
