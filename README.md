@@ -8,13 +8,13 @@ A lending board for the parents in a postnatal exercise class. An owner offers a
     stet accept         # records the stored types, after they change
     stet release        # writes a release of the server, with the page in it, to out/
 
-It needs no settings, though the first two commands need Node 22.15 or later. Create an account with the code that's printed, start a class, and give the others its code. NOTES.md has the rules, and what was decided where the brief is silent.
+It needs no settings, though the first two commands need Node 22.15 or later, and the tests of how names are drawn need Chromium. Create an account with the code that's printed, start a class, and give the others its code. NOTES.md has the rules, and what was decided where the brief is silent.
 
 ## Keeping it longer
 The borrower who has an item can move their own date later, without asking, and the owner is told. They can go as far as the owner's return date or, if the item was passed on to them, the end of the loan that it came from. They can't while anyone is in its line or its owner wants it back, or while it's late, on offer, promised, on its way home or unsettled.
 
 ## Waiting in line
-A parent who can't ask for an item just now can join its line. Whenever it's put on the board, those in line each get a turn, in order, with until the end of the second day to ask. After that it's open to all. Only its owner and holder see who is waiting.
+A parent who can't ask for an item just now can join its line. Whenever it's put on the board, those in line each get a turn, in order, with until the end of the second day to ask. After that it's open to all. If a promise falls through and leaves it open to all, the rest of the line is told. Only its owner and holder see who is waiting.
 
 ## Removing a parent
 The organiser can remove any other parent. One who has an item out then settles up: they see only the items that have still to go home, and have no class once those are back.
@@ -63,6 +63,7 @@ New code that went round these functions wouldn't be covered.
 - The check of who may do what to an item allows just what's listed in `may`, in src/access.stet.
 - An offer, a request or a promise lapses when its date has passed, and no sooner.
 - A parent joins a line at the back, and the rest stay in order when one goes. The next turn goes to the first in line who hasn't had one in that offer, until all have. That these steps are taken at the right times isn't proved, but is checked on each write.
+- When a promise falls through and anyone may ask, the updates that are worked out for that change include one that says so for each other parent in the line. That they're then saved and mailed, once each and to nobody else, is only tested.
 - A removal is turned down only if it isn't the organiser's, or names them or someone who isn't in the class. It could still fail for want of memory or time, or on one of the checks below.
 - A parent who leaves owns and holds nothing in the class afterwards.
 - A stored item is opened only for its own class, and an update only for its own parent, apart from checking the rules.
@@ -90,7 +91,9 @@ New code that went round these functions wouldn't be covered.
 - That a leaver's places in lines go with them, that a removed owner's lines close, and that a parent has at most 20 requests and 20 places.
 - That a parent who is settling up can't start or join another class.
 - Races, lost replies and restarts. slow/crowded_class.py, which `stet test` doesn't run, removes a parent from a full class. The one with 500 loans on each item was measured by hand.
-- Who gets each update, which the model checks for every move and every midnight, and the limit on email. No rule covers updates, email settings or reminders.
+- Who gets each update, and that a holder is told whose promise someone else has ended, which the model checks for every move and every midnight. Also the limit on email. No rule on a write covers updates, email settings or reminders.
+- That no reminder is repeated, and that a late item is reported. src/reminders.tests tries each way of starting the server up to three times, at 18 moments around a loan's date.
+- That a chain of hands is drawn in order whatever the script, and that the longest names fit each screen and dialog. src/names.tests measures those in Chromium, at 360, 600, 800 and 1280 pixels for the long names.
 - The day that an item is shown as having come home, and all else that the page shows.
 
 ## Finding your way
