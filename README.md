@@ -63,7 +63,7 @@ New code that went round these functions wouldn't be covered.
 - The check of who may do what to an item allows just what's listed in `may`, in src/access.stet.
 - An offer, a request or a promise lapses when its date has passed, and no sooner.
 - A parent joins a line at the back, and the rest stay in order when one goes. The next turn goes to the first in line who hasn't had one in that offer, until all have. That these steps are taken at the right times isn't proved, but is checked on each write.
-- When a promise falls through and anyone may ask, the updates that are worked out for that change include one that says so for each other parent in the line. That they're then saved and mailed, once each and to nobody else, is only tested.
+- When a promise falls through and anyone may ask, the updates that are worked out for that change include one that says so for each other parent of the class who is in the line. That they're then saved and mailed, once each and to nobody else, is only tested.
 - A removal is turned down only if it isn't the organiser's, or names them or someone who isn't in the class. It could still fail for want of memory or time, or on one of the checks below.
 - A parent who leaves owns and holds nothing in the class afterwards.
 - A stored item is opened only for its own class, and an update only for its own parent, apart from checking the rules.
