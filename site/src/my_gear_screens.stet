@@ -82,7 +82,9 @@ view Route(card: Card) {
   <p class="muted route">
     for i, person in people key i {
       if i > 0 { " → " }
-      <bdi>if person.is_me { "You" } else { "{person.name}" }</bdi>
+      <bdi>
+        if person.is_me { "You" } else { "{person.name}" }
+      </bdi>
     }
   </p>
 }
