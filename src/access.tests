@@ -6,11 +6,11 @@ import ./account { joined, signed_in }
 import ./borrowing { asks, class_with_sling, hand, says_yes }
 import ./cards { Ask }
 import ./classes { class_seen_by, classmate, founder }
-import ./item { day }
 import ./main { play }
 import ./owning { card_for, lend, seen_by }
 import ./people { invited }
 import ./holding { relists }
+import ./samples { day }
 import ./settling { removes }
 import ./waiting { Five, class_with_line, joins, quits }
 import ./board

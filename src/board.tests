@@ -3,9 +3,9 @@ import server/scenarios
 import ./borrowing { asks, class_with_sling, hand, says_yes }
 import ./classes { classmate, founder }
 import ./holding { relists }
-import ./item { day }
 import ./main { play }
 import ./owning { lend }
+import ./samples { day }
 
 with scenarios, test_tabs
 

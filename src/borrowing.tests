@@ -3,9 +3,10 @@ import test_tabs { BrowserTab, css }
 import server/scenarios { TestClient, becomes_true, kill, start, wait }
 import ./classes { classmate, founder }
 import ./holding
-import ./item { Terms, day }
+import ./item { Terms }
 import ./main { play }
 import ./owning { card_for, lend, seen_by }
+import ./samples { day }
 
 with scenarios
 

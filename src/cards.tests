@@ -2,9 +2,9 @@ import test_tabs { css }
 import server/scenarios { wait }
 import ./borrowing { asks, class_with_sling, confirms, expect_next_step, hand, says_yes }
 import ./holding { relists }
-import ./item { day }
 import ./main { play }
 import ./owning { card_for, seen_by }
+import ./samples { day }
 
 with scenarios, test_tabs
 

@@ -6,9 +6,10 @@ import ./access { Action }
 import ./borrowing { class_with_sling }
 import ./cards { Ask, Card }
 import ./holding
-import ./item { Terms, day }
+import ./item { Terms }
 import ./main { play }
 import ./owning { card_for }
+import ./samples { day }
 import ./waiting
 
 test "the server takes just what the page offers, and the chain follows the confirmations"

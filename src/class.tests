@@ -1,8 +1,4 @@
-import ./item { day }
-
-fn class_in(time_zone: Str) -> Class {
-  Class { name: "Yoga", code: "CODE", time_zone, parent_ids: ["ann"] }
-}
+import ./samples { day, yoga_class }
 
 // Every date rule rests on `date_at`, and no proof looks inside it. The clocks change on March 28
 // and October 31 in London, and at midnight on September 5 in Santiago, which then begins at 1 am.
@@ -19,7 +15,7 @@ test "a class's day begins at its own midnight, whatever the clocks do" {
     ("Pacific/Honolulu", day(12, 31), -10h),
   )
 
-  (class, midnight) = (class_in(zone), date.start_of_day() - ahead_of_utc)
+  (class, midnight) = (yoga_class(["ann"], zone), date.start_of_day() - ahead_of_utc)
   expect class.start_of(date) == midnight and class.date_at(midnight) == date
   expect date.plus_days(-1) == class.date_at(midnight - 1ms)
 }

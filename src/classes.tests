@@ -4,6 +4,7 @@ import server/scenarios { TestClient }
 import ./account { join_by_form, joined }
 import ./main { play }
 import ./leaving
+import ./samples { yoga_class }
 
 with scenarios
 
@@ -83,9 +84,8 @@ test "a parent is in one class at a time" {
 test "with 100 parents in a class, the next is refused until one leaves" {
   var db = State {}, tx = saved_state.fake_tx("parent 7", Clock.now())
   parent_ids = List.filled_by(99, i => Text("parent {i}"))
-  db.classes.insert("yoga", Class { name: "Yoga", code: "CODE", time_zone: "UTC", parent_ids })
   code = class_code.from_secret(tx.new_id())
-  _ = db.classes.update("yoga", class => class.code = code)
+  db.classes.insert("yoga", Class { ..yoga_class(parent_ids), code })
   join(backend.fake_user("ann"), edit db, code)
   expect join(backend.fake_user("bo"), edit db, code) fails calls.CallError(e)
     and e.message == "That class is full. A class can have up to 100 parents."

@@ -4,10 +4,10 @@ import ./borrowing {
   asks, class_with_sling, confirms, expect_next_step, hand, holder_name, says_yes,
 }
 import ./classes { classmate }
-import ./item { day }
 import ./main { play }
 import ./owning { card_for, seen_by }
 import ./board
+import ./samples { day }
 
 with scenarios
 

@@ -1,22 +1,4 @@
-// Scenes start on March 1, 2027.
-pub fn day(month: Int, day_of_month: Int) -> Date {
-  Date.of(2027, month, day_of_month) else panic("there's no such day")
-}
-
-pub fn request_by(parent_id: Str, until: Date) -> Request {
-  Request { parent_id, until, message: "" }
-}
-
-// Ann wants her sling back by June 1. Bo has it until May 1, and is offering it on. Cy has asked.
-pub fn sling_with_bo() -> Item {
-  Item {
-    owner_id: "ann",
-    details: Details { name: "Sling", kind: :carrying, about: "" },
-    terms: Terms { back_by: day(6, 1), may_pass_on: true, care: "Wash cold" },
-    loans: [Loan { borrower_id: "bo", since: day(3, 1), until: day(5, 1) }],
-    requests: [request_by("cy", day(4, 20))],
-  }
-}
+import ./samples { day, request_by, sling_with_bo }
 
 test "a handover makes the asker the holder, for no longer than the last loan" {
   var sling = sling_with_bo()

@@ -6,9 +6,9 @@ import server/scenarios { TestClient, wait }
 import ./account { signed_in }
 import ./borrowing { asks, class_with_sling, expect_next_step, hand, says_yes }
 import ./holding { relists }
-import ./item { day }
 import ./main { play }
 import ./owning { card_for, lend, seen_by }
+import ./samples { day }
 import ./settling { removes }
 import ./updates { told }
 import ./waiting { joins, quits }

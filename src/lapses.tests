@@ -3,10 +3,10 @@ import server/scenarios { kill, start, wait }
 import ./account { joined }
 import ./borrowing { asks, class_with_sling, hand, says_yes }
 import ./classes { classmate }
-import ./class { Class }
-import ./item { Terms, day, sling_with_bo }
+import ./item { Terms }
 import ./main { play }
 import ./owning { lend, seen_by }
+import ./samples { day, sling_with_bo, yoga_class, yoga_state }
 import ./updates { told }
 
 with scenarios
@@ -74,10 +74,7 @@ test "a request lapses at the class's own midnight" {
 }
 
 test "a request that an earlier release saved is told of when it lapses" {
-  var db = State {}
-  class = Class { name: "Yoga", code: "CODE", time_zone: "UTC", parent_ids: ["ann", "bo", "cy"] }
-  db.classes.insert("yoga", class)
-  db.add_item("yoga", "sling", sling_with_bo())
+  var db = yoga_state(yoga_class(["ann", "bo", "cy"]), sling_with_bo())
   schedule_all(edit db, day(4, 1).start_of_day())
   for (due, updates_sent) in [(day(4, 1), 0), (day(4, 21), 1)] {
     expect db.lapses.get(("yoga", "sling"))?.at == due.start_of_day()

@@ -3,9 +3,9 @@ import server/scenarios
 import ./borrowing { asks, class_with_sling, hand, says_yes }
 import ./classes { class_seen_by, founder }
 import ./holding { relists }
-import ./item { day }
 import ./main { play }
 import ./owning { card_for, lend }
+import ./samples { day }
 
 with scenarios
 

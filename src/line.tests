@@ -6,9 +6,10 @@ import ./account { signed_in }
 import ./borrowing { asks, class_with_sling, confirms, hand, holder_name, says_yes }
 import ./classes { class_seen_by, classmate }
 import ./holding { relists }
-import ./item { Terms, day }
+import ./item { Terms }
 import ./main { play }
 import ./owning { card_for, lend, seen_by }
+import ./samples { day }
 import ./settling { removes }
 import ./updates { told }
 import ./waiting { Five, class_with_line, joins, names_in_line, place, quits }

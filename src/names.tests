@@ -6,9 +6,9 @@ import ./account { joined, signed_in }
 import ./borrowing { asks, class_with_sling, hand, says_yes }
 import ./classes { classmate }
 import ./holding { relists }
-import ./item { day }
 import ./main { play }
 import ./owning { lend, seen_by }
+import ./samples { day }
 import ./waiting { joins }
 
 with scenarios

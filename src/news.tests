@@ -1,21 +1,18 @@
 import calls { Seen }
 import server/backend
 import server/saved_state
-import ./cards { Summary }
-import ./class { Class }
-import ./item { Terms, sling_with_bo }
 import ./borrowing
 import ./holding
 import ./owning
+import ./samples { later, shown, sling_at_home, yoga_class, yoga_state }
 import ./updates
-import ./board
 
 type Days = Int where 0 <= it < 3 * 365
 
 test "a reader can tell just which day each update means" (start: Days, length: Days) {
   today = later(Date { year: 2027, month: 1, day: 1 }, start)
   (until, now) = (later(today, length), today.start_of_day())
-  var db = class_with_sling_until(until)
+  var db = yoga_state(yoga_class(["ann", "bo"]), sling_at_home(until))
   (ann, bo) = (backend.fake_user("ann"), backend.fake_user("bo"))
   var by_ann = saved_state.fake_tx("ann", now), by_bo = saved_state.fake_tx("bo", now)
 
@@ -35,18 +32,3 @@ fn date_in(text: Str, today: Date) -> Date? {
   year = if words.size > 2 { try words[2].to_int() } else { today.year }
   Date.of(year, month, try words[1].to_int())
 }
-
-fn class_with_sling_until(back_by: Date) -> State {
-  var db = State {}
-  class = Class { name: "Yoga", code: "CODE", time_zone: "UTC", parent_ids: ["ann", "bo"] }
-  db.classes.insert("yoga", class)
-  terms = Terms { back_by, may_pass_on: true, care: "" }
-  db.add_item("yoga", "sling", Item { ..sling_with_bo(), terms, loans: [], requests: [] })
-  db
-}
-
-fn shown(db: State, who: Str, now: Moment) -> Summary {
-  board.one(backend.fake_user(who), db, now, "sling").item
-}
-
-fn later(date: Date, days: Int) -> Date { date.plus_days(days) else panic("it's only years away") }

@@ -5,10 +5,10 @@ import ./borrowing { asks, class_with_sling, confirms, hand, says_yes }
 import ./cards { Card }
 import ./classes { classmate, founder }
 import ./holding { relists }
-import ./item { day }
 import ./main { play }
 import ./board
 import ./account
+import ./samples { day }
 
 with scenarios
 

@@ -2,14 +2,12 @@ import calls { Seen }
 import server/backend
 import server/scenarios { TestClient, kill, start, wait }
 import ./borrowing { asks, class_with_sling, confirms, hand, says_yes }
-import ./cards { Summary }
 import ./class { Class }
 import ./holding { relists }
-import ./item { day, request_by, sling_with_bo }
 import ./main { play }
 import ./owning { seen_by }
+import ./samples { day, later, request_by, shown, sling_with_bo, yoga_class, yoga_state }
 import ./updates { told }
-import ./board
 
 with scenarios
 
@@ -107,7 +105,7 @@ test "a holder's reminder names the parent that they've promised it to" {
 test "however the server is stopped and started, no reminder is repeated, and a late one comes" {
   set_time_limit(2m)
   zone = each("UTC", "America/New_York", "Pacific/Kiritimati")
-  class = Class { name: "Yoga", code: "CODE", time_zone: zone, parent_ids: ["ann", "bo"] }
+  class = yoga_class(["ann", "bo"], zone)
   var moments = List<Moment>()
   for date in 10..=15 {
     for hour in [0h, 9h, 22h] { moments.push(class.start_of(day(3, date)) + hour) }
@@ -123,14 +121,14 @@ fn try_every_start(db: State, class: Class, due: Date, moments: [Moment], starts
   if starts == 0 { return }
   for i, now in moments {
     today = class.date_at(now)
-    for until in [due, max(today, next_day(due))] {
+    for until in [due, max(today, later(due, 1))] {
       var after = copy db, by_ann = saved_state.fake_tx("ann", now)
       if until > due {
         owning.extend(
           backend.fake_user("ann"),
           edit after,
           edit by_ann,
-          shown(db, "ann", now),
+          Seen.of(shown(db, "ann", now)),
           until,
         )
       }
@@ -145,7 +143,7 @@ fn try_every_start(db: State, class: Class, due: Date, moments: [Moment], starts
         expect Set.of(texts).size == texts.size
         is_told = texts.any(it => it.contains("was due back") and has_date(it, until, today))
         if today <= until { expect not is_told }
-        if now >= class.start_of(next_day(until)) + 9h { expect is_told }
+        if now >= class.start_of(later(until, 1)) + 9h { expect is_told }
       }
 
       try_every_start(after, class, until, moments[i + 1..], starts - 1)
@@ -159,20 +157,12 @@ fn has_date(text: Str, date: Date, today: Date) -> Bool {
 
 // Bo has just confirmed that he has Ann's sling.
 fn with_loan(class: Class, now: Moment, until: Date) -> State {
-  var db = State {}, tx = saved_state.fake_tx("bo", now)
   var sling = Item { ..sling_with_bo(), loans: [], requests: [] }
   sling.accept(request_by("bo", until), "")
-  db.classes.insert("yoga", class)
-  db.add_item("yoga", "sling", sling)
-  borrowing.receive(backend.fake_user("bo"), edit db, edit tx, shown(db, "bo", now))
+  var db = yoga_state(class, sling), tx = saved_state.fake_tx("bo", now)
+  borrowing.receive(backend.fake_user("bo"), edit db, edit tx, Seen.of(shown(db, "bo", now)))
   db
 }
-
-fn shown(db: State, who: Str, now: Moment) -> Seen<Summary> {
-  Seen.of(board.one(backend.fake_user(who), db, now, "sling").item)
-}
-
-fn next_day(date: Date) -> Date { date.plus_days(1) else panic("it's in 2027") }
 
 fn nudges(parent: TestClient) -> Int {
   told(parent).count(text => text == "Has Ann handed you “Sling”? Confirm once it's in your hands.")

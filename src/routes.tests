@@ -5,9 +5,9 @@ import random
 import time { Date }
 import server/saved_state { Tx }
 import ./cards { Ask, Card, Hand, Person }
-import ./class { Class }
-import ./item { Details, Item, Loan, Terms, Trip, day, sling_with_bo }
+import ./item { Details, Item, Loan, Terms, Trip }
 import ./model { Link, Loss, Model, Move, Queue, Sight, Sling, Wish }
+import ./samples { day, later, sling_at_home, sling_with_bo, yoga_class, yoga_state }
 import ./state { State }
 
 const everyone: List<Text> = ["di", "ann", "bo", "cy"]
@@ -234,17 +234,8 @@ fn pass_a_day(edit db: State, edit model: Model) {
 }
 
 fn first_day() -> (State, Model) {
-  var db = State {}
-  db.classes.insert("yoga", Class {
-    name: "Yoga",
-    code: "CODE",
-    time_zone: "UTC",
-    parent_ids: everyone,
-  })
-
+  var db = yoga_state(yoga_class(everyone), sling_at_home(date(6)))
   for id in everyone { db.names.insert(id, id.upper_ascii()) }
-  terms = Terms { back_by: date(6), may_pass_on: true, care: "" }
-  db.add_item("yoga", "sling", Item { ..sling_with_bo(), terms, loans: [], requests: [] })
   (db, Model { parents: everyone, sling: Sling { back_by: 6 } })
 }
 
@@ -442,7 +433,7 @@ fn link(hand: Hand) -> Link {
   Link { who: hand.parent.id, since: number(hand.since), until: number(hand.until) }
 }
 
-fn date(days: Int) -> Date { day(3, 1).plus_days(days) else panic("a walk is short") }
+fn date(days: Int) -> Date { later(day(3, 1), days) }
 fn number(on: Date) -> Int { time.days_between(day(3, 1), on) }
 fn noon(model: Model) -> Moment { date(model.today).start_of_day() + 12h }
 

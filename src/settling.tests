@@ -6,10 +6,10 @@ import ./account { signed_in }
 import ./borrowing { asks, confirms, expect_next_step, hand, holder_name, says_yes }
 import ./classes { class_seen_by, classmate, code_of, founder }
 import ./holding { relists }
-import ./item { day }
 import ./leaving
 import ./main { play }
 import ./owning { card_for, lend, seen_by }
+import ./samples { day }
 import ./updates { told }
 import ./board
 

@@ -2,7 +2,8 @@
 // would notice if a rule were weakened or removed.
 import time
 import ./line { Line, Turn }
-import ./item { Loan, Trip, day, request_by, sling_with_bo }
+import ./item { Loan, Trip }
+import ./samples { day, request_by, sling_with_bo, yoga_class, yoga_state }
 
 // Returns the name of the first rule that this edit breaks, or none if it's allowed. The edit is
 // made on April 1.
@@ -13,18 +14,11 @@ fn broken_rule(before: State, user_id: Str, role: Int = 0, make_edit: fn(edit St
   tx.broken_rule.map(rule => Text("{rule.text()}"))
 }
 
-fn class_of(parent_ids: List<Text>) -> Class {
-  Class { name: "Yoga", code: "CODE", time_zone: "UTC", parent_ids }
-}
-
 fn save(edit db: State, id: Str, item: Item) { db.items.put(("yoga", id), Private("yoga", item)) }
 
-fn state_with(sling: Item) -> State {
-  var db = State {}
-  db.classes.insert("yoga", class_of(["ann", "bo", "cy", "di"]))
-  save(edit db, "sling", sling)
-  db
-}
+const everyone: List<Text> = ["ann", "bo", "cy", "di", "ed", "flo"]
+
+fn state_with(sling: Item) -> State { yoga_state(yoga_class(everyone), sling) }
 
 fn broken_by_edit(sling: Item, user_id: Str, make_edit: fn(edit Item)) -> Text? {
   var edited = copy sling
@@ -50,13 +44,13 @@ test "only staff can set someone else's name" {
 }
 
 test "nobody is put in a class by someone else" {
-  (before, with_ed) = (state_with(sling_with_bo()), class_of(["ann", "bo", "cy", "di", "ed"]))
-  expect broken_rule(before, "ed", db => db.classes.put("yoga", with_ed)) is none
-  expect broken_rule(before, "ann", db => db.classes.put("yoga", with_ed)) is not none
+  (before, with_gus) = (state_with(sling_with_bo()), yoga_class(everyone + [Text("gus")]))
+  expect broken_rule(before, "gus", db => db.classes.put("yoga", with_gus)) is none
+  expect broken_rule(before, "ann", db => db.classes.put("yoga", with_gus)) is not none
 }
 
 test "only the organiser removes a parent or changes the code" {
-  (before, class) = (state_with(sling_with_bo()), class_of(["ann", "bo", "cy", "di"]))
+  (before, class) = (state_with(sling_with_bo()), yoga_class(everyone))
   changed = each(class.without("cy"), Class { ..class, code: "NEW" })
   expect broken_rule(before, "ann", db => db.classes.put("yoga", changed)) is none
   expect broken_rule(before, "bo", db => db.classes.put("yoga", changed)) is not none
@@ -66,9 +60,9 @@ test "only the organiser removes a parent or changes the code" {
 test "nobody moves ahead of a parent who joined before them" {
   (rule, before) = ("parents stay in the order that they joined", state_with(sling_with_bo()))
   (actor, changed) = each(
-    ("bo", class_of(["bo", "ann", "cy", "di"])),
-    ("ed", class_of(["ed", "ann", "bo", "cy", "di"])),
-    ("ann", class_of(["ann", "di", "bo"])),
+    ("bo", yoga_class(["bo", "ann", "cy", "di", "ed", "flo"])),
+    ("gus", yoga_class(["gus", "ann", "bo", "cy", "di", "ed", "flo"])),
+    ("ann", yoga_class(["ann", "di", "bo"])),
   )
   expect broken_rule(before, actor, db => db.classes.put("yoga", changed)) == rule
 }
@@ -76,7 +70,7 @@ test "nobody moves ahead of a parent who joined before them" {
 test "a class doesn't grow past its limit, but a larger one can still change" {
   size = each(99, 100, 150)
   var before = State {}
-  class = class_of(List.filled_by(size, i => Text("parent {i}")))
+  class = yoga_class(List.filled_by(size, i => Text("parent {i}")))
   before.classes.put("yoga", class)
   with_ed = Class { ..class, parent_ids: class.parent_ids + [Text("ed")] }
   expect (broken_rule(before, "ed", db => db.classes.put("yoga", with_ed)) is none) == (size < 100)
@@ -85,7 +79,7 @@ test "a class doesn't grow past its limit, but a larger one can still change" {
 }
 
 test "a class keeps its time zone" {
-  moved = Class { ..class_of(["ann", "bo", "cy", "di"]), time_zone: "Asia/Tokyo" }
+  moved = Class { ..yoga_class(everyone), time_zone: "Asia/Tokyo" }
   expect broken_rule(state_with(sling_with_bo()), "ann", db => db.classes.put("yoga", moved))
     == "a class keeps its time zone"
 }
@@ -267,12 +261,12 @@ test "a borrower keeps an item longer only while nobody else is expecting it" {
     Item { ..sling_in_use(), plan: :bring_home("") },
     due_on(day(3, 31)),
   )
-  expect broken_in_line(sling, "ann", it => it.loans[0].until = day(6, 1)) is none
-  expect broken_in_line(sling, "bo", it => it.loans[0].until = day(6, 1)) == rule
-  expect broken_in_line(due_on(day(4, 1)), "bo", it => it.loans[0].until = day(6, 1)) is none
+  expect broken_by_edit(sling, "ann", it => it.loans[0].until = day(6, 1)) is none
+  expect broken_by_edit(sling, "bo", it => it.loans[0].until = day(6, 1)) == rule
+  expect broken_by_edit(due_on(day(4, 1)), "bo", it => it.loans[0].until = day(6, 1)) is none
 
   // Nor can they clear the way in the same change.
-  expect broken_in_line(sling, "bo", it => { it = due_on(day(6, 1)) }) is not none
+  expect broken_by_edit(sling, "bo", it => { it = due_on(day(6, 1)) }) is not none
 }
 
 fn due_on(until: time.Date) -> Item {
@@ -371,7 +365,7 @@ test "an item goes only if its owner removes it or leaves" {
     == "an item goes only if its owner removes it or leaves"
   expect broken_rule(before, "ann", db => {
     db.items.remove(("yoga", "sling"))
-    db.classes.put("yoga", class_of(["ann", "bo", "cy"]))
+    db.classes.put("yoga", yoga_class(["ann", "bo", "cy"]))
   }) is none
 }
 
@@ -395,7 +389,7 @@ test "an item's owner and holder are in its class" {
 }
 
 test "nobody leaves with an item, or leaves one behind" {
-  (class, leaver) = (class_of(["ann", "bo", "cy", "di"]), each("ann", "bo"))
+  (class, leaver) = (yoga_class(everyone), each("ann", "bo"))
   expect broken_rule(
     state_with(sling_with_bo()),
     leaver,
@@ -408,7 +402,7 @@ test "nobody leaves with an item, or leaves one behind" {
 // Di organises the class, and Bo has Ann's sling, which isn't on offer.
 fn before_removal() -> State {
   var db = state_with(sling_in_use())
-  db.classes.put("yoga", class_of(["di", "ann", "bo", "cy"]))
+  db.classes.put("yoga", yoga_class(["di", "ann", "bo", "cy"]))
   db
 }
 
@@ -443,14 +437,14 @@ test "only a removed parent is settling up" {
 test "a parent who is settling up can't rejoin or change the class" {
   before = after_removing("bo")
   class = before.classes.get("yoga") else panic("there's a class")
-  changed = each(class_of(["di", "ann", "cy", "bo"]), Class { ..class, name: "Bo's" })
+  changed = each(yoga_class(["di", "ann", "cy", "bo"]), Class { ..class, name: "Bo's" })
   expect broken_rule(before, "bo", db => db.classes.put("yoga", changed))
     == "a parent who is settling up can't rejoin or change the class"
 }
 
 test "nobody joins a class that everyone has left" {
   var before = before_removal()
-  empty = Class { ..class_of([]), settling_ids: ["ann", "bo"] }
+  empty = Class { ..yoga_class([]), settling_ids: ["ann", "bo"] }
   before.classes.put("yoga", empty)
   joined = Class { ..empty, parent_ids: ["ed"] }
   expect broken_rule(before, "ed", db => db.classes.put("yoga", joined))
@@ -542,16 +536,9 @@ fn kept_for_cy(told_on: time.Date = day(3, 30)) -> Item {
   sling
 }
 
-fn broken_in_line(sling: Item, user_id: Str, make_edit: fn(edit Item)) -> Text? {
-  var before = state_with(sling), edited = copy sling
-  before.classes.put("yoga", class_of(["ann", "bo", "cy", "di", "ed", "flo"]))
-  make_edit(edit edited)
-  broken_rule(before, user_id, db => save(edit db, "sling", edited))
-}
-
 test "an item's owner and holder aren't in its line, and a new item has none" {
   id = each("ann", "bo")
-  expect broken_in_line(waited_for(), id, it => it.line.join(id))
+  expect broken_by_edit(waited_for(), id, it => it.line.join(id))
     == "an item's owner and holder aren't in its line"
   forged = Item { ..waited_for(), loans: [] }
   expect broken_rule(state_with(sling_with_bo()), "ann", db => save(edit db, "new", forged))
@@ -561,55 +548,55 @@ test "an item's owner and holder aren't in its line, and a new item has none" {
 test "during a turn, nobody else asks or is promised" {
   rule = "during a turn, nobody else asks or is promised"
   id = each("cy", "di", "flo")
-  broken = broken_in_line(kept_for_cy(), id, it => it.add_request(request_by(id, day(4, 20))))
+  broken = broken_by_edit(kept_for_cy(), id, it => it.add_request(request_by(id, day(4, 20))))
   expect if id == "cy" { broken is none } else { broken == rule }
 
   var promised = kept_for_cy()
   promised.accept(request_by("cy", day(4, 20)), "")
-  expect broken_in_line(promised, "bo", it => it.line.end_turn_of("cy", day(4, 1))) == rule
+  expect broken_by_edit(promised, "bo", it => it.line.end_turn_of("cy", day(4, 1))) == rule
 }
 
 test "nobody takes away another parent's place, until their turn has run out" {
   (rule, other) = ("nobody takes away another parent's place", each("ann", "bo", "di"))
-  expect broken_in_line(waited_for(), "cy", it => it.line.remove("cy")) is none
-  expect broken_in_line(waited_for(), other, it => it.line.remove("cy")) == rule
-  expect broken_in_line(kept_for_cy(), other, it => it.leave_line("cy", day(4, 1))) == rule
+  expect broken_by_edit(waited_for(), "cy", it => it.line.remove("cy")) is none
+  expect broken_by_edit(waited_for(), other, it => it.line.remove("cy")) == rule
+  expect broken_by_edit(kept_for_cy(), other, it => it.leave_line("cy", day(4, 1))) == rule
 
   var late = kept_for_cy(told_on: day(3, 29))
-  expect broken_in_line(late, other, it => it.leave_line("cy", day(4, 1))) is none
+  expect broken_by_edit(late, other, it => it.leave_line("cy", day(4, 1))) is none
   if each(true, false) {
     late.add_request(request_by("cy", day(3, 31)))
   } else {
     late.loans[0].until = day(3, 31)
   }
 
-  expect broken_in_line(late, other, it => it.leave_line("cy", day(4, 1))) == rule
+  expect broken_by_edit(late, other, it => it.leave_line("cy", day(4, 1))) == rule
 }
 
 test "a parent joins a line at the back, and nobody is overtaken" {
   rule = "a parent joins a line at the back, and nobody is overtaken"
-  expect broken_in_line(waited_for(), "flo", it => it.line.join("flo")) is none
-  expect broken_in_line(waited_for(), "bo", it => it.line.join("flo")) == rule
-  expect broken_in_line(waited_for(), "cy", it => it.line.join("cy")) == rule
-  expect broken_in_line(waited_for(), "flo", it => it.line.parent_ids.insert(2, "flo")) == rule
-  expect broken_in_line(waited_for(), each("bo", "di"), it => it.line.parent_ids.swap(0, 1)) == rule
+  expect broken_by_edit(waited_for(), "flo", it => it.line.join("flo")) is none
+  expect broken_by_edit(waited_for(), "bo", it => it.line.join("flo")) == rule
+  expect broken_by_edit(waited_for(), "cy", it => it.line.join("cy")) == rule
+  expect broken_by_edit(waited_for(), "flo", it => it.line.parent_ids.insert(2, "flo")) == rule
+  expect broken_by_edit(waited_for(), each("bo", "di"), it => it.line.parent_ids.swap(0, 1)) == rule
 }
 
 test "nobody's turn is cut short" {
   (rule, today) = ("nobody's turn is cut short", day(4, 1))
   var sling = kept_for_cy()
-  expect broken_in_line(sling, "cy", it => it.drop_request("cy", today)) is none
-  expect broken_in_line(sling, each("bo", "di"), it => it.drop_request("cy", today)) == rule
+  expect broken_by_edit(sling, "cy", it => it.drop_request("cy", today)) is none
+  expect broken_by_edit(sling, each("bo", "di"), it => it.drop_request("cy", today)) == rule
   sling = kept_for_cy(told_on: day(3, 18))
   sling.add_request(request_by("cy", today))
-  expect broken_in_line(sling, "bo", it => it.drop_request("cy", today)) is none
-  expect broken_in_line(sling, "di", it => it.drop_request("cy", today)) is not none
+  expect broken_by_edit(sling, "bo", it => it.drop_request("cy", today)) is none
+  expect broken_by_edit(sling, "di", it => it.drop_request("cy", today)) is not none
 }
 
 test "an offer's first turn goes to the first in line, for two days after today" {
   rule = "turns go in the order that parents joined"
-  expect broken_in_line(waited_for(), "bo", it => it.put_on_board(day(4, 1))) is none
-  expect broken_in_line(waited_for(), "bo", it => {
+  expect broken_by_edit(waited_for(), "bo", it => it.put_on_board(day(4, 1))) is none
+  expect broken_by_edit(waited_for(), "bo", it => {
     it.put_on_board(day(4, 1))
     match each(0..4) {
       0 => it.line.stop_turns()
@@ -622,7 +609,7 @@ test "an offer's first turn goes to the first in line, for two days after today"
 
 test "each later turn goes to the next in line, once, and an open offer stays open" {
   (rule, today) = ("turns go in the order that parents joined", day(4, 1))
-  expect broken_in_line(kept_for_cy(), "cy", it => {
+  expect broken_by_edit(kept_for_cy(), "cy", it => {
     it.drop_request("cy", today)
     match each(0..4) {
       0 => it.line.stop_turns()
@@ -633,5 +620,5 @@ test "each later turn goes to the next in line, once, and an open offer stays op
   }) == rule
 
   open = Item { ..waited_for(), plan: :offer }
-  expect broken_in_line(open, "bo", it => it.line.start_turns(today)) == rule
+  expect broken_by_edit(open, "bo", it => it.line.start_turns(today)) == rule
 }

@@ -1,9 +1,10 @@
 import server/scenarios { Checkpoint, TestClient, checkpoint, wait }
 import ./borrowing { asks, class_with_sling, hand }
 import ./holding { relists }
-import ./item { Terms, day }
+import ./item { Terms }
 import ./main { play }
 import ./owning { lend, seen_by }
+import ./samples { day }
 
 with scenarios
 

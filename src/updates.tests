@@ -3,10 +3,11 @@ import server/scenarios { TestClient, checkpoint, last_as_reply, wait }
 import ./borrowing { asks, class_with_sling, confirms, hand, says_yes }
 import ./classes { classmate }
 import ./holding { relists }
-import ./item { Stage, Terms, day }
+import ./item { Stage, Terms }
 import ./main { play }
 import ./owning { card_for, lend, seen_by }
 import ./leaving
+import ./samples { day }
 
 with scenarios
 

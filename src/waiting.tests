@@ -3,9 +3,9 @@ import test_tabs { css }
 import server/scenarios { TestClient, wait }
 import ./borrowing { asks, class_with_sling, expect_next_step, hand, says_yes }
 import ./classes { class_seen_by, classmate, founder }
-import ./item { day }
 import ./main { play }
 import ./owning { card_for, lend, seen_by }
+import ./samples { day }
 import ./settling { removes }
 import ./updates { told }
 import ./board
