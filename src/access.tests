@@ -3,18 +3,22 @@ import server/access_test { Customer }
 import server/scenarios { TestClient, anonymous }
 import server/two_worlds
 import ./account { joined, signed_in }
-import ./borrowing { asks, class_with_sling, hand, says_yes }
 import ./cards { Ask }
-import ./classes { class_seen_by, classmate, founder }
 import ./main { play }
-import ./owning { card_for, lend, seen_by }
 import ./people { invited }
-import ./holding { relists }
 import ./samples { day }
-import ./settling { removes }
-import ./waiting { Five, class_with_line, joins, quits }
 import ./board
 import ./leaving
+import ./scenes {
+  Five, asks, brings_home, calls_off, card_for, class_seen_by, class_with_line, class_with_sling,
+  classmate, code_of, founder, gives_more_time, hand, joins, keeps_longer, leaves, lend, quits,
+  relists, removes, says_no, says_yes, seen_by, wants_back, welcomes,
+}
+import ./classes
+import ./borrowing
+import ./holding
+import ./owning
+import ./waiting
 
 // This fails if a user can see or change what's another's, or use what's only for staff. It finds
 // each export by itself. The list has those that are meant for everyone.
@@ -32,7 +36,7 @@ test "only staff can tell what a member's email address is" with scenarios {
   set_time_limit(5m)
   two_worlds.run(play, worlds => {
     (admin, (bo, _)) = (signed_in("admin"), invited("bo"))
-    bo.send(Server.classes.join(founder("cy").send(Server.classes.mine()).code))
+    bo.send(Server.classes.join(code_of(founder("cy"))))
     _ = worlds.secretly_either(
       owner: admin,
       outsiders: [bo, anonymous()],
@@ -49,7 +53,7 @@ test "neither the owner nor a classmate can tell what an asker and the holder wr
     (ann, bo, cy, id) = class_with_sling()
     di = classmate(ann, "Di")
     hand(id, ann, bo, day(5, 1))
-    bo.send(Server.holding.pass_on(seen_by(bo, id)))
+    relists(bo, id)
     seen = seen_by(cy, id)
     _ = worlds.secretly_either(
       owner: cy,
@@ -59,9 +63,9 @@ test "neither the owner nor a classmate can tell what an asker and the holder wr
     )
     _ = card_for(ann, id)
     says_yes(bo, id, card_for(bo, id).item.asks[0].message)
-    ann.send(Server.owning.extend(seen_by(ann, id), day(5, 2)))
-    ann.send(Server.owning.set_wanted_back(seen_by(ann, id), false))
-    expect ann.send(Server.holding.call_off(seen_by(ann, id))) fails e and e.kind is :forbidden
+    gives_more_time(ann, id, day(5, 2))
+    wants_back(ann, id, false)
+    expect calls_off(ann, id) fails e and e.kind is :forbidden
     try_other_calls(di, id)
   })
 }
@@ -75,9 +79,9 @@ test "neither the owner nor a classmate can tell that someone is asking the hold
     relists(bo, id)
     asking = Server.borrowing.ask(seen_by(cy, id), day(4, 1), "")
     _ = worlds.secretly(owner: cy, outsiders: [copy ann, copy di], () => cy.post_call(asking))
-    ann.send(Server.owning.extend(seen_by(ann, id), day(5, 2)))
-    ann.send(Server.owning.set_wanted_back(seen_by(ann, id), false))
-    expect ann.send(Server.holding.call_off(seen_by(ann, id))) fails e and e.kind is :forbidden
+    gives_more_time(ann, id, day(5, 2))
+    wants_back(ann, id, false)
+    expect calls_off(ann, id) fails e and e.kind is :forbidden
     try_other_calls(di, id)
   })
 }
@@ -105,12 +109,12 @@ test "nobody who has the item later can tell what its holder wrote to someone el
         and e.kind is :forbidden
     }
 
-    bo.send(Server.holding.call_off(seen_by(bo, id)))
+    calls_off(bo, id)
     asks(cy, id, day(4, 1), reply)
     if is_passed_on { hand(id, bo, di, day(4, 1)) }
     _ = card_for(di, id)
-    ann.send(Server.owning.welcome_home(seen_by(ann, id)))
-    di.send(Server.leaving.leave(class_seen_by(di)))
+    welcomes(ann, id)
+    leaves(di)
   })
 }
 
@@ -143,16 +147,16 @@ test "a removed parent can't tell what the class does next" with scenarios {
     removes(ann, "Bo")
     _ = worlds.secretly(owner: ann, outsiders: [copy bo], () => {
       removes(ann, "Cy")
-      di.send(Server.classes.join(ann.send(Server.classes.mine()).code))
+      di.send(Server.classes.join(code_of(ann)))
       _ = lend(ann, "Pram")
       ann.post_call(Server.owning.remove(seen_by(ann, cot)))
     })
 
     expect bo.send(Server.borrowing.ask(old_cot, day(4, 1), "")) fails e and e.kind is :forbidden
     expect bo.send(Server.owning.welcome_home(old_cot)) fails e and e.kind is :not_found
-    bo.send(Server.holding.bring_home(seen_by(bo, id), ""))
-    bo.send(Server.owning.extend(seen_by(bo, bath), day(5, 2)))
-    bo.send(Server.owning.set_wanted_back(seen_by(bo, bath), true))
+    brings_home(bo, id)
+    gives_more_time(bo, bath, day(5, 2))
+    wants_back(bo, bath, true)
     _ = bo.send(Server.account.rename(Edit.of(Text("Bo"), Text("Bo"))))
     expect bo.send(Server.leaving.leave(old_class)) fails e and e.code == "settling_up"
   })
@@ -212,9 +216,8 @@ test "a holder who is settling up can't tell that anyone is in line" with scenar
     joining = Server.waiting.join(seen_by(cy, id))
     _ = worlds.secretly(owner: ann, outsiders: [copy bo], () => cy.post_call(joining))
     expect joins(bo, id) fails e and e.code == "settling_up"
-    expect bo.send(Server.holding.keep_longer(seen_by(bo, id), day(5, 2))) fails e
-      and e.kind is :forbidden
-    bo.send(Server.holding.bring_home(seen_by(bo, id), ""))
+    expect keeps_longer(bo, id, day(5, 2)) fails e and e.kind is :forbidden
+    brings_home(bo, id)
     _ = bo.send(Server.account.rename(Edit.of(Text("Bo"), Text("Bo"))))
     expect bo.send(Server.leaving.leave(old_class)) fails e and e.code == "settling_up"
   })
@@ -229,8 +232,8 @@ fn try_other_calls(onlooker: TestClient, id: Str) {
 
   name = onlooker.send(Server.account.my_name())
   _ = onlooker.send(Server.account.rename(Edit.of(name, name)))
-  code = onlooker.send(Server.classes.mine()).code
-  onlooker.send(Server.leaving.leave(class_seen_by(onlooker)))
+  code = code_of(onlooker)
+  leaves(onlooker)
   onlooker.send(Server.classes.join(code))
 }
 
@@ -269,17 +272,17 @@ fn set_up_users(name: Str) -> Customer {
 fn lend_things_round(name: Str, owner: TestClient, friend: TestClient) {
   id = lend(owner, "Sling of {name}")
   asks(friend, id, day(5, 1))
-  owner.send(Server.holding.decline(id, Seen.of(card_for(owner, id).item.asks[0])))
+  says_no(owner, id)
   asks(friend, id, day(5, 1))
   says_yes(owner, id)
-  owner.send(Server.holding.call_off(seen_by(owner, id)))
+  calls_off(owner, id)
   hand(id, owner, friend, day(5, 1))
-  friend.send(Server.holding.keep_longer(seen_by(friend, id), day(5, 2)))
-  friend.send(Server.holding.pass_on(seen_by(friend, id)))
-  owner.send(Server.owning.extend(seen_by(owner, id), day(7, 1)))
-  owner.send(Server.owning.set_wanted_back(seen_by(owner, id), true))
-  friend.send(Server.holding.bring_home(seen_by(friend, id), "On Tuesday"))
-  owner.send(Server.owning.welcome_home(seen_by(owner, id)))
+  keeps_longer(friend, id, day(5, 2))
+  relists(friend, id)
+  gives_more_time(owner, id, day(7, 1))
+  wants_back(owner, id, true)
+  brings_home(friend, id, "On Tuesday")
+  welcomes(owner, id)
   joins(friend, id)
   quits(friend, id)
   joins(friend, id)

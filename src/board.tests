@@ -1,11 +1,8 @@
 import test_tabs { css }
 import server/scenarios
-import ./borrowing { asks, class_with_sling, hand, says_yes }
-import ./classes { classmate, founder }
-import ./holding { relists }
 import ./main { play }
-import ./owning { lend }
 import ./samples { day }
+import ./scenes { asks, class_with_sling, classmate, founder, hand, lend, relists, says_yes }
 
 with scenarios, test_tabs
 

@@ -1,45 +1,17 @@
 import tasks
 import test_tabs { BrowserTab, css }
 import server/scenarios { TestClient, becomes_true, kill, start, wait }
-import ./classes { classmate, founder }
 import ./holding
 import ./item { Terms }
 import ./main { play }
-import ./owning { card_for, lend, seen_by }
 import ./samples { day }
+import ./scenes {
+  asks, card_for, class_with_sling, confirms, expect_next_step, holder_name, says_yes, seen_by,
+  withdraws,
+}
+import ./owning
 
 with scenarios
-
-// Returns Ann, Bo and Cy, and the id of the sling that Ann is offering until June 1.
-pub fn class_with_sling(may_pass_on: Bool = true) -> (TestClient, TestClient, TestClient, Text) {
-  ann = founder("Ann")
-  (bo, cy) = (classmate(ann, "Bo"), classmate(ann, "Cy"))
-  id = lend(ann, "Sling", may_pass_on)
-  (ann, bo, cy, id)
-}
-
-pub fn asks(parent: TestClient, id: Str, until: Date, message: Str = "") {
-  parent.send(Server.borrowing.ask(seen_by(parent, id), until, message))
-}
-
-// Has the holder say yes to the latest request.
-pub fn says_yes(holder: TestClient, id: Str, reply: Str = "") {
-  latest = card_for(holder, id).item.asks.last() else panic("nobody has asked")
-  holder.send(Server.holding.accept(id, Seen.of(latest), reply))
-}
-
-pub fn confirms(parent: TestClient, id: Str) {
-  parent.send(Server.borrowing.receive(seen_by(parent, id)))
-}
-
-// Plays a whole handover.
-pub fn hand(id: Str, holder: TestClient, receiver: TestClient, until: Date) {
-  asks(receiver, id, until)
-  says_yes(holder, id)
-  confirms(receiver, id)
-}
-
-pub fn holder_name(parent: TestClient, id: Str) -> Text { card_for(parent, id).item.holder.name }
 
 test "the holder changes when the promised parent confirms, and not before" {
   play(() => {
@@ -101,7 +73,7 @@ test "a holder can't accept a request that has changed or been withdrawn" {
     expect bo.send(accepting) fails e and e.message == "Only the parent who has it can do that."
     asks(bo, id, day(6, 1))
     expect ann.send(accepting) fails e and e.code == "changed_elsewhere"
-    bo.send(Server.borrowing.withdraw(seen_by(bo, id)))
+    withdraws(bo, id)
     expect ann.send(accepting) fails e and e.message == "They're no longer asking for it."
   })
 }
@@ -179,12 +151,6 @@ test "a confirmation outlasts a restart, and can safely be sent again" {
 }
 
 // ## Through the page
-
-// Waits for an item's screen to say what happens next.
-pub fn expect_next_step(tab: BrowserTab, headline: Str, detail: Str) {
-  expect becomes_true(15s, () => tab.is_visible(headline))
-  expect tab.texts(css(".next-step hgroup p")) == [detail]
-}
 
 test "a parent asks, the owner says yes, and the parent confirms" with test_tabs {
   play(() => {

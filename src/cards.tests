@@ -1,18 +1,18 @@
 import test_tabs { css }
 import server/scenarios { wait }
-import ./borrowing { asks, class_with_sling, confirms, expect_next_step, hand, says_yes }
-import ./holding { relists }
 import ./main { play }
-import ./owning { card_for, seen_by }
 import ./samples { day }
+import ./scenes {
+  asks, card_for, class_with_sling, confirms, expect_next_step, hand, offers_until, relists,
+  says_yes, welcomes,
+}
 
 with scenarios, test_tabs
 
 test "the owner sees the whole chain of hands, drawn to scale, and keeps it afterwards" {
   play(() => {
     (ann, bo, cy, id) = class_with_sling()
-    ten_days = Terms { back_by: day(3, 11), may_pass_on: true, care: "" }
-    ann.send(Server.owning.set_terms(seen_by(ann, id), ten_days))
+    offers_until(ann, id, day(3, 11))
     hand(id, ann, bo, day(3, 10))
     wait(48h)
     relists(bo, id)
@@ -70,7 +70,7 @@ test "the rest of the class can follow an item, but isn't told who asks or is pr
     expect_next_step(tab, "With Bo", "It's due home on May 1.")
     expect tab.texts(css(".next-step button")) == ["Join the line"]
     expect not tab.is_visible("Chain of hands")
-    ann.send(Server.owning.welcome_home(seen_by(ann, id)))
+    welcomes(ann, id)
     expect_next_step(tab, "At home with Ann", "It isn't on offer just now.")
   })
 }

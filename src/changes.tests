@@ -3,14 +3,15 @@ import calls { Edit, Seen }
 import random
 import server/scenarios { TestClient }
 import ./access { Action }
-import ./borrowing { class_with_sling }
 import ./cards { Ask, Card }
 import ./holding
 import ./item { Terms }
 import ./main { play }
-import ./owning { card_for }
 import ./samples { day }
+import ./scenes { card_for, class_with_sling }
 import ./waiting
+import ./owning
+import ./borrowing
 
 test "the server takes just what the page offers, and the chain follows the confirmations"
     with scenarios {

@@ -5,29 +5,9 @@ import ./account { join_by_form, joined }
 import ./main { play }
 import ./leaving
 import ./samples { yoga_class }
+import ./scenes { class_seen_by, classmate, code_of, founder }
 
 with scenarios
-
-// Has someone sign up and start a class.
-pub fn founder(name: Str) -> TestClient {
-  parent = joined(name)
-  parent.send(Server.classes.start("UTC", "Buggy Fit"))
-  parent
-}
-
-// Has someone sign up and join `host`'s class.
-pub fn classmate(host: TestClient, name: Str) -> TestClient {
-  parent = joined(name)
-  parent.send(Server.classes.join(code_of(host)))
-  parent
-}
-
-// The class that a parent's page would show them now.
-pub fn class_seen_by(parent: TestClient) -> Seen<Text> {
-  Seen.of(parent.send(Server.classes.mine()).id)
-}
-
-pub fn code_of(parent: TestClient) -> Text { parent.send(Server.classes.mine()).code }
 
 test "an invitation link leads through signing up and into the class" with test_tabs {
   play(() => {

@@ -1,19 +1,15 @@
 import test_tabs { css }
 import server/scenarios { TestClient, wait }
-import ./borrowing {
-  asks, class_with_sling, confirms, expect_next_step, hand, holder_name, says_yes,
-}
-import ./classes { classmate }
 import ./main { play }
-import ./owning { card_for, seen_by }
 import ./board
 import ./samples { day }
+import ./scenes {
+  asks, brings_home, card_for, class_with_sling, classmate, confirms, expect_next_step, hand,
+  holder_name, keeps, relists, says_yes, seen_by, welcomes,
+}
+import ./owning
 
 with scenarios
-
-pub fn relists(holder: TestClient, id: Str) {
-  holder.send(Server.holding.pass_on(seen_by(holder, id)))
-}
 
 test "an onward loan is for no longer than the loan it came from, on the owner's conditions" {
   play(() => {
@@ -64,13 +60,13 @@ test "an item is home only when its owner says so" {
   play(() => {
     (ann, bo, cy, id) = class_with_sling()
     hand(id, ann, bo, day(5, 1))
-    expect cy.send(Server.holding.bring_home(seen_by(cy, id), "")) fails e and e.kind is :forbidden
-    bo.send(Server.holding.bring_home(seen_by(bo, id), "On Tuesday"))
+    expect brings_home(cy, id) fails e and e.kind is :forbidden
+    brings_home(bo, id, "On Tuesday")
     expect card_for(ann, id).return_note == "On Tuesday" and card_for(cy, id).return_note == ""
-    expect ann.send(Server.holding.keep(seen_by(ann, id))) fails e and e.kind is :forbidden
-    expect bo.send(Server.owning.welcome_home(seen_by(bo, id))) fails e and e.kind is :forbidden
+    expect keeps(ann, id) fails e and e.kind is :forbidden
+    expect welcomes(bo, id) fails e and e.kind is :forbidden
     expect holder_name(ann, id) == "Bo"
-    ann.send(Server.owning.welcome_home(seen_by(ann, id)))
+    welcomes(ann, id)
     expect holder_name(bo, id) == "Ann" and bo.send(Server.board.all()).is_empty()
   })
 }
@@ -115,7 +111,7 @@ test "a borrower has to call off a promise before doing anything else with the i
     asks(cy, id, day(5, 1))
     says_yes(bo, id)
     expect relists(bo, id) fails e and e.message == "Call off your promise first."
-    expect bo.send(Server.holding.bring_home(seen_by(bo, id), "")) fails e and e.kind is :forbidden
+    expect brings_home(bo, id) fails e and e.kind is :forbidden
   })
 }
 
@@ -125,7 +121,7 @@ test "a chain is shown to those who are in it, and afterwards only to the owner"
     hand(id, ann, bo, day(5, 1))
     everyone = [copy ann, bo, cy]
     expect everyone.map(parent => card_for(parent, id).chain.size) == [1, 1, 0]
-    ann.send(Server.owning.welcome_home(seen_by(ann, id)))
+    welcomes(ann, id)
     expect everyone.map(parent => card_for(parent, id).past_chains.size) == [1, 0, 0]
   })
 }

@@ -4,15 +4,16 @@ import test_tabs { css }
 import time { Date }
 import server/scenarios { TestClient, wait }
 import ./account { signed_in }
-import ./borrowing { asks, class_with_sling, expect_next_step, hand, says_yes }
-import ./holding { relists }
 import ./main { play }
-import ./owning { card_for, lend, seen_by }
 import ./samples { day }
-import ./settling { removes }
-import ./updates { told }
-import ./waiting { joins, quits }
 import ./board
+import ./scenes {
+  asks, brings_home, calls_off, card_for, class_with_sling, expect_next_step, gives_more_time, hand,
+  joins, keeps, keeps_longer, lend, quits, relists, removes, says_yes, seen_by, told, wants_back,
+}
+import ./holding
+import ./owning
+import ./waiting
 
 with scenarios
 
@@ -23,13 +24,11 @@ fn class_with_loan(may_pass_on: Bool = true) -> (TestClient, TestClient, TestCli
   (ann, bo, cy, id)
 }
 
-fn keeps(parent: TestClient, id: Str, until: Date) {
-  parent.send(Server.holding.keep_longer(seen_by(parent, id), until))
-}
-
 fn expect_refusal(parent: TestClient, id: Str, reason: Str) {
   before = card_for(parent, id)
-  expect keeps(parent, id, day(5, 1)) fails e and e.kind is :forbidden and e.message == reason
+  expect keeps_longer(parent, id, day(5, 1)) fails e
+    and e.kind is :forbidden
+    and e.message == reason
   expect card_for(parent, id) == before and not before.allowed.has(:keep_longer)
 }
 
@@ -50,7 +49,7 @@ test "the owner is told once, and the board, the chain and the reminders follow 
     (ann, bo, cy, id) = class_with_loan(may_pass_on)
     (terms, owners_news, own_news) = (card_for(ann, id).item.terms, told(ann), told(bo))
     wait(24h * 19)
-    keeps(bo, id, day(5, 1))
+    keeps_longer(bo, id, day(5, 1))
     expect told(ann) == owners_news + [Text("Bo is keeping “Sling” until May 1.")]
     for parent in [copy ann, copy bo, copy cy] {
       expect parent.send(Server.board.all()).map(card => card.item.due) == [day(5, 1)]
@@ -69,7 +68,7 @@ test "only the borrower can, to a later date that's within the owner's" {
   play(() => {
     (ann, bo, cy, id) = class_with_loan()
     for until in [day(3, 31), day(4, 1)] {
-      expect keeps(bo, id, until) fails e
+      expect keeps_longer(bo, id, until) fails e
         and e.message == "Choose a later date than the one you have now."
     }
 
@@ -80,8 +79,9 @@ test "only the borrower can, to a later date that's within the owner's" {
 
     expect_refusal(ann, lend(ann, "Cot"), "You aren't borrowing it.")
     for until in [day(5, 1), day(6, 1)] {
-      keeps(bo, id, until)
-      expect keeps(bo, id, day(6, 2)) fails e and e.message == "You can't keep it past June 1."
+      keeps_longer(bo, id, until)
+      expect keeps_longer(bo, id, day(6, 2)) fails e
+        and e.message == "You can't keep it past June 1."
       expect card_for(bo, id).item.due == until
     }
   })
@@ -91,12 +91,12 @@ test "they can on the day that it's due, but not once it's late" {
   set_time_limit(3m)
   play(() => {
     (_, _, _, id) = class_with_loan()
-    keeps(after_days(31).1, id, day(4, 10))
+    keeps_longer(after_days(31).1, id, day(4, 10))
     (ann, bo) = after_days(10)
     expect_refusal(bo, id, "It's late, so only its owner can give you more time.")
-    ann.send(Server.owning.extend(seen_by(ann, id), day(4, 15)))
+    gives_more_time(ann, id, day(4, 15))
     expect told(bo).last() == "Ann says you can keep “Sling” until April 15."
-    keeps(bo, id, day(4, 20))
+    keeps_longer(bo, id, day(4, 20))
     expect told(ann).filter(text => text.contains("is keeping"))
       == ["Bo is keeping “Sling” until April 10.", "Bo is keeping “Sling” until April 20."]
   })
@@ -107,10 +107,10 @@ test "they can't while anyone is in line, though the owner can still give more t
     (ann, bo, cy, id) = class_with_loan()
     joins(cy, id)
     expect_refusal(bo, id, "Someone is waiting for it.")
-    ann.send(Server.owning.extend(seen_by(ann, id), day(4, 5)))
+    gives_more_time(ann, id, day(4, 5))
     expect card_for(bo, id).item.due == day(4, 5)
     quits(cy, id)
-    keeps(bo, id, day(5, 1))
+    keeps_longer(bo, id, day(5, 1))
     expect card_for(cy, id).item.due == day(5, 1)
   })
 }
@@ -118,20 +118,20 @@ test "they can't while anyone is in line, though the owner can still give more t
 test "they can't while it's wanted back, on offer, promised or on its way home" {
   play(() => {
     (ann, bo, cy, id) = class_with_loan()
-    ann.send(Server.owning.set_wanted_back(seen_by(ann, id), true))
+    wants_back(ann, id, true)
     expect_refusal(bo, id, "Its owner has asked for it back.")
     expect card_for(ann, id).item.is_wanted_back
-    ann.send(Server.owning.set_wanted_back(seen_by(ann, id), false))
+    wants_back(ann, id, false)
     relists(bo, id)
     expect_refusal(bo, id, "It's on offer. Take it off the board first.")
     asks(cy, id, day(4, 1))
     says_yes(bo, id)
     expect_refusal(bo, id, "You've promised it to someone.")
-    bo.send(Server.holding.call_off(seen_by(bo, id)))
-    bo.send(Server.holding.bring_home(seen_by(bo, id), ""))
+    calls_off(bo, id)
+    brings_home(bo, id)
     expect_refusal(bo, id, "You've said that you're bringing it home.")
-    bo.send(Server.holding.keep(seen_by(bo, id)))
-    keeps(bo, id, day(5, 1))
+    keeps(bo, id)
+    keeps_longer(bo, id, day(5, 1))
     expect card_for(ann, id).item.due == day(5, 1)
   })
 }
@@ -160,16 +160,17 @@ test "a removed owner's item can't be kept longer" {
 test "an onward loan can be kept only as long as the one it came from, which doesn't move" {
   play(() => {
     (ann, bo, cy, id) = class_with_loan()
-    keeps(bo, id, day(4, 20))
+    keeps_longer(bo, id, day(4, 20))
     relists(bo, id)
     hand(id, bo, cy, day(3, 15))
     givers_news = told(bo)
     expect_refusal(bo, id, "You aren't borrowing it.")
-    expect keeps(cy, id, day(4, 21)) fails e and e.message == "You can't keep it past April 20."
-    keeps(cy, id, day(4, 10))
+    expect keeps_longer(cy, id, day(4, 21)) fails e
+      and e.message == "You can't keep it past April 20."
+    keeps_longer(cy, id, day(4, 10))
     expect chain_dates(ann, id) == [day(4, 20), day(4, 10)] and told(bo) == givers_news
     expect told(ann).last() == "Cy is keeping “Sling” until April 10."
-    keeps(cy, id, day(4, 20))
+    keeps_longer(cy, id, day(4, 20))
     expect chain_dates(ann, id) == [day(4, 20), day(4, 20)]
   })
 }
@@ -257,9 +258,7 @@ test "the page says why not, if someone joins the line or it's wanted back" with
     tab = bo.open_tab("/items/{id}")
     tab.click("Keep it longer")
     tab.type("Until when?", "2027-05-01")
-    if is_recall {
-      ann.send(Server.owning.set_wanted_back(seen_by(ann, id), true))
-    }
+    if is_recall { wants_back(ann, id, true) }
 
     joins(cy, id)
     wait(5s)

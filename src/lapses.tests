@@ -1,13 +1,11 @@
 import server/backend
 import server/scenarios { kill, start, wait }
-import ./account { joined }
-import ./borrowing { asks, class_with_sling, hand, says_yes }
-import ./classes { classmate }
-import ./item { Terms }
 import ./main { play }
-import ./owning { lend, seen_by }
 import ./samples { day, sling_with_bo, yoga_class, yoga_state }
-import ./updates { told }
+import ./scenes {
+  asks, class_with_sling, classmate, founder, hand, lend, offers_until, says_yes, told, withdraws,
+}
+import ./updates
 
 with scenarios
 
@@ -37,8 +35,7 @@ test "a request lapses with its offer, if the owner has brought that forward" {
   play(() => {
     (ann, bo, _, id) = class_with_sling()
     asks(bo, id, day(6, 1))
-    sooner = Terms { back_by: day(3, 1), may_pass_on: true, care: "" }
-    ann.send(Server.owning.set_terms(seen_by(ann, id), sooner))
+    offers_until(ann, id, day(3, 1))
     wait(15h)
     expect told(bo)[1..] == [request_lapsed]
   })
@@ -51,7 +48,7 @@ test "a request that was moved, withdrawn or met doesn't lapse" {
     asks(bo, id, day(3, 1))
     match way {
       0 => asks(bo, id, day(4, 1))
-      1 => bo.send(Server.borrowing.withdraw(seen_by(bo, id)))
+      1 => withdraws(bo, id)
       else => hand(id, ann, bo, day(3, 1))
     }
 
@@ -62,8 +59,7 @@ test "a request that was moved, withdrawn or met doesn't lapse" {
 
 test "a request lapses at the class's own midnight" {
   play(() => {
-    ann = joined("Ann")
-    ann.send(Server.classes.start("Asia/Tokyo", "Buggy Fit"))
+    ann = founder("Ann", time_zone: "Asia/Tokyo")
     (bo, id) = (classmate(ann, "Bo"), lend(ann, "Sling"))
     asks(bo, id, day(3, 1))
     wait(5h)

@@ -1,11 +1,12 @@
 import test_tabs { css }
 import server/scenarios
-import ./borrowing { asks, class_with_sling, hand, says_yes }
-import ./classes { class_seen_by, founder }
-import ./holding { relists }
 import ./main { play }
-import ./owning { card_for, lend }
 import ./samples { day }
+import ./scenes {
+  asks, card_for, class_seen_by, class_with_sling, code_of, founder, hand, leaves, lend, relists,
+  says_yes,
+}
+import ./classes
 
 with scenarios
 
@@ -17,11 +18,11 @@ test "an owner and a holder can't leave mid-loan, but an earlier borrower can" {
     hand(id, bo, cy, day(5, 1))
     (reason, cy_id) =
       ("“Sling” has to be back with its owner first.", card_for(ann, id).item.holder.id)
-    expect ann.send(Server.leaving.leave(class_seen_by(ann))) fails e and e.message == reason
-    expect cy.send(Server.leaving.leave(class_seen_by(cy))) fails e and e.message == reason
+    expect leaves(ann) fails e and e.message == reason
+    expect leaves(cy) fails e and e.message == reason
     expect bo.send(Server.leaving.remove_parent(cy_id)) fails e and e.kind is :forbidden
 
-    bo.send(Server.leaving.leave(class_seen_by(bo)))
+    leaves(bo)
     expect card_for(bo, id) fails e and e.code == "no_class"
     expect card_for(ann, id).chain.map(it => it.parent.name) == ["Bo", "Cy"]
   })
@@ -30,7 +31,7 @@ test "an owner and a holder can't leave mid-loan, but an earlier borrower can" {
 test "a removed parent's items and requests go, and their code no longer works" with test_tabs {
   play(() => {
     (ann, bo, cy, id) = class_with_sling()
-    (_, code) = (lend(bo, "Bath"), bo.send(Server.classes.mine()).code)
+    (_, code) = (lend(bo, "Bath"), code_of(bo))
     asks(bo, id, day(5, 1))
     says_yes(ann, id)
     tab = ann.open_tab("/class")
@@ -47,11 +48,11 @@ test "a screen that's left over from one class can't leave another, or change it
     ann = founder("Ann")
     seen = class_seen_by(ann)
     stale = each(Server.leaving.leave(seen), Server.classes.renew_code(seen))
-    ann.send(Server.leaving.leave(class_seen_by(ann)))
+    leaves(ann)
     ann.send(Server.classes.start("UTC", "Buggy Fit"))
-    (id, code) = (lend(ann, "Sling"), ann.send(Server.classes.mine()).code)
+    (id, code) = (lend(ann, "Sling"), code_of(ann))
     expect ann.send(stale) fails e and e.code == "changed_elsewhere"
-    expect card_for(ann, id).id == id and ann.send(Server.classes.mine()).code == code
+    expect card_for(ann, id).id == id and code_of(ann) == code
   })
 }
 

@@ -3,19 +3,16 @@ import calls { Seen }
 import tasks
 import server/scenarios { TestClient, kill, start, wait }
 import ./account { signed_in }
-import ./borrowing { asks, class_with_sling, confirms, hand, holder_name, says_yes }
-import ./classes { class_seen_by, classmate }
-import ./holding { relists }
-import ./item { Terms }
 import ./main { play }
-import ./owning { card_for, lend, seen_by }
 import ./samples { day }
-import ./settling { removes }
-import ./updates { told }
-import ./waiting { Five, class_with_line, joins, names_in_line, place, quits }
 import ./board
 import ./cards
-import ./leaving
+import ./scenes {
+  Five, asks, calls_off, card_for, class_with_line, class_with_sling, classmate, confirms,
+  gives_more_time, hand, holder_name, joins, leaves, lend, names_in_line, offers_until, place,
+  quits, relists, removes, says_no, says_yes, seen_by, told, wants_back, welcomes, withdraws,
+}
+import ./borrowing
 
 with scenarios
 
@@ -34,18 +31,6 @@ fn expect_kept_from(parent: TestClient, id: Str) {
   expect asks(parent, id, day(5, 1)) fails e
     and e.message == "It's being kept for someone in its line."
   expect card_for(parent, id).line.is_kept and whose_turn(parent, id) is none
-}
-
-fn says_not_this_time(parent: TestClient, id: Str) {
-  parent.send(Server.borrowing.withdraw(seen_by(parent, id)))
-}
-
-fn offers_until(owner: TestClient, id: Str, back_by: Date) {
-  owner.send(Server.owning.set_terms(seen_by(owner, id), Terms {
-    back_by,
-    may_pass_on: true,
-    care: "",
-  }))
 }
 
 test "a parent who asks in their turn keeps it until they have the item" {
@@ -82,7 +67,7 @@ test "a parent who does nothing loses their place, and one who says not this tim
     expect whose_turn(bo, id) == "Cy" and told(di).is_empty()
     wait(1h)
     expect told(cy)[1..] == [lost_place] and told(di) == [your_turn("March 15")]
-    says_not_this_time(di, id)
+    withdraws(di, id)
     hand(id, bo, ed, day(5, 1))
     expect place(di, id) == (some(1), 1) and place(cy, id) == (none, 1)
     relists(ed, id)
@@ -97,11 +82,11 @@ test "a line outlasts a refusal and a recall, and new conditions don't restart a
     relists(bo, id)
     joins(ed, id)
     asks(cy, id, day(4, 20))
-    bo.send(Server.holding.decline(id, Seen.of(card_for(bo, id).item.asks[0])))
+    says_no(bo, id)
     expect whose_turn(bo, id) == "Di"
-    ann.send(Server.owning.set_wanted_back(seen_by(ann, id), true))
+    wants_back(ann, id, true)
     expect told(di) == [your_turn("March 12"), turn_over] and not card_for(ann, id).line.is_kept
-    ann.send(Server.owning.welcome_home(seen_by(ann, id)))
+    welcomes(ann, id)
     expect names_in_line(ann, id) == ["Cy", "Di", "Ed"]
     wait(24h * 10)
     offers_until(ann, id, day(6, 1))
@@ -121,7 +106,7 @@ test "a parent whose time runs out just as the offer does keeps their place" {
     wait(72h)
     expect told(cy) == [your_turn("May 1"), turn_over] and place(cy, id) == (some(1), 2)
     expect told(di).is_empty()
-    ann.send(Server.owning.extend(seen_by(ann, id), day(5, 20)))
+    gives_more_time(ann, id, day(5, 20))
     relists(bo, id)
     expect told(cy)[2..] == [your_turn("May 4")]
   })
@@ -151,7 +136,7 @@ test "if the offer also ends while the server is stopped, only a turn that ended
   (last_day, is_lost) = each((day(3, 2), false), (day(3, 3), false), (day(3, 4), true))
   play(() => {
     (Five { ann, cy, di, .. }, id) = class_with_line()
-    ann.send(Server.owning.welcome_home(seen_by(ann, id)))
+    welcomes(ann, id)
     offers_until(ann, id, last_day)
     kill()
     wait(24h * 9)
@@ -205,9 +190,9 @@ test "leaving the line ends a promise, and joining again earns no second turn" {
     expect told(bo).last() == "Cy no longer needs “Sling”." and whose_turn(bo, id) == "Di"
     joins(cy, id)
     joins(ed, id)
-    says_not_this_time(di, id)
+    withdraws(di, id)
     expect whose_turn(bo, id) == "Ed"
-    says_not_this_time(ed, id)
+    withdraws(ed, id)
     expect not card_for(bo, id).line.is_kept and names_in_line(bo, id) == ["Di", "Cy", "Ed"]
   })
 }
@@ -239,10 +224,6 @@ test "however a turn's end races with the next parent's request, nobody asks out
 
 const on_offer_again = "“Sling” is on offer again, and anyone can ask for it."
 
-fn calls_off(holder: TestClient, id: Str) {
-  holder.send(Server.holding.call_off(seen_by(holder, id)))
-}
-
 // Ann has promised her sling to Bo, and Cy has joined its line. Returns Di and its id too.
 fn class_with_promise(until: Date) -> (TestClient, TestClient, TestClient, TestClient, Text) {
   (ann, bo, cy, id) = class_with_sling()
@@ -262,9 +243,9 @@ test "a parent in line is told once when a promise falls through, and no turn st
     wait(38h)
     expect told(cy).is_empty()
     match ending {
-      :withdrawn => says_not_this_time(bo, id)
+      :withdrawn => withdraws(bo, id)
       :called_off => calls_off(ann, id)
-      :left => bo.send(Server.leaving.leave(class_seen_by(bo)))
+      :left => leaves(bo)
       :removed => removes(ann, "Bo")
       :lapsed => wait(1h)
     }
@@ -297,7 +278,7 @@ test "a promise that falls through in a turn opens the item to all only after th
     relists(bo, id)
     asks(cy, id, day(4, 1))
     says_yes(bo, id)
-    says_not_this_time(cy, id)
+    withdraws(cy, id)
     expect told(di) == [your_turn("March 3")] and told(cy).size == 2
     asks(di, id, day(4, 1))
     says_yes(bo, id)

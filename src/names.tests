@@ -3,24 +3,19 @@ import calls { Edit }
 import test_tabs { BrowserTab, css }
 import server/scenarios { TestClient }
 import ./account { joined, signed_in }
-import ./borrowing { asks, class_with_sling, hand, says_yes }
-import ./classes { classmate }
-import ./holding { relists }
 import ./main { play }
-import ./owning { lend, seen_by }
 import ./samples { day }
-import ./waiting { joins }
+import ./scenes {
+  asks, brings_home, class_with_sling, classmate, hand, joins, keeps, lend, offers_until, relists,
+  says_yes, welcomes,
+}
+import ./classes
 
 with scenarios
 with test_tabs
 
 fn renames(parent: TestClient, name: account.UserName) {
   _ = parent.send(Server.account.rename(Edit.of(parent.send(Server.account.my_name()), name)))
-}
-
-fn offers_again(owner: TestClient, id: Str) {
-  seen = seen_by(owner, id)
-  owner.send(Server.owning.set_terms(seen, seen.value.terms))
 }
 
 // ## The order of a chain
@@ -71,8 +66,8 @@ test "every chain is drawn in order, whichever two scripts are next to each othe
   play(() => {
     (parents, id) = class_with_chain()
     ann = parents[0]
-    ann.send(Server.owning.welcome_home(seen_by(ann, id)))
-    offers_again(ann, id)
+    welcomes(ann, id)
+    offers_until(ann, id, day(6, 1))
     pass_along(id, parents)
     renames(parents[3], "فاطمة")
     tab = ann.open_tab("/")
@@ -143,9 +138,9 @@ test "a long name fits the tile that's kept for it, and the button that gives an
 
 // Makes it a parent's turn for an item that's at home.
 fn keep_for(parent: TestClient, owner: TestClient, id: Str) {
-  owner.send(Server.holding.keep(seen_by(owner, id)))
+  keeps(owner, id)
   joins(parent, id)
-  offers_again(owner, id)
+  offers_until(owner, id, day(6, 1))
 }
 
 // A tile and an item's screen each have a layout for a phone, and one or two for a wider window.
@@ -235,8 +230,8 @@ fn busy_class(name: Str, title: Str) -> (List<TestClient>, List<Text>) {
   joins(cy, kept)
 
   pass_along(passed_on, parents)
-  ann.send(Server.owning.welcome_home(seen_by(ann, passed_on)))
-  offers_again(ann, passed_on)
+  welcomes(ann, passed_on)
+  offers_until(ann, passed_on, day(6, 1))
   hand(passed_on, ann, bo, day(6, 1))
   relists(bo, passed_on)
   hand(passed_on, bo, cy, day(5, 1))
@@ -250,6 +245,6 @@ fn busy_class(name: Str, title: Str) -> (List<TestClient>, List<Text>) {
   says_yes(ann, promised, "On Tuesday")
 
   hand(going_home, ann, bo, day(5, 1))
-  bo.send(Server.holding.bring_home(seen_by(bo, going_home), "On Tuesday"))
+  brings_home(bo, going_home, "On Tuesday")
   (parents, ids)
 }

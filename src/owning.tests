@@ -1,32 +1,14 @@
 import test_tabs { css }
 import server/scenarios { TestClient, wait }
-import ../share/kinds { Kind }
-import ./borrowing { asks, class_with_sling, confirms, hand, says_yes }
-import ./cards { Card }
-import ./classes { classmate, founder }
-import ./holding { relists }
 import ./main { play }
 import ./board
-import ./account
 import ./samples { day }
-
-with scenarios
-
-// Puts an item on the board until June 1, and returns its id.
-pub fn lend(
-  owner: TestClient,
-  name: Str,
-  may_pass_on: Bool = true,
-  kind: Kind = :carrying,
-) -> Text {
-  terms = Terms { back_by: day(6, 1), may_pass_on, care: "Wash cold" }
-  owner.send(Server.owning.add(Details { name, kind, about: "" }, terms))
+import ./scenes {
+  asks, card_for, class_with_sling, classmate, confirms, founder, gives_more_time, hand, lend,
+  relists, says_yes, seen_by, wants_back,
 }
 
-pub fn card_for(parent: TestClient, id: Str) -> Card { parent.send(Server.board.one(id)) }
-
-// The item as a parent's page would show it now.
-pub fn seen_by(parent: TestClient, id: Str) -> Seen<Summary> { Seen.of(card_for(parent, id).item) }
+with scenarios
 
 fn terms_until(back_by: Date) -> Terms { Terms { back_by, may_pass_on: false, care: "" } }
 
@@ -46,8 +28,7 @@ test "a return date is from today to three years away" {
 
 test "today is the day that it is where the class meets" {
   play(() => {
-    ann = account.joined("Ann")
-    ann.send(Server.classes.start("Pacific/Honolulu", "Beach Fit"))
+    ann = founder("Ann", time_zone: "Pacific/Honolulu")
     id = ann.send(Server.owning.add(bath, terms_until(day(2, 28))))
     expect card_for(ann, id).today == day(2, 28)
   })
@@ -93,15 +74,13 @@ test "only the owner gives more time, and every loan that would end sooner gets 
     hand(id, ann, bo, day(5, 1))
     relists(bo, id)
     hand(id, bo, cy, day(4, 1))
-    expect cy.send(Server.owning.extend(seen_by(cy, id), day(4, 9))) fails e
-      and e.kind is :forbidden
-    expect ann.send(Server.owning.extend(seen_by(ann, id), day(4, 1))) fails e
-      and e.field == "back_by"
+    expect gives_more_time(cy, id, day(4, 9)) fails e and e.kind is :forbidden
+    expect gives_more_time(ann, id, day(4, 1)) fails e and e.field == "back_by"
 
-    ann.send(Server.owning.extend(seen_by(ann, id), day(4, 9)))
+    gives_more_time(ann, id, day(4, 9))
     expect card_for(ann, id).chain.map(it => it.until) == [day(5, 1), day(4, 9)]
     expect card_for(ann, id).item.terms.back_by == day(6, 1)
-    ann.send(Server.owning.extend(seen_by(ann, id), day(7, 1)))
+    gives_more_time(ann, id, day(7, 1))
     expect card_for(ann, id).chain.map(it => it.until) == [day(7, 1), day(7, 1)]
     expect card_for(ann, id).item.terms.back_by == day(7, 1)
   })
@@ -114,14 +93,13 @@ test "asking for an item back stops it being passed on, but doesn't shorten the 
     relists(bo, id)
     asks(cy, id, day(5, 1))
     says_yes(bo, id)
-    ann.send(Server.owning.set_wanted_back(seen_by(ann, id), true))
+    wants_back(ann, id, true)
     expect confirms(cy, id) fails e and e.kind is :forbidden
     expect relists(bo, id) fails e and e.message == "Its owner has asked for it back."
-    expect bo.send(Server.owning.set_wanted_back(seen_by(bo, id), false)) fails e
-      and e.kind is :forbidden
+    expect wants_back(bo, id, false) fails e and e.kind is :forbidden
     expect card_for(bo, id).item.due == day(5, 1)
 
-    ann.send(Server.owning.set_wanted_back(seen_by(ann, id), false))
+    wants_back(ann, id, false)
     relists(bo, id)
   })
 }

@@ -1,13 +1,15 @@
 import calls { Seen }
 import server/backend
 import server/scenarios { TestClient, kill, start, wait }
-import ./borrowing { asks, class_with_sling, confirms, hand, says_yes }
 import ./class { Class }
-import ./holding { relists }
 import ./main { play }
-import ./owning { seen_by }
 import ./samples { day, later, request_by, shown, sling_with_bo, yoga_class, yoga_state }
-import ./updates { told }
+import ./scenes {
+  asks, calls_off, class_with_sling, confirms, gives_more_time, hand, relists, says_yes, seen_by,
+  told, withdraws,
+}
+import ./owning
+import ./borrowing
 
 with scenarios
 
@@ -50,7 +52,7 @@ test "a late item is reported once, when the server was stopped through the earl
     expect reminded(bo) == ["“Sling” was due back with Ann on March 10."]
     expect reminded(ann) == ["“Sling” was due back on March 10, and is still with Bo."]
 
-    ann.send(Server.owning.extend(seen_by(ann, id), day(3, 20)))
+    gives_more_time(ann, id, day(3, 20))
     wait_until(day(3, 17), 8h)
     expect reminded(bo).size == 1
     wait_until(day(3, 17), 10h)
@@ -175,11 +177,11 @@ test "a promised parent is reminded once, on the second morning after the yes" {
     asks(bo, id, day(5, 1))
     says_yes(ann, id)
     wait(47h)
-    cy.send(Server.borrowing.withdraw(seen_by(cy, id)))
+    withdraws(cy, id)
     expect nudges(bo) == 0
     wait(1h)
     expect nudges(bo) == 1
-    ann.send(Server.holding.call_off(seen_by(ann, id)))
+    calls_off(ann, id)
     asks(cy, id, day(5, 1))
     says_yes(ann, id)
     wait(130h)
@@ -194,7 +196,7 @@ test "nobody is reminded of a promise that was met, was called off or has lapsed
     asks(bo, id, day(3, 3))
     says_yes(ann, id)
     if way == 0 { confirms(bo, id) }
-    if way == 1 { ann.send(Server.holding.call_off(seen_by(ann, id))) }
+    if way == 1 { calls_off(ann, id) }
     if way == 2 { kill() }
     wait(72h)
     if way == 2 { start([]) }

@@ -3,31 +3,19 @@ import tasks
 import test_tabs { css }
 import server/scenarios { TestClient, becomes_true, kill, start, wait }
 import ./account { signed_in }
-import ./borrowing { asks, confirms, expect_next_step, hand, holder_name, says_yes }
-import ./classes { class_seen_by, classmate, code_of, founder }
-import ./holding { relists }
 import ./leaving
 import ./main { play }
-import ./owning { card_for, lend, seen_by }
 import ./samples { day }
-import ./updates { told }
 import ./board
+import ./scenes {
+  Five, asks, brings_home, card_for, class_of_five, code_of, confirms, expect_next_step,
+  gives_more_time, hand, holder_name, leaves, lend, offers_until, relists, removes, says_yes,
+  seen_by, told, welcomes,
+}
+import ./classes
+import ./borrowing
 
 with scenarios
-
-// Returns Ann, who is the organiser, and then Bo, Cy, Xan and Yul.
-fn class_of_five() -> (TestClient, TestClient, TestClient, TestClient, TestClient) {
-  ann = founder("Ann")
-  (bo, cy) = (classmate(ann, "Bo"), classmate(ann, "Cy"))
-  (xan, yul) = (classmate(ann, "Xan"), classmate(ann, "Yul"))
-  (ann, bo, cy, xan, yul)
-}
-
-pub fn removes(organiser: TestClient, name: Str) {
-  parents = organiser.send(Server.classes.mine()).parents
-  parent = parents.first_where(it => it.name == name) else panic("they're in the class")
-  organiser.send(Server.leaving.remove_parent(parent.id))
-}
 
 fn parent_names(parent: TestClient) -> List<Text> {
   parent.send(Server.classes.mine()).parents.map(it => it.name)
@@ -51,24 +39,19 @@ fn is_hidden_from(parent: TestClient, id: Str) -> Bool {
 
 fn has_no_class(parent: TestClient) -> Bool { parent.send(Server.classes.my_class_name()) is none }
 
-fn welcomes(owner: TestClient, id: Str) {
-  owner.send(Server.owning.welcome_home(seen_by(owner, id)))
-}
-
-fn leaves(parent: TestClient) { parent.send(Server.leaving.leave(class_seen_by(parent))) }
 fn starts_a_class(parent: TestClient) { parent.send(Server.classes.start("UTC", "Yoga")) }
 
 test "two strangers who lend each other something can both be removed" {
   play(() => {
-    (ann, bo, _, xan, yul) = class_of_five()
-    (sling, junk) = (lend(ann, "Sling"), lend(xan, "Junk"))
-    hand(junk, xan, yul, day(5, 1))
-    removes(ann, "Xan")
-    removes(ann, "Yul")
+    Five { ann, bo, di, ed, .. } = class_of_five()
+    (sling, junk) = (lend(ann, "Sling"), lend(di, "Junk"))
+    hand(junk, di, ed, day(5, 1))
+    removes(ann, "Di")
+    removes(ann, "Ed")
     expect parent_names(ann) == ["Ann", "Bo", "Cy"]
     expect on_board(ann) == ["Sling"] and on_board(bo) == ["Sling"] and is_hidden_from(ann, junk)
-    for stranger in [copy xan, copy yul] {
-      expect holder_name(stranger, junk) == "Yul" and gear_of(stranger) == ["Junk"]
+    for stranger in [copy di, copy ed] {
+      expect holder_name(stranger, junk) == "Ed" and gear_of(stranger) == ["Junk"]
       expect stranger.send(Server.classes.my_class_name()) == "Buggy Fit"
       expect code_of(stranger) fails e and e.code == "settling_up"
       expect on_board(stranger) fails e and e.code == "settling_up"
@@ -76,37 +59,37 @@ test "two strangers who lend each other something can both be removed" {
       expect is_hidden_from(stranger, sling)
     }
 
-    // Xan was removed first, so isn't told about Yul.
+    // Di was removed first, so isn't told about Ed.
     removed = "You've been removed from Buggy Fit. “Junk” has still to go home."
-    expect told(xan)[2..] == [removed]
-    expect told(yul)[1..] == ["Xan is no longer in the class, so “Junk” can only go home.", removed]
+    expect told(di)[2..] == [removed]
+    expect told(ed)[1..] == ["Di is no longer in the class, so “Junk” can only go home.", removed]
 
     // The refusal doesn't say whether a code is right.
     refusal = "You have still to settle up with Buggy Fit."
     for code in [code_of(ann), "WRONG"] {
-      expect yul.send(Server.classes.join(code)) fails e and e.message == refusal
+      expect ed.send(Server.classes.join(code)) fails e and e.message == refusal
     }
 
-    expect starts_a_class(yul) fails e and e.message == refusal
-    welcomes(xan, junk)
+    expect starts_a_class(ed) fails e and e.message == refusal
+    welcomes(di, junk)
     expect is_hidden_from(ann, junk) and on_board(ann) == ["Sling"]
-    starts_a_class(xan)
-    starts_a_class(yul)
+    starts_a_class(di)
+    starts_a_class(ed)
   })
 }
 
 test "a removed holder's offer ends, and they're reminded to bring the item home" {
   set_time_limit(3m)
   play(() => {
-    (ann, bo, cy, xan, _) = class_of_five()
+    Five { ann, bo, cy, di, .. } = class_of_five()
     sling = lend(ann, "Sling")
     hand(sling, ann, bo, day(5, 1))
     relists(bo, sling)
-    asks(xan, sling, day(4, 1))
+    asks(di, sling, day(4, 1))
     asks(cy, sling, day(4, 1))
     says_yes(bo, sling)
     removes(ann, "Bo")
-    for asker in [copy cy, copy xan] {
+    for asker in [copy cy, copy di] {
       expect told(asker).last() == "“Sling” isn't coming to you this time."
     }
 
@@ -122,57 +105,56 @@ test "a removed holder's offer ends, and they're reminded to bring the item home
       == "You've been removed from Buggy Fit. “Sling” has still to go home."
     wait(2h)
     expect told(bo_again).last() == "“Sling” is due back with Ann by May 1."
-    bo_again.send(Server.holding.bring_home(seen_by(bo_again, sling), "On Tuesday"))
+    brings_home(bo_again, sling, "On Tuesday")
     expect told(ann_again).last() == "Bo is bringing “Sling” back."
     welcomes(ann_again, sling)
     expect has_no_class(bo_again) and card_for(bo_again, sling) fails e and e.code == "no_class"
-    terms = card_for(ann_again, sling).item.terms
-    ann_again.send(Server.owning.set_terms(seen_by(ann_again, sling), terms))
+    offers_until(ann_again, sling, day(6, 1))
     expect card_for(ann_again, sling).item.stage is :on_offer
   })
 }
 
 test "a removed owner's item is between them and its holder, and goes once it's home" {
   play(() => {
-    (ann, bo, cy, xan, _) = class_of_five()
-    (bath, cot) = (lend(xan, "Bath"), lend(xan, "Cot"))
-    hand(cot, xan, bo, day(4, 1))
+    Five { ann, bo, cy, di, .. } = class_of_five()
+    (bath, cot) = (lend(di, "Bath"), lend(di, "Cot"))
+    hand(cot, di, bo, day(4, 1))
     relists(bo, cot)
     hand(cot, bo, cy, day(4, 1))
-    removes(ann, "Xan")
-    expect is_hidden_from(ann, bath) and is_hidden_from(xan, bath) and gear_of(xan) == ["Cot"]
-    expect told(cy).last() == "Xan is no longer in the class, so “Cot” can only go home."
+    removes(ann, "Di")
+    expect is_hidden_from(ann, bath) and is_hidden_from(di, bath) and gear_of(di) == ["Cot"]
+    expect told(cy).last() == "Di is no longer in the class, so “Cot” can only go home."
     expect on_board(cy) == ["Cot"]
     expect relists(cy, cot) fails e and e.message == "It can only go home now."
     for other in [copy ann, copy bo] {
       expect is_hidden_from(other, cot) and on_board(other).is_empty()
     }
 
-    xan.send(Server.owning.extend(seen_by(xan, cot), day(4, 15)))
-    expect told(cy).last() == "Xan says you can keep “Cot” until April 15."
+    gives_more_time(di, cot, day(4, 15))
+    expect told(cy).last() == "Di says you can keep “Cot” until April 15."
     expect leaves(cy) fails e and e.message == "“Cot” has to be back with its owner first."
-    welcomes(xan, cot)
-    expect is_hidden_from(cy, cot) and is_hidden_from(ann, cot) and has_no_class(xan)
+    welcomes(di, cot)
+    expect is_hidden_from(cy, cot) and is_hidden_from(ann, cot) and has_no_class(di)
     leaves(cy)
   })
 }
 
 test "a removed owner and a removed holder both hear that their item is late" {
   play(() => {
-    (ann, _, _, xan, yul) = class_of_five()
-    hand(lend(xan, "Junk"), xan, yul, day(3, 2))
-    removes(ann, "Yul")
-    removes(ann, "Xan")
+    Five { ann, di, ed, .. } = class_of_five()
+    hand(lend(di, "Junk"), di, ed, day(3, 2))
+    removes(ann, "Ed")
+    removes(ann, "Di")
     wait(50h)
-    expect told(yul).last() == "“Junk” was due back with Xan on March 2."
-    expect told(xan).last() == "“Junk” was due back on March 2, and is still with Yul."
+    expect told(ed).last() == "“Junk” was due back with Di on March 2."
+    expect told(di).last() == "“Junk” was due back on March 2, and is still with Ed."
     expect told(ann).is_empty()
   })
 }
 
 test "a removed parent is settling up until their last item is home, across a restart" {
   play(() => {
-    (ann, bo, cy, _, _) = class_of_five()
+    Five { ann, bo, cy, .. } = class_of_five()
     (sling, bath) = (lend(ann, "Sling"), lend(cy, "Bath"))
     hand(sling, ann, bo, day(5, 1))
     hand(bath, cy, bo, day(5, 1))
@@ -191,7 +173,7 @@ test "a removed parent is settling up until their last item is home, across a re
 
 test "a removed parent who passed an item on has nothing to settle, and stays in its chain" {
   play(() => {
-    (ann, bo, cy, _, _) = class_of_five()
+    Five { ann, bo, cy, .. } = class_of_five()
     sling = lend(ann, "Sling")
     hand(sling, ann, bo, day(5, 1))
     relists(bo, sling)
@@ -204,16 +186,16 @@ test "a removed parent who passed an item on has nothing to settle, and stays in
 
 test "removed parents never take over, and can settle up after everyone else has left" {
   play(() => {
-    (ann, bo, cy, xan, yul) = class_of_five()
+    Five { ann, bo, cy, di, ed } = class_of_five()
     bath = lend(bo, "Bath")
     hand(bath, bo, cy, day(5, 1))
     removes(ann, "Bo")
     removes(ann, "Cy")
     leaves(ann)
-    expect xan.send(Server.classes.mine()).am_organiser
-    code = code_of(xan)
-    leaves(xan)
-    leaves(yul)
+    expect di.send(Server.classes.mine()).am_organiser
+    code = code_of(di)
+    leaves(di)
+    leaves(ed)
     expect ann.send(Server.classes.join(code)) fails e and e.field == "code"
     expect code_of(bo) fails e and e.code == "settling_up"
     welcomes(bo, bath)
@@ -225,40 +207,40 @@ test "removed parents never take over, and can settle up after everyone else has
 test "a parent with items out both ways has settled up only when all are home, in any order" {
   (first, second, third) = each((0, 1, 2), (1, 2, 0), (2, 0, 1), (2, 1, 0))
   play(() => {
-    (ann, _, cy, xan, yul) = class_of_five()
-    owners = [copy xan, copy yul, copy xan]
-    ids = [lend(xan, "Junk"), lend(yul, "Tat"), lend(xan, "Cot")]
-    hand(ids[0], xan, yul, day(5, 1))
-    hand(ids[1], yul, xan, day(5, 1))
-    hand(ids[2], xan, cy, day(5, 1))
-    removes(ann, "Yul")
-    removes(ann, "Xan")
+    Five { ann, cy, di, ed, .. } = class_of_five()
+    owners = [copy di, copy ed, copy di]
+    ids = [lend(di, "Junk"), lend(ed, "Tat"), lend(di, "Cot")]
+    hand(ids[0], di, ed, day(5, 1))
+    hand(ids[1], ed, di, day(5, 1))
+    hand(ids[2], di, cy, day(5, 1))
+    removes(ann, "Ed")
+    removes(ann, "Di")
     welcomes(owners[first], ids[first])
-    expect not has_no_class(xan) and not has_no_class(yul)
+    expect not has_no_class(di) and not has_no_class(ed)
     welcomes(owners[second], ids[second])
-    expect not has_no_class(xan) and has_no_class(yul) == (third == 2)
+    expect not has_no_class(di) and has_no_class(ed) == (third == 2)
     welcomes(owners[third], ids[third])
-    expect has_no_class(xan) and has_no_class(yul)
+    expect has_no_class(di) and has_no_class(ed)
   })
 }
 
 test "a parent who confirms a handover just as they're removed is removed all the same" {
   play(() => {
-    (ann, bo, _, xan, _) = class_of_five()
+    Five { ann, bo, di, .. } = class_of_five()
     bath = lend(bo, "Bath")
-    asks(xan, bath, day(5, 1))
+    asks(di, bath, day(5, 1))
     removing = Server.leaving.remove_parent(card_for(bo, bath).item.asks[0].parent.id)
     says_yes(bo, bath)
-    confirming = Server.borrowing.receive(seen_by(xan, bath))
+    confirming = Server.borrowing.receive(seen_by(di, bath))
     simulate(only: [], () => {
       replies = tasks.map_index(2, i => if i == 0 {
         ann.post_call(removing)
       } else {
-        xan.post_call(confirming)
+        di.post_call(confirming)
       })
 
-      expect replies[0].status() == 200 and not parent_names(ann).has("Xan")
-      expect (replies[1].status(), holder_name(bo, bath), has_no_class(xan)) is (200, "Xan", false)
+      expect replies[0].status() == 200 and not parent_names(ann).has("Di")
+      expect (replies[1].status(), holder_name(bo, bath), has_no_class(di)) is (200, "Di", false)
         | (403, "Bo", true)
     })
   })
@@ -266,13 +248,13 @@ test "a parent who confirms a handover just as they're removed is removed all th
 
 test "a removed holder whose last two items come home at once is left with no class" {
   play(() => {
-    (ann, bo, cy, xan, _) = class_of_five()
+    Five { ann, bo, cy, di, .. } = class_of_five()
     (owners, ids) = ([copy bo, copy cy], [lend(bo, "Bath"), lend(cy, "Cot")])
-    for i, id in ids { hand(id, owners[i], xan, day(5, 1)) }
-    removes(ann, "Xan")
+    for i, id in ids { hand(id, owners[i], di, day(5, 1)) }
+    removes(ann, "Di")
     simulate(only: [], () => {
       _ = tasks.map_index(2, i => welcomes(owners[i], ids[i]))
-      expect has_no_class(xan)
+      expect has_no_class(di)
     })
   })
 }
@@ -281,14 +263,14 @@ test "a removed holder whose last two items come home at once is left with no cl
 
 test "a removed holder's page turns to what has still to go home" with test_tabs {
   play(() => {
-    (ann, bo, _, _, _) = class_of_five()
+    Five { ann, bo, .. } = class_of_five()
     (sling, _) = (lend(ann, "Sling"), lend(ann, "Cot"))
     hand(sling, ann, bo, day(5, 1))
     (tab, organiser) = (bo.open_tab("/class"), ann.open_tab("/class"))
     organiser.click("Remove Bo")
     expect organiser.screen().contains("Anything out on loan has still to go home.")
     organiser.click("Remove them")
-    expect organiser.texts(css(".classmate")) == ["Ann (you)", "Cy", "Xan", "Yul"]
+    expect organiser.texts(css(".classmate")) == ["Ann (you)", "Cy", "Di", "Ed"]
 
     expect becomes_true(10s, () => tab.is_visible("Still to go home"))
     for address in ["/class", "/", "/lend", "/join"] {
@@ -317,10 +299,10 @@ test "a removed holder's page turns to what has still to go home" with test_tabs
 
 test "a removed owner is warned that each item goes as they confirm it" with test_tabs {
   play(() => {
-    (ann, bo, _, xan, _) = class_of_five()
-    for name in ["Bath", "Cot"] { hand(lend(xan, name), xan, bo, day(5, 1)) }
-    removes(ann, "Xan")
-    tab = xan.open_tab("/")
+    Five { ann, bo, di, .. } = class_of_five()
+    for name in ["Bath", "Cot"] { hand(lend(di, name), di, bo, day(5, 1)) }
+    removes(ann, "Di")
+    tab = di.open_tab("/")
     expect tab.texts(css(".gear a")) == ["Cot", "Bath"]
     for name in ["Cot", "Bath"] {
       tab.click(name)

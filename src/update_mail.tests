@@ -1,10 +1,10 @@
 import server/scenarios { Checkpoint, TestClient, checkpoint, wait }
-import ./borrowing { asks, class_with_sling, hand }
-import ./holding { relists }
-import ./item { Terms }
 import ./main { play }
-import ./owning { lend, seen_by }
 import ./samples { day }
+import ./scenes {
+  asks, brings_home, class_with_sling, gives_more_time, hand, keeps, lend, offers_until, relists,
+  wants_back, withdraws,
+}
 
 with scenarios
 
@@ -58,19 +58,16 @@ fn pester(bo: TestClient, way: Pestering, turn: Int, things: Things) {
   (is_even, back_by) = (turn % 2 == 0, day(6, 2).plus_days(turn) else panic("it's this year"))
   match way {
     :withdrawing if is_even => asks(bo, cot, day(6, 1))
-    :withdrawing => bo.send(Server.borrowing.withdraw(seen_by(bo, cot)))
+    :withdrawing => withdraws(bo, cot)
     :offering_on => {
       relists(bo, sling)
-      bo.send(Server.holding.keep(seen_by(bo, sling)))
+      keeps(bo, sling)
     }
-    :bringing_home if is_even => bo.send(Server.holding.bring_home(seen_by(bo, sling), ""))
-    :bringing_home => bo.send(Server.holding.keep(seen_by(bo, sling)))
-    :changing_terms => {
-      terms = Terms { back_by, may_pass_on: true, care: "" }
-      bo.send(Server.owning.set_terms(seen_by(bo, bath), terms))
-    }
-    :recalling => bo.send(Server.owning.set_wanted_back(seen_by(bo, mat), is_even))
-    :extending => bo.send(Server.owning.extend(seen_by(bo, mat), back_by))
+    :bringing_home if is_even => brings_home(bo, sling)
+    :bringing_home => keeps(bo, sling)
+    :changing_terms => { offers_until(bo, bath, back_by) }
+    :recalling => wants_back(bo, mat, is_even)
+    :extending => gives_more_time(bo, mat, back_by)
   }
 }
 

@@ -1,20 +1,16 @@
 import test_tabs { css }
 import server/scenarios { TestClient, checkpoint, last_as_reply, wait }
-import ./borrowing { asks, class_with_sling, confirms, hand, says_yes }
-import ./classes { classmate }
-import ./holding { relists }
 import ./item { Stage, Terms }
 import ./main { play }
-import ./owning { card_for, lend, seen_by }
 import ./leaving
 import ./samples { day }
+import ./scenes {
+  asks, brings_home, card_for, class_with_sling, classmate, confirms, gives_more_time, hand, lend,
+  relists, says_yes, seen_by, told, wants_back, welcomes, withdraws,
+}
+import ./owning
 
 with scenarios
-
-// What a parent has been told, oldest first.
-pub fn told(parent: TestClient) -> List<Text> {
-  parent.send(Server.updates.list()).reversed().map(update => update.text)
-}
 
 test "everyone hears what concerns them as an item goes round" {
   play(() => {
@@ -23,10 +19,10 @@ test "everyone hears what concerns them as an item goes round" {
     hand(id, ann, bo, day(5, 1))
     relists(bo, id)
     hand(id, bo, cy, day(4, 1))
-    ann.send(Server.owning.extend(seen_by(ann, id), day(4, 8)))
-    ann.send(Server.owning.set_wanted_back(seen_by(ann, id), true))
-    cy.send(Server.holding.bring_home(seen_by(cy, id), ""))
-    ann.send(Server.owning.welcome_home(seen_by(ann, id)))
+    gives_more_time(ann, id, day(4, 8))
+    wants_back(ann, id, true)
+    brings_home(cy, id)
+    welcomes(ann, id)
 
     expect told(ann) == [
       "Cy would like to borrow “Sling” until June 1.",
@@ -56,7 +52,7 @@ test "an update gives the year of a date that isn't this year's" {
     (ann, bo, _, id) = class_with_sling()
     hand(id, ann, bo, day(5, 1))
     next_april = day(4, 8).plus_months(12) else panic("there's such a day")
-    ann.send(Server.owning.extend(seen_by(ann, id), next_april))
+    gives_more_time(ann, id, next_april)
     expect told(bo).last() == "Ann says you can keep “Sling” until April 8, 2028."
   })
 }
@@ -84,10 +80,6 @@ test "a holder hears if the parent that they've promised is removed from the cla
     expect told(bo)[1..] == ["Cy is no longer in the class, so won't be borrowing “Bath”."]
     expect told(cy)[1..] == ["“Bath” isn't coming to you this time."]
   })
-}
-
-fn wants_back(owner: TestClient, id: Str, is_wanted: Bool) {
-  owner.send(Server.owning.set_wanted_back(seen_by(owner, id), is_wanted))
 }
 
 test "a holder hears whose promise ended when the owner asked for the item back" {
@@ -120,7 +112,7 @@ test "a holder who has promised it to nobody hears that it's off the board only 
     (ann, bo, _, id) = class_with_sling()
     hand(id, ann, bo, day(4, 1))
     if stage is :on_offer { relists(bo, id) }
-    if stage is :going_home { bo.send(Server.holding.bring_home(seen_by(bo, id), "")) }
+    if stage is :going_home { brings_home(bo, id) }
     wants_back(ann, id, true)
     expect told(bo)[1..] == [
       if stage is :on_offer {
@@ -155,7 +147,7 @@ test "updates are counted until they've been seen" with test_tabs {
   play(() => {
     (ann, bo, _, id) = class_with_sling()
     asks(bo, id, day(5, 1))
-    bo.send(Server.borrowing.withdraw(seen_by(bo, id)))
+    withdraws(bo, id)
     (tab, count) = (ann.open_tab("/"), css("[href='/updates'] .count"))
     expect tab.texts(count) == ["2"]
     tab.click("Updates")

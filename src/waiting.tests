@@ -1,46 +1,18 @@
 import tasks
 import test_tabs { css }
 import server/scenarios { TestClient, wait }
-import ./borrowing { asks, class_with_sling, expect_next_step, hand, says_yes }
-import ./classes { class_seen_by, classmate, founder }
 import ./main { play }
-import ./owning { card_for, lend, seen_by }
 import ./samples { day }
-import ./settling { removes }
-import ./updates { told }
 import ./board
 import ./leaving
-import ./holding { relists }
+import ./scenes {
+  Five, asks, card_for, class_seen_by, class_with_line, class_with_sling, expect_next_step, hand,
+  joins, keeps, leaves, lend, names_in_line, place, quits, relists, removes, says_yes, seen_by,
+  told, welcomes, withdraws,
+}
+import ./owning
 
 with scenarios
-
-pub data Five { ann: TestClient, bo: TestClient, cy: TestClient, di: TestClient, ed: TestClient }
-
-// Bo has Ann's sling until May 1, and Cy and then Di have joined its line. Returns its id too.
-pub fn class_with_line() -> (Five, Text) {
-  ann = founder("Ann")
-  (bo, cy) = (classmate(ann, "Bo"), classmate(ann, "Cy"))
-  (di, ed) = (classmate(ann, "Di"), classmate(ann, "Ed"))
-  id = lend(ann, "Sling")
-  hand(id, ann, bo, day(5, 1))
-  joins(cy, id)
-  joins(di, id)
-  (Five { ann, bo, cy, di, ed }, id)
-}
-
-pub fn joins(parent: TestClient, id: Str) { parent.send(Server.waiting.join(seen_by(parent, id))) }
-
-pub fn quits(parent: TestClient, id: Str) { parent.send(Server.waiting.leave(seen_by(parent, id))) }
-
-pub fn names_in_line(parent: TestClient, id: Str) -> List<Text> {
-  card_for(parent, id).line.parents.map(it => it.name)
-}
-
-// A parent's place, and how many are waiting.
-pub fn place(parent: TestClient, id: Str) -> (Int?, Int) {
-  line = card_for(parent, id).line
-  (line.my_place, line.size)
-}
 
 test "the owner and the holder see who is waiting, and the others only how many" {
   play(() => {
@@ -76,8 +48,8 @@ test "a line outlasts a homecoming and a leaver, and closes when its item goes" 
   owner_leaves = each(true, false)
   play(() => {
     (Five { ann, cy, di, .. }, id) = class_with_line()
-    ann.send(Server.owning.welcome_home(seen_by(ann, id)))
-    cy.send(Server.leaving.leave(class_seen_by(cy)))
+    welcomes(ann, id)
+    leaves(cy)
     expect names_in_line(ann, id) == ["Di"]
     ann.send(
       if owner_leaves {
@@ -129,7 +101,7 @@ test "a parent can have 20 open requests, counting promises, and 20 places in li
       offered.push(lend(ann, "Vest {number}"))
       asks(ed, offered[number - 1], day(3, number))
       kept.push(lend(ann, "Hat {number}"))
-      ann.send(Server.holding.keep(seen_by(ann, kept[number - 1])))
+      keeps(ann, kept[number - 1])
       joins(ed, kept[number - 1])
     }
 
@@ -138,7 +110,7 @@ test "a parent can have 20 open requests, counting promises, and 20 places in li
     expect asks(ed, cot, day(4, 1)) fails e and e.message.contains("up to 20 open requests")
     expect joins(ed, sling) fails e and e.message.contains("up to 20 lines")
     asks(ed, offered[1], day(4, 1))
-    ed.send(Server.borrowing.withdraw(seen_by(ed, offered[2])))
+    withdraws(ed, offered[2])
     asks(ed, cot, day(4, 1))
     expect asks(ed, pram, day(4, 1)) fails e and e.kind is :invalid
     wait(15h)  // His first request lapses.
