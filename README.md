@@ -83,7 +83,7 @@ New code that went round these functions wouldn't be covered.
 - On each write: a parent joins a line only at the back and by their own action, nobody is overtaken, nobody's turn is cut short, turns go in the order that parents joined, one each, and an offer that has opened to all stays so.
 
 ## What's only tested
-- That a fair request succeeds and does what was asked, and that each parent is shown all that they should be. src/routes.tests tries every move by every parent against a plain model, as days pass.
+- That a fair request succeeds and does what was asked, and that each parent is shown all that they should be. src/walks.tests tries every move by every parent against a plain model, as days pass.
 - That the lists, the updates and the replies to writes keep the same secrets as an item's screen, that a removed parent learns nothing else of the class, and that only staff see email addresses. src/access.tests prints the few calls that it couldn't compare, and doesn't compare mail.
 - That a decision from an out-of-date screen is refused, unless things have changed back to just what it showed, and so is a return date that's past or too far off.
 - That a borrower is shown, and can have, the latest date that those rules allow, and the reason that a refusal gives.

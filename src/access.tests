@@ -3,21 +3,21 @@ import server/access_test { Customer }
 import server/scenarios { TestClient, anonymous }
 import server/two_worlds
 import ./account { joined, signed_in }
+import ./board
+import ./borrowing
 import ./cards { Ask }
+import ./classes
+import ./holding
+import ./leaving
 import ./main { play }
+import ./owning
 import ./people { invited }
 import ./samples { day }
-import ./board
-import ./leaving
 import ./scenes {
   Five, asks, brings_home, calls_off, card_for, class_seen_by, class_with_line, class_with_sling,
   classmate, code_of, founder, gives_more_time, hand, joins, keeps_longer, leaves, lend, quits,
   relists, removes, says_no, says_yes, seen_by, wants_back, welcomes,
 }
-import ./classes
-import ./borrowing
-import ./holding
-import ./owning
 import ./waiting
 
 // This fails if a user can see or change what's another's, or use what's only for staff. It finds

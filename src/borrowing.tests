@@ -4,12 +4,12 @@ import server/scenarios { TestClient, becomes_true, kill, start, wait }
 import ./holding
 import ./item { Terms }
 import ./main { play }
+import ./owning
 import ./samples { day }
 import ./scenes {
   asks, card_for, class_with_sling, confirms, expect_next_step, holder_name, says_yes, seen_by,
   withdraws,
 }
-import ./owning
 
 with scenarios
 

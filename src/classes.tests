@@ -2,8 +2,8 @@ import test_tabs { css, open_tab }
 import server/saved_state
 import server/scenarios { TestClient }
 import ./account { join_by_form, joined }
-import ./main { play }
 import ./leaving
+import ./main { play }
 import ./samples { yoga_class }
 import ./scenes { class_seen_by, classmate, code_of, founder }
 

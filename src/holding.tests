@@ -1,13 +1,13 @@
 import test_tabs { css }
 import server/scenarios { TestClient, wait }
-import ./main { play }
 import ./board
+import ./main { play }
+import ./owning
 import ./samples { day }
 import ./scenes {
   asks, brings_home, card_for, class_with_sling, classmate, confirms, expect_next_step, hand,
   holder_name, keeps, relists, says_yes, seen_by, welcomes,
 }
-import ./owning
 
 with scenarios
 

@@ -4,15 +4,15 @@ import test_tabs { css }
 import time { Date }
 import server/scenarios { TestClient, wait }
 import ./account { signed_in }
-import ./main { play }
-import ./samples { day }
 import ./board
+import ./holding
+import ./main { play }
+import ./owning
+import ./samples { day }
 import ./scenes {
   asks, brings_home, calls_off, card_for, class_with_sling, expect_next_step, gives_more_time, hand,
   joins, keeps, keeps_longer, lend, quits, relists, removes, says_yes, seen_by, told, wants_back,
 }
-import ./holding
-import ./owning
 import ./waiting
 
 with scenarios

@@ -1,12 +1,12 @@
 import test_tabs { css }
 import server/scenarios
+import ./classes
 import ./main { play }
 import ./samples { day }
 import ./scenes {
   asks, card_for, class_seen_by, class_with_sling, code_of, founder, hand, leaves, lend, relists,
   says_yes,
 }
-import ./classes
 
 with scenarios
 

@@ -1,18 +1,18 @@
-// The ticket's cases for turns. Each starts at 9 am on March 1.
+// The turns that parents in line take. Each scene starts at 9 am on March 1.
 import calls { Seen }
 import tasks
 import server/scenarios { TestClient, kill, start, wait }
 import ./account { signed_in }
+import ./board
+import ./borrowing
+import ./cards
 import ./main { play }
 import ./samples { day }
-import ./board
-import ./cards
 import ./scenes {
   Five, asks, calls_off, card_for, class_with_line, class_with_sling, classmate, confirms,
   gives_more_time, hand, holder_name, joins, leaves, lend, names_in_line, offers_until, place,
   quits, relists, removes, says_no, says_yes, seen_by, told, wants_back, welcomes, withdraws,
 }
-import ./borrowing
 
 with scenarios
 

@@ -1,4 +1,5 @@
-// Scenes run the real main on a simulated network, disk and clock. borrowing.tests has examples.
+// Scenes run the real main on a simulated network, disk and clock. Their helpers are in
+// scenes.tests, and borrowing.tests has examples.
 import server/scenarios
 import ./account { joined }  // so that stet eval has it
 

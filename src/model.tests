@@ -1,5 +1,5 @@
 // NOTES.md as a plain model of one class, which Di organises, and one sling, which is Ann's. It
-// calls none of the server's code. routes.tests compares the two.
+// calls none of the server's code. walks.tests compares the two.
 import ./item { Stage }
 
 // Each Int here is a day, counted from March 1.

@@ -3,13 +3,13 @@ import calls { Edit }
 import test_tabs { BrowserTab, css }
 import server/scenarios { TestClient }
 import ./account { joined, signed_in }
+import ./classes
 import ./main { play }
 import ./samples { day }
 import ./scenes {
   asks, brings_home, class_with_sling, classmate, hand, joins, keeps, lend, offers_until, relists,
   says_yes, welcomes,
 }
-import ./classes
 
 with scenarios
 with test_tabs

@@ -1,7 +1,7 @@
 import test_tabs { css }
 import server/scenarios { TestClient, wait }
-import ./main { play }
 import ./board
+import ./main { play }
 import ./samples { day }
 import ./scenes {
   asks, card_for, class_with_sling, classmate, confirms, founder, gives_more_time, hand, lend,

@@ -1,15 +1,15 @@
 import calls { Seen }
 import server/backend
 import server/scenarios { TestClient, kill, start, wait }
+import ./borrowing
 import ./class { Class }
 import ./main { play }
+import ./owning
 import ./samples { day, later, request_by, shown, sling_with_bo, yoga_class, yoga_state }
 import ./scenes {
   asks, calls_off, class_with_sling, confirms, gives_more_time, hand, relists, says_yes, seen_by,
   told, withdraws,
 }
-import ./owning
-import ./borrowing
 
 with scenarios
 

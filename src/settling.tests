@@ -3,17 +3,17 @@ import tasks
 import test_tabs { css }
 import server/scenarios { TestClient, becomes_true, kill, start, wait }
 import ./account { signed_in }
+import ./board
+import ./borrowing
+import ./classes
 import ./leaving
 import ./main { play }
 import ./samples { day }
-import ./board
 import ./scenes {
   Five, asks, brings_home, card_for, class_of_five, code_of, confirms, expect_next_step,
   gives_more_time, hand, holder_name, leaves, lend, offers_until, relists, removes, says_yes,
   seen_by, told, welcomes,
 }
-import ./classes
-import ./borrowing
 
 with scenarios
 

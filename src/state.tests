@@ -1,8 +1,8 @@
 // These tests break each rule in `State.rules` on purpose. The mutations never do, so nothing else
 // would notice if a rule were weakened or removed.
 import time
-import ./line { Line, Turn }
 import ./item { Loan, Trip }
+import ./line { Line, Turn }
 import ./samples { day, request_by, sling_with_bo, yoga_class, yoga_state }
 
 // Returns the name of the first rule that this edit breaks, or none if it's allowed. The edit is

@@ -1,14 +1,14 @@
 import test_tabs { css }
 import server/scenarios { TestClient, checkpoint, last_as_reply, wait }
 import ./item { Stage, Terms }
-import ./main { play }
 import ./leaving
+import ./main { play }
+import ./owning
 import ./samples { day }
 import ./scenes {
   asks, brings_home, card_for, class_with_sling, classmate, confirms, gives_more_time, hand, lend,
   relists, says_yes, seen_by, told, wants_back, welcomes, withdraws,
 }
-import ./owning
 
 with scenarios
 

@@ -1,16 +1,16 @@
 import tasks
 import test_tabs { css }
 import server/scenarios { TestClient, wait }
-import ./main { play }
-import ./samples { day }
 import ./board
 import ./leaving
+import ./main { play }
+import ./owning
+import ./samples { day }
 import ./scenes {
   Five, asks, card_for, class_seen_by, class_with_line, class_with_sling, expect_next_step, hand,
   joins, keeps, leaves, lend, names_in_line, place, quits, relists, removes, says_yes, seen_by,
   told, welcomes, withdraws,
 }
-import ./owning
 
 with scenarios
 

@@ -1,17 +1,18 @@
-// Three parents do things to one item at random, and a plain model keeps track of where it is.
+// Compares the actions that a card lists as allowed with those that the server takes. Three parents
+// do things to one item at random, and a plain list keeps track of where it is.
 import calls { Edit, Seen }
 import random
 import server/scenarios { TestClient }
 import ./access { Action }
+import ./borrowing
 import ./cards { Ask, Card }
 import ./holding
 import ./item { Terms }
 import ./main { play }
+import ./owning
 import ./samples { day }
 import ./scenes { card_for, class_with_sling }
 import ./waiting
-import ./owning
-import ./borrowing
 
 test "the server takes just what the page offers, and the chain follows the confirmations"
     with scenarios {

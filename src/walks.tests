@@ -3,12 +3,22 @@
 import calls { Edit, Seen }
 import random
 import time { Date }
+import server/backend
 import server/saved_state { Tx }
+import ./board
+import ./borrowing
 import ./cards { Ask, Card, Hand, Person }
+import ./classes
+import ./holding
 import ./item { Details, Item, Loan, Terms, Trip }
+import ./lapses
+import ./leaving
 import ./model { Link, Loss, Model, Move, Queue, Sight, Sling, Wish }
+import ./owning
 import ./samples { day, later, sling_at_home, sling_with_bo, yoga_class, yoga_state }
 import ./state { State }
+import ./updates
+import ./waiting
 
 const everyone: List<Text> = ["di", "ann", "bo", "cy"]
 
