@@ -7,8 +7,8 @@ import ./main { play }
 import ./owning
 import ./samples { day }
 import ./scenes {
-  asks, card_for, class_with_sling, confirms, expect_next_step, holder_name, says_yes, seen_by,
-  withdraws,
+  asks, card_for, class_with_sling, classmate, confirms, expect_next_step, holder_name, says_yes,
+  seen_by, withdraws,
 }
 
 with scenarios
@@ -218,5 +218,25 @@ test "a holder's own answers don't count as changes that they haven't seen" with
     }
 
     expect_next_step(owner, "At home with you", "It isn't on the board.")
+  })
+}
+
+test "a promised item keeps its earlier requests, and takes no second yes or new request"
+    with test_tabs {
+  play(() => {
+    (ann, bo, cy, id) = class_with_sling()
+    asks(classmate(ann, "Di"), id, day(5, 1))
+    asks(cy, id, day(4, 1))
+    says_yes(ann, id)
+    owner = ann.open_tab("/items/{id}")
+    expect owner.texts(css(".next-step h3, .requests strong")) == ["Also asking", "Di, until May 1"]
+    expect owner.texts(css(".requests button")) == ["Not this time"]
+    expect says_yes(ann, id) fails e and e.message == "You've already promised it."
+    expect_next_step(
+      bo.open_tab("/items/{id}"),
+      "Promised to another parent",
+      "It may come round again.",
+    )
+    expect asks(bo, id, day(4, 1)) fails e and e.message == "It has already been promised."
   })
 }

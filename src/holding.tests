@@ -6,7 +6,7 @@ import ./owning
 import ./samples { day }
 import ./scenes {
   asks, brings_home, card_for, class_with_sling, classmate, confirms, expect_next_step, hand,
-  holder_name, keeps, relists, says_yes, seen_by, welcomes,
+  holder_name, keeps, relists, says_yes, seen_by, told, welcomes,
 }
 
 with scenarios
@@ -214,5 +214,44 @@ test "a holder is told when they're late, given more time, or asked for the item
       "Next: back to Ann by Apr 1",
       "If you finish early, you can pass it on.",
     )
+  })
+}
+
+test "a borrower who was bringing it home can say that they still need it" with test_tabs {
+  play(() => {
+    (ann, bo, cy, id) = class_with_sling()
+    _ = classmate(ann, "Di")
+    hand(id, ann, bo, day(4, 1))
+    holder = bo.open_tab("/items/{id}")
+    holder.click("Give it back")
+    holder.click("Tell Ann")
+    expect_next_step(cy.open_tab("/items/{id}"), "On its way home", "Bo has finished with it.")
+    holder.click("I still need it")
+    expect told(ann)[2..] == ["Bo is bringing “Sling” back.", "Bo still needs “Sling” after all."]
+    expect_next_step(
+      holder,
+      "Next: back to Ann by Apr 1",
+      "If you finish early, you can pass it on.",
+    )
+  })
+}
+
+test "a holder is asked before taking an item off the board turns anyone down" with test_tabs {
+  play(() => {
+    (ann, bo, cy, id) = class_with_sling()
+    _ = classmate(ann, "Di")
+    asks(bo, id, day(4, 1))
+    asks(cy, id, day(5, 1))
+    owner = ann.open_tab("/items/{id}")
+    owner.click("Take it off the board")
+    expect owner.is_visible("Say no to everyone who has asked?")
+    owner.click("Cancel")
+    expect card_for(ann, id).item.asks.map(it => it.parent.name) == ["Bo", "Cy"]
+    owner.click("Take it off the board")
+    owner.click("Take it off")
+    expect_next_step(owner, "At home with you", "It isn't on the board.")
+    for asker in [bo, cy] {
+      expect told(asker) == ["“Sling” isn't coming to you this time."]
+    }
   })
 }

@@ -3,7 +3,8 @@ import server/scenarios { kill, start, wait }
 import ./main { play }
 import ./samples { day, sling_with_bo, yoga_class, yoga_state }
 import ./scenes {
-  asks, class_with_sling, classmate, founder, hand, lend, offers_until, says_yes, told, withdraws,
+  asks, class_with_sling, classmate, founder, hand, lend, offers_until, says_yes, told, wait_until,
+  withdraws,
 }
 import ./updates
 
@@ -65,6 +66,18 @@ test "a request lapses at the class's own midnight" {
     wait(5h)
     expect told(bo).is_empty()
     wait(1h)
+    expect told(bo) == [request_lapsed]
+  })
+}
+
+test "a class in a time zone that the server doesn't know goes by UTC" {
+  play(() => {
+    (ann, bo, _, id) = class_with_sling(time_zone: "Mars/Olympus")
+    _ = classmate(ann, "Di")
+    asks(bo, id, day(3, 1))
+    wait_until(day(3, 1), 23h + 55m)
+    expect told(bo).is_empty()
+    wait_until(day(3, 2), 5m)
     expect told(bo) == [request_lapsed]
   })
 }

@@ -4,8 +4,8 @@ import ./classes
 import ./main { play }
 import ./samples { day }
 import ./scenes {
-  asks, card_for, class_seen_by, class_with_sling, code_of, founder, hand, leaves, lend, relists,
-  says_yes,
+  asks, card_for, class_seen_by, class_with_sling, classmate, code_of, founder, hand, leaves, lend,
+  relists, says_yes,
 }
 
 with scenarios
@@ -40,6 +40,25 @@ test "a removed parent's items and requests go, and their code no longer works" 
     expect tab.texts(css(".classmate")) == ["Ann (you)", "Cy"]
     expect cy.open_tab("/").texts(css(".tile h3")) == ["Sling"]
     expect bo.send(Server.classes.join(code)) fails e and e.field == "code"
+  })
+}
+
+test "a removal that's refused says why, and doesn't change the code" {
+  play(() => {
+    (ann, bo, _, _) = class_with_sling()
+    _ = classmate(ann, "Di")
+    ids = ann.send(Server.classes.mine()).parents.map(it => it.id)
+    (removing_ann, removing_cy) =
+      (Server.leaving.remove_parent(ids[0]), Server.leaving.remove_parent(ids[2]))
+    first_code = code_of(ann)
+    expect ann.send(removing_ann) fails e and e.message == "To remove yourself, leave the class."
+    expect bo.send(removing_cy) fails e and e.message == "Only the class's organiser can do that."
+    expect code_of(ann) == first_code
+
+    ann.send(removing_cy)
+    second_code = code_of(ann)
+    expect ann.send(removing_cy) fails e and e.message == "They aren't in the class."
+    expect second_code != first_code and code_of(ann) == second_code
   })
 }
 

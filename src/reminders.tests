@@ -7,8 +7,8 @@ import ./main { play }
 import ./owning
 import ./samples { day, later, request_by, shown, sling_with_bo, yoga_class, yoga_state }
 import ./scenes {
-  asks, calls_off, class_with_sling, confirms, gives_more_time, hand, relists, says_yes, seen_by,
-  told, withdraws,
+  asks, calls_off, class_with_sling, classmate, confirms, gives_more_time, hand, relists, says_yes,
+  seen_by, told, wait_until, withdraws,
 }
 
 with scenarios
@@ -38,6 +38,19 @@ test "whoever has the item is reminded once before their date and once after, ac
   })
 }
 
+test "a loan that's too short for the earlier reminder still gets the late one, at 9 am" {
+  play(() => {
+    (ann, bo, _, id) = class_with_sling()
+    _ = classmate(ann, "Di")
+    hand(id, ann, bo, day(3, 3))
+    wait_until(day(3, 4), 8h + 55m)
+    expect reminded(bo).is_empty() and reminded(ann).is_empty()
+    wait_until(day(3, 4), 9h + 5m)
+    expect reminded(bo) == ["“Sling” was due back with Ann on March 3."]
+    expect reminded(ann) == ["“Sling” was due back on March 3, and is still with Bo."]
+  })
+}
+
 test "a late item is reported once, when the server was stopped through the earlier reminder" {
   set_time_limit(2m)
   stops_again = each(false, true)
@@ -64,8 +77,6 @@ test "a late item is reported once, when the server was stopped through the earl
     expect reminded(ann)[1..] == ["“Sling” was due back on March 20, and is still with Bo."]
   })
 }
-
-fn wait_until(date: Date, hour: Duration) { wait(date.start_of_day() + hour - Clock.now()) }
 
 fn stop_until(date: Date, hour: Duration) {
   kill()

@@ -3,7 +3,7 @@
 import calls { Seen }
 import test_tabs { BrowserTab, css }
 import time { Date }
-import server/scenarios { TestClient, becomes_true }
+import server/scenarios { TestClient, becomes_true, wait }
 import ../share/kinds { Kind }
 import ./account { joined }
 import ./board
@@ -35,8 +35,11 @@ pub fn classmate(host: TestClient, name: Str) -> TestClient {
 }
 
 // Returns Ann, Bo and Cy, and the id of the sling that Ann is offering until June 1.
-pub fn class_with_sling(may_pass_on: Bool = true) -> (TestClient, TestClient, TestClient, Text) {
-  ann = founder("Ann")
+pub fn class_with_sling(
+  may_pass_on: Bool = true,
+  time_zone: Str = "UTC",
+) -> (TestClient, TestClient, TestClient, Text) {
+  ann = founder("Ann", time_zone)
   (bo, cy) = (classmate(ann, "Bo"), classmate(ann, "Cy"))
   id = lend(ann, "Sling", may_pass_on)
   (ann, bo, cy, id)
@@ -198,3 +201,8 @@ pub fn removes(organiser: TestClient, name: Str) {
   parent = parents.first_where(it => it.name == name) else panic("they're in the class")
   organiser.send(Server.leaving.remove_parent(parent.id))
 }
+
+// ## Time
+
+// Waits for a time of day in UTC.
+pub fn wait_until(date: Date, hour: Duration) { wait(date.start_of_day() + hour - Clock.now()) }

@@ -7,9 +7,9 @@ import ./main { play }
 import ./owning
 import ./samples { day }
 import ./scenes {
-  Five, asks, card_for, class_seen_by, class_with_line, class_with_sling, expect_next_step, hand,
-  joins, keeps, leaves, lend, names_in_line, place, quits, relists, removes, says_yes, seen_by,
-  told, welcomes, withdraws,
+  Five, asks, card_for, class_seen_by, class_with_line, class_with_sling, classmate,
+  expect_next_step, hand, joins, keeps, leaves, lend, names_in_line, place, quits, relists, removes,
+  says_yes, seen_by, told, welcomes, withdraws,
 }
 
 with scenarios
@@ -231,5 +231,30 @@ test "a parent changes the date on their request without giving up their turn" w
     expect card.item.asks[0].message == "Yes please" and card.line.kept_for?.name == "Cy"
     tab.click("Borrowing")
     expect tab.texts(css("main h2, .waiting")) == ["Asked for", "You're 1st of 2 waiting"]
+  })
+}
+
+test "a holder is told of the turns before offering, and a parent of what they'd lose by leaving"
+    with test_tabs {
+  play(() => {
+    (ann, bo, cy, id) = class_with_sling()
+    di = classmate(ann, "Di")
+    hand(id, ann, bo, day(4, 1))
+    joins(cy, id)
+    joins(di, id)
+    holder = bo.open_tab("/items/{id}")
+    holder.click("Pass it on")
+    expect holder.is_visible(
+      "It goes on the board until Apr 1, on Ann's conditions. Those in its line each get a turn to ask, and you say yes or no."
+    )
+    holder.click("Put it on the board")
+    for (parent, warning) in [
+      (cy, "You'll lose your place and your turn, with any request or promise."),
+      (di, "You'll lose your place."),
+    ] {
+      tab = parent.open_tab("/items/{id}")
+      tab.click("Leave the line")
+      expect tab.is_visible(warning)
+    }
   })
 }
