@@ -13,7 +13,11 @@ import ./main { play }
 import ./owning
 import ./people { invited }
 import ./samples { day }
-import ./scenes { Five, asks, brings_home, calls_off, card_for, class_seen_by, class_with_line, class_with_sling, classmate, code_of, founder, gives_more_time, hand, joins, keeps_longer, leaves, lend, quits, relists, removes, says_no, says_yes, seen_by, wants_back, welcomes }
+import ./scenes {
+  Five, asks, brings_home, calls_off, card_for, class_seen_by, class_with_line, class_with_sling,
+  classmate, code_of, founder, gives_more_time, hand, joins, keeps_longer, leaves, lend, quits,
+  relists, removes, says_no, says_yes, seen_by, wants_back, welcomes,
+}
 import ./waiting
 
 // This fails if a user can see or change what's another's, or use what's only for staff. It finds

@@ -2,7 +2,10 @@ import test_tabs { css }
 import server/scenarios { wait }
 import ./main { play }
 import ./samples { day }
-import ./scenes { asks, card_for, class_with_sling, confirms, expect_next_step, hand, offers_until, relists, says_yes, welcomes }
+import ./scenes {
+  asks, card_for, class_with_sling, confirms, expect_next_step, hand, offers_until, relists,
+  says_yes, welcomes,
+}
 
 with scenarios, test_tabs
 

@@ -25,7 +25,7 @@ pub fn save(edit db: State, edit tx: Tx, me: Parent, id: Str, item: Item) {
     and (tx.user_id, tx.now) == (old tx.user_id, old tx.now)
   claim identical(db.classes, old db.classes)
   claim db.items.row((me.class_id, id)) is some(row) and identical(row, Private(me.class_id, item))
-  claim every key: (Text, Text) { state.is_fair_at(old db, db, key, me.id, tx.now) }
+  claim every key: (Text, Text) { edits.is_fair_at(old db, db, key, me.id, tx.now) }
 
   proof if db.saved_item(me.class_id, id) is some(saved) {
     prove every current: Item {

@@ -2,6 +2,7 @@
 // access.stet says who may take a step, and item_rules.stet what no step may ever do.
 import time { Date }
 import ../share/kinds { Kind }
+import ./edits
 import ./item_rules
 import ./line { Line }
 import ./line_rules { has_forfeited, is_kept_for_its_turn, no_more_have_forfeited }
@@ -293,7 +294,7 @@ pub fn Item.recall(edit self) {
 
 // The item once a parent has left the class or been removed from it.
 pub fn Item.without(self, leaver_id: Str, today: Date) -> Item {
-  claim state.only_let_go(self, result, leaver_id, today)
+  claim edits.only_let_go(self, result, leaver_id, today)
   claim identical((result.owner_id, result.loans), (@owner_id, @loans))
 
   var item = self

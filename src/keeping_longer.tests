@@ -9,7 +9,10 @@ import ./holding
 import ./main { play }
 import ./owning
 import ./samples { day }
-import ./scenes { asks, brings_home, calls_off, card_for, class_with_sling, expect_next_step, gives_more_time, hand, joins, keeps, keeps_longer, lend, quits, relists, removes, says_yes, seen_by, told, wants_back }
+import ./scenes {
+  asks, brings_home, calls_off, card_for, class_with_sling, expect_next_step, gives_more_time, hand,
+  joins, keeps, keeps_longer, lend, quits, relists, removes, says_yes, seen_by, told, wants_back,
+}
 import ./waiting
 
 with scenarios

@@ -38,8 +38,8 @@ pub fn save_all() {
 
 // Any parent in the class can see an item that's on offer, and nothing lapses on any other.
 pub fn save(edit db: State, edit tx: Tx, key: (Text, Text)) {
-  claim every other: (Text, Text) { state.is_fair_at(old db, db, other, tx.user_id, tx.now) }
-  claim every other: (Text, Text) { state.only_dropped_at(old db, db, other) }
+  claim every other: (Text, Text) { edits.is_fair_at(old db, db, other, tx.user_id, tx.now) }
+  claim every other: (Text, Text) { edits.only_dropped_at(old db, db, other) }
   claim identical(db.classes, old db.classes)
     and (tx.user_id, tx.now) == (old tx.user_id, old tx.now)
 
@@ -54,6 +54,6 @@ pub fn save(edit db: State, edit tx: Tx, key: (Text, Text)) {
   }
 
   changes.write(edit db, edit tx, me, key.1, item)
-  prove state.is_fair_at(before, db, (me.class_id, key.1), tx.user_id, tx.now)
-  prove every other: (Text, Text) { state.is_fair_at(before, db, other, tx.user_id, tx.now) }
+  prove edits.is_fair_at(before, db, (me.class_id, key.1), tx.user_id, tx.now)
+  prove every other: (Text, Text) { edits.is_fair_at(before, db, other, tx.user_id, tx.now) }
 }

@@ -5,6 +5,7 @@ import ./access { Parent }
 import ./changes
 import ./class { Class }
 import ./class_code
+import ./edits
 import ./item { Item }
 import ./item_rules { Occasion }
 import ./news
@@ -28,7 +29,7 @@ export mutation leave(user: User, edit db: State, edit tx: Tx, class_id: Seen<Te
   spec occasion = Occasion { actor: tx.user_id, today: me.today, parent_ids: class.parent_ids }
   clear_up_after(edit db, edit tx, me, me.id)
   save_class(edit db, me, class)
-  proof state.tidying_keeps_rules(before, db, me.class_id, me.id, occasion, me.class.settling_ids)
+  proof edits.tidying_keeps_rules(before, db, me.class_id, me.id, occasion, me.class.settling_ids)
 }
 
 // The code changes too, or they could come straight back in.
@@ -52,7 +53,7 @@ export mutation remove_parent(user: User, edit db: State, edit tx: Tx, id: Text)
   spec occasion = Occasion { actor: tx.user_id, today: me.today, parent_ids: class.parent_ids }
   clear_up_after(edit db, edit tx, me, id)
   db.classes.put(me.class_id, class)
-  proof state.tidying_keeps_rules(before, db, me.class_id, id, occasion, me.class.settling_ids)
+  proof edits.tidying_keeps_rules(before, db, me.class_id, id, occasion, me.class.settling_ids)
 }
 
 // Follows the homecoming of an unsettled item, which is `me`'s. It goes if they were removed, and
@@ -103,14 +104,14 @@ fn item_out_for(db: State, me: Parent, parent_id: Str) -> Item? {
 // Removes a leaver's requests, their places in lines and their items at home. If they were removed
 // with an item out, it's taken off the board, and its line closes if it's theirs.
 fn clear_up_after(edit db: State, edit tx: Tx, me: Parent, leaver_id: Str) {
-  claim state.only_tidied(old db, db, me.class_id, leaver_id, me.today)
+  claim edits.only_tidied(old db, db, me.class_id, leaver_id, me.today)
   claim (tx.user_id, tx.now) == (old tx.user_id, old tx.now)
   claim every id: Text { not db.has_at_home(me.class_id, id, leaver_id) }
 
   ids = item_ids(db, me)
   for done, id in ids {
     invariant every i in 0..done { not db.has_at_home(me.class_id, ids[i], leaver_id) }
-    invariant state.only_tidied(old db, db, me.class_id, leaver_id, me.today)
+    invariant edits.only_tidied(old db, db, me.class_id, leaver_id, me.today)
     invariant (tx.user_id, tx.now) == (old tx.user_id, old tx.now)
 
     clear_item(edit db, edit tx, me, leaver_id, id)
@@ -118,7 +119,7 @@ fn clear_up_after(edit db: State, edit tx: Tx, me: Parent, leaver_id: Str) {
 }
 
 fn clear_item(edit db: State, edit tx: Tx, me: Parent, leaver_id: Str, id: Str) {
-  claim state.only_tidied(old db, db, me.class_id, leaver_id, me.today)
+  claim edits.only_tidied(old db, db, me.class_id, leaver_id, me.today)
   claim (tx.user_id, tx.now) == (old tx.user_id, old tx.now)
   claim not db.has_at_home(me.class_id, id, leaver_id)
 
@@ -137,7 +138,7 @@ fn clear_item(edit db: State, edit tx: Tx, me: Parent, leaver_id: Str, id: Str) 
   }
 
   proof if db.saved_item(me.class_id, id) is some(saved) {
-    prove state.only_let_go(saved, item, leaver_id, me.today)
+    prove edits.only_let_go(saved, item, leaver_id, me.today)
   }
 
   if is_changed { save_without(edit db, edit tx, me, leaver_id, id, item) }
@@ -148,15 +149,15 @@ fn clear_item(edit db: State, edit tx: Tx, me: Parent, leaver_id: Str, id: Str) 
 
 fn save_without(edit db: State, edit tx: Tx, me: Parent, leaver_id: Str, id: Str, item: Item) {
   proved require db.saved_item(me.class_id, id) is some(saved)
-    and state.only_let_go(saved, item, leaver_id, me.today)
-  claim state.only_tidied(old db, db, me.class_id, leaver_id, me.today)
+    and edits.only_let_go(saved, item, leaver_id, me.today)
+  claim edits.only_tidied(old db, db, me.class_id, leaver_id, me.today)
   claim (tx.user_id, tx.now) == (old tx.user_id, old tx.now)
   claim db.has_at_home(me.class_id, id, leaver_id)
     == (item.loans.is_empty() and item.owner_id == leaver_id)
 
   cleared = item.without(leaver_id, me.today)
   proof if db.saved_item(me.class_id, id) is some(saved) {
-    state.letting_go_adds_up(saved, item, cleared, leaver_id, me.today)
+    edits.letting_go_adds_up(saved, item, cleared, leaver_id, me.today)
   }
 
   changes.write(edit db, edit tx, me, id, cleared)

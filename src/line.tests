@@ -8,7 +8,11 @@ import ./borrowing
 import ./cards
 import ./main { play }
 import ./samples { day }
-import ./scenes { Five, asks, calls_off, card_for, class_with_line, class_with_sling, classmate, confirms, gives_more_time, hand, holder_name, joins, leaves, lend, names_in_line, offers_until, place, quits, relists, removes, says_no, says_yes, seen_by, told, wants_back, welcomes, withdraws }
+import ./scenes {
+  Five, asks, calls_off, card_for, class_with_line, class_with_sling, classmate, confirms,
+  gives_more_time, hand, holder_name, joins, leaves, lend, names_in_line, offers_until, place,
+  quits, relists, removes, says_no, says_yes, seen_by, told, wants_back, welcomes, withdraws,
+}
 
 with scenarios
 

@@ -6,7 +6,10 @@ import ./account { joined, signed_in }
 import ./classes
 import ./main { play }
 import ./samples { day }
-import ./scenes { asks, brings_home, class_with_sling, classmate, hand, joins, keeps, lend, offers_until, relists, says_yes, welcomes }
+import ./scenes {
+  asks, brings_home, class_with_sling, classmate, hand, joins, keeps, lend, offers_until, relists,
+  says_yes, welcomes,
+}
 
 with scenarios
 with test_tabs

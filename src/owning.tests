@@ -3,7 +3,10 @@ import server/scenarios { TestClient, wait }
 import ./board
 import ./main { play }
 import ./samples { day }
-import ./scenes { asks, card_for, class_with_sling, classmate, confirms, founder, gives_more_time, hand, lend, relists, says_yes, seen_by, wants_back }
+import ./scenes {
+  asks, card_for, class_with_sling, classmate, confirms, founder, gives_more_time, hand, lend,
+  relists, says_yes, seen_by, wants_back,
+}
 
 with scenarios
 

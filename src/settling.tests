@@ -9,7 +9,11 @@ import ./classes
 import ./leaving
 import ./main { play }
 import ./samples { day }
-import ./scenes { Five, asks, brings_home, card_for, class_of_five, code_of, confirms, expect_next_step, gives_more_time, hand, holder_name, leaves, lend, offers_until, relists, removes, says_yes, seen_by, told, welcomes }
+import ./scenes {
+  Five, asks, brings_home, card_for, class_of_five, code_of, confirms, expect_next_step,
+  gives_more_time, hand, holder_name, leaves, lend, offers_until, relists, removes, says_yes,
+  seen_by, told, welcomes,
+}
 
 with scenarios
 

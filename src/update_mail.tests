@@ -1,7 +1,10 @@
 import server/scenarios { Checkpoint, TestClient, checkpoint, wait }
 import ./main { play }
 import ./samples { day }
-import ./scenes { asks, brings_home, class_with_sling, gives_more_time, hand, keeps, lend, offers_until, relists, wants_back, withdraws }
+import ./scenes {
+  asks, brings_home, class_with_sling, gives_more_time, hand, keeps, lend, offers_until, relists,
+  wants_back, withdraws,
+}
 
 with scenarios
 

@@ -5,7 +5,10 @@ import ./leaving
 import ./main { play }
 import ./owning
 import ./samples { day }
-import ./scenes { asks, brings_home, card_for, class_with_sling, classmate, confirms, gives_more_time, hand, lend, relists, says_yes, seen_by, told, wants_back, welcomes, withdraws }
+import ./scenes {
+  asks, brings_home, card_for, class_with_sling, classmate, confirms, gives_more_time, hand, lend,
+  relists, says_yes, seen_by, told, wants_back, welcomes, withdraws,
+}
 
 with scenarios
 
