@@ -3,38 +3,15 @@
 // A saved edit is two steps: the item catches up with what has lapsed, and then a parent does
 // something to it. Each mutation proves only the second, and a lemma here adds the first.
 import time { Date }
+import ./edit_rules { EditRule }
 import ./item { Item, Request }
 import ./item_rules { Occasion, is_on_offer }
 import ./line_rules { has_forfeited, is_kept_for_its_turn }
 import ./state { State, item_in }
 
-// The proved rules in `State.rules` that compare an item before and after.
 pub spec fn keeps_rules(was: Item, now: Item, occasion: Occasion, settling_ids: [Text]) -> Bool {
-  actor = occasion.actor
   now.owner_id == was.owner_id
-    and (if item_rules.loans_end_in_time(was) { item_rules.loans_end_in_time(now) })
-    and (if item_rules.respects_no_passing_on(was) { item_rules.respects_no_passing_on(now) })
-    and (if item_rules.respects_recall(was) { item_rules.respects_recall(now) })
-    and item_rules.receiver_confirmed(was, now, actor)
-    and item_rules.holder_decided(was, now, actor)
-    and item_rules.asked_in_own_name(was, now, actor)
-    and item_rules.conditions_travel(was, now, actor)
-    and item_rules.chain_is_kept(was, now)
-    and item_rules.loan_is_as_promised(was, now, occasion)
-    and item_rules.borrower_took_the_time(was, now, actor)
-    and item_rules.time_was_free_to_take(was, now, occasion)
-    and item_rules.owner_recalled(was, now, actor)
-    and item_rules.handover_closes_requests(was, now)
-    and item_rules.plan_stands(was, now, occasion)
-    and item_rules.requests_stand(was, now, occasion)
-    and item_rules.asked_for_an_offer(was, now, occasion)
-    and item_rules.owner_described(was, now, actor)
-    and (if item_rules.is_unsettled(was, settling_ids) {
-      item_rules.only_goes_home(was, now, actor)
-    })
-    and (if line_rules.has_no_owner_or_holder(was) { line_rules.has_no_owner_or_holder(now) })
-    and (if is_kept_for_its_turn(was) { is_kept_for_its_turn(now) })
-    and line_rules.places_stand(was, now, occasion)
+    and every rule: EditRule { rule.holds(was, now, occasion, settling_ids) }
 }
 
 // The same, for a proof that only has to pass it on.
@@ -119,8 +96,7 @@ pub spec fn is_fair_at(
 
       true
     }
-    (none, some(added)) =>
-      item_rules.starts_fresh(item_in(added), actor) and not item_in(added).is_wanted_back
+    (none, some(added)) => item_rules.starts_fresh(item_in(added), actor)
     else => true
   }
 }

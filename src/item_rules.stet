@@ -34,6 +34,7 @@ pub fn is_unsettled(item: Item, settling_ids: [Text]) -> Bool {
 pub fn starts_fresh(item: Item, actor: Str) -> Bool {
   item.owner_id == actor
     and item.loans.is_empty()
+    and not item.is_wanted_back
     and item.past_trips.is_empty()
     and item.requests.is_empty()
     and item.plan is not :hand_over(_)

@@ -7,6 +7,7 @@ import server/saved_state
 import server/store
 import ./class { Class, ClassIndexes }
 import ./class_rules
+import ./edit_rules { EditRule }
 import ./edits
 import ./item { Item, Request }
 import ./item_rules { Occasion }

@@ -188,6 +188,8 @@ test "an item begins and ends at home, with one owner" {
   expect broken_rule(state_with(out), "ann", db => save(edit db, "new", home)) is none
   expect broken_rule(state_with(out), "bo", db => save(edit db, "new", home)) == rule
   expect broken_rule(state_with(out), "ann", db => save(edit db, "new", out)) == rule
+  wanted_back = Item { ..home, is_wanted_back: true }
+  expect broken_rule(state_with(out), "ann", db => save(edit db, "new", wanted_back)) == rule
   with_a_past = Item { ..home, past_trips: [Trip { loans: out.loans, home_on: day(4, 1) }] }
   expect broken_rule(state_with(out), "ann", db => save(edit db, "new", with_a_past)) == rule
   expect broken_by_edit(out, "bo", it => it.owner_id = "bo") == rule

@@ -81,8 +81,8 @@ pub State is saved_state.Stored {
       classes.all_changes(before.classes, (_, was, now) => class_rules.size_is_bounded(was, now))
     tx.guard_rule("a class doesn't grow past its limit", has_room)
 
-    // This proves all the rules below that `edits.keeps_rules` lists, which is far quicker than
-    // proving each of them for each mutation.
+    // This proves all the rules in edit_rules.stet, which is far quicker than proving
+    // each of them for each mutation.
     proved require tx.skips_proof
       or every key: (Text, Text) { edits.is_fair_at(before, after, key, actor, tx.now) }
 
@@ -102,29 +102,6 @@ pub State is saved_state.Stored {
       tx.keeps_rule("only a class's parents change its items, but to settle up", own_class)
     proved require kept_class
 
-    in_time = stays_true(before, after, item_rules.loans_end_in_time)
-    tx.guard_rule("no loan ends later than the one it came from", in_time)
-
-    not_passed_on = stays_true(before, after, item_rules.respects_no_passing_on)
-    tx.guard_rule("nothing is passed on if its owner forbade that", not_passed_on)
-
-    confirmed =
-      all_edits(before, after, (was, now) => item_rules.receiver_confirmed(was, now, actor))
-    tx.guard_rule("the holder changes only when the receiver confirms", confirmed)
-
-    by_holder = all_edits(before, after, (was, now) => item_rules.holder_decided(was, now, actor))
-    tx.guard_rule("only the holder offers or promises an item", by_holder)
-
-    own_name = all_edits(before, after, (was, now) => item_rules.asked_in_own_name(was, now, actor))
-    tx.guard_rule("nobody asks in someone else's name", own_name)
-
-    same_terms =
-      all_edits(before, after, (was, now) => item_rules.conditions_travel(was, now, actor))
-    tx.guard_rule("the owner's conditions travel with the item", same_terms)
-
-    whole_chain = all_edits(before, after, item_rules.chain_is_kept)
-    tx.guard_rule("no loan is dropped from the chain or cut short", whole_chain)
-
     same_owner = items.all_changes(before.items, (key, was, now) => match (was, now) {
       (none, some(added)) => item_rules.starts_fresh(opened(added), actor)
       (some(a), some(b)) => a.owner == b.owner and opened(a).owner_id == opened(b).owner_id
@@ -137,40 +114,6 @@ pub State is saved_state.Stored {
     kept_owner = tx.keeps_rule("an item begins and ends at home, with one owner", same_owner)
     proved require kept_owner
 
-    as_promised = all_edits_by(tx, before, after, item_rules.loan_is_as_promised)
-    tx.guard_rule("a new loan is the one that was promised", as_promised)
-
-    own_loan =
-      all_edits(before, after, (was, now) => item_rules.borrower_took_the_time(was, now, actor))
-    tx.guard_rule("only the owner, or the borrower who has the item, lengthens a loan", own_loan)
-
-    was_free = all_edits_by(tx, before, after, item_rules.time_was_free_to_take)
-    tx.guard_rule(
-      "a borrower keeps an item longer only while nobody else is expecting it",
-      was_free,
-    )
-
-    goes_no_further = stays_true(before, after, item_rules.respects_recall)
-    tx.guard_rule("an item that's wanted back isn't offered on", goes_no_further)
-
-    owners_word = all_edits(before, after, (was, now) => item_rules.owner_recalled(was, now, actor))
-    tx.guard_rule("only the owner says whether it's wanted back", owners_word)
-
-    closed = all_edits(before, after, item_rules.handover_closes_requests)
-    tx.guard_rule("a handover closes every request", closed)
-
-    plan_stands = all_edits_by(tx, before, after, item_rules.plan_stands)
-    tx.guard_rule("nobody else undoes the holder's plan", plan_stands)
-
-    requests_stand = all_edits_by(tx, before, after, item_rules.requests_stand)
-    tx.guard_rule("only the holder turns down a request", requests_stand)
-
-    on_offer = all_edits_by(tx, before, after, item_rules.asked_for_an_offer)
-    tx.guard_rule("a parent asks only for what's on offer to them", on_offer)
-
-    described = all_edits(before, after, (was, now) => item_rules.owner_described(was, now, actor))
-    tx.guard_rule("only its owner describes an item", described)
-
     owner_removed = items.all_changes(before.items, (key, was, now) => {
       (some(removed), none) = (was, now) else return true
       owner_id = opened(removed).owner_id
@@ -179,14 +122,6 @@ pub State is saved_state.Stored {
 
     kept_item = tx.keeps_rule("an item goes only if its owner removes it or leaves", owner_removed)
     proved require kept_item
-
-    only_goes_home = items.all_changes(before.items, (key, was, now) => {
-      (some(earlier), some(saved)) = (was, now) else return true
-      not item_rules.is_unsettled(opened(earlier), before.settling_ids(key.0))
-        or item_rules.only_goes_home(opened(earlier), opened(saved), actor)
-    })
-
-    tx.guard_rule("an unsettled item can only go home", only_goes_home)
 
     loans_stand = items.all_changes(before.items, (key, was, now) => {
       earlier = opened(was else return true)
@@ -198,26 +133,26 @@ pub State is saved_state.Stored {
     kept_loans = tx.keeps_rule("removing a parent changes no loan", loans_stand)
     proved require kept_loans
 
-    only_others = stays_true(before, after, line_rules.has_no_owner_or_holder)
-    tx.guard_rule("an item's owner and holder aren't in its line", only_others)
+    if broken_edit_rule(before, after, tx) is some(rule) { tx.guard_rule(rule.title, false) }
 
-    is_kept = stays_true(before, after, line_rules.is_kept_for_its_turn)
-    tx.guard_rule("during a turn, nobody else asks or is promised", is_kept)
-
-    places_stand = all_edits_by(tx, before, after, line_rules.places_stand)
-    tx.guard_rule("nobody takes away another parent's place", places_stand)
-
-    in_line =
-      all_edits(before, after, (was, now) => line_rules.nobody_is_overtaken(was, now, actor))
+    in_line = all_edits(
+      before,
+      after,
+      tx,
+      (was, now, by, _) => line_rules.nobody_is_overtaken(was, now, by.actor),
+    )
     tx.guard_rule("a parent joins a line at the back, and nobody is overtaken", in_line)
 
-    turn_stands = all_edits_by(tx, before, after, line_rules.turn_stands)
+    turn_stands =
+      all_edits(before, after, tx, (was, now, by, _) => line_rules.turn_stands(was, now, by))
     tx.guard_rule("nobody's turn is cut short", turn_stands)
 
-    in_turn = all_edits_by(tx, before, after, line_rules.turns_go_in_order)
+    in_turn =
+      all_edits(before, after, tx, (was, now, by, _) => line_rules.turns_go_in_order(was, now, by))
     tx.guard_rule("turns go in the order that parents joined", in_turn)
 
-    is_bounded = all_edits(before, after, item_rules.history_is_bounded)
+    is_bounded =
+      all_edits(before, after, tx, (was, now, _, _) => item_rules.history_is_bounded(was, now))
     tx.guard_rule("an item's history doesn't grow past its limit", is_bounded)
   }
 
@@ -270,6 +205,35 @@ pub State is saved_state.Stored {
   }
 }
 
+fn broken_edit_rule(before: State, after: State, tx: saved_state.Tx) -> EditRule? {
+  // Going through the items once for all the rules is quicker, but doesn't say which was broken.
+  if all_edits_keep(EditRule.all, before, after, tx) { return none }
+  EditRule.all.first_where(rule => not all_edits_keep([rule], before, after, tx))
+}
+
+fn all_edits_keep(rules: [EditRule], before: State, after: State, tx: saved_state.Tx) -> Bool {
+  all_edits(before, after, tx, (was, now, occasion, settling_ids) => {
+    rules.all(rule => rule.holds(was, now, occasion, settling_ids))
+  })
+}
+
+// Whether `rule` is true of each edited item, as it was and as it is now. It's also given those who
+// were settling up.
+fn all_edits(
+  before: State,
+  after: State,
+  tx: saved_state.Tx,
+  rule: fn(Item, Item, Occasion, [Text]) -> Bool,
+) -> Bool {
+  after.items.all_changes(before.items, (key, was, now) => {
+    (some(earlier), some(saved)) = (was, now) else return true
+    class = before.classes.get(key.0) else return false
+    parent_ids = after.parent_ids(key.0)
+    occasion = Occasion { actor: tx.user_id, today: class.date_at(tx.now), parent_ids }
+    rule(opened(earlier), opened(saved), occasion, class.settling_ids)
+  })
+}
+
 fn State.parent_ids(self, class_id: Str) -> List<Text> {
   @classes.get(class_id)?.parent_ids else []
 }
@@ -305,38 +269,6 @@ fn State.all_have_items_out(self, class_id: Str, parent_ids: [Text]) -> Bool {
   }
 
   left.is_empty()
-}
-
-// Whether `rule` is true of each new item, and stays true of each that it was true of.
-fn stays_true(before: State, after: State, rule: fn(Item) -> Bool) -> Bool {
-  after.items.all_changes(before.items, (_, was, now) => {
-    saved = now else return true
-    rule(opened(saved)) or (was is some(earlier) and not rule(opened(earlier)))
-  })
-}
-
-// Whether `rule` is true of each edited item, as it was and as it is now.
-fn all_edits(before: State, after: State, rule: fn(Item, Item) -> Bool) -> Bool {
-  after.items.all_changes(before.items, (_, was, now) => {
-    (some(earlier), some(saved)) = (was, now) else return true
-    rule(opened(earlier), opened(saved))
-  })
-}
-
-// The same, for a rule that needs to know about the item's class.
-fn all_edits_by(
-  tx: saved_state.Tx,
-  before: State,
-  after: State,
-  rule: fn(Item, Item, Occasion) -> Bool,
-) -> Bool {
-  after.items.all_changes(before.items, (key, was, now) => {
-    (some(earlier), some(saved)) = (was, now) else return true
-    class = before.classes.get(key.0) else return false
-    parent_ids = after.classes.get(key.0)?.parent_ids else []
-    occasion = Occasion { actor: tx.user_id, today: class.date_at(tx.now), parent_ids }
-    rule(opened(earlier), opened(saved), occasion)
-  })
 }
 
 fn opened(stored: Private<Item>) -> read Item {
