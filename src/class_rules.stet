@@ -1,6 +1,7 @@
-// What no change to a class may do, in the manner of item_rules.stet. `was` is none for a new
-// class, and `now` is none for one that nobody is in or settling up with any more.
+// What no change to a class or its parents may do, in the manner of item_rules.stet. `was` is none
+// for a new class, and `now` is none for one that nobody is in or settling up with any more.
 import ./class { Class, max_parents }
+import ./roles { Role }
 
 pub fn joined_by_choice(was: Class?, now: Class?, actor: Str) -> Bool {
   class = now else return true
@@ -50,4 +51,9 @@ pub fn order_is_kept(was: Class?, now: Class?) -> Bool {
 // The time zone decides when each of the class's dates passes.
 pub fn time_zone_is_kept(was: Class?, now: Class?) -> Bool {
   was is none or now is none or was?.time_zone == now?.time_zone
+}
+
+// A parent's name is all that their class knows them by.
+pub fn named_by_self_or_staff(member_id: Str, actor: Str, actors_rank: Int) -> Bool {
+  member_id == actor or actors_rank >= Role.staff.rank()
 }

@@ -13,6 +13,7 @@ import ./item { Item, Request }
 import ./item_rules { Occasion }
 import ./line_rules
 import ./roles { Role }
+import ./row_rules { Roll }
 
 part state_rules
 
