@@ -7,6 +7,7 @@ import ./edits
 import ./item { Item }
 import ./lapses
 import ./line { Line }
+import ./line_news
 import ./news { Change }
 import ./reminders
 import ./state { State }
@@ -90,5 +91,5 @@ pub fn remove(edit db: State, edit tx: Tx, me: Parent, id: Str, item: Item) {
     line: Line {},
   })
 
-  updates.post(edit db, edit tx, id, news.of_closed_line(item))
+  updates.post(edit db, edit tx, id, line_news.of_closing(item))
 }

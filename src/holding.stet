@@ -7,6 +7,7 @@ import ./cards { Ask, Summary }
 import ./changes
 import ./item { Item, Note }
 import ./news
+import ./phrases
 import ./state { State }
 
 // Promises the item to one asker. The user is still its holder until that parent confirms.
@@ -70,7 +71,7 @@ fn check_later_date(item: Item, until: Date, today: Date) {
   claim succeeds == (item.due() < until <= item.latest_due())
 
   if until > item.latest_due() {
-    latest = news.day(item.latest_due(), today)
+    latest = phrases.day(item.latest_due(), today)
     fail calls.invalid("You can't keep it past {latest}.", field: "until")
   }
 

@@ -9,6 +9,7 @@ import ./edits
 import ./item { Item }
 import ./item_rules { Occasion }
 import ./news
+import ./phrases
 import ./state { State }
 import ./updates
 
@@ -20,7 +21,7 @@ export mutation leave(user: User, edit db: State, edit tx: Tx, class_id: Seen<Te
   me = access.parent(db, user.id, tx.now)
   class_id.check_unchanged(me.class_id)
   if item_out_for(db, me, me.id) is some(item) {
-    fail calls.invalid("{news.quoted_name(item)} has to be back with its owner first.")
+    fail calls.invalid("{phrases.quoted_name(item)} has to be back with its owner first.")
   }
 
   class = me.class.without(me.id)

@@ -7,6 +7,7 @@ import ./access { Parent }
 import ./account
 import ./item { Item, days_of_warning }
 import ./news { News }
+import ./phrases
 import ./state { database, Reminder, State }
 import ./updates
 
@@ -55,7 +56,7 @@ fn holder_and_item(db: State, reminder: Reminder, id: Str, now: Moment) -> (Pare
 }
 
 fn reminders_for(db: State, item: Item, today: Date) -> List<News> {
-  (name, due) = (news.quoted_name(item), news.day(item.due(), today))
+  (name, due) = (phrases.quoted_name(item), phrases.day(item.due(), today))
   (owner, holder) = (account.name_of(db, item.owner_id), account.name_of(db, item.holder_id()))
   if today <= item.due() {
     var text: Text = "{name} is due back with {owner} by {due}."
@@ -95,7 +96,7 @@ fn send_for_promise(edit db: State, edit tx: Tx, id: Str) {
   db.promise_reminders.remove(id)
   (holder, item) = holder_and_item(db, reminder, id, tx.now)
   promise = item.promise() else return  // It lapsed while the server was stopped.
-  (name, who) = (news.quoted_name(item), account.name_of(db, holder.id))
+  (name, who) = (phrases.quoted_name(item), account.name_of(db, holder.id))
   text: Text = "Has {who} handed you {name}? Confirm once it's in your hands."
   updates.post(edit db, edit tx, id, [News { to: promise.request.parent_id, text }])
 }

@@ -165,7 +165,7 @@ fn try_every_start(db: State, class: Class, due: Date, moments: [Moment], starts
 }
 
 fn has_date(text: Str, date: Date, today: Date) -> Bool {
-  text.replace(",", ".").contains("on {news.day(date, today)}.")
+  text.replace(",", ".").contains("on {phrases.day(date, today)}.")
 }
 
 // Bo has just confirmed that he has Ann's sling.
