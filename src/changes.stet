@@ -73,10 +73,7 @@ fn follow_up(edit db: State, edit tx: Tx, me: Parent, id: Str, was: Item, item: 
   change = Change { was, now: item, actor_id: me.id, who, today: me.today, settling_ids }
   updates.post(edit db, edit tx, id, change.news(db))
   lapses.schedule(edit db, me, id, item)
-  if (item.holder_id(), item.due()) != (was.holder_id(), was.due()) {
-    reminders.schedule(edit db, me, tx.now, id, item)
-  }
-
+  reminders.follow_loan(edit db, me, tx.now, id, was, item)
   reminders.follow_promise(edit db, me, id, was, item)
 }
 

@@ -4,7 +4,7 @@
 import time { Date }
 import ./account
 import ./class { Class }
-import ./item { Item }
+import ./item { Item, Promise }
 import ./line_news { hears_if_open_again }
 import ./phrases { day, quoted_name }
 import ./state { State }
@@ -170,4 +170,33 @@ fn Change.for_owner(self) -> List<News> {
   }
 
   [News { to: @now.owner_id, text }]
+}
+
+// ## Reminders
+
+// Says how a loan stands today. reminders.stet decides when to.
+pub fn of_due_date(db: State, item: Item, today: Date) -> List<News> {
+  (name, due) = (quoted_name(item), day(item.due(), today))
+  (owner, holder) = (account.name_of(db, item.owner_id), account.name_of(db, item.holder_id()))
+  if today <= item.due() {
+    var text: Text = "{name} is due back with {owner} by {due}."
+    if item.promise() is some(promise) {
+      text.add(
+        " You've promised it to {account.name_of(db, promise.request.parent_id)}, who has it next."
+      )
+    }
+
+    return [News { to: item.holder_id(), text }]
+  }
+
+  [
+    News { to: item.holder_id(), text: "{name} was due back with {owner} on {due}." },
+    News { to: item.owner_id, text: "{name} was due back on {due}, and is still with {holder}." },
+  ]
+}
+
+pub fn of_unconfirmed(db: State, item: Item, promise: Promise) -> News {
+  holder = account.name_of(db, item.holder_id())
+  text: Text = "Has {holder} handed you {quoted_name(item)}? Confirm once it's in your hands."
+  News { to: promise.request.parent_id, text }
 }

@@ -148,7 +148,7 @@ fn try_every_start(db: State, class: Class, due: Date, moments: [Moment], starts
 
       var by_job = saved_state.fake_tx("", now + 1ms)
       while after.reminders.get("sling") is some(reminder) and reminder.at <= now {
-        send(edit after, edit by_job, "sling")
+        send_for_loan(edit after, edit by_job, "sling")
       }
 
       for who in ["ann", "bo"] {

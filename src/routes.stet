@@ -45,7 +45,7 @@ pub fn add(edit router: backend.Router) {
   router.background(() => account_mail.send_codes(database))
   router.background(() => account_mail.send_links(database))
   router.background(() => update_mail.send_all())
-  router.background(() => reminders.send_all())
+  router.background(() => reminders.send_all_for_loans())
   router.background(() => reminders.send_all_for_promises())
   router.background(() => lapses.save_all())
 }
