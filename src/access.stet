@@ -90,14 +90,14 @@ pub fn class_with_code(db: State, typed: Str) -> (Text, Class) {
 
 // Returns none if the item is another class's. This still has whatever has lapsed since it was
 // saved.
-pub fn item_as_saved(me: Parent, stored: Private<Item>) -> Item? {
-  claim if result is not none { stored.owner == me.class_id }
+pub fn item_as_saved(class_id: Str, stored: Private<Item>) -> Item? {
+  claim if result is not none { stored.owner == class_id }
 
-  copy try stored.read(private_rows.read_as(me.class_id))
+  copy try stored.read(private_rows.read_as(class_id))
 }
 
 fn class_item(me: Parent, stored: Private<Item>) -> Item? {
-  (try item_as_saved(me, stored)).as_of(me.today)
+  (try item_as_saved(me.class_id, stored)).as_of(me.today)
 }
 
 // This is for saving a change and for clearing up, and never for a reply.

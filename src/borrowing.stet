@@ -25,7 +25,7 @@ export mutation ask(
   check_request(item, until, me.today)
   if not item.is_wanted_by(me.id) { check_has_room(db, me) }
   item.add_request(Request { parent_id: me.id, until, message })
-  changes.save(edit db, edit tx, me, seen.value.id, item)
+  changes.save_move(edit db, edit tx, me, seen.value.id, item)
 }
 
 fn check_request(item: Item, until: Date, today: Date) {
@@ -59,7 +59,7 @@ export mutation withdraw(user: User, edit db: State, edit tx: Tx, seen: Seen<Sum
   me = access.parent(db, user.id, tx.now)
   var item = cards.item_as_seen(db, me, :look, seen)
   item.drop_request(me.id, me.today)
-  changes.save(edit db, edit tx, me, seen.value.id, item)
+  changes.save_move(edit db, edit tx, me, seen.value.id, item)
 }
 
 // Confirms the handover, which is the only way for a borrower to become the holder.
@@ -68,5 +68,5 @@ export mutation receive(user: User, edit db: State, edit tx: Tx, seen: Seen<Summ
   var item = cards.item_as_seen(db, me, :receive, seen)
   promise = item.promise() else panic("only a promised item can be received")
   item.hand_over(promise.request, me.today)
-  changes.save(edit db, edit tx, me, seen.value.id, item)
+  changes.save_move(edit db, edit tx, me, seen.value.id, item)
 }

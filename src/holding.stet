@@ -23,7 +23,7 @@ export mutation accept(
   var item = access.item_to_change(db, me, :accept, id)
   request = cards.request_as_seen(db, me, item, seen)
   item.accept(request, reply)
-  changes.save(edit db, edit tx, me, id, item)
+  changes.save_move(edit db, edit tx, me, id, item)
 }
 
 // Turns down a request that's still waiting.
@@ -32,7 +32,7 @@ export mutation decline(user: User, edit db: State, edit tx: Tx, id: Text, seen:
   var item = access.item_to_change(db, me, :decline, id)
   request = cards.request_as_seen(db, me, item, seen)
   item.drop_request(request.parent_id, me.today)
-  changes.save(edit db, edit tx, me, id, item)
+  changes.save_move(edit db, edit tx, me, id, item)
 }
 
 // Takes back a promise, which puts the item on offer again.
@@ -41,7 +41,7 @@ export mutation call_off(user: User, edit db: State, edit tx: Tx, seen: Seen<Sum
   var item = cards.item_as_seen(db, me, :decline, seen)
   promise = copy item.promise() else fail calls.invalid("It isn't promised to anyone.")
   item.drop_request(promise.request.parent_id, me.today)
-  changes.save(edit db, edit tx, me, seen.value.id, item)
+  changes.save_move(edit db, edit tx, me, seen.value.id, item)
 }
 
 // Takes the item off the board, and closes any requests for it.
@@ -49,7 +49,7 @@ export mutation keep(user: User, edit db: State, edit tx: Tx, seen: Seen<Summary
   me = access.parent_even_if_settling(db, user.id, tx.now)
   var item = cards.item_as_seen(db, me, :keep, seen)
   item.take_off_board()
-  changes.save(edit db, edit tx, me, seen.value.id, item)
+  changes.save_move(edit db, edit tx, me, seen.value.id, item)
 }
 
 // Moves the user's own date later. Nobody has to say yes.
@@ -64,7 +64,7 @@ export mutation keep_longer(
   var item = cards.item_as_seen(db, me, :keep_longer, seen)
   check_later_date(item, until, me.today)
   item.keep_until(until)
-  changes.save(edit db, edit tx, me, seen.value.id, item)
+  changes.save_move(edit db, edit tx, me, seen.value.id, item)
 }
 
 fn check_later_date(item: Item, until: Date, today: Date) {
@@ -85,7 +85,7 @@ export mutation pass_on(user: User, edit db: State, edit tx: Tx, seen: Seen<Summ
   me = access.parent(db, user.id, tx.now)
   var item = cards.item_as_seen(db, me, :pass_on, seen)
   item.put_on_board(me.today)
-  changes.save(edit db, edit tx, me, seen.value.id, item)
+  changes.save_move(edit db, edit tx, me, seen.value.id, item)
 }
 
 // Tells the owner to expect the item. The user is still its holder until the owner confirms.
@@ -100,5 +100,5 @@ export mutation bring_home(
   var item = cards.item_as_seen(db, me, :bring_home, seen)
   item.take_off_board()
   item.plan = :bring_home(note)
-  changes.save(edit db, edit tx, me, seen.value.id, item)
+  changes.save_move(edit db, edit tx, me, seen.value.id, item)
 }

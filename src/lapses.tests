@@ -88,7 +88,7 @@ test "a request that an earlier release saved is told of when it lapses" {
   for (due, updates_sent) in [(day(4, 1), 0), (day(4, 21), 1)] {
     expect db.lapses.get(("yoga", "sling"))?.at == due.start_of_day()
     var tx = saved_state.fake_tx("", due.start_of_day())
-    save(edit db, edit tx, ("yoga", "sling"))
+    changes.save_lapses(edit db, edit tx, ("yoga", "sling"))
     expect updates.list(backend.fake_user("cy"), db).size == updates_sent
   }
 

@@ -126,7 +126,7 @@ fn clear_item(edit db: State, edit tx: Tx, me: Parent, leaver_id: Str, id: Str) 
 
   item = access.item_even_if_hidden(db, me, id) else return
   if item.is_home() and item.owner_id == leaver_id {
-    return changes.remove(edit db, edit tx, me, id, item)
+    return changes.remove(edit db, edit tx, me, id)
   }
 
   is_out = item.is_out_for(leaver_id)
@@ -161,6 +161,6 @@ fn save_without(edit db: State, edit tx: Tx, me: Parent, leaver_id: Str, id: Str
     edits.letting_go_adds_up(saved, item, cleared, leaver_id, me.today)
   }
 
-  changes.write(edit db, edit tx, me, id, cleared)
+  changes.put_and_follow_up(edit db, edit tx, me, id, cleared)
   prove identical(db.saved_item(me.class_id, id), some(cleared))
 }

@@ -34,7 +34,8 @@ claim never uses private_rows.read_as except [
 claim never uses access.item_as_saved except [
   access.items,
   access.item_to,
-  changes.write,
+  changes.put_and_follow_up,
+  changes.save_lapses,
   changes.remove,
   leaving.leave,
   leaving.remove_parent,

@@ -55,6 +55,12 @@ pub fn of_removal(db: State, class: Class, item: Item, removed_id: Str) -> List<
   if removed_id == item.owner_id { all + line_news.of_closing(item) } else { all }
 }
 
+// The news that an item has been deleted from its owner's home.
+pub fn of_deletion(item: Item, actor_id: Str) -> List<News> {
+  asker_ids = item.asker_ids().filter(id => id != actor_id)
+  asker_ids.map(id => News { to: id, text: not_coming(item) }) + line_news.of_closing(item)
+}
+
 // The news of what time alone has done to an item. Anyone who has since left the class isn't told.
 pub fn of_lapses(class: Class, was: Item, now: Item, today: Date) -> List<News> {
   claim every id in now.line.parent_ids {
@@ -84,7 +90,7 @@ fn Change.for_askers(self) -> List<News> {
 }
 
 fn Change.for_asker(self, id: Str) -> Text? {
-  if not @now.is_wanted_by(id) { return "{@it()} isn't coming to you this time." }
+  if not @now.is_wanted_by(id) { return not_coming(@now) }
   if @now.is_promised_to(id) and not @was.is_promised_to(id) {
     return "{@who} said yes to you for {@it()}. Confirm once it's in your hands."
   }
@@ -95,6 +101,8 @@ fn Change.for_asker(self, id: Str) -> Text? {
 
   none
 }
+
+fn not_coming(item: Item) -> Text { "{quoted_name(item)} isn't coming to you this time." }
 
 // ## For the holder
 

@@ -43,7 +43,7 @@ export mutation describe(
   me = access.parent_even_if_settling(db, user.id, tx.now)
   var item = access.item_to_change(db, me, :describe, id)
   item.details = change.over(item.details)
-  changes.save(edit db, edit tx, me, id, item)
+  changes.save_move(edit db, edit tx, me, id, item)
   item.details
 }
 
@@ -60,13 +60,13 @@ export mutation set_terms(
   check_return_date(terms.back_by, me.today)
   item.terms = terms
   item.put_on_board(me.today)
-  changes.save(edit db, edit tx, me, seen.value.id, item)
+  changes.save_move(edit db, edit tx, me, seen.value.id, item)
 }
 
 export mutation remove(user: User, edit db: State, edit tx: Tx, seen: Seen<Summary>) {
   me = access.parent(db, user.id, tx.now)
   item = cards.item_as_seen(db, me, :remove, seen)
-  changes.remove(edit db, edit tx, me, seen.value.id, item)
+  changes.remove(edit db, edit tx, me, seen.value.id)
 }
 
 // Confirms that the item is back, which ends every loan in its chain.
@@ -75,7 +75,7 @@ export mutation welcome_home(user: User, edit db: State, edit tx: Tx, seen: Seen
   var item = cards.item_as_seen(db, me, :welcome_home, seen)
   (was_unsettled, holder_id) = (access.is_unsettled(me, item), item.holder_id())
   item.come_home(me.today)
-  changes.save(edit db, edit tx, me, seen.value.id, item)
+  changes.save_move(edit db, edit tx, me, seen.value.id, item)
   if was_unsettled { leaving.settle(edit db, me, seen.value.id, holder_id) }
 }
 
@@ -95,7 +95,7 @@ export mutation extend(
   }
 
   item.extend(back_by)
-  changes.save(edit db, edit tx, me, seen.value.id, item)
+  changes.save_move(edit db, edit tx, me, seen.value.id, item)
 }
 
 // Asks for the item back early, or says that there's no hurry after all.
@@ -109,7 +109,7 @@ export mutation set_wanted_back(
   me = access.parent_even_if_settling(db, user.id, tx.now)
   var item = cards.item_as_seen(db, me, :recall, seen)
   if is_wanted { item.recall() } else { item.is_wanted_back = false }
-  changes.save(edit db, edit tx, me, seen.value.id, item)
+  changes.save_move(edit db, edit tx, me, seen.value.id, item)
 }
 
 fn check_return_date(back_by: Date, today: Date) {

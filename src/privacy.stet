@@ -100,9 +100,9 @@ pub fn classmate_learns_no_more(
 
   prove identical(me.class, class) and identical(me.today, today)
   prove with_a.items.row((me.class_id, asked_id)) is some(row)
-    and identical(access.item_as_saved(me, row), some(a))
+    and identical(access.item_as_saved(me.class_id, row), some(a))
   prove db.items.row((me.class_id, asked_id)) is some(row)
-    and identical(access.item_as_saved(me, row), some(b))
+    and identical(access.item_as_saved(me.class_id, row), some(b))
   prove identical(access.item_even_if_hidden(with_a, me, asked_id), some(a_now))
   prove identical(access.item_even_if_hidden(db, me, asked_id), some(b_now))
   prove if are_alike {

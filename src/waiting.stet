@@ -16,12 +16,12 @@ export mutation join(user: User, edit db: State, edit tx: Tx, seen: Seen<Summary
   }
 
   item.line.join(me.id)
-  changes.save(edit db, edit tx, me, seen.value.id, item)
+  changes.save_move(edit db, edit tx, me, seen.value.id, item)
 }
 
 export mutation leave(user: User, edit db: State, edit tx: Tx, seen: Seen<Summary>) {
   me = access.parent(db, user.id, tx.now)
   var item = cards.item_as_seen(db, me, :leave_line, seen)
   item.leave_line(me.id, me.today)
-  changes.save(edit db, edit tx, me, seen.value.id, item)
+  changes.save_move(edit db, edit tx, me, seen.value.id, item)
 }

@@ -8,10 +8,10 @@ import server/saved_state { Tx }
 import ./board
 import ./borrowing
 import ./cards { Ask, Card, Hand, Person }
+import ./changes
 import ./classes
 import ./holding
 import ./item { Details, Item, Loan, Terms, Trip }
-import ./lapses
 import ./leaving
 import ./model { Link, Loss, Model, Move, Queue, Sight, Sling, Wish }
 import ./owning
@@ -110,7 +110,7 @@ test "a move has the same outcome whether or not the job for lapses has run yet"
   for i, point in walk(seed, 20, :to_the_line) {
     later = Model { ..point.model, today: point.model.today + 1 + i % 4 }
     var with_job = copy point.db, by_job = saved_state.fake_tx("", noon(later) - 1h)
-    lapses.save(edit with_job, edit by_job, ("yoga", "sling"))
+    changes.save_lapses(edit with_job, edit by_job, ("yoga", "sling"))
     for who in everyone {
       shown = card(with_job, later, who) else continue
       for move in moves(later) {
@@ -134,7 +134,7 @@ fn outcome_of(
   saved_state.run_rules(db, after, edit tx)
   expect tx.broken_rule is none
   var by_job = saved_state.fake_tx("", noon(model) + 1h)
-  lapses.save(edit after, edit by_job, ("yoga", "sling"))
+  changes.save_lapses(edit after, edit by_job, ("yoga", "sling"))
 
   // Whoever has gone by the time that a lapse is noticed isn't told of it.
   everyone.filter(parent => standing(after, noon(model), parent).0).map(parent => {
@@ -229,7 +229,10 @@ fn pass_a_day(edit db: State, edit model: Model) {
   model.pass_a_day()
   key: (Text, Text) = ("yoga", "sling")
   var tx = saved_state.fake_tx("", date(model.today).start_of_day())
-  if db.lapses.get(key) is some(lapse) and lapse.at <= tx.now { lapses.save(edit db, edit tx, key) }
+  if db.lapses.get(key) is some(lapse) and lapse.at <= tx.now {
+    changes.save_lapses(edit db, edit tx, key)
+  }
+
   saved_state.run_rules(before, db, edit tx)
   expect tx.broken_rule is none
   for parent in everyone {
