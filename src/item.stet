@@ -292,21 +292,25 @@ pub fn Item.recall(edit self) {
   if @plan is not :bring_home(_) { @take_off_board() }
 }
 
-// The item once a parent has left the class or been removed from it.
-pub fn Item.without(self, leaver_id: Str, today: Date) -> Item {
-  claim edits.only_let_go(self, result, leaver_id, today)
-  claim identical((result.owner_id, result.loans), (@owner_id, @loans))
+// The item once a parent has left the class or been removed from it, or none if they have no part
+// in it.
+pub fn Item.without(self, leaver_id: Str, today: Date) -> Item? {
+  claim if result is some(item) { edits.only_let_go(self, item, leaver_id, today) }
+  claim if result is some(item) { identical((item.owner_id, item.loans), (@owner_id, @loans)) }
 
-  var item = self
-  if item.is_out_for(leaver_id) {
+  if @is_out_for(leaver_id) {
+    var item = self
     if item.stage() is :on_offer | :promised { item.take_off_board() }
     if item.owner_id == leaver_id { item.line.parent_ids.clear() }
-  } else {
+    item
+  } else if @is_wanted_by(leaver_id) or @line.has(leaver_id) {
+    var item = self
     item.drop_request(leaver_id, today)
     item.line.remove(leaver_id)
+    item
+  } else {
+    none
   }
-
-  item
 }
 
 pub fn Item.as_of(take self, today: Date) -> Item {

@@ -24,13 +24,7 @@ export mutation leave(user: User, edit db: State, edit tx: Tx, class_id: Seen<Te
     fail calls.invalid("{phrases.quoted_name(item)} has to be back with its owner first.")
   }
 
-  class = me.class.without(me.id)
-  prove not class.parent_ids.has(me.id)
-  spec before = db
-  spec occasion = Occasion { actor: tx.user_id, today: me.today, parent_ids: class.parent_ids }
-  clear_up_after(edit db, edit tx, me, me.id)
-  save_class(edit db, me, class)
-  proof edits.tidying_keeps_rules(before, db, me.class_id, me.id, occasion, me.class.settling_ids)
+  let_go(edit db, edit tx, me, me.id, me.class)
 }
 
 // The code changes too, or they could come straight back in.
@@ -47,14 +41,22 @@ export mutation remove_parent(user: User, edit db: State, edit tx: Tx, id: Text)
   if id == me.id { fail calls.invalid("To remove yourself, leave the class.") }
   if not me.class.parent_ids.has(id) { fail calls.not_found("They aren't in the class.") }
   tx.allow_when_full()  // This may use the reserve that the server keeps for bans.
-  var class = Class { ..me.class.without(id), code: class_code.from_secret(tx.new_id()) }
+  var class = Class { ..me.class, code: class_code.from_secret(tx.new_id()) }
   if item_out_for(db, me, id) is not none { class.settling_ids.push(id) }
-  prove not class.parent_ids.has(id)
+  let_go(edit db, edit tx, me, id, class)
+}
+
+// Clears up after a parent who is going, and saves the class as it is without them.
+inline fn let_go(edit db: State, edit tx: Tx, me: Parent, leaver_id: Str, class: Class) {
+  rest = class.without(leaver_id)
+  prove not rest.parent_ids.has(leaver_id)
   spec before = db
-  spec occasion = Occasion { actor: tx.user_id, today: me.today, parent_ids: class.parent_ids }
-  clear_up_after(edit db, edit tx, me, id)
-  db.classes.put(me.class_id, class)
-  proof edits.tidying_keeps_rules(before, db, me.class_id, id, occasion, me.class.settling_ids)
+  spec occasion = Occasion { actor: tx.user_id, today: me.today, parent_ids: rest.parent_ids }
+  clear_up_after(edit db, edit tx, me, leaver_id)
+  save_class(edit db, me, rest)
+  proof edits.tidying_keeps_rules(
+    before, db, me.class_id, leaver_id, occasion, me.class.settling_ids,
+  )
 }
 
 // Follows the homecoming of an unsettled item, which is `me`'s. It goes if they were removed, and
@@ -129,21 +131,17 @@ fn clear_item(edit db: State, edit tx: Tx, me: Parent, leaver_id: Str, id: Str) 
     return changes.remove(edit db, edit tx, me, id)
   }
 
-  is_out = item.is_out_for(leaver_id)
-
-  // An earlier removal left nothing to change on its owner's items, and no limit covers those.
-  is_changed = if is_out {
-    not me.class.settling_ids.has(item.owner_id)
-  } else {
-    item.is_wanted_by(leaver_id) or item.line.has(leaver_id)
-  }
-
   proof if db.saved_item(me.class_id, id) is some(saved) {
     prove edits.only_let_go(saved, item, leaver_id, me.today)
   }
 
-  if is_changed { save_without(edit db, edit tx, me, leaver_id, id, item) }
-  if is_out {
+  // A removed owner's items were cleared by that removal. They don't count towards the class's
+  // 5,000, so saving them again could take this write past `max_change_bytes`.
+  if not me.class.settling_ids.has(item.owner_id) {
+    save_without(edit db, edit tx, me, leaver_id, id, item)
+  }
+
+  if item.is_out_for(leaver_id) {
     updates.post(edit db, edit tx, id, news.of_removal(db, me.class, item, leaver_id))
   }
 }
@@ -151,12 +149,13 @@ fn clear_item(edit db: State, edit tx: Tx, me: Parent, leaver_id: Str, id: Str) 
 fn save_without(edit db: State, edit tx: Tx, me: Parent, leaver_id: Str, id: Str, item: Item) {
   proved require db.saved_item(me.class_id, id) is some(saved)
     and edits.only_let_go(saved, item, leaver_id, me.today)
+    and identical((saved.owner_id, saved.loans), (item.owner_id, item.loans))
   claim edits.only_tidied(old db, db, me.class_id, leaver_id, me.today)
   claim (tx.user_id, tx.now) == (old tx.user_id, old tx.now)
   claim db.has_at_home(me.class_id, id, leaver_id)
     == (item.loans.is_empty() and item.owner_id == leaver_id)
 
-  cleared = item.without(leaver_id, me.today)
+  cleared = item.without(leaver_id, me.today) else return
   proof if db.saved_item(me.class_id, id) is some(saved) {
     edits.letting_go_adds_up(saved, item, cleared, leaver_id, me.today)
   }

@@ -65,7 +65,7 @@ export mutation set_terms(
 
 export mutation remove(user: User, edit db: State, edit tx: Tx, seen: Seen<Summary>) {
   me = access.parent(db, user.id, tx.now)
-  item = cards.item_as_seen(db, me, :remove, seen)
+  _ = cards.item_as_seen(db, me, :remove, seen)
   changes.remove(edit db, edit tx, me, seen.value.id)
 }
 
