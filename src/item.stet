@@ -335,7 +335,6 @@ pub fn Item.drop_lapsed(edit self, today: Date) {
 
   claim every it in @requests { (old @requests).has(it) and today <= it.until }
   claim is_late or every it in old @requests { @requests.has(it) or it.until < today }
-  claim is_late or item_rules.only_lapsed_are_gone(old @requests, @requests, today)
   claim if item_rules.loans_end_in_time(old self) { item_rules.loans_end_in_time(self) }
   claim if is_kept_for_its_turn(old self) { is_kept_for_its_turn(self) }
   claim no_more_have_forfeited(old self, self, today)

@@ -129,18 +129,11 @@ pub fn requests_stand(was: Item, now: Item, occasion: Occasion) -> Bool {
   // These claims are no part of the rule. They show the prover why the mutations keep it.
   spec current = was.requests.filter(request => request.until >= occasion.today)
   claim if current.all(it => it.parent_id == occasion.actor or now.requests.has(it)) { result }
-  claim if only_lapsed_are_gone(was.requests, now.requests, occasion.today) { result }
   claim if now.plan is :keep and offer_has_lapsed(was, occasion.today) { result }
 
   occasion.actor == holder(was)
     or offer_is_over(was, now, occasion)
     or was.requests.all(request => now.requests.has(request) or request_is_over(request, occasion))
-}
-
-pub spec fn only_lapsed_are_gone(was: [Request], now: [Request], today: Date) -> Bool {
-  opaque
-
-  every request in was { now.has(request) or request.until < today }
 }
 
 // Its asker took it back or left the class, or its date has passed.
