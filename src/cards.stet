@@ -145,6 +145,8 @@ fn check_unchanged(db: State, me: Parent, id: Str, item: Item, seen: Seen<Summar
 
 // Returns the request, if it's still waiting and is as its holder saw it.
 pub fn request_as_seen(db: State, me: Parent, item: Item, seen: Seen<Ask>) -> Request {
+  claim if succeeds { item.requests.has(result) }
+
   request = item.request_from(seen.value.parent.id)
     else fail calls.invalid("They're no longer asking for it.")
   seen.check_unchanged(ask(db, me, item, request))
