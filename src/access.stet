@@ -154,13 +154,15 @@ pub fn is_unsettled(me: Parent, item: Item) -> Bool {
   me.class.settling_ids.has(item.owner_id) or me.class.settling_ids.has(item.holder_id())
 }
 
-// The page offers just these, so it never has a button that the server would refuse.
+// The actions that `refusal` lets through. The page chooses its buttons by these and by the item's
+// stage, since some are allowed when they'd do nothing, as `:keep` is for an item in use.
 pub fn allowed(me: Parent, item: Item) -> List<Action> {
   claim result == Action.all.filter(action => may(me, action, item))
 
   Action.all.filter(action => refusal(me, action, item) is none)
 }
 
+// Calling off a promise and withdrawing have no action of their own, and their mutations say why.
 pub type Action =
   | look
   | describe
@@ -238,6 +240,8 @@ pub spec fn may(me: Parent, action: Action, item: Item) -> Bool {
   }
 }
 
+// Why `me` may not do `action`, or none if they may. Each action's reasons are together, and the
+// first that applies is given.
 fn refusal(me: Parent, action: Action, item: Item) -> Str? {
   claim (result is none) == may(me, action, item)
 
@@ -246,98 +250,92 @@ fn refusal(me: Parent, action: Action, item: Item) -> Str? {
     (result is none) == (me.id == item.owner_id and not item.loans.is_empty())
   }
 
-  if refusal_for(action, part_of(me, item), item.stage()) is some(reason) { return reason }
-
-  // This comes before any reason that would tell a parent who is settling up about the line.
-  if action is :ask | :accept | :receive | :keep_longer | :pass_on and is_unsettled(me, item) {
-    return "It can only go home now."
-  }
-
+  (part, stage) = (part_of(me, item), item.stage())
+  is_owner = part is :owner_at_home | :owner_waiting
+  has_it = part is :owner_at_home | :borrower
+  is_late = item.due() < me.today
   is_anothers_turn = item.line.turn is not none and not item.line.is_turn_of(me.id)
   match action {
+    :look => none
+
+    :describe if not is_owner => only_owner
+    :describe => none
+
+    :remove | :set_terms if not is_owner => only_owner
+    :remove | :set_terms if not has_it => "Wait until it's back with you."
+    :remove | :set_terms if stage is :promised => call_off_first
+    :remove | :set_terms => none
+
+    :welcome_home | :extend | :recall if not is_owner => only_owner
+    :welcome_home | :extend | :recall if has_it => "It's already back with you."
+    :welcome_home | :extend | :recall => none
+
+    :decline | :keep if not has_it => only_holder
+    :decline | :keep => none
+
+    :accept if not has_it => only_holder
+    :accept if stage is :promised => "You've already promised it."
+    :accept if stage is not :on_offer => "It isn't on offer."
+    :accept if is_unsettled(me, item) => only_home
+    :accept => none
+
+    :ask if is_owner => your_own
+    :ask if has_it => have_it
+    :ask if stage is :promised => "It has already been promised."
+    :ask if stage is not :on_offer => "It isn't on offer any more."
+    :ask if is_unsettled(me, item) => only_home
     :ask if is_anothers_turn => "It's being kept for someone in its line."
-    :keep_longer => refusal_to_keep_longer(item, me.today)
-    :pass_on => refusal_to_pass_on(item, me.today)
+    :ask => none
+
+    :receive if part is :borrower => have_it
+    :receive if part is not :receiver => "It isn't promised to you."
+    :receive if is_unsettled(me, item) => only_home
+    :receive => none
+
+    // The line comes after `is_unsettled`, since a parent who is settling up mustn't learn of it.
+    :keep_longer if part is not :borrower => only_borrower
+    :keep_longer if is_unsettled(me, item) => only_home
+    :keep_longer if item.is_wanted_back => wanted_back
+    :keep_longer if is_late => "It's late, so only its owner can give you more time."
+    :keep_longer if stage is :on_offer => "It's on offer. Take it off the board first."
+    :keep_longer if stage is :promised => "You've promised it to someone."
+    :keep_longer if stage is :going_home => "You've said that you're bringing it home."
+    :keep_longer if not item.line.parent_ids.is_empty() => "Someone is waiting for it."
+    :keep_longer => none
+
+    :pass_on if part is not :borrower => only_borrower
+    :pass_on if stage is :promised => call_off_first
+    :pass_on if is_unsettled(me, item) => only_home
+    :pass_on if not item.terms.may_pass_on => "Its owner doesn't want it passed on."
+    :pass_on if item.is_wanted_back => wanted_back
+    :pass_on if is_late => "Your time with it is up, so there's none left to pass on."
+    :pass_on => none
+
+    :bring_home if part is not :borrower => only_borrower
+    :bring_home if stage is :promised => call_off_first
+    :bring_home => none
+
+    :join_line if is_owner => your_own
+    :join_line if has_it => have_it
     :join_line if item.line.has(me.id) => "You're already in its line."
-    :join_line if item.stage() is :on_offer and not is_anothers_turn => "You can ask for it now."
+    :join_line if stage is :on_offer and not is_anothers_turn => "You can ask for it now."
+    :join_line => none
+
+    :leave_line if is_owner => your_own
+    :leave_line if has_it => have_it
     :leave_line if not item.line.has(me.id) => "You aren't in its line."
-    else => none
+    :leave_line => none
   }
-}
-
-fn refusal_to_keep_longer(item: Item, today: Date) -> Str? {
-  if item.is_wanted_back { return "Its owner has asked for it back." }
-  if item.due() < today {
-    return "It's late, so only its owner can give you more time."
-  }
-
-  match item.plan {
-    :offer => "It's on offer. Take it off the board first."
-    :hand_over(_) => "You've promised it to someone."
-    :bring_home(_) => "You've said that you're bringing it home."
-    :keep if not item.line.parent_ids.is_empty() => "Someone is waiting for it."
-    :keep => none
-  }
-}
-
-fn refusal_to_pass_on(item: Item, today: Date) -> Str? {
-  if not item.terms.may_pass_on { return "Its owner doesn't want it passed on." }
-  if item.is_wanted_back { return "Its owner has asked for it back." }
-  if item.due() < today {
-    return "Your time with it is up, so there's none left to pass on."
-  }
-
-  none
-}
-
-// The first row that matches wins.
-table refusal_for(action: Action, who: Part, stage: Stage) -> Str? {
-  :look                               | _                                | _         => none
-
-  :describe                           | :owner_at_home or :owner_waiting | _         => none
-  :describe                           | _                                | _         => only_owner
-
-  :remove or :set_terms               | :owner_at_home                   | :promised => "Call off your promise first."
-  :remove or :set_terms               | :owner_at_home                   | _         => none
-  :remove or :set_terms               | :owner_waiting                   | _         => "Wait until it's back with you."
-  :remove or :set_terms               | _                                | _         => only_owner
-
-  :accept                             | :owner_at_home or :borrower      | :on_offer => none
-  :accept                             | :owner_at_home or :borrower      | :promised => "You've already promised it."
-  :accept                             | :owner_at_home or :borrower      | _         => "It isn't on offer."
-  :accept                             | _                                | _         => only_holder
-
-  :decline or :keep                   | :owner_at_home or :borrower      | _         => none
-  :decline or :keep                   | _                                | _         => only_holder
-
-  :ask                                | :owner_at_home or :owner_waiting | _         => "That's your own."
-  :ask                                | :borrower                        | _         => "You already have it."
-  :ask                                | _                                | :on_offer => none
-  :ask                                | _                                | :promised => "It has already been promised."
-  :ask                                | _                                | _         => "It isn't on offer any more."
-
-  :receive                            | :receiver                        | _         => none
-  :receive                            | :borrower                        | _         => "You already have it."
-  :receive                            | _                                | _         => "It isn't promised to you."
-
-  :keep_longer                        | :borrower                        | _         => none
-  :keep_longer                        | _                                | _         => "You aren't borrowing it."
-
-  :pass_on or :bring_home             | :borrower                        | :promised => "Call off your promise first."
-  :pass_on or :bring_home             | :borrower                        | _         => none
-  :pass_on or :bring_home             | _                                | _         => "You aren't borrowing it."
-
-  :welcome_home or :extend or :recall | :owner_waiting                   | _         => none
-  :welcome_home or :extend or :recall | :owner_at_home                   | _         => "It's already back with you."
-  :welcome_home or :extend or :recall | _                                | _         => only_owner
-
-  :join_line or :leave_line           | :owner_at_home or :owner_waiting | _         => "That's your own."
-  :join_line or :leave_line           | :borrower                        | _         => "You already have it."
-  :join_line or :leave_line           | _                                | _         => none
 }
 
 const only_owner = "Only its owner can do that."
 const only_holder = "Only the parent who has it can do that."
+const only_borrower = "You aren't borrowing it."
+const only_home = "It can only go home now."
+const your_own = "That's your own."
+const have_it = "You already have it."
+const call_off_first = "Call off your promise first."
+const wanted_back = "Its owner has asked for it back."
 
 // ## Within a class
 

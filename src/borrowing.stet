@@ -57,6 +57,8 @@ fn check_has_room(db: State, me: Parent) {
 // even if they haven't asked, so this is also how they say "Not this time".
 export mutation withdraw(user: User, edit db: State, edit tx: Tx, seen: Seen<Summary>) {
   me = access.parent(db, user.id, tx.now)
+
+  // Anyone who can see the item may, since this drops only what's theirs, and that may be nothing.
   var item = cards.item_as_seen(db, me, :look, seen)
   item.drop_request(me.id, me.today)
   changes.save_move(edit db, edit tx, me, seen.value.id, item)

@@ -38,6 +38,8 @@ export mutation decline(user: User, edit db: State, edit tx: Tx, id: Text, seen:
 // Takes back a promise, which puts the item on offer again.
 export mutation call_off(user: User, edit db: State, edit tx: Tx, seen: Seen<Summary>) {
   me = access.parent(db, user.id, tx.now)
+
+  // This is saying no to a request after all, so it's open to whoever may decline one.
   var item = cards.item_as_seen(db, me, :decline, seen)
   promise = copy item.promise() else fail calls.invalid("It isn't promised to anyone.")
   item.drop_request(promise.request.parent_id, me.today)
