@@ -5,12 +5,13 @@ import ../../src/borrowing
 import ../../src/cards { Card }
 import ../../src/waiting
 import ./form_dialog { FormButtons, FormDialog }
-import ./wording
+import ./loan_fields { MessageField, UntilField }
+import ./my_part { my_request }
 
 pub view AskerButtons(card: Card) {
   live item = card.item
   live decision = calls.deciding_on(card.item)
-  live my_ask = card.item.asks.first_where(ask => ask.parent.is_me)
+  live my_ask = my_request(card)
   var is_asking = false
 
   action receive() {
@@ -72,21 +73,12 @@ pub view AskerButtons(card: Card) {
           @is_asking = false
         }
       >
-        <div>
-          <label>
-            "Until when?"
-            <input name="until" type="date" value="{@my_ask?.until else @item.due}" required/>
-          </label>
-          <small class="muted">
-            "The latest you can have is {wording.day(@item.due, card.today)}."
-          </small>
-        </div>
-        <div>
-          <label>
-            "A message, if you like"
-            <textarea name="message" value={@my_ask?.message else ""}></textarea>
-          </label>
-        </div>
+        <UntilField latest={@item.due} today={card.today} value="{@my_ask?.until else @item.due}"/>
+        <MessageField
+          label="A message, if you like"
+          name="message"
+          value={@my_ask?.message else ""}
+        />
         <FormButtons submit="Send my request" on.cancel={@is_asking = false}/>
       </form>
     </FormDialog>

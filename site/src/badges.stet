@@ -2,6 +2,7 @@
 import icons { Icon }
 import time
 import ../../src/cards { Card }
+import ./my_part { date_for_me }
 import ./wording
 
 // A parent whose turn it is counts down to their last day for asking, until they ask.
@@ -13,12 +14,6 @@ pub view TimeLeftBadge(card: Card) {
     {wording.time_left(@due, card.today)}
     if card.item.ask_by is not none { " to ask" }
   </span>
-}
-
-// Someone who has asked for a shorter loan counts down to their own date.
-pub fn date_for_me(card: Card) -> time.Date {
-  if card.item.handover is some(handover) and handover.receiver.is_me { return handover.until }
-  card.item.asks.first_where(ask => ask.parent.is_me)?.until else card.item.due
 }
 
 // How many are waiting, if anyone is.

@@ -5,9 +5,10 @@ import ../../share/kinds { Kind }
 import ../../src/board
 import ../../src/cards { Card }
 import ../../src/classes
-import ./badges { LineBadge, PassingOnBadge, TimeLeftBadge, TurnBadge, date_for_me }
+import ./badges { LineBadge, PassingOnBadge, TimeLeftBadge, TurnBadge }
 import ./drawings { Drawing }
 import ./layout { Shell }
+import ./my_part { date_for_me, my_request }
 import ./wording
 
 view BoardScreen(edit search: Text = "", edit kind: Kind? = none) at "/" in Shell {
@@ -77,7 +78,7 @@ view Tile(card: Card) {
         "{wording.whose(card)} · until {wording.day(date_for_me(card), card.today)}"
       </p>
       <div class="row">
-        if @item.asks.any(ask => ask.parent.is_me) {
+        if my_request(card) is not none {
           <span class="badge primary">"You've asked"</span>
         } else {
           <TurnBadge card={card}/>

@@ -5,6 +5,8 @@ import widgets/dialog
 import ../../src/cards { Card }
 import ../../src/holding
 import ./form_dialog { FormButtons, FormDialog }
+import ./loan_fields { HandoverField, UntilField }
+import ./my_part { has_time_to_gain }
 import ./wording
 
 pub view HolderButtons(card: Card) {
@@ -58,20 +60,11 @@ pub view HolderButtons(card: Card) {
           @is_returning = false
         }
       >
-        <div>
-          <label>
-            "When will you hand it over?"
-            <textarea name="note" placeholder="I'll bring it to the next class"></textarea>
-          </label>
-        </div>
+        <HandoverField name="note"/>
         <FormButtons submit="Tell {@item.owner.name}" on.cancel={@is_returning = false}/>
       </form>
     </FormDialog>
   }
-}
-
-pub fn has_time_to_gain(card: Card) -> Bool {
-  card.latest_due is some(latest) and card.item.due < latest
 }
 
 // An open form outlasts its button, so that the server can say why it's refused.
@@ -95,12 +88,7 @@ view KeepLongerButton(card: Card) {
         <p>
           "Your date is {wording.day(card.item.due, card.today)}. It moves at once, and we'll tell {card.item.owner.name}."
         </p>
-        <div>
-          <label>"Until when?" <input name="until" type="date" required/></label>
-          <small class="muted">
-            "The latest you can have is {wording.day(latest, card.today)}."
-          </small>
-        </div>
+        <UntilField latest={latest} today={card.today}/>
         <FormButtons submit="Move the date" on.cancel={@is_open = false}/>
       </form>
     </FormDialog>

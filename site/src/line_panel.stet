@@ -1,7 +1,7 @@
 // An item's line: how many are waiting, and who they are if that may be shown.
 import avatar { Avatar }
 import ../../src/cards { Card }
-import ./holder_buttons { has_time_to_gain }
+import ./my_part { has_time_to_gain }
 import ./wording
 
 pub view LinePanel(card: Card) {

@@ -1,5 +1,6 @@
 // Says what happens to an item next, from the point of view of whoever is looking.
 import ../../src/cards { Card }
+import ./my_part { my_request }
 import ./wording
 
 pub data NextStep { headline: Text, detail: Text }
@@ -97,7 +98,7 @@ fn for_classmate(card: Card) -> NextStep {
     )
   }
 
-  if card.item.asks.first() is some(ask) {
+  if my_request(card) is some(ask) {
     until = wording.day(ask.until, card.today)
     return if card.item.stage == :promised {
       NextStep("Promised to another parent", "Your request stands, in case that falls through.")

@@ -4,6 +4,7 @@ import calls
 import ../../src/cards { Ask, Card }
 import ../../src/holding
 import ./form_dialog { FormButtons, FormDialog }
+import ./loan_fields { HandoverField }
 import ./wording
 
 pub view RequestList(card: Card) {
@@ -45,12 +46,7 @@ view RequestRow(card: Card, ask: Ask) {
     if @is_accepting {
       <FormDialog title="Promise it to {@name}" on.close={@is_accepting = false}>
         <form on.submit={await Server.holding.accept(card.id, @decision.seen, form)}>
-          <div>
-            <label>
-              "When will you hand it over?"
-              <textarea name="reply" placeholder="I'll bring it to the next class"></textarea>
-            </label>
-          </div>
+          <HandoverField name="reply"/>
           <FormButtons submit="Promise it" on.cancel={@is_accepting = false}/>
         </form>
       </FormDialog>
