@@ -7,8 +7,8 @@ import ./main { play }
 import ./owning
 import ./samples { day }
 import ./scenes {
-  asks, card_for, class_with_sling, classmate, confirms, expect_next_step, holder_name, says_yes,
-  seen_by, withdraws,
+  asks, card_for, class_with_sling, classmate, confirms, expect_next_step, holder_name, keeps,
+  offers_until, says_yes, seen_by, withdraws,
 }
 
 with scenarios
@@ -238,5 +238,35 @@ test "a promised item keeps its earlier requests, and takes no second yes or new
       "It may come round again.",
     )
     expect asks(bo, id, day(4, 1)) fails e and e.message == "It has already been promised."
+  })
+}
+
+test "a change stops an asker's next press only, whichever button they press after it"
+    with test_tabs {
+  play(() => {
+    (ann, bo, _, id) = class_with_sling()
+    asks(bo, id, day(4, 1))
+    tab = bo.open_tab("/items/{id}")
+    offers_until(ann, id, day(5, 1))
+    wait(5s)
+    tab.click("I don't need it now")
+    expect tab.screen().contains("this has changed since you opened it")
+    tab.click("Change my request")
+    tab.type("Until when?", "2027-04-10")
+    tab.click("Send my request")
+    expect_next_step(tab, "Waiting for Ann to answer", "You've asked for it until Apr 10.")
+  })
+}
+
+test "a request that's being written outlasts its button, and is told why it's too late"
+    with test_tabs {
+  play(() => {
+    (ann, bo, _, id) = class_with_sling()
+    tab = bo.open_tab("/items/{id}")
+    tab.click("Ask to borrow it")
+    keeps(ann, id)
+    wait(5s)
+    for _ in 0..2 { tab.click("Send my request") }
+    expect tab.is_visible("It isn't on offer any more.")
   })
 }
