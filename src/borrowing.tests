@@ -182,6 +182,7 @@ test "a parent asks, the owner says yes, and the parent confirms" with test_tabs
       "Confirm once it's in your hands. It's then yours until May 1.",
     )
     expect asker.texts(css(".message")) == ["Bo: For our holiday", "Ann: On Tuesday"]
+    expect asker.texts(css(".next-step button")) == ["I've got it", "I don't need it now"]
     asker.click("I've got it")
     asker.click("Yes, I have it")
     expect_next_step(
