@@ -14,12 +14,18 @@
   :root { --background: #fdf9f4 }
 }
 
-/* A name can be 100 characters with no space. Only the bar with the nav never shows one. */
+/* A name can be 100 characters with no space, so text may break anywhere. The bar with the nav shows
+   no name, and its labels should stay whole. */
 body { overflow-wrap: anywhere }
 .shell > header { overflow-wrap: normal }
 
-/* A long run of joined emoji or marks can't wrap, so it's cut short, and widens nothing. */
+/* A long run of joined emoji or marks can't wrap even so, and mustn't widen what holds it. The parts
+   of a list's row keep the look's least width, or on a phone its buttons would squeeze the name
+   instead of moving below it. */
 :where(div:not(.list > li > *), li, hgroup, section, aside, h1, h2, h3, p, p > span, strong) { min-width: 0 }
+
+/* Such a run is cut short. An h3 and an update's row are left out, since any name there is in a .covering
+   link that's cut itself, and cutting round that link would take the sides off its focus ring. */
 h1, h2, p, p > span, strong, bdi, .covering, .avatar, .list:not(.updates) > li > div { overflow-x: clip; text-overflow: ellipsis }
 
 .brand, h2, h3 { font-family: var(--font-heading) }
