@@ -1,29 +1,48 @@
 # Back Before the Next Baby
 
-A lending board for the parents in a postnatal exercise class. An owner offers a sling or a bath with a return date, and says whether it may be passed on. A borrower who finishes early puts it back on the board for the time that remains, and the owner's conditions go with it. The owner sees the whole chain of hands, and the holder is told where it goes next, with reminders by email.
+This is a web app with which the parents in a postnatal exercise class lend each other baby gear. An owner offers a sling or a bath with a return date, and says whether it may be passed on. A borrower who finishes early puts it back on the board for the time that remains, and the owner's conditions go with it. The owner sees the whole chain of hands, and the holder is told where it goes next, with reminders by email.
 
-    stet run --watch    # serves it at http://127.0.0.1:8081, and prints any mail
-    stet test           # checks the code and runs its tests
-    stet prove          # proves the rules below
-    stet accept         # records the stored types, after they change
-    stet release        # writes a release of the server, with the page in it, to out/
+## Running it
+You need Stet, and Node 22.15 or later. The app needs no settings. Start it from this folder:
 
-It needs no settings, though the first two commands need Node 22.15 or later, and the tests of how names are drawn need Chromium. Create an account with the code that's printed, start a class, and give the others its code. NOTES.md has the rules, and what was decided where the brief is silent.
+    stet run --watch
 
-## Keeping it longer
-The borrower who has an item can move their own date later, without asking, and the owner is told. They can go as far as the owner's return date or, if the item was passed on to them, the end of the loan that it came from. They can't while anyone is in its line or its owner wants it back, or while it's late, on offer, promised, on its way home or unsettled.
+It's then at http://127.0.0.1:8081. It saves its data in the folder data, and prints each email in the terminal instead of sending it.
 
-## Waiting in line
-A parent who can't ask for an item just now can join its line. Whenever it's put on the board, those in line each get a turn, in order, with until the end of the second day to ask. After that it's open to all. If a promise falls through and leaves it open to all, the rest of the line is told. Only its owner and holder see who is waiting.
+## An example: a sling goes round
+You'll play three parents, who are Ann, Bo and Cy. To change from one to another, press the initial at the top right and then "Sign out".
 
-## Removing a parent
-The organiser can remove any other parent. One who has an item out then settles up: they see only the items that have still to go home, and have no class once those are back.
+1. **Ann signs up.** Start the server, open http://127.0.0.1:8081 and press "Create an account". Enter ann@example.com, the name Ann and the password a-long-password-9, and press "Join". Copy the code from the email in the terminal, and press "Join" again.
+2. **She starts a class.** Enter Buggy Fit as its name, and press "Start the class". Open "Class", and note the class's code.
+3. **She offers her sling.** Open "Board", and press "Lend something". Call it Sling, choose "KIND", and press "Put it on the board". The form has suggested that it's due back in three months, and can be passed on.
+4. **Bo asks for it.** Create his account in the same way, as bo@example.com. Enter the class's code, and press "Join the class". Open "Sling", and press "Ask to borrow it" and "Send my request".
+5. **Ann says yes.** Sign in as Ann, open "Sling", and press "Say yes" and "Promise it". It stays in her name until Bo confirms.
+6. **Bo borrows it.** Sign in as Bo, open "Sling", and press "I've got it" and "Yes, I have it".
+7. **He finishes early.** Press "Pass it on" and "Put it on the board".
+8. **Cy has it next.** Do step 4 as Cy, with cy@example.com. Then do step 5 as Bo, and step 6 as Cy.
+9. **Cy brings it home.** Press "Give it back" and "Tell Ann".
+10. **Ann has it again.** Sign in as Ann, and open "Sling", whose chain of hands shows Bo and then Cy. Press "It's back with me" and "Yes, I have it". The screen says "At home with you", and the chain is under "Earlier trips".
+
+## What else a parent can do
+- **A borrower can keep an item longer** without asking, while nobody else is expecting it.
+- **An owner can give more time,** or ask for an item back early.
+- **A parent can join an item's line** if they can't ask for it just now. Whenever it's put on the board, those in line each get a turn to ask, and after that it's open to all.
+- **A class's organiser can remove any other parent.** One who has an item out then settles up. They see only the items that have still to go home, which are called unsettled, and have no class once those are back.
+- **Anyone can create an account.** The site's staff can invite and disable members. Its admins give roles, and can demote or disable each other. Neither is needed to run a class.
+
+NOTES.md has the exact rules.
 
 ## Limits
 - Only an owner confirms that an item is home, even if they're gone or unwilling. Until they do, its holder can't leave the class or, if they were removed, start or join another.
 - A disabled parent's things stay until the organiser removes that parent.
 - A disabled organiser stays the organiser, so nobody can change that class's code or remove a parent.
-- A class can have 100 parents, and each can have 50 items, 20 open requests and 20 places in lines. Whatever was already over a limit stays.
+- An invitation link does nothing for a parent who is in another class.
+- A removed parent who has nothing out isn't told that they were removed.
+- A turn runs on while the server is stopped, and its parent isn't told if more time or new conditions move its last day.
+- A request that the holder never answers holds up the line.
+- On the day that the clocks go forward, reminders come an hour late. On the day that they go back, they come an hour early.
+- A class can have 100 parents, not counting those who are settling up. Each can have 50 items, 20 open requests counting promises, and 20 places in lines. Whatever was already over a limit stays.
+- An item can be lent 500 times in all. After that, anyone who asks for it is told so, and its owner has to list it afresh.
 - A write can be 256 MiB, and leaving or removing can use 2 GiB of memory. A removal is one write, which all others wait for. Removing a parent who was offering on all 4,950 of the others' items took 2 seconds. With 500 loans in each item's history, which is the largest, it took 12 seconds, wrote 150 MB and brought the server to 1.5 GB. A server that hasn't the memory refuses it, and a class that was already over the limits may not fit.
 - In that largest class, with its 2.5 million loans, the board and the Borrowing and Lending lists are refused for want of memory. The Class screen, at /class, still works.
 
@@ -31,7 +50,7 @@ The organiser can remove any other parent. One who has an item out then settles 
 Most of these say what can never happen. That a fair request goes through, and that the page shows the result, is only tested.
 
 ### For every change that the server saves
-Each write is checked against these too. They're in src/item_rules.stet, src/line_rules.stet and src/class_rules.stet, with the proof in src/edits.stet.
+Each write is checked against these too. They're listed in src/state_rules.stet and src/edit_rules.stet, with the proof in src/edits.stet.
 
 Lending
 - No loan ends later than the one it came from, or than the owner's return date. When an owner gives more time, those earlier dates can move too.
@@ -78,29 +97,38 @@ New code that went round these functions wouldn't be covered.
 - Working out today's date in the class's time zone (`Class.date_at`) is only tested, and every rule about a date passing depends on it.
 
 ## What's checked as it runs
-- On each write, and on all the rows when a release finds data that wasn't checked: every item is within its owner's conditions, and its owner and holder are in its class, or settling up while it's out. Nobody is settling up with nothing to settle, and a removal leaves no offer or request on an unsettled item. A release won't start on data that breaks those.
-- On each write: only staff set someone else's name, no item's history grows past 500 loans, and no class grows past 100 parents.
-- On each write: a parent joins a line only at the back and by their own action, nobody is overtaken, nobody's turn is cut short, turns go in the order that parents joined, one each, and an offer that has opened to all stays so.
+These aren't proved, but the server refuses a write that would break one.
+- Every item is within its owner's conditions, and its owner and holder are in its class, or settling up while it's out. Nobody is settling up with nothing to settle, and a removal leaves no offer or request on an unsettled item. A release also checks those on any data that wasn't checked before, and won't start if they're broken.
+- Only staff set someone else's name, no item's history grows past 500 loans, and no class grows past 100 parents.
+- A parent joins a line only at the back and by their own action, and nobody is overtaken. Turns go in the order that parents joined, one each, and none is cut short. An offer that has opened to all stays so.
 
 ## What's only tested
-- That a fair request succeeds and does what was asked, and that each parent is shown all that they should be. src/walks.tests tries every move by every parent against a plain model, as days pass.
-- That the lists, the updates and the replies to writes keep the same secrets as an item's screen, that a removed parent learns nothing else of the class, and that only staff see email addresses. src/access.tests prints the few calls that it couldn't compare, and doesn't compare mail.
-- That a decision from an out-of-date screen is refused, unless things have changed back to just what it showed, and so is a return date that's past or too far off.
-- That a borrower is shown, and can have, the latest date that those rules allow, and the reason that a refusal gives.
-- That joining takes the class's current code, that removing a parent changes it, and that a leaver's requests go with them. No rule protects a class's name, which nothing changes today.
-- That a leaver's places in lines go with them, that a removed owner's lines close, and that a parent has at most 20 requests and 20 places.
-- That a parent who is settling up can't start or join another class.
-- Races, lost replies and restarts. slow/crowded_class.py, which `stet test` doesn't run, removes a parent from a full class. The one with 500 loans on each item was measured by hand.
-- Who gets each update, and that a holder is told whose promise someone else has ended, which the model checks for every move and every midnight. Also the limit on email. No rule on a write covers updates, email settings or reminders.
-- That no reminder is repeated, and that a late item is reported. src/reminders.tests tries each way of starting the server up to three times, at 18 moments around a loan's date.
-- That a chain of hands is drawn in order whatever the script, and that the longest names fit each screen and dialog. src/names.tests measures those in Chromium, at 360, 600, 800 and 1280 pixels for the long names.
-- The day that an item is shown as having come home, and all else that the page shows.
+- A fair request succeeds and does what was asked, and each parent is shown all that they should be. src/walks.tests tries every move by every parent against a plain model, as days pass.
+- The lists, the updates and the replies to writes keep the same secrets as an item's screen. A removed parent learns nothing else of the class, and only staff see email addresses. src/access.tests prints the few calls that it couldn't compare, and doesn't compare mail.
+- A decision from an out-of-date screen is refused, unless things have changed back to just what it showed. So is a return date that's past or too far off.
+- A borrower is shown, and can have, the latest date that the rules allow. Each refusal gives the right reason.
+- Joining takes the class's current code, and removing a parent changes it. No rule protects a class's name, which nothing changes today.
+- A leaver's requests and places in lines go with them, and a removed owner's lines close. A parent has at most 20 requests and 20 places.
+- A parent who is settling up can't start or join another class.
+- The app copes with races, lost replies and restarts.
+- A parent can be removed from a full class. slow/crowded_class.py tries that, and `stet test` doesn't run it. The class with 500 loans on each item was measured by hand.
+- The right parents get each update, and a holder is told whose promise someone else has ended. The model checks that for every move and every midnight, and other tests check the limit on email. No rule on a write covers updates, email settings or reminders.
+- No reminder is repeated, and a late item is reported. src/reminders.tests tries each way of starting the server up to three times, at 18 moments around a loan's date.
+- A chain of hands is drawn in order whatever the script, and the longest names fit each screen and dialog. src/names.tests measures those in Chromium, at 360, 600, 800 and 1280 pixels for the long names.
+- The page shows the right things, including the day that an item came home. src/readme.tests follows the example above.
 
-## Finding your way
-- src/item.stet is an item and its steps, src/line.stet is its line, src/state.stet is what's saved, and src/access.stet says who may do what.
-- src/owning.stet, src/holding.stet, src/borrowing.stet and src/waiting.stet are what each parent does, and src/cards.stet is what they're shown. src/leaving.stet is leaving, being removed and settling up. src/lapses.stet and src/reminders.stet are what happens as time passes.
+## Working on it
+    stet test           # checks the code and runs its tests, some of which need Chromium
+    stet prove          # proves the rules above
+    stet accept         # records the stored types, after they change
+    stet release        # writes a release of the server, with the page in it, to out/
+
+AGENTS.md says how to make a change, and this is where things are.
+- src/item.stet is an item and its steps, and src/line.stet is its line. src/access.stet says who may do what.
+- src/state.stet is what's saved, and src/state_rules.stet checks each write against the other `*_rules` files.
+- src/owning.stet, src/holding.stet, src/borrowing.stet and src/waiting.stet are what each parent does, and src/cards.stet is what they're shown. src/leaving.stet is leaving, being removed and settling up.
+- src/changes.stet saves an item, and src/news.stet and src/line_news.stet work out who is told what. src/lapses.stet and src/reminders.stet are what happens as time passes.
 - site/src/app.stet starts the page. It uses Stet's look, icons, avatars, dialogs, menus and toasts. It leaves out extra/data_table, since its lists are short and are cards and not tables. It leaves out uploads too: this toolchain can't strip a home's location from a photo, so each kind of gear has a drawing.
-- Anyone can create an account, with a code that's mailed to them. Admins give roles, and can demote or disable each other. Staff can invite and disable members. Neither is needed to run a class.
 
 ## Putting it online
 Stet's pages are experimental, and `stet doc KNOWN.pages` lists their known bugs.
