@@ -14,7 +14,7 @@ You'll play three parents, who are Ann, Bo and Cy. To change from one to another
 
 1. **Ann signs up.** Start the server, open http://127.0.0.1:8081 and press "Create an account". Enter ann@example.com, the name Ann and the password a-long-password-9, and press "Join". Copy the code from the email in the terminal, and press "Join" again.
 2. **She starts a class.** Enter Buggy Fit as its name, and press "Start the class". Open "Class", and note the class's code.
-3. **She offers her sling.** Open "Board", and press "Lend something". Call it Sling, choose "KIND", and press "Put it on the board". The form has suggested that it's due back in three months, and can be passed on.
+3. **She offers her sling.** Open "Board", and press "Lend something". Call it Sling, choose "Slings", and press "Put it on the board". The form has suggested that it's due back in three months, and can be passed on.
 4. **Bo asks for it.** Create his account in the same way, as bo@example.com. Enter the class's code, and press "Join the class". Open "Sling", and press "Ask to borrow it" and "Send my request".
 5. **Ann says yes.** Sign in as Ann, open "Sling", and press "Say yes" and "Promise it". It stays in her name until Bo confirms.
 6. **Bo borrows it.** Sign in as Bo, open "Sling", and press "I've got it" and "Yes, I have it".
