@@ -100,6 +100,10 @@ fn class_item(me: Parent, stored: Private<Item>) -> Item? {
   (try item_as_saved(me.class_id, stored)).as_of(me.today)
 }
 
+pub proof fn opens_only_own_class(me: Parent, stored: Private<Item>) {
+  claim if class_item(me, stored) is not none { stored.owner == me.class_id }
+}
+
 // This is for saving a change and for clearing up, and never for a reply.
 pub fn item_even_if_hidden(db: State, me: Parent, id: Str) -> Item? {
   class_item(me, try db.items.get((me.class_id, id)))
